@@ -1,0 +1,6 @@
+import ./steps { Count, Repeat, Step, Use }
+
+pub fn part(id: Int, count: Count) -> Use { Use { item: :part(id), count } }
+pub fn built(id: Int, count: Count) -> Use { Use { item: :built(id), count } }
+
+pub fn step(id: Int, uses: [Use], repeat: Repeat = 1) -> Step { Step { id, uses, repeat } }

@@ -1,0 +1,52 @@
+// The inventory is never typed in. It's worked out from the steps.
+import ./steps { Step, used }
+
+pub data Line { part: Int, count: Int }
+
+// The id of a part for each time that a step lists it, in reading order.
+fn mentions(steps: [Step]) -> List<Int> {
+  claim every id: Int { result.has(id) == (used(steps, :part(id)) > 0) }
+
+  steps.flat_map(step => step.parts())
+}
+
+// Keeps just the first of each id.
+fn first_of_each(ids: [Int]) -> List<Int> {
+  claim every id: Int { result.has(id) == ids.has(id) }
+  claim every later in 0..result.size {
+    every earlier in 0..later { comes_first(ids, result[earlier], result[later]) }
+  }
+
+  var kept = List<Int>()
+  for id in ids {
+    if not kept.has(id) { kept.push(id) }
+  }
+
+  kept
+}
+
+// Whether `a` appears before `b` ever does.
+spec fn comes_first(ids: [Int], a: Int, b: Int) -> Bool {
+  ids.find(a) is some(first) and ids.find(b) is some(second) and first < second
+}
+
+// Has one line for each part that's used, in the order of their first appearance.
+pub fn inventory(steps: [Step]) -> List<Line> {
+  claim every line in result { line.count == used(steps, :part(line.part)) }
+  claim every id: Int {
+    result.any(line => line.part == id) == (used(steps, :part(id)) > 0)
+  }
+
+  claim every later in 0..result.size {
+    every earlier in 0..later {
+      comes_first(mentions(steps), result[earlier].part, result[later].part)
+    }
+  }
+
+  // Someone who is given just these parts never runs out partway through.
+  claim every line in result {
+    every done in 0..=steps.size { used(steps[..done], :part(line.part)) <= line.count }
+  }
+
+  first_of_each(mentions(steps)).map(part => Line { part, count: used(steps, :part(part)) })
+}

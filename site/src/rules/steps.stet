@@ -1,0 +1,67 @@
+// A step, and the plain sums that the other rules are stated in.
+import json { Json }
+
+pub const max_count = 999
+pub const max_repeat = 99
+
+pub type Count = Int where 1 <= it <= max_count, "must be from 1 to 999"
+pub type Repeat = Int where 1 <= it <= max_repeat, "must be from 1 to 99"
+
+// Something that a step uses up. A subassembly is known by the id of the step that builds it.
+pub type Item = part(Int) | built(Int)
+pub Item is Json
+
+// The count is for one round of the step, however often that's repeated.
+pub data Use { item: Item, count: Count = 1 }
+pub Use is Json
+
+pub table Tool | label: Str {
+  cross_driver | "Cross screwdriver"
+  flat_driver  | "Flat screwdriver"
+  hex_key      | "Hex key"
+  hammer       | "Hammer"
+  drill        | "Drill"
+  level        | "Spirit level"
+  pencil       | "Pencil"
+  helper       | "Second person"
+}
+
+pub Tool is Json
+
+// Each round of a step turns what it uses into one subassembly, which is called `makes`.
+pub data Step {
+  key id: Int,
+  text: Text = "",
+  caution: Text = "",
+  makes: Text = "",
+  repeat: Repeat = 1,
+  uses: List<Use> = [],
+  tools: List<Tool> = [],
+}
+
+pub Step is Json
+
+// How many of an item the step uses, over all its rounds.
+pub fn Step.needs(self, item: Item) -> Int {
+  claim result >= 0
+  claim (result > 0) == @uses.any(use => use.item == item)
+
+  @uses.sum(use => if use.item == item { use.count * @repeat } else { 0 })
+}
+
+pub fn Step.parts(self) -> List<Int> {
+  claim every id: Int { result.has(id) == @uses.any(use => use.item == :part(id)) }
+
+  @uses.filter_map(use => if use.item is :part(id) { some(id) } else { none })
+}
+
+pub fn used(steps: [Step], item: Item) -> Int {
+  claim result >= 0
+  claim (result > 0) == steps.any(step => step.needs(item) > 0)
+
+  steps.sum(step => step.needs(item))
+}
+
+pub fn made(steps: [Step], id: Int) -> Int {
+  steps.sum(step => if step.id == id { step.repeat } else { 0 })
+}

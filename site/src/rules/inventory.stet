@@ -1,5 +1,6 @@
 // The inventory is never typed in. It's worked out from the steps.
-import ./steps { Step, used }
+import ./steps { Step, count_used }
+import ./sums { used }
 
 pub data Line { part: Int, count: Int }
 
@@ -48,5 +49,5 @@ pub fn inventory(steps: [Step]) -> List<Line> {
     every done in 0..=steps.size { used(steps[..done], :part(line.part)) <= line.count }
   }
 
-  first_of_each(mentions(steps)).map(part => Line { part, count: used(steps, :part(part)) })
+  first_of_each(mentions(steps)).map(part => Line { part, count: count_used(steps, :part(part)) })
 }

@@ -1,5 +1,5 @@
-// A step, and the plain sums that the other rules are stated in.
 import json { Json }
+import ./sums
 
 pub const max_count = 999
 pub const max_repeat = 99
@@ -43,25 +43,19 @@ pub Step is Json
 
 // How many of an item the step uses, over all its rounds.
 pub fn Step.needs(self, item: Item) -> Int {
-  claim result >= 0
-  claim (result > 0) == @uses.any(use => use.item == item)
+  claim result == sums.needed(self, item)
 
   @uses.sum(use => if use.item == item { use.count * @repeat } else { 0 })
 }
 
 pub fn Step.parts(self) -> List<Int> {
-  claim every id: Int { result.has(id) == @uses.any(use => use.item == :part(id)) }
+  claim every id: Int { result.has(id) == (sums.needed(self, :part(id)) > 0) }
 
   @uses.filter_map(use => if use.item is :part(id) { some(id) } else { none })
 }
 
-pub fn used(steps: [Step], item: Item) -> Int {
-  claim result >= 0
-  claim (result > 0) == steps.any(step => step.needs(item) > 0)
+pub fn count_used(steps: [Step], item: Item) -> Int {
+  claim result == sums.used(steps, item)
 
   steps.sum(step => step.needs(item))
-}
-
-pub fn made(steps: [Step], id: Int) -> Int {
-  steps.sum(step => if step.id == id { step.repeat } else { 0 })
 }

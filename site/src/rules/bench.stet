@@ -26,7 +26,8 @@ pub proof fn reader_is_never_stuck(steps: [Step], at: Size, id: Int) {
 pub fn on_bench(steps: [Step], id: Int) -> Int {
   claim result == left(steps, id)
 
-  steps.sum(step => if step.id == id { step.repeat } else { 0 }) - count_used(steps, :built(id))
+  steps.sum(step => if step.id == id and step.builds() { step.repeat } else { 0 })
+    - count_used(steps, :built(id))
 }
 
 // The step in position `at` needs more of a subassembly than is on the bench by then.

@@ -34,6 +34,7 @@ fn can_be_acted_out(steps: [Step]) -> Bool {
       }
     }
 
+    if current.uses.is_empty() { continue }
     for _ in 0..current.repeat { pile.push(current.id) }
   }
 

@@ -41,6 +41,9 @@ pub data Step {
 
 pub Step is Json
 
+// A step that uses nothing, such as "Clear the floor", is only words.
+pub fn Step.builds(self) -> Bool { not @uses.is_empty() }
+
 // How many of an item the step uses, over all its rounds.
 pub fn Step.needs(self, item: Item) -> Int {
   claim result == sums.needed(self, item)

@@ -17,9 +17,9 @@ pub spec fn used(steps: [Step], item: Item) -> Int {
 
 pub spec fn made(steps: [Step], id: Int) -> Int {
   claim result >= 0
-  claim (result > 0) == steps.any(step => step.id == id)
+  claim (result > 0) == steps.any(step => step.id == id and step.uses.size > 0)
 
-  steps.sum(step => if step.id == id { step.repeat } else { 0 })
+  steps.sum(step => if step.id == id and step.uses.size > 0 { step.repeat } else { 0 })
 }
 
 pub spec fn left(steps: [Step], id: Int) -> Int { made(steps, id) - used(steps, :built(id)) }

@@ -1,0 +1,64 @@
+// What the writer is told before printing. None of it stops an edit, since every sheet has loose
+// ends while it's being written.
+import ./bench { on_bench }
+import ./parts { Part }
+import ./steps { Step, count_used }
+import ./sums { left, used }
+
+// The box has more of this part than the steps use, or fewer.
+pub data Miscount { key part: Int, packed: Int, used: Int }
+
+pub fn miscounts(parts: [Part], steps: [Step]) -> List<Miscount> {
+  claim every part in parts {
+    total = used(steps, :part(part.id))
+    part.packed == total
+      or result.any(it => it.part == part.id and it.packed == part.packed and it.used == total)
+  }
+
+  claim every found in result {
+    found.used == used(steps, :part(found.part))
+      and found.packed != found.used
+      and parts.any(part => part.id == found.part and part.packed == found.packed)
+  }
+
+  parts
+    .map(part => Miscount {
+      part: part.id,
+      packed: part.packed,
+      used: count_used(steps, :part(part.id)),
+    })
+    .filter(it => it.packed != it.used)
+}
+
+// The finished product is the last thing that's built, as long as there's only one of it.
+pub fn product(steps: [Step]) -> Int? {
+  last = try steps.last_where(step => step.builds())
+  if last.repeat == 1 { last.id } else { none }
+}
+
+pub data Unattached { key subassembly: Int, count: Int }
+
+// Everything that's still on the bench at the end, apart from the finished product.
+pub fn unattached(steps: [Step]) -> List<Unattached> {
+  claim every found in result {
+    found.count == left(steps, found.subassembly)
+      and found.count > 0
+      and product(steps) != found.subassembly
+  }
+
+  claim every id: Int {
+    if left(steps, id) > 0 and product(steps) != id { result.any(it => it.subassembly == id) }
+  }
+
+  // If nothing is reported, the reader doesn't end up holding two different things.
+  claim if result.is_empty() {
+    every a: Int {
+      every b: Int { a == b or left(steps, a) <= 0 or left(steps, b) <= 0 }
+    }
+  }
+
+  finished = product(steps)
+  steps
+    .map(step => Unattached { subassembly: step.id, count: on_bench(steps, step.id) })
+    .filter(it => it.count > 0 and finished != it.subassembly)
+}

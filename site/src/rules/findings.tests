@@ -1,0 +1,28 @@
+import ./helpers { built, knob, part, step }
+
+expect miscounts([], []) == [] and unattached([]) == [] and product([]) is none
+
+test "a part is reported if it's left over, never used or short, counting repeats" {
+  box = [knob(1, packed: 10), knob(2, packed: 4), knob(3, packed: 2), knob(4, packed: 3)]
+  steps = [step(1, [part(1, 2), part(2, 1), part(4, 1)], repeat: 4)]
+  expect miscounts(box, steps) == [
+    Miscount { part: 1, packed: 10, used: 8 },
+    Miscount { part: 3, packed: 2, used: 0 },
+    Miscount { part: 4, packed: 3, used: 4 },
+  ]
+}
+
+test "a drawer that's never fitted is unattached, and the cabinet isn't" {
+  drawers = step(1, [part(1, 1)], repeat: 4)
+  expect unattached([drawers, step(2, [built(1, 3)])]) == [Unattached { subassembly: 1, count: 1 }]
+  expect unattached([drawers, step(2, [built(1, 4)])]) == []
+}
+
+test "four drawers aren't a finished product" {
+  expect unattached([step(1, [part(1, 1)], repeat: 4)]) == [Unattached { subassembly: 1, count: 4 }]
+}
+
+test "a step that's only words builds nothing, wherever it comes" {
+  steps = [step(1, []), step(2, [part(1, 1)]), step(3, [])]
+  expect product(steps) == 2 and unattached(steps) == []
+}

@@ -1,0 +1,69 @@
+// Everything that the writer has entered. A draft may break the rules, but a Manual can't.
+import json { Json }
+import ./parts { Part }
+import ./steps { Step }
+
+pub data Page { key id: Int, steps: List<Step> = [] }
+pub Page is Json
+
+pub data Draft { title: Text, parts: List<Part>, pages: List<Page> }
+pub Draft is Json
+
+// All the steps, in the order that they're read.
+pub fn Draft.steps(self) -> List<Step> { @pages.flat_map(page => page.steps) }
+
+pub fn Draft.part(self, id: Int) -> edit Part? { @parts.first_where(part => part.id == id) }
+
+// A page's position, and a position among that page's steps.
+pub data Slot { page: Size, index: Size }
+
+pub fn Draft.slot_of(self, id: Int) -> Slot? {
+  for at, page in @pages {
+    if page.steps.find_where(step => step.id == id) is some(index) {
+      return Slot { page: at, index }
+    }
+  }
+
+  none
+}
+
+pub fn Draft.step(self, id: Int) -> edit Step? {
+  slot = try @slot_of(id)
+  @pages[slot.page].steps[slot.index]
+}
+
+// The number that's printed beside a step, which has to be one of this draft's.
+pub fn Draft.number_of(self, id: Int) -> Int {
+  (@steps().find_where(step => step.id == id) else panic("there's no such step")) + 1
+}
+
+// What a step's subassembly is called. One that has no name goes by its step's number.
+pub fn Draft.name_of(self, id: Int) -> Text {
+  step = @step(id) else panic("there's no such step")
+  if step.makes.is_blank() { "Assembly {@number_of(id)}" } else { step.makes.trim() }
+}
+
+pub fn Draft.new_part_id(self) -> Int { unused_id(@parts.map(part => part.id)) }
+pub fn Draft.new_step_id(self) -> Int { unused_id(@steps().map(step => step.id)) }
+pub fn Draft.new_page_id(self) -> Int { unused_id(@pages.map(page => page.id)) }
+
+fn unused_id(ids: [Int]) -> Int {
+  var id = ids.size + 1
+  while ids.has(id) { id += 1 }
+  id
+}
+
+// Every part that a step uses is one of the draft's own, so the inventory can name it.
+pub fn Draft.knows_its_parts(self) -> Bool {
+  @steps().all(step => step.parts().all(id => @parts.any(part => part.id == id)))
+}
+
+pub fn Draft.lists_nothing_twice(self) -> Bool {
+  steps = @steps()
+  are_distinct(@parts.map(part => part.id))
+    and are_distinct(@pages.map(page => page.id))
+    and are_distinct(steps.map(step => step.id))
+    and steps.all(step => are_distinct(step.uses.map(use => use.item)) and are_distinct(step.tools))
+}
+
+fn are_distinct<T: Key + Copy + Owned>(values: [T]) -> Bool { Set.of(values).size == values.size }

@@ -1,0 +1,76 @@
+// A manual is a draft that keeps the rules. The page holds, saves and prints only manuals.
+import json
+import ./bench { Shortage, first_shortage, is_buildable, on_bench }
+import ./changes { Change }
+import ./draft { Draft, Page }
+import ./steps { max_count }
+
+pub type Manual { pub readonly draft: Draft }
+  claim is_buildable(@draft.steps())
+  claim @draft.knows_its_parts() and @draft.lists_nothing_twice()
+
+// The reason is a sentence or two for the writer.
+pub data Refusal { reason: Text }
+
+pub fn Manual.of(draft: Draft) -> Manual {
+  claim succeeds
+    == (is_buildable(draft.steps()) and draft.knows_its_parts() and draft.lists_nothing_twice())
+  claim if succeeds { result.draft == draft }
+
+  if not draft.knows_its_parts() {
+    fail Refusal { reason: "A step would use a part that isn't in the box." }
+  }
+
+  if not draft.lists_nothing_twice() { fail Refusal { reason: "Something would be listed twice." } }
+  if first_shortage(draft.steps()) is some(shortage) {
+    fail Refusal { reason: explain(shortage, draft) }
+  }
+
+  Manual { draft }
+}
+
+pub fn Manual.blank() -> Manual {
+  Manual.of(Draft { title: "", parts: [], pages: [Page { id: 1 }] }) catch _ {
+    panic("a blank draft keeps the rules")
+  }
+}
+
+// Reads a saved draft, which may have been damaged or edited by hand.
+pub fn Manual.read(text: Str) -> Manual {
+  draft = json.try_decode<Draft>(text)
+    else fail Refusal { reason: "It isn't a sheet that this page saved." }
+  Manual.of(draft)
+}
+
+// The manual as it is after a change. A change that would break a rule is refused.
+pub fn Manual.after(self, change: Change) -> Manual {
+  var draft = @draft
+  changes.make(change, edit draft) catch error {
+    match error {
+      :stale => fail Refusal { reason: "That's no longer on the sheet." }
+      :too_many => fail Refusal { reason: "A step can use at most {max_count} of one thing." }
+    }
+  }
+
+  Manual.of(draft)
+}
+
+fn explain(shortage: Shortage, draft: Draft) -> Text {
+  (all, id) = (draft.steps(), shortage.subassembly)
+  source = all.find_where(step => step.id == id) else return "No step builds that any more."
+  name = draft.name_of(id)
+  if source == shortage.at { return "{name} can't be used in the step that builds it." }
+  if source > shortage.at { return "{name} would be used before it's built." }
+
+  number = shortage.at + 1
+  needs = "Step {number} would need {all[shortage.at].needs(:built(id))} × {name}"
+  if not all[source].builds() {
+    return "{needs}, and step {source + 1} would no longer build it."
+  }
+
+  left = on_bench(all[..shortage.at], id)
+  if left > 0 { return "{needs}, with only {left} to hand." }
+  last_user = all[..shortage.at].find_last_where(step => step.needs(:built(id)) > 0)
+    else panic("what's built and isn't on the bench has been used")
+  "{needs}, which is used up by step {last_user + 1}."
+}

@@ -1,0 +1,80 @@
+import ./changes { StepChange }
+import ./draft { Slot }
+import ./helpers { built, knob, part, step }
+
+// Step 1 makes four drawer boxes, step 2 finishes them, and step 3 fits them all.
+fn chest() -> Manual {
+  boxes = steps.Step { ..step(1, [part(1, 2)], repeat: 4), makes: "Box" }
+  drawers = steps.Step { ..step(2, [built(1, 1)], repeat: 4), makes: "Drawer" }
+  pages = [
+    Page { id: 1, steps: [boxes, drawers] },
+    Page { id: 2, steps: [step(3, [part(1, 999), built(2, 4)]), step(4, [])] },
+  ]
+  Manual.of(Draft { title: "Chest", parts: [knob(1)], pages })
+}
+
+fn reason_for(change: Change) -> Text {
+  _ = chest().after(change) catch refusal { return refusal.reason }
+  "allowed"
+}
+
+fn layout(manual: Manual) -> List<List<Int>> {
+  manual.draft.pages.map(page => page.steps.map(it => it.id))
+}
+
+test "each way of breaking the order of assembly is refused, with its reason" {
+  expect reason_for(:in_step(1, :add_one(:built(2)))) == "Drawer would be used before it's built."
+  expect reason_for(:move_step(2, Slot { page: 1, index: 1 }))
+    == "Drawer would be used before it's built."
+  expect reason_for(:in_step(3, :add_one(:built(3))))
+    == "Assembly 3 can't be used in the step that builds it."
+  expect reason_for(:in_step(4, :add_one(:built(1))))
+    == "Step 4 would need 1 × Box, which is used up by step 2."
+  expect reason_for(:in_step(2, :repeat(5))) == "Step 2 would need 5 × Box, with only 4 to hand."
+  expect reason_for(:in_step(2, :repeat(3))) == "Step 3 would need 4 × Drawer, with only 3 to hand."
+  expect reason_for(:in_step(1, :take_out(:part(1))))
+    == "Step 2 would need 4 × Box, and step 1 would no longer build it."
+}
+
+test "a change that names what isn't there is refused" {
+  expect reason_for(:in_step(9, :repeat(2))) == "That's no longer on the sheet."
+  expect reason_for(:move_step(4, Slot { page: 3, index: 0 })) == "That's no longer on the sheet."
+  expect reason_for(:in_step(4, :add_one(:built(9)))) == "No step builds that any more."
+  expect reason_for(:in_step(4, :add_one(:part(9))))
+    == "A step would use a part that isn't in the box."
+}
+
+expect reason_for(:in_step(3, :add_one(:part(1)))) == "A step can use at most 999 of one thing."
+
+test "a step moves within a page, to another, or onto a new one" {
+  expect layout(chest().after(:move_step(3, Slot { page: 1, index: 1 }))) == [[1, 2], [4, 3]]
+  expect layout(chest().after(:move_step(4, Slot { page: 0, index: 1 }))) == [[1, 4, 2], [3]]
+  expect layout(chest().after(:move_step(4, Slot { page: 2, index: 0 }))) == [[1, 2], [3], [4]]
+}
+
+test "only an empty page can be removed" {
+  expect chest().after(:remove_empty_page(1)) == chest()
+  expect chest().after(:add_page).after(:remove_empty_page(3)) == chest()
+}
+
+test "removing a step takes out whatever depended on it alone" {
+  expect chest().after(:remove_step(1)).draft.steps().map(it => it.uses) == [[], [part(1, 999)], []]
+}
+
+test "removing a part takes it out of every step" {
+  expect chest().after(:remove_part(1)).draft.steps().all(it => it.uses.is_empty())
+}
+
+test "a manual reads back from JSON, unless that has been edited to break a rule" {
+  saved = json.encode(chest().draft)
+  expect Manual.read(saved) == chest()
+  expect Manual.read(saved.replace(`"repeat":4`, `"repeat":3`)) fails Refusal {
+    reason: "Step 3 would need 4 × Drawer, with only 3 to hand.",
+  }
+
+  expect Manual.read(saved.replace(`"id":4`, `"id":3`)) fails Refusal {
+    reason: "Something would be listed twice.",
+  }
+
+  expect Manual.read("[]") fails Refusal { reason: "It isn't a sheet that this page saved." }
+}

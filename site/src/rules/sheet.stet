@@ -1,0 +1,135 @@
+// Works out all that's printed, so that the views have only to loop over it.
+import ./draft { Draft }
+import ./findings { product }
+import ./inventory { Line, inventory }
+import ./letters { letter }
+import ./lookalikes { comparison, look_alike }
+import ./manual { Manual }
+import ./parts { Fastener, Part }
+import ./steps { Step, Tool }
+import ./sums { used }
+
+// A line of the inventory, or of a step's callout.
+pub data Entry { key letter: Text, part: Part, count: Int }
+
+// A subassembly in a callout. `number` is that of the step that built it.
+pub data Piece { key id: Int, number: Int, name: Text, count: Int }
+
+pub data Screw { key letter: Text, fastener: Fastener, is_wanted: Bool }
+pub data Comparison { screws: List<Screw>, notes: List<Text> }
+
+// A step as it's printed. The counts in its callout are for one round.
+pub data Block {
+  step: Step,
+  key number: Int,
+  name: Text,
+  is_product: Bool,
+  parts: List<Entry>,
+  pieces: List<Piece>,
+  comparison: Comparison,
+}
+
+pub data Sheet {
+  inventory: List<Entry>,
+  tools: List<Tool>,
+  comparison: Comparison,
+  pages: List<List<Block>>,
+}
+
+pub fn Sheet.of(manual: Manual) -> Sheet {
+  spec steps = manual.draft.steps()
+  claim every entry in result.inventory { entry.count == used(steps, :part(entry.part.id)) }
+  claim every id: Int {
+    result.inventory.any(entry => entry.part.id == id) == (used(steps, :part(id)) > 0)
+  }
+
+  claim every later in 0..result.inventory.size {
+    every earlier in 0..later {
+      result.inventory[earlier].part.id != result.inventory[later].part.id
+    }
+  }
+
+  draft = manual.draft
+  entries = lettered(inventory(draft.steps()), draft)
+  tools = draft.steps().flat_map(step => step.tools)
+  Sheet {
+    tools: Tool.all.filter(tool => tools.has(tool)),
+    comparison: compare(entries, entries),
+    pages: draft.pages.map(page => page.steps.map(step => block(step, draft, entries))),
+    inventory: entries,
+  }
+}
+
+pub fn Sheet.entry(self, part: Int) -> read Entry? {
+  @inventory.first_where(entry => entry.part.id == part)
+}
+
+fn lettered(lines: [Line], draft: Draft) -> List<Entry> {
+  claim result.size == lines.size
+  claim every at, entry in result {
+    entry.part.id == lines[at].part and entry.count == lines[at].count
+  }
+
+  claim every at, entry in result { entry.letter == letter(at) }
+
+  var entries = List<Entry>()
+  for at, line in lines {
+    part = draft.part(line.part) else panic("a manual knows its parts")
+    entries.push(Entry { letter: letter(at), part, count: line.count })
+  }
+
+  entries
+}
+
+fn block(step: Step, draft: Draft, entries: [Entry]) -> Block {
+  parts = callout(step, entries)
+  Block {
+    step,
+    number: draft.number_of(step.id),
+    name: draft.name_of(step.id),
+    is_product: product(draft.steps()) == step.id,
+    pieces: pieces(step, draft),
+    comparison: compare(parts, entries),
+    parts,
+  }
+}
+
+// The step's parts, in the order of their letters.
+fn callout(step: Step, entries: [Entry]) -> List<Entry> {
+  entries.filter_map(entry => {
+    use = try step.uses.first_where(it => it.item == :part(entry.part.id))
+    some(Entry { ..entry, count: use.count })
+  })
+}
+
+fn pieces(step: Step, draft: Draft) -> List<Piece> {
+  step.uses.filter_map(use => {
+    :built(id) = use.item else return none
+    some(Piece { id, number: draft.number_of(id), name: draft.name_of(id), count: use.count })
+  })
+}
+
+// Compares each wanted screw with those in the bag that could be taken for it.
+fn compare(wanted: [Entry], bag: [Entry]) -> Comparison {
+  screws = bag.filter_map(entry => {
+    :fastener(fastener) = entry.part.shape else return none
+    some(Screw {
+      letter: entry.letter,
+      fastener,
+      is_wanted: wanted.any(it => it.letter == entry.letter),
+    })
+  })
+
+  var notes = List<Text>(), shown = Set<Text>()
+  for at, screw in screws {
+    for other_at, other in screws {
+      is_new_pair = screw.is_wanted and (at < other_at or not other.is_wanted)
+      if not (is_new_pair and look_alike(screw.fastener, other.fastener)) { continue }
+      notes.push("{screw.letter} {comparison(screw.fastener, other.fastener)} {other.letter}.")
+      shown.add(screw.letter)
+      shown.add(other.letter)
+    }
+  }
+
+  Comparison { screws: screws.filter(screw => shown.has(screw.letter)), notes }
+}

@@ -64,6 +64,14 @@ pub fn Sheet.entry(self, part: Int) -> read Entry? {
   @inventory.first_where(entry => entry.part.id == part)
 }
 
+pub fn Sheet.hardware_bag(self) -> List<Entry> {
+  @inventory.filter(entry => entry.part.is_hardware())
+}
+
+pub fn Sheet.panels(self) -> List<Entry> {
+  @inventory.filter(entry => not entry.part.is_hardware())
+}
+
 fn lettered(lines: [Line], draft: Draft) -> List<Entry> {
   claim result.size == lines.size
   claim every at, entry in result {

@@ -1,0 +1,77 @@
+// Boxes in space, and how they look from above, in front and to the right. Sizes are in
+// millimeters, with x to the right, y upward and z toward the reader.
+import ../rules/parts { Panel }
+
+pub data Vector { x: F64 = 0.0, y: F64 = 0.0, z: F64 = 0.0 }
+pub data Point { x: F64, y: F64 }
+
+pub fn Vector.new(x: F64, y: F64, z: F64) -> Vector { Vector { x, y, z } }
+
+pub fn Vector.plus(self, other: Vector) -> Vector {
+  Vector(@x + other.x, @y + other.y, @z + other.z)
+}
+
+pub fn Vector.times(self, factor: F64) -> Vector { Vector(@x * factor, @y * factor, @z * factor) }
+
+pub fn Vector.on_paper(self) -> Point {
+  Point { x: 0.83 * @x - 0.56 * @z, y: 0.22 * @x + 0.33 * @z - 0.92 * @y }
+}
+
+pub data Solid { at: Vector = Vector {}, size: Vector }
+
+pub fn Solid.moved(self, shift: Vector) -> Solid { Solid { ..self, at: @at.plus(shift) } }
+
+// A point of the solid, where each share runs from 0 on one face to 1 on the opposite one.
+pub fn Solid.point(self, x: F64, y: F64, z: F64) -> Vector {
+  @at.plus(Vector(@size.x * x, @size.y * y, @size.z * z))
+}
+
+// A panel's size once it's turned the way that it goes in.
+pub fn standing(panel: Panel) -> Vector {
+  (length, width, thickness) = (F64(panel.length), F64(panel.width), F64(panel.thickness))
+  match panel.place {
+    :side => Vector(thickness, length, width)
+    :top | :bottom | :shelf => Vector(length, thickness, width)
+    :back | :front => Vector(length, width, thickness)
+  }
+}
+
+// The three faces that can be seen.
+pub data Faces { top: List<Point>, front: List<Point>, right: List<Point> }
+
+const square = [(0.0, 0.0), (1.0, 0.0), (1.0, 1.0), (0.0, 1.0)]
+
+pub fn Solid.faces(self) -> Faces {
+  Faces {
+    top: square.map(((a, b)) => @point(a, 1.0, b).on_paper()),
+    front: square.map(((a, b)) => @point(a, b, 1.0).on_paper()),
+    right: square.map(((a, b)) => @point(1.0, a, b).on_paper()),
+  }
+}
+
+pub fn Faces.corners(self) -> List<Point> { @top + @front + @right }
+
+// Points as an SVG polygon or polyline takes them.
+pub fn listed(points: [Point]) -> Text {
+  points.map(point => "{point.x.to_fixed(1)},{point.y.to_fixed(1)}").join(" ")
+}
+
+pub data Frame { left: F64, top: F64, width: F64, height: F64 }
+
+// The rectangle round some points, with a margin that's a share of its longer side.
+pub fn Frame.around(points: [Point], margin: F64) -> Frame {
+  (xs, ys) = (points.map(point => point.x), points.map(point => point.y))
+  (left, top) = (xs.min() else 0.0, ys.min() else 0.0)
+  (width, height) = ((xs.max() else 0.0) - left, (ys.max() else 0.0) - top)
+  room = max(width, height) * margin
+  Frame {
+    left: left - room,
+    top: top - room,
+    width: width + 2.0 * room,
+    height: height + 2.0 * room,
+  }
+}
+
+pub fn Frame.view_box(self) -> Text {
+  [@left, @top, @width, @height].map(number => number.to_fixed(1)).join(" ")
+}

@@ -1,0 +1,71 @@
+// A step as it's printed.
+import icons { Icon }
+import ../rules/sheet { Block, Comparison }
+import ./figures { PartFigure, RealSize, ToolFigure }
+
+pub view StepBlock(block: Block) {
+  <div class="step" id="step-{block.number}">
+    <div class="step-head">
+      <h3 aria-label="Step {block.number}">{block.number}</h3>
+      <p class="step-text">{block.step.text}</p>
+      if block.step.repeat > 1 {
+        <p class="repeat"><Icon name={icons.repeat}/>"{block.step.repeat}×"</p>
+      }
+    </div>
+    <div class="step-body">
+      <div class="step-notes">
+        if block.step.builds() or not block.step.tools.is_empty() { <Callout block={block}/> }
+        if not block.comparison.notes.is_empty() { <Lookalikes comparison={block.comparison}/> }
+      </div>
+    </div>
+    if not block.step.caution.is_blank() {
+      <p class="caution"><Icon name={icons.triangle_alert}/>{block.step.caution}</p>
+    }
+  </div>
+}
+
+view Callout(block: Block) {
+  <div class="callout">
+    if block.step.repeat > 1 { <h4>"For each of the {block.step.repeat}"</h4> }
+    <ul>
+      for piece in block.pieces {
+        <li>
+          <b class="from-step">{piece.number}</b>
+          <span class="what">{piece.name}</span>
+          <b class="count">"{piece.count}×"</b>
+        </li>
+      }
+      for entry in block.parts {
+        <li>
+          <b class="letter">{entry.letter}</b>
+          <PartFigure shape={entry.part.shape}/>
+          <span class="what">{entry.part.label()}</span>
+          <b class="count">"{entry.count}×"</b>
+        </li>
+      }
+    </ul>
+    if not block.step.tools.is_empty() {
+      <div class="step-tools">
+        for tool in block.step.tools {
+          <span class="tool"><ToolFigure tool={tool}/><small>{tool.label}</small></span>
+        }
+      </div>
+    }
+  </div>
+}
+
+view Lookalikes(comparison: Comparison) {
+  <div class="lookalikes">
+    <h4>"Check the screw · actual size"</h4>
+    for screw in comparison.screws {
+      <div class="screw" class.unwanted={not screw.is_wanted}>
+        <b class="letter">{screw.letter}</b>
+        <RealSize fastener={screw.fastener}/>
+        <b class="verdict">
+          if screw.is_wanted { "✓" } else { "✗" }
+        </b>
+      </div>
+    }
+    for note in comparison.notes { <p>{note}</p> }
+  </div>
+}

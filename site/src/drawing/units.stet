@@ -1,0 +1,141 @@
+// What each subassembly is made of, as far as a drawing can show it.
+import ../rules/draft { Draft }
+import ../rules/parts { Fitting, Panel, Place, Shape }
+import ../rules/steps { Item, Step }
+
+// A drawing stops being readable past these, so it leaves the rest to the callout.
+const most_alike = 8
+const most_boards = 24
+
+// In each of these, `added_as` is the callout's item if the step adds it, and otherwise none.
+pub data Trim { fitting: Fitting, count: Int, added_as: Item? }
+pub data Board { panel: Panel, trims: List<Trim> = [], added_as: Item? }
+pub data Drawer { boards: List<Board>, added_as: Item? }
+
+pub data Unit { boards: List<Board> = [], drawers: List<Drawer> = [], legs: Trim? = none }
+
+// The unit that each step builds, by the step's id.
+pub fn units_of(draft: Draft) -> Map<Int, Unit> {
+  var units = Map<Int, Unit>()
+  for step in draft.steps() {
+    var inputs = List<Input>()
+    for use in step.uses {
+      unit = match use.item {
+        :built(id) => units.get(id) else panic("it's built before it's used")
+        :part(id) => {
+          :panel(panel) = shape_of(id, draft) else continue
+          Unit { boards: [Board { panel, added_as: none }] }
+        }
+      }
+
+      for _ in 0..min(use.count, most_alike) { inputs.push(Input { item: use.item, unit }) }
+    }
+
+    units[step.id] = with_fittings(joined(inputs), step, draft)
+  }
+
+  units
+}
+
+fn shape_of(id: Int, draft: Draft) -> Shape {
+  (draft.part(id) else panic("a manual knows its parts")).shape
+}
+
+data Input { item: Item, unit: Unit }
+
+// The subassembly with the most boards stays where it is, and everything else is added to it. A box
+// whose sides are well short of the tallest ones goes inside, as a drawer.
+fn joined(inputs: [Input]) -> Unit {
+  tallest = inputs.map(input => input.unit.side_height()).max() else 0
+  (drawers, outer) = (
+    inputs.filter(it => it.unit.is_drawer_in(tallest)),
+    inputs.filter(it => not it.unit.is_drawer_in(tallest)),
+  )
+
+  var whole = Unit {}
+  for at, input in outer.sorted_by(it => -it.unit.boards.size) {
+    stays = at == 0 and input.item is :built(_) and (input.unit.boards.size > 1 or outer.size == 1)
+    whole.merge(input.unit, if stays { none } else { input.item })
+  }
+
+  for input in drawers {
+    whole.drawers.push(Drawer { boards: marked(input.unit.boards, none), added_as: input.item })
+  }
+
+  whole.boards.truncate(most_boards)
+  whole.drawers.truncate(most_alike)
+  whole
+}
+
+fn Unit.side_height(self) -> Int {
+  @boards.filter(board => board.panel.place == :side).map(board => Int(board.panel.length)).max()
+    else 0
+}
+
+fn Unit.is_drawer_in(self, height: Int) -> Bool {
+  @boards.size > 1 and 0 < @side_height() * 5 < height * 4
+}
+
+fn Unit.merge(edit self, other: Unit, added_as: Item?) {
+  @boards += marked(other.boards, added_as)
+  @drawers += other.drawers.map(drawer => Drawer { boards: marked(drawer.boards, none), added_as })
+  if other.legs is some(legs) { @legs = Trim { ..legs, added_as } }
+}
+
+fn marked(boards: [Board], added_as: Item?) -> List<Board> {
+  boards.map(board => Board {
+    panel: board.panel,
+    trims: board.trims.map(trim => Trim { ..trim, added_as: none }),
+    added_as,
+  })
+}
+
+table usual_place(fitting: Fitting) -> Place? {
+  :runner                    => :side
+  :knob or :handle or :hinge => :front
+  else                       => none
+}
+
+fn with_fittings(take unit: Unit, step: Step, draft: Draft) -> Unit {
+  for use in step.uses {
+    :part(id) = use.item else continue
+    :fitting(fitting) = shape_of(id, draft) else continue
+    unit.attach(Trim { fitting, count: use.count, added_as: use.item })
+  }
+
+  unit
+}
+
+fn Unit.attach(edit self, trim: Trim) {
+  if trim.fitting == :leg {
+    @legs = Trim { ..trim, count: min(trim.count + (@legs?.count else 0), most_alike) }
+  }
+
+  place = usual_place(trim.fitting) else return
+  if @boards.any(board => board.panel.place == place) {
+    return share_out(trim, place, edit @boards)
+  }
+
+  each_drawer = Trim { ..trim, count: trim.count / max(1, @drawers.size) }
+  for edit drawer in @drawers { share_out(each_drawer, place, edit drawer.boards) }
+}
+
+// Deals fittings out among the boards in a place, or just among the new ones if there are any.
+fn share_out(trim: Trim, place: Place, edit boards: List<Board>) {
+  wants_new = boards.any(board => board.takes(place, true))
+  var hosts = boards.count(board => board.takes(place, wants_new)), left = trim.count
+  for edit board in boards {
+    if not board.takes(place, wants_new) { continue }
+    share = left.ceil_div(hosts)
+    if share > 0 {
+      board.trims.push(Trim { ..trim, count: min(share, most_alike) })
+    }
+
+    left -= share
+    hosts -= 1
+  }
+}
+
+fn Board.takes(self, place: Place, is_new: Bool) -> Bool {
+  @panel.place == place and (@added_as is not none) == is_new
+}

@@ -1,0 +1,35 @@
+import ../rules/example { cabinet }
+import ../rules/manual { Manual }
+
+fn unit(draft: Draft, step: Int) -> Unit {
+  units_of(draft).get(step) else panic("every step has a unit")
+}
+
+test "a step marks just what it adds to the frame" {
+  carcass = unit(cabinet, 3)
+  expect carcass.boards.map(board => board.panel.place) == [:side, :side, :bottom, :top, :back]
+  expect carcass.boards.map(board => board.added_as) == [none, none, none, none, some(:part(4))]
+  expect carcass.boards[1].trims == [Trim { fitting: :runner, count: 4, added_as: none }]
+  expect carcass.legs == Trim { fitting: :leg, count: 4, added_as: :part(14) }
+}
+
+test "a front joins its box, and the drawers go inside the carcass" {
+  expect unit(cabinet, 5).boards.size == 5 and unit(cabinet, 5).drawers.is_empty()
+  finished = unit(cabinet, 6)
+  expect finished.boards.size == 5 and finished.boards.all(board => board.added_as is none)
+  expect finished.drawers.size == 4 and finished.drawers.all(drawer => drawer.added_as == :built(5))
+}
+
+test "knobs that are fitted last are shared among the drawers" {
+  manual = Manual.of(cabinet)
+    .after(:in_step(5, :take_out(:part(17))))
+    .after(:in_step(6, :add_one(:part(17))))
+    .after(:in_step(6, :set_count(:part(17), 4)))
+  expect unit(manual.draft, 6).drawers.map(drawer => drawer.boards[4].trims[0].count)
+    == [1, 1, 1, 1]
+}
+
+test "a huge count doesn't make a huge drawing" {
+  manual = Manual.of(cabinet).after(:in_step(1, :set_count(:part(1), 999)))
+  expect unit(manual.draft, 1).boards.size == 8
+}

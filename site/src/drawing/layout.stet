@@ -1,0 +1,172 @@
+// Puts a unit's boards and fittings in place, going only by their sizes and where each kind goes.
+import ../rules/parts { Place }
+import ../rules/steps { Item }
+import ./solids { Solid, Vector, standing }
+import ./units { Board, Drawer, Trim, Unit }
+
+// In an exploded view, a piece is pulled `away` from its place, and is also `carried` along by
+// whatever it's fixed to.
+pub data Placed {
+  solid: Solid,
+  item: Item?,
+  is_new: Bool,
+  is_metal: Bool = false,
+  away: Vector,
+  carried: Vector = Vector {},
+}
+
+fn placed(solid: Solid, added_as: Item?, away: Vector, is_metal: Bool = false) -> Placed {
+  is_new = added_as is not none
+  Placed { solid, item: added_as, is_new, is_metal, away: if is_new { away } else { Vector {} } }
+}
+
+pub fn lay_out(unit: Unit) -> List<Placed> {
+  room = outer_size(unit.boards)
+  var pieces = place_boards(unit.boards, room)
+  for at, drawer in unit.drawers { pieces += place_drawer(drawer, at, unit.drawers.size, room) }
+  if unit.legs is some(legs) and not unit.boards.is_empty() { pieces += place_legs(legs, room) }
+  pieces
+}
+
+fn in_place(boards: [Board], place: Place) -> List<Board> {
+  boards.filter(board => board.panel.place == place)
+}
+
+fn largest(boards: [Board], place: Place) -> Vector? {
+  in_place(boards, place).max_by(board => board.panel.length).map(board => standing(board.panel))
+}
+
+// The box that the boards enclose. Each measure comes from the boards that best show it, and is a
+// guess if none does.
+fn outer_size(boards: [Board]) -> Vector {
+  (side, top) = (largest(boards, :side), largest(boards, :top))
+  floor = largest(boards, :bottom) else largest(boards, :shelf)
+  face = largest(boards, :back) else largest(boards, :front)
+  walls = 2.0 * (side?.x else 0.0)
+  guess = if boards.size > 1 { 400.0 } else { 0.0 }
+  Vector {
+    x: floor.map(size => size.x + walls) else top?.x else face?.x else max(guess, walls),
+    y: side?.y else face?.y else guess,
+    z: side?.z else floor?.z else top?.z else guess,
+  }
+}
+
+// Where one of several things goes, if they're set side by side as far as they fit, and then
+// stacked. `x` is its left edge.
+data Cell { x: F64, row: F64, rows: F64 }
+
+fn cell(at: Int, count: Int, width: F64, room: Vector) -> Cell {
+  columns = (room.x / max(width, 1.0)).floor().to_int_clamped(1, count)
+  Cell {
+    x: (F64(at % columns) + 0.5) / F64(columns) * room.x - width / 2.0,
+    row: F64(at / columns),
+    rows: F64(count.ceil_div(columns)),
+  }
+}
+
+fn place_boards(boards: [Board], room: Vector) -> List<Placed> {
+  var pieces = List<Placed>()
+  for place in Place.all {
+    alike = in_place(boards, place)
+    for at, board in alike {
+      size = standing(board.panel)
+      (corner, away) = if place == :side {
+        side_spot(size, at, alike.size, room)
+      } else {
+        spot(place, size, cell(at, alike.size, size.x, room), room)
+      }
+
+      host = placed(Solid { at: corner, size }, board.added_as, away)
+      pieces.push(host)
+      for trim in board.trims { pieces += place_trim(trim, host, room) }
+    }
+  }
+
+  pieces
+}
+
+// The first two sides go left and right, and any more are dividers between them.
+fn side_spot(size: Vector, at: Int, count: Int, room: Vector) -> (Vector, Vector) {
+  match at {
+    0 => (Vector {}, Vector { x: -1.0 })
+    1 => (Vector { x: room.x - size.x }, Vector { x: 1.0 })
+    else => (Vector { x: (room.x - size.x) * F64(at - 1) / F64(count - 1) }, Vector { z: 1.0 })
+  }
+}
+
+// A board's corner, and the way that it's pulled out.
+fn spot(place: Place, size: Vector, at: Cell, room: Vector) -> (Vector, Vector) {
+  match place {
+    :top => (Vector(at.x, room.y + at.row * size.y, 0.0), Vector { y: 1.0 })
+    :shelf => (Vector(at.x, room.y * (at.row + 1.0) / (at.rows + 1.0), 0.0), Vector { z: 1.5 })
+    :back => (Vector(at.x, at.row * size.y, -size.z), Vector { z: -1.6 })
+    :front => (Vector(at.x, at.row * size.y, room.z), Vector { z: 1.3 })
+    else => (Vector(at.x, at.row * size.y, 0.0), Vector { y: -0.7 })
+  }
+}
+
+fn place_trim(trim: Trim, host: Placed, room: Vector) -> List<Placed> {
+  List.filled_by(trim.count, at => {
+    (solid, away) = trim_spot(trim, (F64(at) + 0.5) / F64(trim.count), host.solid, room)
+    Placed { ..placed(solid, trim.added_as, away, is_metal: true), carried: host.away }
+  })
+}
+
+// `share` says how far along the board this one of the fittings is.
+fn trim_spot(trim: Trim, share: F64, board: Solid, room: Vector) -> (Solid, Vector) {
+  outward = Vector { z: 0.8 }
+  match trim.fitting {
+    :runner => {
+      inward = if board.at.x > room.x / 2.0 { -1.0 } else { 1.0 }
+      middle = board.point(0.5 + inward / 2.0, share, 0.5).plus(Vector { x: inward * 6.0 })
+      (around(middle, Vector(12.0, 32.0, board.size.z * 0.86)), Vector { x: inward })
+    }
+    :hinge => (
+      around(board.point(0.0, share, 0.5).plus(Vector { x: -6.0 }), Vector(12.0, 60.0, 30.0)),
+      Vector { x: -0.8 },
+    )
+    :handle => (
+      around(board.point(share, 0.5, 1.0).plus(Vector { z: 12.0 }), Vector(130.0, 14.0, 24.0)),
+      outward,
+    )
+    else => (
+      around(board.point(share, 0.5, 1.0).plus(Vector { z: 12.0 }), Vector(28.0, 28.0, 24.0)),
+      outward,
+    )
+  }
+}
+
+fn around(middle: Vector, size: Vector) -> Solid {
+  Solid { at: middle.plus(size.times(-0.5)), size }
+}
+
+const base_clearance = 24.0
+
+// Drawers fill the room from the top down. The lower ones are pulled further out, so that each can
+// be seen.
+fn place_drawer(drawer: Drawer, at: Int, count: Int, room: Vector) -> List<Placed> {
+  size = outer_size(drawer.boards)
+  slot = cell(at, count, size.x, room)
+  height = drawer.boards.map(board => standing(board.panel).y).max() else 0.0
+  pitch = min(height + 8.0, (room.y - base_clearance) / slot.rows)
+  corner = Vector(slot.x, room.y - (slot.row + 1.0) * pitch, room.z - size.z)
+  whole = placed(Solid { at: corner, size }, drawer.added_as, Vector { z: 0.4 + 0.55 * slot.row })
+  place_boards(drawer.boards, size).map(piece => Placed {
+    ..piece,
+    solid: piece.solid.moved(corner),
+    item: whole.item,
+    is_new: whole.is_new,
+    carried: whole.away,
+  })
+}
+
+// Legs go in pairs, one behind the other. Under a lone board they're long, as a table's are.
+fn place_legs(legs: Trim, room: Vector) -> List<Placed> {
+  size = Vector(44.0, if room.y == 0.0 { room.z } else { 110.0 }, 44.0)
+  gaps = max(1, legs.count.ceil_div(2) - 1)
+  List.filled_by(legs.count, at => {
+    x = 20.0 + (room.x - 84.0) * F64(at / 2) / F64(gaps)
+    z = 20.0 + (room.z - 84.0) * F64((at + 1) % 2)
+    placed(Solid { at: Vector(x, -size.y, z), size }, legs.added_as, Vector { y: -0.8 })
+  })
+}

@@ -40,3 +40,14 @@ test "a repeated step calls out one round's parts, and warns of the screw that i
   expect tab.texts(css("#step-5 .screw")) == ["P ✗", "R ✓"]
   expect tab.texts(css("#step-5 .lookalikes p")) == ["R is 5 mm shorter than P."]
 }
+
+test "a step's drawing colors and labels just what the step adds" {
+  tab = open_tab("/")
+  expect tab.texts(css("#step-3 .balloon")) == ["H", "J", "K"]
+  expect tab.count(css("#step-3 .exploded .wood")) == 5  // These are the back and four legs.
+
+  // These are four panels and eight runners.
+  expect tab.count(css("#step-3 .exploded .earlier")) == 12
+  expect tab.texts(css("#step-6 .balloon")) == ["5"]
+  expect tab.texts(css(".makes"))[4..] == ["Makes 4 × Drawer", "Finished: Cabinet"]
+}

@@ -17,3 +17,11 @@
 }
 .letter { border-radius: 1em; background: var(--ink); color: #fff }
 .from-step { border: 1.5px solid var(--ink); border-radius: .25em; background: #fff; color: var(--ink) }
+
+.metal { --lit: #a9c8ec; --plain: #7ba9de; --shaded: #5b8fcc }
+.exploded { stroke-width: 1 }
+.guide { fill: none; stroke: var(--pencil); stroke-dasharray: 4 3 }
+.leader { fill: none; stroke-width: .7 }
+.balloon circle, .balloon rect + text { fill: var(--ink) }
+.balloon rect, .balloon circle + text { fill: #fff }
+.balloon text { stroke: none; font-size: 11.5px; font-weight: 700; text-anchor: middle }

@@ -21,11 +21,11 @@
 .contents { margin-top: 1.3em }
 .contents h3 { display: flex; align-items: baseline; justify-content: space-between; padding-bottom: .25em; border-bottom: .14em solid; font-size: 1.2em; font-weight: 700 }
 .contents ul { display: flex; flex-wrap: wrap }
-.contents li { display: grid; align-content: start; gap: .15em; min-width: 20%; padding: .7em .6em 0 0; break-inside: avoid }
+.contents li { display: grid; align-content: start; gap: .15em; min-width: 14%; padding: .7em 1.4em 0 0; break-inside: avoid }
 .contents .what { width: 0; min-width: 100%; font-size: .9em }
 .contents .what small { font-size: .9em; white-space: nowrap }
 .specimen { display: flex; align-items: center; min-height: 4.3em; --figure-width: 3.4em; --figure-height: 3.4em }
-.panels li { min-width: 25% }
+.panels li { min-width: 25%; padding-right: .3em }
 .panels .specimen { --figure-width: 6em; --figure-height: 4.8em }
 .tally { display: flex; align-items: center; gap: .4em; font-size: 1.1em }
 .bag-notes { display: flex; align-items: end; justify-content: space-between; gap: 1em; margin-top: 1.4em }
@@ -51,3 +51,11 @@ ul:has(li) + .step-tools { padding-top: .4em; border-top: 1px solid var(--rule) 
 .screw .verdict { margin-left: auto; font-size: 1.2em }
 .screw.unwanted svg { opacity: .45 }
 .paper .caution { display: flex; align-items: center; gap: .5em; padding: .45em .7em; border-radius: .5em; background: #fff1c2; font-weight: 600 }
+.callout .solid { stroke-width: .4 }
+.diagram { display: flex; flex: 1 1 16em; flex-direction: column; gap: .3em }
+.makes { font-size: .9em; text-align: right }
+
+/* A drawing takes whatever room is left, and never pushes the page taller. */
+.easel { position: relative; flex: 1; align-self: stretch }
+.easel:has(svg) { min-height: 11em }
+.easel > * { position: absolute; inset: 0; width: 100%; height: 100% }

@@ -76,7 +76,11 @@ fn place_boards(boards: [Board], room: Vector) -> List<Placed> {
         spot(place, size, cell(at, alike.size, size.x, room), room)
       }
 
-      host = placed(Solid { at: corner, size }, board.added_as, away)
+      host = placed(
+        Solid { at: corner, size },
+        board.added_as,
+        if boards.size > 1 { away } else { Vector {} },
+      )
       pieces.push(host)
       for trim in board.trims { pieces += place_trim(trim, host, room) }
     }

@@ -17,6 +17,12 @@ pub fn Vector.on_paper(self) -> Point {
   Point { x: 0.83 * @x - 0.56 * @z, y: 0.22 * @x + 0.33 * @z - 0.92 * @y }
 }
 
+pub fn Point.distance_to(self, other: Point) -> F64 { (@x - other.x).hypot(@y - other.y) }
+
+pub fn Point.toward(self, other: Point, share: F64) -> Point {
+  Point { x: @x + (other.x - @x) * share, y: @y + (other.y - @y) * share }
+}
+
 pub data Solid { at: Vector = Vector {}, size: Vector }
 
 pub fn Solid.moved(self, shift: Vector) -> Solid { Solid { ..self, at: @at.plus(shift) } }
@@ -25,6 +31,11 @@ pub fn Solid.moved(self, shift: Vector) -> Solid { Solid { ..self, at: @at.plus(
 pub fn Solid.point(self, x: F64, y: F64, z: F64) -> Vector {
   @at.plus(Vector(@size.x * x, @size.y * y, @size.z * z))
 }
+
+pub fn Solid.middle(self) -> Point { @point(0.5, 0.5, 0.5).on_paper() }
+
+// Whether it's more like a post than a board.
+pub fn Solid.is_slender(self) -> Bool { max(@size.x, @size.z) < 60.0 }
 
 // A panel's size once it's turned the way that it goes in.
 pub fn standing(panel: Panel) -> Vector {
@@ -71,6 +82,9 @@ pub fn Frame.around(points: [Point], margin: F64) -> Frame {
     height: height + 2.0 * room,
   }
 }
+
+pub fn Frame.span(self) -> F64 { max(@width, @height) }
+pub fn Frame.middle(self) -> Point { Point { x: @left + @width / 2.0, y: @top + @height / 2.0 } }
 
 pub fn Frame.view_box(self) -> Text {
   [@left, @top, @width, @height].map(number => number.to_fixed(1)).join(" ")

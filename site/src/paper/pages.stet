@@ -1,4 +1,6 @@
 // A sheet of A4, and the inventory that's printed on the first one.
+import ../drawing/units { Unit }
+import ./diagrams { Assembled }
 import ../rules/sheet { Entry, Sheet }
 import ./figures { PartFigure, RealSize, ToolFigure }
 
@@ -11,7 +13,7 @@ pub view Paper(title: Str, number: Int, total: Int, children: view(), ...section
   </section>
 }
 
-pub view InventoryPage(title: Str, sheet: Sheet) {
+pub view InventoryPage(title: Str, sheet: Sheet, units: Map<Int, Unit>) {
   <Paper title={title} number={1} total={sheet.pages.size + 1} id="inventory">
     <div class="cover">
       <div>
@@ -23,6 +25,9 @@ pub view InventoryPage(title: Str, sheet: Sheet) {
           }
         </ul>
       </div>
+      if sheet.product is some(id) and units.get(id) is some(unit) {
+        <div class="easel"><Assembled unit={unit}/></div>
+      }
     </div>
     if sheet.inventory.is_empty() {
       <p class="hint">"The inventory fills itself in as you put parts into steps."</p>

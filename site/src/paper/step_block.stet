@@ -1,9 +1,11 @@
 // A step as it's printed.
 import icons { Icon }
+import ../drawing/units { Unit }
+import ./diagrams { Assembled, Exploded }
 import ../rules/sheet { Block, Comparison }
 import ./figures { PartFigure, RealSize, ToolFigure }
 
-pub view StepBlock(block: Block) {
+pub view StepBlock(block: Block, units: Map<Int, Unit>) {
   <div class="step" id="step-{block.number}">
     <div class="step-head">
       <h3 aria-label="Step {block.number}">{block.number}</h3>
@@ -14,9 +16,20 @@ pub view StepBlock(block: Block) {
     </div>
     <div class="step-body">
       <div class="step-notes">
-        if block.step.builds() or not block.step.tools.is_empty() { <Callout block={block}/> }
+        if block.step.builds() or not block.step.tools.is_empty() {
+          <Callout block={block} units={units}/>
+        }
         if not block.comparison.notes.is_empty() { <Lookalikes comparison={block.comparison}/> }
       </div>
+      if block.step.builds() and units.get(block.step.id) is some(unit) {
+        <div class="diagram">
+          <div class="easel"><Exploded unit={unit} block={block}/></div>
+          <p class="makes">
+            if block.is_product { "Finished: " } else { "Makes {block.step.repeat} × " }
+            <b>{block.name}</b>
+          </p>
+        </div>
+      }
     </div>
     if not block.step.caution.is_blank() {
       <p class="caution"><Icon name={icons.triangle_alert}/>{block.step.caution}</p>
@@ -24,13 +37,14 @@ pub view StepBlock(block: Block) {
   </div>
 }
 
-view Callout(block: Block) {
+view Callout(block: Block, units: Map<Int, Unit>) {
   <div class="callout">
     if block.step.repeat > 1 { <h4>"For each of the {block.step.repeat}"</h4> }
     <ul>
       for piece in block.pieces {
         <li>
           <b class="from-step">{piece.number}</b>
+          if units.get(piece.id) is some(unit) { <Assembled unit={unit}/> }
           <span class="what">{piece.name}</span>
           <b class="count">"{piece.count}×"</b>
         </li>

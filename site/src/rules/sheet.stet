@@ -6,7 +6,7 @@ import ./letters { letter }
 import ./lookalikes { comparison, look_alike }
 import ./manual { Manual }
 import ./parts { Fastener, Part }
-import ./steps { Step, Tool }
+import ./steps { Item, Step, Tool }
 import ./sums { used }
 
 // A line of the inventory, or of a step's callout.
@@ -29,9 +29,20 @@ pub data Block {
   comparison: Comparison,
 }
 
+// The letter or the step number that one of the callout's items goes by.
+pub fn Block.mark_of(self, item: Item) -> Text {
+  mark = match item {
+    :part(id) => @parts.first_where(entry => entry.part.id == id).map(entry => "{entry.letter}")
+    :built(id) => @pieces.first_where(piece => piece.id == id).map(piece => "{piece.number}")
+  }
+
+  mark else panic("it isn't in this callout")
+}
+
 pub data Sheet {
   inventory: List<Entry>,
   tools: List<Tool>,
+  product: Int?,
   comparison: Comparison,
   pages: List<List<Block>>,
 }
@@ -54,6 +65,7 @@ pub fn Sheet.of(manual: Manual) -> Sheet {
   tools = draft.steps().flat_map(step => step.tools)
   Sheet {
     tools: Tool.all.filter(tool => tools.has(tool)),
+    product: product(draft.steps()),
     comparison: compare(entries, entries),
     pages: draft.pages.map(page => page.steps.map(step => block(step, draft, entries))),
     inventory: entries,

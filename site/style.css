@@ -11,4 +11,9 @@
   --faint-ink: #6b655c;
   --rule: #d8d3ca;
   --pencil: #1f5fa8;
+  --desk: #e9e5dd;
+}
+
+@media (prefers-color-scheme: dark) {
+  :root { --desk: #2a2824 }
 }

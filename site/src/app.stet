@@ -1,22 +1,39 @@
-import ./drawing/units { units_of }
-import ./paper/pages { InventoryPage, Paper }
-import ./paper/step_block { StepBlock }
-import ./rules/example { cabinet }
-import ./rules/manual { Manual }
-import ./rules/sheet { Sheet }
+import widgets/shortcuts
+import widgets/toasts
+import widgets/tooltips
+import ./editor/desk { Desk }
+import ./editor/inspector { Inspector }
+import ./editor/toolbar { Toolbar }
+import ./editor/work
 
-const printed = Sheet.of(Manual.of(cabinet) catch _ { panic("the example keeps the rules") })
-const built = units_of(cabinet)
+type Shortcut = undo | redo
+
+const commands = [
+  shortcuts.Command { id: Shortcut.undo, label: "Undo", keys: "mod+z" },
+  shortcuts.Command { id: Shortcut.redo, label: "Redo", keys: "mod+shift+z" },
+  shortcuts.Command { id: Shortcut.redo, label: "Redo", keys: "mod+y" },
+]
+
+fn run(shortcut: Shortcut) {
+  match shortcut {
+    :undo => work.step_back()
+    :redo => work.step_forward()
+  }
+}
 
 view Page() {
-  <main class="desk">
-    <div class="papers">
-      <InventoryPage title={cabinet.title} sheet={printed} units={built}/>
-      for at, blocks in printed.pages key at {
-        <Paper title={cabinet.title} number={at + 2} total={printed.pages.size + 1}>
-          for block in blocks { <StepBlock block={block} units={built}/> }
-        </Paper>
-      }
-    </div>
-  </main>
+  var listener = shortcuts.Listener()
+
+  <div
+    class="app"
+    on.keydown={if @listener.press(event, commands) is some(shortcut) { run(shortcut) }}
+  >
+    <Toolbar/>
+    <Desk/>
+    <aside class="sidebar">
+      if work.selected is some(block) { <Inspector key={block.step.id} block={block}/> }
+    </aside>
+    <toasts.ToastList/>
+    <tooltips.Tooltips/>
+  </div>
 }

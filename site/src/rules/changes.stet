@@ -25,6 +25,17 @@ pub type StepChange =
   | add_tool(Tool)
   | remove_tool(Tool)
 
+// Whether both changes are typing in the same field.
+pub fn Change.types_on_from(self, earlier: Change) -> Bool {
+  match (self, earlier) {
+    (:retitle(_), :retitle(_)) => true
+    (:in_step(a, :text(_)), :in_step(b, :text(_))) => a == b
+    (:in_step(a, :caution(_)), :in_step(b, :caution(_))) => a == b
+    (:in_step(a, :makes(_)), :in_step(b, :makes(_))) => a == b
+    else => false
+  }
+}
+
 // A change is `stale` if what it names has gone, as when another tab has removed it.
 pub type ChangeError = stale | too_many
 

@@ -72,6 +72,8 @@ pub fn Sheet.of(manual: Manual) -> Sheet {
   }
 }
 
+pub fn Sheet.blocks(self) -> List<Block> { @pages.flat_map(page => page) }
+
 pub fn Sheet.entry(self, part: Int) -> read Entry? {
   @inventory.first_where(entry => entry.part.id == part)
 }

@@ -1,0 +1,123 @@
+// The form for the selected step.
+import icons { Icon }
+import widgets/toasts
+import ../rules/changes { StepChange }
+import ../rules/sheet { Block }
+import ../rules/steps { Count, Item, Repeat, max_count, max_repeat }
+import ./stepper { Stepper }
+import ./work
+
+pub view Inspector(block: Block) {
+  fn change(made: StepChange) { work.apply(:in_step(block.step.id, made)) }
+
+  fn set_repeat(times: Int) {
+    change(
+      :repeat(
+        Repeat.of(times) else return toasts.show("A step is done from 1 to {max_repeat} times.")
+      )
+    )
+  }
+
+  <section class="inspector" aria-label="Selected step">
+    <header><h2>"Step {block.number}"</h2></header>
+    <label>
+      "Instruction"
+      <textarea
+        id="instruction"
+        rows="2"
+        placeholder="What should the reader do?"
+        value={block.step.text}
+        on.input={change(:text(value))}
+      ></textarea>
+    </label>
+    <div class="makes-fields">
+      <label>
+        "Makes"
+        <input
+          placeholder="Assembly {block.number}"
+          value={block.step.makes}
+          on.input={change(:makes(value))}
+        />
+      </label>
+      <div class="repeat-field">
+        <span aria-hidden="true">"Times to do it"</span>
+        <Stepper
+          label="Times to do it"
+          number={block.step.repeat}
+          most={max_repeat}
+          on.set={set_repeat(value)}
+        />
+      </div>
+    </div>
+    <Uses block={block}/>
+    if not block.step.tools.is_empty() {
+      <div class="tool-chips">
+        for tool in block.step.tools {
+          <button
+            class="small"
+            aria-label="Take out {tool.label}"
+            on.click={change(:remove_tool(tool))}
+          >
+            {tool.label}<Icon name={icons.x}/>
+          </button>
+        }
+      </div>
+    }
+    <label>
+      "Caution"
+      <input placeholder="None" value={block.step.caution} on.input={change(:caution(value))}/>
+    </label>
+  </section>
+}
+
+view Uses(block: Block) {
+  <div class="uses" tabindex="-1">
+    <h3>
+      if block.step.repeat > 1 { "Uses, each time" } else { "Uses" }
+    </h3>
+    if not block.step.builds() {
+      <p class="muted">
+        "Nothing yet. Drag something from the tray onto this step, or click it there."
+      </p>
+    }
+    <ul>
+      for piece in block.pieces {
+        <UseRow step={block.step.id} item={:built(piece.id)} name={piece.name} count={piece.count}>
+          <b class="from-step">{piece.number}</b>
+        </UseRow>
+      }
+      for entry in block.parts key entry.part.id {
+        <UseRow
+          step={block.step.id}
+          item={:part(entry.part.id)}
+          name={entry.part.label()}
+          count={entry.count}
+        >
+          <b class="letter">{entry.letter}</b>
+        </UseRow>
+      }
+    </ul>
+  </div>
+}
+
+view UseRow(step: Int, item: Item, name: Str, count: Int, children: view()) {
+  fn set_count(number: Int) {
+    valid =
+      Count.of(number) else return toasts.show("A step uses from 1 to {max_count} of a thing.")
+    work.apply(:in_step(step, :set_count(item, valid)))
+  }
+
+  <li>
+    children()
+    <span class="name">{name}</span>
+    <Stepper label="Count of {name}" number={count} most={max_count} on.set={set_count(value)}/>
+    <button
+      class="ghost icon small"
+      aria-label="Take out {name}"
+      data-tip="Take out"
+      on.click={work.apply(:in_step(step, :take_out(item)))}
+    >
+      <Icon name={icons.x}/>
+    </button>
+  </li>
+}

@@ -1,0 +1,71 @@
+// The manual that's being written. Every edit comes through here, and is saved at once.
+import storage
+import extra/undo
+import widgets/toasts
+import ../drawing/units { units_of }
+import ../rules/changes { Change }
+import ../rules/draft { Draft }
+import ../rules/example { cabinet }
+import ../rules/manual { Manual }
+import ../rules/sheet { Sheet }
+
+live saved =
+  storage.slot("sheet", cabinet, from_text: read_saved, on.outside_change: forget_history())
+
+live current = Manual.of(@saved.value) catch _ { panic("only manuals are saved") }
+
+pub live written = @current.draft
+pub live printed = Sheet.of(@current)
+pub live models = units_of(@written)
+pub live title = if @written.title.is_blank() { "Untitled" } else { @written.title.trim() }
+
+var history = undo.History<Draft>.new(max_steps: 200)
+pub live can_undo = @history.can_undo()
+pub live can_redo = @history.can_redo()
+
+// The latest edit, which lets a burst of typing be one step to undo.
+var last_change: Change? = none
+
+var chosen_id: Int? = none
+
+// The step that's being worked on. There's always one, unless the sheet has no steps.
+pub live selected =
+  @printed.blocks().first_where(block => block.step.id == @chosen_id) else @printed.blocks().first()
+
+pub fn select(id: Int) { @chosen_id = id }
+
+fn read_saved(text: Str) -> Draft? {
+  (Manual.read(text) catch _ { return none }).draft
+}
+
+// Makes a change, or else tells the writer why not and returns false.
+pub fn apply(change: Change) -> ignorable Bool {
+  next = @current.after(change) catch refusal {
+    toasts.show("Not changed. {refusal.reason}", duration: 8s)
+    return false
+  }
+
+  if next == @current { return true }
+  if not (@last_change is some(last) and change.types_on_from(last)) { @history.record(@written) }
+  @last_change = change
+  @saved.set(next.draft)
+  true
+}
+
+pub fn step_back() {
+  var restored = copy @written
+  if @history.undo(edit restored) { @saved.set(restored) }
+  @last_change = none
+}
+
+pub fn step_forward() {
+  var restored = copy @written
+  if @history.redo(edit restored) { @saved.set(restored) }
+  @last_change = none
+}
+
+// After another tab has saved, Undo here would erase that tab's work.
+fn forget_history() {
+  @history.clear()
+  @last_change = none
+}

@@ -1,0 +1,37 @@
+import test_tabs { css, open_tab }
+
+with test_tabs
+
+test "a burst of typing is one step to undo, and can be redone" {
+  tab = open_tab("/")
+  tab.type("Product name", "Alder")
+  tab.click("Count of Runner: one more")
+  tab.press("ctrl+z")
+  expect tab.value("Count of Runner") == "4" and tab.value("Product name") == "Alder"
+  tab.click("Undo")
+  expect tab.texts(css(".cover h2")) == ["Linden four-drawer cabinet"] and tab.is_disabled("Undo")
+  tab.click("Redo")
+  expect tab.texts(css(".cover h2")) == ["Alder"]
+}
+
+test "the sheet is still there after a reload" {
+  tab = open_tab("/")
+  tab.click("Count of Runner: one less")
+  tab.reload()
+  expect tab.texts(css(".bag li"))[0] == "B 6× Runner"
+}
+
+test "two tabs share the sheet, and neither can undo the other's work" {
+  (first, second) = (open_tab("/"), open_tab("/"))
+  first.click("Count of Runner: one more")
+  second.click("Count of Runner: one more")
+  expect first.value("Count of Runner") == "6" and first.is_disabled("Undo")
+}
+
+test "work goes on when the browser has no room to save it" {
+  tab = open_tab("/")
+  tab.set_storage_full(true)
+  tab.click("Count of Runner: one more")
+  tab.click("Count of Runner: one more")
+  expect tab.texts(css(".bag li"))[0] == "B 12× Runner"
+}

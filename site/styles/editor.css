@@ -40,3 +40,10 @@
 .stepper { display: flex; align-items: center; border: 1px solid var(--input); border-radius: var(--radius) }
 .stepper input { width: 2.4em; min-height: 0; height: 26px; padding: 0; border: 0; background: none; box-shadow: none; font-weight: 600; text-align: center }
 aside .letter, dialog .letter { background: var(--foreground); color: var(--background) }
+
+.paper .steps { display: flex; flex: 1; flex-direction: column; gap: 0 }
+.paper .steps > li { position: relative; display: flex; align-items: stretch; margin: 0; padding: 0; border: 0; background: #fff; color: inherit; break-inside: avoid }
+.paper .steps > li:has(.exploded) { flex: 1 1 0 }
+.empty-page { position: absolute; inset: 3em; display: grid; place-content: start center; justify-items: center; gap: 12px; padding-top: 8em; border: 2px dashed var(--rule); border-radius: 1em; color: var(--faint-ink); font-size: 14px }
+#new-page { height: 72px; border: 2px dashed var(--input) }
+.steps .sortable-handle { position: absolute; top: 1em; left: -3.1em; z-index: 1; width: 2.2em; min-width: 0; height: 3em; margin: 0; color: var(--faint-ink); font-size: inherit }

@@ -1,6 +1,7 @@
 // The form for the selected step.
 import icons { Icon }
 import widgets/toasts
+import ./commands
 import ../rules/changes { StepChange }
 import ../rules/sheet { Block }
 import ../rules/steps { Count, Item, Repeat, max_count, max_repeat }
@@ -19,7 +20,17 @@ pub view Inspector(block: Block) {
   }
 
   <section class="inspector" aria-label="Selected step">
-    <header><h2>"Step {block.number}"</h2></header>
+    <header>
+      <h2>"Step {block.number}"</h2>
+      <button
+        class="ghost icon small"
+        aria-label="Delete step"
+        data-tip="Delete step"
+        on.click={commands.delete_step(block)}
+      >
+        <Icon name={icons.trash_2}/>
+      </button>
+    </header>
     <label>
       "Instruction"
       <textarea

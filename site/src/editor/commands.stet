@@ -1,0 +1,33 @@
+// Edits that take more than one change, or that tell the writer what they did.
+import widgets/toasts
+import ../rules/draft { Slot }
+import ../rules/sheet { Block }
+import ../rules/steps { Repeat, Step }
+import ./work
+
+// The blocks in the tray. They differ only in how a step starts out.
+pub table Template | label: Str | repeat: Repeat | caution: Str {
+  step             | "Step"     | 1              | ""
+  repeated         | "Repeated" | 2              | ""
+  warning          | "Warning"  | 1              | "Read this before you go on."
+}
+
+pub fn add_step(template: Template, slot: Slot) {
+  id = work.written.new_step_id()
+  step = Step { id, repeat: template.repeat, caution: template.caution }
+  if work.apply(:add_step(step, slot)) { go_to_step(id) }
+}
+
+pub fn go_to_step(id: Int) {
+  work.select(id)
+  Window.scroll_into_view("step-{work.written.number_of(id)}")
+}
+
+pub fn delete_step(block: Block) {
+  was_used = work.written.steps().any(step => step.needs(:built(block.step.id)) > 0)
+  if not work.apply(:remove_step(block.step.id)) { return }
+  if work.written.steps().get(block.number - 2) is some(previous) { work.select(previous.id) }
+  if was_used {
+    toasts.show("{block.name} was also taken out of the later steps that used it.")
+  }
+}

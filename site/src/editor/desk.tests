@@ -1,0 +1,46 @@
+import test_tabs { BrowserTab, css, open_tab }
+
+with test_tabs
+
+fn move_up(tab: BrowserTab, number: Int, places: Int) {
+  tab.press_in("Move step {number}", "space")
+  for _ in 0..places { tab.press("up") }
+  tab.press("space")
+}
+
+test "moving a step renumbers the steps and letters the parts afresh" {
+  tab = open_tab("/")
+  move_up(tab, 4, 1)
+  expect tab.texts(css("#step-3 .callout li"))
+    == ["H Drawer side 2×", "J Drawer base 1×", "K Drawer back 1×", "L Screw 4 × 35 6×"]
+  expect tab.texts(css("#step-6 .callout li")) == ["4 Carcass 1×", "5 Drawer 4×"]
+  expect tab.texts(css("#step-5 .lookalikes p")) == ["R is 5 mm shorter than L."]
+}
+
+test "a step can't be moved ahead of what it uses" {
+  tab = open_tab("/")
+  move_up(tab, 2, 1)
+  expect tab.is_visible("Not changed. Side with runners would be used before it's built.")
+  expect tab.texts(css(".makes"))[..2] == ["Makes 2 × Side with runners", "Makes 1 × Frame"]
+}
+
+test "deleting a step takes its subassembly out of later ones, and Undo puts it all back" {
+  tab = open_tab("/")
+  tab.click(css("#step-5"))
+  tab.click("Delete step")
+  expect tab.is_visible("Drawer was also taken out of the later steps that used it.")
+  expect tab.texts(css("#step-5 .callout li")) == ["3 Carcass 1×"]
+  expect tab.texts(css(".inspector h2")) == ["Step 4"]
+  tab.click("Undo")
+  expect tab.texts(css("#step-6 .callout li")) == ["3 Carcass 1×", "5 Drawer 4×"]
+}
+
+test "a new page can be given a step, or removed while it's empty" {
+  tab = open_tab("/")
+  tab.click("Add a page")
+  tab.click("Add a page")
+  tab.click("Add a step to page 6")
+  tab.click("Remove page 5")
+  expect tab.texts(css(".folio")).last() == "5 / 5"
+  expect tab.texts(css("#leaf-3 h3")) == ["7"] and tab.texts(css(".inspector h2")) == ["Step 7"]
+}

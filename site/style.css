@@ -2,6 +2,7 @@
 @import "./styles/figures.css";
 @import "./styles/paper.css";
 @import "./styles/editor.css";
+@import "./styles/tray.css";
 
 @palette { color: #1f5fa8; gray: warm }
 

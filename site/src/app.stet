@@ -1,6 +1,7 @@
 import widgets/shortcuts
 import widgets/toasts
 import widgets/tooltips
+import ./editor/tray { Tray }
 import ./editor/desk { Desk }
 import ./editor/inspector { Inspector }
 import ./editor/toolbar { Toolbar }
@@ -29,6 +30,7 @@ view Page() {
     on.keydown={if @listener.press(event, commands) is some(shortcut) { run(shortcut) }}
   >
     <Toolbar/>
+    <Tray/>
     <Desk/>
     <aside class="sidebar">
       if work.selected is some(block) { <Inspector key={block.step.id} block={block}/> }

@@ -39,7 +39,7 @@
 .tool-chips button { border-radius: 1em }
 .stepper { display: flex; align-items: center; border: 1px solid var(--input); border-radius: var(--radius) }
 .stepper input { width: 2.4em; min-height: 0; height: 26px; padding: 0; border: 0; background: none; box-shadow: none; font-weight: 600; text-align: center }
-aside .letter, dialog .letter { background: var(--foreground); color: var(--background) }
+.sidebar .letter, dialog .letter { background: var(--foreground); color: var(--background) }
 
 .paper .steps { display: flex; flex: 1; flex-direction: column; gap: 0 }
 .paper .steps > li { position: relative; display: flex; align-items: stretch; margin: 0; padding: 0; border: 0; background: #fff; color: inherit; break-inside: avoid }

@@ -1,8 +1,9 @@
 // Edits that take more than one change, or that tell the writer what they did.
 import widgets/toasts
+import ../rules/changes { Change }
 import ../rules/draft { Slot }
 import ../rules/sheet { Block }
-import ../rules/steps { Repeat, Step }
+import ../rules/steps { Item, Repeat, Step, Tool }
 import ./work
 
 // The blocks in the tray. They differ only in how a step starts out.
@@ -10,6 +11,29 @@ pub table Template | label: Str | repeat: Repeat | caution: Str {
   step             | "Step"     | 1              | ""
   repeated         | "Repeated" | 2              | ""
   warning          | "Warning"  | 1              | "Read this before you go on."
+}
+
+// Something from the tray.
+pub type Cargo = block(Template) | item(Item) | tool(Tool)
+
+// A block goes after the selected step, and anything else goes into it.
+pub fn add_at_selection(cargo: Cargo) {
+  if cargo is :block(template) {
+    return add_step(template, work.written.slot_after(work.selected?.step.id))
+  }
+
+  if work.selected is none { add_step(:step, work.written.slot_after(none)) }
+  id = work.selected?.step.id else return
+  if work.apply(cargo.change_to(id) else return) { go_to_step(id) }
+}
+
+// The change that puts this into a step. A block doesn't go into one.
+pub fn Cargo.change_to(self, step: Int) -> Change? {
+  match self {
+    :block(_) => none
+    :item(item) => Change.in_step(step, :add_one(item))
+    :tool(tool) => Change.in_step(step, :add_tool(tool))
+  }
 }
 
 pub fn add_step(template: Template, slot: Slot) {

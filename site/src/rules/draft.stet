@@ -27,6 +27,18 @@ pub fn Draft.slot_of(self, id: Int) -> Slot? {
   none
 }
 
+const steps_to_a_page = 3
+
+// Where a new step goes, to follow this one or else to come first. It starts a new page if the
+// last one is full.
+pub fn Draft.slot_after(self, id: Int?) -> Slot {
+  first = Slot { page: 0, index: 0 }
+  slot = @slot_of(id else return first) else return first
+  is_last = slot.page + 1 == @pages.size and slot.index + 1 == @pages[slot.page].steps.size
+  if is_last and slot.index + 1 >= steps_to_a_page { return Slot { page: @pages.size, index: 0 } }
+  Slot { ..slot, index: slot.index + 1 }
+}
+
 pub fn Draft.step(self, id: Int) -> edit Step? {
   slot = try @slot_of(id)
   @pages[slot.page].steps[slot.index]

@@ -1,0 +1,107 @@
+// Everything that can go on a page or into a step.
+import icons { Icon }
+import widgets/tabs
+import ../paper/diagrams { Assembled }
+import ../paper/figures { PartFigure, ToolFigure }
+import ../rules/bench { on_bench }
+import ../rules/parts { Part }
+import ../rules/sheet { Block }
+import ../rules/steps { Tool }
+import ./commands { Cargo, Template }
+import ./work
+
+table Shelf | label: Str {
+  parts     | "Parts"
+  built     | "Built"
+  tools     | "Tools"
+}
+
+pub view Tray() {
+  var shelf = Shelf.parts
+
+  <aside class="tray" aria-label="Tray">
+    <div class="blocks">
+      <p class="tray-hint">"Drag a block onto a page"</p>
+      <div class="tiles">
+        for template in Template.all { <BlockTile template={template}/> }
+      </div>
+    </div>
+    <tabs.Tabs
+      id="shelves"
+      aria-label="Things to use"
+      items={Shelf.all}
+      selected={@shelf}
+      on.select={@shelf = value}
+    >
+      view label(tab) { {tab.label} }
+    </tabs.Tabs>
+    <tabs.Panel id="shelves" class="shelf">
+      if work.selected is some(block) {
+        <p class="tray-hint">"Drag into a step, or click to add to step {block.number}"</p>
+      }
+      <div class="tiles">
+        match @shelf {
+          :parts => for part in work.written.parts { <PartTile part={part}/> }
+          :built => <BuiltTiles/>
+          :tools => for tool in Tool.all {
+            <Tile cargo={:tool(tool)} name={tool.label}><ToolFigure tool={tool}/></Tile>
+          }
+        }
+      </div>
+    </tabs.Panel>
+  </aside>
+}
+
+view Tile(cargo: Cargo, name: Str, children: view()) {
+  <button class="plain tile" aria-label="Add {name}" on.click={commands.add_at_selection(cargo)}>
+    <span class="name">{name}</span>
+    children()
+  </button>
+}
+
+view BlockTile(template: Template) {
+  <Tile cargo={:block(template)} name={template.label}>
+    match template {
+      :step => <Icon name={icons.square_plus}/>
+      :repeated => <Icon name={icons.repeat}/>
+      :warning => <Icon name={icons.triangle_alert}/>
+    }
+  </Tile>
+}
+
+view PartTile(part: Part) {
+  live left = part.packed - (work.printed.entry(part.id)?.count else 0)
+
+  <Tile cargo={:item(:part(part.id))} name={part.label()}>
+    <PartFigure shape={part.shape}/>
+    if work.printed.entry(part.id) is some(entry) { <b class="letter">{entry.letter}</b> }
+    if @left > 0 {
+      <small class="spare">"{@left} left"</small>
+    } else if @left < 0 {
+      <small class="short">"{-@left} short"</small>
+    } else {
+      <small>"none left"</small>
+    }
+  </Tile>
+}
+
+view BuiltTiles() {
+  live builders = work.printed.blocks().filter(block => block.step.builds())
+
+  if @builders.is_empty() {
+    <p class="muted">
+      "Once a step uses some parts, what it builds appears here, for later steps to use."
+    </p>
+  }
+  for block in @builders key block.step.id { <BuiltTile block={block}/> }
+}
+
+view BuiltTile(block: Block) {
+  live left = on_bench(work.written.steps(), block.step.id)
+
+  <Tile cargo={:item(:built(block.step.id))} name={block.name}>
+    if work.models.get(block.step.id) is some(unit) { <Assembled unit={unit}/> }
+    <b class="from-step">{block.number}</b>
+    if @left > 0 { <small class="spare">"{@left} left"</small> } else { <small>"used up"</small> }
+  </Tile>
+}

@@ -1,0 +1,43 @@
+import test_tabs { css, open_tab, role }
+
+with test_tabs
+
+test "a click adds a part to the selected step, and its tile counts down" {
+  tab = open_tab("/")
+  tab.click(css("#step-6"))
+  expect tab.texts("Add Wall bracket") == ["Wall bracket 2 left"]
+  for _ in 0..2 { tab.click("Add Wall bracket") }
+  expect tab.texts("Add Wall bracket") == ["Wall bracket T none left"]
+  tab.click("Add Wall bracket")
+  expect tab.texts("Add Wall bracket") == ["Wall bracket T 1 short"]
+  expect tab.texts(css("#step-6 .callout li")).last() == "T Wall bracket 3×"
+}
+
+test "a tool that's added twice is listed once" {
+  tab = open_tab("/")
+  tab.click(role(:tab, "Tools"))
+  tab.double_click("Add Drill")
+  expect tab.texts(css("#step-1 .tool")) == ["Cross screwdriver", "Drill"]
+}
+
+test "a subassembly is refused before it's built and after it's used up" {
+  tab = open_tab("/")
+  tab.click(role(:tab, "Built"))
+  expect tab.texts(css(".shelf .tile"))[4..] == ["Drawer 5 used up", "Cabinet 6 1 left"]
+  tab.click("Add Cabinet")
+  expect tab.is_visible("Not changed. Cabinet would be used before it's built.")
+  tab.click(css("#step-6"))
+  tab.click("Add Frame")
+  expect tab.is_visible("Not changed. Step 6 would need 1 × Frame, which is used up by step 3.")
+  expect tab.is_disabled("Undo")
+}
+
+test "a block goes after the selected step, and starts a page when the last is full" {
+  tab = open_tab("/")
+  tab.click(css("#step-6"))
+  tab.click("Add Warning")
+  tab.click("Add Repeated")
+  expect tab.texts(css("#leaf-2 h3")) == ["5", "6", "7"] and tab.texts(css("#leaf-3 h3")) == ["8"]
+  expect tab.texts(css("#step-7 .caution")) == ["Read this before you go on."]
+  expect tab.texts(css("#step-8 .repeat")) == ["2×"]
+}

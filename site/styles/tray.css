@@ -1,0 +1,25 @@
+.tray { display: flex; grid-area: tray; flex-direction: column; min-height: 0; border-right: 1px solid var(--border) }
+.tray .blocks { padding: 12px 14px 6px }
+.tray [role=tablist] { flex: none; margin: 0; padding-inline: 14px }
+.tray [role=tab] { flex: 1; justify-content: center }
+.shelf { flex: 1; overflow: auto; margin: 0; padding: 10px 14px 16px }
+.tray-hint { margin: 0 0 8px; color: var(--muted-foreground); font-size: 12px }
+.tiles { display: grid; grid-template-columns: repeat(3, minmax(0, 1fr)); gap: 6px }
+.tiles > p { grid-column: 1 / -1 }
+
+/* A tile is a scrap of the paper, so it stays white in dark mode. */
+.tile {
+  position: relative; display: flex; flex-direction: column; align-items: center; justify-content: start; gap: 1px;
+  width: 100%; height: 100%; padding: 7px 2px 5px; border: 1px solid var(--rule); border-radius: 8px;
+  background: #fff; color: var(--ink); font-size: 11.5px; line-height: 1.2; text-align: center;
+  cursor: grab; user-select: none; --figure-width: 46px; --figure-height: 36px;
+}
+.tile:hover { border-color: var(--pencil); box-shadow: 0 2px 6px #0002 }
+.tile > :is(.figure, svg) { order: -1; margin-bottom: 3px }
+.tile > svg { width: 20px; height: 20px; color: var(--pencil) }
+.tile > b { position: absolute; top: 3px; left: 3px }
+.tile .name { font-weight: 600; overflow-wrap: anywhere }
+.tile .solid { stroke-width: .4 }
+.tile small { margin-top: auto; padding: 1px 6px; border-radius: 1em; color: var(--faint-ink); font-size: 11px }
+.tile .spare { background: #dcebfb; color: #174a85; font-weight: 700 }
+.tile .short { background: #fde0dc; color: #a3261a; font-weight: 700 }

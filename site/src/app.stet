@@ -1,6 +1,7 @@
 import widgets/shortcuts
 import widgets/toasts
 import widgets/tooltips
+import ./editor/carrying { Carried }
 import ./editor/tray { Tray }
 import ./editor/desk { Desk }
 import ./editor/inspector { Inspector }
@@ -27,6 +28,7 @@ view Page() {
 
   <div
     class="app"
+    on.keydown.escape={carrying.let_go()}
     on.keydown={if @listener.press(event, commands) is some(shortcut) { run(shortcut) }}
   >
     <Toolbar/>
@@ -35,6 +37,7 @@ view Page() {
     <aside class="sidebar">
       if work.selected is some(block) { <Inspector key={block.step.id} block={block}/> }
     </aside>
+    <Carried/>
     <toasts.ToastList/>
     <tooltips.Tooltips/>
   </div>

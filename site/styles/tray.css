@@ -23,3 +23,17 @@
 .tile small { margin-top: auto; padding: 1px 6px; border-radius: 1em; color: var(--faint-ink); font-size: 11px }
 .tile .spare { background: #dcebfb; color: #174a85; font-weight: 700 }
 .tile .short { background: #fde0dc; color: #a3261a; font-weight: 700 }
+
+/* Dragging from the tray */
+.carried {
+  position: fixed; z-index: 10; display: grid; width: max-content; max-width: 260px; margin: 12px; padding: 7px 12px;
+  border-radius: 8px; background: var(--ink); box-shadow: 0 8px 24px #0004; color: #fff; line-height: 1.3; pointer-events: none;
+}
+.carried small { color: inherit }
+.carried.refused { background: #a3261a }
+.selectable.accepting::after { border-color: #1c7c45; background: #1c7c4514 }
+.selectable.refusing::after { border-color: #a3261a; background: #a3261a14 }
+.receiving { outline: 2px solid var(--pencil) }
+.gap-above::before, li:last-child .gap-below::before { content: ""; position: absolute; inset-inline: -1.5em; z-index: 1; height: 6px; border-radius: 3px; background: var(--pencil) }
+.gap-above::before { top: -2px }
+.gap-below::before { bottom: -2px }

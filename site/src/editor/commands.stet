@@ -23,7 +23,10 @@ pub fn add_at_selection(cargo: Cargo) {
   }
 
   if work.selected is none { add_step(:step, work.written.slot_after(none)) }
-  id = work.selected?.step.id else return
+  add_to_step(cargo, work.selected?.step.id else return)
+}
+
+pub fn add_to_step(cargo: Cargo, id: Int) {
   if work.apply(cargo.change_to(id) else return) { go_to_step(id) }
 }
 

@@ -1,6 +1,7 @@
 // The pages, laid out to be worked on.
 import icons { Icon }
 import extra/sortable
+import ./carrying
 import ../paper/pages { InventoryPage, Paper }
 import ../paper/step_block { StepBlock }
 import ../rules/draft { Slot }
@@ -13,6 +14,8 @@ fn move_step(move: sortable.Move<Int>) {
   work.apply(:move_step(move.id, Slot { page: move.to.list, index: move.to.index }))
 }
 
+fn is_receiving(at: Int) -> Bool { carrying.target is some(:slot(slot)) and slot.page == at }
+
 pub view Desk() {
   live board = sortable.board(
     work.printed.pages,
@@ -21,7 +24,7 @@ pub view Desk() {
     on.move: move_step(value),
   )
 
-  <main class="desk">
+  <main class="desk" id="desk">
     <div class="papers">
       <InventoryPage title={work.title} sheet={work.printed} units={work.models}/>
       for at, leaf in work.written.pages {
@@ -30,6 +33,7 @@ pub view Desk() {
           number={at + 2}
           total={work.written.pages.size + 1}
           id="leaf-{at}"
+          class.receiving={is_receiving(at)}
         >
           <sortable.Column
             board={@board}
@@ -43,7 +47,12 @@ pub view Desk() {
           if leaf.steps.is_empty() { <EmptyPage at={at} id={leaf.id}/> }
         </Paper>
       }
-      <button id="new-page" class="ghost" on.click={work.apply(:add_page)}>
+      <button
+        id="new-page"
+        class.receiving={is_receiving(work.written.pages.size)}
+        class="ghost"
+        on.click={work.apply(:add_page)}
+      >
         <Icon name={icons.file_plus}/>"Add a page"
       </button>
     </div>
@@ -52,8 +61,20 @@ pub view Desk() {
 
 view Selectable(block: Block) {
   live is_selected = work.selected?.step.id == block.step.id
+  live is_target = carrying.target == :step(block.step.id)
+  live slot = work.written.slot_of(block.step.id)
 
-  <div class="selectable" class.selected={@is_selected} on.click={work.select(block.step.id)}>
+  <div
+    class="selectable"
+    class.selected={@is_selected}
+    class.accepting={@is_target and carrying.objection is none}
+    class.refusing={@is_target and carrying.objection is not none}
+    class.gap-above={@slot is some(own) and carrying.target == :slot(own)}
+    class.gap-below={
+      @slot is some(own) and carrying.target == :slot(Slot { ..own, index: own.index + 1 })
+    }
+    on.click={work.select(block.step.id)}
+  >
     <button class="sr-only" aria-pressed={@is_selected} on.click={work.select(block.step.id)}>
       "Select step {block.number}"
     </button>

@@ -1,6 +1,7 @@
 // Everything that can go on a page or into a step.
 import icons { Icon }
 import widgets/tabs
+import ./carrying { Load }
 import ../paper/diagrams { Assembled }
 import ../paper/figures { PartFigure, ToolFigure }
 import ../rules/bench { on_bench }
@@ -53,7 +54,13 @@ pub view Tray() {
 }
 
 view Tile(cargo: Cargo, name: Str, children: view()) {
-  <button class="plain tile" aria-label="Add {name}" on.click={commands.add_at_selection(cargo)}>
+  <button
+    class="plain tile"
+    aria-label="Add {name}"
+    on.click={commands.add_at_selection(cargo)}
+    on.pointerdown={carrying.press(Load { cargo, name }, event.handle)}
+    on.touchmove={if carrying.is_dragging { event.prevent_default() }}
+  >
     <span class="name">{name}</span>
     children()
   </button>

@@ -52,6 +52,11 @@ pub fn apply(change: Change) -> ignorable Bool {
   true
 }
 
+pub fn objection_to(change: Change) -> Text? {
+  _ = @current.after(change) catch refusal { return refusal.reason }
+  none
+}
+
 pub fn step_back() {
   var restored = copy @written
   if @history.undo(edit restored) { @saved.set(restored) }

@@ -3,6 +3,7 @@
 @import "./styles/paper.css";
 @import "./styles/editor.css";
 @import "./styles/tray.css";
+@import "./styles/dialogs.css";
 
 @palette { color: #1f5fa8; gray: warm }
 

@@ -1,6 +1,7 @@
 import widgets/shortcuts
 import widgets/toasts
 import widgets/tooltips
+import ./editor/part_form { PartDialog }
 import ./editor/carrying { Carried }
 import ./editor/tray { Tray }
 import ./editor/desk { Desk }
@@ -38,6 +39,7 @@ view Page() {
       if work.selected is some(block) { <Inspector key={block.step.id} block={block}/> }
     </aside>
     <Carried/>
+    <PartDialog/>
     <toasts.ToastList/>
     <tooltips.Tooltips/>
   </div>

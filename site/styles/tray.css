@@ -23,6 +23,14 @@
 .tile small { margin-top: auto; padding: 1px 6px; border-radius: 1em; color: var(--faint-ink); font-size: 11px }
 .tile .spare { background: #dcebfb; color: #174a85; font-weight: 700 }
 .tile .short { background: #fde0dc; color: #a3261a; font-weight: 700 }
+.new-part { grid-column: 1 / -1 }
+.part-tile { position: relative }
+.edit-part { position: absolute; top: 1px; right: 1px; display: grid; place-items: center; width: 24px; height: 24px; border-radius: 7px; color: var(--faint-ink) }
+.edit-part:hover { background: #dcebfb }
+.edit-part svg { width: 13px; height: 13px }
+@media (hover: hover) {
+  .part-tile:not(:hover, :focus-within) .edit-part { opacity: 0 }
+}
 
 /* Dragging from the tray */
 .carried {

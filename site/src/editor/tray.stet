@@ -1,6 +1,7 @@
 // Everything that can go on a page or into a step.
 import icons { Icon }
 import widgets/tabs
+import ./part_form
 import ./carrying { Load }
 import ../paper/diagrams { Assembled }
 import ../paper/figures { PartFigure, ToolFigure }
@@ -42,7 +43,7 @@ pub view Tray() {
       }
       <div class="tiles">
         match @shelf {
-          :parts => for part in work.written.parts { <PartTile part={part}/> }
+          :parts => <PartTiles/>
           :built => <BuiltTiles/>
           :tools => for tool in Tool.all {
             <Tile cargo={:tool(tool)} name={tool.label}><ToolFigure tool={tool}/></Tile>
@@ -74,6 +75,28 @@ view BlockTile(template: Template) {
       :warning => <Icon name={icons.triangle_alert}/>
     }
   </Tile>
+}
+
+view PartTiles() {
+  <button class="new-part" on.click={part_form.open_new()}>
+    <Icon name={icons.plus}/>"New part"
+  </button>
+  if work.written.parts.is_empty() {
+    <p class="muted">"The box is empty. List its panels, screws and fittings here."</p>
+  }
+  for part in work.written.parts {
+    <div class="part-tile">
+      <PartTile part={part}/>
+      <button
+        class="plain edit-part"
+        aria-label="Edit {part.label()}"
+        data-tip="Edit"
+        on.click={part_form.open(part.id)}
+      >
+        <Icon name={icons.pencil}/>
+      </button>
+    </div>
+  }
 }
 
 view PartTile(part: Part) {

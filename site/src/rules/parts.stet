@@ -9,13 +9,13 @@ pub type Tenths = Decimal(1)
 pub type Diameter = Tenths where 1 <= it <= 16, "must be from 1 to 16 mm"
 
 // Where a panel goes, which is all that the drawings need to know to put it in place.
-pub table Place | label: Str        | length_label: Str | width_label: Str {
-  side          | "Side or divider" | "Height"          | "Depth"
-  top           | "Top"             | "Width"           | "Depth"
-  bottom        | "Bottom"          | "Width"           | "Depth"
-  shelf         | "Shelf"           | "Width"           | "Depth"
-  back          | "Back"            | "Width"           | "Height"
-  front         | "Front or door"   | "Width"           | "Height"
+pub table Place | label: Str      | length_label: Str | width_label: Str {
+  side          | "Side"          | "Height"          | "Depth"
+  top           | "Top"           | "Width"           | "Depth"
+  bottom        | "Bottom"        | "Width"           | "Depth"
+  shelf         | "Shelf"         | "Width"           | "Depth"
+  back          | "Back"          | "Width"           | "Height"
+  front         | "Front or door" | "Width"           | "Height"
 }
 
 pub table FastenerKind | label: Str          | is_screw: Bool {

@@ -1,6 +1,7 @@
 import widgets/shortcuts
 import widgets/toasts
 import widgets/tooltips
+import ./editor/checks { Checks }
 import ./editor/part_form { PartDialog }
 import ./editor/carrying { Carried }
 import ./editor/tray { Tray }
@@ -37,6 +38,7 @@ view Page() {
     <Desk/>
     <aside class="sidebar">
       if work.selected is some(block) { <Inspector key={block.step.id} block={block}/> }
+      <Checks/>
     </aside>
     <Carried/>
     <PartDialog/>

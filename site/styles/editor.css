@@ -47,3 +47,10 @@
 .empty-page { position: absolute; inset: 3em; display: grid; place-content: start center; justify-items: center; gap: 12px; padding-top: 8em; border: 2px dashed var(--rule); border-radius: 1em; color: var(--faint-ink); font-size: 14px }
 #new-page { height: 72px; border: 2px dashed var(--input) }
 .steps .sortable-handle { position: absolute; top: 1em; left: -3.1em; z-index: 1; width: 2.2em; min-width: 0; height: 3em; margin: 0; color: var(--faint-ink); font-size: inherit }
+
+.checks { flex: none; max-height: 32%; overflow: auto; margin-top: auto; padding: 12px 16px 14px; border-top: 1px solid var(--border); background: var(--warning-soft) }
+.checks.ready { background: var(--success-soft) }
+.checks h2 { display: flex; align-items: center; gap: 8px; margin-bottom: 6px; font-size: 15px }
+.checks ul { display: grid; gap: 8px; margin: 0; padding: 0 }
+.checks li { display: flex; align-items: center; gap: 8px; margin: 0 }
+.checks p { flex: 1; margin: 0; font-size: 13px; line-height: 1.35; overflow-wrap: anywhere }

@@ -2,6 +2,7 @@
 import storage
 import extra/undo
 import widgets/toasts
+import ../rules/report { report }
 import ../drawing/units { units_of }
 import ../rules/changes { Change }
 import ../rules/draft { Draft }
@@ -16,6 +17,7 @@ live current = Manual.of(@saved.value) catch _ { panic("only manuals are saved")
 
 pub live written = @current.draft
 pub live printed = Sheet.of(@current)
+pub live findings = report(@written)
 pub live models = units_of(@written)
 pub live title = if @written.title.is_blank() { "Untitled" } else { @written.title.trim() }
 

@@ -1,6 +1,8 @@
+import widgets/dialog
 import widgets/shortcuts
 import widgets/toasts
 import widgets/tooltips
+import ./editor/printing { PrintedReport }
 import ./editor/checks { Checks }
 import ./editor/part_form { PartDialog }
 import ./editor/carrying { Carried }
@@ -10,18 +12,26 @@ import ./editor/inspector { Inspector }
 import ./editor/toolbar { Toolbar }
 import ./editor/work
 
-type Shortcut = undo | redo
+// The page prints only if there's nothing to report, or the writer has seen the report and said
+// yes.
+claim before Window.print() {
+  printing.is_ready returned true or printing.wants_it_anyway returned true
+}
+
+type Shortcut = undo | redo | print
 
 const commands = [
   shortcuts.Command { id: Shortcut.undo, label: "Undo", keys: "mod+z" },
   shortcuts.Command { id: Shortcut.redo, label: "Redo", keys: "mod+shift+z" },
   shortcuts.Command { id: Shortcut.redo, label: "Redo", keys: "mod+y" },
+  shortcuts.Command { id: Shortcut.print, label: "Print", keys: "mod+p" },
 ]
 
 fn run(shortcut: Shortcut) {
   match shortcut {
     :undo => work.step_back()
     :redo => work.step_forward()
+    :print => printing.print_sheet()
   }
 }
 
@@ -35,6 +45,7 @@ view Page() {
   >
     <Toolbar/>
     <Tray/>
+    <PrintedReport/>
     <Desk/>
     <aside class="sidebar">
       if work.selected is some(block) { <Inspector key={block.step.id} block={block}/> }
@@ -42,6 +53,7 @@ view Page() {
     </aside>
     <Carried/>
     <PartDialog/>
+    <dialog.ConfirmDialog/>
     <toasts.ToastList/>
     <tooltips.Tooltips/>
   </div>

@@ -4,3 +4,5 @@
 .part-dialog .fields { display: grid; grid-auto-columns: minmax(0, 1fr); grid-auto-flow: column; align-items: end; gap: 10px }
 .part-dialog input:invalid { border-color: var(--destructive) }
 .part-dialog footer .danger { margin-right: auto }
+
+dialog.confirm p { white-space: pre-line }

@@ -1,4 +1,5 @@
 import icons { Icon }
+import ./printing
 import ./work
 
 pub view Toolbar() {
@@ -28,6 +29,9 @@ pub view Toolbar() {
       on.click={work.step_forward()}
     >
       <Icon name={icons.redo_2}/>
+    </button>
+    <button class="primary" on.click={printing.print_sheet()}>
+      <Icon name={icons.printer}/>"Print"
     </button>
   </header>
 }

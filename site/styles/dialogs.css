@@ -6,3 +6,6 @@
 .part-dialog footer .danger { margin-right: auto }
 
 dialog.confirm p { white-space: pre-line }
+
+.parts-list { width: min(780px, 100vw - 24px); max-width: none }
+.parts-list footer { margin-top: 16px }

@@ -1,8 +1,11 @@
 import icons { Icon }
+import ./parts_list { PartsList }
 import ./printing
 import ./work
 
 pub view Toolbar() {
+  var shows_parts = false
+
   <header class="toolbar">
     <h1><Icon name={icons.package_open}/><span>"Flatpack"</span></h1>
     <input
@@ -30,8 +33,12 @@ pub view Toolbar() {
     >
       <Icon name={icons.redo_2}/>
     </button>
+    <button class="ghost" aria-label="Parts list" on.click={@shows_parts = true}>
+      <Icon name={icons.clipboard_list}/><span class="wide-only">"Parts list"</span>
+    </button>
     <button class="primary" on.click={printing.print_sheet()}>
       <Icon name={icons.printer}/>"Print"
     </button>
   </header>
+  if @shows_parts { <PartsList on.close={@shows_parts = false}/> }
 }

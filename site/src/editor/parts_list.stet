@@ -1,0 +1,57 @@
+// Every part in one table.
+import browser
+import icons { Icon }
+import extra/data_table
+import widgets/dialog
+import ../rules/ledger { Account, hardware_bag_csv }
+import ./part_form
+import ./work
+
+pub view PartsList(on.close) {
+  live accounts = work.written.parts.map(part => Account.of(part, work.printed))
+  live columns = [
+    data_table.column("name", "Part"),
+    data_table.column("letter", "Letter"),
+    data_table.column("size", "Size (mm)", sortable: false),
+    data_table.column("steps", "In steps", sortable: false),
+    data_table.column("packed", "Packed"),
+    data_table.column("used", "Used"),
+    data_table.column("spare", "Left over"),
+  ]
+  live table = data_table.table(
+    @accounts,
+    account => "{account.id}",
+    @columns,
+    default_sort: "letter",
+    is_paged: false,
+  )
+
+  <dialog.Dialog aria-label="Parts list" class="parts-list" on.close={on.close()}>
+    <h2>"Parts list"</h2>
+    <data_table.Table
+      table={@table}
+      label="Parts"
+      empty="The box is empty."
+      cards={false}
+      style.max-height="62vh"
+    >
+      view cell(account, field) {
+        match field {
+          "name" => <button class="link" on.click={part_form.open(account.id)}>
+            {account.name}
+          </button>
+          "letter" => if not account.letter.is_empty() { <b class="letter">{account.letter}</b> }
+          "spare" if account.spare > 0 => <span class="badge warning">{account.spare}</span>
+          "spare" if account.spare < 0 => <span class="badge danger">"{-account.spare} short"</span>
+          else => "{@table.cell_text(account, field)}"
+        }
+      }
+    </data_table.Table>
+    <footer class="row">
+      <button on.click={Files.download(File([hardware_bag_csv(work.printed)], "hardware-bag.csv"))}>
+        <Icon name={icons.download}/>"Hardware bag list (CSV)"
+      </button>
+      <button class="end" autofocus on.click={on.close()}>"Close"</button>
+    </footer>
+  </dialog.Dialog>
+}

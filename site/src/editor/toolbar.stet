@@ -1,4 +1,5 @@
 import icons { Icon }
+import ./file_menu { FileButtons }
 import ./parts_list { PartsList }
 import ./printing
 import ./work
@@ -33,6 +34,7 @@ pub view Toolbar() {
     >
       <Icon name={icons.redo_2}/>
     </button>
+    <FileButtons/>
     <button class="ghost" aria-label="Parts list" on.click={@shows_parts = true}>
       <Icon name={icons.clipboard_list}/><span class="wide-only">"Parts list"</span>
     </button>

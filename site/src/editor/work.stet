@@ -40,6 +40,16 @@ fn read_saved(text: Str) -> Draft? {
   (Manual.read(text) catch _ { return none }).draft
 }
 
+task warn_if_unreadable {
+  run while @saved.is_unreadable
+
+  toasts.show(
+    "The sheet that this browser kept couldn't be read, so this is the example.",
+    kind: :error,
+    duration: 0s,
+  )
+}
+
 // Makes a change, or else tells the writer why not and returns false.
 pub fn apply(change: Change) -> ignorable Bool {
   next = @current.after(change) catch refusal {

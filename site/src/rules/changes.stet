@@ -4,6 +4,7 @@ import ./parts { Part }
 import ./steps { Count, Item, Repeat, Step, Tool, Use }
 
 pub type Change =
+  | replace(Draft)
   | retitle(Text)
   | save_part(Part)
   | remove_part(Int)
@@ -41,6 +42,7 @@ pub type ChangeError = stale | too_many
 
 pub fn make(change: Change, edit draft: Draft) {
   match change {
+    :replace(other) => draft = other
     :retitle(title) => draft.title = title
     :save_part(part) => save_part(edit draft, part)
     :remove_part(id) => remove_part(edit draft, id)

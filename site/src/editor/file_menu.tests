@@ -1,0 +1,50 @@
+import test_tabs { BrowserTab, css, open_blank_tab, open_tab }
+
+with test_tabs
+
+fn open_text(tab: BrowserTab, text: Str) {
+  tab.add_file("sheet.json", "application/json", text.bytes)
+  tab.type("Open", "sheet.json")
+}
+
+test "a saved file opens in another browser" {
+  tab = open_tab("/")
+  tab.click("Count of Runner: one more")
+  tab.click("Save file")
+  other = open_tab("/", browser: "other")
+  open_text(other, tab.downloads()[0].text())
+  expect other.texts(css(".bag li"))[0] == "B 10× Runner"
+}
+
+test "a file that breaks the order of assembly isn't opened" {
+  tab = open_tab("/")
+  open_text(tab, json.encode(cabinet).replace(`"repeat":2`, `"repeat":1`))
+  expect tab.is_visible(
+    "That file wasn't opened. Step 2 would need 2 × Side with runners, with only 1 to hand."
+  )
+  expect tab.is_disabled("Undo")
+}
+
+test "starting over asks first if there's work to lose, and can be undone" {
+  tab = open_tab("/")
+  tab.type("Product name", "Alder")
+  for answer in ["Cancel", "Replace"] {
+    expect tab.texts(css(".cover h2")) == ["Alder"]
+    tab.click("New")
+    tab.click("Blank sheet")
+    tab.click(answer)
+  }
+
+  expect tab.texts(css(".checks li")) == ["There are no steps yet."]
+  tab.click("Undo")
+  expect tab.texts(css(".cover h2")) == ["Alder"]
+}
+
+test "the writer is told if what the browser kept is damaged" {
+  tab = open_blank_tab()
+  tab.store(:local, "sheet", "not a sheet")
+  tab.visit("/")
+  expect tab.is_visible(
+    "The sheet that this browser kept couldn't be read, so this is the example."
+  )
+}

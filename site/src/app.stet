@@ -2,6 +2,7 @@ import widgets/dialog
 import widgets/shortcuts
 import widgets/toasts
 import widgets/tooltips
+import ./editor/outline { Outline }
 import ./editor/printing { PrintedReport }
 import ./editor/checks { Checks }
 import ./editor/part_form { PartDialog }
@@ -45,6 +46,7 @@ view Page() {
   >
     <Toolbar/>
     <Tray/>
+    <Outline/>
     <PrintedReport/>
     <Desk/>
     <aside class="sidebar">

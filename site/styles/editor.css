@@ -1,7 +1,7 @@
 @media screen {
   .app {
     display: grid; height: 100dvh;
-    grid-template: "toolbar toolbar toolbar" auto "tray desk sidebar" minmax(0, 1fr) / 280px minmax(0, 1fr) 320px;
+    grid-template: "toolbar toolbar toolbar" auto "tray outline sidebar" auto "tray desk sidebar" minmax(0, 1fr) / 280px minmax(0, 1fr) 320px;
   }
   .desk { position: relative; grid-area: desk; overflow: auto; padding: 20px 24px 48px; background: var(--desk); scroll-padding: 24px }
   .papers { display: grid; grid-template-columns: 100%; gap: 20px; max-width: 210mm; margin-inline: auto; container-type: inline-size }
@@ -16,11 +16,15 @@
 .product-name:not(:hover, :focus, :placeholder-shown) { border-color: transparent; background: none; box-shadow: none }
 .toasts { --toasts-inset: auto 340px 20px auto }
 
+#outline { display: flex; grid-area: outline; gap: 4px; overflow-x: auto; padding: 5px 16px; border-bottom: 1px solid var(--border); scrollbar-width: thin }
+#outline button { flex: none; height: 44px; padding-inline: 10px; --figure-width: 36px; --figure-height: 34px }
+#outline .solid { stroke-width: .4 }
+#outline .figure:not(:has(svg)) { display: none }
+
 .selectable { position: relative; display: flex; flex: 1; min-width: 0; cursor: pointer }
 .selectable::after { content: ""; position: absolute; inset: -.5em -1em .6em; border: 2px solid transparent; border-radius: .7em; pointer-events: none }
 .selectable:hover::after { border-color: #1f5fa833 }
 .selectable.selected::after { border-color: var(--pencil) }
-.selectable:has(:focus-visible)::after { outline: 3px solid #1f5fa866 }
 
 .sidebar { display: flex; grid-area: sidebar; flex-direction: column; min-height: 0; border-left: 1px solid var(--border) }
 .sidebar h2 { margin: 0; font-size: 16px }

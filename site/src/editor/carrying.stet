@@ -40,13 +40,7 @@ fn lift(load: Load) {
 
 fn aim() {
   load = @held else return
-  @target = if not is_over("#desk") {
-    none
-  } else if load.cargo is :block(_) {
-    slot_under_pointer()
-  } else {
-    step_under_pointer()
-  }
+  @target = if load.cargo is :block(_) { slot_under_pointer() } else { step_under_pointer() }
 }
 
 fn is_over(selector: Str) -> Bool {
@@ -55,10 +49,20 @@ fn is_over(selector: Str) -> Bool {
 }
 
 fn step_under_pointer() -> Target? {
-  :step((try work.printed.blocks().first_where(block => is_over("#step-{block.number}"))).step.id)
+  prefix = if is_over("#desk") {
+    "#step"
+  } else if is_over("#outline") {
+    "#stop"
+  } else {
+    return none
+  }
+
+  block = try work.printed.blocks().first_where(it => is_over("{prefix}-{it.number}"))
+  :step(block.step.id)
 }
 
 fn slot_under_pointer() -> Target? {
+  if not is_over("#desk") { return none }
   for at, blocks in work.printed.pages {
     if is_over("#leaf-{at}") {
       return :slot(Slot {

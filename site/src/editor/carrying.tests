@@ -66,7 +66,7 @@ test "Escape calls a drag off" {
 
 test "holding a part at the desk's edge scrolls to the steps below" {
   tab = open_tab("/")
-  hold_over(tab, "Add Side", "#desk", y: 745.0)
+  hold_over(tab, "Add Side", "#desk", y: tab.bounding_box(css("#desk")).height - 6.0)
   wait(2s)
   expect tab.bounding_box(css("#step-1")).y < 700.0
 }

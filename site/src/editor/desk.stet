@@ -75,9 +75,6 @@ view Selectable(block: Block) {
     }
     on.click={work.select(block.step.id)}
   >
-    <button class="sr-only" aria-pressed={@is_selected} on.click={work.select(block.step.id)}>
-      "Select step {block.number}"
-    </button>
     <StepBlock block={block} units={work.models}/>
   </div>
 }

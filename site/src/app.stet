@@ -9,7 +9,7 @@ import ./editor/part_form { PartDialog }
 import ./editor/carrying { Carried }
 import ./editor/tray { Tray }
 import ./editor/desk { Desk }
-import ./editor/inspector { Inspector }
+import ./editor/inspector { HowToBegin, Inspector }
 import ./editor/toolbar { Toolbar }
 import ./editor/work
 
@@ -50,7 +50,11 @@ view Page() {
     <PrintedReport/>
     <Desk/>
     <aside class="sidebar">
-      if work.selected is some(block) { <Inspector key={block.step.id} block={block}/> }
+      if work.selected is some(block) {
+        <Inspector key={block.step.id} block={block}/>
+      } else {
+        <HowToBegin/>
+      }
       <Checks/>
     </aside>
     <Carried/>

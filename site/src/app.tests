@@ -6,6 +6,7 @@ test "a writer takes a bookcase from a blank sheet to one that's ready to print"
   tab = open_tab("/")
   tab.click("New")
   tab.click("Blank sheet")
+  expect tab.is_visible("How to begin")
   for (place, packed) in [("Side", "2"), ("Shelf", "3")] {
     tab.click("New part")
     tab.type("Where it goes", place)
@@ -19,6 +20,7 @@ test "a writer takes a bookcase from a blank sheet to one that's ready to print"
   tab.click("Save part")
 
   tab.click("Add Repeated")
+  expect tab.is_visible("Drag in parts, tools or something built earlier.")
   tab.type("Makes", "Upright")
   for _ in 0..3 { tab.click("Add Dowel 4 × 30") }
   tab.click("Add Side")

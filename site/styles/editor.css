@@ -6,6 +6,12 @@
   .desk { position: relative; grid-area: desk; overflow: auto; padding: 20px 24px 48px; background: var(--desk); scroll-padding: 24px }
   .papers { display: grid; grid-template-columns: 100%; gap: 20px; max-width: 210mm; margin-inline: auto; container-type: inline-size }
   .paper { border-radius: 2px; box-shadow: 0 1px 2px #0002, 0 6px 20px #0001 }
+  .hint { color: var(--faint-ink); font-size: 14px }
+  .selectable:has(.hint) { min-height: 16em }
+  .selectable .hint { position: absolute; inset: 0; display: grid; place-items: center; pointer-events: none }
+
+  /* An empty inventory is kept short, so that the first page of steps is in sight. */
+  #inventory:has(.hint), #inventory:has(.hint) .cover { min-height: 0 }
 }
 
 .toolbar { display: flex; grid-area: toolbar; align-items: center; gap: 6px; padding: 8px 16px; border-bottom: 1px solid var(--border) }

@@ -76,6 +76,9 @@ view Selectable(block: Block) {
     on.click={work.select(block.step.id)}
   >
     <StepBlock block={block} units={work.models}/>
+    if block.step.is_blank() {
+      <p class="hint">"Drag in parts, tools or something built earlier."</p>
+    }
   </div>
 }
 

@@ -132,3 +132,15 @@ view UseRow(step: Int, item: Item, name: Str, count: Int, children: view()) {
     </button>
   </li>
 }
+
+// This takes the form's place while there are no steps.
+pub view HowToBegin() {
+  <section class="inspector">
+    <h2>"How to begin"</h2>
+    <ol>
+      <li>"List what's in the box with " <b>"New part"</b> "."</li>
+      <li>"Drop a " <b>"Step"</b> " block on a page, and drag parts into it."</li>
+      <li>"What it makes appears under " <b>"Built"</b> ", to drag into a later step."</li>
+    </ol>
+  </section>
+}

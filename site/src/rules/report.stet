@@ -2,7 +2,6 @@
 import ./draft { Draft }
 import ./findings { Miscount, Unattached, miscounts, product, unattached }
 import ./parts { Part }
-import ./steps { Step }
 import ./sums { left, used }
 
 // `repack` has the part as it would be with just enough packed.
@@ -23,7 +22,7 @@ pub fn report(draft: Draft) -> List<Finding> {
   all = draft.steps()
   var found = unattached(all).map(it => about_subassembly(it, draft))
   found += miscounts(draft.parts, all).map(it => about_part(it, draft))
-  found += all.filter(is_blank).map(step => Finding {
+  found += all.filter(step => step.is_blank()).map(step => Finding {
     text: "Step {draft.number_of(step.id)} is blank.",
     remedy: :visit(step.id),
   })
@@ -55,8 +54,4 @@ fn about_part(count: Miscount, draft: Draft) -> Finding {
     text: "{summary} The box has {count.packed}, and the steps use {count.used}.",
     remedy: :repack(Part { ..part, packed: count.used }),
   }
-}
-
-fn is_blank(step: Step) -> Bool {
-  not step.builds() and step.tools.is_empty() and step.text.is_blank() and step.caution.is_blank()
 }

@@ -44,6 +44,10 @@ pub Step is Json
 // A step that uses nothing, such as "Clear the floor", is only words.
 pub fn Step.builds(self) -> Bool { not @uses.is_empty() }
 
+pub fn Step.is_blank(self) -> Bool {
+  not @builds() and @tools.is_empty() and @text.is_blank() and @caution.is_blank()
+}
+
 // How many of an item the step uses, over all its rounds.
 pub fn Step.needs(self, item: Item) -> Int {
   claim result == sums.needed(self, item)

@@ -4,6 +4,7 @@
 @import "./styles/editor.css";
 @import "./styles/tray.css";
 @import "./styles/dialogs.css";
+@import "./styles/narrow.css";
 @import "./styles/print.css";
 
 @palette { color: #1f5fa8; gray: warm }

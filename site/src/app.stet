@@ -36,11 +36,19 @@ fn run(shortcut: Shortcut) {
   }
 }
 
+// A narrow window has room for only one of the side panels, below the pages.
+table Pane | label: Str {
+  tray     | "Tray"
+  step     | "Edit step"
+  checks   | "Checks"
+}
+
 view Page() {
+  var pane = Pane.tray
   var listener = shortcuts.Listener()
 
   <div
-    class="app"
+    class="app showing-{@pane.name}"
     on.keydown.escape={carrying.let_go()}
     on.keydown={if @listener.press(event, commands) is some(shortcut) { run(shortcut) }}
   >
@@ -57,6 +65,11 @@ view Page() {
       }
       <Checks/>
     </aside>
+    <div class="segmented panel-switch" role="group" aria-label="Panel to show">
+      for choice in Pane.all {
+        <button aria-pressed={@pane == choice} on.click={@pane = choice}>{choice.label}</button>
+      }
+    </div>
     <Carried/>
     <PartDialog/>
     <dialog.ConfirmDialog/>

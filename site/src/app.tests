@@ -41,3 +41,15 @@ test "a writer takes a bookcase from a blank sheet to one that's ready to print"
   expect tab.count(css(".cover .solid")) == 5
   expect tab.texts(css(".checks h2")) == ["Ready to print"]
 }
+
+test "on a phone, everything fits and each panel can be reached" {
+  tab = open_tab("/")
+  tab.resize(390, 800)
+  tab.click("Go to step 6")
+  tab.click("Add Wall bracket")
+  tab.click("Edit step")
+  tab.click("Count of Wall bracket: one more")
+  tab.click("Checks")
+  expect tab.is_visible("Ready to print")
+  expect not tab.overflows_horizontally(css("html, .desk, .paper"))
+}

@@ -53,3 +53,8 @@ test "on a phone, everything fits and each panel can be reached" {
   expect tab.is_visible("Ready to print")
   expect not tab.overflows_horizontally(css("html, .desk, .paper"))
 }
+
+test "the page survives being used at random" {
+  set_time_limit(120s)
+  open_tab("/").run_random_steps(60)
+}

@@ -54,9 +54,10 @@
 .paper .steps { display: flex; flex: 1; flex-direction: column; gap: 0 }
 .paper .steps > li { position: relative; display: flex; align-items: stretch; margin: 0; padding: 0; border: 0; background: #fff; color: inherit; break-inside: avoid }
 .paper .steps > li:has(.exploded) { flex: 1 1 0 }
+.paper .steps > li:only-child:has(.exploded) { flex: none; min-height: 34em }
 .empty-page { position: absolute; inset: 3em; display: grid; place-content: start center; justify-items: center; gap: 12px; padding-top: 8em; border: 2px dashed var(--rule); border-radius: 1em; color: var(--faint-ink); font-size: 14px }
 #new-page { height: 72px; border: 2px dashed var(--input) }
-.steps .sortable-handle { position: absolute; top: 1em; left: -3.1em; z-index: 1; width: 2.2em; min-width: 0; height: 3em; margin: 0; color: var(--faint-ink); font-size: inherit }
+.steps .sortable-handle { position: absolute; top: 1em; left: -2em; z-index: 1; margin: 0; translate: -50%; color: var(--faint-ink) }
 
 .checks { flex: none; max-height: 32%; overflow: auto; margin-top: auto; padding: 12px 16px 14px; border-top: 1px solid var(--border); background: var(--warning-soft) }
 .checks.ready { background: var(--success-soft) }

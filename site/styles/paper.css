@@ -57,5 +57,5 @@ ul:has(li) + .step-tools { padding-top: .4em; border-top: 1px solid var(--rule) 
 
 /* A drawing takes whatever room is left, and never pushes the page taller. */
 .easel { position: relative; flex: 1; align-self: stretch }
-.easel:has(svg) { min-height: 11em }
+.easel:has(svg) { min-height: 14em }
 .easel > * { position: absolute; inset: 0; width: 100%; height: 100% }

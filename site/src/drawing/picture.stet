@@ -36,7 +36,7 @@ pub fn exploded(unit: Unit, items: [Item]) -> Picture {
   guides = pieces.flat_map(piece => guides_for(piece, gap))
 
   bounds = Frame.around(outline(pieces), 0.0)
-  balloon_radius = bounds.span() * 0.03
+  balloon_radius = max(bounds.width * 0.03, bounds.height * 0.04)
   var balloons = List<Balloon>()
   for item in items {
     target = targets(item, pieces, guides).max_by(point => elbow_room(point, bounds, balloons))
@@ -91,7 +91,7 @@ fn targets(item: Item, pieces: [Placed], guides: [Solid]) -> List<Point> {
 // The best target is out at the picture's edge, and far from the other balloons.
 fn elbow_room(point: Point, bounds: Frame, taken: [Balloon]) -> F64 {
   point.distance_to(bounds.middle())
-    + (taken.map(other => other.target.distance_to(point)).min() else 0.0) / 2.0
+    + (taken.map(other => other.target.distance_to(point)).min() else 0.0)
 }
 
 // A spot beside the target, on the side that's away from the picture, and clear of other balloons.

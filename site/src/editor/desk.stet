@@ -59,6 +59,7 @@ pub view Desk() {
   </main>
 }
 
+// The keyboard selects a step from the outline instead.
 view Selectable(block: Block) {
   live is_selected = work.selected?.step.id == block.step.id
   live is_target = carrying.target == :step(block.step.id)
@@ -66,6 +67,7 @@ view Selectable(block: Block) {
 
   <div
     class="selectable"
+    role="presentation"
     class.selected={@is_selected}
     class.accepting={@is_target and carrying.objection is none}
     class.refusing={@is_target and carrying.objection is not none}

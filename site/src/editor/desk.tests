@@ -44,3 +44,15 @@ test "a new page can be given a step, or removed while it's empty" {
   expect tab.texts(css(".folio")).last() == "5 / 5"
   expect tab.texts(css("#leaf-3 h3")) == ["7"] and tab.texts(css(".inspector h2")) == ["Step 7"]
 }
+
+test "a step is dragged by its handle onto an empty page" {
+  tab = open_tab("/")
+  tab.resize(1280, 5000)
+  tab.click("Add a page")
+  tab.hover("Move step 6")
+  tab.pointer_down()
+  tab.point_at(css("#leaf-3"), 200.0, 100.0)
+  tab.point_at(css("#leaf-3"), 200.0, 120.0)
+  tab.pointer_up()
+  expect tab.texts(css("#leaf-2 h3")) == ["5"] and tab.texts(css("#leaf-3 h3")) == ["6"]
+}

@@ -76,7 +76,12 @@ pub view Inspector(block: Block) {
     }
     <label>
       "Caution"
-      <input placeholder="None" value={block.step.caution} on.input={change(:caution(value))}/>
+      <textarea
+        rows="1"
+        placeholder="None"
+        value={block.step.caution}
+        on.input={change(:caution(value))}
+      ></textarea>
     </label>
   </section>
 }

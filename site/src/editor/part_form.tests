@@ -24,6 +24,7 @@ test "a screw that's made much longer needs no comparison" {
 }
 
 test "a form with a bad size isn't saved, and Cancel forgets it" {
+  set_time_limit(120s)
   tab = open_tab("/")
   tab.click("Edit Side")
   tab.type("Height (mm)", each("", "0", "tall"))

@@ -10,19 +10,19 @@ import ./work
 pub view PartsList(on.close) {
   live accounts = work.written.parts.map(part => Account.of(part, work.printed))
   live columns = [
-    data_table.column("name", "Part"),
-    data_table.column("letter", "Letter"),
-    data_table.column("size", "Size (mm)", sortable: false),
-    data_table.column("steps", "In steps", sortable: false),
-    data_table.column("packed", "Packed"),
-    data_table.column("used", "Used"),
-    data_table.column("spare", "Left over"),
+    data_table.column("name", "Part", width: 160),
+    data_table.column("line", "Letter", width: 88),
+    data_table.column("size", "Size (mm)", sortable: false, width: 156),
+    data_table.column("steps", "In steps", sortable: false, width: 104, cell_class: "wrap"),
+    data_table.column("packed", "Packed", width: 92),
+    data_table.column("used", "Used", width: 80),
+    data_table.column("spare", "Left over", width: 104),
   ]
   live table = data_table.table(
     @accounts,
     account => "{account.id}",
     @columns,
-    default_sort: "letter",
+    default_sort: "line",
     is_paged: false,
   )
 
@@ -40,7 +40,7 @@ pub view PartsList(on.close) {
           "name" => <button class="link" on.click={part_form.open(account.id)}>
             {account.name}
           </button>
-          "letter" => if not account.letter.is_empty() { <b class="letter">{account.letter}</b> }
+          "line" => if not account.letter.is_empty() { <b class="letter">{account.letter}</b> }
           "spare" if account.spare > 0 => <span class="badge warning">{account.spare}</span>
           "spare" if account.spare < 0 => <span class="badge danger">"{-account.spare} short"</span>
           else => "{@table.cell_text(account, field)}"

@@ -4,9 +4,11 @@ import fields
 import ./parts { Part }
 import ./sheet { Sheet }
 
-// A part that no step uses has no letter.
+// A part that no step uses has no letter. `line` is its place in the inventory, which sorts AA
+// after Z.
 pub data Account {
   id: Int,
+  line: Int?,
   letter: Text,
   name: Text,
   size: Text,
@@ -23,6 +25,7 @@ pub fn Account.of(part: Part, printed: Sheet) -> Account {
   users = printed.blocks().filter(block => block.step.parts().has(part.id))
   Account {
     id: part.id,
+    line: printed.inventory.find_where(entry => entry.part.id == part.id),
     letter: printed.entry(part.id)?.letter else "",
     name: part.name,
     size: part.size(),

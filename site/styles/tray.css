@@ -2,7 +2,7 @@
 .tray .blocks { padding: 12px 14px 6px }
 .tray [role=tablist] { flex: none; margin: 0; padding-inline: 14px }
 .tray [role=tab] { flex: 1; justify-content: center }
-.shelf { flex: 1; overflow: auto; margin: 0; padding: 10px 14px 16px }
+.shelf { flex: 1; overflow: auto; margin: 0; padding: 10px 14px 16px; scrollbar-width: thin }
 .tray-hint { margin: 0 0 8px; color: var(--muted-foreground); font-size: 12px }
 .tiles { display: grid; grid-template-columns: repeat(3, minmax(0, 1fr)); gap: 6px }
 .tiles > p { grid-column: 1 / -1 }
@@ -18,7 +18,7 @@
 .tile > :is(.figure, svg) { order: -1; margin-bottom: 3px }
 .tile > svg { width: 20px; height: 20px; color: var(--pencil) }
 .tile > b { position: absolute; top: 3px; left: 3px }
-.tile .name { font-weight: 600; overflow-wrap: anywhere }
+.tile .name { font-weight: 600; overflow-wrap: anywhere; text-wrap: balance }
 .tile .solid { stroke-width: .4 }
 .tile small { margin-top: auto; padding: 1px 6px; border-radius: 1em; color: var(--faint-ink); font-size: 11px }
 .tile .spare { background: #dcebfb; color: #174a85; font-weight: 700 }

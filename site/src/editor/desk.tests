@@ -56,3 +56,9 @@ test "a step is dragged by its handle onto an empty page" {
   tab.pointer_up()
   expect tab.texts(css("#leaf-2 h3")) == ["5"] and tab.texts(css("#leaf-3 h3")) == ["6"]
 }
+
+test "a double click on Delete deletes only one step" {
+  tab = open_tab("/")
+  tab.double_click("Delete step")
+  expect tab.count(css(".step")) == 5
+}

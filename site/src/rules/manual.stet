@@ -60,7 +60,11 @@ fn explain(shortage: Shortage, draft: Draft) -> Text {
   source = all.find_where(step => step.id == id) else return "No step builds that any more."
   name = draft.name_of(id)
   if source == shortage.at { return "{name} can't be used in the step that builds it." }
-  if source > shortage.at { return "{name} would be used before it's built." }
+  if source > shortage.at {
+    // A refused move would have renumbered the steps, so a name made from a number would mislead.
+    subject = if all[source].makes.is_blank() { "A subassembly" } else { name }
+    return "{subject} would be used before it's built."
+  }
 
   number = shortage.at + 1
   needs = "Step {number} would need {all[shortage.at].needs(:built(id))} × {name}"

@@ -30,6 +30,8 @@ test "each way of breaking the order of assembly is refused, with its reason" {
     == "Assembly 3 can't be used in the step that builds it."
   expect reason_for(:in_step(4, :add_one(:built(1))))
     == "Step 4 would need 1 × Box, which is used up by step 2."
+  expect reason_for(:in_step(1, :add_one(:built(3))))
+    == "A subassembly would be used before it's built."
   expect reason_for(:in_step(2, :repeat(5))) == "Step 2 would need 5 × Box, with only 4 to hand."
   expect reason_for(:in_step(2, :repeat(3))) == "Step 3 would need 4 × Drawer, with only 3 to hand."
   expect reason_for(:in_step(1, :take_out(:part(1))))

@@ -43,6 +43,9 @@ test "a block lands between the steps where it's dropped, or on a new page" {
   hold_over(tab, "Add Step", "#new-page")
   tab.pointer_up()
   expect tab.texts(css("#leaf-3 h3")) == ["8"]
+  hold_over(tab, "Add Warning", "#step-1")
+  tab.pointer_up()
+  expect tab.texts(css("#step-1 .caution")) == ["Read this before you go on."]
 }
 
 test "a drag that ends on the inventory, or back in the tray, changes nothing" {

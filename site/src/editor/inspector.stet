@@ -26,7 +26,7 @@ pub view Inspector(block: Block) {
         class="ghost icon small"
         aria-label="Delete step"
         data-tip="Delete step"
-        on.click={if event.click_count <= 1 { commands.delete_step(block) }}
+        on.click={commands.delete_step(block)}
       >
         <Icon name={icons.trash_2}/>
       </button>

@@ -34,6 +34,7 @@ test "the inventory lists every part that's used, with repeats multiplied throug
 
 test "a repeated step calls out one round's parts, and warns of the screw that it doesn't use" {
   tab = open_tab("/")
+  expect tab.texts(css("#step-5 .callout h4")) == ["For each of the 4"]
   expect tab.texts(css("#step-5 .repeat")) == ["4×"]
   expect tab.texts(css("#step-5 .callout li"))
     == ["4 Drawer box 1×", "Q Drawer front 1×", "R Screw 4 × 30 4×", "S Knob 2×"]

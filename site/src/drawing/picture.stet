@@ -38,7 +38,11 @@ pub fn exploded(unit: Unit, items: [Item]) -> Picture {
   bounds = Frame.around(outline(pieces), 0.0)
   balloon_radius = max(bounds.width * 0.03, bounds.height * 0.04)
   var balloons = List<Balloon>()
-  for item in items {
+
+  // A fitting offers the fewest places to point at, so it chooses first.
+  for item in items.sorted_by(
+    it => not pieces.filter(piece => piece.item == it).any(piece => piece.is_metal)
+  ) {
     target = targets(item, pieces, guides).max_by(point => elbow_room(point, bounds, balloons))
       else continue
     at = free_spot(target, bounds, balloon_radius, balloons)

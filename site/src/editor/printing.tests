@@ -1,4 +1,4 @@
-import test_tabs { css, open_tab, role }
+import test_tabs { BrowserTab, css, open_tab, role, wait }
 
 with test_tabs
 
@@ -33,6 +33,67 @@ test "the browser's own Print gets the report on paper, even after an earlier Pr
   tab.set_printing(false)
   tab.set_printing(true)
   expect tab.texts(css(".printed-report li")) == ["Left over: 2 × Wall bracket. No step uses it."]
+}
+
+const brackets = "Left over: 2 × Wall bracket. No step uses it."
+const runners = "Left over: 2 × Runner. The box has 8, and the steps use 6."
+
+// The question's heading and its list, or nothing if none is being asked.
+fn question(tab: BrowserTab) -> List<Text> { tab.texts(css("dialog.confirm :is(h2, p)")) }
+
+test "Ctrl+P takes in a count that's still being typed" {
+  tab = open_tab("/")
+  tab.type("Count of Runner", "3")
+  tab.press("ctrl+p")
+  expect question(tab) == ["Print with 2 loose ends?", "{runners} {brackets}"]
+  tab.click("Keep editing")
+  expect tab.is_focused("Count of Runner")
+}
+
+test "Ctrl+P takes in the times to do a step, on a sheet that was ready" {
+  tab = open_tab("/")
+  tab.click("Remove")
+  tab.type("Times to do it", "3")
+  tab.press("ctrl+p")
+  listed = [
+    "Unattached: 1 × Side with runners, from step 1.",
+    "Short: 1 × Side. The box has 2, and the steps use 3.",
+    "Short: 4 × Runner. The box has 8, and the steps use 12.",
+    "Short: 8 × Screw 4 × 14. The box has 16, and the steps use 24.",
+  ]
+  expect question(tab) == ["Print with 4 loose ends?", listed.join(" ")]
+}
+
+test "Ctrl+P refuses a typed count that can't be built" {
+  tab = open_tab("/")
+  tab.click("Go to step 6")
+  tab.type("Count of Drawer", "7")
+  tab.press("ctrl+p")
+  expect question(tab) == ["Print with 1 loose end?", brackets]
+  expect tab.is_visible("Not changed. Step 6 would need 7 × Drawer, with only 4 to hand.")
+  tab.click("Keep editing")
+  expect tab.value("Count of Drawer") == "4"
+}
+
+test "Ctrl+P asks its question from inside a dialog too" {
+  tab = open_tab("/")
+  tab.click(each("Parts list", "New part"))
+  tab.press("ctrl+p")
+  expect question(tab) == ["Print with 1 loose end?", brackets]
+}
+
+test "Print anyway asks again if another tab has made a loose end meanwhile" {
+  (tab, other) = (open_tab("/"), open_tab("/"))
+  tab.click("Print")
+  other.click("Count of Runner: one less")
+  tab.click("Print anyway")
+  expect question(tab) == ["Print with 2 loose ends?", "{runners} {brackets}"]
+  goes_ahead = each(true, false)
+  wait(1s)
+  tab.click(if goes_ahead { "Print anyway" } else { "Keep editing" })
+  expect question(tab) == []
+  tab.set_printing(true)
+  expect tab.texts(css(".printed-report li")).size == if goes_ahead { 0 } else { 2 }
 }
 
 fn millimeters(pixels: F64) -> F64 { (pixels * 25.4 / 96.0).round() }

@@ -13,10 +13,12 @@ import ./editor/inspector { HowToBegin, Inspector }
 import ./editor/toolbar { Toolbar }
 import ./editor/work
 
-// The page prints only if there's nothing to report, or the writer has seen the report and said
-// yes.
+// The page prints only once it has found all of the sheet's loose ends in a list that's empty, or
+// that the writer has seen and said yes to.
 claim before Window.print() {
-  printing.is_ready returned true or printing.wants_it_anyway returned true
+  any printing.has_only(listed) returned true {
+    listed.is_empty() or printing.wants_it_anyway(listed) returned true
+  }
 }
 
 type Shortcut = undo | redo | print

@@ -1,15 +1,17 @@
 // Nothing is printed until the writer has been told of any loose ends.
 import widgets/dialog
+import ../rules/report { Finding }
 import ./work
 
 var is_approved = false
 
-pub fn is_ready() -> Bool { work.findings.is_empty() }
+// Whether the sheet, as it is now, has no loose ends but these.
+pub fn has_only(listed: [Finding]) -> Bool { work.findings.all(finding => listed.has(finding)) }
 
-pub fn wants_it_anyway() -> Bool {
+pub fn wants_it_anyway(listed: [Finding]) -> Bool {
   await dialog.confirm(
-    "Print with {work.findings.size.with_noun("loose end", "loose ends")}?",
-    detail: work.findings.map(finding => finding.text).join("\n"),
+    "Print with {listed.size.with_noun("loose end", "loose ends")}?",
+    detail: listed.map(finding => finding.text).join("\n"),
     accept: "Print anyway",
     decline: "Keep editing",
   )
@@ -18,7 +20,7 @@ pub fn wants_it_anyway() -> Bool {
 pub action print_sheet() {
   skip if running
 
-  if not is_ready() and not await wants_it_anyway() { return }
+  if not has_only([]) and not await wants_it_anyway(copy work.findings) { return }
   @is_approved = true
   await next_draw()
   Window.print()

@@ -96,6 +96,35 @@ test "Print anyway asks again if another tab has made a loose end meanwhile" {
   expect tab.texts(css(".printed-report li")).size == if goes_ahead { 0 } else { 2 }
 }
 
+type Way = button | shortcut | browser_menu
+
+// Starts to print, and returns the loose ends that the writer is then shown.
+fn start_printing(tab: BrowserTab, way: Way) -> Text {
+  match way {
+    :button => tab.click("Print")
+    :shortcut => tab.press("ctrl+p")
+    :browser_menu => tab.set_printing(true)
+  }
+
+  tab.texts(css("dialog.confirm p, .printed-report li")).join(" ")
+}
+
+test "however printing starts, what's being typed counts just as if it had been entered" {
+  set_time_limit(240s)
+  field = each("Times to do it", "Count of Runner")
+  typed = each("3", "1", "0", "")
+  entered = open_tab("/")
+  entered.type(field, typed)
+  entered.press("tab")
+  loose_ends = entered.texts(css(".checks li p")).join(" ")
+  for way in Way.all {
+    tab = open_tab("/", browser: way.name)
+    tab.type(field, typed)
+    expect start_printing(tab, way) == loose_ends
+    expect tab.texts(css(".contents li")) == entered.texts(css(".contents li"))
+  }
+}
+
 fn millimeters(pixels: F64) -> F64 { (pixels * 25.4 / 96.0).round() }
 
 test "the example's pages are A4, and its screws and ruler are their real size" {

@@ -21,20 +21,18 @@ claim before Window.print() {
   }
 }
 
-type Shortcut = undo | redo | print
+type Shortcut = undo | redo
 
 const commands = [
   shortcuts.Command { id: Shortcut.undo, label: "Undo", keys: "mod+z" },
   shortcuts.Command { id: Shortcut.redo, label: "Redo", keys: "mod+shift+z" },
   shortcuts.Command { id: Shortcut.redo, label: "Redo", keys: "mod+y" },
-  shortcuts.Command { id: Shortcut.print, label: "Print", keys: "mod+p" },
 ]
 
 fn run(shortcut: Shortcut) {
   match shortcut {
     :undo => work.step_back()
     :redo => work.step_forward()
-    :print => printing.print_sheet()
   }
 }
 
@@ -52,7 +50,10 @@ view Page() {
   <div
     class="app showing-{@pane.name}"
     on.keydown.escape={carrying.let_go()}
-    on.keydown={if @listener.press(event, commands) is some(shortcut) { run(shortcut) }}
+    on.keydown={
+      printing.hear_key(event)
+      if @listener.press(event, commands) is some(shortcut) { run(shortcut) }
+    }
   >
     <Toolbar/>
     <Tray/>

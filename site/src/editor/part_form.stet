@@ -5,6 +5,7 @@ import ../paper/figures { PartFigure }
 import ../rules/parts {
   Diameter, Fastener, FastenerKind, Fitting, Length, Packed, Panel, PanelSize, Part, Place, Shape,
 }
+import ./printing
 import ./work
 
 type Subject = new | existing(Int)
@@ -71,7 +72,7 @@ fn Entries.usual_name(self) -> Text {
 
 pub view PartDialog() {
   if @subject is some(current) {
-    <dialog.AlertDialog aria-label="Part" class="part-dialog" on.close={close()}>
+    <dialog.AlertDialog aria-label="Part" class="part-dialog" on.close={close()} on.keydown={printing.hear_key(event)}>
       <PartForm
         key={current}
         original={if current is :existing(id) { work.written.part(id) } else { none }}

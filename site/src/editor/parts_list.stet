@@ -5,6 +5,7 @@ import extra/data_table
 import widgets/dialog
 import ../rules/ledger { Account, hardware_bag_csv }
 import ./part_form
+import ./printing
 import ./work
 
 pub view PartsList(on.close) {
@@ -26,7 +27,7 @@ pub view PartsList(on.close) {
     is_paged: false,
   )
 
-  <dialog.Dialog aria-label="Parts list" class="parts-list" on.close={on.close()}>
+  <dialog.Dialog aria-label="Parts list" class="parts-list" on.close={on.close()} on.keydown={printing.hear_key(event)}>
     <h2>"Parts list"</h2>
     <data_table.Table
       table={@table}

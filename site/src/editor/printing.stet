@@ -1,9 +1,12 @@
 // Nothing is printed until the writer has been told of any loose ends.
+import browser
 import widgets/dialog
+import widgets/shortcuts
 import ../rules/report { Finding }
 import ./work
 
-var is_approved = false
+// The loose ends that the writer has said yes to, for the printing that's under way.
+var approved: List<Finding> = []
 
 // Whether the sheet, as it is now, has no loose ends but these.
 pub fn has_only(listed: [Finding]) -> Bool { work.findings.all(finding => listed.has(finding)) }
@@ -17,13 +20,44 @@ pub fn wants_it_anyway(listed: [Finding]) -> Bool {
   )
 }
 
+// A typed number takes effect when its field is left, so this leaves the field and comes back.
+fn finish_typing() {
+  field = document.query_selector("input:focus") else return
+  field.blur()
+  field.focus(prevent_scroll: true)
+}
+
+// The sheet can change during any wait, so none comes between a check and the printing.
 pub action print_sheet() {
   skip if running
 
-  if not has_only([]) and not await wants_it_anyway(copy work.findings) { return }
-  @is_approved = true
+  finish_typing()
   await next_draw()
-  Window.print()
+  if has_only([]) { return Window.print() }
+  loop {
+    @approved = []
+    listed = copy work.findings
+    if not await wants_it_anyway(listed) { return }
+    @approved = listed
+    await next_draw()
+    if has_only(listed) { return Window.print() }
+  }
+}
+
+const print_keys = [shortcuts.Command { id: (), label: "Print", keys: "mod+p" }]
+var listener = shortcuts.Listener()
+
+// A key press never leaves a dialog, so the page and its dialogs each call this.
+pub fn hear_key(key: KeyEvent) {
+  if @listener.press(key, print_keys) is not none { print_sheet() }
+}
+
+// This is for the browser's own Print command.
+task finish_typing_before_print {
+  loop {
+    await Window.wait_for(["beforeprint"])
+    finish_typing()
+  }
 }
 
 // Some browsers return from `print` before they've laid out the pages, so approval lasts until
@@ -31,19 +65,13 @@ pub action print_sheet() {
 task end_approval {
   loop {
     await Window.wait_for(["afterprint"])
-    @is_approved = false
+    @approved = []
   }
-}
-
-task withdraw_approval {
-  restart on work.findings
-
-  @is_approved = false
 }
 
 // The browser's own Print command can't be stopped, so it gets the report as a page in front.
 pub view PrintedReport() {
-  if not @is_approved and not work.findings.is_empty() {
+  if not has_only(@approved) {
     <section class="printed-report">
       <h2>"{work.title} has loose ends"</h2>
       <ul>

@@ -113,15 +113,17 @@ test "however printing starts, what's being typed counts just as if it had been 
   set_time_limit(240s)
   field = each("Times to do it", "Count of Runner")
   typed = each("3", "1", "0", "")
-  entered = open_tab("/")
-  entered.type(field, typed)
-  entered.press("tab")
-  loose_ends = entered.texts(css(".checks li p")).join(" ")
+  tab = open_tab("/")
+  tab.type(field, typed)
+  tab.press("tab")
+  loose_ends = tab.texts(css(".checks li p")).join(" ")
+  inventory = tab.texts(css(".contents li"))
   for way in Way.all {
-    tab = open_tab("/", browser: way.name)
+    tab.press("escape")
+    if tab.is_enabled("Undo") { tab.click("Undo") }
     tab.type(field, typed)
     expect start_printing(tab, way) == loose_ends
-    expect tab.texts(css(".contents li")) == entered.texts(css(".contents li"))
+    expect tab.texts(css(".contents li")) == inventory
   }
 }
 

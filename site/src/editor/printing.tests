@@ -96,6 +96,15 @@ test "Print anyway asks again if another tab has made a loose end meanwhile" {
   expect tab.texts(css(".printed-report li")).size == if goes_ahead { 0 } else { 2 }
 }
 
+test "an open dialog isn't printed over the report" {
+  tab = open_tab("/")
+  tab.click(each("Parts list", "New part", "Print"))
+  expect tab.is_visible(css("dialog"))
+  tab.set_printing(true)
+  expect not tab.is_visible(css("dialog"))
+  expect tab.texts(css(".printed-report li")) == [brackets]
+}
+
 type Way = button | shortcut | browser_menu
 
 // Starts to print, and returns the loose ends that the writer is then shown.

@@ -27,7 +27,12 @@ pub view PartsList(on.close) {
     is_paged: false,
   )
 
-  <dialog.Dialog aria-label="Parts list" class="parts-list" on.close={on.close()} on.keydown={printing.hear_key(event)}>
+  <dialog.Dialog
+    aria-label="Parts list"
+    class="parts-list"
+    on.close={on.close()}
+    on.keydown={printing.hear_key(event)}
+  >
     <h2>"Parts list"</h2>
     <data_table.Table
       table={@table}

@@ -1,5 +1,6 @@
 import ../rules/example { cabinet }
 import ../rules/parts { Panel, PanelSize }
+import ./helpers { Fit, carcass_with, doors, drawers }
 import ./units { units_of }
 
 fn board(place: Place, length: PanelSize, width: PanelSize) -> Board {
@@ -42,4 +43,38 @@ test "the example's finished cabinet has every piece, and none goes through anot
   for at, piece in pieces {
     expect not pieces[..at].any(other => overlap(piece.solid, other.solid))
   }
+}
+
+// What's drawn across the face of the finished cabinet: front panels, and then drawers' fronts.
+fn fronts(fits: [Fit]) -> List<Solid> {
+  finished = units_of(carcass_with(fits)).values().last() else panic("it has a step")
+  lay_out(finished).map(piece => piece.solid).filter(solid => solid.at.z == 400.0)
+}
+
+// The lower left corner of each of those.
+fn spots(fits: [Fit]) -> List<(F64, F64)> { fronts(fits).map(it => (it.at.x, it.at.y)) }
+
+test "two doors stand side by side on a plinth" {
+  expect spots([doors(1, 796, 70), doors(2, 397, 640)]) == [(2.0, 0.0), (2.0, 70.0), (399.0, 70.0)]
+}
+
+test "a door goes on the left of three drawers, whichever is fitted first" {
+  (door, three) = (doors(1, 397, 716), drawers(3, 397, 228))
+  expect spots(each([door, three], [three, door]))
+    == [(3.0, 0.0), (400.0, 488.0), (400.0, 256.0), (400.0, 24.0)]
+}
+
+test "two small drawers go over two wide ones" {
+  expect spots([drawers(2, 397, 150), drawers(2, 796, 265)])
+    == [(2.0, 565.0), (399.0, 565.0), (2.0, 295.0), (2.0, 25.0)]
+}
+
+test "two doors that cover the top's edge are drawn, and a third isn't" {
+  expect spots([doors(each(2, 3), 400, 738)]) == [(0.0, 0.0), (400.0, 0.0)]
+}
+
+test "the example's drawers are centered, and evenly spaced" {
+  pieces = lay_out(units_of(cabinet).get(6) else panic("it has six steps"))
+  expect pieces.filter(piece => piece.solid.size.x == 696.0).map(piece => piece.solid.at)
+    == [621.0, 422.0, 223.0, 24.0].map(y => Vector(2.0, y, 420.0))
 }

@@ -1,0 +1,60 @@
+import ../rules/draft { Draft, Page }
+import ../rules/parts { Panel, PanelSize, Part, Place }
+import ../rules/steps { Repeat, Step, Use }
+
+// Some front panels or drawers, which are fitted in one step.
+pub data Fit { is_drawer: Bool, count: Repeat, width: PanelSize, height: PanelSize }
+
+pub fn doors(count: Repeat, width: PanelSize, height: PanelSize) -> Fit {
+  Fit { is_drawer: false, count, width, height }
+}
+
+pub fn drawers(count: Repeat, width: PanelSize, height: PanelSize) -> Fit {
+  Fit { is_drawer: true, count, width, height }
+}
+
+// Step 1 builds a carcass that's 800 wide, 720 high and 400 deep. The next steps build any drawers,
+// and then there's a step for each fit.
+pub fn carcass_with(fits: [Fit]) -> Draft {
+  var parts = List<Part>(), steps = List<Step>()
+  carcass = [
+    pack(edit parts, 2, :side, 720, 400),
+    pack(edit parts, 1, :bottom, 764, 400),
+    pack(edit parts, 1, :top, 800, 400),
+    pack(edit parts, 1, :back, 800, 720),
+  ]
+
+  var so_far = build(edit steps, "Carcass", carcass), fitted = List<Use>()
+  for fit in fits { fitted.push(prepare(fit, edit parts, edit steps)) }
+  for use in fitted { so_far = build(edit steps, "Cabinet", [so_far, use]) }
+  Draft { title: "Cabinet", parts, pages: steps.map(step => Page { id: step.id, steps: [step] }) }
+}
+
+fn prepare(fit: Fit, edit parts: List<Part>, edit steps: List<Step>) -> Use {
+  Fit { is_drawer, count, width, height } = fit
+  front = pack(edit parts, count, :front, width, height)
+  if not is_drawer { return front }
+
+  all = [
+    front,
+    pack(edit parts, 2 * count, :side, height - 40, 370),
+    pack(edit parts, count, :back, width - 60, height - 40),
+    pack(edit parts, count, :bottom, width - 96, 370),
+  ]
+
+  build(edit steps, "Drawer", all.map(use => Use { ..use, count: use.count / count }), count)
+}
+
+fn pack(edit parts: List<Part>, count: Int, place: Place, length: Int, width: Int) -> Use {
+  id = parts.size + 1
+  name = if place == :front { "Door" } else { place.label }
+  panel = Panel { place, length, width, thickness: 18 }
+  parts.push(Part { id, name, shape: :panel(panel), packed: count })
+  Use { item: :part(id), count }
+}
+
+fn build(edit steps: List<Step>, makes: Str, uses: [Use], repeat: Repeat = 1) -> Use {
+  id = steps.size + 1
+  steps.push(Step { id, makes, uses, repeat })
+  Use { item: :built(id), count: repeat }
+}

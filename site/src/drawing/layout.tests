@@ -78,3 +78,33 @@ test "the example's drawers are centered, and evenly spaced" {
   expect pieces.filter(piece => piece.solid.size.x == 696.0).map(piece => piece.solid.at)
     == [621.0, 422.0, 223.0, 24.0].map(y => Vector(2.0, y, 420.0))
 }
+
+type Eighths = Int where 1 <= it <= 9
+type Few = Int where 1 <= it <= 4
+type Ease = Int where -6 <= it <= 20
+
+// Sizes are near to eighths of the face, so that pieces often just fit, or just don't.
+test "whatever is fitted, no front or drawer goes through another or stands off the face" (
+  drawn: [(Bool, Few, Eighths, Eighths, Ease)],
+) {
+  fits = drawn.map(((is_drawer, count, across, up, ease)) => Fit {
+    is_drawer,
+    count,
+    width: max(100, 100 * across + ease),
+    height: 90 * (if is_drawer { min(up, 6) } else { up }) + ease,
+  })
+
+  for unit in units_of(carcass_with(fits)).values() {
+    if unit.boards.all(board => board.panel.width != 400) { continue }  // It's a drawer.
+
+    // Only the carcass itself reaches right to the back.
+    fitted = lay_out(unit).map(piece => piece.solid).filter(solid => solid.at.z > 0.0)
+    for at, solid in fitted {
+      expect not fitted[..at].any(other => overlap(solid, other))
+      middle = solid.point(0.5, 0.5, 0.5)
+      if middle.z > 400.0 { expect 0.0 <= middle.x <= 800.0 and 0.0 <= middle.y <= 720.0 }
+    }
+  }
+
+  expect fronts(fits).is_empty() == fits.is_empty()
+}

@@ -72,7 +72,12 @@ fn Entries.usual_name(self) -> Text {
 
 pub view PartDialog() {
   if @subject is some(current) {
-    <dialog.AlertDialog aria-label="Part" class="part-dialog" on.close={close()} on.keydown={printing.hear_key(event)}>
+    <dialog.AlertDialog
+      aria-label="Part"
+      class="part-dialog"
+      on.close={close()}
+      on.keydown={printing.hear_key(event)}
+    >
       <PartForm
         key={current}
         original={if current is :existing(id) { work.written.part(id) } else { none }}

@@ -1,6 +1,7 @@
 // Puts a unit's boards and fittings in place, going only by their sizes and where each kind goes.
 import ../rules/parts { Place }
 import ../rules/steps { Item }
+import ./face { Extent, Spot, arrange }
 import ./solids { Solid, Vector, standing }
 import ./units { Board, Drawer, Trim, Unit }
 
@@ -22,10 +23,46 @@ fn placed(solid: Solid, added_as: Item?, away: Vector, is_metal: Bool = false) -
 
 pub fn lay_out(unit: Unit) -> List<Placed> {
   room = outer_size(unit.boards)
-  var pieces = place_boards(unit.boards, room)
-  for at, drawer in unit.drawers { pieces += place_drawer(drawer, at, unit.drawers.size, room) }
+  spots = face_spots(unit)
+  var pieces = place_frame(unit.boards, room)
+  for taken in spots {
+    (x, y) = (F64(taken.x), F64(taken.y))
+    pieces += match taken.kind {
+      :front => {
+        board = in_place(unit.boards, :front)[taken.index]
+        place_board(board, Vector(x, y, room.z), pull(Vector { z: 1.3 }, unit.boards), room)
+      }
+      :drawer => place_drawer(unit.drawers[taken.index], x, y, taken.row(spots), room)
+    }
+  }
+
   if unit.legs is some(legs) and not unit.boards.is_empty() { pieces += place_legs(legs, room) }
   pieces
+}
+
+fn face_spots(unit: Unit) -> List<Spot> {
+  fronts = in_place(unit.boards, :front)
+
+  // A lone shelf has no face at all.
+  if fronts.is_empty() and unit.drawers.is_empty() { return [] }
+  arrange(
+    extent(outer_size(unit.boards)),
+    fronts.map(board => extent(standing(board.panel))),
+    unit.drawers.map(drawer => extent(bulk(lay_out(Unit { boards: drawer.boards })).size)),
+  )
+}
+
+fn extent(size: Vector) -> Extent {
+  Extent { width: rounded_up(size.x), height: rounded_up(size.y) }
+}
+
+fn rounded_up(length: F64) -> Int {
+  length.ceil().to_int() else panic("panels have finite sizes")
+}
+
+// The box round all the boards among some pieces.
+fn bulk(pieces: [Placed]) -> Solid {
+  Solid.enclosing(pieces.filter(piece => not piece.is_metal).map(piece => piece.solid))
 }
 
 fn in_place(boards: [Board], place: Place) -> List<Board> {
@@ -41,14 +78,21 @@ fn largest(boards: [Board], place: Place) -> Vector? {
 fn outer_size(boards: [Board]) -> Vector {
   (side, top) = (largest(boards, :side), largest(boards, :top))
   floor = largest(boards, :bottom) else largest(boards, :shelf)
-  face = largest(boards, :back) else largest(boards, :front)
+  facing = largest(boards, :back) else loose_fronts(boards) else largest(boards, :front)
   walls = 2.0 * (side?.x else 0.0)
   guess = if boards.size > 1 { 400.0 } else { 0.0 }
   Vector {
-    x: floor.map(size => size.x + walls) else top?.x else face?.x else max(guess, walls),
-    y: side?.y else face?.y else guess,
+    x: floor.map(size => size.x + walls) else top?.x else facing?.x else max(guess, walls),
+    y: side?.y else facing?.y else guess,
     z: side?.z else floor?.z else top?.z else guess,
   }
+}
+
+// Fronts that have no carcass yet are set in a row, which is this large.
+fn loose_fronts(boards: [Board]) -> Vector? {
+  if boards.any(board => board.panel.place != :front) { return none }
+  sizes = boards.map(board => standing(board.panel))
+  Vector { x: sizes.sum(size => size.x), y: try sizes.map(size => size.y).max() }
 }
 
 // Where one of several things goes, if they're set side by side as far as they fit, and then
@@ -64,9 +108,11 @@ fn cell(at: Int, count: Int, width: F64, room: Vector) -> Cell {
   }
 }
 
-fn place_boards(boards: [Board], room: Vector) -> List<Placed> {
+// Places all the boards but the fronts.
+fn place_frame(boards: [Board], room: Vector) -> List<Placed> {
   var pieces = List<Placed>()
   for place in Place.all {
+    if place == :front { continue }
     alike = in_place(boards, place)
     for at, board in alike {
       size = standing(board.panel)
@@ -76,17 +122,21 @@ fn place_boards(boards: [Board], room: Vector) -> List<Placed> {
         spot(place, size, cell(at, alike.size, size.x, room), room)
       }
 
-      host = placed(
-        Solid { at: corner, size },
-        board.added_as,
-        if boards.size > 1 { away } else { Vector {} },
-      )
-      pieces.push(host)
-      for trim in board.trims { pieces += place_trim(trim, host, room) }
+      pieces += place_board(board, corner, pull(away, boards), room)
     }
   }
 
   pieces
+}
+
+// A lone board has nothing to be pulled away from.
+fn pull(away: Vector, boards: [Board]) -> Vector {
+  if boards.size > 1 { away } else { Vector {} }
+}
+
+fn place_board(board: Board, corner: Vector, away: Vector, room: Vector) -> List<Placed> {
+  host = placed(Solid { at: corner, size: standing(board.panel) }, board.added_as, away)
+  [host] + board.trims.flat_map(trim => place_trim(trim, host, room))
 }
 
 // The first two sides go left and right, and any more are dividers between them.
@@ -104,7 +154,6 @@ fn spot(place: Place, size: Vector, at: Cell, room: Vector) -> (Vector, Vector) 
     :top => (Vector(at.x, room.y + at.row * size.y, 0.0), Vector { y: 1.0 })
     :shelf => (Vector(at.x, room.y * (at.row + 1.0) / (at.rows + 1.0), 0.0), Vector { z: 1.5 })
     :back => (Vector(at.x, at.row * size.y, -size.z), Vector { z: -1.6 })
-    :front => (Vector(at.x, at.row * size.y, room.z), Vector { z: 1.3 })
     else => (Vector(at.x, at.row * size.y, 0.0), Vector { y: -0.7 })
   }
 }
@@ -144,18 +193,14 @@ fn around(middle: Vector, size: Vector) -> Solid {
   Solid { at: middle.plus(size.times(-0.5)), size }
 }
 
-const base_clearance = 24.0
-
-// Drawers fill the room from the top down. The lower ones are pulled further out, so that each can
-// be seen.
-fn place_drawer(drawer: Drawer, at: Int, count: Int, room: Vector) -> List<Placed> {
+// The lower rows are pulled further out, so that each drawer can be seen.
+fn place_drawer(drawer: Drawer, x: F64, y: F64, row: Int, room: Vector) -> List<Placed> {
   size = outer_size(drawer.boards)
-  slot = cell(at, count, size.x, room)
-  height = drawer.boards.map(board => standing(board.panel).y).max() else 0.0
-  pitch = min(height + 8.0, (room.y - base_clearance) / slot.rows)
-  corner = Vector(slot.x, room.y - (slot.row + 1.0) * pitch, room.z - size.z)
-  whole = placed(Solid { at: corner, size }, drawer.added_as, Vector { z: 0.4 + 0.55 * slot.row })
-  place_boards(drawer.boards, size).map(piece => Placed {
+  pieces = lay_out(Unit { boards: drawer.boards })
+  edge = bulk(pieces).at
+  corner = Vector(x - edge.x, y - edge.y, room.z - size.z)
+  whole = placed(Solid { at: corner, size }, drawer.added_as, Vector { z: 0.4 + 0.55 * F64(row) })
+  pieces.map(piece => Placed {
     ..piece,
     solid: piece.solid.moved(corner),
     item: whole.item,

@@ -46,37 +46,64 @@ test "the example's finished cabinet has every piece, and none goes through anot
 }
 
 // What's drawn across the face of the finished cabinet: front panels, and then drawers' fronts.
-fn fronts(fits: [Fit]) -> List<Solid> {
+fn drawn_fronts(fits: [Fit]) -> List<Solid> {
   finished = units_of(carcass_with(fits)).values().last() else panic("it has a step")
   lay_out(finished).map(piece => piece.solid).filter(solid => solid.at.z == 400.0)
 }
 
 // The lower left corner of each of those.
-fn spots(fits: [Fit]) -> List<(F64, F64)> { fronts(fits).map(it => (it.at.x, it.at.y)) }
+fn front_corners(fits: [Fit]) -> List<(F64, F64)> {
+  drawn_fronts(fits).map(it => (it.at.x, it.at.y))
+}
 
 test "two doors stand side by side on a plinth" {
-  expect spots([doors(1, 796, 70), doors(2, 397, 640)]) == [(2.0, 0.0), (2.0, 70.0), (399.0, 70.0)]
+  expect front_corners([doors(1, 796, 70), doors(2, 397, 640)])
+    == [(2.0, 0.0), (2.0, 70.0), (399.0, 70.0)]
 }
 
 test "a door goes on the left of three drawers, whichever is fitted first" {
   (door, three) = (doors(1, 397, 716), drawers(3, 397, 228))
-  expect spots(each([door, three], [three, door]))
+  expect front_corners(each([door, three], [three, door]))
     == [(3.0, 0.0), (400.0, 488.0), (400.0, 256.0), (400.0, 24.0)]
 }
 
 test "two small drawers go over two wide ones" {
-  expect spots([drawers(2, 397, 150), drawers(2, 796, 265)])
+  expect front_corners([drawers(2, 397, 150), drawers(2, 796, 265)])
     == [(2.0, 565.0), (399.0, 565.0), (2.0, 295.0), (2.0, 25.0)]
 }
 
 test "two doors that cover the top's edge are drawn, and a third isn't" {
-  expect spots([doors(each(2, 3), 400, 738)]) == [(0.0, 0.0), (400.0, 0.0)]
+  expect front_corners([doors(each(2, 3), 400, 738)]) == [(0.0, 0.0), (400.0, 0.0)]
 }
 
 test "the example's drawers are centered, and evenly spaced" {
   pieces = lay_out(units_of(cabinet).get(6) else panic("it has six steps"))
   expect pieces.filter(piece => piece.solid.size.x == 696.0).map(piece => piece.solid.at)
     == [621.0, 422.0, 223.0, 24.0].map(y => Vector(2.0, y, 420.0))
+}
+
+test "fronts that are a little too large are drawn, and centered" {
+  expect front_corners([doors(2, 410, 738)]) == [(-10.0, 0.0), (400.0, 0.0)]
+  expect front_corners([doors(1, 900, 70), doors(2, 400, 668)])
+    == [(-50.0, 0.0), (0.0, 70.0), (400.0, 70.0)]
+  expect front_corners([doors(1, 20, 720), doors(1, 810, 720)]) == [(-15.0, 0.0), (5.0, 0.0)]
+  expect front_corners([drawers(3, 804, 245)]) == [(-2.0, 475.0), (-2.0, 230.0), (-2.0, -15.0)]
+}
+
+test "a piece that would do more than overhang is left out" {
+  expect front_corners([doors(2, 431, 716)]) == [(0.0, 0.0)]
+  expect drawn_fronts([doors(2, 397, 716), doors(1, 796, each(20, 70))]).size == 2
+  expect drawn_fronts([drawers(3, 796, 247)]).size == 2
+}
+
+test "drawers with no room don't keep out a later one that has it" {
+  expect drawn_fronts([drawers(8, 796, 300), drawers(1, 796, 100)]).map(solid => solid.size.y)
+    == [300.0, 300.0, 100.0]
+}
+
+test "doors that have no carcass yet stand in a row" {
+  door = board(:front, 300, 900)
+  expect corners([door, door]).map(at => (at.x, at.y)) == [(0.0, 0.0), (300.0, 0.0)]
 }
 
 type Eighths = Int where 1 <= it <= 9
@@ -106,5 +133,5 @@ test "whatever is fitted, no front or drawer goes through another or stands off 
     }
   }
 
-  expect fronts(fits).is_empty() == fits.is_empty()
+  expect drawn_fronts(fits).is_empty() == fits.is_empty()
 }

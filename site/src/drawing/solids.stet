@@ -27,6 +27,18 @@ pub data Solid { at: Vector = Vector {}, size: Vector }
 
 pub fn Solid.moved(self, shift: Vector) -> Solid { Solid { ..self, at: @at.plus(shift) } }
 
+// The smallest box that holds all of these. There has to be at least one.
+pub fn Solid.enclosing(solids: [Solid]) -> Solid {
+  var low = solids[0].at, high = solids[0].at
+  for solid in solids {
+    (near, far) = (solid.at, solid.at.plus(solid.size))
+    low = Vector(min(low.x, near.x), min(low.y, near.y), min(low.z, near.z))
+    high = Vector(max(high.x, far.x), max(high.y, far.y), max(high.z, far.z))
+  }
+
+  Solid { at: low, size: high.plus(low.times(-1.0)) }
+}
+
 // A point of the solid, where each share runs from 0 on one face to 1 on the opposite one.
 pub fn Solid.point(self, x: F64, y: F64, z: F64) -> Vector {
   @at.plus(Vector(@size.x * x, @size.y * y, @size.z * z))

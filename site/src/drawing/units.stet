@@ -63,7 +63,14 @@ fn joined(inputs: [Input]) -> Unit {
   }
 
   whole.boards.truncate(most_boards)
-  whole.drawers.truncate(most_alike)
+
+  // Fronts take their places in turn, so the new ones go last, in the order that the step has them.
+  whole.boards.sort_by(board => if board.panel.place == :front {
+    inputs.find_where(input => board.added_as == input.item) else -1
+  } else {
+    -1
+  })
+
   whole
 }
 

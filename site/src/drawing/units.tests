@@ -1,5 +1,7 @@
 import ../rules/example { cabinet }
 import ../rules/manual { Manual }
+import ../rules/steps { Use }
+import ./helpers { carcass_with, doors }
 
 fn unit(draft: Draft, step: Int) -> Unit {
   units_of(draft).get(step) else panic("every step has a unit")
@@ -32,4 +34,12 @@ test "knobs that are fitted last are shared among the drawers" {
 test "a huge count doesn't make a huge drawing" {
   manual = Manual.of(cabinet).after(:in_step(1, :set_count(:part(1), 999)))
   expect unit(manual.draft, 1).boards.size == 8
+}
+
+test "the fronts of one step keep its order, even if some come as a subassembly" {
+  var draft = carcass_with([doors(1, 796, 70), doors(2, 397, 640)])
+  (carcass, plinth) = (Use { item: :built(1) }, Use { item: :part(5) })
+  draft.pages[1].steps[0].uses = [Use { item: :part(6), count: 2 }]
+  draft.pages[2].steps[0].uses = [carcass, plinth, Use { item: :built(2) }]
+  expect unit(draft, 3).boards[5..].map(board => board.panel.width) == [70, 640, 640]
 }

@@ -54,6 +54,7 @@ ul:has(li) + .step-tools { padding-top: .4em; border-top: 1px solid var(--rule) 
 .callout .solid { stroke-width: .4 }
 .diagram { display: flex; flex: 1 1 16em; flex-direction: column; gap: .3em }
 .makes { font-size: .9em; text-align: right }
+.paper .undrawn { padding: .3em .6em; border: 1px dashed; border-radius: .5em; color: var(--pencil); font-size: max(.9em, 12px) }
 
 /* A drawing takes whatever room is left, and never pushes the page taller. */
 .easel { position: relative; flex: 1; align-self: stretch }

@@ -4,7 +4,7 @@
 
 @media print {
   :root, body { background: #fff }
-  .app > :not(.desk, .printed-report), #outline, #new-page, .empty-page, .hint, .steps .sortable-handle, .selectable::after { display: none }
+  .app > :not(.desk, .printed-report), #outline, #new-page, .empty-page, .hint, .undrawn, .steps .sortable-handle, .selectable::after { display: none }
   .printed-report { display: block }
   .paper { width: 210mm; font-size: 4mm; box-decoration-break: clone; print-color-adjust: exact }
   .paper + .paper { break-before: page }

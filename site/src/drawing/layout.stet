@@ -3,7 +3,7 @@ import ../rules/parts { Place }
 import ../rules/steps { Item }
 import ./face { Extent, Spot, arrange }
 import ./solids { Solid, Vector, standing }
-import ./units { Board, Drawer, Trim, Unit }
+import ./units { Board, Drawer, Origin, Trim, Unit }
 
 // In an exploded view, a piece is pulled `away` from its place, and is also `carried` along by
 // whatever it's fixed to.
@@ -38,6 +38,15 @@ pub fn lay_out(unit: Unit) -> List<Placed> {
 
   if unit.legs is some(legs) and not unit.boards.is_empty() { pieces += place_legs(legs, room) }
   pieces
+}
+
+// Where each front panel and drawer that's drawn came from.
+pub fn shown_on_face(unit: Unit) -> List<Origin> {
+  fronts = in_place(unit.boards, :front)
+  face_spots(unit).map(taken => match taken.kind {
+    :front => fronts[taken.index].origin
+    :drawer => unit.drawers[taken.index].origin
+  })
 }
 
 fn face_spots(unit: Unit) -> List<Spot> {

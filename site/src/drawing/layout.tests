@@ -4,7 +4,11 @@ import ./helpers { Fit, carcass_with, doors, drawers }
 import ./units { units_of }
 
 fn board(place: Place, length: PanelSize, width: PanelSize) -> Board {
-  Board { panel: Panel { place, length, width, thickness: 20 }, added_as: none }
+  Board {
+    panel: Panel { place, length, width, thickness: 20 },
+    origin: Origin { step: 1, item: :part(1) },
+    added_as: none,
+  }
 }
 
 fn corners(boards: [Board]) -> List<Vector> {

@@ -43,6 +43,9 @@ pub fn exploded(unit: Unit, items: [Item]) -> Picture {
   for item in items.sorted_by(
     it => not pieces.filter(piece => piece.item == it).any(piece => piece.is_metal)
   ) {
+    // A front that's left out has nothing to point at, and mustn't be taken for a screw.
+    is_board = unit.boards.any(board => board.added_as == item)
+    if is_board and not pieces.any(piece => piece.item == item) { continue }
     target = targets(item, pieces, guides).max_by(point => elbow_room(point, bounds, balloons))
       else continue
     at = free_spot(target, bounds, balloon_radius, balloons)

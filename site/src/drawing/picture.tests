@@ -1,6 +1,7 @@
 import ../rules/draft { Draft, Page }
 import ../rules/parts { Part, Shape }
 import ../rules/steps { Count, Step, Use }
+import ./helpers { carcass_with, doors }
 import ./units { units_of }
 
 test "any heap of parts can be drawn, with its balloons apart" (heap: [(Shape, Count)]) {
@@ -15,4 +16,11 @@ test "any heap of parts can be drawn, with its balloons apart" (heap: [(Shape, C
       other => other.at.distance_to(balloon.at) > 2.0 * picture.balloon_radius
     )
   }
+}
+
+test "a front that's left out gets no balloon" {
+  var draft = carcass_with([doors(2, 397, 716), doors(1, 796, 70)])
+  draft.pages[1].steps[0].uses.push(Use { item: :part(6) })
+  picture = exploded(units_of(draft).values()[1], [:part(5), :part(6)])
+  expect picture.balloons.map(balloon => balloon.item) == [:part(5)]
 }

@@ -7,10 +7,13 @@ import ../rules/steps { Item, Step }
 const most_alike = 8
 const most_boards = 24
 
+// The step that fits a board or a drawer, and what its callout lists that as.
+pub data Origin { step: Int, item: Item }
+
 // In each of these, `added_as` is the callout's item if the step adds it, and otherwise none.
 pub data Trim { fitting: Fitting, count: Int, added_as: Item? }
-pub data Board { panel: Panel, trims: List<Trim> = [], added_as: Item? }
-pub data Drawer { boards: List<Board>, added_as: Item? }
+pub data Board { panel: Panel, trims: List<Trim> = [], origin: Origin, added_as: Item? }
+pub data Drawer { boards: List<Board>, origin: Origin, added_as: Item? }
 
 pub data Unit { boards: List<Board> = [], drawers: List<Drawer> = [], legs: Trim? = none }
 
@@ -20,18 +23,21 @@ pub fn units_of(draft: Draft) -> Map<Int, Unit> {
   for step in draft.steps() {
     var inputs = List<Input>()
     for use in step.uses {
-      unit = match use.item {
+      origin = Origin { step: step.id, item: use.item }
+      var unit = match use.item {
         :built(id) => units.get(id) else panic("it's built before it's used")
         :part(id) => {
           :panel(panel) = shape_of(id, draft) else continue
-          Unit { boards: [Board { panel, added_as: none }] }
+          Unit { boards: [Board { panel, origin, added_as: none }] }
         }
       }
 
+      // A door that has only been given its hinges is still to be fitted.
+      if unit.boards.size == 1 { unit.boards[0].origin = origin }
       for _ in 0..min(use.count, most_alike) { inputs.push(Input { item: use.item, unit }) }
     }
 
-    units[step.id] = with_fittings(joined(inputs), step, draft)
+    units[step.id] = with_fittings(joined(inputs, step.id), step, draft)
   }
 
   units
@@ -45,7 +51,7 @@ data Input { item: Item, unit: Unit }
 
 // The subassembly with the most boards stays where it is, and everything else is added to it. A box
 // whose sides are well short of the tallest ones goes inside, as a drawer.
-fn joined(inputs: [Input]) -> Unit {
+fn joined(inputs: [Input], step: Int) -> Unit {
   tallest = inputs.map(input => input.unit.side_height()).max() else 0
   (drawers, outer) = (
     inputs.filter(it => it.unit.is_drawer_in(tallest)),
@@ -59,7 +65,11 @@ fn joined(inputs: [Input]) -> Unit {
   }
 
   for input in drawers {
-    whole.drawers.push(Drawer { boards: marked(input.unit.boards, none), added_as: input.item })
+    whole.drawers.push(Drawer {
+      boards: marked(input.unit.boards, none),
+      origin: Origin { step, item: input.item },
+      added_as: input.item,
+    })
   }
 
   whole.boards.truncate(most_boards)
@@ -85,13 +95,19 @@ fn Unit.is_drawer_in(self, height: Int) -> Bool {
 
 fn Unit.merge(edit self, other: Unit, added_as: Item?) {
   @boards += marked(other.boards, added_as)
-  @drawers += other.drawers.map(drawer => Drawer { boards: marked(drawer.boards, none), added_as })
+  @drawers += other.drawers.map(drawer => Drawer {
+    ..drawer,
+    boards: marked(drawer.boards, none),
+    added_as,
+  })
+
   if other.legs is some(legs) { @legs = Trim { ..legs, added_as } }
 }
 
 fn marked(boards: [Board], added_as: Item?) -> List<Board> {
   boards.map(board => Board {
     panel: board.panel,
+    origin: board.origin,
     trims: board.trims.map(trim => Trim { ..trim, added_as: none }),
     added_as,
   })

@@ -63,6 +63,7 @@ pub view Desk() {
 view Selectable(block: Block) {
   live is_selected = work.selected?.step.id == block.step.id
   live is_target = carrying.target == :step(block.step.id)
+  live undrawn = work.undrawn.get(block.step.id)?.join(" ") else ""
   live slot = work.written.slot_of(block.step.id)
 
   <div
@@ -77,7 +78,7 @@ view Selectable(block: Block) {
     }
     on.click={work.select(block.step.id)}
   >
-    <StepBlock block={block} units={work.models}/>
+    <StepBlock block={block} units={work.models} undrawn={@undrawn}/>
     if block.step.is_blank() {
       <p class="hint">"Drag in parts, tools or something built earlier."</p>
     }

@@ -1,4 +1,7 @@
-import test_tabs { css, open_tab }
+import json
+import test_tabs { BrowserTab, css, open_blank_tab, open_tab }
+import ../drawing/helpers { carcass_with, doors, drawers }
+import ../rules/draft { Draft }
 
 with test_tabs
 
@@ -51,4 +54,35 @@ test "a step's drawing colors and labels just what the step adds" {
   expect tab.count(css("#step-3 .exploded .earlier")) == 12
   expect tab.texts(css("#step-6 .balloon")) == ["5"]
   expect tab.texts(css(".makes"))[4..] == ["Makes 4 × Drawer", "Finished: Cabinet"]
+}
+
+fn open_sheet(draft: Draft) -> BrowserTab {
+  tab = open_blank_tab()
+  tab.store(:local, "sheet", json.encode(draft))
+  tab.visit("/")
+  tab
+}
+
+test "the cover has a door on the left of a column of drawers" {
+  tab = open_sheet(carcass_with([drawers(3, 397, 228), doors(1, 397, 716)]))
+  faces = tab.bounding_boxes(css(".cover .front"))
+  widest = faces.map(box => box.width).max() else panic("the back is drawn")
+  fronts = faces.filter(box => 0.48 < box.width / widest < 0.52).sorted_by(box => -box.height)
+  expect fronts.size == 4
+  for drawer in fronts[1..] {
+    expect (drawer.x - fronts[0].x - fronts[0].width).abs() < 2.0
+  }
+
+  expect tab.count(css(".undrawn")) == 0
+}
+
+test "a door that has no room is named on the screen alone, and still counted" {
+  tab = open_sheet(carcass_with([doors(3, 400, 738)]))
+  expect tab.count(css(".cover .solid")) == 7 and tab.count(css("#step-2 .exploded .wood")) == 2
+  expect tab.texts(css("#step-2 .undrawn")) == ["There's no room to draw 1 × Door."]
+  expect tab.texts(css("#step-2 .callout li")) == ["1 Carcass 1×", "E Door 3×"]
+  expect tab.texts(css(".panels li")).last() == "E 3× Door 400 × 738"
+  expect tab.texts(css(".checks h2")) == ["Ready to print"]
+  tab.set_printing(true)
+  expect tab.texts(css(".undrawn")) == []
 }

@@ -5,7 +5,8 @@ import ./diagrams { Assembled, Exploded }
 import ../rules/sheet { Block, Comparison }
 import ./figures { PartFigure, RealSize, ToolFigure }
 
-pub view StepBlock(block: Block, units: Map<Int, Unit>) {
+// `undrawn` tells the writer what the picture leaves out, and shows only on the screen.
+pub view StepBlock(block: Block, units: Map<Int, Unit>, undrawn: Str) {
   <div class="step" id="step-{block.number}">
     <div class="step-head">
       <h3 aria-label="Step {block.number}">{block.number}</h3>
@@ -24,6 +25,7 @@ pub view StepBlock(block: Block, units: Map<Int, Unit>) {
       if block.step.builds() and units.get(block.step.id) is some(unit) {
         <div class="diagram">
           <div class="easel"><Exploded unit={unit} block={block}/></div>
+          if not undrawn.is_empty() { <p class="undrawn">{undrawn}</p> }
           <p class="makes">
             if block.is_product { "Finished: " } else { "Makes {block.step.repeat} × " }
             <b>{block.name}</b>

@@ -1,0 +1,70 @@
+// Finds the front panels and drawers that the pictures leave out, so that the writer can be told.
+import ../rules/draft { Draft }
+import ../rules/steps { Item, Step }
+import ./layout { shown_on_face }
+import ./units { Origin, Unit }
+
+// Each step's sentences, by its id. A piece can lose its place to a front that's fitted later, and
+// then both steps say so.
+pub fn omission_notes(draft: Draft, units: Map<Int, Unit>) -> Map<Int, List<Text>> {
+  var notes = Map<Int, List<Text>>(), shown = Map<Int, List<Origin>>()
+  for at, step in draft.steps() {
+    drawn = shown_on_face(unit_of(step.id, units))
+    for origin, count in brought_together(step, draft, units, shown) {
+      missing = count - drawn.count(it => it == origin)
+      if missing <= 0 { continue }
+
+      problem = "no room to draw {missing} × {name_of(origin.item, draft)}."
+      notes.get_or_insert(step.id, []).push("There's {problem}")
+      if origin.step != step.id {
+        notes.get_or_insert(origin.step, []).push("From step {at + 1} on, there's {problem}")
+      }
+    }
+
+    shown[step.id] = drawn
+  }
+
+  notes
+}
+
+// Counts the fronts and drawers that a step fits, and those that its subassemblies were `shown`
+// with.
+fn brought_together(
+  step: Step,
+  draft: Draft,
+  units: Map<Int, Unit>,
+  shown: Map<Int, List<Origin>>,
+) -> Map<Origin, Int> {
+  var counts = Map<Origin, Int>()
+  for use in step.uses {
+    here = Origin { step: step.id, item: use.item }
+    is_drawer = unit_of(step.id, units).drawers.any(drawer => drawer.origin == here)
+    if is_drawer or is_front(use.item, draft, units) {
+      counts[here] = use.count
+    } else if use.item is :built(id) {
+      for origin in (shown.get(id) else panic("it's built before it's used")) {
+        counts.get_or_insert(origin, 0) += use.count
+      }
+    }
+  }
+
+  counts
+}
+
+fn is_front(item: Item, draft: Draft, units: Map<Int, Unit>) -> Bool {
+  match item {
+    :part(id) => draft.part(id)?.shape is some(:panel(panel)) and panel.place == :front
+    :built(id) => unit_of(id, units).boards is [board] and board.panel.place == :front
+  }
+}
+
+fn unit_of(id: Int, units: Map<Int, Unit>) -> read Unit {
+  units.get(id) else panic("every step has a unit")
+}
+
+fn name_of(item: Item, draft: Draft) -> Text {
+  match item {
+    :part(id) => (draft.part(id) else panic("a manual knows its parts")).label()
+    :built(id) => draft.name_of(id)
+  }
+}

@@ -1,0 +1,48 @@
+import ../rules/example { cabinet }
+import ../rules/steps { Repeat, Use }
+import ./helpers { Fit, carcass_with, doors, drawers }
+import ./layout { lay_out }
+import ./units { units_of }
+
+fn notes(draft: Draft) -> List<Text> {
+  omission_notes(draft, units_of(draft)).map((id, said) => "{id}: {said.join(" ")}").sorted()
+}
+
+expect notes(cabinet) == []
+expect notes(carcass_with([doors(2, 400, 738)])) == []
+
+test "only the step that fits a piece says that it's left out" {
+  expect notes(carcass_with([doors(2, 796, 500), drawers(3, 796, 100), doors(1, 796, 10)]))
+    == ["3: There's no room to draw 1 × Door.", "4: There's no room to draw 1 × Drawer."]
+}
+
+test "drawers that lose their place to a later door are named in both steps" {
+  expect notes(carcass_with([drawers(3, 796, 228), doors(1, 796, 400)])) == [
+    "3: From step 4 on, there's no room to draw 2 × Drawer.",
+    "4: There's no room to draw 2 × Drawer.",
+  ]
+}
+
+test "a door that was made ready earlier is named as it is in the step that hangs it" {
+  var draft = carcass_with([doors(3, 400, 738), doors(1, 400, 738)])
+  edit hinged = draft.pages[1].steps[0]
+  hinged = Step { id: 2, makes: "Hinged door", repeat: 3, uses: [Use { item: :part(5) }] }
+  draft.pages[2].steps[0].uses = [Use { item: :built(1) }, Use { item: :built(2), count: 3 }]
+  expect notes(draft) == ["3: There's no room to draw 1 × Hinged door."]
+}
+
+type Span = Int where 100 <= it <= 600
+
+test "every piece is either drawn or owned up to" (
+  is_drawer: Bool,
+  count: Repeat,
+  width: Span,
+  height: Span,
+) {
+  draft = carcass_with([Fit { is_drawer, count, width, height }])
+  last = draft.steps().size
+  missing = count - lay_out(unit_of(last, units_of(draft))).count(it => it.solid.at.z == 400.0)
+  name = if is_drawer { "Drawer" } else { "Door" }
+  expect notes(draft).join("")
+    == if missing == 0 { "" } else { "{last}: There's no room to draw {missing} × {name}." }
+}

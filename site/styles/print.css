@@ -13,8 +13,8 @@
 /* A page that's too full grows. This line is clipped away until it does. */
 @media screen and (width > 700px) {
   .paper { overflow: clip }
-  .paper::after {
-    content: "This page is too full, and will run onto another sheet";
+  .too-full::after { content: "This page is too full, and will run onto another sheet" }
+  .too-full {
     position: absolute; inset: calc(100cqw * 297 / 210 + 1px) 0 auto; border-top: 2px dashed #a3261a;
     background: #fde0dcee; color: #a3261a; font-size: 12px; font-weight: 700; text-align: center;
   }

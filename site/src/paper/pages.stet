@@ -10,6 +10,7 @@ pub view Paper(title: Str, number: Int, total: Int, children: view(), ...section
     <footer class="paper-foot">
       <span>{title}</span><span class="folio">"{number} / {total}"</span>
     </footer>
+    <div class="too-full"></div>
   </section>
 }
 

@@ -1,7 +1,9 @@
 import json
 import test_tabs { BrowserTab, css, open_blank_tab, open_tab }
 import ../drawing/helpers { carcass_with, doors, drawers }
-import ../rules/draft { Draft }
+import ../rules/draft { Draft, Page }
+import ../rules/parts { Panel, Part, Shape }
+import ../rules/steps { Step, Use }
 
 with test_tabs
 
@@ -85,4 +87,24 @@ test "a door that has no room is named on the screen alone, and still counted" {
   expect tab.texts(css(".checks h2")) == ["Ready to print"]
   tab.set_printing(true)
   expect tab.texts(css(".undrawn")) == []
+}
+
+// One step uses them all, so both its page and the inventory fill up.
+fn crowded(panels: Int, hardware: Int) -> Draft {
+  shelf = Shape.panel(Panel { place: :shelf, length: 600, width: 300, thickness: 18 })
+  parts = List.filled_by(panels + hardware, id => Part {
+    id,
+    name: "Part",
+    shape: if id < panels { shelf } else { :fitting(:cam) },
+    packed: 1,
+  })
+
+  step = Step { id: 1, uses: parts.map(part => Use { item: :part(part.id) }) }
+  Draft { title: "Crowded", parts, pages: [Page { id: 1, steps: [step] }] }
+}
+
+test "the warning on an overfull inventory hides no letter or count" {
+  tab = open_sheet(crowded(12, 16))
+  warning = tab.bounding_box(css("#inventory .too-full"))
+  expect not tab.bounding_boxes(css(".contents li")).any(box => box.overlaps(warning))
 }

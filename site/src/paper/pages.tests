@@ -108,3 +108,21 @@ test "the warning on an overfull inventory hides no letter or count" {
   warning = tab.bounding_box(css("#inventory .too-full"))
   expect not tab.bounding_boxes(css(".contents li")).any(box => box.overlaps(warning))
 }
+
+test "just the pages that outgrow A4 have the warning, and it's never over anything" {
+  set_time_limit(120s)
+  tab = open_sheet(crowded(each(4, 12, 30), 16))
+  for width in [720, 1030, 1600] {
+    tab.resize(width, 800)
+    for page in ["#inventory", "#leaf-0"] {
+      paper = tab.bounding_box(css(page))
+      is_too_full = paper.height > paper.width * 297.0 / 210.0 + 1.0
+      if not is_too_full and not tab.is_visible(css("{page} .too-full")) { continue }
+
+      warning = tab.bounding_box(css("{page} .too-full"))
+      expect (warning.height >= 12.0 and warning.overlaps(paper)) == is_too_full
+      contents = tab.bounding_boxes(css("{page} :is(li, svg, h3, .paper-foot)"))
+      expect not contents.any(box => box.overlaps(warning))
+    }
+  }
+}

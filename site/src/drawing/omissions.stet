@@ -4,12 +4,21 @@ import ../rules/steps { Item, Step }
 import ./layout { shown_on_face }
 import ./units { Origin, Unit }
 
+// The fronts and drawers in each step's picture, by the step's id.
+pub fn shown_in(units: Map<Int, Unit>) -> Map<Int, List<Origin>> {
+  Map.of(units.keys(), id => (id, shown_on_face(unit_of(id, units))))
+}
+
 // Each step's sentences, by its id. A piece can lose its place to a front that's fitted later, and
 // then both steps say so.
-pub fn omission_notes(draft: Draft, units: Map<Int, Unit>) -> Map<Int, List<Text>> {
-  var notes = Map<Int, List<Text>>(), shown = Map<Int, List<Origin>>()
+pub fn omission_notes(
+  draft: Draft,
+  units: Map<Int, Unit>,
+  shown: Map<Int, List<Origin>>,
+) -> Map<Int, List<Text>> {
+  var notes = Map<Int, List<Text>>()
   for at, step in draft.steps() {
-    drawn = shown_on_face(unit_of(step.id, units))
+    drawn = shown.get(step.id) else panic("every step has a picture")
     for origin, count in brought_together(step, draft, units, shown) {
       missing = count - drawn.count(it => it == origin)
       if missing <= 0 { continue }
@@ -20,8 +29,6 @@ pub fn omission_notes(draft: Draft, units: Map<Int, Unit>) -> Map<Int, List<Text
         notes.get_or_insert(origin.step, []).push("From step {at + 1} on, there's {problem}")
       }
     }
-
-    shown[step.id] = drawn
   }
 
   notes

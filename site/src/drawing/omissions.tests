@@ -5,7 +5,8 @@ import ./layout { lay_out }
 import ./units { units_of }
 
 fn notes(draft: Draft) -> List<Text> {
-  omission_notes(draft, units_of(draft)).map((id, said) => "{id}: {said.join(" ")}").sorted()
+  units = units_of(draft)
+  omission_notes(draft, units, shown_in(units)).map((id, said) => "{id}: {said.join(" ")}").sorted()
 }
 
 expect notes(cabinet) == []

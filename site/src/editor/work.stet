@@ -3,7 +3,7 @@ import storage
 import extra/undo
 import widgets/toasts
 import ../rules/report { report }
-import ../drawing/omissions { omission_notes }
+import ../drawing/omissions { omission_notes, shown_in }
 import ../drawing/units { units_of }
 import ../rules/changes { Change }
 import ../rules/draft { Draft }
@@ -20,7 +20,8 @@ pub live written = @current.draft
 pub live printed = Sheet.of(@current)
 pub live findings = report(@written)
 pub live models = units_of(@written)
-pub live undrawn = omission_notes(@written, @models)
+live shown = shown_in(@models)  // Typing leaves the models as they are, so it skips this.
+pub live undrawn = omission_notes(@written, @models, @shown)
 pub live title = if @written.title.is_blank() { "Untitled" } else { @written.title.trim() }
 
 var history = undo.History<Draft>.new(max_steps: 200)

@@ -15,7 +15,7 @@
 @media screen and (width > 700px) {
   .paper { overflow: clip; --sheet-end: calc(100cqw * 297 / 210 + 1px) }
   .paper::before { content: ""; position: absolute; inset: var(--sheet-end) 0 auto; border-top: 2px dashed #e0776c }
-  :where(.paper > *) { position: relative }
+  .cover, .contents, .bag-notes, .paper-foot { position: relative }
   .paper :is(.count, .what) { background: #fff }
   .too-full {
     position: absolute; inset: auto 0 0; display: grid; place-content: center; overflow: clip;

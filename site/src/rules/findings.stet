@@ -31,7 +31,22 @@ pub fn miscounts(parts: [Part], steps: [Step]) -> List<Miscount> {
 }
 
 // The finished product is the last thing that's built, as long as there's only one of it.
+pub spec fn is_product(steps: [Step], id: Int) -> Bool {
+  any at, step in steps {
+    step.id == id
+      and step.uses.size > 0
+      and step.repeat == 1
+      and every later in at + 1..steps.size { steps[later].uses.size == 0 }
+  }
+}
+
+pub spec fn is_unattached(steps: [Step], id: Int) -> Bool {
+  left(steps, id) > 0 and not is_product(steps, id)
+}
+
 pub fn product(steps: [Step]) -> Int? {
+  claim every id: Int { (result == id) == is_product(steps, id) }
+
   last = try steps.last_where(step => step.builds())
   if last.repeat == 1 { last.id } else { none }
 }
@@ -41,13 +56,11 @@ pub data Unattached { key subassembly: Int, count: Int }
 // Everything that's still on the bench at the end, apart from the finished product.
 pub fn unattached(steps: [Step]) -> List<Unattached> {
   claim every found in result {
-    found.count == left(steps, found.subassembly)
-      and found.count > 0
-      and product(steps) != found.subassembly
+    found.count == left(steps, found.subassembly) and is_unattached(steps, found.subassembly)
   }
 
   claim every id: Int {
-    if left(steps, id) > 0 and product(steps) != id { result.any(it => it.subassembly == id) }
+    if is_unattached(steps, id) { result.any(it => it.subassembly == id) }
   }
 
   // If nothing is reported, the reader doesn't end up holding two different things.
@@ -55,6 +68,11 @@ pub fn unattached(steps: [Step]) -> List<Unattached> {
     every a: Int {
       every b: Int { a == b or left(steps, a) <= 0 or left(steps, b) <= 0 }
     }
+  }
+
+  // Nor do they end up with two of one thing.
+  claim if result.is_empty() and steps.all_distinct(step => step.id) {
+    every id: Int { left(steps, id) <= 1 }
   }
 
   finished = product(steps)

@@ -26,3 +26,15 @@ test "a step that's only words builds nothing, wherever it comes" {
   steps = [step(1, []), step(2, [part(1, 1)]), step(3, [])]
   expect product(steps) == 2 and unattached(steps) == []
 }
+
+test "a carcass isn't the finished product if drawers are built after it" {
+  steps = [step(1, [part(1, 1)]), step(2, [part(2, 1)], repeat: 2)]
+  expect product(steps) is none
+  expect unattached(steps)
+    == [Unattached { subassembly: 1, count: 1 }, Unattached { subassembly: 2, count: 2 }]
+}
+
+test "of two things that are never joined, the later is the finished product" {
+  steps = [step(2, [part(1, 1)]), step(1, [part(2, 1)])]
+  expect product(steps) == 1 and unattached(steps) == [Unattached { subassembly: 2, count: 1 }]
+}

@@ -1,6 +1,6 @@
 // The findings in words, each with what the writer can do about it.
 import ./draft { Draft }
-import ./findings { Miscount, Unattached, miscounts, product, unattached }
+import ./findings { Miscount, Unattached, is_unattached, miscounts, unattached }
 import ./parts { Part }
 import ./sums { left, used }
 
@@ -16,7 +16,7 @@ pub fn report(draft: Draft) -> List<Finding> {
   }
 
   claim if result.is_empty() {
-    every id: Int { left(draft.steps(), id) <= 0 or product(draft.steps()) == id }
+    every id: Int { not is_unattached(draft.steps(), id) }
   }
 
   all = draft.steps()

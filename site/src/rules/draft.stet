@@ -18,6 +18,11 @@ pub fn Draft.part(self, id: Int) -> edit Part? { @parts.first_where(part => part
 pub data Slot { page: Size, index: Size }
 
 pub fn Draft.slot_of(self, id: Int) -> Slot? {
+  claim (result is none) == every step in @steps() { step.id != id }
+  claim if result is some(Slot { page, index }) {
+    page < @pages.size and index < @pages[page].steps.size and @pages[page].steps[index].id == id
+  }
+
   for at, page in @pages {
     if page.steps.find_where(step => step.id == id) is some(index) {
       return Slot { page: at, index }
@@ -46,6 +51,8 @@ pub fn Draft.step(self, id: Int) -> edit Step? {
 
 // The number that's printed beside a step, which has to be one of this draft's.
 pub fn Draft.number_of(self, id: Int) -> Int {
+  claim 1 <= result <= @steps().size and @steps()[result - 1].id == id
+
   (@steps().find_where(step => step.id == id) else panic("there's no such step")) + 1
 }
 
@@ -60,17 +67,42 @@ pub fn Draft.new_step_id(self) -> Int { unused_id(@steps().map(step => step.id))
 pub fn Draft.new_page_id(self) -> Int { unused_id(@pages.map(page => page.id)) }
 
 fn unused_id(ids: [Int]) -> Int {
+  claim not ids.has(result)
+
   var id = ids.size + 1
   while ids.has(id) { id += 1 }
   id
 }
 
 // Every part that a step uses is one of the draft's own, so the inventory can name it.
+pub spec fn uses_only_its_parts(draft: Draft) -> Bool {
+  every step in draft.steps() {
+    every use in step.uses {
+      if use.item is :part(id) {
+        any part in draft.parts { part.id == id }
+      }
+    }
+  }
+}
+
+pub spec fn has_nothing_twice(draft: Draft) -> Bool {
+  draft.parts.all_distinct(part => part.id)
+    and draft.pages.all_distinct(page => page.id)
+    and draft.steps().all_distinct(step => step.id)
+    and every step in draft.steps() {
+      step.uses.all_distinct(use => use.item) and step.tools.all_distinct(tool => tool)
+    }
+}
+
 pub fn Draft.knows_its_parts(self) -> Bool {
+  claim result == uses_only_its_parts(self)
+
   @steps().all(step => step.parts().all(id => @parts.any(part => part.id == id)))
 }
 
 pub fn Draft.lists_nothing_twice(self) -> Bool {
+  claim result == has_nothing_twice(self)
+
   steps = @steps()
   are_distinct(@parts.map(part => part.id))
     and are_distinct(@pages.map(page => page.id))
@@ -78,4 +110,8 @@ pub fn Draft.lists_nothing_twice(self) -> Bool {
     and steps.all(step => are_distinct(step.uses.map(use => use.item)) and are_distinct(step.tools))
 }
 
-fn are_distinct<T: Key + Copy + Owned>(values: [T]) -> Bool { Set.of(values).size == values.size }
+fn are_distinct<T: Key + Copy + Owned>(values: [T]) -> Bool {
+  claim result == values.all_distinct(value => value)
+
+  Set.of(values).size == values.size
+}

@@ -2,19 +2,21 @@
 import json
 import ./bench { Shortage, first_shortage, is_buildable, on_bench }
 import ./changes { Change }
-import ./draft { Draft, Page }
+import ./draft { Draft, Page, has_nothing_twice, uses_only_its_parts }
 import ./steps { max_count }
 
+pub spec fn keeps_the_rules(draft: Draft) -> Bool {
+  is_buildable(draft.steps()) and uses_only_its_parts(draft) and has_nothing_twice(draft)
+}
+
 pub type Manual { pub readonly draft: Draft }
-  claim is_buildable(@draft.steps())
-  claim @draft.knows_its_parts() and @draft.lists_nothing_twice()
+  claim keeps_the_rules(@draft)
 
 // The reason is a sentence or two for the writer.
 pub data Refusal { reason: Text }
 
 pub fn Manual.of(draft: Draft) -> Manual {
-  claim succeeds
-    == (is_buildable(draft.steps()) and draft.knows_its_parts() and draft.lists_nothing_twice())
+  claim succeeds == keeps_the_rules(draft)
   claim if succeeds { result.draft == draft }
 
   if not draft.knows_its_parts() {

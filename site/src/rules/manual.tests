@@ -80,3 +80,20 @@ test "a manual reads back from JSON, unless that has been edited to break a rule
 
   expect Manual.read("[]") fails Refusal { reason: "It isn't a sheet that this page saved." }
 }
+
+type Listed = part | page | step | use | tool
+
+test "a sheet that lists anything twice isn't opened" {
+  var draft = chest().draft
+  match each(Listed.all) {
+    :part => draft.parts.push(knob(1, packed: 2))
+    :page => draft.pages.push(Page { id: 1 })
+    :step => draft.pages[0].steps.push(step(4, []))
+    :use => draft.pages[0].steps[0].uses.push(part(1, 1))
+    :tool => draft.pages[0].steps[0].tools = [:drill, :hammer, :drill]
+  }
+
+  expect Manual.read(json.encode(draft)) fails Refusal {
+    reason: "Something would be listed twice.",
+  }
+}

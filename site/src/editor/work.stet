@@ -18,7 +18,7 @@ live current = Manual.of(@saved.value) catch _ { panic("only manuals are saved")
 
 pub live written = @current.draft
 pub live printed = Sheet.of(@current)
-pub live findings = report(@written)
+pub live findings = report(@current)
 pub live models = units_of(@written)
 live shown = shown_in(@models)  // Typing leaves the models as they are, so it skips this.
 pub live undrawn = omission_notes(@written, @models, @shown)

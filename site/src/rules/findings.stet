@@ -21,6 +21,8 @@ pub fn miscounts(parts: [Part], steps: [Step]) -> List<Miscount> {
       and parts.any(part => part.id == found.part and part.packed == found.packed)
   }
 
+  claim result.size == parts.count(part => part.packed != used(steps, :part(part.id)))
+
   parts
     .map(part => Miscount {
       part: part.id,
@@ -62,6 +64,8 @@ pub fn unattached(steps: [Step]) -> List<Unattached> {
   claim every id: Int {
     if is_unattached(steps, id) { result.any(it => it.subassembly == id) }
   }
+
+  claim result.size == steps.count(step => is_unattached(steps, step.id))
 
   // If nothing is reported, the reader doesn't end up holding two different things.
   claim if result.is_empty() {

@@ -1,7 +1,9 @@
 // The findings in words, each with what the writer can do about it.
-import ./draft { Draft }
+import ./draft { Draft, has_nothing_twice }
 import ./findings { Miscount, Unattached, is_unattached, miscounts, unattached }
+import ./manual { Manual }
 import ./parts { Part }
+import ./steps { Step }
 import ./sums { left, used }
 
 // `repack` has the part as it would be with just enough packed.
@@ -9,24 +11,51 @@ pub type Remedy = repack(Part) | remove(Part) | visit(step: Int)
 
 pub data Finding { text: Text, remedy: Remedy? }
 
-pub fn report(draft: Draft) -> List<Finding> {
+pub fn report(manual: Manual) -> List<Finding> {
+  spec written = manual.draft
+  spec steps = written.steps()
+
+  // Every loose end is named, with its count.
+  claim every id: Int {
+    if is_unattached(steps, id) {
+      any found in result { names_unattached(found, id, written) }
+    }
+  }
+
+  claim every part in written.parts {
+    if is_miscounted(part, steps) {
+      any found in result { names_miscount(found, part, steps) }
+    }
+  }
+
+  claim every at, step in steps {
+    if is_blank(step) {
+      any found in result { names_blank(found, step, at + 1) }
+    }
+  }
+
+  // Nothing else is named, and nothing twice.
+  claim every found in result { is_loose_end(found, written) }
+  claim result.size
+    == steps.count(step => is_unattached(steps, step.id))
+      + written.parts.count(part => is_miscounted(part, steps))
+      + steps.count(step => is_blank(step))
+      + Int(steps.size == 0)
+
   // A sheet is only called ready if it leaves no part over or short, and nothing unattached.
   claim if result.is_empty() {
-    every part in draft.parts { part.packed == used(draft.steps(), :part(part.id)) }
+    every part in written.parts { part.packed == used(steps, :part(part.id)) }
   }
 
   claim if result.is_empty() {
-    every id: Int { not is_unattached(draft.steps(), id) }
+    every id: Int { not is_unattached(steps, id) }
   }
 
+  draft = manual.draft
   all = draft.steps()
   var found = unattached(all).map(it => about_subassembly(it, draft))
   found += miscounts(draft.parts, all).map(it => about_part(it, draft))
-  found += all.filter(step => step.is_blank()).map(step => Finding {
-    text: "Step {draft.number_of(step.id)} is blank.",
-    remedy: :visit(step.id),
-  })
-
+  found += all.filter(step => step.is_blank()).map(step => about_blank(step, draft))
   if all.is_empty() {
     found.push(Finding { text: "There are no steps yet.", remedy: none })
   }
@@ -35,6 +64,10 @@ pub fn report(draft: Draft) -> List<Finding> {
 }
 
 fn about_subassembly(loose: Unattached, draft: Draft) -> Finding {
+  claim if loose.count == left(draft.steps(), loose.subassembly) {
+    names_unattached(result, loose.subassembly, draft)
+  }
+
   id = loose.subassembly
   Finding {
     text: "Unattached: {loose.count} × {draft.name_of(id)}, from step {draft.number_of(id)}.",
@@ -43,6 +76,16 @@ fn about_subassembly(loose: Unattached, draft: Draft) -> Finding {
 }
 
 fn about_part(count: Miscount, draft: Draft) -> Finding {
+  claim every listed in draft.parts {
+    if has_nothing_twice(draft)
+        and is_miscounted(listed, draft.steps())
+        and count.part == listed.id
+        and count.packed == listed.packed
+        and count.used == used(draft.steps(), :part(listed.id)) {
+      names_miscount(result, listed, draft.steps())
+    }
+  }
+
   part = draft.part(count.part) else panic("it was counted from this draft")
   problem = if count.packed > count.used { "Left over" } else { "Short" }
   summary = "{problem}: {(count.packed - count.used).abs()} × {part.label()}."
@@ -54,4 +97,67 @@ fn about_part(count: Miscount, draft: Draft) -> Finding {
     text: "{summary} The box has {count.packed}, and the steps use {count.used}.",
     remedy: :repack(Part { ..part, packed: count.used }),
   }
+}
+
+fn about_blank(step: Step, draft: Draft) -> Finding {
+  claim every at, listed in draft.steps() {
+    if has_nothing_twice(draft) and listed.id == step.id { names_blank(result, listed, at + 1) }
+  }
+
+  Finding { text: "Step {draft.number_of(step.id)} is blank.", remedy: :visit(step.id) }
+}
+
+spec fn is_loose_end(found: Finding, draft: Draft) -> Bool {
+  steps = draft.steps()
+  (any id: Int {
+    is_unattached(steps, id) and names_unattached(found, id, draft)
+  })
+    or (any part in draft.parts {
+      is_miscounted(part, steps) and names_miscount(found, part, steps)
+    })
+    or (any at, step in steps { is_blank(step) and names_blank(found, step, at + 1) })
+    or (steps.size == 0 and found.text == "There are no steps yet." and found.remedy is none)
+}
+
+spec fn is_miscounted(part: Part, steps: [Step]) -> Bool {
+  part.packed != used(steps, :part(part.id))
+}
+
+spec fn is_blank(step: Step) -> Bool {
+  step.uses.size == 0 and step.tools.size == 0 and step.text.is_blank() and step.caution.is_blank()
+}
+
+spec fn names_unattached(found: Finding, id: Int, draft: Draft) -> Bool {
+  opaque
+  found.remedy == :visit(id) and any at, step in draft.steps() {
+    step.id == id
+      and found.text
+        == "Unattached: {left(draft.steps(), id)} × {draft.name_of(id)}, from step {at + 1}."
+  }
+}
+
+// The remedy leaves the box with just what the steps use.
+spec fn names_miscount(found: Finding, part: Part, steps: [Step]) -> Bool {
+  opaque
+  total = used(steps, :part(part.id))
+  counts = "The box has {part.packed}, and the steps use {total}."
+  match found.remedy {
+    some(:remove(gone)) => gone == part
+      and total == 0
+      and found.text == "Left over: {part.packed} × {part.label()}. No step uses it."
+    some(:repack(mended)) => Part { ..mended, packed: part.packed } == part
+      and mended.packed == total
+      and total > 0
+      and if part.packed > total {
+        found.text == "Left over: {part.packed - total} × {part.label()}. {counts}"
+      } else {
+        found.text == "Short: {total - part.packed} × {part.label()}. {counts}"
+      }
+    else => false
+  }
+}
+
+spec fn names_blank(found: Finding, step: Step, number: Int) -> Bool {
+  opaque
+  found.remedy == :visit(step.id) and found.text == "Step {number} is blank."
 }

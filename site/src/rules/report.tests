@@ -1,0 +1,47 @@
+import ./draft { Page }
+import ./helpers { built, knob, part, step }
+
+// The ids aren't the steps' numbers, and the parts all have one name.
+fn muddle() -> Manual {
+  drawers = Step { ..step(7, [part(1, 2), part(2, 1)], repeat: 4), makes: " Drawer " }
+  Manual.of(Draft {
+    title: "Muddle",
+    parts: [
+      knob(1, packed: 9),
+      knob(2, packed: 3),
+      knob(3, packed: 2),
+      knob(4, packed: 2),
+      knob(5, packed: 0),
+    ],
+    pages: [
+      Page { id: 1, steps: [step(9, []), drawers] },
+      Page { id: 2, steps: [step(1, [built(7, 1)]), step(3, [built(7, 1)]), step(2, [])] },
+    ],
+  })
+}
+
+test "several loose ends of each kind are all named, once each" {
+  expect report(muddle()).map(found => found.text) == [
+    "Unattached: 2 × Drawer, from step 2.",
+    "Unattached: 1 × Assembly 3, from step 3.",
+    "Left over: 1 × Knob. The box has 9, and the steps use 8.",
+    "Short: 1 × Knob. The box has 3, and the steps use 4.",
+    "Left over: 2 × Knob. No step uses it.",
+    "Left over: 2 × Knob. No step uses it.",
+    "Step 1 is blank.",
+    "Step 5 is blank.",
+  ]
+}
+
+expect report(Manual.blank()) == [Finding { text: "There are no steps yet.", remedy: none }]
+
+test "a part's remedy mends its own loose end, and no other" {
+  var expected = report(muddle())
+  mended = match expected.remove(each(2..6)).remedy {
+    some(:repack(repacked)) => muddle().after(:save_part(repacked))
+    some(:remove(spare)) => muddle().after(:remove_part(spare.id))
+    else => panic("these are all about parts")
+  }
+
+  expect report(mended) == expected
+}

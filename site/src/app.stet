@@ -12,6 +12,8 @@ import ./editor/desk { Desk }
 import ./editor/inspector { HowToBegin, Inspector }
 import ./editor/toolbar { Toolbar }
 import ./editor/work
+import ./rules/report { report }
+import ./rules/sheet { Sheet }
 
 // The page prints only once it has found all of the sheet's loose ends in a list that's empty, or
 // that the writer has seen and said yes to.
@@ -20,6 +22,21 @@ claim before Window.print() {
     listed.is_empty() or printing.wants_it_anyway(listed) returned true
   }
 }
+
+// At the moment of printing, the pages are those of one manual, and the writer has said yes to a
+// question that had the words of each of its loose ends.
+claim before Window.print() {
+  work.printed == Sheet.of(work.current) and work.written == work.current.draft
+}
+
+claim before Window.print() {
+  every finding in report(work.current) {
+    any dialog.confirm(_, detail) returned true { detail.contains(finding.text) }
+  }
+}
+
+// The browser's own `window.print()` would go round those claims.
+claim never uses Window.print except [Window.print]
 
 type Shortcut = undo | redo
 

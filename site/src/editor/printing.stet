@@ -2,19 +2,31 @@
 import browser
 import widgets/dialog
 import widgets/shortcuts
-import ../rules/report { Finding }
+import ../rules/report { Finding, as_lines, report }
 import ./work
 
 // The loose ends that the writer has said yes to, for the printing that's under way.
 var approved: List<Finding> = []
 
 // Whether the sheet, as it is now, has no loose ends but these.
-pub fn has_only(listed: [Finding]) -> Bool { work.findings.all(finding => listed.has(finding)) }
+pub fn has_only(listed: [Finding]) -> Bool {
+  claim result == every finding in report(work.current) { listed.has(finding) }
+
+  work.findings.all(finding => listed.has(finding))
+}
 
 pub fn wants_it_anyway(listed: [Finding]) -> Bool {
+  claim if result {
+    any dialog.confirm(_, detail) returned true {
+      every finding in listed { detail.contains(finding.text) }
+    }
+  }
+
+  claim result or dialog.confirm returned false
+
   await dialog.confirm(
     "Print with {listed.size.with_noun("loose end", "loose ends")}?",
-    detail: listed.map(finding => finding.text).join("\n"),
+    detail: as_lines(listed),
     accept: "Print anyway",
     decline: "Keep editing",
   )
@@ -27,9 +39,16 @@ fn finish_typing() {
   field.focus(prevent_scroll: true)
 }
 
-// The sheet can change during any wait, so none comes between a check and the printing.
 pub action print_sheet() {
   skip if running
+
+  await ask_and_print()
+}
+
+// The sheet can change during any wait, so none comes between a check and the printing.
+fn ask_and_print() {
+  // It does print, unless the writer says no.
+  claim if succeeds { Window.print called or wants_it_anyway returned false }
 
   finish_typing()
   await next_draw()

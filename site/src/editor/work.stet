@@ -14,7 +14,7 @@ import ../rules/sheet { Sheet }
 live saved =
   storage.slot("sheet", cabinet, from_text: read_saved, on.outside_change: forget_history())
 
-live current = Manual.of(@saved.value) catch _ { panic("only manuals are saved") }
+pub live current = Manual.of(@saved.value) catch _ { panic("only manuals are saved") }
 
 pub live written = @current.draft
 pub live printed = Sheet.of(@current)

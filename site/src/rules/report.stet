@@ -63,6 +63,12 @@ pub fn report(manual: Manual) -> List<Finding> {
   found
 }
 
+pub fn as_lines(listed: [Finding]) -> Text {
+  claim every found in listed { result.contains(found.text) }
+
+  listed.map(found => found.text).join("\n")
+}
+
 fn about_subassembly(loose: Unattached, draft: Draft) -> Finding {
   claim if loose.count == left(draft.steps(), loose.subassembly) {
     names_unattached(result, loose.subassembly, draft)

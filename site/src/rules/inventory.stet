@@ -1,12 +1,14 @@
 // The inventory is never typed in. It's worked out from the steps.
 import ./steps { Step, count_used }
-import ./sums { used }
+import ./sums { parts_in, used }
 
 pub data Line { part: Int, count: Int }
 
 // The id of a part for each time that a step lists it, in reading order.
 fn mentions(steps: [Step]) -> List<Int> {
   claim every id: Int { result.has(id) == (used(steps, :part(id)) > 0) }
+
+  claim result == all_parts_in(steps)
 
   steps.flat_map(step => step.parts())
 }
@@ -31,6 +33,17 @@ spec fn comes_first(ids: [Int], a: Int, b: Int) -> Bool {
   ids.find(a) is some(first) and ids.find(b) is some(second) and first < second
 }
 
+// Wherever a step lists part `b`, part `a` is in an earlier step, or higher up in that one.
+pub spec fn appears_before(steps: [Step], a: Int, b: Int) -> Bool {
+  every at, step in steps {
+    every place, use in step.uses {
+      if use.item == :part(b) {
+        used(steps[..at], :part(a)) > 0 or step.uses[..place].any(above => above.item == :part(a))
+      }
+    }
+  }
+}
+
 // Has one line for each part that's used, in the order of their first appearance.
 pub fn inventory(steps: [Step]) -> List<Line> {
   claim every line in result { line.count == used(steps, :part(line.part)) }
@@ -40,7 +53,7 @@ pub fn inventory(steps: [Step]) -> List<Line> {
 
   claim every later in 0..result.size {
     every earlier in 0..later {
-      comes_first(mentions(steps), result[earlier].part, result[later].part)
+      appears_before(steps, result[earlier].part, result[later].part)
     }
   }
 
@@ -49,5 +62,61 @@ pub fn inventory(steps: [Step]) -> List<Line> {
     every done in 0..=steps.size { used(steps[..done], :part(line.part)) <= line.count }
   }
 
+  prove every a: Int {
+    every b: Int {
+      if comes_first(all_parts_in(steps), a, b) { appears_before(steps, a, b) }
+    }
+  } by {
+    steps_keep_order(steps, a, b)
+  }
+
   first_of_each(mentions(steps)).map(part => Line { part, count: count_used(steps, :part(part)) })
+}
+
+spec fn all_parts_in(steps: [Step]) -> [Int] {
+  claim every id: Int { result.has(id) == (used(steps, :part(id)) > 0) }
+
+  steps.flat_map(step => parts_in(step.uses))
+}
+
+proof fn steps_keep_order(steps: [Step], a: Int, b: Int) {
+  require comes_first(all_parts_in(steps), a, b)
+  claim appears_before(steps, a, b)
+
+  prove every at, step in steps {
+    every place, use in step.uses {
+      if use.item == :part(b) {
+        used(steps[..at], :part(a)) > 0 or step.uses[..place].any(above => above.item == :part(a))
+      }
+    }
+  } by {
+    mentions_up_to(steps, at, place)
+    is_among_earlier(
+      all_parts_in(steps),
+      all_parts_in(steps[..at]) + parts_in(step.uses[..place]),
+      a,
+      b,
+    )
+  }
+}
+
+proof fn is_among_earlier(ids: [Int], earlier: [Int], a: Int, b: Int) {
+  require comes_first(ids, a, b), (earlier + [b]).is_prefix_of(ids)
+  claim earlier.has(a)
+}
+
+proof fn mentions_up_to(steps: [Step], at: Size, place: Size) {
+  require at < steps.size and place < steps[at].uses.size
+  claim if steps[at].uses[place].item is :part(id) {
+    (all_parts_in(steps[..at]) + parts_in(steps[at].uses[..place]) + [id]).is_prefix_of(
+      all_parts_in(steps)
+    )
+  }
+
+  uses = steps[at].uses
+  prove all_parts_in(steps)
+    == all_parts_in(steps[..at]) + parts_in(uses) + all_parts_in(steps[at + 1..])
+  prove if uses[place].item is :part(id) {
+    parts_in(uses) == parts_in(uses[..place]) + [id] + parts_in(uses[place + 1..])
+  }
 }

@@ -1,8 +1,8 @@
 // Works out all that's printed, so that the views have only to loop over it.
 import ./draft { Draft }
 import ./findings { product }
-import ./inventory { Line, inventory }
-import ./letters { letter }
+import ./inventory { Line, appears_before, inventory }
+import ./letters { letter, line_number }
 import ./lookalikes { comparison, look_alike }
 import ./manual { Manual }
 import ./parts { Fastener, Part }
@@ -60,6 +60,17 @@ pub fn Sheet.of(manual: Manual) -> Sheet {
     }
   }
 
+  // The letters run on from A, in the order that the parts first appear.
+  claim every at, entry in result.inventory {
+    line_number(entry.letter.bytes) == at + 1 and manual.draft.parts.has(entry.part)
+  }
+
+  claim every later, entry in result.inventory {
+    every earlier in 0..later {
+      appears_before(steps, result.inventory[earlier].part.id, entry.part.id)
+    }
+  }
+
   draft = manual.draft
   entries = lettered(inventory(draft.steps()), draft)
   tools = draft.steps().flat_map(step => step.tools)
@@ -93,6 +104,9 @@ fn lettered(lines: [Line], draft: Draft) -> List<Entry> {
   }
 
   claim every at, entry in result { entry.letter == letter(at) }
+  claim every at, entry in result {
+    line_number(entry.letter.bytes) == at + 1 and draft.parts.has(entry.part)
+  }
 
   var entries = List<Entry>()
   for at, line in lines {

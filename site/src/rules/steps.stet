@@ -57,6 +57,7 @@ pub fn Step.needs(self, item: Item) -> Int {
 
 pub fn Step.parts(self) -> List<Int> {
   claim every id: Int { result.has(id) == (sums.needed(self, :part(id)) > 0) }
+  claim result == sums.parts_in(@uses)
 
   @uses.filter_map(use => if use.item is :part(id) { some(id) } else { none })
 }

@@ -1,5 +1,5 @@
 // The sums that the claims are stated in. They're for proofs only, and never run.
-import ./steps { Item, Step }
+import ./steps { Item, Step, Use }
 
 pub spec fn needed(step: Step, item: Item) -> Int {
   claim result >= 0
@@ -23,3 +23,9 @@ pub spec fn made(steps: [Step], id: Int) -> Int {
 }
 
 pub spec fn left(steps: [Step], id: Int) -> Int { made(steps, id) - used(steps, :built(id)) }
+
+pub spec fn parts_in(uses: [Use]) -> [Int] {
+  claim every id: Int { result.has(id) == uses.any(use => use.item == :part(id)) }
+
+  uses.filter_map(use => if use.item is :part(id) { some(id) } else { none })
+}

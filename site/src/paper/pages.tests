@@ -65,6 +65,20 @@ fn open_sheet(draft: Draft) -> BrowserTab {
   tab
 }
 
+test "each step is on paper once, on its page and in order, whatever its id" {
+  said = List.filled_by(4, id => Step { id, text: "Words {id}" })
+  pages = [
+    Page { id: 3, steps: [said[2], said[0]] },
+    Page { id: 1 },
+    Page { id: 2, steps: [said[3], said[1]] },
+  ]
+  tab = open_sheet(Draft { title: "Words", parts: [], pages })
+  tab.set_printing(true)
+  expect [0, 1, 2].map(at => tab.texts(css("#leaf-{at} .step-head")))
+    == [["1 Words 2", "2 Words 0"], [], ["3 Words 3", "4 Words 1"]]
+  expect tab.texts(css(".step-head h3")) == ["1", "2", "3", "4"]
+}
+
 test "the cover has a door on the left of a column of drawers" {
   tab = open_sheet(carcass_with([drawers(3, 397, 228), doors(1, 397, 716)]))
   faces = tab.bounding_boxes(css(".cover .front"))

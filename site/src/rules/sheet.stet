@@ -1,6 +1,6 @@
 // Works out all that's printed, so that the views have only to loop over it.
-import ./draft { Draft }
-import ./findings { product }
+import ./draft { Draft, Page }
+import ./findings { is_product, product }
 import ./inventory { Line, appears_before, inventory }
 import ./letters { letter, line_number }
 import ./lookalikes { comparison, look_alike }
@@ -8,6 +8,8 @@ import ./manual { Manual }
 import ./parts { Fastener, Part }
 import ./steps { Item, Step, Tool }
 import ./sums { used }
+
+part proofs/sheet
 
 // A line of the inventory, or of a step's callout.
 pub data Entry { key letter: Text, part: Part, count: Int }
@@ -71,14 +73,26 @@ pub fn Sheet.of(manual: Manual) -> Sheet {
     }
   }
 
+  // Each step is printed once, in order and on its own page, and they're numbered from 1.
+  spec blocks = result.pages.flat_map(page => page)
+  claim blocks.map(it => it.step) == steps and is_paged_like(result.pages, manual.draft.pages)
+  claim every at, printed in blocks { printed.number == at + 1 } by {
+    is_numbered_from_one(blocks, steps)
+  }
+
+  claim every id: Int { (result.product == id) == is_product(steps, id) }
+  claim every printed in blocks { printed.is_product == is_product(steps, printed.step.id) }
+  claim every tool: Tool {
+    result.tools.has(tool) == steps.any(step => step.tools.has(tool))
+  }
+
   draft = manual.draft
   entries = lettered(inventory(draft.steps()), draft)
-  tools = draft.steps().flat_map(step => step.tools)
   Sheet {
-    tools: Tool.all.filter(tool => tools.has(tool)),
+    tools: tools_for(draft.steps()),
     product: product(draft.steps()),
     comparison: compare(entries, entries),
-    pages: draft.pages.map(page => page.steps.map(step => block(step, draft, entries))),
+    pages: pages_of(draft, entries),
     inventory: entries,
   }
 }
@@ -117,7 +131,39 @@ fn lettered(lines: [Line], draft: Draft) -> List<Entry> {
   entries
 }
 
+fn tools_for(steps: [Step]) -> List<Tool> {
+  claim every tool: Tool { result.has(tool) == steps.any(step => step.tools.has(tool)) }
+
+  listed = steps.flat_map(step => step.tools)
+  Tool.all.filter(tool => listed.has(tool))
+}
+
+spec fn is_paged_like(printed: [List<Block>], written: [Page]) -> Bool {
+  printed.size == written.size
+    and every at, page in printed { page.map(it => it.step) == written[at].steps }
+}
+
+spec fn is_number_of(number: Int, id: Int, steps: [Step]) -> Bool {
+  1 <= number <= steps.size and steps[number - 1].id == id
+}
+
+fn pages_of(draft: Draft, entries: [Entry]) -> List<List<Block>> {
+  spec blocks = result.flat_map(page => page)
+  claim is_paged_like(result, draft.pages)
+  claim blocks.map(it => it.step) == draft.steps() by { reads_in_order(result, draft.pages) }
+  claim every printed in blocks { is_made_from(printed, draft.steps()) }
+
+  draft.pages.map(page => page.steps.map(step => block(step, draft, entries)))
+}
+
+spec fn is_made_from(printed: Block, steps: [Step]) -> Bool {
+  is_number_of(printed.number, printed.step.id, steps)
+    and printed.is_product == is_product(steps, printed.step.id)
+}
+
 fn block(step: Step, draft: Draft, entries: [Entry]) -> Block {
+  claim result.step == step and is_made_from(result, draft.steps())
+
   parts = callout(step, entries)
   Block {
     step,

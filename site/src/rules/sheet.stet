@@ -1,4 +1,5 @@
 // Works out all that's printed, so that the views have only to loop over it.
+import ./bench { is_buildable, reader_is_never_stuck }
 import ./draft { Draft, Page }
 import ./findings { is_product, product }
 import ./inventory { Line, appears_before, inventory }
@@ -7,7 +8,7 @@ import ./lookalikes { comparison, look_alike }
 import ./manual { Manual }
 import ./parts { Fastener, Part }
 import ./steps { Item, Step, Tool }
-import ./sums { used }
+import ./sums { needed, used }
 
 part proofs/sheet
 
@@ -86,6 +87,26 @@ pub fn Sheet.of(manual: Manual) -> Sheet {
     result.tools.has(tool) == steps.any(step => step.tools.has(tool))
   }
 
+  // A callout has just what one round of its step uses, under the inventory's letters.
+  claim every printed in blocks {
+    is_callout_of(printed.parts, printed.step, result.inventory)
+      and are_pieces_of(printed.pieces, printed.step, steps)
+  }
+
+  // A reader who goes by the letters and does every round empties the box exactly.
+  claim every entry in result.inventory {
+    entry.count == blocks.sum(it => it.step.repeat * count_under(entry.letter, it.parts))
+  } by {
+    callouts_add_up(blocks, steps, result.inventory, entry)
+  }
+
+  // Nobody is sent to a later step for a subassembly.
+  claim every at, printed in blocks {
+    every piece in printed.pieces { piece.number < printed.number }
+  } by {
+    pieces_come_from_earlier(printed.pieces, steps, at)
+  }
+
   draft = manual.draft
   entries = lettered(inventory(draft.steps()), draft)
   Sheet {
@@ -122,6 +143,8 @@ fn lettered(lines: [Line], draft: Draft) -> List<Entry> {
     line_number(entry.letter.bytes) == at + 1 and draft.parts.has(entry.part)
   }
 
+  claim result.all_distinct(entry => entry.letter)
+
   var entries = List<Entry>()
   for at, line in lines {
     part = draft.part(line.part) else panic("a manual knows its parts")
@@ -151,18 +174,20 @@ fn pages_of(draft: Draft, entries: [Entry]) -> List<List<Block>> {
   spec blocks = result.flat_map(page => page)
   claim is_paged_like(result, draft.pages)
   claim blocks.map(it => it.step) == draft.steps() by { reads_in_order(result, draft.pages) }
-  claim every printed in blocks { is_made_from(printed, draft.steps()) }
+  claim every printed in blocks { is_made_from(printed, draft.steps(), entries) }
 
   draft.pages.map(page => page.steps.map(step => block(step, draft, entries)))
 }
 
-spec fn is_made_from(printed: Block, steps: [Step]) -> Bool {
+spec fn is_made_from(printed: Block, steps: [Step], entries: [Entry]) -> Bool {
   is_number_of(printed.number, printed.step.id, steps)
     and printed.is_product == is_product(steps, printed.step.id)
+    and is_callout_of(printed.parts, printed.step, entries)
+    and are_pieces_of(printed.pieces, printed.step, steps)
 }
 
 fn block(step: Step, draft: Draft, entries: [Entry]) -> Block {
-  claim result.step == step and is_made_from(result, draft.steps())
+  claim result.step == step and is_made_from(result, draft.steps(), entries)
 
   parts = callout(step, entries)
   Block {
@@ -176,15 +201,44 @@ fn block(step: Step, draft: Draft, entries: [Entry]) -> Block {
   }
 }
 
+spec fn count_under(mark: Text, lines: [Entry]) -> Int {
+  lines.sum(line => if line.letter == mark { line.count } else { 0 })
+}
+
+// These are the inventory's lines for the step's parts, each with the step's own count.
+spec fn is_callout_of(lines: [Entry], step: Step, entries: [Entry]) -> Bool {
+  opaque
+  own = entries.filter(entry => step.uses.any(use => use.item == :part(entry.part.id)))
+  lines.size == own.size and every at, line in lines {
+    line.letter == own[at].letter
+      and line.part == own[at].part
+      and step.uses.any(use => use.item == :part(line.part.id) and use.count == line.count)
+  }
+}
+
 // The step's parts, in the order of their letters.
 fn callout(step: Step, entries: [Entry]) -> List<Entry> {
+  claim is_callout_of(result, step, entries)
+
   entries.filter_map(entry => {
     use = try step.uses.first_where(it => it.item == :part(entry.part.id))
     some(Entry { ..entry, count: use.count })
   })
 }
 
+spec fn are_pieces_of(listed: [Piece], step: Step, steps: [Step]) -> Bool {
+  opaque
+  own = step.uses.filter(use => use.item is :built(_))
+  listed.size == own.size and every at, piece in listed {
+    own[at].item == :built(piece.id)
+      and own[at].count == piece.count
+      and is_number_of(piece.number, piece.id, steps)
+  }
+}
+
 fn pieces(step: Step, draft: Draft) -> List<Piece> {
+  claim are_pieces_of(result, step, draft.steps())
+
   step.uses.filter_map(use => {
     :built(id) = use.item else return none
     some(Piece { id, number: draft.number_of(id), name: draft.name_of(id), count: use.count })

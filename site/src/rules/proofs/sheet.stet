@@ -14,3 +14,42 @@ proof fn is_numbered_from_one(blocks: [Block], steps: [Step]) {
   require every printed in blocks { is_number_of(printed.number, printed.step.id, steps) }
   claim every at, printed in blocks { printed.number == at + 1 }
 }
+
+proof fn callouts_add_up(blocks: [Block], steps: [Step], entries: [Entry], entry: Entry) {
+  require blocks.map(it => it.step) == steps
+  require every step in steps { step.uses.all_distinct(use => use.item) }
+  require entries.has(entry), entries.all_distinct(it => it.letter)
+  require every printed in blocks { is_callout_of(printed.parts, printed.step, entries) }
+  claim blocks.sum(it => it.step.repeat * count_under(entry.letter, it.parts))
+    == used(steps, :part(entry.part.id))
+
+  prove every it in blocks {
+    it.step.repeat * count_under(entry.letter, it.parts) == needed(it.step, :part(entry.part.id))
+  } by {
+    callout_adds_up(it.parts, it.step, entries, entry)
+  }
+}
+
+proof fn callout_adds_up(lines: [Entry], step: Step, entries: [Entry], entry: Entry) {
+  require step.uses.all_distinct(use => use.item), is_callout_of(lines, step, entries)
+  require entries.has(entry), entries.all_distinct(it => it.letter)
+  claim step.repeat * count_under(entry.letter, lines) == needed(step, :part(entry.part.id))
+
+  prove lines.all_distinct(it => it.letter)
+
+  if step.uses.first_where(it => it.item == :part(entry.part.id)) is some(use) {
+    prove needed(step, use.item) == use.count * step.repeat
+    prove any line in lines { line.letter == entry.letter and line.count == use.count }
+    prove count_under(entry.letter, lines) == use.count
+  } else {
+    prove every line in lines { line.letter != entry.letter }
+  }
+}
+
+proof fn pieces_come_from_earlier(listed: [Piece], steps: [Step], at: Size) {
+  require is_buildable(steps), steps.all_distinct(step => step.id)
+  require at < steps.size, are_pieces_of(listed, steps[at], steps)
+  claim every piece in listed { piece.number <= at } by {
+    reader_is_never_stuck(steps, at, piece.id)
+  }
+}

@@ -21,6 +21,18 @@ pub data Account {
 pub Account is fields.Fields
 
 pub fn Account.of(part: Part, printed: Sheet) -> Account {
+  claim result.id == part.id
+    and result.packed == part.packed
+    and result.spare == part.packed - result.used
+  claim if result.line is some(at) {
+    printed.inventory.get(at) is some(entry)
+      and entry.part.id == part.id
+      and entry.letter == result.letter
+      and entry.count == result.used
+  } else {
+    result.used == 0 and every entry in printed.inventory { entry.part.id != part.id }
+  }
+
   used = printed.entry(part.id)?.count else 0
   users = printed.blocks().filter(block => block.step.parts().has(part.id))
   Account {
@@ -37,6 +49,16 @@ pub fn Account.of(part: Part, printed: Sheet) -> Account {
 }
 
 pub fn hardware_bag_csv(printed: Sheet) -> Text {
+  // Below the heading, there's one row for each of the bag's lines, in order.
+  spec bag = printed.hardware_bag()
+  claim if succeeds { csv.Writer.write_row.calls.size == 1 + bag.size }
+  claim before csv.Writer.write_row(_, cells) {
+    done = csv.Writer.write_row.calls.size
+    done == 0
+      or (bag.get(done - 1) is some(entry)
+        and cells == [entry.letter, entry.part.name, entry.part.size(), "{entry.count}"])
+  }
+
   var writer = csv.Writer.for_people(',')
   writer.write_row(["Letter", "Part", "Size (mm)", "Count"])
   for entry in printed.hardware_bag() {

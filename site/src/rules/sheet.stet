@@ -125,11 +125,20 @@ pub fn Sheet.entry(self, part: Int) -> read Entry? {
 }
 
 pub fn Sheet.hardware_bag(self) -> List<Entry> {
+  claim result == @inventory.filter(entry => entry.part.shape is :fastener(_) | :fitting(_))
+
   @inventory.filter(entry => entry.part.is_hardware())
 }
 
 pub fn Sheet.panels(self) -> List<Entry> {
+  claim result == @inventory.filter(entry => entry.part.shape is :panel(_))
+
   @inventory.filter(entry => not entry.part.is_hardware())
+}
+
+// Whoever packs from the two lists leaves nothing out, and packs nothing twice.
+pub proof fn two_lists_make_the_inventory(printed: Sheet) {
+  claim is_permutation(printed.panels() + printed.hardware_bag(), printed.inventory)
 }
 
 fn lettered(lines: [Line], draft: Draft) -> List<Entry> {

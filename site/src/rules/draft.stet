@@ -10,7 +10,13 @@ pub data Draft { title: Text, parts: List<Part>, pages: List<Page> }
 pub Draft is Json
 
 // All the steps, in the order that they're read.
-pub fn Draft.steps(self) -> List<Step> { @pages.flat_map(page => page.steps) }
+pub spec fn Draft.in_order(self) -> [Step] { @pages.flat_map(page => page.steps) }
+
+pub fn Draft.steps(self) -> List<Step> {
+  claim result == @in_order()
+
+  @pages.flat_map(page => page.steps)
+}
 
 pub fn Draft.part(self, id: Int) -> edit Part? { @parts.first_where(part => part.id == id) }
 
@@ -18,7 +24,7 @@ pub fn Draft.part(self, id: Int) -> edit Part? { @parts.first_where(part => part
 pub data Slot { page: Size, index: Size }
 
 pub fn Draft.slot_of(self, id: Int) -> Slot? {
-  claim (result is none) == every step in @steps() { step.id != id }
+  claim (result is none) == every step in @in_order() { step.id != id }
   claim if result is some(Slot { page, index }) {
     page < @pages.size and index < @pages[page].steps.size and @pages[page].steps[index].id == id
   }
@@ -51,7 +57,7 @@ pub fn Draft.step(self, id: Int) -> edit Step? {
 
 // The number that's printed beside a step, which has to be one of this draft's.
 pub fn Draft.number_of(self, id: Int) -> Int {
-  claim 1 <= result <= @steps().size and @steps()[result - 1].id == id
+  claim 1 <= result <= @in_order().size and @in_order()[result - 1].id == id
 
   (@steps().find_where(step => step.id == id) else panic("there's no such step")) + 1
 }
@@ -76,7 +82,7 @@ fn unused_id(ids: [Int]) -> Int {
 
 // Every part that a step uses is one of the draft's own, so the inventory can name it.
 pub spec fn uses_only_its_parts(draft: Draft) -> Bool {
-  every step in draft.steps() {
+  every step in draft.in_order() {
     every use in step.uses {
       if use.item is :part(id) {
         any part in draft.parts { part.id == id }
@@ -88,8 +94,8 @@ pub spec fn uses_only_its_parts(draft: Draft) -> Bool {
 pub spec fn has_nothing_twice(draft: Draft) -> Bool {
   draft.parts.all_distinct(part => part.id)
     and draft.pages.all_distinct(page => page.id)
-    and draft.steps().all_distinct(step => step.id)
-    and every step in draft.steps() {
+    and draft.in_order().all_distinct(step => step.id)
+    and every step in draft.in_order() {
       step.uses.all_distinct(use => use.item) and step.tools.all_distinct(tool => tool)
     }
 }

@@ -6,7 +6,7 @@ import ./draft { Draft, Page, has_nothing_twice, uses_only_its_parts }
 import ./steps { max_count }
 
 pub spec fn keeps_the_rules(draft: Draft) -> Bool {
-  is_buildable(draft.steps()) and uses_only_its_parts(draft) and has_nothing_twice(draft)
+  is_buildable(draft.in_order()) and uses_only_its_parts(draft) and has_nothing_twice(draft)
 }
 
 pub type Manual { pub readonly draft: Draft }

@@ -13,7 +13,7 @@ pub data Finding { text: Text, remedy: Remedy? }
 
 pub fn report(manual: Manual) -> List<Finding> {
   spec written = manual.draft
-  spec steps = written.steps()
+  spec steps = written.in_order()
 
   // Every loose end is named, with its count.
   claim every id: Int {
@@ -70,7 +70,7 @@ pub fn as_lines(listed: [Finding]) -> Text {
 }
 
 fn about_subassembly(loose: Unattached, draft: Draft) -> Finding {
-  claim if loose.count == left(draft.steps(), loose.subassembly) {
+  claim if loose.count == left(draft.in_order(), loose.subassembly) {
     names_unattached(result, loose.subassembly, draft)
   }
 
@@ -84,11 +84,11 @@ fn about_subassembly(loose: Unattached, draft: Draft) -> Finding {
 fn about_part(count: Miscount, draft: Draft) -> Finding {
   claim every listed in draft.parts {
     if has_nothing_twice(draft)
-        and is_miscounted(listed, draft.steps())
+        and is_miscounted(listed, draft.in_order())
         and count.part == listed.id
         and count.packed == listed.packed
-        and count.used == used(draft.steps(), :part(listed.id)) {
-      names_miscount(result, listed, draft.steps())
+        and count.used == used(draft.in_order(), :part(listed.id)) {
+      names_miscount(result, listed, draft.in_order())
     }
   }
 
@@ -106,7 +106,7 @@ fn about_part(count: Miscount, draft: Draft) -> Finding {
 }
 
 fn about_blank(step: Step, draft: Draft) -> Finding {
-  claim every at, listed in draft.steps() {
+  claim every at, listed in draft.in_order() {
     if has_nothing_twice(draft) and listed.id == step.id { names_blank(result, listed, at + 1) }
   }
 
@@ -114,7 +114,7 @@ fn about_blank(step: Step, draft: Draft) -> Finding {
 }
 
 spec fn is_loose_end(found: Finding, draft: Draft) -> Bool {
-  steps = draft.steps()
+  steps = draft.in_order()
   (any id: Int {
     is_unattached(steps, id) and names_unattached(found, id, draft)
   })
@@ -135,10 +135,10 @@ spec fn is_blank(step: Step) -> Bool {
 
 spec fn names_unattached(found: Finding, id: Int, draft: Draft) -> Bool {
   opaque
-  found.remedy == :visit(id) and any at, step in draft.steps() {
+  found.remedy == :visit(id) and any at, step in draft.in_order() {
     step.id == id
       and found.text
-        == "Unattached: {left(draft.steps(), id)} × {draft.name_of(id)}, from step {at + 1}."
+        == "Unattached: {left(draft.in_order(), id)} × {draft.name_of(id)}, from step {at + 1}."
   }
 }
 

@@ -51,7 +51,7 @@ pub data Sheet {
 }
 
 pub fn Sheet.of(manual: Manual) -> Sheet {
-  spec steps = manual.draft.steps()
+  spec steps = manual.draft.in_order()
   claim every entry in result.inventory { entry.count == used(steps, :part(entry.part.id)) }
   claim every id: Int {
     result.inventory.any(entry => entry.part.id == id) == (used(steps, :part(id)) > 0)
@@ -182,8 +182,8 @@ spec fn is_number_of(number: Int, id: Int, steps: [Step]) -> Bool {
 fn pages_of(draft: Draft, entries: [Entry]) -> List<List<Block>> {
   spec blocks = result.flat_map(page => page)
   claim is_paged_like(result, draft.pages)
-  claim blocks.map(it => it.step) == draft.steps() by { reads_in_order(result, draft.pages) }
-  claim every printed in blocks { is_made_from(printed, draft.steps(), entries) }
+  claim blocks.map(it => it.step) == draft.in_order() by { reads_in_order(result, draft.pages) }
+  claim every printed in blocks { is_made_from(printed, draft.in_order(), entries) }
 
   draft.pages.map(page => page.steps.map(step => block(step, draft, entries)))
 }
@@ -196,7 +196,7 @@ spec fn is_made_from(printed: Block, steps: [Step], entries: [Entry]) -> Bool {
 }
 
 fn block(step: Step, draft: Draft, entries: [Entry]) -> Block {
-  claim result.step == step and is_made_from(result, draft.steps(), entries)
+  claim result.step == step and is_made_from(result, draft.in_order(), entries)
 
   parts = callout(step, entries)
   Block {
@@ -246,7 +246,7 @@ spec fn are_pieces_of(listed: [Piece], step: Step, steps: [Step]) -> Bool {
 }
 
 fn pieces(step: Step, draft: Draft) -> List<Piece> {
-  claim are_pieces_of(result, step, draft.steps())
+  claim are_pieces_of(result, step, draft.in_order())
 
   step.uses.filter_map(use => {
     :built(id) = use.item else return none

@@ -2,7 +2,8 @@ import json
 import test_tabs { BrowserTab, css, open_blank_tab, open_tab }
 import ../drawing/helpers { carcass_with, doors, drawers }
 import ../rules/draft { Draft, Page }
-import ../rules/parts { Panel, Part, Shape }
+import ../rules/helpers as rules_helpers { screwed_with }
+import ../rules/parts { Fastener, Panel, Part, Shape }
 import ../rules/steps { Step, Use }
 
 with test_tabs
@@ -77,6 +78,17 @@ test "each step is on paper once, on its page and in order, whatever its id" {
   expect [0, 1, 2].map(at => tab.texts(css("#leaf-{at} .step-head")))
     == [["1 Words 2", "2 Words 0"], [], ["3 Words 3", "4 Words 1"]]
   expect tab.texts(css(".step-head h3")) == ["1", "2", "3", "4"]
+}
+
+test "all the notes on three similar screws are printed" {
+  screws = List.filled_by(3, at => Fastener { kind: :pan_head, diameter: 4, length: 30 + 2 * at })
+  tab = open_sheet(screwed_with(screws, [[0, 1], [2]]))
+  tab.set_printing(true)
+  expect tab.texts(css(".bag-notes .note"))
+    == ["A is 2 mm shorter than B.", "A is 4 mm shorter than C.", "B is 2 mm shorter than C."]
+  expect tab.texts(css("#step-2 .lookalikes p"))
+    == ["C is 4 mm longer than A.", "C is 2 mm longer than B."]
+  expect tab.texts(css("#step-2 .screw")) == ["A ✗", "B ✗", "C ✓"]
 }
 
 test "the cover has a door on the left of a column of drawers" {

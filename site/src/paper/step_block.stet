@@ -2,7 +2,8 @@
 import icons { Icon }
 import ../drawing/units { Unit }
 import ./diagrams { Assembled, Exploded }
-import ../rules/sheet { Block, Comparison }
+import ../rules/comparisons { Comparison }
+import ../rules/sheet { Block }
 import ./figures { PartFigure, RealSize, ToolFigure }
 
 // `undrawn` tells the writer what the picture leaves out, and shows only on the screen.

@@ -2,7 +2,17 @@
 import ./parts { Fastener, millimeters }
 
 // Two screws look alike if they're within 1 mm in diameter and 10 mm in length.
+pub spec fn are_similar(a: Fastener, b: Fastener) -> Bool {
+  a.kind is :countersunk | :pan_head | :bolt
+    and b.kind is :countersunk | :pan_head | :bolt
+    and a.diameter <= b.diameter + 1
+    and b.diameter <= a.diameter + 1
+    and -10 <= a.length - b.length <= 10
+}
+
 pub fn look_alike(a: Fastener, b: Fastener) -> Bool {
+  claim result == are_similar(a, b)
+
   a.kind.is_screw
     and b.kind.is_screw
     and (a.diameter.units - b.diameter.units).abs() <= 10
@@ -16,6 +26,11 @@ pub proof fn warns_both_ways(a: Fastener, b: Fastener) {
 
 // The words that go between two letters, as in "C is 5 mm longer than D".
 pub fn comparison(screw: Fastener, other: Fastener) -> Text {
+  // The reader is never told to take the shorter screw for the longer one.
+  spec extra = screw.length - other.length
+  claim if extra > 0 { result.starts_with("is {extra} mm longer") }
+  claim if extra < 0 { result.starts_with("is {-extra} mm shorter") }
+
   var differences = List<Text>()
   if screw.length != other.length {
     word = if screw.length > other.length { "longer" } else { "shorter" }

@@ -1,12 +1,12 @@
 // Works out all that's printed, so that the views have only to loop over it.
 import ./bench { is_buildable, reader_is_never_stuck }
+import ./comparisons { Comparison, compare, compares }
 import ./draft { Draft, Page }
 import ./findings { is_product, product }
 import ./inventory { Line, appears_before, inventory }
 import ./letters { letter, line_number }
-import ./lookalikes { comparison, look_alike }
 import ./manual { Manual }
-import ./parts { Fastener, Part }
+import ./parts { Part }
 import ./steps { Item, Step, Tool }
 import ./sums { needed, used }
 
@@ -17,9 +17,6 @@ pub data Entry { key letter: Text, part: Part, count: Int }
 
 // A subassembly in a callout. `number` is that of the step that built it.
 pub data Piece { key id: Int, number: Int, name: Text, count: Int }
-
-pub data Screw { key letter: Text, fastener: Fastener, is_wanted: Bool }
-pub data Comparison { screws: List<Screw>, notes: List<Text> }
 
 // A step as it's printed. The counts in its callout are for one round.
 pub data Block {
@@ -107,6 +104,12 @@ pub fn Sheet.of(manual: Manual) -> Sheet {
     pieces_come_from_earlier(printed.pieces, steps, at)
   }
 
+  // Similar screws are compared on the inventory page, and in each step that uses either one.
+  claim compares(result.comparison, result.inventory, result.inventory)
+  claim every printed in blocks {
+    compares(printed.comparison, printed.parts, result.inventory)
+  }
+
   draft = manual.draft
   entries = lettered(inventory(draft.steps()), draft)
   Sheet {
@@ -180,6 +183,7 @@ spec fn is_number_of(number: Int, id: Int, steps: [Step]) -> Bool {
 }
 
 fn pages_of(draft: Draft, entries: [Entry]) -> List<List<Block>> {
+  proved require entries.all_distinct(entry => entry.letter)
   spec blocks = result.flat_map(page => page)
   claim is_paged_like(result, draft.pages)
   claim blocks.map(it => it.step) == draft.in_order() by { reads_in_order(result, draft.pages) }
@@ -193,9 +197,11 @@ spec fn is_made_from(printed: Block, steps: [Step], entries: [Entry]) -> Bool {
     and printed.is_product == is_product(steps, printed.step.id)
     and is_callout_of(printed.parts, printed.step, entries)
     and are_pieces_of(printed.pieces, printed.step, steps)
+    and compares(printed.comparison, printed.parts, entries)
 }
 
 fn block(step: Step, draft: Draft, entries: [Entry]) -> Block {
+  proved require entries.all_distinct(entry => entry.letter)
   claim result.step == step and is_made_from(result, draft.in_order(), entries)
 
   parts = callout(step, entries)
@@ -252,29 +258,4 @@ fn pieces(step: Step, draft: Draft) -> List<Piece> {
     :built(id) = use.item else return none
     some(Piece { id, number: draft.number_of(id), name: draft.name_of(id), count: use.count })
   })
-}
-
-// Compares each wanted screw with those in the bag that could be taken for it.
-fn compare(wanted: [Entry], bag: [Entry]) -> Comparison {
-  screws = bag.filter_map(entry => {
-    :fastener(fastener) = entry.part.shape else return none
-    some(Screw {
-      letter: entry.letter,
-      fastener,
-      is_wanted: wanted.any(it => it.letter == entry.letter),
-    })
-  })
-
-  var notes = List<Text>(), shown = Set<Text>()
-  for at, screw in screws {
-    for other_at, other in screws {
-      is_new_pair = screw.is_wanted and (at < other_at or not other.is_wanted)
-      if not (is_new_pair and look_alike(screw.fastener, other.fastener)) { continue }
-      notes.push("{screw.letter} {comparison(screw.fastener, other.fastener)} {other.letter}.")
-      shown.add(screw.letter)
-      shown.add(other.letter)
-    }
-  }
-
-  Comparison { screws: screws.filter(screw => shown.has(screw.letter)), notes }
 }

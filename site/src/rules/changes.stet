@@ -1,7 +1,13 @@
 // Every edit that the writer can make. Whether one is allowed is for manual.stet to say.
-import ./draft { Draft, Page, Slot }
+import ./draft { Draft, Page, Slot, has_nothing_twice }
+import ./outcomes {
+  applies_to, applies_to_step, has_lost, has_slot, have_lost, have_same_breaks, is_gone,
+  is_one_changed, is_outcome, is_put, is_step_outcome, is_withdrawn, lifted,
+}
 import ./parts { Part }
 import ./steps { Count, Item, Repeat, Step, Tool, Use }
+
+part proofs/changes
 
 pub type Change =
   | replace(Draft)
@@ -41,6 +47,10 @@ pub fn Change.types_on_from(self, earlier: Change) -> Bool {
 pub type ChangeError = stale | too_many
 
 pub fn make(change: Change, edit draft: Draft) {
+  proved require has_nothing_twice(draft)
+  claim succeeds == applies_to(change, old draft)
+  claim if succeeds { is_outcome(draft, change, old draft) }
+
   match change {
     :replace(other) => draft = other
     :retitle(title) => draft.title = title
@@ -57,11 +67,20 @@ pub fn make(change: Change, edit draft: Draft) {
       _ = lift_step(edit draft, id)
       withdraw(edit draft, :built(id))
     }
-    :in_step(id, step_change) => {
-      edit step = draft.step(id) else fail ChangeError.stale
-      change_step(edit step, step_change)
-    }
+    :in_step(id, step_change) => change_in(edit draft, id, step_change)
   }
+}
+
+fn change_in(edit draft: Draft, id: Int, change: StepChange) {
+  proved require has_nothing_twice(draft)
+  spec was = (old draft).in_order()
+  claim succeeds == was.any(step => step.id == id and applies_to_step(change, step))
+  claim draft == Draft { ..old draft, pages: draft.pages }
+    and have_same_breaks(draft.pages, old draft.pages)
+  claim if succeeds { is_one_changed(draft.in_order(), id, change, was) }
+
+  edit step = draft.step(id) else fail ChangeError.stale
+  change_step(edit step, change)
 }
 
 fn save_part(edit draft: Draft, part: Part) {
@@ -74,12 +93,23 @@ fn remove_part(edit draft: Draft, id: Int) {
 }
 
 fn lift_step(edit draft: Draft, id: Int) -> Step {
+  proved require draft.in_order().all_distinct(step => step.id)
+  claim succeeds == (old draft).in_order().any(step => step.id == id)
+  claim draft == Draft { ..old draft, pages: draft.pages }
+  claim if succeeds { result.id == id and (old draft).in_order().has(result) }
+  claim if succeeds { draft.pages == lifted(old draft.pages, id) }
+
   slot = draft.slot_of(id) else fail ChangeError.stale
+  proof lifts_just_one(draft.pages, slot)
   draft.pages[slot.page].steps.remove(slot.index)
 }
 
 // A slot just past the last page starts a new one.
 fn put_step(edit draft: Draft, step: Step, slot: Slot) {
+  claim succeeds == has_slot(old draft.pages, slot)
+  claim draft == Draft { ..old draft, pages: draft.pages }
+  claim if succeeds { is_put(draft.pages, step, slot, old draft.pages) }
+
   if slot.page == draft.pages.size { draft.pages.push(Page { id: draft.new_page_id() }) }
   edit page = draft.pages.get(slot.page) else fail ChangeError.stale
   if slot.index > page.steps.size { fail ChangeError.stale }
@@ -89,16 +119,55 @@ fn put_step(edit draft: Draft, step: Step, slot: Slot) {
 // Takes an item out of every step. A step that's left with nothing no longer builds anything, so
 // its subassembly is taken out of the later ones too.
 fn withdraw(edit draft: Draft, item: Item) {
+  spec was = old draft.pages
+  claim draft == Draft { ..old draft, pages: draft.pages } and is_withdrawn(draft.pages, item, was)
+
   var gone: List<Item> = [item]
-  for edit page in draft.pages {
-    for edit step in page.steps {
-      step.uses.retain(use => not gone.has(use.item))
-      if not step.builds() { gone.push(:built(step.id)) }
+  for at in 0..draft.pages.size {
+    spec done = steps_on(draft.pages[..at])
+
+    invariant have_same_breaks(draft.pages, was) and draft.pages[at..] == was[at..]
+    invariant have_lost(done, [item], steps_on(was[..at]))
+    invariant every other: Item { gone.has(other) == is_gone(other, [item], done) }
+
+    spec earlier = steps_on(draft.pages[..at])
+    spec gone_earlier = gone
+    withdraw_from(edit draft.pages[at].steps, edit gone)
+    proof {
+      splits_at(was, at)
+      splits_at(draft.pages, at)
+      prove steps_on(draft.pages[..at]) == earlier
+      losses_join(
+        earlier,
+        steps_on(was[..at]),
+        draft.pages[at].steps,
+        was[at].steps,
+        item,
+        gone_earlier,
+      )
     }
   }
 }
 
+fn withdraw_from(edit steps: List<Step>, edit gone: List<Item>) {
+  claim have_lost(steps, old gone, old steps)
+  claim every other: Item { gone.has(other) == is_gone(other, old gone, steps) }
+
+  for at, edit step in steps {
+    invariant steps.size == old steps.size and steps[at..] == (old steps)[at..]
+    invariant have_lost(steps[..at], old gone, (old steps)[..at])
+    invariant every other: Item { gone.has(other) == is_gone(other, old gone, steps[..at]) }
+
+    step.uses.retain(use => not gone.has(use.item))
+    if not step.builds() { gone.push(:built(step.id)) }
+  }
+}
+
 fn change_step(edit step: Step, change: StepChange) {
+  proved require step.uses.all_distinct(use => use.item)
+  claim succeeds == applies_to_step(change, old step)
+  claim if succeeds { is_step_outcome(step, change, old step) }
+
   match change {
     :text(text) => step.text = text
     :caution(caution) => step.caution = caution

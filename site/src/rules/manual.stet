@@ -3,6 +3,7 @@ import json
 import ./bench { Shortage, first_shortage, is_buildable, on_bench }
 import ./changes { Change }
 import ./draft { Draft, Page, has_nothing_twice, uses_only_its_parts }
+import ./outcomes { applies_to, is_outcome }
 import ./steps { max_count }
 
 pub spec fn keeps_the_rules(draft: Draft) -> Bool {
@@ -46,6 +47,18 @@ pub fn Manual.read(text: Str) -> Manual {
 
 // The manual as it is after a change. A change that would break a rule is refused.
 pub fn Manual.after(self, change: Change) -> Manual {
+  // It does just what was asked, and leaves the rest of the sheet alone.
+  claim if succeeds {
+    applies_to(change, @draft) and is_outcome(result.draft, change, @draft)
+  }
+
+  // It's refused only if it doesn't apply, or if what was asked would break a rule.
+  claim if fails and applies_to(change, @draft) {
+    any asked: Draft {
+      is_outcome(asked, change, @draft) and not keeps_the_rules(asked)
+    }
+  }
+
   var draft = @draft
   changes.make(change, edit draft) catch error {
     match error {

@@ -54,6 +54,26 @@ test "a step moves within a page, to another, or onto a new one" {
   expect layout(chest().after(:move_step(4, Slot { page: 2, index: 0 }))) == [[1, 2], [3], [4]]
 }
 
+test "an edit that's taken back by its opposite leaves the whole sheet as it was" {
+  for (there, back) in [
+    (Change.retitle("Box"), Change.retitle("Chest")),
+    (:save_part(knob(1, packed: 5)), :save_part(knob(1))),
+    (:save_part(knob(2)), :remove_part(2)),
+    (:add_step(step(5, [part(1, 1)]), Slot { page: 0, index: 1 }), :remove_step(5)),
+    (:move_step(4, Slot { page: 0, index: 0 }), :move_step(4, Slot { page: 1, index: 1 })),
+    (:in_step(2, :text("Push.")), :in_step(2, :text(""))),
+    (:in_step(2, :caution("Gently.")), :in_step(2, :caution(""))),
+    (:in_step(2, :makes("Tray")), :in_step(2, :makes("Drawer"))),
+    (:in_step(1, :repeat(99)), :in_step(1, :repeat(4))),
+    (:in_step(1, :add_one(:part(1))), :in_step(1, :set_count(:part(1), 2))),
+    (:in_step(2, :add_one(:part(1))), :in_step(2, :take_out(:part(1)))),
+    (:in_step(3, :add_tool(:drill)), :in_step(3, :remove_tool(:drill))),
+  ] {
+    expect chest().after(there) != chest()
+    expect chest().after(there).after(back) == chest()
+  }
+}
+
 test "only an empty page can be removed" {
   expect chest().after(:remove_empty_page(1)) == chest()
   expect chest().after(:add_page).after(:remove_empty_page(3)) == chest()

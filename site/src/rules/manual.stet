@@ -3,6 +3,7 @@ import json
 import ./bench { Shortage, first_shortage, is_buildable, on_bench }
 import ./changes { Change }
 import ./draft { Draft, Page, has_nothing_twice, uses_only_its_parts }
+import ./harmless { breaks_no_rule, is_harmless }
 import ./outcomes { applies_to, is_outcome }
 import ./steps { max_count }
 
@@ -59,6 +60,9 @@ pub fn Manual.after(self, change: Change) -> Manual {
     }
   }
 
+  // The writer can always go on writing, whatever state the sheet is in.
+  claim if applies_to(change, @draft) and is_harmless(change, @draft) { succeeds }
+
   var draft = @draft
   changes.make(change, edit draft) catch error {
     match error {
@@ -67,6 +71,7 @@ pub fn Manual.after(self, change: Change) -> Manual {
     }
   }
 
+  proof breaks_no_rule(draft, change, @draft)
   Manual.of(draft)
 }
 

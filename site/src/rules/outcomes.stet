@@ -112,9 +112,9 @@ spec fn has_new_page(now: [Page], steps: [Step], was: [Page]) -> Bool {
 }
 
 pub spec fn is_put(now: [Page], step: Step, slot: Slot, was: [Page]) -> Bool {
+  if not has_slot(was, slot) { return false }
   page = was.get(slot.page) else return has_new_page(now, [step], was)
-  slot.index <= page.steps.size
-    and now.get(slot.page) is some(grown)
+  now.get(slot.page) is some(grown)
     and now == was.with_item_at(slot.page, grown)
     and grown.id == page.id
     and grown.steps == page.steps[..slot.index] + [step] + page.steps[slot.index..]

@@ -1,0 +1,175 @@
+// The edits that can't break a rule, whatever is on the sheet. It's for proofs only.
+import ./bench { is_buildable }
+import ./changes { Change, StepChange }
+import ./draft { Draft, Page, Slot }
+import ./manual { keeps_the_rules }
+import ./outcomes {
+  has_lost, have_lost, is_gone, is_one_changed, is_outcome, is_put, is_step_outcome, lifted,
+}
+import ./parts { Part }
+import ./steps { Item, Step }
+import ./sums { left, made, needed, used }
+
+// Only moving a step, changing its repeats or its subassemblies, or taking a part out of it can
+// upset the order of assembly.
+pub spec fn is_harmless(change: Change, draft: Draft) -> Bool {
+  match change {
+    :retitle(_) | :save_part(_) | :add_page | :remove_empty_page(_) => true
+    :add_step(added, _) => added.uses.size == 0
+      and added.tools.size == 0
+      and every step in draft.in_order() { step.id != added.id }
+    :in_step(_, step_change) => is_harmless_in_step(step_change, draft.parts)
+    :replace(other) => keeps_the_rules(other)
+    :move_step(_, _) | :remove_part(_) | :remove_step(_) => false
+  }
+}
+
+spec fn is_harmless_in_step(change: StepChange, parts: [Part]) -> Bool {
+  match change {
+    :text(_) | :caution(_) | :makes(_) | :add_tool(_) | :remove_tool(_) => true
+    :add_one(item) | :set_count(item, _) => any part in parts { item == :part(part.id) }
+    :repeat(_) | :take_out(_) => false
+  }
+}
+
+pub proof fn breaks_no_rule(now: Draft, change: Change, was: Draft) {
+  require keeps_the_rules(was), is_outcome(now, change, was)
+  claim if is_harmless(change, was) { keeps_the_rules(now) }
+
+  if not is_harmless(change, was) { return }
+  if change is :save_part(part) { saving_a_part(now, part, was) }
+  if change is :add_page { prove now.in_order() == was.in_order() }
+  if change is :remove_empty_page(id) { removing_a_page(now, id, was) }
+  if change is :add_step(step, slot) { adding_a_step(now, step, slot, was) }
+  if change is :in_step(id, step_change) { changing_a_step(now, id, step_change, was) }
+}
+
+proof fn saving_a_part(now: Draft, part: Part, was: Draft) {
+  require keeps_the_rules(was), is_outcome(now, :save_part(part), was)
+  claim keeps_the_rules(now)
+}
+
+proof fn removing_a_page(now: Draft, id: Int, was: Draft) {
+  require keeps_the_rules(was), is_outcome(now, :remove_empty_page(id), was)
+  claim keeps_the_rules(now)
+
+  filter_flat_map(was.pages, page => page != Page { id, steps: [] }, page => page.steps)
+  prove now.in_order() == was.in_order()
+}
+
+proof fn adding_a_step(now: Draft, step: Step, slot: Slot, was: Draft) {
+  require keeps_the_rules(was),
+    is_outcome(now, :add_step(step, slot), was),
+    is_harmless(:add_step(step, slot), was)
+  claim keeps_the_rules(now)
+
+  at = was.pages[..slot.page].flat_map(page => page.steps).size + slot.index
+  goes_between(now.pages, step, slot, was.pages)
+  words_need_nothing(was.in_order(), step, at)
+}
+
+proof fn goes_between(now: [Page], step: Step, slot: Slot, was: [Page]) {
+  require is_put(now, step, slot, was)
+
+  spec steps = was.flat_map(page => page.steps)
+  spec at = was[..slot.page].flat_map(page => page.steps).size + slot.index
+  claim at <= steps.size and now.flat_map(page => page.steps) == steps[..at] + [step] + steps[at..]
+
+  if slot.page < was.size {
+    prove steps
+      == was[..slot.page].flat_map(page => page.steps)
+        + was[slot.page].steps
+        + was[slot.page + 1..].flat_map(page => page.steps)
+    prove now.flat_map(page => page.steps)
+      == was[..slot.page].flat_map(page => page.steps)
+        + now[slot.page].steps
+        + was[slot.page + 1..].flat_map(page => page.steps)
+  }
+}
+
+proof fn words_need_nothing(steps: [Step], step: Step, at: Int) {
+  require is_buildable(steps), step.uses.size == 0, 0 <= at <= steps.size
+
+  spec now = steps[..at] + [step] + steps[at..]
+  claim is_buildable(now)
+
+  prove every place in 0..now.size {
+    every id: Int { needed(now[place], :built(id)) <= left(now[..place], id) }
+  } by {
+    is_never_overdrawn(steps, at, id)
+    if place <= at {
+      prove now[..place] == steps[..place]
+    } else {
+      prove now[..place] == steps[..at] + [step] + steps[at..place - 1]
+      prove left(now[..place], id) == left(steps[..place - 1], id)
+      prove now[place] == steps[place - 1]
+    }
+  }
+}
+
+proof fn is_never_overdrawn(steps: [Step], done: Int, id: Int) {
+  require is_buildable(steps), 0 <= done <= steps.size
+  claim left(steps[..done], id) >= 0
+
+  if done > 0 {
+    prove needed(steps[done - 1], :built(id)) <= left(steps[..done - 1], id)
+  }
+}
+
+proof fn changing_a_step(now: Draft, id: Int, change: StepChange, was: Draft) {
+  require keeps_the_rules(was),
+    is_outcome(now, :in_step(id, change), was),
+    is_harmless_in_step(change, was.parts)
+  claim keeps_the_rules(now)
+
+  prove every at, step in was.in_order() {
+    is_sound(now.in_order()[at], was.parts) and works_alike(now.in_order()[at], step)
+  } by {
+    if step.id == id { stays_sound(now.in_order()[at], change, step, was.parts) }
+  }
+
+  builds_alike(now.in_order(), was.in_order())
+  prove every step in now.in_order() { is_sound(step, was.parts) }
+}
+
+// What the rules ask of one step, apart from the order of assembly.
+spec fn is_sound(step: Step, parts: [Part]) -> Bool {
+  step.uses.all_distinct(use => use.item)
+    and step.tools.all_distinct(tool => tool)
+    and every use in step.uses {
+      if use.item is :part(id) {
+        any part in parts { part.id == id }
+      }
+    }
+}
+
+spec fn works_alike(now: Step, was: Step) -> Bool {
+  now.id == was.id
+    and now.repeat == was.repeat
+    and now.uses.size >= was.uses.size
+    and every id: Int { needed(now, :built(id)) == needed(was, :built(id)) }
+}
+
+proof fn stays_sound(now: Step, change: StepChange, was: Step, parts: [Part]) {
+  require is_sound(was, parts),
+    is_step_outcome(now, change, was),
+    is_harmless_in_step(change, parts)
+  claim is_sound(now, parts)
+  claim works_alike(now, was)
+
+  cases change
+}
+
+proof fn builds_alike(now: [Step], was: [Step]) {
+  require is_buildable(was),
+    now.size == was.size,
+    every at, step in was { works_alike(now[at], step) }
+  claim is_buildable(now)
+
+  prove every at in 0..now.size {
+    every id: Int { needed(now[at], :built(id)) <= left(now[..at], id) }
+  } by {
+    prove used(now[..at], :built(id)) == used(was[..at], :built(id))
+    prove made(now[..at], id) >= made(was[..at], id)
+  }
+}

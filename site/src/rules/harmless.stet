@@ -20,7 +20,8 @@ pub spec fn is_harmless(change: Change, draft: Draft) -> Bool {
       and every step in draft.in_order() { step.id != added.id }
     :in_step(_, step_change) => is_harmless_in_step(step_change, draft.parts)
     :replace(other) => keeps_the_rules(other)
-    :move_step(_, _) | :remove_part(_) | :remove_step(_) => false
+    :remove_part(_) | :remove_step(_) => true
+    :move_step(_, _) => false
   }
 }
 
@@ -38,6 +39,8 @@ pub proof fn breaks_no_rule(now: Draft, change: Change, was: Draft) {
 
   if not is_harmless(change, was) { return }
   if change is :save_part(part) { saving_a_part(now, part, was) }
+  if change is :remove_part(id) { removing_a_part(now, id, was) }
+  if change is :remove_step(id) { removing_a_step(now, id, was) }
   if change is :add_page { prove now.in_order() == was.in_order() }
   if change is :remove_empty_page(id) { removing_a_page(now, id, was) }
   if change is :add_step(step, slot) { adding_a_step(now, step, slot, was) }
@@ -172,4 +175,102 @@ proof fn builds_alike(now: [Step], was: [Step]) {
     prove used(now[..at], :built(id)) == used(was[..at], :built(id))
     prove made(now[..at], id) >= made(was[..at], id)
   }
+}
+
+proof fn removing_a_part(now: Draft, id: Int, was: Draft) {
+  require keeps_the_rules(was), is_outcome(now, :remove_part(id), was)
+  claim keeps_the_rules(now)
+
+  prove every step in was.in_order() { is_sound(step, was.parts) }
+
+  losses_leave_it_buildable(now.in_order(), :part(id), was.in_order())
+  losses_leave_it_sound(now.in_order(), now.parts, :part(id), was.in_order(), was.parts)
+}
+
+proof fn removing_a_step(now: Draft, id: Int, was: Draft) {
+  require keeps_the_rules(was), is_outcome(now, :remove_step(id), was)
+  claim keeps_the_rules(now)
+
+  rest = was.in_order().filter(step => step.id != id)
+  lifting_filters(was.pages, id)
+  prove every step in rest { is_sound(step, was.parts) }
+  others_are_still_built(was.in_order(), id)
+  losses_leave_it_buildable(now.in_order(), :built(id), rest)
+  losses_leave_it_sound(now.in_order(), now.parts, :built(id), rest, was.parts)
+}
+
+proof fn lifting_filters(pages: [Page], id: Int) {
+  claim lifted(pages, id).flat_map(page => page.steps)
+    == pages.flat_map(page => page.steps).filter(step => step.id != id)
+
+  if pages.size > 0 { lifting_filters(pages[..pages.size - 1], id) }
+}
+
+spec fn lacks_only(steps: [Step], item: Item) -> Bool {
+  every at in 0..steps.size {
+    every id: Int {
+      item == :built(id) or needed(steps[at], :built(id)) <= left(steps[..at], id)
+    }
+  }
+}
+
+proof fn others_are_still_built(steps: [Step], id: Int) {
+  require is_buildable(steps)
+
+  spec rest = steps.filter(step => step.id != id)
+  claim every other: Int { other == id or left(rest, other) >= left(steps, other) }
+  claim lacks_only(rest, :built(id))
+
+  if steps.size > 0 { others_are_still_built(steps[..steps.size - 1], id) }
+}
+
+proof fn losses_leave_it_sound(
+  now: [Step],
+  parts: [Part],
+  item: Item,
+  was: [Step],
+  old_parts: [Part],
+) {
+  require have_lost(now, [item], was), was.all_distinct(step => step.id)
+  require every step in was { is_sound(step, old_parts) }
+  require every part in old_parts { item == :part(part.id) or parts.has(part) }
+  claim now.all_distinct(step => step.id)
+  claim every step in now { is_sound(step, parts) }
+
+  prove every at, step in now { step.id == was[at].id and is_sound(step, parts) } by {
+    prove has_lost(step, [item], was[at], now[..at])
+    unfold has_lost(step, [item], was[at], now[..at])
+  }
+}
+
+proof fn losses_leave_it_buildable(now: [Step], item: Item, was: [Step]) {
+  require have_lost(now, [item], was), lacks_only(was, item)
+  claim is_buildable(now)
+
+  prove every at in 0..now.size {
+    every id: Int { needed(now[at], :built(id)) <= left(now[..at], id) }
+  } by {
+    is_still_supplied(now, item, was, at, id)
+  }
+}
+
+// A subassembly is either gone, and no longer needed, or else built and used just as it was.
+proof fn is_still_supplied(now: [Step], item: Item, was: [Step], at: Int, id: Int) {
+  require have_lost(now, [item], was), lacks_only(was, item), 0 <= at < now.size
+  decreases at
+  claim is_gone(:built(id), [item], now[..at]) or left(now[..at], id) == left(was[..at], id)
+  claim needed(now[at], :built(id)) <= left(now[..at], id)
+
+  needs_all_or_nothing(now[at], item, was[at], now[..at], id)
+  if at > 0 {
+    is_still_supplied(now, item, was, at - 1, id)
+    needs_all_or_nothing(now[at - 1], item, was[at - 1], now[..at - 1], id)
+  }
+}
+
+proof fn needs_all_or_nothing(now: Step, item: Item, was: Step, earlier: [Step], id: Int) {
+  require has_lost(now, [item], was, earlier)
+  claim now.id == was.id and now.repeat == was.repeat and now.uses.size <= was.uses.size
+  claim needed(now, :built(id))
+    == if is_gone(:built(id), [item], earlier) { 0 } else { needed(was, :built(id)) }
 }

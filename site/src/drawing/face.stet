@@ -41,7 +41,31 @@ spec fn is_held(spot: Spot, face: Extent) -> Bool {
   }
 }
 
-spec fn starts_across(spot: Spot, face: Extent) -> Bool { 0 <= spot.x <= face.width }
+// A piece passes no edge by more than its kind may, unless it covers the face that way. One that
+// covers the width is about centered, and one that covers the height starts where its kind does.
+spec fn is_on_face(spot: Spot, face: Extent) -> Bool {
+  (width, height) = (spot.size.width, spot.size.height)
+  (across, up) = (allowance(spot.kind, width), allowance(spot.kind, height))
+  level = if spot.kind == :front { spot.y } else { face.height - spot.y - height }
+  (-across <= spot.x <= face.width + across - width
+      or (width > face.width and 0 <= 2 * spot.x + width - face.width <= 1))
+    and (level == 0 or 0 <= level <= face.height + up - height)
+}
+
+spec fn allowance(kind: Kind, length: Int) -> Int {
+  min(if kind == :front { 60 } else { 20 }, length / 2)
+}
+
+// Before it's centered, a piece is where `fits` lets it be, both ways.
+spec fn is_in_bounds(spot: Spot, face: Extent) -> Bool {
+  level = if spot.kind == :front { spot.y } else { face.height - spot.y - spot.size.height }
+  reaches(spot.kind, spot.x, spot.size.width, face.width)
+    and reaches(spot.kind, level, spot.size.height, face.height)
+}
+
+spec fn reaches(kind: Kind, from: Int, length: Int, room: Int) -> Bool {
+  from == 0 or 0 <= from <= room + allowance(kind, length) - length
+}
 
 // A drawing stops being readable past this.
 const most_drawers = 8
@@ -49,19 +73,24 @@ const most_drawers = 8
 // Both lists are in the order of fitting. A piece that finds no free place gets no spot.
 pub fn arrange(face: Extent, fronts: [Extent], drawers: [Extent]) -> List<Spot> {
   claim are_apart(result)
-  claim every spot in result { is_held(spot, face) }
+  claim every spot in result { is_held(spot, face) and is_on_face(spot, face) }
+
+  // Nothing stands clear of the cabinet, on any side.
+  claim every spot in result {
+    -spot.size.width < spot.x < face.width and -spot.size.height < spot.y < face.height
+  }
 
   var taken = List<Spot>()
   for index, size in fronts {
     invariant are_apart(taken)
-    invariant every spot in taken { is_held(spot, face) and starts_across(spot, face) }
+    invariant every spot in taken { is_in_bounds(spot, face) }
 
     if free_spot(:front, index, size, face, taken) is some(spot) { taken.push(spot) }
   }
 
   for index, size in drawers {
     invariant are_apart(taken)
-    invariant every spot in taken { is_held(spot, face) and starts_across(spot, face) }
+    invariant every spot in taken { is_in_bounds(spot, face) }
 
     if taken.count(spot => spot.kind == :drawer) == most_drawers { break }
     if free_spot(:drawer, index, size, face, taken) is some(spot) { taken.push(spot) }
@@ -74,9 +103,7 @@ pub fn arrange(face: Extent, fronts: [Extent], drawers: [Extent]) -> List<Spot> 
 // piece only overhangs if it has no place that's wholly on the face.
 fn free_spot(kind: Kind, index: Int, size: Extent, face: Extent, taken: [Spot]) -> Spot? {
   claim if result is some(spot) {
-    is_held(spot, face)
-      and starts_across(spot, face)
-      and taken.all(other => spot.is_clear_of(other))
+    is_in_bounds(spot, face) and taken.all(other => spot.is_clear_of(other))
   }
 
   // The best place always touches the face's edge or another piece, in both directions.
@@ -118,11 +145,18 @@ fn fits(from: Int, length: Size, room: Size, overhang: Int?) -> Bool {
 const widest_margin = 60
 
 // Pieces that about fill the width are centered together. One that spans more than the face has
-// nothing beside it, and is centered by itself.
+// nothing beside it, and is centered by itself. If they overfill the width they move left, but
+// only as far as each may overhang.
 fn centered(spots: [Spot], face: Extent) -> List<Spot> {
-  shared = spots.filter(spot => not spot.spans(face)).map(spot => spot.right()).max() else 0
+  proved require are_apart(spots) and every spot in spots { is_in_bounds(spot, face) }
+  claim are_apart(result)
+  claim every spot in result { is_on_face(spot, face) }
+
+  together = spots.filter(spot => not spot.spans(face))
+  shared = together.map(spot => spot.right()).max() else 0
   slack = (face.width - shared) / 2
-  margin = if slack <= widest_margin { slack } else { 0 }
+  leeway = together.map(spot => spot.x + min(spot.kind.overhang, spot.size.width / 2)).min() else 0
+  margin = if slack <= widest_margin { max(slack, -leeway) } else { 0 }
   spots.map(spot => Spot {
     ..spot,
     x: if spot.spans(face) { (face.width - spot.size.width) / 2 } else { spot.x + margin },

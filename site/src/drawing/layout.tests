@@ -90,8 +90,17 @@ test "fronts that are a little too large are drawn, and centered" {
   expect front_corners([doors(2, 410, 738)]) == [(-10.0, 0.0), (400.0, 0.0)]
   expect front_corners([doors(1, 900, 70), doors(2, 400, 668)])
     == [(-50.0, 0.0), (0.0, 70.0), (400.0, 70.0)]
-  expect front_corners([doors(1, 20, 720), doors(1, 810, 720)]) == [(-15.0, 0.0), (5.0, 0.0)]
+  expect front_corners([doors(1, 20, 720), doors(1, 810, 720)]) == [(-10.0, 0.0), (10.0, 0.0)]
   expect front_corners([drawers(3, 804, 245)]) == [(-2.0, 475.0), (-2.0, 230.0), (-2.0, -15.0)]
+}
+
+test "centering a wide door doesn't push the strip beside it off the cabinet" {
+  expect front_corners([doors(1, 18, 720), doors(1, 840, 720)]) == [(-9.0, 0.0), (9.0, 0.0)]
+}
+
+test "centering two wide doors doesn't push a drawer more than 20 mm past the side" {
+  expect front_corners([doors(2, 430, 500), drawers(1, 796, 200)]).map(at => at.0)
+    == [-20.0, 410.0, -20.0]
 }
 
 test "a piece that would do more than overhang is left out" {

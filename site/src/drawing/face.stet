@@ -1,6 +1,9 @@
 // Shares out a cabinet's face among its front panels and drawers. Sizes are whole millimeters, from
 // the face's lower left corner.
 
+part face_rule
+part proofs/face
+
 pub data Extent { width: Size, height: Size } where width > 0 and height > 0
 
 // `overhang` is how far one may pass the face's edge. A drawer's box has to stay hidden inside.
@@ -21,52 +24,6 @@ fn Spot.is_clear_of(self, other: Spot) -> Bool {
   @is_beside(other) or @top() <= other.y or other.top() <= @y
 }
 
-spec fn are_apart(spots: [Spot]) -> Bool {
-  every later, b in spots {
-    every earlier in 0..later {
-      a = spots[earlier]
-      a.x + a.size.width <= b.x
-        or b.x + b.size.width <= a.x
-        or a.y + a.size.height <= b.y
-        or b.y + b.size.height <= a.y
-    }
-  }
-}
-
-// A front starts at the bottom of the face or is at least half on it, and no drawer is above it.
-spec fn is_held(spot: Spot, face: Extent) -> Bool {
-  match spot.kind {
-    :front => spot.y == 0 or 2 * spot.y + spot.size.height <= 2 * face.height
-    :drawer => spot.y + spot.size.height <= face.height
-  }
-}
-
-// A piece passes no edge by more than its kind may, unless it covers the face that way. One that
-// covers the width is about centered, and one that covers the height starts where its kind does.
-spec fn is_on_face(spot: Spot, face: Extent) -> Bool {
-  (width, height) = (spot.size.width, spot.size.height)
-  (across, up) = (allowance(spot.kind, width), allowance(spot.kind, height))
-  level = if spot.kind == :front { spot.y } else { face.height - spot.y - height }
-  (-across <= spot.x <= face.width + across - width
-      or (width > face.width and 0 <= 2 * spot.x + width - face.width <= 1))
-    and (level == 0 or 0 <= level <= face.height + up - height)
-}
-
-spec fn allowance(kind: Kind, length: Int) -> Int {
-  min(if kind == :front { 60 } else { 20 }, length / 2)
-}
-
-// Before it's centered, a piece is where `fits` lets it be, both ways.
-spec fn is_in_bounds(spot: Spot, face: Extent) -> Bool {
-  level = if spot.kind == :front { spot.y } else { face.height - spot.y - spot.size.height }
-  reaches(spot.kind, spot.x, spot.size.width, face.width)
-    and reaches(spot.kind, level, spot.size.height, face.height)
-}
-
-spec fn reaches(kind: Kind, from: Int, length: Int, room: Int) -> Bool {
-  from == 0 or 0 <= from <= room + allowance(kind, length) - length
-}
-
 // A drawing stops being readable past this.
 const most_drawers = 8
 
@@ -80,44 +37,123 @@ pub fn arrange(face: Extent, fronts: [Extent], drawers: [Extent]) -> List<Spot> 
     -spot.size.width < spot.x < face.width and -spot.size.height < spot.y < face.height
   }
 
+  // It's the rule's arrangement, apart from centering and the gaps between drawers.
+  claim any plain: List<Spot> {
+    follows_the_rule(plain, face, fronts, drawers) and is_eased(result, plain, face)
+  }
+
+  // The face is never left bare if there's anything to put on it.
+  claim result.is_empty() == (fronts.is_empty() and drawers.is_empty())
+
+  spaced(centered(in_turn(face, fronts, drawers), face))
+}
+
+fn in_turn(face: Extent, fronts: [Extent], drawers: [Extent]) -> List<Spot> {
+  claim are_apart(result) and every spot in result { is_in_bounds(spot, face) }
+  claim follows_the_rule(result, face, fronts, drawers)
+  claim result.is_empty() == (fronts.is_empty() and drawers.is_empty())
+
   var taken = List<Spot>()
   for index, size in fronts {
-    invariant are_apart(taken)
-    invariant every spot in taken { is_in_bounds(spot, face) }
+    invariant are_apart(taken) and every spot in taken { is_in_bounds(spot, face) }
+    invariant follows_the_rule(taken, face, fronts[..index], [])
+    invariant every spot in taken { spot.kind == :front and spot.index < index }
+    invariant taken.is_empty() == (index == 0)
 
     if free_spot(:front, index, size, face, taken) is some(spot) { taken.push(spot) }
   }
 
   for index, size in drawers {
-    invariant are_apart(taken)
-    invariant every spot in taken { is_in_bounds(spot, face) }
+    invariant are_apart(taken) and every spot in taken { is_in_bounds(spot, face) }
+    invariant follows_the_rule(taken, face, fronts, drawers[..index])
+    invariant every spot in taken { spot.kind == :front or spot.index < index }
+    invariant taken.is_empty() == (fronts.is_empty() and index == 0)
 
-    if taken.count(spot => spot.kind == :drawer) == most_drawers { break }
+    if taken.count(spot => spot.kind == :drawer) == most_drawers {
+      proof rest_are_left_out(taken, face, fronts, drawers, index)
+      break
+    }
+
     if free_spot(:drawer, index, size, face, taken) is some(spot) { taken.push(spot) }
   }
 
-  spaced(centered(taken, face))
+  taken
 }
 
 // The lowest free place for a front, or the highest for a drawer, and the leftmost of those. A
 // piece only overhangs if it has no place that's wholly on the face.
 fn free_spot(kind: Kind, index: Int, size: Extent, face: Extent, taken: [Spot]) -> Spot? {
   claim if result is some(spot) {
+    (spot.kind, spot.index, spot.size) == (kind, index, size) and is_best(spot, face, taken)
+  } else {
+    has_no_place(kind, size, face, taken)
+  }
+
+  claim if result is some(spot) {
     is_in_bounds(spot, face) and taken.all(other => spot.is_clear_of(other))
+  }
+
+  claim if taken.is_empty() { result is not none }
+
+  prove if taken.is_empty() { is_free(Site { kind, size, x: 0, level: 0 }, face, taken) }
+  if first_free(kind, index, size, face, taken, none) is some(spot) { return spot }
+  first_free(kind, index, size, face, taken, kind.overhang)
+}
+
+fn first_free(
+  kind: Kind,
+  index: Int,
+  size: Extent,
+  face: Extent,
+  taken: [Spot],
+  overhang: Int?,
+) -> Spot? {
+  proved require overhang is none or overhang == kind.overhang
+  claim if result is some(spot) {
+    (spot.kind, spot.index, spot.size) == (kind, index, size)
+      and is_open(site_of(spot, face), overhang, face, taken)
+  }
+
+  claim every site: Site {
+    if site.kind == kind and site.size == size and is_open(site, overhang, face, taken) {
+      result is some(spot) and not is_before(site, site_of(spot, face))
+    }
   }
 
   // The best place always touches the face's edge or another piece, in both directions.
   lefts = stops(taken.map(spot => spot.right()))
   levels = stops(taken.map(spot => if kind == :front { spot.top() } else { face.height - spot.y }))
-  for overhang in [none, some(kind.overhang)] {
-    for level in levels {
-      if not fits(level, size.height, face.height, overhang) { break }
-      y = if kind == :front { level } else { face.height - level - size.height }
-      for x in lefts {
-        if not fits(x, size.width, face.width, overhang) { break }
-        spot = Spot { kind, index, x, y, size }
-        if taken.all(other => spot.is_clear_of(other)) { return spot }
+  prove every site: Site {
+    if site.kind == kind and site.size == size and is_open(site, overhang, face, taken) {
+      any level in levels {
+        any x in lefts {
+          level <= site.level
+            and x <= site.x
+            and is_open(Site { kind, size, x, level }, overhang, face, taken)
+        }
       }
+    }
+  } by {
+    slides_to_stops(site, overhang, face, taken, lefts, levels)
+  }
+
+  for row, level in levels {
+    invariant every tried in levels[..row] {
+      every x in lefts {
+        not is_open(Site { kind, size, x, level: tried }, overhang, face, taken)
+      }
+    }
+
+    if not fits(level, size.height, face.height, overhang) { break }
+    y = if kind == :front { level } else { face.height - level - size.height }
+    for column, x in lefts {
+      invariant every tried in lefts[..column] {
+        not is_open(Site { kind, size, x: tried, level }, overhang, face, taken)
+      }
+
+      if not fits(x, size.width, face.width, overhang) { break }
+      spot = Spot { kind, index, x, y, size }
+      if taken.all(other => spot.is_clear_of(other)) { return spot }
     }
   }
 
@@ -126,9 +162,17 @@ fn free_spot(kind: Kind, index: Int, size: Extent, face: Extent, taken: [Spot]) 
 
 fn stops(edges: [Int]) -> List<Int> {
   claim every stop in result { stop >= 0 }
+  claim result.has(0) and every edge in edges { edge <= 0 or result.has(edge) }
+  claim every later, stop in result {
+    every earlier in 0..later { result[earlier] < stop }
+  }
 
   var found: List<Int> = [0]
-  for edge in edges.sorted() {
+  rising = edges.sorted()
+  for at, edge in rising {
+    invariant every done in rising[..at] { done <= 0 or found.has(done) }
+    invariant every stop in found { stop == 0 or rising[..at].has(stop) }
+
     if edge > found[found.size - 1] { found.push(edge) }
   }
 
@@ -151,6 +195,8 @@ fn centered(spots: [Spot], face: Extent) -> List<Spot> {
   proved require are_apart(spots) and every spot in spots { is_in_bounds(spot, face) }
   claim are_apart(result)
   claim every spot in result { is_on_face(spot, face) }
+  claim result.size == spots.size
+    and every at, spot in spots { result[at].y == spot.y and is_near(result[at], spot, face) }
 
   together = spots.filter(spot => not spot.spans(face))
   shared = together.map(spot => spot.right()).max() else 0
@@ -170,6 +216,14 @@ const base_clearance = 24
 
 // Opens the widest gap above each drawer that there's room for.
 fn spaced(spots: [Spot]) -> List<Spot> {
+  claim if are_apart(spots) { are_apart(result) }
+  claim result.size == spots.size and every at, spot in spots {
+    result[at] == spot
+      or (spot.kind == :drawer
+        and result[at] == Spot { ..spot, y: result[at].y }
+        and max(0, spot.y - 8 * spots.count(it => it.kind == :drawer)) <= result[at].y <= spot.y)
+  }
+
   for gap in reverse 1..=widest_gap {
     moved = spots.map(spot => Spot {
       ..spot,
@@ -195,6 +249,8 @@ fn any_overlap(spots: [Spot]) -> Bool {
 
 // How many rows of drawers there are above this piece.
 pub fn Spot.row(self, spots: [Spot]) -> Size {
+  claim if @kind == :drawer and spots.has(self) { result < spots.count(it => it.kind == :drawer) }
+
   above = spots.filter(other => other.kind == :drawer and other.y > @y and not @is_beside(other))
   Set.of(above.map(other => other.top())).size
 }

@@ -148,3 +148,32 @@ test "whatever is fitted, no front or drawer goes through another or stands off 
 
   expect drawn_fronts(fits).is_empty() == fits.is_empty()
 }
+
+type Across = Int where 1 <= it <= 900
+type Up = Int where 1 <= it <= 800
+
+// Five steps of four stay within a drawing's 24 panels.
+type Fittings = List<(Bool, Few, Across, Up)> where it.size <= 5
+
+// The proofs stop at `arrange`, so this tests what it's given and what's done with its answer.
+test "each front and drawer is drawn at its own size, just where the rule puts it" (
+  drawn: Fittings,
+) {
+  fits = drawn.map(((is_drawer, count, width, height)) => if is_drawer {
+    drawers(count, 100 + width, 50 + height / 2)
+  } else {
+    doors(count, width, height)
+  })
+
+  spots = arrange(
+    Extent { width: 800, height: 720 },
+    sizes(fits.filter(fit => not fit.is_drawer)),
+    sizes(fits.filter(fit => fit.is_drawer)),
+  )
+  expect drawn_fronts(fits).map(it => [it.at.x, it.at.y, it.size.x, it.size.y])
+    == spots.map(it => [F64(it.x), F64(it.y), F64(it.size.width), F64(it.size.height)])
+}
+
+fn sizes(fits: [Fit]) -> List<Extent> {
+  fits.flat_map(fit => List.filled(fit.count, Extent { width: fit.width, height: fit.height }))
+}

@@ -55,6 +55,9 @@ task warn_if_unreadable {
 
 // Makes a change, or else tells the writer why not and returns false.
 pub fn apply(change: Change) -> ignorable Bool {
+  // The page has no refusals of its own.
+  claim result == ((old @current).after(change) succeeds)
+
   next = @current.after(change) catch refusal {
     toasts.show("Not changed. {refusal.reason}", duration: 8s)
     return false

@@ -1,3 +1,4 @@
+import json
 import test_tabs { css, open_tab }
 
 with test_tabs
@@ -19,6 +20,21 @@ test "the sheet is still there after a reload" {
   tab.click("Count of Runner: one less")
   tab.reload()
   expect tab.texts(css(".bag li"))[0] == "B 6× Runner"
+}
+
+test "what's saved differs by just the edit, and not at all after a refusal" {
+  tab = open_tab("/")
+  var expected = cabinet
+  expected.pages[0].steps[0].uses[1].count = 3
+  tab.click("Count of Runner: one less")
+  tab.reload()
+  expect tab.stored(:local, "sheet") == json.encode(expected)
+  tab.click("Times to do it: one less")
+  expect tab.is_visible(
+    "Not changed. Step 2 would need 2 × Side with runners, with only 1 to hand."
+  )
+  tab.reload()
+  expect tab.stored(:local, "sheet") == json.encode(expected)
 }
 
 test "two tabs share the sheet, and neither can undo the other's work" {

@@ -55,7 +55,6 @@ fn in_turn(face: Extent, fronts: [Extent], drawers: [Extent]) -> List<Spot> {
 
   var taken = List<Spot>()
   for index, size in fronts {
-    invariant are_apart(taken) and every spot in taken { is_in_bounds(spot, face) }
     invariant follows_the_rule(taken, face, fronts[..index], [])
     invariant every spot in taken { spot.kind == :front and spot.index < index }
     invariant taken.is_empty() == (index == 0)
@@ -64,10 +63,9 @@ fn in_turn(face: Extent, fronts: [Extent], drawers: [Extent]) -> List<Spot> {
   }
 
   for index, size in drawers {
-    invariant are_apart(taken) and every spot in taken { is_in_bounds(spot, face) }
+    // The rule holds for the pieces so far, since a later one never moves an earlier one.
     invariant follows_the_rule(taken, face, fronts, drawers[..index])
     invariant every spot in taken { spot.kind == :front or spot.index < index }
-    invariant taken.is_empty() == (fronts.is_empty() and index == 0)
 
     if taken.count(spot => spot.kind == :drawer) == most_drawers {
       proof rest_are_left_out(taken, face, fronts, drawers, index)

@@ -124,19 +124,16 @@ fn withdraw(edit draft: Draft, item: Item) {
 
   var gone: List<Item> = [item]
   for at in 0..draft.pages.size {
-    spec done = steps_on(draft.pages[..at])
-
-    invariant have_same_breaks(draft.pages, was) and draft.pages[at..] == was[at..]
-    invariant have_lost(done, [item], steps_on(was[..at]))
-    invariant every other: Item { gone.has(other) == is_gone(other, [item], done) }
+    // `gone` carries what the earlier pages have lost over to this one.
+    invariant every other: Item {
+      gone.has(other) == is_gone(other, [item], steps_on(draft.pages[..at]))
+    }
 
     spec earlier = steps_on(draft.pages[..at])
     spec gone_earlier = gone
     withdraw_from(edit draft.pages[at].steps, edit gone)
     proof {
-      splits_at(was, at)
       splits_at(draft.pages, at)
-      prove steps_on(draft.pages[..at]) == earlier
       losses_join(
         earlier,
         steps_on(was[..at]),

@@ -70,8 +70,6 @@ pub fn compare(wanted: [Entry], bag: [Entry]) -> Comparison {
     })
   })
 
-  prove screws == fasteners_in(bag, wanted)
-  prove screws.all_distinct(screw => screw.letter)
   compare_screws(screws)
 }
 

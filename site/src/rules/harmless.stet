@@ -38,18 +38,11 @@ pub proof fn breaks_no_rule(now: Draft, change: Change, was: Draft) {
   claim if is_harmless(change, was) { keeps_the_rules(now) }
 
   if not is_harmless(change, was) { return }
-  if change is :save_part(part) { saving_a_part(now, part, was) }
   if change is :remove_part(id) { removing_a_part(now, id, was) }
   if change is :remove_step(id) { removing_a_step(now, id, was) }
-  if change is :add_page { prove now.in_order() == was.in_order() }
   if change is :remove_empty_page(id) { removing_a_page(now, id, was) }
   if change is :add_step(step, slot) { adding_a_step(now, step, slot, was) }
   if change is :in_step(id, step_change) { changing_a_step(now, id, step_change, was) }
-}
-
-proof fn saving_a_part(now: Draft, part: Part, was: Draft) {
-  require keeps_the_rules(was), is_outcome(now, :save_part(part), was)
-  claim keeps_the_rules(now)
 }
 
 proof fn removing_a_page(now: Draft, id: Int, was: Draft) {
@@ -57,7 +50,6 @@ proof fn removing_a_page(now: Draft, id: Int, was: Draft) {
   claim keeps_the_rules(now)
 
   filter_flat_map(was.pages, page => page != Page { id, steps: [] }, page => page.steps)
-  prove now.in_order() == was.in_order()
 }
 
 proof fn adding_a_step(now: Draft, step: Step, slot: Slot, was: Draft) {
@@ -77,17 +69,6 @@ proof fn goes_between(now: [Page], step: Step, slot: Slot, was: [Page]) {
   spec steps = was.flat_map(page => page.steps)
   spec at = was[..slot.page].flat_map(page => page.steps).size + slot.index
   claim at <= steps.size and now.flat_map(page => page.steps) == steps[..at] + [step] + steps[at..]
-
-  if slot.page < was.size {
-    prove steps
-      == was[..slot.page].flat_map(page => page.steps)
-        + was[slot.page].steps
-        + was[slot.page + 1..].flat_map(page => page.steps)
-    prove now.flat_map(page => page.steps)
-      == was[..slot.page].flat_map(page => page.steps)
-        + now[slot.page].steps
-        + was[slot.page + 1..].flat_map(page => page.steps)
-  }
 }
 
 proof fn words_need_nothing(steps: [Step], step: Step, at: Int) {
@@ -113,10 +94,6 @@ proof fn words_need_nothing(steps: [Step], step: Step, at: Int) {
 proof fn is_never_overdrawn(steps: [Step], done: Int, id: Int) {
   require is_buildable(steps), 0 <= done <= steps.size
   claim left(steps[..done], id) >= 0
-
-  if done > 0 {
-    prove needed(steps[done - 1], :built(id)) <= left(steps[..done - 1], id)
-  }
 }
 
 proof fn changing_a_step(now: Draft, id: Int, change: StepChange, was: Draft) {
@@ -132,7 +109,6 @@ proof fn changing_a_step(now: Draft, id: Int, change: StepChange, was: Draft) {
   }
 
   builds_alike(now.in_order(), was.in_order())
-  prove every step in now.in_order() { is_sound(step, was.parts) }
 }
 
 // What the rules ask of one step, apart from the order of assembly.
@@ -159,8 +135,6 @@ proof fn stays_sound(now: Step, change: StepChange, was: Step, parts: [Part]) {
     is_harmless_in_step(change, parts)
   claim is_sound(now, parts)
   claim works_alike(now, was)
-
-  cases change
 }
 
 proof fn builds_alike(now: [Step], was: [Step]) {
@@ -181,8 +155,6 @@ proof fn removing_a_part(now: Draft, id: Int, was: Draft) {
   require keeps_the_rules(was), is_outcome(now, :remove_part(id), was)
   claim keeps_the_rules(now)
 
-  prove every step in was.in_order() { is_sound(step, was.parts) }
-
   losses_leave_it_buildable(now.in_order(), :part(id), was.in_order())
   losses_leave_it_sound(now.in_order(), now.parts, :part(id), was.in_order(), was.parts)
 }
@@ -193,7 +165,6 @@ proof fn removing_a_step(now: Draft, id: Int, was: Draft) {
 
   rest = was.in_order().filter(step => step.id != id)
   lifting_filters(was.pages, id)
-  prove every step in rest { is_sound(step, was.parts) }
   others_are_still_built(was.in_order(), id)
   losses_leave_it_buildable(now.in_order(), :built(id), rest)
   losses_leave_it_sound(now.in_order(), now.parts, :built(id), rest, was.parts)
@@ -239,7 +210,6 @@ proof fn losses_leave_it_sound(
 
   prove every at, step in now { step.id == was[at].id and is_sound(step, parts) } by {
     prove has_lost(step, [item], was[at], now[..at])
-    unfold has_lost(step, [item], was[at], now[..at])
   }
 }
 

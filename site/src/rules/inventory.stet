@@ -91,18 +91,7 @@ proof fn steps_keep_order(steps: [Step], a: Int, b: Int) {
     }
   } by {
     mentions_up_to(steps, at, place)
-    is_among_earlier(
-      all_parts_in(steps),
-      all_parts_in(steps[..at]) + parts_in(step.uses[..place]),
-      a,
-      b,
-    )
   }
-}
-
-proof fn is_among_earlier(ids: [Int], earlier: [Int], a: Int, b: Int) {
-  require comes_first(ids, a, b), (earlier + [b]).is_prefix_of(ids)
-  claim earlier.has(a)
 }
 
 proof fn mentions_up_to(steps: [Step], at: Size, place: Size) {

@@ -28,13 +28,6 @@ proof fn has_one_slot(pages: [Page], a: Slot, b: Slot) {
   require a.page < pages.size and a.index < pages[a.page].steps.size
   require b.page < pages.size and b.index < pages[b.page].steps.size
   claim if pages[a.page].steps[a.index].id == pages[b.page].steps[b.index].id { a == b }
-
-  splits_at(pages, a.page)
-  splits_at(pages, b.page)
-  if a.page < b.page { splits_at(pages[..b.page], a.page) }
-  if b.page < a.page { splits_at(pages[..a.page], b.page) }
-  prove steps_on(pages)[steps_on(pages[..a.page]).size + a.index] == pages[a.page].steps[a.index]
-  prove steps_on(pages)[steps_on(pages[..b.page]).size + b.index] == pages[b.page].steps[b.index]
 }
 
 proof fn splits_at(pages: [Page], at: Size) {

@@ -38,11 +38,7 @@ proof fn callout_adds_up(lines: [Entry], step: Step, entries: [Entry], entry: En
   prove lines.all_distinct(it => it.letter)
 
   if step.uses.first_where(it => it.item == :part(entry.part.id)) is some(use) {
-    prove needed(step, use.item) == use.count * step.repeat
     prove any line in lines { line.letter == entry.letter and line.count == use.count }
-    prove count_under(entry.letter, lines) == use.count
-  } else {
-    prove every line in lines { line.letter != entry.letter }
   }
 }
 

@@ -71,7 +71,7 @@ pub fn Sheet.of(manual: Manual) -> Sheet {
     }
   }
 
-  // Each step is printed once, in order and on its own page, and they're numbered from 1.
+  // Each step is printed once, in order, on the page where it was put. They're numbered from 1.
   spec blocks = result.pages.flat_map(page => page)
   claim blocks.map(it => it.step) == steps and is_paged_like(result.pages, manual.draft.pages)
   claim every at, printed in blocks { printed.number == at + 1 } by {

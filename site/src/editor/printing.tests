@@ -136,6 +136,16 @@ test "however printing starts, what's being typed counts just as if it had been 
   }
 }
 
+test "a step that's been lifted isn't printed above the one that it needs" {
+  tab = open_tab("/")
+  tab.click("Remove")
+  tab.press_in("Move step 2", "space")
+  tab.press("up")
+  tab.press("ctrl+p")
+  tab.set_printing(true)
+  expect tab.bounding_box(css("#step-1")).y < tab.bounding_box(css("#step-2")).y
+}
+
 fn millimeters(pixels: F64) -> F64 { (pixels * 25.4 / 96.0).round() }
 
 test "the example's pages are A4, and its screws and ruler are their real size" {

@@ -146,6 +146,42 @@ test "a step that's been lifted isn't printed above the one that it needs" {
   expect tab.bounding_box(css("#step-1")).y < tab.bounding_box(css("#step-2")).y
 }
 
+type Hold = step_by_keys | step_by_click | step_by_pointer | block | part
+
+fn start_holding(tab: BrowserTab, hold: Hold) {
+  match hold {
+    :step_by_keys => {
+      tab.press_in("Move step 4", "space")
+      return tab.press("up")
+    }
+    :step_by_click => return tab.click("Move step 4")
+    :step_by_pointer => tab.hover("Move step 4")
+    :block => tab.hover("Add Step")
+    :part => tab.hover("Add Knob")
+  }
+
+  tab.pointer_down()
+  for y in [100.0, 120.0] { tab.point_at(css("#leaf-0"), 200.0, y) }
+}
+
+test "whatever the writer is holding, the paper is laid out as if her hands were empty" {
+  set_time_limit(240s)
+  (hold, way) = (each(Hold.all), each(Way.shortcut, Way.browser_menu))
+  tab = open_tab("/")
+  tab.resize(1280, 3000)
+  tab.click("Remove")
+  tab.set_printing(true)
+  at_rest = tab.bounding_boxes(css(".paper, .step"))
+  tab.set_printing(false)
+
+  start_holding(tab, hold)
+  marks = css(".lifted, .receiving, .accepting")
+  expect tab.is_visible(marks)
+  _ = start_printing(tab, way)
+  tab.set_printing(true)
+  expect tab.bounding_boxes(css(".paper, .step")) == at_rest and not tab.is_visible(marks)
+}
+
 fn millimeters(pixels: F64) -> F64 { (pixels * 25.4 / 96.0).round() }
 
 test "the example's pages are A4, and its screws and ruler are their real size" {

@@ -7,6 +7,7 @@ import ../paper/step_block { StepBlock }
 import ../rules/draft { Slot }
 import ../rules/sheet { Block }
 import ./commands
+import ./printing
 import ./work
 
 fn move_step(move: sortable.Move<Int>) {
@@ -17,36 +18,11 @@ fn move_step(move: sortable.Move<Int>) {
 fn is_receiving(at: Int) -> Bool { carrying.target is some(:slot(slot)) and slot.page == at }
 
 pub view Desk() {
-  live board = sortable.board(
-    work.printed.pages,
-    block => block.step.id,
-    block => "step {block.number}",
-    on.move: move_step(value),
-  )
-
   <main class="desk" id="desk">
     <div class="papers">
       <InventoryPage title={work.title} sheet={work.printed} units={work.models}/>
-      for at, leaf in work.written.pages {
-        <Paper
-          title={work.title}
-          number={at + 2}
-          total={work.written.pages.size + 1}
-          id="leaf-{at}"
-          class.receiving={is_receiving(at)}
-        >
-          <sortable.Column
-            board={@board}
-            index={at}
-            label="Steps on page {at + 2}"
-            by_handle_only
-            class="steps"
-          >
-            view row(block) { <Selectable block={block}/> }
-          </sortable.Column>
-          if leaf.steps.is_empty() { <EmptyPage at={at} id={leaf.id}/> }
-        </Paper>
-      }
+      // A board has no call to put back a step that's been lifted, but a new one holds nothing.
+      <StepPages key={printing.requests}/>
       <button
         id="new-page"
         class.receiving={is_receiving(work.written.pages.size)}
@@ -57,6 +33,36 @@ pub view Desk() {
       </button>
     </div>
   </main>
+}
+
+view StepPages() {
+  live board = sortable.board(
+    work.printed.pages,
+    block => block.step.id,
+    block => "step {block.number}",
+    on.move: move_step(value),
+  )
+
+  for at, leaf in work.written.pages {
+    <Paper
+      title={work.title}
+      number={at + 2}
+      total={work.written.pages.size + 1}
+      id="leaf-{at}"
+      class.receiving={is_receiving(at)}
+    >
+      <sortable.Column
+        board={@board}
+        index={at}
+        label="Steps on page {at + 2}"
+        by_handle_only
+        class="steps"
+      >
+        view row(block) { <Selectable block={block}/> }
+      </sortable.Column>
+      if leaf.steps.is_empty() { <EmptyPage at={at} id={leaf.id}/> }
+    </Paper>
+  }
 }
 
 // The keyboard selects a step from the outline instead.

@@ -3,10 +3,14 @@ import browser
 import widgets/dialog
 import widgets/shortcuts
 import ../rules/report { Finding, as_lines, report }
+import ./carrying
 import ./work
 
 // The loose ends that the writer has said yes to, for the printing that's under way.
 var approved: List<Finding> = []
+
+// How often printing has been asked for. The pages of steps start afresh each time.
+pub var requests = 0
 
 // Whether the sheet, as it is now, has no loose ends but these.
 pub fn has_only(listed: [Finding]) -> Bool {
@@ -32,6 +36,13 @@ pub fn wants_it_anyway(listed: [Finding]) -> Bool {
   )
 }
 
+// What's half done mustn't reach the paper, so a drag is called off and a typed number is entered.
+fn settle() {
+  @requests += 1
+  carrying.let_go()
+  finish_typing()
+}
+
 // A typed number takes effect when its field is left, so this leaves the field and comes back.
 fn finish_typing() {
   field = document.query_selector("input:focus") else return
@@ -50,7 +61,7 @@ fn ask_and_print() {
   // It does print, unless the writer says no.
   claim if succeeds { Window.print called or wants_it_anyway returned false }
 
-  finish_typing()
+  settle()
   await next_draw()
   if has_only([]) { return Window.print() }
   loop {
@@ -72,10 +83,10 @@ pub fn hear_key(key: KeyEvent) {
 }
 
 // This is for the browser's own Print command.
-task finish_typing_before_print {
+task settle_before_print {
   loop {
     await Window.wait_for(["beforeprint"])
-    finish_typing()
+    settle()
   }
 }
 

@@ -43,3 +43,15 @@ test "deleting a part takes it out of its steps and the inventory" {
   expect tab.texts(css("#step-1 .callout li")) == ["A Side 1×", "B Screw 4 × 14 8×"]
   expect tab.texts(css(".bag h3")) == ["Hardware bag 102 pieces"]
 }
+
+test "a form that was left open doesn't save over a new part that has taken its part's id" {
+  (tab, other) = (open_tab("/"), open_tab("/"))
+  tab.click("Edit Wall bracket")
+  other.click("Remove")
+  other.click("New part")
+  other.type("Name", "Plinth")
+  other.click("Save part")
+  other.click("Add Plinth")
+  tab.click("Save part")
+  expect other.texts(css("#step-1 .callout li")).last() == "D Plinth 1×"
+}

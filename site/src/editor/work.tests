@@ -51,3 +51,11 @@ test "work goes on when the browser has no room to save it" {
   tab.click("Count of Runner: one more")
   expect tab.texts(css(".bag li"))[0] == "B 12× Runner"
 }
+
+test "a tab that slept through another's save doesn't erase it with its next edit" {
+  tab = open_tab("/")
+  tab.store(:local, "sheet", json.encode(Draft { ..cabinet, title: "Alder" }), is_heard: false)
+  tab.click("Count of Runner: one more")
+  tab.reload()
+  expect tab.value("Product name") == "Alder"
+}

@@ -59,3 +59,31 @@ test "a tab that slept through another's save doesn't erase it with its next edi
   tab.reload()
   expect tab.value("Product name") == "Alder"
 }
+
+test "whatever is pressed in a tab that's out of date, the newer sheet is kept and shown" {
+  set_time_limit(120s)
+  (opener, control, is_heard) = each(
+    ("Go to step 1", "Undo", false),
+    ("Undo", "Redo", false),
+    ("Go to step 1", "Delete step", false),
+    ("Go to step 1", "Pack 10", false),
+    ("Go to step 1", "Add Step", false),
+    ("New part", "Save part", false),
+    ("Edit Runner", "Save part", false),
+    ("Edit Runner", "Save part", true),
+    ("Edit Runner", "Delete part", true),
+  )
+
+  tab = open_tab("/")
+  tab.click("Count of Runner: one more")
+  tab.click(opener)
+  var newer = Draft { ..cabinet, title: "Alder" }
+  for edit part in newer.parts { part.name += ", oiled" }
+  tab.store(:local, "sheet", json.encode(newer), is_heard: is_heard)
+  tab.click(control)
+  expect tab.stored(:local, "sheet") == json.encode(newer)
+  expect tab.has_text(css(".toasts"), "Not changed. Another tab has changed")
+  tab.press("escape")
+  expect tab.texts(css(".cover h2")) == ["Alder"]
+  expect tab.is_disabled("Undo") and tab.is_disabled("Redo")
+}

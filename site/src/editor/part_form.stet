@@ -8,12 +8,13 @@ import ../rules/parts {
 import ./printing
 import ./work
 
-type Subject = new | existing(Int)
+// An existing part is kept as it was when the form opened.
+type Subject = new | existing(Part)
 
 var subject: Subject? = none
 
 pub fn open_new() { @subject = :new }
-pub fn open(id: Int) { @subject = :existing(id) }
+pub fn open(id: Int) { @subject = :existing(work.written.part(id) else return) }
 fn close() { @subject = none }
 
 table Family | label: Str {
@@ -78,10 +79,7 @@ pub view PartDialog() {
       on.close={close()}
       on.keydown={printing.hear_key(event)}
     >
-      <PartForm
-        key={current}
-        original={if current is :existing(id) { work.written.part(id) } else { none }}
-      />
+      <PartForm key={current} original={if current is :existing(part) { part } else { none }}/>
     </dialog.AlertDialog>
   }
 }
@@ -92,6 +90,7 @@ view PartForm(original: Part?) {
   var entries = original.map(part => Entries.of(part.shape)) else Entries {}
 
   fn save() {
+    if original is some(opened) and not may_change(opened) { return }
     part = Part {
       id: original?.id else work.written.new_part_id(),
       name: if @name.is_blank() { @entries.usual_name() } else { @name.trim() },
@@ -141,7 +140,15 @@ view PartForm(original: Part?) {
   </form>
 }
 
+// Tells the writer if the form no longer shows the part that's in the box.
+fn may_change(opened: Part) -> Bool {
+  if work.written.parts.has(opened) { return true }
+  toasts.show("Not changed. Another tab has changed this part, so open it again.", duration: 8s)
+  false
+}
+
 fn delete(part: Part) {
+  if not may_change(part) { return }
   was_used = work.printed.entry(part.id) is not none
   if work.apply(:remove_part(part.id)) and was_used {
     toasts.show("{part.label()} was also taken out of the steps that used it.")

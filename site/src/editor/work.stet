@@ -54,8 +54,20 @@ task warn_if_unreadable {
 }
 
 // Makes a change, or else tells the writer why not and returns false.
-pub fn apply(change: Change) -> ignorable Bool {
-  // The page has no refusals of its own.
+pub fn apply(change: Change) -> ignorable Bool { not had_to_catch_up() and make(change) }
+
+// A tab that the browser has frozen misses what the others save. What the writer then asks for goes
+// by a sheet that's no longer there, so she's shown the new one instead.
+fn had_to_catch_up() -> Bool {
+  seen = copy @written
+  @saved.read_again()
+  if @written == seen { return false }
+  toasts.show("Not changed. Another tab has changed the sheet, so look again first.", duration: 8s)
+  true
+}
+
+fn make(change: Change) -> Bool {
+  // Only the rules refuse a change to a sheet that's up to date.
   claim result == ((old @current).after(change) succeeds)
 
   next = @current.after(change) catch refusal {
@@ -76,12 +88,14 @@ pub fn objection_to(change: Change) -> Text? {
 }
 
 pub fn step_back() {
+  if had_to_catch_up() { return }
   var restored = copy @written
   if @history.undo(edit restored) { @saved.set(restored) }
   @last_change = none
 }
 
 pub fn step_forward() {
+  if had_to_catch_up() { return }
   var restored = copy @written
   if @history.redo(edit restored) { @saved.set(restored) }
   @last_change = none

@@ -1,5 +1,5 @@
 import json
-import test_tabs { css, open_tab }
+import test_tabs { css, open_tab, wait }
 
 with test_tabs
 
@@ -86,4 +86,13 @@ test "whatever is pressed in a tab that's out of date, the newer sheet is kept a
   tab.press("escape")
   expect tab.texts(css(".cover h2")) == ["Alder"]
   expect tab.is_disabled("Undo") and tab.is_disabled("Redo")
+}
+
+test "Undo brings back an instruction that was typed over later" {
+  tab = open_tab("/")
+  tab.type("Instruction", "Fit the runners.")
+  wait(10m)
+  tab.type("Instruction", "x")
+  tab.click("Undo")
+  expect tab.value("Instruction") == "Fit the runners."
 }

@@ -96,3 +96,23 @@ test "Undo brings back an instruction that was typed over later" {
   tab.click("Undo")
   expect tab.value("Instruction") == "Fit the runners."
 }
+
+test "in any field, Undo and Redo stop at just the words that the writer paused on" {
+  field = each("Product name", "Instruction", "Makes", "Caution")
+  tab = open_tab("/")
+  versions: List<Text> = [tab.value(field), "Oak", "Oak sides", "", "Ash"]
+  for words in versions[1..] {
+    tab.type(field, words)
+    wait(2s)
+  }
+
+  for words in reverse versions[..4] {
+    tab.click("Undo")
+    expect tab.value(field) == words
+  }
+
+  for words in versions[1..] {
+    tab.click("Redo")
+    expect tab.value(field) == words
+  }
+}

@@ -28,8 +28,10 @@ var history = undo.History<Draft>.new(max_steps: 200)
 pub live can_undo = @history.can_undo()
 pub live can_redo = @history.can_redo()
 
-// The latest edit, which lets a burst of typing be one step to undo.
+// The latest edit and its time, which let a burst of typing be one step to undo.
 var last_change: Change? = none
+var changed_at = Clock.monotonic()
+const pause_between_bursts = 2s
 
 var chosen_id: Int? = none
 
@@ -76,10 +78,16 @@ fn make(change: Change) -> Bool {
   }
 
   if next == @current { return true }
-  if not (@last_change is some(last) and change.types_on_from(last)) { @history.record(@written) }
+  if not continues_burst(change) { @history.record(@written) }
   @last_change = change
+  @changed_at = Clock.monotonic()
   @saved.set(next.draft)
   true
+}
+
+fn continues_burst(change: Change) -> Bool {
+  last = @last_change else return false
+  change.types_on_from(last) and Clock.monotonic() - @changed_at < pause_between_bursts
 }
 
 pub fn objection_to(change: Change) -> Text? {

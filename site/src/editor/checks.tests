@@ -41,3 +41,11 @@ test "a step is blank until it says something" {
   tab.type("Instruction", "Clear the floor.")
   expect tab.texts(css(".checks h2")) == ["Ready to print"]
 }
+
+test "a second Enter on Pack doesn't delete the next loose end's part" {
+  tab = open_tab("/")
+  tab.click("Count of Runner: one more")
+  tab.press_in("Pack 10", "enter")
+  tab.press("enter")
+  expect tab.texts(css(".checks li p")) == ["Left over: 2 × Wall bracket. No step uses it."]
+}

@@ -49,3 +49,16 @@ test "a second Enter on Pack doesn't delete the next loose end's part" {
   tab.press("enter")
   expect tab.texts(css(".checks li p")) == ["Left over: 2 × Wall bracket. No step uses it."]
 }
+
+test "a key that's pressed over and over mends just the loose end that it began on" {
+  set_time_limit(120s)
+  (row, key) = (each(0..3), each("enter", "space"))
+  tab = open_tab("/")
+  tab.click("Count of Runner: one more")
+  tab.click("Take out Screw 4 × 14")
+  var others = tab.texts(css(".checks li p"))
+  _ = others.remove(row)
+  tab.focus(css(".checks li:nth-child({row + 1}) button"))
+  for _ in 0..3 { tab.press(key) }
+  expect tab.texts(css(".checks li p")) == others
+}

@@ -22,7 +22,8 @@ pub view Checks() {
         for at, finding in work.findings key at {
           <li>
             <p>{finding.text}</p> if finding.remedy is some(remedy) {
-              <RemedyButton remedy={remedy}/>
+              // The key keeps the focus from passing to a remedy that takes this one's place.
+              <RemedyButton key={remedy} remedy={remedy}/>
             }
           </li>
         }

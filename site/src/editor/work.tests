@@ -116,3 +116,10 @@ test "in any field, Undo and Redo stop at just the words that the writer paused 
     expect tab.value(field) == words
   }
 }
+
+// A test can't kill the browser, but `:unsent` is the one area that outlasts that.
+test "an edit is saved where a crash can't take it" {
+  tab = open_tab("/")
+  tab.type("Product name", "Alder")
+  expect tab.stored(:unsent, "sheet") == json.encode(Draft { ..cabinet, title: "Alder" })
+}

@@ -1,4 +1,4 @@
-import test_tabs { BrowserTab, css, open_blank_tab, open_tab }
+import test_tabs { BrowserTab, TabStorageArea, css, open_tab }
 
 with test_tabs
 
@@ -41,9 +41,9 @@ test "starting over asks first if there's work to lose, and can be undone" {
 }
 
 test "the writer is told if what the browser kept is damaged" {
-  tab = open_blank_tab()
-  tab.store(:local, "sheet", "not a sheet")
-  tab.visit("/")
+  tab = open_tab("/")
+  tab.store(each(TabStorageArea.unsent, TabStorageArea.local), "sheet", "not a sheet")
+  tab.reload()
   expect tab.is_visible(
     "The sheet that this browser kept couldn't be read, so this is the example."
   )

@@ -11,10 +11,23 @@ import ../rules/example { cabinet }
 import ../rules/manual { Manual }
 import ../rules/sheet { Sheet }
 
-live saved =
+// Earlier versions of the page kept the sheet here. It stands in until the first save.
+live earlier =
   storage.slot("sheet", cabinet, from_text: read_saved, on.outside_change: forget_history())
 
-pub live current = Manual.of(@saved.value) catch _ { panic("only manuals are saved") }
+// Only this area outlasts a crash of the browser.
+live saved = storage.slot(
+  "sheet",
+  cabinet,
+  from_text: read_saved,
+  area: :unsent,
+  on.outside_change: forget_history(),
+)
+
+live has_saved = @saved.found is not none or @saved.is_unreadable
+live kept = if @has_saved { @saved.value } else { @earlier.value }
+
+pub live current = Manual.of(@kept) catch _ { panic("only manuals are saved") }
 
 pub live written = @current.draft
 pub live printed = Sheet.of(@current)
@@ -46,7 +59,7 @@ fn read_saved(text: Str) -> Draft? {
 }
 
 task warn_if_unreadable {
-  run while @saved.is_unreadable
+  run while @saved.is_unreadable or (@earlier.is_unreadable and not @has_saved)
 
   toasts.show(
     "The sheet that this browser kept couldn't be read, so this is the example.",
@@ -62,6 +75,7 @@ pub fn apply(change: Change) -> ignorable Bool { not had_to_catch_up() and make(
 // by a sheet that's no longer there, so she's shown the new one instead.
 fn had_to_catch_up() -> Bool {
   seen = copy @written
+  @earlier.read_again()
   @saved.read_again()
   if @written == seen { return false }
   toasts.show("Not changed. Another tab has changed the sheet, so look again first.", duration: 8s)

@@ -1,5 +1,5 @@
 import json
-import test_tabs { css, open_tab, wait }
+import test_tabs { css, open_blank_tab, open_tab, wait }
 
 with test_tabs
 
@@ -28,13 +28,13 @@ test "what's saved differs by just the edit, and not at all after a refusal" {
   expected.pages[0].steps[0].uses[1].count = 3
   tab.click("Count of Runner: one less")
   tab.reload()
-  expect tab.stored(:local, "sheet") == json.encode(expected)
+  expect tab.stored(:unsent, "sheet") == json.encode(expected)
   tab.click("Times to do it: one less")
   expect tab.is_visible(
     "Not changed. Step 2 would need 2 × Side with runners, with only 1 to hand."
   )
   tab.reload()
-  expect tab.stored(:local, "sheet") == json.encode(expected)
+  expect tab.stored(:unsent, "sheet") == json.encode(expected)
 }
 
 test "two tabs share the sheet, and neither can undo the other's work" {
@@ -54,7 +54,7 @@ test "work goes on when the browser has no room to save it" {
 
 test "a tab that slept through another's save doesn't erase it with its next edit" {
   tab = open_tab("/")
-  tab.store(:local, "sheet", json.encode(Draft { ..cabinet, title: "Alder" }), is_heard: false)
+  tab.store(:unsent, "sheet", json.encode(Draft { ..cabinet, title: "Alder" }), is_heard: false)
   tab.click("Count of Runner: one more")
   tab.reload()
   expect tab.value("Product name") == "Alder"
@@ -79,9 +79,9 @@ test "whatever is pressed in a tab that's out of date, the newer sheet is kept a
   tab.click(opener)
   var newer = Draft { ..cabinet, title: "Alder" }
   for edit part in newer.parts { part.name += ", oiled" }
-  tab.store(:local, "sheet", json.encode(newer), is_heard: is_heard)
+  tab.store(:unsent, "sheet", json.encode(newer), is_heard: is_heard)
   tab.click(control)
-  expect tab.stored(:local, "sheet") == json.encode(newer)
+  expect tab.stored(:unsent, "sheet") == json.encode(newer)
   expect tab.has_text(css(".toasts"), "Not changed. Another tab has changed")
   tab.press("escape")
   expect tab.texts(css(".cover h2")) == ["Alder"]
@@ -122,4 +122,13 @@ test "an edit is saved where a crash can't take it" {
   tab = open_tab("/")
   tab.type("Product name", "Alder")
   expect tab.stored(:unsent, "sheet") == json.encode(Draft { ..cabinet, title: "Alder" })
+}
+
+test "a sheet that an earlier version kept is carried on with" {
+  tab = open_blank_tab()
+  tab.store(:local, "sheet", json.encode(Draft { ..cabinet, title: "Alder" }))
+  tab.visit("/")
+  tab.click("Count of Runner: one less")
+  tab.reload()
+  expect tab.value("Product name") == "Alder" and tab.value("Count of Runner") == "3"
 }

@@ -24,8 +24,7 @@ live saved = storage.slot(
   on.outside_change: forget_history(),
 )
 
-live has_saved = @saved.found is not none or @saved.is_unreadable
-live kept = if @has_saved { @saved.value } else { @earlier.value }
+live kept = @saved.found else @earlier.value
 
 pub live current = Manual.of(@kept) catch _ { panic("only manuals are saved") }
 
@@ -59,10 +58,11 @@ fn read_saved(text: Str) -> Draft? {
 }
 
 task warn_if_unreadable {
-  run while @saved.is_unreadable or (@earlier.is_unreadable and not @has_saved)
+  run while @saved.is_unreadable or (@earlier.is_unreadable and @saved.found is none)
 
+  stand_in = if @earlier.found is none { "the example" } else { "an older one" }
   toasts.show(
-    "The sheet that this browser kept couldn't be read, so this is the example.",
+    "The sheet that this browser kept couldn't be read, so this is {stand_in}.",
     kind: :error,
     duration: 0s,
   )

@@ -132,3 +132,12 @@ test "a sheet that an earlier version kept is carried on with" {
   tab.reload()
   expect tab.value("Product name") == "Alder" and tab.value("Count of Runner") == "3"
 }
+
+test "the writer is told if that sheet is standing in for a newer one that's damaged" {
+  tab = open_tab("/")
+  tab.store(:local, "sheet", json.encode(Draft { ..cabinet, title: "Alder" }))
+  tab.store(:unsent, "sheet", "not a sheet")
+  tab.reload()
+  expect tab.value("Product name") == "Alder"
+  expect tab.has_text(css(".toasts"), "couldn't be read, so this is an older one.")
+}

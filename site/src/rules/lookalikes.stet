@@ -31,6 +31,16 @@ pub fn comparison(screw: Fastener, other: Fastener) -> Text {
   claim if extra > 0 { result.starts_with("is {extra} mm longer") }
   claim if extra < 0 { result.starts_with("is {-extra} mm shorter") }
 
+  // Nor the thinner for the thicker, when that's all there is to go by.
+  spec gap = millimeters((screw.diameter - other.diameter).abs())
+  claim if extra == 0 and screw.diameter > other.diameter { result == "is {gap} mm thicker than" }
+  claim if extra == 0 and screw.diameter < other.diameter { result == "is {gap} mm thinner than" }
+
+  // Screws of one size are told apart by their heads, if those differ.
+  claim if extra == 0 and screw.diameter == other.diameter and screw.kind != other.kind {
+    result == "has a different head from"
+  }
+
   var differences = List<Text>()
   if screw.length != other.length {
     word = if screw.length > other.length { "longer" } else { "shorter" }

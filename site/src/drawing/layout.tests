@@ -114,6 +114,10 @@ test "drawers with no room don't keep out a later one that has it" {
     == [300.0, 300.0, 100.0]
 }
 
+test "a door that would be the 25th panel is left out, though it has a place" {
+  expect drawn_fronts(List.filled(5, doors(4, 1, 1))).size == 19
+}
+
 test "doors that have no carcass yet stand in a row" {
   door = board(:front, 300, 900)
   expect corners([door, door]).map(at => (at.x, at.y)) == [(0.0, 0.0), (300.0, 0.0)]
@@ -152,7 +156,8 @@ test "whatever is fitted, no front or drawer goes through another or stands off 
 type Across = Int where 1 <= it <= 900
 type Up = Int where 1 <= it <= 800
 
-// Five steps of four stay within a drawing's 24 panels.
+// The carcass takes 5 of a drawing's 24 panels, so five steps of four can just pass the limit.
+const most_fronts = 19
 type Fittings = List<(Bool, Few, Across, Up)> where it.size <= 5
 
 // The proofs stop at `arrange`, so this tests what it's given and what's done with its answer.
@@ -165,11 +170,10 @@ test "each front and drawer is drawn at its own size, just where the rule puts i
     doors(count, width, height)
   })
 
-  spots = arrange(
-    Extent { width: 800, height: 720 },
-    sizes(fits.filter(fit => not fit.is_drawer)),
-    sizes(fits.filter(fit => fit.is_drawer)),
-  )
+  var fronts = sizes(fits.filter(fit => not fit.is_drawer))
+  fronts.truncate(most_fronts)
+  spots =
+    arrange(Extent { width: 800, height: 720 }, fronts, sizes(fits.filter(fit => fit.is_drawer)))
   expect drawn_fronts(fits).map(it => [it.at.x, it.at.y, it.size.x, it.size.y])
     == spots.map(it => [F64(it.x), F64(it.y), F64(it.size.width), F64(it.size.height)])
 }

@@ -1,6 +1,6 @@
 import ../rules/draft { Draft, Page }
-import ../rules/parts { Panel, PanelSize, Part, Place }
-import ../rules/steps { Repeat, Step, Use }
+import ../rules/parts { Panel, PanelSize, Part, Place, Shape }
+import ../rules/steps { Count, Repeat, Step, Use }
 
 // Some front panels or drawers, which are fitted in one step.
 pub data Fit { is_drawer: Bool, count: Repeat, width: PanelSize, height: PanelSize }
@@ -30,6 +30,22 @@ pub fn carcass_with(fits: [Fit]) -> Draft {
   Draft { title: "Cabinet", parts, pages: steps.map(step => Page { id: step.id, steps: [step] }) }
 }
 
+// Packs a new part, and has the last step use it.
+pub fn add_part(edit draft: Draft, count: Count, name: Str, shape: Shape) {
+  id = draft.parts.size + 1
+  draft.parts.push(Part { id, name, shape, packed: count })
+  edit last = draft.step(draft.steps().size) else panic("steps are numbered by their ids")
+  last.uses.push(Use { item: :part(id), count })
+}
+
+pub fn one_step() -> Draft {
+  Draft { title: "One step", parts: [], pages: [Page { id: 1, steps: [Step { id: 1 }] }] }
+}
+
+pub fn panel(place: Place, length: PanelSize, width: PanelSize) -> Shape {
+  :panel(Panel { place, length, width, thickness: 18 })
+}
+
 fn prepare(fit: Fit, edit parts: List<Part>, edit steps: List<Step>) -> Use {
   Fit { is_drawer, count, width, height } = fit
   front = pack(edit parts, count, :front, width, height)
@@ -48,8 +64,7 @@ fn prepare(fit: Fit, edit parts: List<Part>, edit steps: List<Step>) -> Use {
 fn pack(edit parts: List<Part>, count: Int, place: Place, length: Int, width: Int) -> Use {
   id = parts.size + 1
   name = if place == :front { "Door" } else { place.label }
-  panel = Panel { place, length, width, thickness: 18 }
-  parts.push(Part { id, name, shape: :panel(panel), packed: count })
+  parts.push(Part { id, name, shape: panel(place, length, width), packed: count })
   Use { item: :part(id), count }
 }
 

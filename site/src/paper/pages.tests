@@ -1,6 +1,6 @@
 import json
 import test_tabs { BrowserTab, css, open_blank_tab, open_tab }
-import ../drawing/helpers { carcass_with, doors, drawers }
+import ../drawing/helpers { add_part, carcass_with, doors, drawers, one_step, panel }
 import ../rules/draft { Draft, Page }
 import ../rules/helpers as rules_helpers { screwed_with }
 import ../rules/parts { Fastener, Panel, Part, Shape }
@@ -64,6 +64,27 @@ fn open_sheet(draft: Draft) -> BrowserTab {
   tab.store(:local, "sheet", json.encode(draft))
   tab.visit("/")
   tab
+}
+
+fn door_with_hardware() -> Draft {
+  (short, long) = (
+    Fastener { kind: :countersunk, diameter: 3.5, length: 16 },
+    Fastener { kind: :pan_head, diameter: 4, length: 22 },
+  )
+
+  var draft = one_step()
+  add_part(edit draft, 1, "Door", panel(:front, 497, 1300))
+  add_part(edit draft, 3, "Hinge", :fitting(:hinge))
+  add_part(edit draft, 6, "Screw", :fastener(short))
+  add_part(edit draft, 1, "Handle", :fitting(:handle))
+  add_part(edit draft, 2, "Screw", :fastener(long))
+  draft
+}
+
+test "a door's screws are in the callout, but have no balloons to point at a hinge" {
+  tab = open_sheet(door_with_hardware())
+  expect tab.texts(css(".balloon")).sorted() == ["A", "B", "D"]
+  expect tab.texts(css(".callout .letter")) == ["A", "B", "C", "D", "E"]
 }
 
 test "each step is on paper once, on its page and in order, whatever its id" {

@@ -1,7 +1,8 @@
 import ../rules/draft { Draft, Page }
-import ../rules/parts { Part, Shape }
+import ../rules/parts { Fastener, Fitting, Part, Place, Shape }
 import ../rules/steps { Count, Step, Use }
-import ./helpers { carcass_with, doors }
+import ./helpers { add_part, carcass_with, doors, drawers, one_step, panel }
+import ./solids { standing }
 import ./units { units_of }
 
 test "any heap of parts can be drawn, with its balloons apart" (heap: [(Shape, Count)]) {
@@ -23,4 +24,120 @@ test "a front that's left out gets no balloon" {
   draft.pages[1].steps[0].uses.push(Use { item: :part(6) })
   picture = exploded(units_of(draft).values()[1], [:part(5), :part(6)])
   expect picture.balloons.map(balloon => balloon.item) == [:part(5)]
+}
+
+fn last_picture(draft: Draft) -> Picture {
+  last = draft.steps().last() else panic("it has a step")
+  exploded(units_of(draft).values()[last.id - 1], last.uses.map(use => use.item))
+}
+
+// The tests below read a picture as a reader would, from what's painted and nothing else.
+fn is_inside(point: Point, polygon: [Point]) -> Bool {
+  turns = List.filled_by(4, at => {
+    (a, b) = (polygon[at], polygon[(at + 1) % 4])
+    (b.x - a.x) * (point.y - a.y) - (b.y - a.y) * (point.x - a.x)
+  })
+
+  turns.all(turn => turn > -0.001) or turns.all(turn => turn < 0.001)
+}
+
+fn seen_at(point: Point, picture: Picture) -> Mark? {
+  picture.marks.last_where(
+    mark => mark is :cuboid(faces, _)
+      and [faces.top, faces.front, faces.right].any(face => is_inside(point, face))
+  )
+}
+
+// Whether it's colored as new, and has the shape of this item or of one of its panels.
+fn looks_like(mark: Mark, item: Item, draft: Draft) -> Bool {
+  :cuboid(faces, :wood | :metal) = mark else return false
+  size = Vector(
+    ((faces.front[1].x - faces.front[0].x) / 0.83).round(),
+    ((faces.front[0].y - faces.front[3].y) / 0.92).round(),
+    ((faces.top[0].x - faces.top[3].x) / 0.56).round(),
+  )
+
+  match item {
+    :built(id) => draft.steps()[id - 1].uses.any(use => looks_like(mark, use.item, draft))
+    :part(id) => match draft.parts[id - 1].shape {
+      :panel(board) => size == standing(board)
+      :fitting(:runner) => (size.x, size.y) == (12.0, 32.0)
+      :fitting(:hinge) => size == Vector(12.0, 60.0, 30.0)
+      :fitting(:handle) => size == Vector(130.0, 14.0, 24.0)
+      :fitting(:knob) => size == Vector(28.0, 28.0, 24.0)
+      :fitting(:leg) => (size.x, size.z) == (44.0, 44.0)
+      else => false
+    }
+  }
+}
+
+fn expect_true_balloons(draft: Draft) {
+  picture = last_picture(draft)
+  for balloon in picture.balloons {
+    expect seen_at(balloon.target, picture) is some(mark) and looks_like(mark, balloon.item, draft)
+  }
+
+  in_sight = picture.marks.filter(
+    mark => mark is :cuboid(faces, _)
+      and [faces.top, faces.front, faces.right].any(
+        face => seen_at(face[0].toward(face[2], 0.5), picture) == mark
+      )
+  )
+
+  for use in draft.steps()[draft.steps().size - 1].uses {
+    if in_sight.any(mark => looks_like(mark, use.item, draft)) {
+      expect picture.balloons.any(balloon => balloon.item == use.item)
+    }
+  }
+}
+
+type Start = nothing | carcass | with_doors | with_drawers
+type Few = Int where 1 <= it <= 4
+
+fn started(start: Start) -> Draft {
+  match start {
+    :nothing => one_step()
+    :carcass => carcass_with([])
+    :with_doors => carcass_with([doors(2, 397, 716)])
+    :with_drawers => carcass_with([drawers(3, 796, 228)])
+  }
+}
+
+const screw = Shape.fastener(Fastener { kind: :pan_head, diameter: 4, length: 22 })
+
+test "each balloon points at what it names, and each new thing that's in sight has one" (
+  start: Start,
+  panels: Map<Place, Few>,
+  fittings: Map<Fitting, Few>,
+) {
+  var draft = started(start)
+  for place, count in panels { add_part(edit draft, count, "Panel", panel(place, 700, 350)) }
+  for fitting, count in fittings {
+    add_part(edit draft, 2 * count, "Fitting", :fitting(fitting))
+  }
+
+  add_part(edit draft, 4, "Screw", screw)
+  expect_true_balloons(draft)
+}
+
+test "a fitting that's drawn has a balloon of its own, on a drawer too" {
+  var draft = started(each(Start.with_doors, Start.with_drawers))
+  add_part(edit draft, 6, "Fitting", :fitting(each(Fitting.knob, Fitting.handle, Fitting.hinge)))
+  expect last_picture(draft).balloons.any(balloon => balloon.item == :part(draft.parts.size))
+  expect_true_balloons(draft)
+}
+
+test "a leg's balloon points at a leg of its own kind" {
+  var draft = carcass_with([])
+  add_part(edit draft, 2, "Leg", :fitting(:leg))
+  add_part(edit draft, 2, "Castor", :fitting(:leg))
+  picture = last_picture(draft)
+  (leg, castor) = (
+    picture.balloons.first_where(it => it.item == :part(5)) else panic("the legs are drawn"),
+    picture.balloons.first_where(it => it.item == :part(6)) else panic("the castors are drawn"),
+  )
+
+  expect lay_out(units_of(draft).values()[0]).filter(it => it.solid.is_slender()).map(it => it.item)
+    == [5, 5, 6, 6].map(id => some(Item.part(id)))
+  expect seen_at(leg.target, picture) != seen_at(castor.target, picture)
 }

@@ -36,7 +36,7 @@ pub fn lay_out(unit: Unit) -> List<Placed> {
     }
   }
 
-  if unit.legs is some(legs) and not unit.boards.is_empty() { pieces += place_legs(legs, room) }
+  if not unit.boards.is_empty() { pieces += place_legs(unit.legs, room) }
   pieces
 }
 
@@ -202,7 +202,8 @@ fn around(middle: Vector, size: Vector) -> Solid {
   Solid { at: middle.plus(size.times(-0.5)), size }
 }
 
-// The lower rows are pulled further out, so that each drawer can be seen.
+// The lower rows are pulled further out, so that each drawer can be seen. A fitting that the step
+// adds to a drawer stays an item of its own.
 fn place_drawer(drawer: Drawer, x: F64, y: F64, row: Int, room: Vector) -> List<Placed> {
   size = outer_size(drawer.boards)
   pieces = lay_out(Unit { boards: drawer.boards })
@@ -212,19 +213,19 @@ fn place_drawer(drawer: Drawer, x: F64, y: F64, row: Int, room: Vector) -> List<
   pieces.map(piece => Placed {
     ..piece,
     solid: piece.solid.moved(corner),
-    item: whole.item,
-    is_new: whole.is_new,
+    item: piece.item else whole.item,
+    is_new: piece.is_new or whole.is_new,
     carried: whole.away,
   })
 }
 
 // Legs go in pairs, one behind the other. Under a lone board they're long, as a table's are.
-fn place_legs(legs: Trim, room: Vector) -> List<Placed> {
+fn place_legs(legs: [Item?], room: Vector) -> List<Placed> {
   size = Vector(44.0, if room.y == 0.0 { room.z } else { 110.0 }, 44.0)
-  gaps = max(1, legs.count.ceil_div(2) - 1)
-  List.filled_by(legs.count, at => {
+  gaps = max(1, legs.size.ceil_div(2) - 1)
+  List.filled_by(legs.size, at => {
     x = 20.0 + (room.x - 84.0) * F64(at / 2) / F64(gaps)
     z = 20.0 + (room.z - 84.0) * F64((at + 1) % 2)
-    placed(Solid { at: Vector(x, -size.y, z), size }, legs.added_as, Vector { y: -0.8 })
+    placed(Solid { at: Vector(x, -size.y, z), size }, legs[at], Vector { y: -0.8 })
   })
 }

@@ -1,12 +1,13 @@
 // Turns a unit into flat shapes, either put together or with its new pieces pulled out.
 import ../rules/steps { Item }
-import ./depth { is_behind, painting_order }
+import ./depth { painting_order }
 import ./layout { Placed, lay_out }
 import ./solids { Faces, Frame, Point, Solid, Vector }
 import ./units { Unit }
 
-// A guide is the dashed line that leads a piece to its place.
-pub type Mark = cuboid(faces: Faces, finish: Finish) | guide(ends: List<Point>)
+// A cuboid has its callout's item, if the step adds it. A guide is the dashed line that leads a
+// piece to its place.
+pub type Mark = cuboid(faces: Faces, finish: Finish, item: Item?) | guide(ends: List<Point>)
 pub type Finish = wood | metal | earlier
 
 // A balloon holds an item's letter or number, and has a line to its `target`.
@@ -24,7 +25,7 @@ pub fn assembled(unit: Unit) -> Picture {
   Picture { frame: Frame.around(outline(pieces), 0.02), marks: paint(pieces, []) }
 }
 
-// `items` are those in the step's callout, which each get a balloon.
+// `items` are those in the step's callout. Each gets a balloon if the picture shows it as new.
 pub fn exploded(unit: Unit, items: [Item]) -> Picture {
   in_place = lay_out(unit)
   gap = Frame.around(outline(in_place), 0.0).span() * 0.26
@@ -33,7 +34,7 @@ pub fn exploded(unit: Unit, items: [Item]) -> Picture {
     solid: piece.solid.moved(piece.away.plus(piece.carried).times(gap)),
   })
 
-  guides = pieces.flat_map(piece => guides_for(piece, gap))
+  marks = paint(pieces, pieces.flat_map(piece => guides_for(piece, gap)))
 
   bounds = Frame.around(outline(pieces), 0.0)
   balloon_radius = max(bounds.width * 0.03, bounds.height * 0.04)
@@ -43,17 +44,13 @@ pub fn exploded(unit: Unit, items: [Item]) -> Picture {
   for item in items.sorted_by(
     it => not pieces.filter(piece => piece.item == it).any(piece => piece.is_metal)
   ) {
-    // A front that's left out has nothing to point at, and mustn't be taken for a screw.
-    is_board = unit.boards.any(board => board.added_as == item)
-    if is_board and not pieces.any(piece => piece.item == item) { continue }
-    target = targets(item, pieces, guides).max_by(point => elbow_room(point, bounds, balloons))
-      else continue
+    target = target_of(item, marks, bounds, balloons) else continue
     at = free_spot(target, bounds, balloon_radius, balloons)
     balloons.push(Balloon { item, at, target })
   }
 
   frame = Frame.around(outline(pieces) + balloons.map(balloon => balloon.at), 0.04)
-  Picture { frame, marks: paint(pieces, guides), balloons, balloon_radius }
+  Picture { frame, marks, balloons, balloon_radius }
 }
 
 fn outline(pieces: [Placed]) -> List<Point> {
@@ -78,21 +75,36 @@ fn on_joining_face(piece: Placed, a: F64, b: F64) -> Vector {
   if away.y != 0.0 { solid.point(a, face, b) } else { solid.point(a, b, face) }
 }
 
-// Where an item's balloon could point. Screws and the like aren't drawn, so theirs point at a
-// joint.
-fn targets(item: Item, pieces: [Placed], guides: [Solid]) -> List<Point> {
-  drawn = pieces.filter(piece => piece.item == item)
-  if not drawn.is_empty() {
-    return drawn.flat_map(
-      piece => piece.solid.faces().corners().map(corner => corner.toward(piece.solid.middle(), 0.3))
-    )
+// A balloon points at a spot where its item can be seen, and near a corner if it can. What isn't
+// drawn, such as a screw, or is hidden behind other things, has no such spot.
+fn target_of(item: Item, marks: [Mark], bounds: Frame, taken: [Balloon]) -> Point? {
+  own = marks.filter_map(mark => {
+    :cuboid(faces, _, drawn) = mark else return none
+    if drawn == item { some(faces) } else { none }
+  })
+
+  best_in_sight(own.flat_map(faces => faces.near_corners()), item, marks, bounds, taken)
+    else best_in_sight(own.flat_map(faces => faces.all_over()), item, marks, bounds, taken)
+}
+
+fn best_in_sight(
+  points: [Point],
+  item: Item,
+  marks: [Mark],
+  bounds: Frame,
+  taken: [Balloon],
+) -> Point? {
+  points
+    .sorted_by(point => -elbow_room(point, bounds, taken))
+    .first_where(point => item_seen_at(point, marks) == item)
+}
+
+fn item_seen_at(point: Point, marks: [Mark]) -> Item? {
+  for mark in reverse marks {
+    if mark is :cuboid(faces, _, item) and faces.cover(point) { return item }
   }
 
-  if item is :built(_) { return [] }
-  guides
-    .map(guide => Solid { at: guide.point(0.5, 0.5, 0.5), size: Vector {} })
-    .filter(spot => not pieces.any(piece => is_behind(spot, piece.solid)))
-    .map(spot => spot.middle())
+  none
 }
 
 // The best target is out at the picture's edge, and far from the other balloons.
@@ -117,7 +129,7 @@ fn paint(pieces: [Placed], guides: [Solid]) -> List<Mark> {
     solid = solids[at]
     piece = pieces.get(at)
       else return Mark.guide([solid.at.on_paper(), solid.at.plus(solid.size).on_paper()])
-    Mark.cuboid(solid.faces(), finish(piece.is_new, piece.is_metal))
+    Mark.cuboid(solid.faces(), finish(piece.is_new, piece.is_metal), piece.item)
   })
 }
 

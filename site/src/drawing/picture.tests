@@ -43,14 +43,14 @@ fn is_inside(point: Point, polygon: [Point]) -> Bool {
 
 fn seen_at(point: Point, picture: Picture) -> Mark? {
   picture.marks.last_where(
-    mark => mark is :cuboid(faces, _)
+    mark => mark is :cuboid(faces, _, _)
       and [faces.top, faces.front, faces.right].any(face => is_inside(point, face))
   )
 }
 
 // Whether it's colored as new, and has the shape of this item or of one of its panels.
 fn looks_like(mark: Mark, item: Item, draft: Draft) -> Bool {
-  :cuboid(faces, :wood | :metal) = mark else return false
+  :cuboid(faces, :wood | :metal, _) = mark else return false
   size = Vector(
     ((faces.front[1].x - faces.front[0].x) / 0.83).round(),
     ((faces.front[0].y - faces.front[3].y) / 0.92).round(),
@@ -78,7 +78,7 @@ fn expect_true_balloons(draft: Draft) {
   }
 
   in_sight = picture.marks.filter(
-    mark => mark is :cuboid(faces, _)
+    mark => mark is :cuboid(faces, _, _)
       and [faces.top, faces.front, faces.right].any(
         face => seen_at(face[0].toward(face[2], 0.5), picture) == mark
       )
@@ -111,7 +111,12 @@ test "each balloon points at what it names, and each new thing that's in sight h
   fittings: Map<Fitting, Few>,
 ) {
   var draft = started(start)
-  for place, count in panels { add_part(edit draft, count, "Panel", panel(place, 700, 350)) }
+
+  // Panels are known by their sizes, so no two have the same one.
+  for place, count in panels {
+    add_part(edit draft, count, "Panel", panel(place, 700 + Int(place), 350))
+  }
+
   for fitting, count in fittings {
     add_part(edit draft, 2 * count, "Fitting", :fitting(fitting))
   }

@@ -44,8 +44,6 @@ pub fn Solid.point(self, x: F64, y: F64, z: F64) -> Vector {
   @at.plus(Vector(@size.x * x, @size.y * y, @size.z * z))
 }
 
-pub fn Solid.middle(self) -> Point { @point(0.5, 0.5, 0.5).on_paper() }
-
 // Whether it's more like a post than a board.
 pub fn Solid.is_slender(self) -> Bool { max(@size.x, @size.z) < 60.0 }
 
@@ -73,6 +71,36 @@ pub fn Solid.faces(self) -> Faces {
 }
 
 pub fn Faces.corners(self) -> List<Point> { @top + @front + @right }
+
+pub fn Faces.near_corners(self) -> List<Point> {
+  middle = @top[0].toward(@front[1], 0.5)
+  @corners().map(corner => corner.toward(middle, 0.3))
+}
+
+const shares = [0.1, 0.3, 0.5, 0.7, 0.9]
+
+// A grid of points on each face.
+pub fn Faces.all_over(self) -> List<Point> {
+  [@top, @front, @right].flat_map(face => shares.flat_map(across => {
+    (from, to) = (face[0].toward(face[1], across), face[3].toward(face[2], across))
+    shares.map(along => from.toward(to, along))
+  }))
+}
+
+pub fn Faces.cover(self, point: Point) -> Bool {
+  is_on(@top, point) or is_on(@front, point) or is_on(@right, point)
+}
+
+// A face is a parallelogram, so a point is on it if it's between both pairs of opposite edges.
+fn is_on(face: [Point], point: Point) -> Bool {
+  point.side_of(face[0], face[1]) * point.side_of(face[3], face[2]) <= 0.0
+    and point.side_of(face[0], face[3]) * point.side_of(face[1], face[2]) <= 0.0
+}
+
+// This is positive on one side of the line, and negative on the other.
+fn Point.side_of(self, from: Point, to: Point) -> F64 {
+  (to.x - from.x) * (@y - from.y) - (to.y - from.y) * (@x - from.x)
+}
 
 // Points as an SVG polygon or polyline takes them.
 pub fn listed(points: [Point]) -> Text {

@@ -15,7 +15,8 @@ pub data Trim { fitting: Fitting, count: Int, added_as: Item? }
 pub data Board { panel: Panel, trims: List<Trim> = [], origin: Origin, added_as: Item? }
 pub data Drawer { boards: List<Board>, origin: Origin, added_as: Item? }
 
-pub data Unit { boards: List<Board> = [], drawers: List<Drawer> = [], legs: Trim? = none }
+// `legs` has each leg's `added_as`.
+pub data Unit { boards: List<Board> = [], drawers: List<Drawer> = [], legs: List<Item?> = [] }
 
 // The unit that each step builds, by the step's id.
 pub fn units_of(draft: Draft) -> Map<Int, Unit> {
@@ -101,7 +102,7 @@ fn Unit.merge(edit self, other: Unit, added_as: Item?) {
     added_as,
   })
 
-  if other.legs is some(legs) { @legs = Trim { ..legs, added_as } }
+  if not other.legs.is_empty() { @legs = List.filled(other.legs.size, added_as) }
 }
 
 fn marked(boards: [Board], added_as: Item?) -> List<Board> {
@@ -131,7 +132,7 @@ fn with_fittings(take unit: Unit, step: Step, draft: Draft) -> Unit {
 
 fn Unit.attach(edit self, trim: Trim) {
   if trim.fitting == :leg {
-    @legs = Trim { ..trim, count: min(trim.count + (@legs?.count else 0), most_alike) }
+    @legs += List.filled(min(trim.count, most_alike - @legs.size), trim.added_as)
   }
 
   place = usual_place(trim.fitting) else return

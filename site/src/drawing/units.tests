@@ -12,7 +12,7 @@ test "a step marks just what it adds to the frame" {
   expect carcass.boards.map(board => board.panel.place) == [:side, :side, :bottom, :top, :back]
   expect carcass.boards.map(board => board.added_as) == [none, none, none, none, some(:part(4))]
   expect carcass.boards[1].trims == [Trim { fitting: :runner, count: 4, added_as: none }]
-  expect carcass.legs == Trim { fitting: :leg, count: 4, added_as: :part(14) }
+  expect carcass.legs == List.filled(4, some(Item.part(14)))
 }
 
 test "a front joins its box, and the drawers go inside the carcass" {

@@ -51,7 +51,7 @@ pub view Exploded(unit: Unit, block: Block) {
 view Marks(drawn: Picture) {
   for at, mark in drawn.marks key at {
     match mark {
-      :cuboid(faces, finish) => <g class="solid {finish.name}"><Cuboid faces={faces}/></g>
+      :cuboid(faces, finish, _) => <g class="solid {finish.name}"><Cuboid faces={faces}/></g>
       :guide(ends) => <polyline class="guide" points={listed(ends)}/>
     }
   }

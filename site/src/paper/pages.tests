@@ -50,8 +50,8 @@ test "a repeated step calls out one round's parts, and warns of the screw that i
 
 test "a step's drawing colors and labels just what the step adds" {
   tab = open_tab("/")
-  expect tab.texts(css("#step-3 .balloon")) == ["H", "J", "K"]
-  expect tab.count(css("#step-3 .exploded .wood")) == 5  // These are the back and four legs.
+  expect tab.texts(css("#step-3 .balloon")) == ["H", "K"]  // The nails, J, aren't drawn.
+  expect tab.count(css("#step-3 .exploded .wood")) == 5    // These are the back and four legs.
 
   // These are four panels and eight runners.
   expect tab.count(css("#step-3 .exploded .earlier")) == 12

@@ -1,0 +1,50 @@
+#!/usr/bin/env node
+// Prints the built site to PDFs, and reads back what's on each sheet of paper.
+import assert from "node:assert/strict"
+import { after, test } from "node:test"
+import { cabinetSteps, draftOf } from "./support/drafts.mjs"
+import { readSheets } from "./support/pdf.mjs"
+import { startPrinter } from "./support/printer.mjs"
+
+const printer = await startPrinter(process.env.SITE)
+after(() => printer.stop())
+
+// Everything in the last 16 mm of a sheet is its foot.
+const footDepth = 281
+
+async function printed() {
+  const textOf = runs => runs.map(run => run.text).join("")
+  return readSheets(await printer.print()).map(({ width, height, runs }) => {
+    assert.deepEqual([width, height].map(Math.round), [210, 297])
+    return {
+      body: textOf(runs.filter(run => run.depth <= footDepth)),
+      foot: textOf(runs.filter(run => run.depth > footDepth)),
+    }
+  })
+}
+
+const numbersIn = (sheet, pattern) => [...sheet.body.matchAll(pattern)].map(it => Number(it[1]))
+
+// A step begins with its words, and ends with the name of what it makes.
+const begunOn = sheet => numbersIn(sheet, /Words of step (\d+)\./g)
+const endedOn = sheet => numbersIn(sheet, /(?:Makes 1 × |Finished: )Stage (\d+)\./g)
+const shown = selector => printer.evaluate(`document.querySelector("${selector}").innerText`)
+
+test("a page that's too full runs on, and each sheet has the title and its own number", async () => {
+  await printer.open(draftOf("Cabinet", [cabinetSteps]))
+  assert.equal(await shown(".checks h2"), "Ready to print")
+  const sheets = await printed()
+  assert.deepEqual(sheets.map(sheet => sheet.foot), ["Cabinet1 / 3", "Cabinet2 / 3", "Cabinet3 / 3"])
+  assert.deepEqual(sheets.map(begunOn), [[], [1, 2, 3], [4, 5, 6]])
+  assert.deepEqual(sheets.map(endedOn), [[], [1, 2, 3], [4, 5, 6]])
+})
+
+test("a page with no steps stays on the screen, and is neither printed nor counted", async () => {
+  const pages = [[0, 2], [2, 2], [2, 4], [4, 6]].map(range => cabinetSteps.slice(...range))
+  await printer.open(draftOf("Cabinet", pages))
+  assert.equal(await shown(".checks h2"), "Ready to print")
+  assert.equal(await shown("#leaf-1 .empty-page p"), "This page is empty. Drop a step block on it.")
+  const sheets = await printed()
+  assert.deepEqual(sheets.map(sheet => sheet.foot), [1, 2, 3, 4].map(number => `Cabinet${number} / 4`))
+  assert.deepEqual(sheets.map(begunOn), [[], [1, 2], [3, 4], [5, 6]])
+})

@@ -2,7 +2,7 @@
 // Prints the built site to PDFs, and reads back what's on each sheet of paper.
 import assert from "node:assert/strict"
 import { after, test } from "node:test"
-import { cabinetSteps, draftOf } from "./support/drafts.mjs"
+import { cabinetSteps, draftOf, drawnDraft } from "./support/drafts.mjs"
 import { readSheets } from "./support/pdf.mjs"
 import { startPrinter } from "./support/printer.mjs"
 
@@ -48,3 +48,25 @@ test("a page with no steps stays on the screen, and is neither printed nor count
   assert.deepEqual(sheets.map(sheet => sheet.foot), [1, 2, 3, 4].map(number => `Cabinet${number} / 4`))
   assert.deepEqual(sheets.map(begunOn), [[], [1, 2], [3, 4], [5, 6]])
 })
+
+// A line that wraps loses its last space.
+const unspaced = text => text.replaceAll(" ", "")
+
+for (let seed = 1; seed <= 18; seed++) {
+  test(`each step is printed once, in order, on sheets with no gap in their numbers (${seed})`, async () => {
+    const draft = drawnDraft(seed)
+    await printer.open(draft)
+    const sheets = await printed()
+    for (const [at, sheet] of sheets.entries()) {
+      assert.equal(unspaced(sheet.foot), unspaced(`${draft.title} ${at + 1} / ${sheets.length}`))
+      assert.notEqual(sheet.body, "", `sheet ${at + 1} is blank`)
+    }
+
+    const numbers = draft.pages.flatMap(page => page.steps).map(step => step.id)
+    assert.deepEqual(sheets.flatMap(begunOn), numbers)
+    assert.deepEqual(sheets.flatMap(endedOn), numbers)
+    for (const { steps: [first] } of draft.pages) {
+      if (first) assert.ok(sheets.some(sheet => begunOn(sheet)[0] === first.id), "a page starts a sheet")
+    }
+  })
+}

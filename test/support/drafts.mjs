@@ -29,3 +29,24 @@ export const cabinetSteps = [
   [panel("Shelf", "shelf", 764, 380)],
   [panel("Door", "front", 397, 716, 2)],
 ]
+
+const titles = [
+  "Wardrobe",
+  `3" \\ "Tall" }; <b> 'Bjørk' counter(page)`,
+  "A wardrobe with a very long name, ".repeat(7) + "in oak",
+]
+
+// Pages are empty, or have up to 7 steps. A few steps have a callout that's taller than a sheet, and
+// those come with an inventory that's too full. Every other draft has a loose end.
+export function drawnDraft(seed) {
+  let state = seed * 7919
+  const oneOf = (...choices) => choices[(state = state * 48271 % 2147483647) % choices.length]
+  const several = (count, make) => Array.from({ length: count }, make)
+  let parts = 0
+  const shelf = () => panel(`Shelf ${++parts}.`, "shelf", 764, 380)
+  const step = () => several(oneOf(1, 1, 2, 3, 5, 8, 12, 16, 30), shelf)
+  const pages = several(oneOf(1, 3, 4), () => several(oneOf(0, 0, 1, 2, 3, 4, 7), step))
+  const draft = draftOf(titles[seed % titles.length], pages)
+  if (seed % 2) draft.parts.push({ id: 0, name: "Spare", shape: { fitting: "knob" }, packed: 1 })
+  return draft
+}

@@ -9,16 +9,18 @@ import { startPrinter } from "./support/printer.mjs"
 const printer = await startPrinter(process.env.SITE)
 after(() => printer.stop())
 
-// Everything in the last 16 mm of a sheet is its foot.
-const footDepth = 281
+// Everything in the last 16 mm of a sheet is its foot, which has the number in its last 36 mm.
+const footDepth = 281, numberLeft = 174
 
 async function printed() {
   const textOf = runs => runs.map(run => run.text).join("")
   return readSheets(await printer.print()).map(({ width, height, runs }) => {
     assert.deepEqual([width, height].map(Math.round), [210, 297])
+    const foot = runs.filter(run => run.depth > footDepth)
     return {
       body: textOf(runs.filter(run => run.depth <= footDepth)),
-      foot: textOf(runs.filter(run => run.depth > footDepth)),
+      title: textOf(foot.filter(run => run.left < numberLeft)),
+      number: textOf(foot.filter(run => run.left >= numberLeft)),
     }
   })
 }
@@ -34,7 +36,8 @@ test("a page that's too full runs on, and each sheet has the title and its own n
   await printer.open(draftOf("Cabinet", [cabinetSteps]))
   assert.equal(await shown(".checks h2"), "Ready to print")
   const sheets = await printed()
-  assert.deepEqual(sheets.map(sheet => sheet.foot), ["Cabinet1 / 3", "Cabinet2 / 3", "Cabinet3 / 3"])
+  assert.deepEqual(sheets.map(sheet => sheet.number), ["1 / 3", "2 / 3", "3 / 3"])
+  assert.deepEqual(sheets.map(sheet => sheet.title), ["Cabinet", "Cabinet", "Cabinet"])
   assert.deepEqual(sheets.map(begunOn), [[], [1, 2, 3], [4, 5, 6]])
   assert.deepEqual(sheets.map(endedOn), [[], [1, 2, 3], [4, 5, 6]])
 })
@@ -45,7 +48,7 @@ test("a page with no steps stays on the screen, and is neither printed nor count
   assert.equal(await shown(".checks h2"), "Ready to print")
   assert.equal(await shown("#leaf-1 .empty-page p"), "This page is empty. Drop a step block on it.")
   const sheets = await printed()
-  assert.deepEqual(sheets.map(sheet => sheet.foot), [1, 2, 3, 4].map(number => `Cabinet${number} / 4`))
+  assert.deepEqual(sheets.map(sheet => sheet.number), ["1 / 4", "2 / 4", "3 / 4", "4 / 4"])
   assert.deepEqual(sheets.map(begunOn), [[], [1, 2], [3, 4], [5, 6]])
 })
 
@@ -58,7 +61,8 @@ for (let seed = 1; seed <= 18; seed++) {
     await printer.open(draft)
     const sheets = await printed()
     for (const [at, sheet] of sheets.entries()) {
-      assert.equal(unspaced(sheet.foot), unspaced(`${draft.title} ${at + 1} / ${sheets.length}`))
+      assert.equal(sheet.number, `${at + 1} / ${sheets.length}`)
+      assert.equal(unspaced(sheet.title), unspaced(draft.title))
       assert.notEqual(sheet.body, "", `sheet ${at + 1} is blank`)
     }
 

@@ -13,8 +13,8 @@
 .folio { white-space: nowrap }
 .tool { display: flex; align-items: center; gap: .25em; --figure-width: 1.8em; --figure-height: 1.8em }
 
-/* The inventory */
-.cover { display: grid; flex: 1; grid-template-columns: 1fr 1fr; align-items: center; gap: 1em; min-height: 17em; max-height: 30em }
+/* The inventory. Its cover only grows past 30em to hold a long title. */
+.cover { display: grid; flex: 1; grid-template-columns: 1fr 1fr; align-items: center; gap: 1em; min-height: 17em; max-height: calc-size(min-content, max(size, 30em)) }
 .cover h2 { margin-block: .2em .6em; font-size: 2.7em; font-weight: 800; letter-spacing: -.03em; line-height: 1.02 }
 .tools-needed { display: grid; grid-template-columns: 1fr 1fr; gap: .5em }
 .tools-needed .tool { gap: .5em; --figure-width: 2.5em; --figure-height: 2.5em }

@@ -1,12 +1,18 @@
-@page { size: A4; margin: 0 }
+/* Only the browser knows where it breaks a page that's too full, so it writes each sheet's foot. That
+   goes in the margin, where it can cover nothing. */
+@page {
+  size: A4; margin: 0 0 16mm; color: var(--faint-ink); font: 3.2mm/1.3 var(--font-sans);
+  @bottom-left { content: var(--title); width: 162mm; margin: 0 0 3mm 12mm; overflow-wrap: anywhere }
+  @bottom-right { content: counter(page) " / " counter(pages); width: 24mm; margin: 0 12mm 3mm 0 }
+}
 
 .printed-report { display: none; padding: 20mm; break-after: page }
 
 @media print {
   :root, body { background: #fff }
-  .app > :not(.desk, .printed-report), #outline, #new-page, .empty-page, .hint, .undrawn, .steps .sortable-handle, .selectable::after { display: none }
+  .app > :not(.desk, .printed-report), #outline, #new-page, .paper:has(.empty-page), .paper-foot, .hint, .undrawn, .steps .sortable-handle, .selectable::after { display: none }
   .printed-report { display: block }
-  .paper { width: 210mm; font-size: 4mm; box-decoration-break: clone; print-color-adjust: exact }
+  .paper { width: 210mm; min-height: 70.2em; padding-bottom: 0; font-size: 4mm; box-decoration-break: clone; print-color-adjust: exact }
   .paper + .paper { break-before: page }
 }
 

@@ -3,7 +3,7 @@ import { inflateSync } from "node:zlib"
 
 const millimeters = points => points * 25.4 / 72
 
-// Returns each sheet's size, and its runs of text, each with the depth of its baseline.
+// Returns each sheet's size, and its runs of text, each with where it starts, from the top left.
 export function readSheets(pdf) {
   const objects = new Map()
   for (const [, id, body] of pdf.toString("latin1").matchAll(/^(\d+) 0 obj\n(.*?)\nendobj/gms)) {
@@ -15,7 +15,8 @@ export function readSheets(pdf) {
     const [width, height] = page.match(/MediaBox \[0 0 (\S+) (\S+)\]/).slice(1).map(millimeters)
     const font = name => charactersOf(inflate(linked(linked(page, name), "ToUnicode")))
     const runs = runsOf(inflate(linked(page, "Contents")), font)
-    return { width, height, runs: runs.map(({ text, y }) => ({ text, depth: height - millimeters(y) })) }
+      .map(({ text, x, y }) => ({ text, left: millimeters(x), depth: height - millimeters(y) }))
+    return { width, height, runs }
   })
 }
 
@@ -37,18 +38,25 @@ function charactersOf(table) {
   return characters
 }
 
-// Nothing on the paper is turned, so a run's height needs only the vertical scale and shift.
+// Nothing on the paper is turned, so a transform is just a scale and a shift on each axis.
+function within(outer, [xScale, , , yScale, x, y]) {
+  return {
+    xScale: outer.xScale * xScale, x: outer.x + outer.xScale * x,
+    yScale: outer.yScale * yScale, y: outer.y + outer.yScale * y,
+  }
+}
+
 function runsOf(content, font) {
   const runs = [], saved = []
-  let scale = 1, shift = 0, characters
+  let transform = { xScale: 1, x: 0, yScale: 1, y: 0 }, characters
   for (const line of content.split("\n")) {
     const words = line.split(" ")
     switch (words.at(-1)) {
-      case "q": saved.push([scale, shift]); break
-      case "Q": [scale, shift] = saved.pop(); break
-      case "cm": [scale, shift] = [scale * words[3], shift + scale * words[5]]; break
+      case "q": saved.push(transform); break
+      case "Q": transform = saved.pop(); break
+      case "cm": transform = within(transform, words); break
       case "Tf": characters = font(words[0].slice(1)); break
-      case "Tm": runs.push({ text: "", y: shift + scale * words[5] }); break
+      case "Tm": runs.push({ text: "", ...within(transform, words) }); break
       case "Tj":
         for (const glyph of words.at(-2).match(/\w{2,4}/g)) {
           runs.at(-1).text += characters.get(parseInt(glyph, 16)) ?? ""

@@ -90,6 +90,13 @@ task settle_before_print {
   }
 }
 
+// The style sheet puts this at the foot of each sheet of paper.
+task share_title {
+  restart on work.title
+
+  document.document_element.style.set_property("--title", "\"{CSS.escape(work.title)}\"")
+}
+
 // Some browsers return from `print` before they've laid out the pages, so approval lasts until
 // they say that they're done.
 task end_approval {

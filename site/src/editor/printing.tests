@@ -21,7 +21,7 @@ test "a sheet that's ready prints with no question, and without the editor round
   expect tab.count(css("dialog")) == 0
   tab.set_printing(true)
   expect tab.texts(role(:button)) == [] and tab.texts(css(".printed-report li")) == []
-  expect tab.texts(css(".folio")).size == 4
+  expect tab.texts(css(".paper")).size == 4
 }
 
 test "the browser's own Print gets the report on paper, even after an earlier Print anyway" {
@@ -184,11 +184,12 @@ test "whatever the writer is holding, the paper is laid out as if her hands were
 
 fn millimeters(pixels: F64) -> F64 { (pixels * 25.4 / 96.0).round() }
 
-test "the example's pages are A4, and its screws and ruler are their real size" {
+// The last 16 mm of A4 are the margin with the foot, which test/paper.mjs reads.
+test "the example's pages fill A4, and its screws and ruler are their real size" {
   tab = open_tab("/")
   tab.set_printing(true)
   for box in tab.bounding_boxes(css(".paper")) {
-    expect (millimeters(box.width), millimeters(box.height)) == (210.0, 297.0)
+    expect (millimeters(box.width), millimeters(box.height)) == (210.0, 297.0 - 16.0)
   }
 
   expect millimeters(tab.bounding_box(css(".ruler")).width) == 50.0

@@ -55,8 +55,23 @@ test("a page with no steps stays on the screen, and is neither printed nor count
 // A line that wraps loses its last space.
 const unspaced = text => text.replaceAll(" ", "")
 
+// A sheet has this much room between its top margin and its foot.
+const room = 270.4
+
+async function expectStepsWhole(draft, sheets) {
+  const heights = await printer.heightsOf(".step")
+  for (const step of draft.pages.flatMap(page => page.steps)) {
+    if (heights[step.id - 1] > room) continue
+    const sheet = sheets.find(it => begunOn(it).includes(step.id))
+    const callout = draft.parts.filter(part => step.uses.some(use => use.item.part === part.id))
+    for (const words of [...callout.map(part => part.name), step.makes, step.caution]) {
+      assert.ok(sheet.body.includes(words), `step ${step.id} is cut before "${words}"`)
+    }
+  }
+}
+
 for (let seed = 1; seed <= 18; seed++) {
-  test(`each step is printed once, in order, on sheets with no gap in their numbers (${seed})`, async () => {
+  test(`each step is printed once, whole and in order, on sheets numbered with no gap (${seed})`, async () => {
     const draft = drawnDraft(seed)
     await printer.open(draft)
     const sheets = await printed()
@@ -72,5 +87,7 @@ for (let seed = 1; seed <= 18; seed++) {
     for (const { steps: [first] } of draft.pages) {
       if (first) assert.ok(sheets.some(sheet => begunOn(sheet)[0] === first.id), "a page starts a sheet")
     }
+
+    await expectStepsWhole(draft, sheets)
   })
 }

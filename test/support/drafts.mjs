@@ -44,9 +44,10 @@ export function drawnDraft(seed) {
   const several = (count, make) => Array.from({ length: count }, make)
   let parts = 0
   const shelf = () => panel(`Shelf ${++parts}.`, "shelf", 764, 380)
-  const step = () => several(oneOf(1, 1, 2, 3, 5, 8, 12, 16, 30), shelf)
+  const step = () => several(oneOf(1, 1, 2, 3, 5, 8, 12, 16, 24, 30), shelf)
   const pages = several(oneOf(1, 3, 4), () => several(oneOf(0, 0, 1, 2, 3, 4, 7), step))
   const draft = draftOf(titles[seed % titles.length], pages)
+  for (const it of draft.pages.flatMap(page => page.steps)) it.caution = oneOf("", `Care in ${it.id}.`)
   if (seed % 2) draft.parts.push({ id: 0, name: "Spare", shape: { fitting: "knob" }, packed: 1 })
   return draft
 }

@@ -66,7 +66,6 @@ export async function startPrinter(site) {
   }
 
   return {
-    send,
     evaluate,
     async open(draft) {
       await visit("/icon.svg", "svg")
@@ -78,6 +77,13 @@ export async function startPrinter(site) {
     async print() {
       const { data } = await send("Page.printToPDF", { preferCSSPageSize: true })
       return Buffer.from(data, "base64")
+    },
+    // In millimeters, as they'd be printed on paper that had no breaks.
+    async heightsOf(selector) {
+      await send("Emulation.setEmulatedMedia", { media: "print" })
+      const pixels = await evaluate(`[...document.querySelectorAll("${selector}")].map(it => it.offsetHeight)`)
+      await send("Emulation.setEmulatedMedia", { media: "" })
+      return pixels.map(height => height * 25.4 / 96)
     },
     async stop() {
       toBrowser("Browser.close")

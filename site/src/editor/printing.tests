@@ -1,4 +1,6 @@
 import test_tabs { BrowserTab, css, open_tab, role, wait }
+import ../drawing/helpers { carcass_with, doors }
+import ../helpers as page_helpers { open_sheet }
 
 with test_tabs
 
@@ -134,6 +136,17 @@ test "however printing starts, what's being typed counts just as if it had been 
     expect start_printing(tab, way) == loose_ends
     expect tab.texts(css(".contents li")) == inventory
   }
+}
+
+test "a door that's missing from its picture is a loose end, however printing starts" {
+  missing = "Not drawn: 1 × Door, in step 2."
+  tab = open_sheet(carcass_with([doors(3, 400, 738)]))
+  expect tab.texts(css(".checks li p")) == [missing]
+  tab.click("Show")
+  expect tab.texts(css(".inspector h2")) == ["Step 2"]
+  way = each(Way.all)
+  expect start_printing(tab, way) == missing
+  expect way == :browser_menu or question(tab)[0] == "Print with 1 loose end?"
 }
 
 test "a step that's been lifted isn't printed above the one that it needs" {

@@ -1,5 +1,5 @@
-import json
-import test_tabs { BrowserTab, css, open_blank_tab, open_tab }
+import test_tabs { css, open_tab }
+import ../helpers as page_helpers { open_sheet }
 import ../drawing/helpers { add_part, carcass_with, doors, drawers, one_step, panel }
 import ../rules/draft { Draft, Page }
 import ../rules/helpers as rules_helpers { screwed_with }
@@ -57,13 +57,6 @@ test "a step's drawing colors and labels just what the step adds" {
   expect tab.count(css("#step-3 .exploded .earlier")) == 12
   expect tab.texts(css("#step-6 .balloon")) == ["5"]
   expect tab.texts(css(".makes"))[4..] == ["Makes 4 × Drawer", "Finished: Cabinet"]
-}
-
-fn open_sheet(draft: Draft) -> BrowserTab {
-  tab = open_blank_tab()
-  tab.store(:local, "sheet", json.encode(draft))
-  tab.visit("/")
-  tab
 }
 
 fn door_with_hardware() -> Draft {

@@ -1,4 +1,7 @@
 import test_tabs { css, open_tab }
+import ../drawing/helpers { Fit, carcass_with, doors, drawers }
+import ../helpers as page_helpers { open_sheet }
+import ../rules/steps { Use }
 
 with test_tabs
 
@@ -61,4 +64,45 @@ test "a key that's pressed over and over mends just the loose end that it began 
   tab.focus(css(".checks li:nth-child({row + 1}) button"))
   for _ in 0..3 { tab.press(key) }
   expect tab.texts(css(".checks li p")) == others
+}
+
+type Few = Int where 1 <= it <= 9
+type Span = Int where 100 <= it <= 600
+type Fits = List<(Bool, Few, Span, Span)> where it.size <= 3
+
+test "the report has just what each step fits and its picture lacks, last and in step order" (
+  drawn: Fits,
+) {
+  set_time_limit(120s)
+  fits = drawn.map(((is_drawer, count, width, height)) => Fit { is_drawer, count, width, height })
+  var draft = carcass_with(fits)
+  draft.parts[0].packed = 3
+  tab = open_sheet(draft)
+  var expected: List<Text> = ["Left over: 1 × Side. The box has 3, and the steps use 2."]
+  for at, fit in fits {
+    number = draft.steps().size - fits.size + at + 1
+    (name, panels) = if fit.is_drawer { ("Drawer", 5) } else { ("Door", 1) }
+    missing = fit.count - tab.count(css("#step-{number} .exploded .wood")) / panels
+    if missing > 0 {
+      expected.push("Not drawn: {missing} × {name}, in step {number}.")
+    }
+  }
+
+  expect tab.texts(css(".checks li p")) == expected
+}
+
+test "a drawer that only loses its place to later doors keeps just its screen messages" {
+  tab = open_sheet(carcass_with([drawers(1, 796, 150), doors(2, 397, 716)]))
+  expect tab.texts(css("#step-3 .undrawn"))
+    == ["From step 4 on, there's no room to draw 1 × Drawer."]
+  expect tab.texts(css("#step-4 .undrawn")) == ["There's no room to draw 1 × Drawer."]
+  expect tab.texts(css(".checks h2")) == ["Ready to print"]
+}
+
+test "doors that were made ready together are fitted by the step that hangs them" {
+  var draft = carcass_with([doors(3, 400, 738), doors(1, 400, 738)])
+  _ = draft.parts.pop()
+  _ = draft.pages[1].steps[0].uses.remove(0)
+  draft.pages[2].steps[0].uses = [Use { item: :built(1) }, Use { item: :built(2) }]
+  expect open_sheet(draft).texts(css(".checks li p")) == ["Not drawn: 1 × Door, in step 3."]
 }

@@ -2,6 +2,8 @@ import widgets/dialog
 import widgets/shortcuts
 import widgets/toasts
 import widgets/tooltips
+import ./drawing/omissions { omissions_in, shown_in }
+import ./drawing/units { units_of }
 import ./editor/outline { Outline }
 import ./editor/printing { PrintedReport }
 import ./editor/checks { Checks }
@@ -30,9 +32,15 @@ claim before Window.print() {
 }
 
 claim before Window.print() {
-  every finding in report(work.current) {
+  every finding in report(work.current, work.omissions) {
     any dialog.confirm(_, detail) returned true { detail.contains(finding.text) }
   }
+}
+
+// What's said to be left out is worked out from that manual's own pictures.
+claim before Window.print() {
+  units = units_of(work.current.draft)
+  work.omissions == omissions_in(work.current.draft, units, shown_in(units))
 }
 
 // The browser's own `window.print()` would go round those claims.

@@ -1,5 +1,6 @@
 // Finds the front panels and drawers that the pictures leave out, so that the writer can be told.
 import ../rules/draft { Draft }
+import ../rules/findings { Omission }
 import ../rules/steps { Item, Step }
 import ./layout { shown_on_face }
 import ./units { Origin, Unit }
@@ -9,29 +10,55 @@ pub fn shown_in(units: Map<Int, Unit>) -> Map<Int, List<Origin>> {
   Map.of(units.keys(), id => (id, shown_on_face(unit_of(id, units))))
 }
 
-// Each step's sentences, by its id. A piece can lose its place to a front that's fitted later, and
-// then both steps say so.
-pub fn omission_notes(
+// What each step's picture leaves out, in the order of the steps.
+pub fn omissions_in(
   draft: Draft,
   units: Map<Int, Unit>,
   shown: Map<Int, List<Origin>>,
-) -> Map<Int, List<Text>> {
-  var notes = Map<Int, List<Text>>()
-  for at, step in draft.steps() {
+) -> List<Omission> {
+  var found = List<Omission>()
+  for step in draft.steps() {
     drawn = shown.get(step.id) else panic("every step has a picture")
     for origin, count in brought_together(step, draft, units, shown) {
       missing = count - drawn.count(it => it == origin)
       if missing <= 0 { continue }
 
-      problem = "no room to draw {missing} × {name_of(origin.item, draft)}."
-      notes.get_or_insert(step.id, []).push("There's {problem}")
-      if origin.step != step.id {
-        notes.get_or_insert(origin.step, []).push("From step {at + 1} on, there's {problem}")
-      }
+      found.push(Omission {
+        step: step.id,
+        name: name_of(origin.item, draft),
+        count: missing,
+        first_in: origin.step,
+        is_fitted_here: is_fitted_by(step, origin, units),
+      })
+    }
+  }
+
+  found
+}
+
+// Each step's sentences, by its id. A piece can lose its place to a front that's fitted later, and
+// then both steps say so.
+pub fn omission_notes(omissions: [Omission], draft: Draft) -> Map<Int, List<Text>> {
+  var notes = Map<Int, List<Text>>()
+  for Omission { step, name, count, first_in, .. } in omissions {
+    problem = "no room to draw {count} × {name}."
+    notes.get_or_insert(step, []).push("There's {problem}")
+    if first_in != step {
+      notes.get_or_insert(first_in, [])
+        .push("From step {draft.number_of(step)} on, there's {problem}")
     }
   }
 
   notes
+}
+
+// Doors that were made ready together, with no carcass, are fitted by the step that uses them.
+fn is_fitted_by(step: Step, origin: Origin, units: Map<Int, Unit>) -> Bool {
+  origin.step == step.id or step.uses.any(use => {
+    :built(id) = use.item else return false
+    boards = unit_of(id, units).boards
+    boards.all(board => board.panel.place == :front) and boards.any(board => board.origin == origin)
+  })
 }
 
 // Counts the fronts and drawers that a step fits, and those that its subassemblies were `shown`

@@ -1,12 +1,17 @@
 import ../rules/example { cabinet }
+import ../rules/manual { Manual }
+import ../rules/report { report }
 import ../rules/steps { Repeat, Use }
 import ./helpers { Fit, carcass_with, doors, drawers }
 import ./layout { lay_out }
+import ./picture { exploded }
 import ./units { units_of }
 
 fn notes(draft: Draft) -> List<Text> {
   units = units_of(draft)
-  omission_notes(draft, units, shown_in(units)).map((id, said) => "{id}: {said.join(" ")}").sorted()
+  omission_notes(omissions_in(draft, units, shown_in(units)), draft)
+    .map((id, said) => "{id}: {said.join(" ")}")
+    .sorted()
 }
 
 expect notes(cabinet) == []
@@ -46,4 +51,29 @@ test "every piece is either drawn or owned up to" (
   name = if is_drawer { "Drawer" } else { "Door" }
   expect notes(draft).join("")
     == if missing == 0 { "" } else { "{last}: There's no room to draw {missing} × {name}." }
+}
+
+type Few = Int where 1 <= it <= 9
+type Fits = List<(Bool, Few, Span, Span)> where it.size <= 3
+
+test "the report has just what each step fits and its picture lacks, last and in step order" (
+  drawn: Fits,
+) {
+  fits = drawn.map(((is_drawer, count, width, height)) => Fit { is_drawer, count, width, height })
+  var draft = carcass_with(fits)
+  draft.parts[0].packed = 3
+  units = units_of(draft)
+  var expected: List<Text> = ["Left over: 1 × Side. The box has 3, and the steps use 2."]
+  for at, fit in fits {
+    number = draft.steps().size - fits.size + at + 1
+    (name, panels) = if fit.is_drawer { ("Drawer", 5) } else { ("Door", 1) }
+    colored = exploded(unit_of(number, units), []).marks.count(mark => mark is :cuboid(_, :wood, _))
+    missing = fit.count - colored / panels
+    if missing > 0 {
+      expected.push("Not drawn: {missing} × {name}, in step {number}.")
+    }
+  }
+
+  found = report(Manual.of(draft), omissions_in(draft, units, shown_in(units)))
+  expect found.map(finding => finding.text) == expected
 }

@@ -1,5 +1,5 @@
 import test_tabs { css, open_tab }
-import ../drawing/helpers { Fit, carcass_with, doors, drawers }
+import ../drawing/helpers { carcass_with, doors, drawers }
 import ../helpers as page_helpers { open_sheet }
 import ../rules/steps { Use }
 
@@ -66,29 +66,16 @@ test "a key that's pressed over and over mends just the loose end that it began 
   expect tab.texts(css(".checks li p")) == others
 }
 
-type Few = Int where 1 <= it <= 9
-type Span = Int where 100 <= it <= 600
-type Fits = List<(Bool, Few, Span, Span)> where it.size <= 3
-
-test "the report has just what each step fits and its picture lacks, last and in step order" (
-  drawn: Fits,
-) {
-  set_time_limit(120s)
-  fits = drawn.map(((is_drawer, count, width, height)) => Fit { is_drawer, count, width, height })
-  var draft = carcass_with(fits)
+test "the loose ends for what isn't drawn come last, in step order" {
+  var draft = carcass_with([doors(2, 431, 391), drawers(3, 796, 300)])
   draft.parts[0].packed = 3
   tab = open_sheet(draft)
-  var expected: List<Text> = ["Left over: 1 × Side. The box has 3, and the steps use 2."]
-  for at, fit in fits {
-    number = draft.steps().size - fits.size + at + 1
-    (name, panels) = if fit.is_drawer { ("Drawer", 5) } else { ("Door", 1) }
-    missing = fit.count - tab.count(css("#step-{number} .exploded .wood")) / panels
-    if missing > 0 {
-      expected.push("Not drawn: {missing} × {name}, in step {number}.")
-    }
-  }
-
-  expect tab.texts(css(".checks li p")) == expected
+  expect [3, 4].map(number => tab.count(css("#step-{number} .exploded .wood"))) == [1, 5]
+  expect tab.texts(css(".checks li p")) == [
+    "Left over: 1 × Side. The box has 3, and the steps use 2.",
+    "Not drawn: 1 × Door, in step 3.",
+    "Not drawn: 2 × Drawer, in step 4.",
+  ]
 }
 
 test "a drawer that only loses its place to later doors keeps just its screen messages" {

@@ -14,7 +14,7 @@ pub var requests = 0
 
 // Whether the sheet, as it is now, has no loose ends but these.
 pub fn has_only(listed: [Finding]) -> Bool {
-  claim result == every finding in report(work.current) { listed.has(finding) }
+  claim result == every finding in report(work.current, work.omissions) { listed.has(finding) }
 
   work.findings.all(finding => listed.has(finding))
 }

@@ -3,7 +3,7 @@ import storage
 import extra/undo
 import widgets/toasts
 import ../rules/report { report }
-import ../drawing/omissions { omission_notes, shown_in }
+import ../drawing/omissions { omission_notes, omissions_in, shown_in }
 import ../drawing/units { units_of }
 import ../rules/changes { Change }
 import ../rules/draft { Draft }
@@ -30,10 +30,11 @@ pub live current = Manual.of(@kept) catch _ { panic("only manuals are saved") }
 
 pub live written = @current.draft
 pub live printed = Sheet.of(@current)
-pub live findings = report(@current)
 pub live models = units_of(@written)
 live shown = shown_in(@models)  // Typing leaves the models as they are, so it skips this.
-pub live undrawn = omission_notes(@written, @models, @shown)
+pub live omissions = omissions_in(@written, @models, @shown)
+pub live undrawn = omission_notes(@omissions, @written)
+pub live findings = report(@current, @omissions)
 pub live title = if @written.title.is_blank() { "Untitled" } else { @written.title.trim() }
 
 var history = undo.History<Draft>.new(max_steps: 200)

@@ -118,15 +118,20 @@ test "the cover has a door on the left of a column of drawers" {
   expect tab.count(css(".undrawn")) == 0
 }
 
-test "a door that has no room is named on the screen alone, and still counted" {
+test "a door that has no room is named in its step on the screen alone, and still counted" {
   tab = open_sheet(carcass_with([doors(3, 400, 738)]))
   expect tab.count(css(".cover .solid")) == 7 and tab.count(css("#step-2 .exploded .wood")) == 2
   expect tab.texts(css("#step-2 .undrawn")) == ["There's no room to draw 1 × Door."]
   expect tab.texts(css("#step-2 .callout li")) == ["1 Carcass 1×", "E Door 3×"]
   expect tab.texts(css(".panels li")).last() == "E 3× Door 400 × 738"
-  expect tab.texts(css(".checks h2")) == ["Ready to print"]
+  expect tab.texts(css(".checks h2")) == ["1 loose end"]
   tab.set_printing(true)
   expect tab.texts(css(".undrawn")) == []
+}
+
+test "with just the two doors that have room, the sheet is ready" {
+  tab = open_sheet(carcass_with([doors(2, 400, 738)]))
+  expect tab.texts(css(".checks h2")) == ["Ready to print"]
 }
 
 // One step uses them all, so both its page and the inventory fill up.

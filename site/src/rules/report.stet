@@ -1,6 +1,6 @@
 // The findings in words, each with what the writer can do about it.
 import ./draft { Draft, has_nothing_twice }
-import ./findings { Miscount, Unattached, is_unattached, miscounts, unattached }
+import ./findings { Miscount, Omission, Unattached, is_unattached, miscounts, unattached }
 import ./manual { Manual }
 import ./parts { Part }
 import ./steps { Step }
@@ -11,9 +11,11 @@ pub type Remedy = repack(Part) | remove(Part) | visit(step: Int)
 
 pub data Finding { text: Text, remedy: Remedy? }
 
-pub fn report(manual: Manual) -> List<Finding> {
+// `omissions` are what the manual's pictures leave out, in the order of its steps.
+pub fn report(manual: Manual, omissions: [Omission]) -> List<Finding> {
   spec written = manual.draft
   spec steps = written.in_order()
+  spec undrawn = omissions.filter(it => it.is_fitted_here)
 
   // Every loose end is named, with its count.
   claim every id: Int {
@@ -34,13 +36,23 @@ pub fn report(manual: Manual) -> List<Finding> {
     }
   }
 
+  // What a step fits and its picture leaves out comes last, in the same order.
+  claim every at, omission in undrawn {
+    names_undrawn(result[result.size - undrawn.size + at], omission, written)
+  }
+
   // Nothing else is named, and nothing twice.
-  claim every found in result { is_loose_end(found, written) }
+  claim every found in result {
+    is_loose_end(found, written)
+      or any omission in undrawn { names_undrawn(found, omission, written) }
+  }
+
   claim result.size
     == steps.count(step => is_unattached(steps, step.id))
       + written.parts.count(part => is_miscounted(part, steps))
       + steps.count(step => is_blank(step))
       + Int(steps.size == 0)
+      + undrawn.size
 
   // A sheet is only called ready if it leaves no part over or short, and nothing unattached.
   claim if result.is_empty() {
@@ -49,6 +61,11 @@ pub fn report(manual: Manual) -> List<Finding> {
 
   claim if result.is_empty() {
     every id: Int { not is_unattached(steps, id) }
+  }
+
+  // Nor is it if the reader is told to fit something that the step's picture doesn't have.
+  claim if result.is_empty() {
+    every omission in omissions { not omission.is_fitted_here }
   }
 
   draft = manual.draft
@@ -60,7 +77,12 @@ pub fn report(manual: Manual) -> List<Finding> {
     found.push(Finding { text: "There are no steps yet.", remedy: none })
   }
 
-  found
+  prove found.size
+    == steps.count(step => is_unattached(steps, step.id))
+      + written.parts.count(part => is_miscounted(part, steps))
+      + steps.count(step => is_blank(step))
+      + Int(steps.size == 0)
+  found + omissions.filter(it => it.is_fitted_here).map(it => about_undrawn(it, draft))
 }
 
 pub fn as_lines(listed: [Finding]) -> Text {
@@ -111,6 +133,16 @@ fn about_blank(step: Step, draft: Draft) -> Finding {
   }
 
   Finding { text: "Step {draft.number_of(step.id)} is blank.", remedy: :visit(step.id) }
+}
+
+fn about_undrawn(omission: Omission, draft: Draft) -> Finding {
+  claim names_undrawn(result, omission, draft)
+
+  number = draft.number_of(omission.step)
+  Finding {
+    text: "Not drawn: {omission.count} × {omission.name}, in step {number}.",
+    remedy: :visit(omission.step),
+  }
 }
 
 spec fn is_loose_end(found: Finding, draft: Draft) -> Bool {
@@ -166,4 +198,12 @@ spec fn names_miscount(found: Finding, part: Part, steps: [Step]) -> Bool {
 spec fn names_blank(found: Finding, step: Step, number: Int) -> Bool {
   opaque
   found.remedy == :visit(step.id) and found.text == "Step {number} is blank."
+}
+
+spec fn names_undrawn(found: Finding, omission: Omission, draft: Draft) -> Bool {
+  opaque
+  found.remedy == :visit(omission.step) and any at, step in draft.in_order() {
+    step.id == omission.step
+      and found.text == "Not drawn: {omission.count} × {omission.name}, in step {at + 1}."
+  }
 }

@@ -20,8 +20,14 @@ fn muddle() -> Manual {
   })
 }
 
+const omissions = [
+  Omission { step: 7, name: "Door", count: 2, first_in: 7, is_fitted_here: true },
+  Omission { step: 1, name: "Door", count: 1, first_in: 7, is_fitted_here: false },
+  Omission { step: 3, name: "Drawer", count: 1, first_in: 3, is_fitted_here: true },
+]
+
 test "several loose ends of each kind are all named, once each" {
-  expect report(muddle()).map(found => found.text) == [
+  expect report(muddle(), omissions).map(found => found.text) == [
     "Unattached: 2 × Drawer, from step 2.",
     "Unattached: 1 × Assembly 3, from step 3.",
     "Left over: 1 × Knob. The box has 9, and the steps use 8.",
@@ -30,18 +36,20 @@ test "several loose ends of each kind are all named, once each" {
     "Left over: 2 × Knob. No step uses it.",
     "Step 1 is blank.",
     "Step 5 is blank.",
+    "Not drawn: 2 × Door, in step 2.",
+    "Not drawn: 1 × Drawer, in step 4.",
   ]
 }
 
-expect report(Manual.blank()) == [Finding { text: "There are no steps yet.", remedy: none }]
+expect report(Manual.blank(), []) == [Finding { text: "There are no steps yet.", remedy: none }]
 
 test "a part's remedy mends its own loose end, and no other" {
-  var expected = report(muddle())
+  var expected = report(muddle(), omissions)
   mended = match expected.remove(each(2..6)).remedy {
     some(:repack(repacked)) => muddle().after(:save_part(repacked))
     some(:remove(spare)) => muddle().after(:remove_part(spare.id))
     else => panic("these are all about parts")
   }
 
-  expect report(mended) == expected
+  expect report(mended, omissions) == expected
 }

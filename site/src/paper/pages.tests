@@ -105,6 +105,25 @@ test "all the notes on three similar screws are printed" {
   expect tab.texts(css("#step-2 .screw")) == ["A ✗", "B ✗", "C ✓"]
 }
 
+test "a note on screws that differ in size and in kind says both" {
+  screws = [
+    Fastener { kind: :countersunk, diameter: 4, length: 16 },
+    Fastener { kind: :pan_head, diameter: 4, length: 14 },
+    Fastener { kind: :pan_head, diameter: 4, length: 16 },
+  ]
+  tab = open_sheet(screwed_with(screws, [[0, 1, 2]]))
+  for place in [css(".bag-notes .note"), css(".lookalikes p")] {
+    expect tab.texts(place) == [
+      "A is 2 mm longer than B, and has a different head.",
+      "A has a different head from C.",
+      "B is 2 mm shorter than C.",
+    ]
+  }
+
+  expect open_sheet(door_with_hardware()).texts(css(".lookalikes p"))
+    == ["C is 6 mm shorter and 0.5 mm thinner than E, and has a different head."]
+}
+
 test "the cover has a door on the left of a column of drawers" {
   tab = open_sheet(carcass_with([drawers(3, 397, 228), doors(1, 397, 716)]))
   faces = tab.bounding_boxes(css(".cover .front"))

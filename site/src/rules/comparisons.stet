@@ -51,9 +51,15 @@ spec fn is_called_for(note: Text, screws: [Screw]) -> Bool {
   }
 }
 
+// If the heads differ, the note says so: by its comparison if that's all, and otherwise at its end.
 spec fn is_note(note: Text, a: Screw, b: Screw) -> Bool {
   opaque
-  note == "{a.letter} {comparison(a.fastener, b.fastener)} {b.letter}."
+  (own, other) = (a.fastener, b.fastener)
+  if own.kind == other.kind or (own.length == other.length and own.diameter == other.diameter) {
+    note == "{a.letter} {comparison(own, other)} {b.letter}."
+  } else {
+    note == "{a.letter} {comparison(own, other)} {b.letter}, and has a different head."
+  }
 }
 
 // Compares each wanted screw with those in the bag that could be taken for it.

@@ -138,5 +138,8 @@ fn compare_screws(screws: [Screw]) -> Comparison {
 fn note_on(screw: Screw, other: Screw) -> Text {
   claim is_note(result, screw, other)
 
-  "{screw.letter} {comparison(screw.fastener, other.fastener)} {other.letter}."
+  (a, b) = (screw.fastener, other.fastener)
+  differ_in_size = a.length != b.length or a.diameter != b.diameter
+  ending = if differ_in_size and a.kind != b.kind { ", and has a different head." } else { "." }
+  "{screw.letter} {comparison(a, b)} {other.letter}{ending}"
 }

@@ -1,4 +1,6 @@
 import test_tabs { css, open_tab, role }
+import ../drawing/helpers { add_part, one_step, panel }
+import ../helpers as page_helpers { open_sheet }
 
 with test_tabs
 
@@ -40,4 +42,29 @@ test "a block goes after the selected step, and starts a page when the last is f
   expect tab.texts(css("#leaf-2 h3")) == ["5", "6", "7"] and tab.texts(css("#leaf-3 h3")) == ["8"]
   expect tab.texts(css("#step-7 .caution")) == ["Read this before you go on."]
   expect tab.texts(css("#step-8 .repeat")) == ["2×"]
+}
+
+test "panels have their sizes for just as long as they share a name" {
+  var draft = one_step()
+  add_part(edit draft, 2, "Side", panel(:side, 720, 400))
+  add_part(edit draft, 2, "Side", panel(:side, 140, 370))
+  add_part(edit draft, 1, "Base", panel(:bottom, 764, 400))
+  draft.parts[1].packed = 4
+  draft.parts[2].packed = 2
+  tab = open_sheet(draft)
+  expect tab.texts(css(".checks li p")) == [
+    "Left over: 2 × Side 140 × 370. The box has 4, and the steps use 2.",
+    "Left over: 1 × Base. The box has 2, and the steps use 1.",
+  ]
+  names = [css(".part-tile .name"), css(".callout .what"), css(".uses .name")]
+  for place in names {
+    expect tab.texts(place) == ["Side 720 × 400", "Side 140 × 370", "Base"]
+  }
+
+  expect tab.texts(css(".panels .what")) == ["Side 720 × 400", "Side 140 × 370", "Base 764 × 400"]
+
+  tab.click("Edit Side 140 × 370")
+  tab.type("Name", "Drawer side")
+  tab.click("Save part")
+  for place in names { expect tab.texts(place) == ["Side", "Drawer side", "Base"] }
 }

@@ -1,5 +1,5 @@
 import test_tabs { css, open_tab, role }
-import ../drawing/helpers { add_part, one_step, panel }
+import ../drawing/helpers { add_part, carcass_with, doors, one_step, panel }
 import ../helpers as page_helpers { open_sheet }
 
 with test_tabs
@@ -67,4 +67,35 @@ test "panels have their sizes for just as long as they share a name" {
   tab.type("Name", "Drawer side")
   tab.click("Save part")
   for place in names { expect tab.texts(place) == ["Side", "Drawer side", "Base"] }
+}
+
+type Doing = looking | carrying | deleting | printing
+
+test "wherever a name that panels share is shown, a size follows it" {
+  var draft = carcass_with([doors(3, 400, 738)])
+  for edit part in draft.parts { part.name = "Board" }
+  draft.parts[0].packed = 3
+  draft.parts[1].packed = 0
+  tab = open_sheet(draft)
+  match each(Doing.all) {
+    :looking => tab.click("Go to step 2")
+    :carrying => {
+      tab.hover(css(".part-tile:last-child .tile"))
+      tab.pointer_down()
+      for y in [100.0, 120.0] { tab.point_at(css("#desk"), 200.0, y) }
+      expect tab.is_visible(css(".carried"))
+    }
+    :deleting => {
+      tab.click(css(".part-tile:last-child .edit-part"))
+      tab.click("Delete part")
+      expect tab.has_text(css(".toasts"), "was also taken out")
+    }
+    :printing => tab.set_printing(true)
+  }
+
+  followers = tab.screen().replace(" | ", " ").split_text("Board").list()[1..]
+  expect followers.size > draft.parts.size
+  for text in followers {
+    expect draft.parts.any(part => text.starts_with(" {part.size()}"))
+  }
 }

@@ -11,7 +11,8 @@ test "a new screw is compared with those that it looks like, once a step uses it
   tab.click("Save part")
   expect tab.texts(css("#step-1 .lookalikes p")) == []
   tab.click("Add Countersunk screw 3.5 × 16")
-  expect tab.texts(css("#step-1 .lookalikes p")) == ["C is 2 mm shorter and 0.5 mm thicker than D."]
+  expect tab.texts(css("#step-1 .lookalikes p"))
+    == ["C is 2 mm shorter and 0.5 mm thicker than D, and has a different head."]
   expect tab.texts(css("#step-1 .screw")) == ["C ✓", "D ✓"]
 }
 

@@ -98,7 +98,7 @@ fn unit_of(id: Int, units: Map<Int, Unit>) -> read Unit {
 
 fn name_of(item: Item, draft: Draft) -> Text {
   match item {
-    :part(id) => (draft.part(id) else panic("a manual knows its parts")).label()
+    :part(id) => (draft.part(id) else panic("a manual knows its parts")).label(draft.parts)
     :built(id) => draft.name_of(id)
   }
 }

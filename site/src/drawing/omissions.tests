@@ -19,7 +19,7 @@ expect notes(carcass_with([doors(2, 400, 738)])) == []
 
 test "only the step that fits a piece says that it's left out" {
   expect notes(carcass_with([doors(2, 796, 500), drawers(3, 796, 100), doors(1, 796, 10)]))
-    == ["3: There's no room to draw 1 × Door.", "4: There's no room to draw 1 × Drawer."]
+    == ["3: There's no room to draw 1 × Door 796 × 500.", "4: There's no room to draw 1 × Drawer."]
 }
 
 test "drawers that lose their place to a later door are named in both steps" {
@@ -62,11 +62,13 @@ test "the report has just what each step fits and its picture lacks, last and in
   fits = drawn.map(((is_drawer, count, width, height)) => Fit { is_drawer, count, width, height })
   var draft = carcass_with(fits)
   draft.parts[0].packed = 3
+  draft.parts[0].name = "Wall"
   units = units_of(draft)
-  var expected: List<Text> = ["Left over: 1 × Side. The box has 3, and the steps use 2."]
+  var expected: List<Text> = ["Left over: 1 × Wall. The box has 3, and the steps use 2."]
   for at, fit in fits {
     number = draft.steps().size - fits.size + at + 1
-    (name, panels) = if fit.is_drawer { ("Drawer", 5) } else { ("Door", 1) }
+    door = if fits.size > 1 { "Door {fit.width} × {fit.height}" } else { "Door" }
+    (name, panels) = if fit.is_drawer { ("Drawer", 5) } else { (door, 1) }
     colored = exploded(unit_of(number, units), []).marks.count(mark => mark is :cuboid(_, :wood, _))
     missing = fit.count - colored / panels
     if missing > 0 {

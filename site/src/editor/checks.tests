@@ -72,8 +72,8 @@ test "the loose ends for what isn't drawn come last, in step order" {
   tab = open_sheet(draft)
   expect [3, 4].map(number => tab.count(css("#step-{number} .exploded .wood"))) == [1, 5]
   expect tab.texts(css(".checks li p")) == [
-    "Left over: 1 × Side. The box has 3, and the steps use 2.",
-    "Not drawn: 1 × Door, in step 3.",
+    "Left over: 1 × Side 720 × 400. The box has 3, and the steps use 2.",
+    "Not drawn: 1 × Door 431 × 391, in step 3.",
     "Not drawn: 2 × Drawer, in step 4.",
   ]
 }

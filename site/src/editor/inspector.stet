@@ -106,7 +106,7 @@ view Uses(block: Block) {
         <UseRow
           step={block.step.id}
           item={:part(entry.part.id)}
-          name={entry.part.label()}
+          name={entry.label}
           count={entry.count}
         >
           <b class="letter">{entry.letter}</b>

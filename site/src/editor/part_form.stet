@@ -150,8 +150,9 @@ fn may_change(opened: Part) -> Bool {
 fn delete(part: Part) {
   if not may_change(part) { return }
   was_used = work.printed.entry(part.id) is not none
+  label = part.label(work.written.parts)
   if work.apply(:remove_part(part.id)) and was_used {
-    toasts.show("{part.label()} was also taken out of the steps that used it.")
+    toasts.show("{label} was also taken out of the steps that used it.")
   }
 
   close()

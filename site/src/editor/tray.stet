@@ -89,7 +89,7 @@ view PartTiles() {
       <PartTile part={part}/>
       <button
         class="plain edit-part"
-        aria-label="Edit {part.label()}"
+        aria-label="Edit {part.label(work.written.parts)}"
         data-tip="Edit"
         on.click={part_form.open(part.id)}
       >
@@ -102,7 +102,7 @@ view PartTiles() {
 view PartTile(part: Part) {
   live left = part.packed - (work.printed.entry(part.id)?.count else 0)
 
-  <Tile cargo={:item(:part(part.id))} name={part.label()}>
+  <Tile cargo={:item(:part(part.id))} name={part.label(work.written.parts)}>
     <PartFigure shape={part.shape}/>
     if work.printed.entry(part.id) is some(entry) { <b class="letter">{entry.letter}</b> }
     if @left > 0 {

@@ -56,7 +56,7 @@ view Callout(block: Block, units: Map<Int, Unit>) {
         <li>
           <b class="letter">{entry.letter}</b>
           <PartFigure shape={entry.part.shape}/>
-          <span class="what">{entry.part.label()}</span>
+          <span class="what">{entry.label}</span>
           <b class="count">"{entry.count}×"</b>
         </li>
       }

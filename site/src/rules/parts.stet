@@ -64,9 +64,17 @@ pub fn Part.size(self) -> Text {
   }
 }
 
-// Screws often share a name, so a fastener's label has its size too.
-pub fn Part.label(self) -> Text {
-  if @shape is :fastener(_) { "{@name} {@size()}" } else { @name }
+// Screws often share a name, so a fastener's label has its size too. So does a panel's, while
+// another panel in the `box` has its name.
+pub fn Part.label(self, box: [Part]) -> Text {
+  needs_size = match @shape {
+    :panel(_) =>
+      box.any(other => other.id != @id and other.name == @name and not other.is_hardware())
+    :fastener(_) => true
+    :fitting(_) => false
+  }
+
+  if needs_size { "{@name} {@size()}" } else { @name }
 }
 
 pub fn millimeters(size: Tenths) -> Text {

@@ -26,7 +26,7 @@ pub fn report(manual: Manual, omissions: [Omission]) -> List<Finding> {
 
   claim every part in written.parts {
     if is_miscounted(part, steps) {
-      any found in result { names_miscount(found, part, steps) }
+      any found in result { names_miscount(found, part, written) }
     }
   }
 
@@ -110,13 +110,13 @@ fn about_part(count: Miscount, draft: Draft) -> Finding {
         and count.part == listed.id
         and count.packed == listed.packed
         and count.used == used(draft.in_order(), :part(listed.id)) {
-      names_miscount(result, listed, draft.in_order())
+      names_miscount(result, listed, draft)
     }
   }
 
   part = draft.part(count.part) else panic("it was counted from this draft")
   problem = if count.packed > count.used { "Left over" } else { "Short" }
-  summary = "{problem}: {(count.packed - count.used).abs()} × {part.label()}."
+  summary = "{problem}: {(count.packed - count.used).abs()} × {part.label(draft.parts)}."
   if count.used == 0 {
     return Finding { text: "{summary} No step uses it.", remedy: :remove(part) }
   }
@@ -151,7 +151,7 @@ spec fn is_loose_end(found: Finding, draft: Draft) -> Bool {
     is_unattached(steps, id) and names_unattached(found, id, draft)
   })
     or (any part in draft.parts {
-      is_miscounted(part, steps) and names_miscount(found, part, steps)
+      is_miscounted(part, steps) and names_miscount(found, part, draft)
     })
     or (any at, step in steps { is_blank(step) and names_blank(found, step, at + 1) })
     or (steps.size == 0 and found.text == "There are no steps yet." and found.remedy is none)
@@ -175,21 +175,22 @@ spec fn names_unattached(found: Finding, id: Int, draft: Draft) -> Bool {
 }
 
 // The remedy leaves the box with just what the steps use.
-spec fn names_miscount(found: Finding, part: Part, steps: [Step]) -> Bool {
+spec fn names_miscount(found: Finding, part: Part, draft: Draft) -> Bool {
   opaque
-  total = used(steps, :part(part.id))
+  total = used(draft.in_order(), :part(part.id))
+  label = part.label(draft.parts)
   counts = "The box has {part.packed}, and the steps use {total}."
   match found.remedy {
     some(:remove(gone)) => gone == part
       and total == 0
-      and found.text == "Left over: {part.packed} × {part.label()}. No step uses it."
+      and found.text == "Left over: {part.packed} × {label}. No step uses it."
     some(:repack(mended)) => Part { ..mended, packed: part.packed } == part
       and mended.packed == total
       and total > 0
       and if part.packed > total {
-        found.text == "Left over: {part.packed - total} × {part.label()}. {counts}"
+        found.text == "Left over: {part.packed - total} × {label}. {counts}"
       } else {
-        found.text == "Short: {total - part.packed} × {part.label()}. {counts}"
+        found.text == "Short: {total - part.packed} × {label}. {counts}"
       }
     else => false
   }

@@ -13,7 +13,7 @@ import ./sums { needed, used }
 part proofs/sheet
 
 // A line of the inventory, or of a step's callout.
-pub data Entry { key letter: Text, part: Part, count: Int }
+pub data Entry { key letter: Text, part: Part, label: Text, count: Int }
 
 // A subassembly in a callout. `number` is that of the step that built it.
 pub data Piece { key id: Int, number: Int, name: Text, count: Int }
@@ -160,7 +160,12 @@ fn lettered(lines: [Line], draft: Draft) -> List<Entry> {
   var entries = List<Entry>()
   for at, line in lines {
     part = draft.part(line.part) else panic("a manual knows its parts")
-    entries.push(Entry { letter: letter(at), part, count: line.count })
+    entries.push(Entry {
+      letter: letter(at),
+      part,
+      label: part.label(draft.parts),
+      count: line.count,
+    })
   }
 
   entries

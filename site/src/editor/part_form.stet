@@ -142,6 +142,8 @@ view PartForm(original: Part?) {
 
 // Tells the writer if the form no longer shows the part that's in the box.
 fn may_change(opened: Part) -> Bool {
+  claim result == old work.written.parts.has(opened)
+
   if work.written.parts.has(opened) { return true }
   toasts.show("Not changed. Another tab has changed this part, so open it again.", duration: 8s)
   false

@@ -70,23 +70,14 @@ task warn_if_unreadable {
 }
 
 // Makes a change, or else tells the writer why not and returns false.
-pub fn apply(change: Change) -> ignorable Bool { not had_to_catch_up() and make(change) }
+pub fn apply(change: Change) -> ignorable Bool {
+  // Unless the tab is out of date, only the rules refuse a change.
+  spec is_allowed = (old @current).after(change) succeeds
+  claim if result { is_allowed }
+  claim if is_allowed { result or finds_newer_sheet returned true }
 
-// A tab that the browser has frozen misses what the others save. What the writer then asks for goes
-// by a sheet that's no longer there, so she's shown the new one instead.
-fn had_to_catch_up() -> Bool {
-  seen = copy @written
-  @earlier.read_again()
-  @saved.read_again()
-  if @written == seen { return false }
-  toasts.show("Not changed. Another tab has changed the sheet, so look again first.", duration: 8s)
-  true
-}
-
-fn make(change: Change) -> Bool {
-  // Only the rules refuse a change to a sheet that's up to date.
-  claim result == ((old @current).after(change) succeeds)
-
+  if had_to_catch_up() { return false }
+  prove identical(@current, old @current)
   next = @current.after(change) catch refusal {
     toasts.show("Not changed. {refusal.reason}", duration: 8s)
     return false
@@ -98,6 +89,25 @@ fn make(change: Change) -> Bool {
   @changed_at = Clock.monotonic()
   @saved.set(next.draft)
   true
+}
+
+// A tab that the browser has frozen misses what the others save. What the writer then asks for goes
+// by a sheet that's no longer there, so she's shown the new one instead.
+fn had_to_catch_up() -> Bool {
+  if not finds_newer_sheet() { return false }
+  toasts.show("Not changed. Another tab has changed the sheet, so look again first.", duration: 8s)
+  true
+}
+
+fn finds_newer_sheet() -> Bool {
+  // A tab is out of date just when reading what's saved gives it a different sheet.
+  claim result == (@written != old @written)
+  claim never uses Storage.set
+
+  seen = copy @written
+  @earlier.read_again()
+  @saved.read_again()
+  @written != seen
 }
 
 fn continues_burst(change: Change) -> Bool {

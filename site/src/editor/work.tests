@@ -1,5 +1,8 @@
 import json
 import test_tabs { css, open_blank_tab, open_tab, wait }
+import ../helpers { open_sheet }
+import ../rules/draft { Page }
+import ../rules/steps { Step }
 
 with test_tabs
 
@@ -35,6 +38,15 @@ test "what's saved differs by just the edit, and not at all after a refusal" {
   )
   tab.reload()
   expect tab.stored(:unsent, "sheet") == json.encode(expected)
+}
+
+test "a sheet of 40 pages can still be typed in, and given another" {
+  var pages = List.filled_by(40, id => Page { id })
+  pages[0].steps.push(Step { id: 1 })
+  tab = open_sheet(Draft { title: "Long", parts: [], pages })
+  tab.type("Instruction", "Begin.")
+  tab.click("Add a page")
+  expect tab.texts(css(".step-text")) == ["Begin."] and tab.count(css(".empty-page")) == 40
 }
 
 test "two tabs share the sheet, and neither can undo the other's work" {

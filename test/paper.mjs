@@ -52,6 +52,16 @@ test("a page with no steps stays on the screen, and is neither printed nor count
   assert.deepEqual(sheets.map(begunOn), [[], [1, 2], [3, 4], [5, 6]])
 })
 
+// A real dialog lays out the sheets before any more of the page's code can run.
+test("the foot has its title by the time that the page's own Print opens the dialog", async () => {
+  await printer.open(draftOf("Cabinet", [cabinetSteps]))
+  const title = await printer.evaluate(`new Promise(opened => {
+    window.print = () => opened(document.documentElement.style.getPropertyValue("--title"))
+    document.querySelector(".toolbar .primary").click()
+  })`)
+  assert.equal(title, '"Cabinet"')
+})
+
 // A line that wraps loses its last space.
 const unspaced = text => text.replaceAll(" ", "")
 

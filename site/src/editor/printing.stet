@@ -50,6 +50,19 @@ fn finish_typing() {
   field.focus(prevent_scroll: true)
 }
 
+// The style sheet puts this at the foot of each sheet of paper. Setting it restyles the whole page,
+// which is too slow to do as the title is typed.
+fn share_title() {
+  document.document_element.style.set_property("--title", "\"{CSS.escape(work.title)}\"")
+}
+
+// The page doesn't hear the beforeprint of its own printing until that's over, so it gets ready
+// here.
+fn bring_paper_up_to_date() {
+  await next_draw()
+  share_title()
+}
+
 pub action print_sheet() {
   skip if running
 
@@ -62,14 +75,14 @@ fn ask_and_print() {
   claim if succeeds { Window.print called or wants_it_anyway returned false }
 
   settle()
-  await next_draw()
+  await bring_paper_up_to_date()
   if has_only([]) { return Window.print() }
   loop {
     @approved = []
     listed = copy work.findings
     if not await wants_it_anyway(listed) { return }
     @approved = listed
-    await next_draw()
+    await bring_paper_up_to_date()
     if has_only(listed) { return Window.print() }
   }
 }
@@ -87,14 +100,8 @@ task settle_before_print {
   loop {
     await Window.wait_for(["beforeprint"])
     settle()
+    share_title()
   }
-}
-
-// The style sheet puts this at the foot of each sheet of paper.
-task share_title {
-  restart on work.title
-
-  document.document_element.style.set_property("--title", "\"{CSS.escape(work.title)}\"")
 }
 
 // Some browsers return from `print` before they've laid out the pages, so approval lasts until

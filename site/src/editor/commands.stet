@@ -51,7 +51,7 @@ pub fn go_to_step(id: Int) {
 }
 
 pub fn delete_step(block: Block) {
-  was_used = work.written.steps().any(step => step.needs(:built(block.step.id)) > 0)
+  was_used = work.written.steps().any(step => step.lists(:built(block.step.id)))
   if not work.apply(:remove_step(block.step.id)) { return }
   if work.written.steps().get(block.number - 2) is some(previous) { work.select(previous.id) }
   if was_used {

@@ -127,7 +127,8 @@ view BuiltTiles() {
 }
 
 view BuiltTile(block: Block) {
-  live left = on_bench(work.written.steps(), block.step.id)
+  live steps = work.written.steps()
+  live left = on_bench(@steps, block.step.id, @steps)
 
   <Tile cargo={:item(:built(block.step.id))} name={block.name}>
     if work.models.get(block.step.id) is some(unit) { <Assembled unit={unit}/> }

@@ -1,4 +1,4 @@
-import ./helpers { built, part, step }
+import ./helpers { built, part, step, working }
 
 const drawers = step(1, [part(1, 4)], repeat: 4)
 
@@ -7,7 +7,7 @@ expect first_shortage([]) is none
 test "four drawers can be shared between steps until they're used up" {
   steps = [drawers, step(2, [built(1, 3)]), step(3, [built(1, 1)])]
   expect first_shortage(steps) is none
-  expect [0, 1, 2, 3].map(done => on_bench(steps[..done], 1)) == [0, 4, 1, 0]
+  expect [0, 1, 2, 3].map(done => on_bench(steps[..done], 1, steps)) == [0, 4, 1, 0]
   expect first_shortage(steps + [step(4, [built(1, 1)])]) == Shortage { at: 3, subassembly: 1 }
 }
 
@@ -19,6 +19,13 @@ test "a subassembly can't be used before it's built, or by the step that builds 
 test "a repeated step uses its subassemblies in every round" {
   expect first_shortage([drawers, step(2, [built(1, 2)], repeat: 2)]) is none
   expect first_shortage([drawers, step(2, [built(1, 2)], repeat: 3)]) is not none
+}
+
+test "a working step makes nothing, and uses its subassemblies in every round on every one" {
+  steps = [drawers, step(2, [part(2, 1)], repeat: 9), working(3, 1, [built(2, 1)], repeat: 2)]
+  expect [1, 2, 3].map(id => on_bench(steps, id, steps)) == [4, 1, 0]
+  expect first_shortage(steps + [working(4, 1, [built(2, 1)])])
+    == Shortage { at: 3, subassembly: 2 }
 }
 
 type Few = Int where 1 <= it <= 3

@@ -27,7 +27,7 @@ pub fn miscounts(parts: [Part], steps: [Step]) -> List<Miscount> {
     .map(part => Miscount {
       part: part.id,
       packed: part.packed,
-      used: count_used(steps, :part(part.id)),
+      used: count_used(steps, :part(part.id), steps),
     })
     .filter(it => it.packed != it.used)
 }
@@ -81,7 +81,7 @@ pub fn unattached(steps: [Step]) -> List<Unattached> {
 
   finished = product(steps)
   steps
-    .map(step => Unattached { subassembly: step.id, count: on_bench(steps, step.id) })
+    .map(step => Unattached { subassembly: step.id, count: on_bench(steps, step.id, steps) })
     .filter(it => it.count > 0 and finished != it.subassembly)
 }
 

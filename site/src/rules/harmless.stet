@@ -8,7 +8,7 @@ import ./outcomes {
 }
 import ./parts { Part }
 import ./steps { Item, Step }
-import ./sums { left, made, needed, used }
+import ./sums { left, left_by, made, needed, per_round, used_by }
 
 part proofs/harmless
 

@@ -7,6 +7,10 @@ pub fn built(id: Int, count: Count) -> Use { Use { item: :built(id), count } }
 
 pub fn step(id: Int, uses: [Use], repeat: Repeat = 1) -> Step { Step { id, uses, repeat } }
 
+pub fn working(id: Int, thing: Int, uses: [Use], repeat: Repeat = 1) -> Step {
+  Step { id, works_on: thing, uses, repeat }
+}
+
 pub fn knob(id: Int, packed: Packed = 1) -> Part {
   Part { id, name: "Knob", shape: :fitting(:knob), packed }
 }

@@ -1,6 +1,6 @@
 // The inventory is never typed in. It's worked out from the steps.
 import ./steps { Step, count_used }
-import ./sums { parts_in, used }
+import ./sums { are_all_done, parts_in, used, used_by }
 
 part proofs/inventory
 
@@ -8,6 +8,7 @@ pub data Line { part: Int, count: Int }
 
 // The id of a part for each time that a step lists it, in reading order.
 fn mentions(steps: [Step]) -> List<Int> {
+  proved require are_all_done(steps)
   claim every id: Int { result.has(id) == (used(steps, :part(id)) > 0) }
 
   claim result == all_parts_in(steps)
@@ -40,7 +41,8 @@ pub spec fn appears_before(steps: [Step], a: Int, b: Int) -> Bool {
   every at, step in steps {
     every place, use in step.uses {
       if use.item == :part(b) {
-        used(steps[..at], :part(a)) > 0 or step.uses[..place].any(above => above.item == :part(a))
+        used_by(steps[..at], :part(a), steps) > 0
+          or step.uses[..place].any(above => above.item == :part(a))
       }
     }
   }
@@ -48,6 +50,7 @@ pub spec fn appears_before(steps: [Step], a: Int, b: Int) -> Bool {
 
 // Has one line for each part that's used, in the order of their first appearance.
 pub fn inventory(steps: [Step]) -> List<Line> {
+  proved require are_all_done(steps)
   claim every line in result { line.count == used(steps, :part(line.part)) }
   claim every id: Int {
     result.any(line => line.part == id) == (used(steps, :part(id)) > 0)
@@ -61,7 +64,9 @@ pub fn inventory(steps: [Step]) -> List<Line> {
 
   // Someone who is given just these parts never runs out partway through.
   claim every line in result {
-    every done in 0..=steps.size { used(steps[..done], :part(line.part)) <= line.count }
+    every done in 0..=steps.size {
+      used_by(steps[..done], :part(line.part), steps) <= line.count
+    }
   }
 
   prove every a: Int {
@@ -72,5 +77,6 @@ pub fn inventory(steps: [Step]) -> List<Line> {
     steps_keep_order(steps, a, b)
   }
 
-  first_of_each(mentions(steps)).map(part => Line { part, count: count_used(steps, :part(part)) })
+  first_of_each(mentions(steps))
+    .map(part => Line { part, count: count_used(steps, :part(part), steps) })
 }

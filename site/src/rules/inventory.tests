@@ -1,4 +1,4 @@
-import ./helpers { built, part, step }
+import ./helpers { built, part, step, working }
 
 expect inventory([]) == []
 
@@ -13,4 +13,9 @@ test "repeats are multiplied through, and parts come in the order they first app
 
 test "a subassembly isn't counted as the part that has the same id" {
   expect inventory([step(1, [part(1, 2)]), step(2, [built(1, 1)])]) == [Line { part: 1, count: 2 }]
+}
+
+test "a working step is done its number of times on each one that's built" {
+  steps = [step(1, [part(1, 1)], repeat: 4), working(2, 1, [part(2, 5)], repeat: 3)]
+  expect inventory(steps) == [Line { part: 1, count: 4 }, Line { part: 2, count: 60 }]
 }

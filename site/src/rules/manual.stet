@@ -87,14 +87,14 @@ fn explain(shortage: Shortage, draft: Draft) -> Text {
   }
 
   number = shortage.at + 1
-  needs = "Step {number} would need {all[shortage.at].needs(:built(id))} × {name}"
+  needs = "Step {number} would need {all[shortage.at].needs(:built(id), all)} × {name}"
   if not all[source].builds() {
     return "{needs}, and step {source + 1} would no longer build it."
   }
 
-  left = on_bench(all[..shortage.at], id)
+  left = on_bench(all[..shortage.at], id, all)
   if left > 0 { return "{needs}, with only {left} to hand." }
-  last_user = all[..shortage.at].find_last_where(step => step.needs(:built(id)) > 0)
+  last_user = all[..shortage.at].find_last_where(step => step.lists(:built(id)))
     else panic("what's built and isn't on the bench has been used")
   "{needs}, which is used up by step {last_user + 1}."
 }

@@ -8,7 +8,7 @@ import ./letters { letter, line_number }
 import ./manual { Manual }
 import ./parts { Part }
 import ./steps { Item, Step, Tool }
-import ./sums { needed, used }
+import ./sums { are_all_done, needed, per_round, rounds, used }
 
 part proofs/sheet
 
@@ -22,6 +22,7 @@ pub data Piece { key id: Int, number: Int, name: Text, count: Int }
 pub data Block {
   step: Step,
   key number: Int,
+  rounds: Int,
   name: Text,
   is_product: Bool,
   parts: List<Entry>,
@@ -90,9 +91,10 @@ pub fn Sheet.of(manual: Manual) -> Sheet {
       and are_pieces_of(printed.pieces, printed.step, steps)
   }
 
-  // A reader who goes by the letters and does every round empties the box exactly.
+  // A reader who goes by the letters and does every round on every one empties the box exactly.
+  claim every printed in blocks { printed.rounds == rounds(printed.step, steps) }
   claim every entry in result.inventory {
-    entry.count == blocks.sum(it => it.step.repeat * count_under(entry.letter, it.parts))
+    entry.count == blocks.sum(it => it.rounds * count_under(entry.letter, it.parts))
   } by {
     callouts_add_up(blocks, steps, result.inventory, entry)
   }
@@ -199,6 +201,7 @@ fn pages_of(draft: Draft, entries: [Entry]) -> List<List<Block>> {
 
 spec fn is_made_from(printed: Block, steps: [Step], entries: [Entry]) -> Bool {
   is_number_of(printed.number, printed.step.id, steps)
+    and printed.rounds == rounds(printed.step, steps)
     and printed.is_product == is_product(steps, printed.step.id)
     and is_callout_of(printed.parts, printed.step, entries)
     and are_pieces_of(printed.pieces, printed.step, steps)
@@ -209,12 +212,13 @@ fn block(step: Step, draft: Draft, entries: [Entry]) -> Block {
   proved require entries.all_distinct(entry => entry.letter)
   claim result.step == step and is_made_from(result, draft.in_order(), entries)
 
-  parts = callout(step, entries)
+  (all, parts) = (draft.steps(), callout(step, entries))
   Block {
     step,
     number: draft.number_of(step.id),
+    rounds: step.rounds(all),
     name: draft.name_of(step.id),
-    is_product: product(draft.steps()) == step.id,
+    is_product: product(all) == step.id,
     pieces: pieces(step, draft),
     comparison: compare(parts, entries),
     parts,

@@ -28,7 +28,8 @@ pub table Tool | label: Str {
 
 pub Tool is Json
 
-// Each round of a step turns what it uses into one subassembly, which is called `makes`.
+// Each round of an ordinary step turns what it uses into one subassembly, which is called `makes`.
+// A step that `works_on` a subassembly makes nothing, and is done `repeat` times on each of those.
 pub data Step {
   key id: Int,
   text: Text = "",
@@ -37,33 +38,50 @@ pub data Step {
   repeat: Repeat = 1,
   uses: List<Use> = [],
   tools: List<Tool> = [],
+  works_on: Int? = none,
 }
 
 pub Step is Json
 
-// A step that uses nothing, such as "Clear the floor", is only words.
-pub fn Step.builds(self) -> Bool { not @uses.is_empty() }
+// An ordinary step that uses nothing, such as "Clear the floor", is only words.
+pub fn Step.builds(self) -> Bool { @works_on is none and not @uses.is_empty() }
 
 pub fn Step.is_blank(self) -> Bool {
-  not @builds() and @tools.is_empty() and @text.is_blank() and @caution.is_blank()
+  @uses.is_empty() and @tools.is_empty() and @text.is_blank() and @caution.is_blank()
+}
+
+pub fn Step.lists(self, item: Item) -> Bool { @uses.any(use => use.item == item) }
+
+// How often the step is done in all. Here and below, `all` is every step on the sheet.
+pub fn Step.rounds(self, all: [Step]) -> Int {
+  claim result == sums.rounds(self, all)
+
+  if @works_on is some(id) { @repeat * count_made(all, id) } else { @repeat }
 }
 
 // How many of an item the step uses, over all its rounds.
-pub fn Step.needs(self, item: Item) -> Int {
-  claim result == sums.needed(self, item)
+pub fn Step.needs(self, item: Item, all: [Step]) -> Int {
+  claim result == sums.needed(self, item, all)
 
-  @uses.sum(use => if use.item == item { use.count * @repeat } else { 0 })
+  if not @lists(item) { return 0 }
+  @uses.sum(use => if use.item == item { Int(use.count) } else { 0 }) * @rounds(all)
 }
 
 pub fn Step.parts(self) -> List<Int> {
-  claim every id: Int { result.has(id) == (sums.needed(self, :part(id)) > 0) }
+  claim every id: Int { result.has(id) == (sums.per_round(self, :part(id)) > 0) }
   claim result == sums.parts_in(@uses)
 
   @uses.filter_map(use => if use.item is :part(id) { some(id) } else { none })
 }
 
-pub fn count_used(steps: [Step], item: Item) -> Int {
-  claim result == sums.used(steps, item)
+pub fn count_made(steps: [Step], id: Int) -> Int {
+  claim result == sums.made(steps, id)
 
-  steps.sum(step => step.needs(item))
+  steps.sum(step => if step.id == id and step.builds() { step.repeat } else { 0 })
+}
+
+pub fn count_used(steps: [Step], item: Item, all: [Step]) -> Int {
+  claim result == sums.used_by(steps, item, all)
+
+  steps.sum(step => step.needs(item, all))
 }

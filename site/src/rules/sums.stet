@@ -1,28 +1,57 @@
 // The sums that the claims are stated in. They're for proofs only, and never run.
 import ./steps { Item, Step, Use }
 
-pub spec fn needed(step: Step, item: Item) -> Int {
-  claim result >= 0
-  claim (result > 0) == step.uses.any(use => use.item == item)
-
-  step.uses.sum(use => if use.item == item { use.count * step.repeat } else { 0 })
-}
-
-pub spec fn used(steps: [Step], item: Item) -> Int {
-  claim result >= 0
-  claim (result > 0) == steps.any(step => needed(step, item) > 0)
-
-  steps.sum(step => needed(step, item))
+pub spec fn is_builder(step: Step, id: Int) -> Bool {
+  step.id == id and step.works_on is none and step.uses.size > 0
 }
 
 pub spec fn made(steps: [Step], id: Int) -> Int {
   claim result >= 0
-  claim (result > 0) == steps.any(step => step.id == id and step.uses.size > 0)
+  claim (result > 0) == steps.any(step => is_builder(step, id))
 
-  steps.sum(step => if step.id == id and step.uses.size > 0 { step.repeat } else { 0 })
+  steps.sum(step => if is_builder(step, id) { step.repeat } else { 0 })
 }
 
-pub spec fn left(steps: [Step], id: Int) -> Int { made(steps, id) - used(steps, :built(id)) }
+// A working step is done its number of times on each one that's made. `all` is the whole sheet.
+pub spec fn rounds(step: Step, all: [Step]) -> Int {
+  claim result >= 0
+
+  if step.works_on is some(id) { step.repeat * made(all, id) } else { step.repeat }
+}
+
+pub spec fn per_round(step: Step, item: Item) -> Int {
+  claim result >= 0
+  claim (result > 0) == step.uses.any(use => use.item == item)
+
+  step.uses.sum(use => if use.item == item { use.count } else { 0 })
+}
+
+pub spec fn needed(step: Step, item: Item, all: [Step]) -> Int {
+  claim result >= 0
+  claim (result > 0) == (per_round(step, item) > 0 and rounds(step, all) > 0)
+
+  per_round(step, item) * rounds(step, all)
+}
+
+// These two are for some of a sheet's steps, and the next two are for all of them.
+pub spec fn used_by(steps: [Step], item: Item, all: [Step]) -> Int {
+  claim result >= 0
+  claim (result > 0) == steps.any(step => needed(step, item, all) > 0)
+
+  steps.sum(step => needed(step, item, all))
+}
+
+pub spec fn left_by(steps: [Step], id: Int, all: [Step]) -> Int {
+  made(steps, id) - used_by(steps, :built(id), all)
+}
+
+pub spec fn used(all: [Step], item: Item) -> Int { used_by(all, item, all) }
+pub spec fn left(all: [Step], id: Int) -> Int { left_by(all, id, all) }
+
+// No step works on something that's never built, and so has no rounds.
+pub spec fn are_all_done(all: [Step]) -> Bool {
+  every step in all { rounds(step, all) > 0 }
+}
 
 pub spec fn parts_in(uses: [Use]) -> [Int] {
   claim every id: Int { result.has(id) == uses.any(use => use.item == :part(id)) }

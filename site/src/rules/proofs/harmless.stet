@@ -33,14 +33,16 @@ proof fn words_need_nothing(steps: [Step], step: Step, at: Int) {
   claim is_buildable(now)
 
   prove every place in 0..now.size {
-    every id: Int { needed(now[place], :built(id)) <= left(now[..place], id) }
+    every id: Int {
+      needed(now[place], :built(id), now) <= left_by(now[..place], id, now)
+    }
   } by {
     is_never_overdrawn(steps, at, id)
     if place <= at {
       prove now[..place] == steps[..place]
     } else {
       prove now[..place] == steps[..at] + [step] + steps[at..place - 1]
-      prove left(now[..place], id) == left(steps[..place - 1], id)
+      prove left_by(now[..place], id, now) == left_by(steps[..place - 1], id, steps)
       prove now[place] == steps[place - 1]
     }
   }
@@ -48,7 +50,7 @@ proof fn words_need_nothing(steps: [Step], step: Step, at: Int) {
 
 proof fn is_never_overdrawn(steps: [Step], done: Int, id: Int) {
   require is_buildable(steps), 0 <= done <= steps.size
-  claim left(steps[..done], id) >= 0
+  claim left_by(steps[..done], id, steps) >= 0
 }
 
 proof fn changing_a_step(now: Draft, id: Int, change: StepChange, was: Draft) {
@@ -81,7 +83,7 @@ spec fn works_alike(now: Step, was: Step) -> Bool {
   now.id == was.id
     and now.repeat == was.repeat
     and now.uses.size >= was.uses.size
-    and every id: Int { needed(now, :built(id)) == needed(was, :built(id)) }
+    and every id: Int { per_round(now, :built(id)) == per_round(was, :built(id)) }
 }
 
 proof fn stays_sound(now: Step, change: StepChange, was: Step, parts: [Part]) {
@@ -99,9 +101,11 @@ proof fn builds_alike(now: [Step], was: [Step]) {
   claim is_buildable(now)
 
   prove every at in 0..now.size {
-    every id: Int { needed(now[at], :built(id)) <= left(now[..at], id) }
+    every id: Int {
+      needed(now[at], :built(id), now) <= left_by(now[..at], id, now)
+    }
   } by {
-    prove used(now[..at], :built(id)) == used(was[..at], :built(id))
+    prove used_by(now[..at], :built(id), now) == used_by(was[..at], :built(id), was)
     prove made(now[..at], id) >= made(was[..at], id)
   }
 }
@@ -135,7 +139,7 @@ proof fn lifting_filters(pages: [Page], id: Int) {
 spec fn lacks_only(steps: [Step], item: Item) -> Bool {
   every at in 0..steps.size {
     every id: Int {
-      item == :built(id) or needed(steps[at], :built(id)) <= left(steps[..at], id)
+      item == :built(id) or needed(steps[at], :built(id), steps) <= left_by(steps[..at], id, steps)
     }
   }
 }
@@ -173,7 +177,9 @@ proof fn losses_leave_it_buildable(now: [Step], item: Item, was: [Step]) {
   claim is_buildable(now)
 
   prove every at in 0..now.size {
-    every id: Int { needed(now[at], :built(id)) <= left(now[..at], id) }
+    every id: Int {
+      needed(now[at], :built(id), now) <= left_by(now[..at], id, now)
+    }
   } by {
     is_still_supplied(now, item, was, at, id)
   }
@@ -183,8 +189,9 @@ proof fn losses_leave_it_buildable(now: [Step], item: Item, was: [Step]) {
 proof fn is_still_supplied(now: [Step], item: Item, was: [Step], at: Int, id: Int) {
   require have_lost(now, [item], was), lacks_only(was, item), 0 <= at < now.size
   decreases at
-  claim is_gone(:built(id), [item], now[..at]) or left(now[..at], id) == left(was[..at], id)
-  claim needed(now[at], :built(id)) <= left(now[..at], id)
+  claim is_gone(:built(id), [item], now[..at])
+    or left_by(now[..at], id, now) == left_by(was[..at], id, was)
+  claim needed(now[at], :built(id), now) <= left_by(now[..at], id, now)
 
   needs_all_or_nothing(now[at], item, was[at], now[..at], id)
   if at > 0 {
@@ -196,6 +203,6 @@ proof fn is_still_supplied(now: [Step], item: Item, was: [Step], at: Int, id: In
 proof fn needs_all_or_nothing(now: Step, item: Item, was: Step, earlier: [Step], id: Int) {
   require has_lost(now, [item], was, earlier)
   claim now.id == was.id and now.repeat == was.repeat and now.uses.size <= was.uses.size
-  claim needed(now, :built(id))
-    == if is_gone(:built(id), [item], earlier) { 0 } else { needed(was, :built(id)) }
+  claim per_round(now, :built(id))
+    == if is_gone(:built(id), [item], earlier) { 0 } else { per_round(was, :built(id)) }
 }

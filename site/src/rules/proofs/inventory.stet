@@ -1,19 +1,20 @@
 part of inventory
 
 spec fn all_parts_in(steps: [Step]) -> [Int] {
-  claim every id: Int { result.has(id) == (used(steps, :part(id)) > 0) }
+  claim every id: Int { result.has(id) == steps.any(step => step.lists(:part(id))) }
 
   steps.flat_map(step => parts_in(step.uses))
 }
 
 proof fn steps_keep_order(steps: [Step], a: Int, b: Int) {
-  require comes_first(all_parts_in(steps), a, b)
+  require are_all_done(steps), comes_first(all_parts_in(steps), a, b)
   claim appears_before(steps, a, b)
 
   prove every at, step in steps {
     every place, use in step.uses {
       if use.item == :part(b) {
-        used(steps[..at], :part(a)) > 0 or step.uses[..place].any(above => above.item == :part(a))
+        used_by(steps[..at], :part(a), steps) > 0
+          or step.uses[..place].any(above => above.item == :part(a))
       }
     }
   } by {

@@ -20,11 +20,12 @@ proof fn callouts_add_up(blocks: [Block], steps: [Step], entries: [Entry], entry
   require every step in steps { step.uses.all_distinct(use => use.item) }
   require entries.has(entry), entries.all_distinct(it => it.letter)
   require every printed in blocks { is_callout_of(printed.parts, printed.step, entries) }
-  claim blocks.sum(it => it.step.repeat * count_under(entry.letter, it.parts))
+  require every printed in blocks { printed.rounds == rounds(printed.step, steps) }
+  claim blocks.sum(it => it.rounds * count_under(entry.letter, it.parts))
     == used(steps, :part(entry.part.id))
 
   prove every it in blocks {
-    it.step.repeat * count_under(entry.letter, it.parts) == needed(it.step, :part(entry.part.id))
+    it.rounds * count_under(entry.letter, it.parts) == needed(it.step, :part(entry.part.id), steps)
   } by {
     callout_adds_up(it.parts, it.step, entries, entry)
   }
@@ -33,7 +34,7 @@ proof fn callouts_add_up(blocks: [Block], steps: [Step], entries: [Entry], entry
 proof fn callout_adds_up(lines: [Entry], step: Step, entries: [Entry], entry: Entry) {
   require step.uses.all_distinct(use => use.item), is_callout_of(lines, step, entries)
   require entries.has(entry), entries.all_distinct(it => it.letter)
-  claim step.repeat * count_under(entry.letter, lines) == needed(step, :part(entry.part.id))
+  claim count_under(entry.letter, lines) == per_round(step, :part(entry.part.id))
 
   prove lines.all_distinct(it => it.letter)
 
@@ -43,7 +44,7 @@ proof fn callout_adds_up(lines: [Entry], step: Step, entries: [Entry], entry: En
 }
 
 proof fn pieces_come_from_earlier(listed: [Piece], steps: [Step], at: Size) {
-  require is_buildable(steps), steps.all_distinct(step => step.id)
+  require is_buildable(steps), are_all_done(steps), steps.all_distinct(step => step.id)
   require at < steps.size, are_pieces_of(listed, steps[at], steps)
   claim every piece in listed { piece.number <= at } by {
     reader_is_never_stuck(steps, at, piece.id)

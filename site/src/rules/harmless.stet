@@ -19,6 +19,7 @@ pub spec fn is_harmless(change: Change, draft: Draft) -> Bool {
     :retitle(_) | :save_part(_) | :add_page | :remove_empty_page(_) => true
     :add_step(added, _) => added.uses.size == 0
       and added.tools.size == 0
+      and added.works_on is none
       and every step in draft.in_order() { step.id != added.id }
     :in_step(_, step_change) => is_harmless_in_step(step_change, draft.parts)
     :replace(other) => keeps_the_rules(other)

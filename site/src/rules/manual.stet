@@ -5,10 +5,14 @@ import ./changes { Change }
 import ./draft { Draft, Page, has_nothing_twice, uses_only_its_parts }
 import ./harmless { breaks_no_rule, is_harmless }
 import ./outcomes { applies_to, is_outcome }
-import ./steps { max_count }
+import ./steps { Step, max_count }
+import ./working { Mistimed, first_mistimed, works_in_order }
 
 pub spec fn keeps_the_rules(draft: Draft) -> Bool {
-  is_buildable(draft.in_order()) and uses_only_its_parts(draft) and has_nothing_twice(draft)
+  is_buildable(draft.in_order())
+    and works_in_order(draft.in_order())
+    and uses_only_its_parts(draft)
+    and has_nothing_twice(draft)
 }
 
 pub type Manual { pub readonly draft: Draft }
@@ -26,9 +30,15 @@ pub fn Manual.of(draft: Draft) -> Manual {
   }
 
   if not draft.lists_nothing_twice() { fail Refusal { reason: "Something would be listed twice." } }
-  if first_shortage(draft.steps()) is some(shortage) {
-    fail Refusal { reason: explain(shortage, draft) }
+
+  // One fault in the order often brings others after it, so the writer is told of the earliest.
+  all = draft.steps()
+  short = first_shortage(all)
+  if first_mistimed(all) is some(mistimed) and mistimed.at <= (short?.at else all.size) {
+    fail Refusal { reason: explain_mistimed(mistimed, draft) }
   }
+
+  if short is some(shortage) { fail Refusal { reason: explain(shortage, draft) } }
 
   Manual { draft }
 }
@@ -81,9 +91,7 @@ fn explain(shortage: Shortage, draft: Draft) -> Text {
   name = draft.name_of(id)
   if source == shortage.at { return "{name} can't be used in the step that builds it." }
   if source > shortage.at {
-    // A refused move would have renumbered the steps, so a name made from a number would mislead.
-    subject = if all[source].makes.is_blank() { "A subassembly" } else { name }
-    return "{subject} would be used before it's built."
+    return "{steady_name(all[source])} would be used before it's built."
   }
 
   number = shortage.at + 1
@@ -97,4 +105,26 @@ fn explain(shortage: Shortage, draft: Draft) -> Text {
   last_user = all[..shortage.at].find_last_where(step => step.lists(:built(id)))
     else panic("what's built and isn't on the bench has been used")
   "{needs}, which is used up by step {last_user + 1}."
+}
+
+fn explain_mistimed(mistimed: Mistimed, draft: Draft) -> Text {
+  (all, at, id) = (draft.steps(), mistimed.at, mistimed.subassembly)
+  source = all.find_where(step => step.id == id) else return "No step builds that any more."
+  name = draft.name_of(id)
+  if source == at { return "Step {at + 1} can't work on itself." }
+  if source > at {
+    return "{steady_name(all[source])} would be worked on before it's built."
+  }
+
+  if not all[source].builds() {
+    return "Step {at + 1} would work on {name}, and step {source + 1} would no longer build it."
+  }
+
+  if all[at].lists(:built(id)) { return "{name} can't be used in a step that works on it." }
+  "{name} would be worked on after it's been used."
+}
+
+// A refused move would have renumbered the steps, so a name made from a number would mislead.
+fn steady_name(builder: Step) -> Text {
+  if builder.makes.is_blank() { "A subassembly" } else { builder.makes.trim() }
 }

@@ -1,6 +1,6 @@
 import ./changes { StepChange }
 import ./draft { Slot }
-import ./helpers { built, knob, part, step }
+import ./helpers { built, cupboard, knob, part, shelving, step }
 
 // Step 1 makes four drawer boxes, step 2 finishes them, and step 3 fits them all.
 fn chest() -> Manual {
@@ -13,8 +13,10 @@ fn chest() -> Manual {
   Manual.of(Draft { title: "Chest", parts: [knob(1)], pages })
 }
 
-fn reason_for(change: Change) -> Text {
-  _ = chest().after(change) catch refusal { return refusal.reason }
+fn reason_for(change: Change) -> Text { reason_in(chest().draft, change) }
+
+fn reason_in(draft: Draft, change: Change) -> Text {
+  _ = Manual.of(draft).after(change) catch refusal { return refusal.reason }
   "allowed"
 }
 
@@ -36,6 +38,30 @@ test "each way of breaking the order of assembly is refused, with its reason" {
   expect reason_for(:in_step(2, :repeat(3))) == "Step 3 would need 4 × Drawer, with only 3 to hand."
   expect reason_for(:in_step(1, :take_out(:part(1))))
     == "Step 2 would need 4 × Box, and step 1 would no longer build it."
+}
+
+test "each way of working on a thing at the wrong time is refused, with its reason" {
+  expect reason_in(shelving(), :move_step(2, Slot { page: 0, index: 0 }))
+    == "Upright would be worked on before it's built."
+  expect reason_in(shelving(), :move_step(1, Slot { page: 0, index: 3 }))
+    == "Upright would be worked on before it's built."
+
+  // One of the two is still to hand after step 3.
+  expect reason_in(shelving(), :move_step(2, Slot { page: 0, index: 2 }))
+    == "Upright would be worked on after it's been used."
+  expect reason_in(shelving(), :move_step(3, Slot { page: 0, index: 0 }))
+    == "Upright would be used before it's built."
+  expect reason_in(shelving(), :in_step(1, :take_out(:part(1))))
+    == "Step 2 would work on Upright, and step 1 would no longer build it."
+  expect reason_in(cupboard(), :in_step(3, :add_one(:built(1))))
+    == "Cupboard can't be used in a step that works on it."
+}
+
+test "a working step can't outrun its subassemblies, by its own times or by the number built" {
+  expect reason_in(cupboard(), :in_step(3, :repeat(3)))
+    == "Step 3 would need 3 × Hinged door, with only 2 to hand."
+  expect reason_in(cupboard(), :in_step(1, :repeat(2)))
+    == "Step 3 would need 4 × Hinged door, with only 2 to hand."
 }
 
 test "a change that names what isn't there is refused" {
@@ -99,6 +125,25 @@ test "a manual reads back from JSON, unless that has been edited to break a rule
   }
 
   expect Manual.read("[]") fails Refusal { reason: "It isn't a sheet that this page saved." }
+}
+
+test "a working step reads back from JSON, unless it has been pointed at something else" {
+  saved = json.encode(cupboard())
+  expect Manual.read(saved).draft == cupboard()
+  (id, reason) = each(
+    (2, "Hinged door can't be used in a step that works on it."),
+    (3, "Step 3 can't work on itself."),
+    (9, "No step builds that any more."),
+  )
+
+  edited = saved.replace(`"works_on":1`, "\"works_on\":{id}")
+  expect (Manual.read(edited).draft.title catch refusal { refusal.reason }) == reason
+}
+
+test "a sheet from before there were working steps has just ordinary ones" {
+  steps_then = `[{"id":1,"text":"","caution":"","makes":"Box","repeat":4,"uses":[],"tools":[]}]`
+  saved = `{"title":"Old","parts":[],"pages":[{"id":1,"steps":` + steps_then + "}]}"
+  expect Manual.read(saved).draft.steps() == [Step { id: 1, makes: "Box", repeat: 4 }]
 }
 
 type Listed = part | page | step | use | tool

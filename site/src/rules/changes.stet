@@ -117,7 +117,7 @@ fn put_step(edit draft: Draft, step: Step, slot: Slot) {
 }
 
 // Takes an item out of every step. A step that's left with nothing no longer builds anything, so
-// its subassembly is taken out of the later ones too.
+// its subassembly is taken out of the later ones too, and those that worked on it become ordinary.
 fn withdraw(edit draft: Draft, item: Item) {
   spec was = old draft.pages
   claim draft == Draft { ..old draft, pages: draft.pages } and is_withdrawn(draft.pages, item, was)
@@ -156,7 +156,8 @@ fn withdraw_from(edit steps: List<Step>, edit gone: List<Item>) {
     invariant every other: Item { gone.has(other) == is_gone(other, old gone, steps[..at]) }
 
     step.uses.retain(use => not gone.has(use.item))
-    if not step.builds() { gone.push(:built(step.id)) }
+    if step.works_on is some(id) and gone.has(:built(id)) { step.works_on = none }
+    if step.uses.is_empty() { gone.push(:built(step.id)) }
   }
 }
 

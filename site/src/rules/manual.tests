@@ -113,6 +113,28 @@ test "removing a part takes it out of every step" {
   expect chest().after(:remove_part(1)).draft.steps().all(it => it.uses.is_empty())
 }
 
+test "removing a working step changes no other step" {
+  var expected = shelving()
+  _ = expected.pages[0].steps.remove(1)
+  expect Manual.of(shelving()).after(:remove_step(2)).draft == expected
+}
+
+test "a step whose thing is no longer built becomes ordinary, with its times and remaining uses" {
+  expect Manual.of(cupboard()).after(:remove_step(1)).draft.steps()[1]
+    == step(3, [built(2, 1), part(7, 4)], repeat: 2)
+  expect Manual.of(shelving()).after(:remove_part(1)).draft.steps() == [
+    Step { id: 1, makes: "Upright", repeat: 2 },
+    step(2, [part(2, 3)]),
+    step(3, [part(3, 1)]),
+    step(4, [built(3, 1)]),
+  ]
+}
+
+test "a working step that loses all that it uses still works on its thing" {
+  bare = Manual.of(shelving()).after(:remove_part(2)).draft.steps()
+  expect bare[1] == Step { id: 2, works_on: 1 } and bare[2..] == shelving().steps()[2..]
+}
+
 test "a manual reads back from JSON, unless that has been edited to break a rule" {
   saved = json.encode(chest().draft)
   expect Manual.read(saved) == chest()

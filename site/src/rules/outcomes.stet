@@ -136,8 +136,10 @@ pub spec fn have_lost(now: [Step], items: [Item], was: [Step]) -> Bool {
 
 pub spec fn has_lost(now: Step, items: [Item], was: Step, earlier: [Step]) -> Bool {
   opaque
-  now == Step { ..was, uses: now.uses }
+  is_orphaned = was.works_on is some(id) and is_gone(:built(id), items, earlier)
+  now == Step { ..was, uses: now.uses, works_on: now.works_on }
     and now.uses == was.uses.filter(use => not is_gone(use.item, items, earlier))
+    and if is_orphaned { now.works_on is none } else { now.works_on == was.works_on }
 }
 
 // That's one of the items themselves, or the subassembly of an earlier step that has nothing left

@@ -26,7 +26,7 @@ pub view InventoryPage(title: Str, sheet: Sheet, units: Map<Int, Unit>) {
           }
         </ul>
       </div>
-      if sheet.product is some(id) and units.get(id) is some(unit) {
+      if sheet.product is some(product) and units.get(product.last_step) is some(unit) {
         <div class="easel"><Assembled unit={unit}/></div>
       }
     </div>

@@ -28,7 +28,7 @@ pub view StepBlock(block: Block, units: Map<Int, Unit>, undrawn: Str) {
           <div class="easel"><Exploded unit={unit} block={block}/></div>
           if not undrawn.is_empty() { <p class="undrawn">{undrawn}</p> }
           <p class="makes">
-            if block.is_product { "Finished: " } else { "Makes {block.step.repeat} × " }
+            if block.finishes { "Finished: " } else { "Makes {block.step.repeat} × " }
             <b>{block.name}</b>
           </p>
         </div>

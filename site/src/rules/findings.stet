@@ -2,8 +2,8 @@
 // ends while it's being written.
 import ./bench { on_bench }
 import ./parts { Part }
-import ./steps { Step, count_used }
-import ./sums { left, used }
+import ./steps { Step, count_made, count_used }
+import ./sums { is_builder, left, made, used }
 
 // The box has more of this part than the steps use, or fewer.
 pub data Miscount { key part: Int, packed: Int, used: Int }
@@ -32,13 +32,24 @@ pub fn miscounts(parts: [Part], steps: [Step]) -> List<Miscount> {
     .filter(it => it.packed != it.used)
 }
 
-// The finished product is the last thing that's built, as long as there's only one of it.
+// The step in position `at` is the last to build or work on anything. What it builds or works on is
+// the finished product, as long as there's only one of it.
+spec fn is_finish(steps: [Step], at: Int, thing: Int) -> Bool {
+  0 <= at < steps.size
+    and (is_builder(steps[at], thing) or steps[at].works_on == thing)
+    and made(steps, thing) == 1
+    and every later in at + 1..steps.size {
+      steps[later].uses.size == 0 and steps[later].works_on is none
+    }
+}
+
 pub spec fn is_product(steps: [Step], id: Int) -> Bool {
+  any at in 0..steps.size { is_finish(steps, at, id) }
+}
+
+pub spec fn is_finishing_step(steps: [Step], id: Int) -> Bool {
   any at, step in steps {
-    step.id == id
-      and step.uses.size > 0
-      and step.repeat == 1
-      and every later in at + 1..steps.size { steps[later].uses.size == 0 }
+    step.id == id and is_finish(steps, at, step.works_on else id)
   }
 }
 
@@ -46,11 +57,20 @@ pub spec fn is_unattached(steps: [Step], id: Int) -> Bool {
   left(steps, id) > 0 and not is_product(steps, id)
 }
 
-pub fn product(steps: [Step]) -> Int? {
-  claim every id: Int { (result == id) == is_product(steps, id) }
+// The finished product, and the step that finishes it.
+pub data Product { subassembly: Int, last_step: Int }
 
-  last = try steps.last_where(step => step.builds())
-  if last.repeat == 1 { last.id } else { none }
+pub fn product(steps: [Step]) -> Product? {
+  claim every id: Int { (result?.subassembly == id) == is_product(steps, id) }
+  claim every id: Int { (result?.last_step == id) == is_finishing_step(steps, id) }
+
+  last = try steps.last_where(step => step.subject() is not none)
+  subassembly = try last.subject()
+  if count_made(steps, subassembly) == 1 {
+    Product { subassembly, last_step: last.id }
+  } else {
+    none
+  }
 }
 
 pub data Unattached { key subassembly: Int, count: Int }
@@ -79,7 +99,7 @@ pub fn unattached(steps: [Step]) -> List<Unattached> {
     every id: Int { left(steps, id) <= 1 }
   }
 
-  finished = product(steps)
+  finished = product(steps)?.subassembly
   steps
     .map(step => Unattached { subassembly: step.id, count: on_bench(steps, step.id, steps) })
     .filter(it => it.count > 0 and finished != it.subassembly)

@@ -1,4 +1,4 @@
-import ./helpers { built, knob, part, step }
+import ./helpers { built, knob, part, step, working }
 
 expect miscounts([], []) == [] and unattached([]) == [] and product([]) is none
 
@@ -24,7 +24,8 @@ test "four drawers aren't a finished product" {
 
 test "a step that's only words builds nothing, wherever it comes" {
   steps = [step(1, []), step(2, [part(1, 1)]), step(3, [])]
-  expect product(steps) == 2 and unattached(steps) == []
+  expect product(steps) == Product { subassembly: 2, last_step: 2 }
+  expect unattached(steps) == []
 }
 
 test "a carcass isn't the finished product if drawers are built after it" {
@@ -36,5 +37,19 @@ test "a carcass isn't the finished product if drawers are built after it" {
 
 test "of two things that are never joined, the later is the finished product" {
   steps = [step(2, [part(1, 1)]), step(1, [part(2, 1)])]
-  expect product(steps) == 1 and unattached(steps) == [Unattached { subassembly: 2, count: 1 }]
+  expect product(steps) == Product { subassembly: 1, last_step: 1 }
+  expect unattached(steps) == [Unattached { subassembly: 2, count: 1 }]
+}
+
+test "the last thing worked on is the finished product, though something else was built after it" {
+  steps = [step(1, [part(1, 1)]), step(2, [part(2, 1)]), working(3, 1, [], repeat: 2), step(4, [])]
+  expect product(steps) == Product { subassembly: 1, last_step: 3 }
+  expect unattached(steps) == [Unattached { subassembly: 2, count: 1 }]
+}
+
+test "four drawers that are worked on last aren't a finished product" {
+  steps = [step(1, [part(1, 1)], repeat: 4), step(2, [part(2, 1)]), working(3, 1, [part(3, 1)])]
+  expect product(steps) is none
+  expect unattached(steps)
+    == [Unattached { subassembly: 1, count: 4 }, Unattached { subassembly: 2, count: 1 }]
 }

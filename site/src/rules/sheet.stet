@@ -2,7 +2,7 @@
 import ./bench { is_buildable, reader_is_never_stuck }
 import ./comparisons { Comparison, compare, compares }
 import ./draft { Draft, Page }
-import ./findings { is_product, product }
+import ./findings { Product, is_finishing_step, is_product, product }
 import ./inventory { Line, appears_before, inventory }
 import ./letters { letter, line_number }
 import ./manual { Manual }
@@ -18,13 +18,14 @@ pub data Entry { key letter: Text, part: Part, label: Text, count: Int }
 // A subassembly in a callout. `number` is that of the step that built it.
 pub data Piece { key id: Int, number: Int, name: Text, count: Int }
 
-// A step as it's printed. The counts in its callout are for one round.
+// A step as it's printed. The counts in its callout are for one round, and `name` is that of what
+// it makes or works on.
 pub data Block {
   step: Step,
   key number: Int,
   rounds: Int,
   name: Text,
-  is_product: Bool,
+  finishes: Bool,
   parts: List<Entry>,
   pieces: List<Piece>,
   comparison: Comparison,
@@ -43,7 +44,7 @@ pub fn Block.mark_of(self, item: Item) -> Text {
 pub data Sheet {
   inventory: List<Entry>,
   tools: List<Tool>,
-  product: Int?,
+  product: Product?,
   comparison: Comparison,
   pages: List<List<Block>>,
 }
@@ -79,8 +80,15 @@ pub fn Sheet.of(manual: Manual) -> Sheet {
     is_numbered_from_one(blocks, steps)
   }
 
-  claim every id: Int { (result.product == id) == is_product(steps, id) }
-  claim every printed in blocks { printed.is_product == is_product(steps, printed.step.id) }
+  claim every id: Int { (result.product?.subassembly == id) == is_product(steps, id) }
+  claim every id: Int {
+    (result.product?.last_step == id) == is_finishing_step(steps, id)
+  }
+
+  claim every printed in blocks {
+    printed.finishes == is_finishing_step(steps, printed.step.id)
+  }
+
   claim every tool: Tool {
     result.tools.has(tool) == steps.any(step => step.tools.has(tool))
   }
@@ -202,7 +210,7 @@ fn pages_of(draft: Draft, entries: [Entry]) -> List<List<Block>> {
 spec fn is_made_from(printed: Block, steps: [Step], entries: [Entry]) -> Bool {
   is_number_of(printed.number, printed.step.id, steps)
     and printed.rounds == rounds(printed.step, steps)
-    and printed.is_product == is_product(steps, printed.step.id)
+    and printed.finishes == is_finishing_step(steps, printed.step.id)
     and is_callout_of(printed.parts, printed.step, entries)
     and are_pieces_of(printed.pieces, printed.step, steps)
     and compares(printed.comparison, printed.parts, entries)
@@ -217,8 +225,8 @@ fn block(step: Step, draft: Draft, entries: [Entry]) -> Block {
     step,
     number: draft.number_of(step.id),
     rounds: step.rounds(all),
-    name: draft.name_of(step.id),
-    is_product: product(all) == step.id,
+    name: draft.name_of(step.works_on else step.id),
+    finishes: product(all)?.last_step == step.id,
     pieces: pieces(step, draft),
     comparison: compare(parts, entries),
     parts,

@@ -46,6 +46,11 @@ pub Step is Json
 // An ordinary step that uses nothing, such as "Clear the floor", is only words.
 pub fn Step.builds(self) -> Bool { @works_on is none and not @uses.is_empty() }
 
+// The subassembly that the step builds or works on.
+pub fn Step.subject(self) -> Int? {
+  if @builds() { @id } else { @works_on }
+}
+
 pub fn Step.is_blank(self) -> Bool {
   @uses.is_empty() and @tools.is_empty() and @text.is_blank() and @caution.is_blank()
 }

@@ -1,11 +1,13 @@
 // Every edit that the writer can make. Whether one is allowed is for manual.stet to say.
 import ./draft { Draft, Page, Slot, has_nothing_twice }
 import ./outcomes {
-  applies_to, applies_to_step, has_lost, has_slot, have_lost, have_same_breaks, is_gone,
-  is_one_changed, is_outcome, is_put, is_step_outcome, is_withdrawn, lifted,
+  applies_to, applies_to_step, has_lost, has_slot, have_lost, have_same_breaks, is_gone, is_chosen,
+  is_converted, is_one_changed, is_outcome, is_redirected, is_put, is_step_outcome, is_withdrawn,
+  lifted,
 }
 import ./parts { Part }
 import ./steps { Count, Item, Repeat, Step, Tool, Use }
+import ./working { can_convert }
 
 part proofs/changes
 
@@ -19,6 +21,7 @@ pub type Change =
   | add_step(Step, Slot)
   | move_step(Int, Slot)
   | remove_step(Int)
+  | work_on(step: Int, subassembly: Int?)
   | in_step(Int, StepChange)
 
 pub type StepChange =
@@ -67,6 +70,7 @@ pub fn make(change: Change, edit draft: Draft) {
       _ = lift_step(edit draft, id)
       withdraw(edit draft, :built(id))
     }
+    :work_on(id, choice) => work_on(edit draft, id, choice)
     :in_step(id, step_change) => change_in(edit draft, id, step_change)
   }
 }
@@ -81,6 +85,51 @@ fn change_in(edit draft: Draft, id: Int, change: StepChange) {
 
   edit step = draft.step(id) else fail ChangeError.stale
   change_step(edit step, change)
+}
+
+fn work_on(edit draft: Draft, id: Int, choice: Int?) {
+  proved require has_nothing_twice(draft)
+  spec was = (old draft).in_order()
+  claim succeeds == was.any(step => step.id == id)
+  claim draft == Draft { ..old draft, pages: draft.pages }
+    and have_same_breaks(draft.pages, old draft.pages)
+  claim if succeeds { is_chosen(draft.in_order(), id, choice, was) }
+
+  all = draft.steps()
+  edit step = draft.step(id) else fail ChangeError.stale
+  if choice is some(thing) and can_convert(step, thing, all) {
+    convert(edit draft, id, thing)
+  } else {
+    step.works_on = choice
+  }
+}
+
+// Has a step work on the thing that it used, which then stands in for what the step made.
+fn convert(edit draft: Draft, id: Int, thing: Int) {
+  claim draft == Draft { ..old draft, pages: draft.pages }
+    and have_same_breaks(draft.pages, old draft.pages)
+  claim is_converted(draft.in_order(), id, thing, (old draft).in_order())
+
+  for edit page in draft.pages {
+    for edit step in page.steps {
+      if step.id == id {
+        step.uses.retain(use => use.item != :built(thing))
+        step.works_on = thing
+        step.repeat = 1
+      } else {
+        redirect(edit step, id, thing)
+      }
+    }
+  }
+}
+
+fn redirect(edit step: Step, from: Int, to: Int) {
+  claim is_redirected(step, from, to, old step)
+
+  if step.works_on == from { step.works_on = to }
+  for edit use in step.uses {
+    if use.item == :built(from) { use.item = :built(to) }
+  }
 }
 
 fn save_part(edit draft: Draft, part: Part) {

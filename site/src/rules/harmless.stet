@@ -12,8 +12,8 @@ import ./sums { left, left_by, made, needed, per_round, used_by }
 
 part proofs/harmless
 
-// Only moving a step, changing its repeats or its subassemblies, or taking a part out of it can
-// upset the order of assembly.
+// Only moving a step, changing its repeats, its subassemblies or what it works on, or taking a part
+// out of it can upset the order of assembly.
 pub spec fn is_harmless(change: Change, draft: Draft) -> Bool {
   match change {
     :retitle(_) | :save_part(_) | :add_page | :remove_empty_page(_) => true
@@ -24,7 +24,7 @@ pub spec fn is_harmless(change: Change, draft: Draft) -> Bool {
     :in_step(_, step_change) => is_harmless_in_step(step_change, draft.parts)
     :replace(other) => keeps_the_rules(other)
     :remove_part(_) | :remove_step(_) => true
-    :move_step(_, _) => false
+    :move_step(_, _) | :work_on(_, _) => false
   }
 }
 

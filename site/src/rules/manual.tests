@@ -1,6 +1,7 @@
 import ./changes { StepChange }
 import ./draft { Slot }
-import ./helpers { built, cupboard, knob, part, shelving, step }
+import ./example { cabinet }
+import ./helpers { built, cupboard, knob, part, shelving, step, working }
 
 // Step 1 makes four drawer boxes, step 2 finishes them, and step 3 fits them all.
 fn chest() -> Manual {
@@ -98,6 +99,35 @@ test "an edit that's taken back by its opposite leaves the whole sheet as it was
     expect chest().after(there) != chest()
     expect chest().after(there).after(back) == chest()
   }
+}
+
+test "converting a step takes the thing out of its uses, and hands that on to later steps" {
+  var expected = chest().draft
+  expected.pages[0].steps[1] = Step { ..working(2, 1, []), makes: "Drawer" }
+  expected.pages[1].steps[0].uses[1] = built(1, 4)
+  expect chest().after(:work_on(2, 1)).draft == expected
+}
+
+test "a step that worked on what a converted step made works on the chosen thing" {
+  all = Manual.of(cabinet).after(:work_on(6, 3)).after(:work_on(3, 2)).draft.steps()
+  expect all.map(it => it.works_on) == [none, none, some(2), none, none, some(2)]
+  expect all[5].uses == [built(5, 4)]
+}
+
+test "any other choice, such as going back to nothing, changes only that choice" {
+  var expected = shelving()
+  expected.pages[0].steps[1].works_on = none
+  expect Manual.of(shelving()).after(:work_on(2, none)).draft == expected
+  expect Manual.of(expected).after(:work_on(2, 1)).draft == shelving()
+}
+
+test "a step can't stop making what a later step uses or works on" {
+  expect reason_in(cabinet, :work_on(4, 3))
+    == "Step 5 would need 4 × Drawer box, and step 4 would no longer build it."
+  expect reason_in(Manual.of(cabinet).after(:work_on(5, 4)).draft, :work_on(4, 3))
+    == "Step 5 would work on Drawer box, and step 4 would no longer build it."
+  expect reason_in(cabinet, :work_on(2, 1))
+    == "Side with runners can't be used in a step that works on it."
 }
 
 test "only an empty page can be removed" {

@@ -3,6 +3,7 @@
 import ./changes { Change, StepChange }
 import ./draft { Draft, Page, Slot }
 import ./steps { Item, Step, Use }
+import ./working { is_convertible }
 
 // What the change names is on the sheet, and it takes no count past 999.
 pub spec fn applies_to(change: Change, draft: Draft) -> Bool {
@@ -10,7 +11,7 @@ pub spec fn applies_to(change: Change, draft: Draft) -> Bool {
     :add_step(_, slot) => has_slot(draft.pages, slot)
     :move_step(id, slot) =>
       draft.in_order().any(step => step.id == id) and has_slot(lifted(draft.pages, id), slot)
-    :remove_step(id) => draft.in_order().any(step => step.id == id)
+    :remove_step(id) | :work_on(id, _) => draft.in_order().any(step => step.id == id)
     :in_step(id, step_change) =>
       draft.in_order().any(step => step.id == id and applies_to_step(step_change, step))
     else => true
@@ -57,10 +58,45 @@ pub spec fn is_outcome(now: Draft, change: Change, was: Draft) -> Bool {
       step.id == id and is_put(now.pages, step, slot, lifted(was.pages, id))
     }
     :remove_step(id) => is_only_pages and is_withdrawn(now.pages, :built(id), lifted(was.pages, id))
+    :work_on(id, choice) => is_only_pages
+      and have_same_breaks(now.pages, was.pages)
+      and is_chosen(now.in_order(), id, choice, was.in_order())
     :in_step(id, step_change) => is_only_pages
       and have_same_breaks(now.pages, was.pages)
       and is_one_changed(now.in_order(), id, step_change, was.in_order())
   }
+}
+
+// Unless it converts the step, a choice of what to work on changes nothing else.
+pub spec fn is_chosen(now: [Step], id: Int, choice: Int?, was: [Step]) -> Bool {
+  if choice is some(thing) and was.any(step => step.id == id and is_convertible(step, thing, was)) {
+    return is_converted(now, id, thing, was)
+  }
+
+  now.size == was.size and every at, step in was {
+    now[at] == if step.id == id { Step { ..step, works_on: choice } } else { step }
+  }
+}
+
+pub spec fn is_converted(now: [Step], id: Int, thing: Int, was: [Step]) -> Bool {
+  now.size == was.size and every at, step in was {
+    if step.id == id {
+      now[at] == Step { ..step, works_on: thing, repeat: 1, uses: now[at].uses }
+        and now[at].uses == step.uses.filter(use => use.item != :built(thing))
+    } else {
+      is_redirected(now[at], id, thing, step)
+    }
+  }
+}
+
+// Wherever the step used or worked on the one subassembly, it has the other instead.
+pub spec fn is_redirected(now: Step, from: Int, to: Int, was: Step) -> Bool {
+  now == Step { ..was, uses: now.uses, works_on: now.works_on }
+    and (if was.works_on == from { now.works_on == to } else { now.works_on == was.works_on })
+    and now.uses.size == was.uses.size
+    and every at, use in was.uses {
+      now.uses[at] == if use.item == :built(from) { Use { ..use, item: :built(to) } } else { use }
+    }
 }
 
 pub spec fn is_one_changed(now: [Step], id: Int, change: StepChange, was: [Step]) -> Bool {

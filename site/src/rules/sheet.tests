@@ -1,6 +1,7 @@
 import ./changes { Change }
 import ./draft { Slot }
 import ./example { cabinet }
+import ./working { can_convert, choices }
 
 fn counts(entries: [Entry]) -> Text {
   entries.map(entry => "{entry.letter}{entry.count}").join(" ")
@@ -47,6 +48,7 @@ type Edit =
   | move(Few, Few)
   | add_step(Few)
   | remove(Few)
+  | work_on(Few, Few?)
 
 fn Edit.as_change(self, draft: Draft) -> Change {
   match self {
@@ -57,26 +59,62 @@ fn Edit.as_change(self, draft: Draft) -> Change {
     :move(id, to) => :move_step(id, Slot { page: (to - 1) / 2, index: to % 2 })
     :add_step(to) => :add_step(Step { id: draft.new_step_id() }, Slot { page: to / 2, index: 0 })
     :remove(id) => :remove_step(id)
+    :work_on(id, choice) => :work_on(id, choice.map(it => Int(it)))
   }
 }
 
-test "after any edits, following the callouts empties the box exactly" (edits: [Edit]) {
+// The example, with these of its steps converted.
+fn example_after(converted: (Bool, Bool, Bool), edits: [Edit]) -> Manual {
   var manual = Manual.of(cabinet)
+  if converted.0 { manual = manual.after(:work_on(6, 3)) }
+  if converted.1 { manual = manual.after(:work_on(5, 4)) }
+  if converted.2 { manual = manual.after(:work_on(3, 2)) }
   for next in edits {
     manual = manual.after(next.as_change(manual.draft)) catch _ { continue }
   }
 
+  manual
+}
+
+test "after any edits, following the callouts empties the box exactly" (
+  converted: (Bool, Bool, Bool),
+  edits: [Edit],
+) {
+  manual = example_after(converted, edits)
   sheet = Sheet.of(manual)
   var box = Map.of(sheet.inventory, entry => (entry.letter, entry.count))
-  var bench = Map<Int, Int>()
+  var bench = Map<Int, Int>(), ever_built = Map<Int, Int>()
   for printed in sheet.pages.flat_map(page => page) {
-    for _ in 0..printed.step.repeat {
+    // The reader goes round each of the things that she finds on the bench.
+    thing = printed.step.works_on.map(id => manual.draft.number_of(id))
+    times = printed.step.repeat * (thing.map(number => bench.get(number) else 0) else 1)
+    expect printed.rounds == times and times > 0
+    for _ in 0..times {
       for entry in printed.parts { box.get_or_insert(entry.letter, 0) -= entry.count }
       for piece in printed.pieces { bench.get_or_insert(piece.number, 0) -= piece.count }
       expect bench.all((_, count) => count >= 0)
-      bench.get_or_insert(printed.number, 0) += 1
+      if thing is some(number) {
+        expect bench.get(number) == ever_built.get(number)
+      } else if not printed.step.uses.is_empty() {
+        bench.get_or_insert(printed.number, 0) += 1
+        ever_built.get_or_insert(printed.number, 0) += 1
+      }
     }
   }
 
   expect box.all((_, count) => count == 0)
+}
+
+test "after any edits, each conversion that's offered is allowed, and leaves the inventory alone" (
+  converted: (Bool, Bool, Bool),
+  edits: [Edit],
+) {
+  manual = example_after(converted, edits)
+  all = manual.draft.steps()
+  for at, step in all {
+    for thing in choices(all, at).filter(id => can_convert(step, id, all)) {
+      expect Sheet.of(manual.after(:work_on(step.id, thing))).inventory
+        == Sheet.of(manual).inventory
+    }
+  }
 }

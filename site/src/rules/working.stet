@@ -1,5 +1,5 @@
 // When a step may work on a subassembly.
-import ./steps { Step }
+import ./steps { Step, Use, count_made }
 import ./sums { are_all_done, is_builder, left_by, made }
 
 // It's built before the step in position `at`, and neither that step nor an earlier one uses any.
@@ -36,6 +36,34 @@ fn can_work_on(steps: [Step], at: Size, id: Int) -> Bool {
 
   steps[..at].any(step => step.id == id and step.builds())
     and not steps[..at + 1].any(step => step.lists(:built(id)))
+}
+
+// An ordinary step that uses all of a subassembly, one in each round, could work on it instead.
+pub spec fn is_convertible(step: Step, id: Int, all: [Step]) -> Bool {
+  step.works_on is none
+    and step.repeat == made(all, id)
+    and any use in step.uses { use.item == :built(id) and use.count == 1 }
+}
+
+pub fn can_convert(step: Step, id: Int, all: [Step]) -> Bool {
+  claim result == is_convertible(step, id, all)
+
+  step.works_on is none
+    and step.uses.has(Use { item: :built(id), count: 1 })
+    and step.repeat == count_made(all, id)
+}
+
+// The subassemblies that the step in position `at` is offered to work on.
+pub fn choices(steps: [Step], at: Size) -> List<Int> {
+  require at < steps.size
+  claim every id: Int {
+    result.has(id) == (is_whole_at(steps, at, id) or is_convertible(steps[at], id, steps))
+  }
+
+  steps
+    .filter(step => step.builds())
+    .map(step => step.id)
+    .filter(id => can_work_on(steps, at, id) or can_convert(steps[at], id, steps))
 }
 
 // The step in position `at` works on a subassembly when it may not.

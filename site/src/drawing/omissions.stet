@@ -1,9 +1,9 @@
 // Finds the front panels and drawers that the pictures leave out, so that the writer can be told.
 import ../rules/draft { Draft }
 import ../rules/findings { Omission }
-import ../rules/steps { Item, Step }
+import ../rules/steps { Item, Step, last_to_handle }
 import ./layout { shown_on_face }
-import ./units { Origin, Unit }
+import ./units { Origin, Unit, ingredients }
 
 // The fronts and drawers in each step's picture, by the step's id.
 pub fn shown_in(units: Map<Int, Unit>) -> Map<Int, List<Origin>> {
@@ -17,9 +17,10 @@ pub fn omissions_in(
   shown: Map<Int, List<Origin>>,
 ) -> List<Omission> {
   var found = List<Omission>()
-  for step in draft.steps() {
+  all = draft.steps()
+  for at, step in all {
     drawn = shown.get(step.id) else panic("every step has a picture")
-    for origin, count in brought_together(step, draft, units, shown) {
+    for origin, count in brought_together(step, all[..at], draft, units, shown) {
       missing = count - drawn.count(it => it == origin)
       if missing <= 0 { continue }
 
@@ -28,7 +29,7 @@ pub fn omissions_in(
         name: name_of(origin.item, draft),
         count: missing,
         first_in: origin.step,
-        is_fitted_here: is_fitted_by(step, origin, units),
+        is_fitted_here: is_fitted_by(step, all[..at], origin, units),
       })
     }
   }
@@ -53,10 +54,10 @@ pub fn omission_notes(omissions: [Omission], draft: Draft) -> Map<Int, List<Text
 }
 
 // Doors that were made ready together, with no carcass, are fitted by the step that uses them.
-fn is_fitted_by(step: Step, origin: Origin, units: Map<Int, Unit>) -> Bool {
-  origin.step == step.id or step.uses.any(use => {
+fn is_fitted_by(step: Step, earlier: [Step], origin: Origin, units: Map<Int, Unit>) -> Bool {
+  origin.step == step.id or ingredients(step).any(use => {
     :built(id) = use.item else return false
-    boards = unit_of(id, units).boards
+    boards = unit_of(last_to_handle(earlier, id), units).boards
     boards.all(board => board.panel.place == :front) and boards.any(board => board.origin == origin)
   })
 }
@@ -65,18 +66,20 @@ fn is_fitted_by(step: Step, origin: Origin, units: Map<Int, Unit>) -> Bool {
 // with.
 fn brought_together(
   step: Step,
+  earlier: [Step],
   draft: Draft,
   units: Map<Int, Unit>,
   shown: Map<Int, List<Origin>>,
 ) -> Map<Origin, Int> {
   var counts = Map<Origin, Int>()
-  for use in step.uses {
+  for use in ingredients(step) {
     here = Origin { step: step.id, item: use.item }
     is_drawer = unit_of(step.id, units).drawers.any(drawer => drawer.origin == here)
-    if is_drawer or is_front(use.item, draft, units) {
+    if is_drawer or is_front(use.item, earlier, draft, units) {
       counts[here] = use.count
     } else if use.item is :built(id) {
-      for origin in (shown.get(id) else panic("it's built before it's used")) {
+      for origin in (shown.get(last_to_handle(earlier, id))
+          else panic("every step has a picture")) {
         counts.get_or_insert(origin, 0) += use.count
       }
     }
@@ -85,10 +88,11 @@ fn brought_together(
   counts
 }
 
-fn is_front(item: Item, draft: Draft, units: Map<Int, Unit>) -> Bool {
+fn is_front(item: Item, earlier: [Step], draft: Draft, units: Map<Int, Unit>) -> Bool {
   match item {
     :part(id) => draft.part(id)?.shape is some(:panel(panel)) and panel.place == :front
-    :built(id) => unit_of(id, units).boards is [board] and board.panel.place == :front
+    :built(id) =>
+      unit_of(last_to_handle(earlier, id), units).boards is [board] and board.panel.place == :front
   }
 }
 

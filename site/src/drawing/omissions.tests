@@ -1,4 +1,5 @@
 import ../rules/example { cabinet }
+import ../rules/helpers as rules_helpers { built, part, step, working }
 import ../rules/manual { Manual }
 import ../rules/report { report }
 import ../rules/steps { Repeat, Use }
@@ -78,4 +79,34 @@ test "the report has just what each step fits and its picture lacks, last and in
 
   found = report(Manual.of(draft), omissions_in(draft, units, shown_in(units)))
   expect found.map(finding => finding.text) == expected
+}
+
+test "a working step has the picture and the notes of one that uses the thing and all of its times" (
+  drawn: Fits,
+) {
+  fits = drawn.map(((is_drawer, count, width, height)) => Fit { is_drawer, count, width, height })
+  ordinary = carcass_with(fits)
+  var in_place = copy ordinary
+  for edit page in in_place.pages[in_place.pages.size - fits.size..] {
+    added = page.steps[0].uses[1]
+    page.steps = [working(page.id, 1, [Use { item: added.item }], repeat: added.count)]
+  }
+
+  (units, expected) = (units_of(Manual.of(in_place).draft), units_of(ordinary))
+  for id, unit in units { expect lay_out(unit) == lay_out(unit_of(id, expected)) }
+  expect omissions_in(in_place, units, shown_in(units))
+    == omissions_in(ordinary, expected, shown_in(expected))
+}
+
+test "doors that working steps put together are fitted by the step that uses them" {
+  var draft = carcass_with([doors(3, 400, 738)])
+  draft.pages[1].steps = [
+    step(2, [part(5, 1)]),
+    working(3, 2, [part(5, 1)], repeat: 2),
+    working(4, 1, [built(2, 1)]),
+  ]
+
+  units = units_of(draft)
+  found = report(Manual.of(draft), omissions_in(draft, units, shown_in(units)))
+  expect found.map(finding => finding.text) == ["Not drawn: 1 × Door, in step 4."]
 }

@@ -1,7 +1,7 @@
 // What each subassembly is made of, as far as a drawing can show it.
 import ../rules/draft { Draft }
 import ../rules/parts { Fitting, Panel, Place, Shape }
-import ../rules/steps { Item, Step }
+import ../rules/steps { Item, Step, last_to_handle }
 
 // A drawing stops being readable past these, so it leaves the rest to the callout.
 const most_alike = 8
@@ -18,15 +18,27 @@ pub data Drawer { boards: List<Board>, origin: Origin, added_as: Item? }
 // `legs` has each leg's `added_as`.
 pub data Unit { boards: List<Board> = [], drawers: List<Drawer> = [], legs: List<Item?> = [] }
 
-// The unit that each step builds, by the step's id.
+pub data Ingredient { item: Item, count: Int }
+
+// What a step's picture brings together. For a working step, that's one of the thing, and all that
+// goes onto that one.
+pub fn ingredients(step: Step) -> List<Ingredient> {
+  id = step.works_on
+    else return step.uses.map(use => Ingredient { item: use.item, count: use.count })
+  added = step.uses.map(use => Ingredient { item: use.item, count: Int(use.count) * step.repeat })
+  [Ingredient { item: :built(id), count: 1 }] + added
+}
+
+// The unit that each step builds or works on, as that step leaves it, by the step's id.
 pub fn units_of(draft: Draft) -> Map<Int, Unit> {
   var units = Map<Int, Unit>()
-  for step in draft.steps() {
+  all = draft.steps()
+  for at, step in all {
     var inputs = List<Input>()
-    for use in step.uses {
+    for use in ingredients(step) {
       origin = Origin { step: step.id, item: use.item }
       var unit = match use.item {
-        :built(id) => units.get(id) else panic("it's built before it's used")
+        :built(id) => units.get(last_to_handle(all[..at], id)) else panic("every step has a unit")
         :part(id) => {
           :panel(panel) = shape_of(id, draft) else continue
           Unit { boards: [Board { panel, origin, added_as: none }] }
@@ -121,7 +133,7 @@ table usual_place(fitting: Fitting) -> Place? {
 }
 
 fn with_fittings(take unit: Unit, step: Step, draft: Draft) -> Unit {
-  for use in step.uses {
+  for use in ingredients(step) {
     :part(id) = use.item else continue
     :fitting(fitting) = shape_of(id, draft) else continue
     unit.attach(Trim { fitting, count: use.count, added_as: use.item })

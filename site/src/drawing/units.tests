@@ -1,4 +1,5 @@
 import ../rules/example { cabinet }
+import ../rules/helpers as rules_helpers { cupboard, part, shelving }
 import ../rules/manual { Manual }
 import ../rules/steps { Use }
 import ./helpers { carcass_with, doors }
@@ -42,4 +43,24 @@ test "the fronts of one step keep its order, even if some come as a subassembly"
   draft.pages[1].steps[0].uses = [Use { item: :part(6), count: 2 }]
   draft.pages[2].steps[0].uses = [carcass, plinth, Use { item: :built(2) }]
   expect unit(draft, 3).boards[5..].map(board => board.panel.width) == [70, 640, 640]
+}
+
+test "a working step's unit has all that goes onto one, and the earlier unit has none of it" {
+  doors_hung = unit(cupboard(), 3).boards.filter(board => board.added_as is not none)
+  expect doors_hung.map(board => board.panel.place) == [:front, :front]
+  expect [1, 3].map(id => unit(cupboard(), id).boards.size) == [5, 7]
+}
+
+test "fittings go onto one thing, once for each time, and are still there when it's used" {
+  var draft = shelving()
+  draft.pages[0].steps[1].repeat = 2
+  runners =
+    [1, 2, 3, 4].map(id => unit(draft, id).boards.flat_map(it => it.trims).sum(it => it.count))
+  expect runners == [0, 6, 6, 12]
+}
+
+test "the most that a working step can put onto one thing doesn't make a huge drawing" {
+  var draft = shelving()
+  draft.pages[0].steps[1] = Step { id: 2, works_on: 1, repeat: 99, uses: [part(3, 999)] }
+  expect unit(draft, 2).boards.size == 9
 }

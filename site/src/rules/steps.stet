@@ -79,6 +79,11 @@ pub fn Step.parts(self) -> List<Int> {
   @uses.filter_map(use => if use.item is :part(id) { some(id) } else { none })
 }
 
+// The id of the last of these steps to build or work on a subassembly, which one of them has to.
+pub fn last_to_handle(steps: [Step], id: Int) -> Int {
+  (steps.last_where(step => step.subject() == id) else panic("it's built by then")).id
+}
+
 pub fn count_made(steps: [Step], id: Int) -> Int {
   claim result == sums.made(steps, id)
 

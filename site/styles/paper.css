@@ -41,10 +41,10 @@
 .step-body { display: flex; flex: 1; flex-wrap: wrap; gap: 1em }
 .step-notes { display: flex; flex-direction: column; gap: .6em; width: min-content; min-width: 17.5em }
 .callout, .lookalikes { display: grid; gap: .3em; padding: .6em .7em; border: 1px solid; border-radius: .6em }
-.callout li { display: flex; align-items: center; gap: .5em; padding-block: .15em }
+.callout li, .worked-on { display: flex; align-items: center; gap: .5em; padding-block: .15em }
 .callout .what { flex: 1; font-size: .92em; line-height: 1.15 }
 .step-tools { display: flex; flex-wrap: wrap; gap: .2em .6em }
-ul:has(li) + .step-tools { padding-top: .4em; border-top: 1px solid var(--rule) }
+.worked-on + ul:has(li), :is(ul:has(li), .worked-on + ul) + .step-tools { padding-top: .4em; border-top: 1px solid var(--rule) }
 .lookalikes { gap: .15em; border-style: dashed }
 .lookalikes p { font-size: .9em }
 .screw { display: flex; align-items: center; gap: .2em }

@@ -1,6 +1,6 @@
 import ../drawing/picture { Picture, assembled, exploded }
 import ../drawing/solids { listed }
-import ../drawing/units { Unit }
+import ../drawing/units { Unit, ingredients }
 import ../rules/sheet { Block }
 import ./figures { Cuboid }
 
@@ -17,7 +17,7 @@ pub view Assembled(unit: Unit) {
 
 // A step's drawing. What it adds is colored, and what was built earlier is left white.
 pub view Exploded(unit: Unit, block: Block) {
-  live items = block.step.uses.map(use => use.item)
+  live items = ingredients(block.step).map(it => it.item)
   live drawn = exploded(unit, @items)
 
   if not @drawn.marks.is_empty() {

@@ -3,34 +3,38 @@ import icons { Icon }
 import ../drawing/units { Unit }
 import ./diagrams { Assembled, Exploded }
 import ../rules/comparisons { Comparison }
-import ../rules/sheet { Block }
+import ../rules/sheet { Block, Piece }
 import ./figures { PartFigure, RealSize, ToolFigure }
 
 // `undrawn` tells the writer what the picture leaves out, and shows only on the screen.
 pub view StepBlock(block: Block, units: Map<Int, Unit>, undrawn: Str) {
+  live has_picture = block.step.subject() is not none
+
   <div class="step" id="step-{block.number}">
     <div class="step-head">
       <h3 aria-label="Step {block.number}">{block.number}</h3>
       <p class="step-text">{block.step.text}</p>
-      if block.step.repeat > 1 {
-        <p class="repeat"><Icon name={icons.repeat}/>"{block.step.repeat}×"</p>
+      if block.rounds > 1 {
+        <p class="repeat"><Icon name={icons.repeat}/>"{block.rounds}×"</p>
       }
     </div>
     <div class="step-body">
       <div class="step-notes">
-        if block.step.builds() or not block.step.tools.is_empty() {
+        if @has_picture or not block.step.tools.is_empty() {
           <Callout block={block} units={units}/>
         }
         if not block.comparison.notes.is_empty() { <Lookalikes comparison={block.comparison}/> }
       </div>
-      if block.step.builds() and units.get(block.step.id) is some(unit) {
+      if @has_picture and units.get(block.step.id) is some(unit) {
         <div class="diagram">
           <div class="easel"><Exploded unit={unit} block={block}/></div>
           if not undrawn.is_empty() { <p class="undrawn">{undrawn}</p> }
-          <p class="makes">
-            if block.finishes { "Finished: " } else { "Makes {block.step.repeat} × " }
-            <b>{block.name}</b>
-          </p>
+          if block.finishes or block.step.builds() {
+            <p class="makes">
+              if block.finishes { "Finished: " } else { "Makes {block.rounds} × " }
+              <b>{block.name}</b>
+            </p>
+          }
         </div>
       }
     </div>
@@ -42,12 +46,16 @@ pub view StepBlock(block: Block, units: Map<Int, Unit>, undrawn: Str) {
 
 view Callout(block: Block, units: Map<Int, Unit>) {
   <div class="callout">
-    if block.step.repeat > 1 { <h4>"For each of the {block.step.repeat}"</h4> }
+    if block.worked_on is some(thing) {
+      <WorkedOn thing={thing} times={block.step.repeat} units={units}/>
+    } else if block.rounds > 1 {
+      <h4>"For each of the {block.rounds}"</h4>
+    }
     <ul>
       for piece in block.pieces {
         <li>
           <b class="from-step">{piece.number}</b>
-          if units.get(piece.id) is some(unit) { <Assembled unit={unit}/> }
+          if units.get(piece.as_of) is some(unit) { <Assembled unit={unit}/> }
           <span class="what">{piece.name}</span>
           <b class="count">"{piece.count}×"</b>
         </li>
@@ -68,6 +76,21 @@ view Callout(block: Block, units: Map<Int, Unit>) {
         }
       </div>
     }
+  </div>
+}
+
+view WorkedOn(thing: Piece, times: Int, units: Map<Int, Unit>) {
+  <div class="worked-on">
+    <b class="from-step">{thing.number}</b>
+    if units.get(thing.as_of) is some(unit) { <Assembled unit={unit}/> }
+    <b class="what">
+      if thing.count > 1 {
+        "On each of the {thing.count} × {thing.name}"
+      } else {
+        "On {thing.name}"
+      }
+      if times > 1 { ", {times} times" }
+    </b>
   </div>
 }
 

@@ -7,16 +7,17 @@ import ./inventory { Line, appears_before, inventory }
 import ./letters { letter, line_number }
 import ./manual { Manual }
 import ./parts { Part }
-import ./steps { Item, Step, Tool }
-import ./sums { are_all_done, needed, per_round, rounds, used }
+import ./steps { Item, Step, Tool, count_made, last_to_handle }
+import ./sums { are_all_done, made, needed, per_round, rounds, used }
 
 part proofs/sheet
 
 // A line of the inventory, or of a step's callout.
 pub data Entry { key letter: Text, part: Part, label: Text, count: Int }
 
-// A subassembly in a callout. `number` is that of the step that built it.
-pub data Piece { key id: Int, number: Int, name: Text, count: Int }
+// A subassembly in a callout. `number` is that of the step that built it, and it looks as the step
+// with the id `as_of` left it.
+pub data Piece { key id: Int, number: Int, name: Text, count: Int, as_of: Int }
 
 // A step as it's printed. The counts in its callout are for one round, and `name` is that of what
 // it makes or works on.
@@ -26,6 +27,7 @@ pub data Block {
   rounds: Int,
   name: Text,
   finishes: Bool,
+  worked_on: Piece?,  // Its count is the number built.
   parts: List<Entry>,
   pieces: List<Piece>,
   comparison: Comparison,
@@ -35,6 +37,7 @@ pub data Block {
 pub fn Block.mark_of(self, item: Item) -> Text {
   mark = match item {
     :part(id) => @parts.first_where(entry => entry.part.id == id).map(entry => "{entry.letter}")
+    :built(id) if @worked_on is some(thing) and thing.id == id => some("{thing.number}")
     :built(id) => @pieces.first_where(piece => piece.id == id).map(piece => "{piece.number}")
   }
 
@@ -107,7 +110,14 @@ pub fn Sheet.of(manual: Manual) -> Sheet {
     callouts_add_up(blocks, steps, result.inventory, entry)
   }
 
+  // A working step names its thing by the step that built it, and says how many there are.
+  claim every printed in blocks { is_thing_of(printed.worked_on, printed.step, steps) }
+
   // Nobody is sent to a later step for a subassembly.
+  claim every printed in blocks {
+    if printed.worked_on is some(thing) { thing.number < printed.number }
+  }
+
   claim every at, printed in blocks {
     every piece in printed.pieces { piece.number < printed.number }
   } by {
@@ -212,6 +222,7 @@ spec fn is_made_from(printed: Block, steps: [Step], entries: [Entry]) -> Bool {
     and printed.rounds == rounds(printed.step, steps)
     and printed.finishes == is_finishing_step(steps, printed.step.id)
     and is_callout_of(printed.parts, printed.step, entries)
+    and is_thing_of(printed.worked_on, printed.step, steps)
     and are_pieces_of(printed.pieces, printed.step, steps)
     and compares(printed.comparison, printed.parts, entries)
 }
@@ -220,14 +231,16 @@ fn block(step: Step, draft: Draft, entries: [Entry]) -> Block {
   proved require entries.all_distinct(entry => entry.letter)
   claim result.step == step and is_made_from(result, draft.in_order(), entries)
 
-  (all, parts) = (draft.steps(), callout(step, entries))
+  (all, number, parts) = (draft.steps(), draft.number_of(step.id), callout(step, entries))
+  earlier = all[..number - 1]
   Block {
     step,
-    number: draft.number_of(step.id),
+    number,
     rounds: step.rounds(all),
     name: draft.name_of(step.works_on else step.id),
     finishes: product(all)?.last_step == step.id,
-    pieces: pieces(step, draft),
+    worked_on: step.works_on.map(id => piece_after(earlier, id, count_made(all, id), draft)),
+    pieces: pieces(step, earlier, draft),
     comparison: compare(parts, entries),
     parts,
   }
@@ -268,11 +281,28 @@ spec fn are_pieces_of(listed: [Piece], step: Step, steps: [Step]) -> Bool {
   }
 }
 
-fn pieces(step: Step, draft: Draft) -> List<Piece> {
+fn pieces(step: Step, earlier: [Step], draft: Draft) -> List<Piece> {
   claim are_pieces_of(result, step, draft.in_order())
 
   step.uses.filter_map(use => {
     :built(id) = use.item else return none
-    some(Piece { id, number: draft.number_of(id), name: draft.name_of(id), count: use.count })
+    some(piece_after(earlier, id, use.count, draft))
   })
+}
+
+spec fn is_thing_of(shown: Piece?, step: Step, steps: [Step]) -> Bool {
+  thing = shown else return step.works_on is none
+  step.works_on == thing.id
+    and thing.count == made(steps, thing.id)
+    and is_number_of(thing.number, thing.id, steps)
+}
+
+fn piece_after(earlier: [Step], id: Int, count: Int, draft: Draft) -> Piece {
+  Piece {
+    id,
+    number: draft.number_of(id),
+    name: draft.name_of(id),
+    count,
+    as_of: last_to_handle(earlier, id),
+  }
 }

@@ -40,6 +40,8 @@
 .inspector textarea { min-height: 0 }
 .inspector h3, .repeat-field { margin: 0; font-size: inherit; font-weight: 500 }
 .makes-fields { display: grid; grid-template-columns: minmax(0, 1fr) auto; gap: 10px }
+.makes-fields:not(:has(> label)) { grid-template-columns: auto 1fr; align-items: end }
+.makes-fields > p { margin: 0 0 4px }
 .repeat-field { display: grid; grid-template-rows: auto 1fr; gap: 6px }
 .uses ul { display: grid; gap: 4px; margin: 6px 0 0; padding: 0 }
 .uses li { display: flex; align-items: center; gap: 6px; margin: 0 }

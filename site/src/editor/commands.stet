@@ -52,9 +52,12 @@ pub fn go_to_step(id: Int) {
 
 pub fn delete_step(block: Block) {
   was_used = work.written.steps().any(step => step.lists(:built(block.step.id)))
+  was_worked_on = work.written.steps().any(step => step.works_on == block.step.id)
   if not work.apply(:remove_step(block.step.id)) { return }
   if work.written.steps().get(block.number - 2) is some(previous) { work.select(previous.id) }
   if was_used {
     toasts.show("{block.name} was also taken out of the later steps that used it.")
   }
+
+  if was_worked_on { toasts.show("The steps that worked on {block.name} now work on nothing.") }
 }

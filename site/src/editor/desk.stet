@@ -85,7 +85,8 @@ view Selectable(block: Block) {
     on.click={work.select(block.step.id)}
   >
     <StepBlock block={block} units={work.models} undrawn={@undrawn}/>
-    if block.step.is_blank() {
+    // A working step has its picture where this would go.
+    if block.step.is_blank() and block.step.works_on is none {
       <p class="hint">"Drag in parts, tools or something built earlier."</p>
     }
   </div>

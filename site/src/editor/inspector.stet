@@ -5,6 +5,7 @@ import ./commands
 import ../rules/changes { StepChange }
 import ../rules/sheet { Block }
 import ../rules/steps { Count, Item, Repeat, max_count, max_repeat }
+import ../rules/working { choices }
 import ./stepper { Stepper }
 import ./work
 
@@ -41,15 +42,18 @@ pub view Inspector(block: Block) {
         on.input={change(:text(value))}
       ></textarea>
     </label>
+    <WorksOn block={block}/>
     <div class="makes-fields">
-      <label>
-        "Makes"
-        <input
-          placeholder="Assembly {block.number}"
-          value={block.step.makes}
-          on.input={change(:makes(value))}
-        />
-      </label>
+      if block.step.works_on is none {
+        <label>
+          "Makes"
+          <input
+            placeholder="Assembly {block.number}"
+            value={block.step.makes}
+            on.input={change(:makes(value))}
+          />
+        </label>
+      }
       <div class="repeat-field">
         <span aria-hidden="true">"Times to do it"</span>
         <Stepper
@@ -59,6 +63,9 @@ pub view Inspector(block: Block) {
           on.set={set_repeat(value)}
         />
       </div>
+      if block.worked_on is some(thing) and thing.count > 1 {
+        <p class="muted">"on each of the {thing.count}"</p>
+      }
     </div>
     <Uses block={block}/>
     if not block.step.tools.is_empty() {
@@ -86,12 +93,35 @@ pub view Inspector(block: Block) {
   </section>
 }
 
+view WorksOn(block: Block) {
+  live offered = choices(work.written.steps(), block.number - 1)
+  live names = @offered.map(id => work.written.name_of(id))
+
+  <label>
+    "Works on"
+    <select
+      value={block.step.works_on.map(id => "{id}") else ""}
+      on.change={work.apply(:work_on(block.step.id, value.to_int()))}
+    >
+      <option value="">"Nothing"</option>
+      for at, id in @offered key id {
+        <option value="{id}">
+          {@names[at]}
+          if @names.count(name => name == @names[at]) > 1 {
+            ", from step {work.written.number_of(id)}"
+          }
+        </option>
+      }
+    </select>
+  </label>
+}
+
 view Uses(block: Block) {
   <div class="uses" tabindex="-1">
     <h3>
-      if block.step.repeat > 1 { "Uses, each time" } else { "Uses" }
+      if block.rounds > 1 { "Uses, each time" } else { "Uses" }
     </h3>
-    if not block.step.builds() {
+    if block.step.uses.is_empty() {
       <p class="muted">
         "Nothing yet. Drag something from the tray onto this step, or click it there."
       </p>

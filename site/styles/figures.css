@@ -20,6 +20,7 @@
 
 .metal { --lit: #a9c8ec; --plain: #7ba9de; --shaded: #5b8fcc }
 .exploded { stroke-width: 1 }
+.exploded svg { overflow: visible }
 .guide { fill: none; stroke: var(--pencil); stroke-dasharray: 4 3 }
 .leader { fill: none; stroke-width: .7 }
 .balloon circle, .balloon rect + text { fill: var(--ink) }

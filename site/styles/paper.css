@@ -58,5 +58,8 @@
 
 /* A drawing takes whatever room is left, and never pushes the page taller. */
 .easel { position: relative; flex: 1; align-self: stretch }
-.easel:has(svg) { min-height: 14em }
+.easel:has(svg) { min-height: max(14em, var(--least-height, 0em)) }
 .easel > * { position: absolute; inset: 0; width: 100%; height: 100% }
+
+/* A step's drawing keeps the shape of its frame, since its balloons are placed by shares of that. */
+.easel > .exploded { width: auto; max-width: 100%; height: auto; max-height: 100%; margin: auto }

@@ -13,6 +13,8 @@ pub type Finish = wood | metal | earlier
 // A balloon holds an item's letter or number, and has a line to its `target`.
 pub data Balloon { key item: Item, at: Point, target: Point }
 
+// Balloons are one size on paper, however large their picture is drawn. They're spaced for the
+// smallest that it may be drawn, and `balloon_radius` is in the picture's own measure at that size.
 pub data Picture {
   frame: Frame,
   marks: List<Mark>,
@@ -37,7 +39,9 @@ pub fn exploded(unit: Unit, items: [Item]) -> Picture {
   marks = paint(pieces, pieces.flat_map(piece => guides_for(piece, gap)))
 
   bounds = Frame.around(outline(pieces), 0.0)
-  balloon_radius = max(bounds.width * 0.03, bounds.height * 0.04)
+
+  // This leaves room for a balloon on every side, on the smallest easel.
+  balloon_radius = max(bounds.width / 17.5, bounds.height / 16.0)
   var balloons = List<Balloon>()
 
   // A fitting offers the fewest places to point at, so it chooses first.
@@ -49,8 +53,12 @@ pub fn exploded(unit: Unit, items: [Item]) -> Picture {
     balloons.push(Balloon { item, at, target })
   }
 
-  frame = Frame.around(outline(pieces) + balloons.map(balloon => balloon.at), 0.04)
-  Picture { frame, marks, balloons, balloon_radius }
+  rims = balloons.flat_map(balloon => [-balloon_radius, balloon_radius].map(shift => Point {
+    x: balloon.at.x + shift,
+    y: balloon.at.y + shift,
+  }))
+
+  Picture { frame: Frame.around(outline(pieces) + rims, 0.02), marks, balloons, balloon_radius }
 }
 
 fn outline(pieces: [Placed]) -> List<Point> {
@@ -118,7 +126,7 @@ fn free_spot(target: Point, bounds: Frame, radius: F64, taken: [Balloon]) -> Poi
   middle = bounds.middle()
   across = if target.x < middle.x { -radius } else { radius }
   down = if target.y < middle.y { -radius } else { radius }
-  var spot = Point { x: target.x + across * 3.2, y: target.y + down * 1.8 }
+  var spot = Point { x: target.x + across * 2.0, y: target.y + down * 1.2 }
   while taken.any(other => other.at.distance_to(spot) < radius * 2.3) { spot.y += down }
   spot
 }

@@ -27,7 +27,7 @@ pub view StepBlock(block: Block, units: Map<Int, Unit>, undrawn: Str) {
       </div>
       if @has_picture and units.get(block.step.id) is some(unit) {
         <div class="diagram">
-          <div class="easel"><Exploded unit={unit} block={block}/></div>
+          <Exploded unit={unit} block={block}/>
           if not undrawn.is_empty() { <p class="undrawn">{undrawn}</p> }
           if block.finishes or block.step.builds() {
             <p class="makes">

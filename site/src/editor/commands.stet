@@ -59,5 +59,7 @@ pub fn delete_step(block: Block) {
     toasts.show("{block.name} was also taken out of the later steps that used it.")
   }
 
-  if was_worked_on { toasts.show("The steps that worked on {block.name} now work on nothing.") }
+  if was_worked_on {
+    toasts.show("The steps that worked on {block.name} now work on nothing.")
+  }
 }

@@ -1,6 +1,5 @@
 import test_tabs { BrowserTab, css, role }
 import ../helpers as page_helpers { open_sheet }
-import ../rules/draft { Draft }
 import ../rules/helpers { board, cupboard, part, shelving, step, working }
 
 with test_tabs

@@ -1,9 +1,9 @@
 // Every edit that the writer can make. Whether one is allowed is for manual.stet to say.
 import ./draft { Draft, Page, Slot, has_nothing_twice }
 import ./outcomes {
-  applies_to, applies_to_step, has_lost, has_slot, have_lost, have_same_breaks, is_gone, is_chosen,
-  is_converted, is_one_changed, is_outcome, is_redirected, is_put, is_step_outcome, is_withdrawn,
-  lifted,
+  applies_to, applies_to_step, has_lost, has_slot, have_lost, have_same_breaks, is_gone,
+  are_converted, converts, is_chosen, is_converted, is_only_chosen, is_one_changed, is_outcome,
+  is_redirected, is_put, is_step_outcome, is_withdrawn, lifted,
 }
 import ./parts { Part }
 import ./steps { Count, Item, Repeat, Step, Tool, Use }
@@ -95,32 +95,54 @@ fn work_on(edit draft: Draft, id: Int, choice: Int?) {
     and have_same_breaks(draft.pages, old draft.pages)
   claim if succeeds { is_chosen(draft.in_order(), id, choice, was) }
 
-  all = draft.steps()
-  edit step = draft.step(id) else fail ChangeError.stale
-  if choice is some(thing) and can_convert(step, thing, all) {
+  if choice is some(thing) and would_convert(draft.steps(), id, thing) {
     convert(edit draft, id, thing)
   } else {
-    step.works_on = choice
+    choose(edit draft, id, choice)
   }
+}
+
+fn would_convert(all: [Step], id: Int, thing: Int) -> Bool {
+  claim result == converts(id, thing, all)
+
+  all.any(step => step.id == id and can_convert(step, thing, all))
+}
+
+fn choose(edit draft: Draft, id: Int, choice: Int?) {
+  proved require has_nothing_twice(draft)
+  spec was = (old draft).in_order()
+  claim succeeds == was.any(step => step.id == id)
+  claim draft == Draft { ..old draft, pages: draft.pages }
+    and have_same_breaks(draft.pages, old draft.pages)
+  claim if succeeds { is_only_chosen(draft.in_order(), id, choice, was) }
+
+  edit step = draft.step(id) else fail ChangeError.stale
+  step.works_on = choice
 }
 
 // Has a step work on the thing that it used, which then stands in for what the step made.
 fn convert(edit draft: Draft, id: Int, thing: Int) {
-  claim draft == Draft { ..old draft, pages: draft.pages }
-    and have_same_breaks(draft.pages, old draft.pages)
-  claim is_converted(draft.in_order(), id, thing, (old draft).in_order())
+  spec was = old draft.pages
+  claim draft == Draft { ..old draft, pages: draft.pages } and have_same_breaks(draft.pages, was)
+  claim are_converted(draft.in_order(), id, thing, steps_on(was))
 
-  for edit page in draft.pages {
-    for edit step in page.steps {
-      if step.id == id {
-        step.uses.retain(use => use.item != :built(thing))
-        step.works_on = thing
-        step.repeat = 1
-      } else {
-        redirect(edit step, id, thing)
-      }
-    }
-  }
+  for edit page in draft.pages { convert_in(edit page.steps, id, thing) }
+  proof conversions_join(draft.pages, id, thing, was)
+}
+
+fn convert_in(edit steps: List<Step>, id: Int, thing: Int) {
+  claim are_converted(steps, id, thing, old steps)
+
+  for edit step in steps { convert_step(edit step, id, thing) }
+}
+
+fn convert_step(edit step: Step, id: Int, thing: Int) {
+  claim is_converted(step, id, thing, old step)
+
+  if step.id != id { return redirect(edit step, id, thing) }
+  step.uses.retain(use => use.item != :built(thing))
+  step.works_on = thing
+  step.repeat = 1
 }
 
 fn redirect(edit step: Step, from: Int, to: Int) {

@@ -8,7 +8,8 @@ import ./outcomes {
 }
 import ./parts { Part }
 import ./steps { Item, Step }
-import ./sums { left, left_by, made, needed, per_round, used_by }
+import ./sums { is_builder, is_made_by_one, left_by, made, needed, per_round, rounds, used_by }
+import ./working { is_whole_at, works_in_order }
 
 part proofs/harmless
 

@@ -69,24 +69,33 @@ pub spec fn is_outcome(now: Draft, change: Change, was: Draft) -> Bool {
 
 // Unless it converts the step, a choice of what to work on changes nothing else.
 pub spec fn is_chosen(now: [Step], id: Int, choice: Int?, was: [Step]) -> Bool {
-  if choice is some(thing) and was.any(step => step.id == id and is_convertible(step, thing, was)) {
-    return is_converted(now, id, thing, was)
+  if choice is some(thing) and converts(id, thing, was) {
+    are_converted(now, id, thing, was)
+  } else {
+    is_only_chosen(now, id, choice, was)
   }
+}
 
+pub spec fn converts(id: Int, thing: Int, steps: [Step]) -> Bool {
+  any step in steps { step.id == id and is_convertible(step, thing, steps) }
+}
+
+pub spec fn is_only_chosen(now: [Step], id: Int, choice: Int?, was: [Step]) -> Bool {
   now.size == was.size and every at, step in was {
     now[at] == if step.id == id { Step { ..step, works_on: choice } } else { step }
   }
 }
 
-pub spec fn is_converted(now: [Step], id: Int, thing: Int, was: [Step]) -> Bool {
-  now.size == was.size and every at, step in was {
-    if step.id == id {
-      now[at] == Step { ..step, works_on: thing, repeat: 1, uses: now[at].uses }
-        and now[at].uses == step.uses.filter(use => use.item != :built(thing))
-    } else {
-      is_redirected(now[at], id, thing, step)
-    }
-  }
+pub spec fn are_converted(now: [Step], id: Int, thing: Int, was: [Step]) -> Bool {
+  now.size == was.size and every at, step in was { is_converted(now[at], id, thing, step) }
+}
+
+// What becomes of any one step, when the step with this id is converted to work on the thing.
+pub spec fn is_converted(now: Step, id: Int, thing: Int, was: Step) -> Bool {
+  opaque
+  if was.id != id { return is_redirected(now, id, thing, was) }
+  now == Step { ..was, works_on: thing, repeat: 1, uses: now.uses }
+    and now.uses == was.uses.filter(use => use.item != :built(thing))
 }
 
 // Wherever the step used or worked on the one subassembly, it has the other instead.

@@ -8,6 +8,7 @@ import ./letters { letter, line_number }
 import ./manual { Manual }
 import ./parts { Part }
 import ./steps { Item, Step, Tool, count_made, last_to_handle }
+import ./working { works_in_order }
 import ./sums { are_all_done, made, needed, per_round, rounds, used }
 
 part proofs/sheet
@@ -114,8 +115,10 @@ pub fn Sheet.of(manual: Manual) -> Sheet {
   claim every printed in blocks { is_thing_of(printed.worked_on, printed.step, steps) }
 
   // Nobody is sent to a later step for a subassembly.
-  claim every printed in blocks {
+  claim every at, printed in blocks {
     if printed.worked_on is some(thing) { thing.number < printed.number }
+  } by {
+    thing_comes_from_earlier(printed.worked_on, steps, at)
   }
 
   claim every at, printed in blocks {

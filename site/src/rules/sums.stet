@@ -58,3 +58,11 @@ pub spec fn parts_in(uses: [Use]) -> [Int] {
 
   uses.filter_map(use => if use.item is :part(id) { some(id) } else { none })
 }
+
+// A subassembly's id belongs to one step, so that step alone says how many are made.
+pub proof fn is_made_by_one(steps: [Step], at: Int) {
+  require steps.all_distinct(step => step.id), 0 <= at < steps.size
+
+  spec id = steps[at].id
+  claim made(steps, id) == if is_builder(steps[at], id) { steps[at].repeat } else { 0 }
+}

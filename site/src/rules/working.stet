@@ -53,17 +53,30 @@ pub fn can_convert(step: Step, id: Int, all: [Step]) -> Bool {
     and step.repeat == count_made(all, id)
 }
 
+spec fn is_offered(steps: [Step], at: Int, id: Int) -> Bool {
+  opaque
+  0 <= at < steps.size and (is_whole_at(steps, at, id) or is_convertible(steps[at], id, steps))
+}
+
 // The subassemblies that the step in position `at` is offered to work on.
 pub fn choices(steps: [Step], at: Size) -> List<Int> {
   require at < steps.size
-  claim every id: Int {
-    result.has(id) == (is_whole_at(steps, at, id) or is_convertible(steps[at], id, steps))
+  claim every id: Int { result.has(id) == is_offered(steps, at, id) }
+
+  prove every id: Int {
+    if is_offered(steps, at, id) {
+      any step in steps { step.id == id }
+    }
   }
 
-  steps
-    .filter(step => step.builds())
-    .map(step => step.id)
-    .filter(id => can_work_on(steps, at, id) or can_convert(steps[at], id, steps))
+  steps.map(step => step.id).filter(id => can_choose(steps, at, id))
+}
+
+fn can_choose(steps: [Step], at: Size, id: Int) -> Bool {
+  require at < steps.size
+  claim result == is_offered(steps, at, id)
+
+  can_work_on(steps, at, id) or can_convert(steps[at], id, steps)
 }
 
 // The step in position `at` works on a subassembly when it may not.

@@ -62,8 +62,8 @@ proof fn loses_the_same(
   other_earlier: [Step],
 ) {
   require has_lost(now, items, was, earlier)
-  require every use in was.uses {
-    is_gone(use.item, items, earlier) == is_gone(use.item, other_items, other_earlier)
+  require every item: Item {
+    is_gone(item, items, earlier) == is_gone(item, other_items, other_earlier)
   }
 
   claim has_lost(now, other_items, was, other_earlier)
@@ -73,4 +73,14 @@ proof fn loses_the_same(
     use => not is_gone(use.item, items, earlier),
     use => not is_gone(use.item, other_items, other_earlier),
   )
+}
+
+proof fn conversions_join(now: [Page], id: Int, thing: Int, was: [Page]) {
+  require now.size == was.size
+  require every at, page in was { are_converted(now[at].steps, id, thing, page.steps) }
+  claim are_converted(steps_on(now), id, thing, steps_on(was))
+
+  if was.size > 0 {
+    conversions_join(now[..now.size - 1], id, thing, was[..was.size - 1])
+  }
 }

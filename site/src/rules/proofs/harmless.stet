@@ -16,6 +16,7 @@ proof fn adding_a_step(now: Draft, step: Step, slot: Slot, was: Draft) {
   at = was.pages[..slot.page].flat_map(page => page.steps).size + slot.index
   goes_between(now.pages, step, slot, was.pages)
   words_need_nothing(was.in_order(), step, at)
+  words_disturb_no_work(was.in_order(), step, at)
 }
 
 proof fn goes_between(now: [Page], step: Step, slot: Slot, was: [Page]) {
@@ -32,20 +33,45 @@ proof fn words_need_nothing(steps: [Step], step: Step, at: Int) {
   spec now = steps[..at] + [step] + steps[at..]
   claim is_buildable(now)
 
+  prove every id: Int { made(now, id) == made(steps, id) }
   prove every place in 0..now.size {
     every id: Int {
       needed(now[place], :built(id), now) <= left_by(now[..place], id, now)
     }
   } by {
-    is_never_overdrawn(steps, at, id)
-    if place <= at {
-      prove now[..place] == steps[..place]
-    } else {
-      prove now[..place] == steps[..at] + [step] + steps[at..place - 1]
-      prove left_by(now[..place], id, now) == left_by(steps[..place - 1], id, steps)
-      prove now[place] == steps[place - 1]
-    }
+    counts_alike(now[..place], now[place], id, now, steps)
+    words_leave_enough(steps, step, at, place, id)
   }
+}
+
+proof fn counts_alike(done: [Step], next: Step, id: Int, all: [Step], others: [Step]) {
+  require every thing: Int { made(all, thing) == made(others, thing) }
+  claim needed(next, :built(id), all) == needed(next, :built(id), others)
+  claim left_by(done, id, all) == left_by(done, id, others)
+
+  prove every step in done { rounds(step, all) == rounds(step, others) }
+}
+
+proof fn words_leave_enough(steps: [Step], step: Step, at: Int, place: Int, id: Int) {
+  require is_buildable(steps), step.uses.size == 0, 0 <= at <= steps.size, 0 <= place <= steps.size
+
+  spec now = steps[..at] + [step] + steps[at..]
+  claim needed(now[place], :built(id), steps) <= left_by(now[..place], id, steps)
+
+  is_never_overdrawn(steps, at, id)
+  if place <= at {
+    prove now[..place] == steps[..place]
+  } else {
+    prove now[..place] == steps[..at] + [step] + steps[at..place - 1]
+    prove steps[..place - 1] == steps[..at] + steps[at..place - 1]
+    prove left_by(now[..place], id, steps) == left_by(steps[..place - 1], id, steps)
+    prove now[place] == steps[place - 1]
+  }
+}
+
+proof fn words_disturb_no_work(steps: [Step], step: Step, at: Int) {
+  require works_in_order(steps), step.uses.size == 0, step.works_on is none, 0 <= at <= steps.size
+  claim works_in_order(steps[..at] + [step] + steps[at..])
 }
 
 proof fn is_never_overdrawn(steps: [Step], done: Int, id: Int) {
@@ -66,6 +92,7 @@ proof fn changing_a_step(now: Draft, id: Int, change: StepChange, was: Draft) {
   }
 
   builds_alike(now.in_order(), was.in_order())
+  keeps_working_in_order(now.in_order(), was.in_order())
 }
 
 // What the rules ask of one step, apart from the order of assembly.
@@ -82,6 +109,7 @@ spec fn is_sound(step: Step, parts: [Part]) -> Bool {
 spec fn works_alike(now: Step, was: Step) -> Bool {
   now.id == was.id
     and now.repeat == was.repeat
+    and now.works_on == was.works_on
     and now.uses.size >= was.uses.size
     and every id: Int { per_round(now, :built(id)) == per_round(was, :built(id)) }
 }
@@ -94,11 +122,52 @@ proof fn stays_sound(now: Step, change: StepChange, was: Step, parts: [Part]) {
   claim works_alike(now, was)
 }
 
+spec fn all_work_alike(now: [Step], was: [Step]) -> Bool {
+  now.size == was.size and every at, step in was { works_alike(now[at], step) }
+}
+
+proof fn keeps_working_in_order(now: [Step], was: [Step]) {
+  require works_in_order(was), all_work_alike(now, was)
+  claim works_in_order(now)
+
+  prove every at, step in now {
+    if step.works_on is some(id) { is_whole_at(now, at, id) }
+  } by {
+    if step.works_on is some(id) { stays_whole(now, was, at, id) }
+  }
+}
+
+proof fn stays_whole(now: [Step], was: [Step], at: Int, id: Int) {
+  require all_work_alike(now, was), 0 <= at < was.size, is_whole_at(was, at, id)
+  claim is_whole_at(now, at, id)
+
+  prove every so_far in 0..=at { per_round(was[so_far], :built(id)) == 0 }
+  prove every so_far in 0..=at { per_round(now[so_far], :built(id)) == 0 }
+}
+
+proof fn has_the_same_rounds(now: [Step], was: [Step], at: Int) {
+  require works_in_order(was), was.all_distinct(step => step.id), all_work_alike(now, was)
+  require 0 <= at < was.size
+  claim rounds(now[at], now) == rounds(was[at], was)
+
+  if was[at].works_on is some(id) and was.find_where(step => is_builder(step, id)) is some(source) {
+    is_made_by_one(was, source)
+    is_made_by_one(now, source)
+  }
+}
+
 proof fn builds_alike(now: [Step], was: [Step]) {
-  require is_buildable(was),
-    now.size == was.size,
-    every at, step in was { works_alike(now[at], step) }
+  require is_buildable(was), works_in_order(was), was.all_distinct(step => step.id)
+  require all_work_alike(now, was)
   claim is_buildable(now)
+
+  prove every at, step in was {
+    every id: Int {
+      needed(now[at], :built(id), now) == needed(step, :built(id), was)
+    }
+  } by {
+    has_the_same_rounds(now, was, at)
+  }
 
   prove every at in 0..now.size {
     every id: Int {
@@ -114,7 +183,8 @@ proof fn removing_a_part(now: Draft, id: Int, was: Draft) {
   require keeps_the_rules(was), is_outcome(now, :remove_part(id), was)
   claim keeps_the_rules(now)
 
-  losses_leave_it_buildable(now.in_order(), :part(id), was.in_order())
+  losses_leave_it_in_order(now.in_order(), :part(id), was.in_order())
+  losses_leave_it_buildable(now.in_order(), :part(id), was.in_order(), was.in_order())
   losses_leave_it_sound(now.in_order(), now.parts, :part(id), was.in_order(), was.parts)
 }
 
@@ -124,8 +194,10 @@ proof fn removing_a_step(now: Draft, id: Int, was: Draft) {
 
   rest = was.in_order().filter(step => step.id != id)
   lifting_filters(was.pages, id)
-  others_are_still_built(was.in_order(), id)
-  losses_leave_it_buildable(now.in_order(), :built(id), rest)
+  others_are_still_built(was.in_order(), id, was.in_order())
+  others_are_still_whole(was.in_order(), id)
+  losses_leave_it_in_order(now.in_order(), :built(id), rest)
+  losses_leave_it_buildable(now.in_order(), :built(id), rest, was.in_order())
   losses_leave_it_sound(now.in_order(), now.parts, :built(id), rest, was.parts)
 }
 
@@ -136,22 +208,41 @@ proof fn lifting_filters(pages: [Page], id: Int) {
   if pages.size > 0 { lifting_filters(pages[..pages.size - 1], id) }
 }
 
-spec fn lacks_only(steps: [Step], item: Item) -> Bool {
+// These two are the rules of order, for every subassembly but the item. The rounds are counted as
+// they were in `all`.
+spec fn lacks_only(steps: [Step], item: Item, all: [Step]) -> Bool {
   every at in 0..steps.size {
     every id: Int {
-      item == :built(id) or needed(steps[at], :built(id), steps) <= left_by(steps[..at], id, steps)
+      item == :built(id) or needed(steps[at], :built(id), all) <= left_by(steps[..at], id, all)
     }
   }
 }
 
-proof fn others_are_still_built(steps: [Step], id: Int) {
-  require is_buildable(steps)
+spec fn mistimes_only(steps: [Step], item: Item) -> Bool {
+  every at, step in steps {
+    if step.works_on is some(id) { item == :built(id) or is_whole_at(steps, at, id) }
+  }
+}
+
+proof fn others_are_still_built(steps: [Step], id: Int, all: [Step]) {
+  require lacks_only(steps, :built(id), all)
 
   spec rest = steps.filter(step => step.id != id)
-  claim every other: Int { other == id or left(rest, other) >= left(steps, other) }
-  claim lacks_only(rest, :built(id))
+  claim every other: Int { made(rest, other) <= made(steps, other) }
+  claim every other: Int {
+    other == id or left_by(rest, other, all) >= left_by(steps, other, all)
+  }
 
-  if steps.size > 0 { others_are_still_built(steps[..steps.size - 1], id) }
+  claim lacks_only(rest, :built(id), all)
+
+  if steps.size > 0 { others_are_still_built(steps[..steps.size - 1], id, all) }
+}
+
+proof fn others_are_still_whole(steps: [Step], id: Int) {
+  require works_in_order(steps)
+  claim mistimes_only(steps.filter(step => step.id != id), :built(id))
+
+  if steps.size > 0 { others_are_still_whole(steps[..steps.size - 1], id) }
 }
 
 proof fn losses_leave_it_sound(
@@ -172,37 +263,83 @@ proof fn losses_leave_it_sound(
   }
 }
 
-proof fn losses_leave_it_buildable(now: [Step], item: Item, was: [Step]) {
-  require have_lost(now, [item], was), lacks_only(was, item)
+proof fn losses_leave_it_in_order(now: [Step], item: Item, was: [Step]) {
+  require have_lost(now, [item], was), mistimes_only(was, item)
+  claim works_in_order(now)
+
+  prove every at, step in now {
+    step.id == was[at].id
+      and (step.works_on is none or step.works_on == was[at].works_on)
+      and every use in step.uses { was[at].uses.has(use) }
+  } by {
+    prove has_lost(step, [item], was[at], now[..at])
+  }
+
+  prove every at, step in now {
+    if step.works_on is some(id) { not is_gone(:built(id), [item], now[..at]) }
+  } by {
+    prove has_lost(step, [item], was[at], now[..at])
+  }
+}
+
+proof fn losses_leave_it_buildable(now: [Step], item: Item, was: [Step], all: [Step]) {
+  require have_lost(now, [item], was), lacks_only(was, item, all), mistimes_only(was, item)
+  require was.all_distinct(step => step.id), every step in was { rounds(step, all) > 0 }
+  require every id: Int { made(was, id) <= made(all, id) }
   claim is_buildable(now)
+
+  prove every at, step in now { step.id == was[at].id and step.repeat == was[at].repeat } by {
+    prove has_lost(step, [item], was[at], now[..at])
+  }
+
+  prove now.all_distinct(step => step.id)
+  prove every at, step in was { rounds(now[at], now) <= rounds(step, all) } by {
+    prove has_lost(now[at], [item], step, now[..at])
+    if now[at].works_on is some(id) {
+      prove is_whole_at(was, at, id)
+      if was.find_where(it => is_builder(it, id)) is some(source) {
+        is_made_by_one(was, source)
+        is_made_by_one(now, source)
+      }
+
+      prove made(now, id) <= made(all, id)
+    }
+  }
 
   prove every at in 0..now.size {
     every id: Int {
       needed(now[at], :built(id), now) <= left_by(now[..at], id, now)
     }
   } by {
-    is_still_supplied(now, item, was, at, id)
+    is_still_supplied(now, item, was, all, at, id)
   }
 }
 
-// A subassembly is either gone, and no longer needed, or else built and used just as it was.
-proof fn is_still_supplied(now: [Step], item: Item, was: [Step], at: Int, id: Int) {
-  require have_lost(now, [item], was), lacks_only(was, item), 0 <= at < now.size
+// A subassembly is either gone, and no longer needed, or else built as it was and used no more.
+proof fn is_still_supplied(now: [Step], item: Item, was: [Step], all: [Step], at: Int, id: Int) {
+  require have_lost(now, [item], was), lacks_only(was, item, all), 0 <= at < now.size
+  require every place, step in was { rounds(now[place], now) <= rounds(step, all) }
   decreases at
   claim is_gone(:built(id), [item], now[..at])
-    or left_by(now[..at], id, now) == left_by(was[..at], id, was)
+    or left_by(now[..at], id, now) >= left_by(was[..at], id, all)
   claim needed(now[at], :built(id), now) <= left_by(now[..at], id, now)
 
-  needs_all_or_nothing(now[at], item, was[at], now[..at], id)
+  needs_no_more(now, item, was, all, at, id)
   if at > 0 {
-    is_still_supplied(now, item, was, at - 1, id)
-    needs_all_or_nothing(now[at - 1], item, was[at - 1], now[..at - 1], id)
+    is_still_supplied(now, item, was, all, at - 1, id)
+    needs_no_more(now, item, was, all, at - 1, id)
   }
 }
 
-proof fn needs_all_or_nothing(now: Step, item: Item, was: Step, earlier: [Step], id: Int) {
-  require has_lost(now, [item], was, earlier)
-  claim now.id == was.id and now.repeat == was.repeat and now.uses.size <= was.uses.size
-  claim per_round(now, :built(id))
-    == if is_gone(:built(id), [item], earlier) { 0 } else { per_round(was, :built(id)) }
+proof fn needs_no_more(now: [Step], item: Item, was: [Step], all: [Step], at: Int, id: Int) {
+  require have_lost(now, [item], was), 0 <= at < now.size
+  require rounds(now[at], now) <= rounds(was[at], all)
+  claim now[at].id == was[at].id and now[at].repeat == was[at].repeat
+  claim if was[at].works_on is none { now[at].works_on is none }
+  claim needed(now[at], :built(id), now)
+    <= if is_gone(:built(id), [item], now[..at]) { 0 } else { needed(was[at], :built(id), all) }
+
+  prove has_lost(now[at], [item], was[at], now[..at])
+  prove per_round(now[at], :built(id))
+    == if is_gone(:built(id), [item], now[..at]) { 0 } else { per_round(was[at], :built(id)) }
 }

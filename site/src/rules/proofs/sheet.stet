@@ -50,3 +50,9 @@ proof fn pieces_come_from_earlier(listed: [Piece], steps: [Step], at: Size) {
     reader_is_never_stuck(steps, at, piece.id)
   }
 }
+
+proof fn thing_comes_from_earlier(shown: Piece?, steps: [Step], at: Size) {
+  require works_in_order(steps), steps.all_distinct(step => step.id)
+  require at < steps.size, is_thing_of(shown, steps[at], steps)
+  claim if shown is some(thing) { thing.number <= at }
+}

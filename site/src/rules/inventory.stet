@@ -80,3 +80,13 @@ pub fn inventory(steps: [Step]) -> List<Line> {
   first_of_each(mentions(steps))
     .map(part => Line { part, count: count_used(steps, :part(part), steps) })
 }
+
+// It goes only by how many of each part are used, and the order in which the steps list them.
+pub proof fn is_the_same_for(one: [Step], other: [Step]) {
+  require are_all_done(one), are_all_done(other), one.size == other.size
+  require every at, step in other { parts_in(one[at].uses) == parts_in(step.uses) }
+  require every id: Int { used(one, :part(id)) == used(other, :part(id)) }
+  claim if inventory(one) returns these and inventory(other) returns those { these == those }
+
+  prove all_parts_in(one) == all_parts_in(other)
+}

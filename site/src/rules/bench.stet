@@ -42,6 +42,7 @@ pub fn first_shortage(steps: [Step]) -> Shortage? {
   }
 
   for at, step in steps {
+    // Nothing is overdrawn so far, so only what this step lists can fall short.
     invariant every id: Int { left_by(steps[..at], id, steps) >= 0 }
 
     if lacking(step, steps[..at], steps) is some(subassembly) {

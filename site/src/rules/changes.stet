@@ -222,7 +222,6 @@ fn withdraw_from(edit steps: List<Step>, edit gone: List<Item>) {
   claim every other: Item { gone.has(other) == is_gone(other, old gone, steps) }
 
   for at, edit step in steps {
-    invariant steps.size == old steps.size and steps[at..] == (old steps)[at..]
     invariant have_lost(steps[..at], old gone, (old steps)[..at])
     invariant every other: Item { gone.has(other) == is_gone(other, old gone, steps[..at]) }
 

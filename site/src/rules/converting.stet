@@ -21,8 +21,6 @@ pub proof fn converting_keeps_the_inventory(now: Manual, id: Int, thing: Int, wa
     }
   }
 
-  every_step_is_done(now.draft.in_order())
-  every_step_is_done(was.draft.in_order())
   keeps_the_lines(now.draft.in_order(), id, thing, was.draft.in_order())
   if now.draft.steps() returns these and was.draft.steps() returns those {
     is_the_same_for(these, those)

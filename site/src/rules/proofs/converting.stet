@@ -29,7 +29,6 @@ proof fn keeps_its_parts(now: Step, id: Int, thing: Int, was: Step) {
     drops_no_part(was.uses, thing)
   } else {
     prove is_redirected(now, id, thing, was)
-    have_the_same_parts(now.uses, was.uses)
   }
 }
 
@@ -39,19 +38,6 @@ proof fn drops_no_part(uses: [Use], thing: Int) {
   if uses.size > 0 { drops_no_part(uses[..uses.size - 1], thing) }
 }
 
-proof fn have_the_same_parts(now: [Use], was: [Use]) {
-  require now.size == was.size
-  require every at, use in was {
-    now[at] == use or (now[at].item is :built(_) and use.item is :built(_))
-  }
-
-  claim parts_in(now) == parts_in(was)
-
-  if was.size > 0 {
-    have_the_same_parts(now[..now.size - 1], was[..was.size - 1])
-  }
-}
-
 proof fn keeps_its_rounds(now: [Step], id: Int, thing: Int, was: [Step], at: Int) {
   require was.all_distinct(step => step.id), works_in_order(now), 0 <= at < was.size
   require converts(id, thing, was), are_converted(now, id, thing, was)
@@ -59,23 +45,16 @@ proof fn keeps_its_rounds(now: [Step], id: Int, thing: Int, was: [Step], at: Int
 
   place = was.find_where(step => step.id == id) else return
   prove is_convertible(was[place], thing, was)
-  prove is_converted(now[place], id, thing, was[place])
   prove is_converted(now[at], id, thing, was[at])
-  prove thing != id
   is_made_by_one(was, place)
+
+  // The step made one for each of the thing, so whatever worked on those is done as often as
+  // before.
   prove made(was, id) == made(was, thing)
   makes_as_many(now, id, thing, was, thing)
-  if was[at].works_on is some(other) and other != id { makes_as_many(now, id, thing, was, other) }
 }
 
 proof fn makes_as_many(now: [Step], id: Int, thing: Int, was: [Step], other: Int) {
   require are_converted(now, id, thing, was), other != id
   claim made(now, other) == made(was, other)
-
-  prove every at, step in was {
-    is_builder(now[at], other) == is_builder(step, other)
-      and (step.id == id or now[at].repeat == step.repeat)
-  } by {
-    prove is_converted(now[at], id, thing, step)
-  }
 }

@@ -16,7 +16,6 @@ proof fn adding_a_step(now: Draft, step: Step, slot: Slot, was: Draft) {
   at = was.pages[..slot.page].flat_map(page => page.steps).size + slot.index
   goes_between(now.pages, step, slot, was.pages)
   words_need_nothing(was.in_order(), step, at)
-  words_disturb_no_work(was.in_order(), step, at)
 }
 
 proof fn goes_between(now: [Page], step: Step, slot: Slot, was: [Page]) {
@@ -33,7 +32,6 @@ proof fn words_need_nothing(steps: [Step], step: Step, at: Int) {
   spec now = steps[..at] + [step] + steps[at..]
   claim is_buildable(now)
 
-  prove every id: Int { made(now, id) == made(steps, id) }
   prove every place in 0..now.size {
     every id: Int {
       needed(now[place], :built(id), now) <= left_by(now[..place], id, now)
@@ -59,19 +57,11 @@ proof fn words_leave_enough(steps: [Step], step: Step, at: Int, place: Int, id: 
   claim needed(now[place], :built(id), steps) <= left_by(now[..place], id, steps)
 
   is_never_overdrawn(steps, at, id)
-  if place <= at {
-    prove now[..place] == steps[..place]
-  } else {
+  if place > at {
     prove now[..place] == steps[..at] + [step] + steps[at..place - 1]
     prove steps[..place - 1] == steps[..at] + steps[at..place - 1]
     prove left_by(now[..place], id, steps) == left_by(steps[..place - 1], id, steps)
-    prove now[place] == steps[place - 1]
   }
-}
-
-proof fn words_disturb_no_work(steps: [Step], step: Step, at: Int) {
-  require works_in_order(steps), step.uses.size == 0, step.works_on is none, 0 <= at <= steps.size
-  claim works_in_order(steps[..at] + [step] + steps[at..])
 }
 
 proof fn is_never_overdrawn(steps: [Step], done: Int, id: Int) {
@@ -92,7 +82,6 @@ proof fn changing_a_step(now: Draft, id: Int, change: StepChange, was: Draft) {
   }
 
   builds_alike(now.in_order(), was.in_order())
-  keeps_working_in_order(now.in_order(), was.in_order())
 }
 
 // What the rules ask of one step, apart from the order of assembly.
@@ -124,25 +113,6 @@ proof fn stays_sound(now: Step, change: StepChange, was: Step, parts: [Part]) {
 
 spec fn all_work_alike(now: [Step], was: [Step]) -> Bool {
   now.size == was.size and every at, step in was { works_alike(now[at], step) }
-}
-
-proof fn keeps_working_in_order(now: [Step], was: [Step]) {
-  require works_in_order(was), all_work_alike(now, was)
-  claim works_in_order(now)
-
-  prove every at, step in now {
-    if step.works_on is some(id) { is_whole_at(now, at, id) }
-  } by {
-    if step.works_on is some(id) { stays_whole(now, was, at, id) }
-  }
-}
-
-proof fn stays_whole(now: [Step], was: [Step], at: Int, id: Int) {
-  require all_work_alike(now, was), 0 <= at < was.size, is_whole_at(was, at, id)
-  claim is_whole_at(now, at, id)
-
-  prove every so_far in 0..=at { per_round(was[so_far], :built(id)) == 0 }
-  prove every so_far in 0..=at { per_round(now[so_far], :built(id)) == 0 }
 }
 
 proof fn has_the_same_rounds(now: [Step], was: [Step], at: Int) {
@@ -266,20 +236,6 @@ proof fn losses_leave_it_sound(
 proof fn losses_leave_it_in_order(now: [Step], item: Item, was: [Step]) {
   require have_lost(now, [item], was), mistimes_only(was, item)
   claim works_in_order(now)
-
-  prove every at, step in now {
-    step.id == was[at].id
-      and (step.works_on is none or step.works_on == was[at].works_on)
-      and every use in step.uses { was[at].uses.has(use) }
-  } by {
-    prove has_lost(step, [item], was[at], now[..at])
-  }
-
-  prove every at, step in now {
-    if step.works_on is some(id) { not is_gone(:built(id), [item], now[..at]) }
-  } by {
-    prove has_lost(step, [item], was[at], now[..at])
-  }
 }
 
 proof fn losses_leave_it_buildable(now: [Step], item: Item, was: [Step], all: [Step]) {
@@ -288,21 +244,11 @@ proof fn losses_leave_it_buildable(now: [Step], item: Item, was: [Step], all: [S
   require every id: Int { made(was, id) <= made(all, id) }
   claim is_buildable(now)
 
-  prove every at, step in now { step.id == was[at].id and step.repeat == was[at].repeat } by {
-    prove has_lost(step, [item], was[at], now[..at])
-  }
+  prove every at, step in now { step.id == was[at].id and step.repeat == was[at].repeat }
 
-  prove now.all_distinct(step => step.id)
   prove every at, step in was { rounds(now[at], now) <= rounds(step, all) } by {
-    prove has_lost(now[at], [item], step, now[..at])
     if now[at].works_on is some(id) {
-      prove is_whole_at(was, at, id)
-      if was.find_where(it => is_builder(it, id)) is some(source) {
-        is_made_by_one(was, source)
-        is_made_by_one(now, source)
-      }
-
-      prove made(now, id) <= made(all, id)
+      if was.find_where(it => is_builder(it, id)) is some(source) { is_made_by_one(was, source) }
     }
   }
 
@@ -338,8 +284,4 @@ proof fn needs_no_more(now: [Step], item: Item, was: [Step], all: [Step], at: In
   claim if was[at].works_on is none { now[at].works_on is none }
   claim needed(now[at], :built(id), now)
     <= if is_gone(:built(id), [item], now[..at]) { 0 } else { needed(was[at], :built(id), all) }
-
-  prove has_lost(now[at], [item], was[at], now[..at])
-  prove per_round(now[at], :built(id))
-    == if is_gone(:built(id), [item], now[..at]) { 0 } else { per_round(was[at], :built(id)) }
 }

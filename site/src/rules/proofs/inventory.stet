@@ -31,8 +31,6 @@ proof fn mentions_up_to(steps: [Step], at: Size, place: Size) {
   }
 
   uses = steps[at].uses
-  prove all_parts_in(steps)
-    == all_parts_in(steps[..at]) + parts_in(uses) + all_parts_in(steps[at + 1..])
   prove if uses[place].item is :part(id) {
     parts_in(uses) == parts_in(uses[..place]) + [id] + parts_in(uses[place + 1..])
   }

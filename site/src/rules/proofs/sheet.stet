@@ -37,10 +37,6 @@ proof fn callout_adds_up(lines: [Entry], step: Step, entries: [Entry], entry: En
   claim count_under(entry.letter, lines) == per_round(step, :part(entry.part.id))
 
   prove lines.all_distinct(it => it.letter)
-
-  if step.uses.first_where(it => it.item == :part(entry.part.id)) is some(use) {
-    prove any line in lines { line.letter == entry.letter and line.count == use.count }
-  }
 }
 
 proof fn pieces_come_from_earlier(listed: [Piece], steps: [Step], at: Size) {

@@ -28,6 +28,7 @@
 .panels li { min-width: 25%; padding-right: .3em }
 .panels .specimen { --figure-width: 6em; --figure-height: 4.8em }
 .tally { display: flex; align-items: center; gap: .4em; font-size: 1.1em }
+.tally .spares { color: inherit; white-space: nowrap }
 .bag-notes { display: flex; align-items: end; justify-content: space-between; gap: 1em; margin-top: 1.4em }
 .ruler { flex: none; width: 12.5em; text-align: center; white-space: nowrap }
 .ruler::after { content: ""; display: block; height: .45em; box-shadow: inset 0 0 0 1px; background: repeating-linear-gradient(to right, var(--ink) 0 20%, #fff 0 40%) }

@@ -1,4 +1,6 @@
 import test_tabs { css, open_tab }
+import ../helpers as page_helpers { open_sheet }
+import ../rules/helpers { nails }
 
 with test_tabs
 
@@ -21,15 +23,24 @@ test "the hardware bag's list has what the steps use, and no panels or leftovers
   tab.click("Hardware bag list (CSV)")
   expect tab.downloads()[0].body.starts_with("\u{feff}")
   expect tab.downloads()[0].text().lines() == [
-    "Letter,Part,Size (mm),Count",
-    "B,Runner,,6",
-    "C,Screw,4 × 14,16",
-    "F,Dowel,8 × 30,8",
-    "G,Cam lock,,8",
-    "J,Nail,1.5 × 20,18",
-    "K,Leg,,4",
-    "P,Screw,4 × 35,24",
-    "R,Screw,4 × 30,16",
-    "S,Knob,,8",
+    "Letter,Part,Size (mm),Count,Spare,To pack",
+    "B,Runner,,6,0,6",
+    "C,Screw,4 × 14,16,0,16",
+    "F,Dowel,8 × 30,8,0,8",
+    "G,Cam lock,,8,0,8",
+    "J,Nail,1.5 × 20,18,0,18",
+    "K,Leg,,4,0,4",
+    "P,Screw,4 × 35,24,0,24",
+    "R,Screw,4 × 30,16,0,16",
+    "S,Knob,,8,0,8",
   ]
+}
+
+test "the packer is told to pack the spares, and not what's only left over" {
+  (kept, row) = each((0, "J,Nail,1.5 × 20,18,0,18"), (2, "J,Nail,1.5 × 20,18,2,20"))
+  tab = open_sheet(nails(kept: kept))
+  tab.click("Parts list")
+  tab.click("Hardware bag list (CSV)")
+  rows = tab.downloads()[0].text().lines()
+  expect rows.size == 10 and rows[1] == "B,Runner,,8,0,8" and rows[5] == row
 }

@@ -1,7 +1,7 @@
 // A sheet of A4, and the inventory that's printed on the first one.
 import ../drawing/units { Unit }
 import ./diagrams { Assembled }
-import ../rules/sheet { Entry, Sheet }
+import ../rules/sheet { Entry, Sheet, total_spares }
 import ./figures { PartFigure, RealSize, ToolFigure }
 
 pub view Paper(title: Str, number: Int, total: Int, children: view(), ...section) {
@@ -48,11 +48,16 @@ pub view InventoryPage(title: Str, sheet: Sheet, units: Map<Int, Unit>) {
 }
 
 view Contents(heading: Str, entries: [Entry], ...div) {
+  live spares = total_spares(entries)
+
   if not entries.is_empty() {
     <div class="contents" ...>
       <h3>
         {heading} " "
-        <small>{entries.sum(entry => entry.count).with_noun("piece", "pieces")}</small>
+        <small>
+          {entries.sum(entry => entry.count).with_noun("piece", "pieces")}
+          if @spares > 0 { ", +{@spares} spare" }
+        </small>
       </h3>
       <ul>
         for entry in entries {
@@ -66,6 +71,7 @@ view Contents(heading: Str, entries: [Entry], ...div) {
             </div>
             <div class="tally">
               <b class="letter">{entry.letter}</b><b class="count">"{entry.count}×"</b>
+              if entry.spares > 0 { <small class="spares">"+{entry.spares} spare"</small> }
             </div>
             <div class="what">{entry.part.name} " " <small>{entry.part.size()}</small></div>
           </li>

@@ -2,7 +2,7 @@ import test_tabs { css, open_tab }
 import ../helpers as page_helpers { open_sheet }
 import ../drawing/helpers { add_part, carcass_with, doors, drawers, one_step, panel }
 import ../rules/draft { Draft, Page }
-import ../rules/helpers as rules_helpers { screwed_with }
+import ../rules/helpers as rules_helpers { nails, screwed_with }
 import ../rules/parts { Fastener, Panel, Part, Shape }
 import ../rules/steps { Step, Use }
 
@@ -36,6 +36,26 @@ test "the inventory lists every part that's used, with repeats multiplied throug
     == ["Cross screwdriver", "Flat screwdriver", "Hammer", "Second person"]
   expect tab.texts(css(".bag-notes .note")) == ["P is 5 mm longer than R."]
   expect tab.texts(css(".folio")) == ["1 / 4", "2 / 4", "3 / 4", "4 / 4"]
+}
+
+test "spares follow their part's count and the bag's, on the screen and on paper" {
+  tab = open_sheet(nails(kept: 2))
+  tab.set_printing(each(false, true))
+  expect tab.texts(css(".contents h3")) == ["Panels 25 pieces", "Hardware bag 110 pieces, +2 spare"]
+  expect tab.texts(css(".paper li")).filter(line => line.contains("spare"))
+    == ["J 18× +2 spare Nail 1.5 × 20"]
+  expect tab.texts(css("#step-3 .callout li")).has("J Nail 1.5 × 20 18×")
+}
+
+test "the bag's heading adds up the spares, however many are packed" {
+  var draft = nails()
+  for edit part in draft.parts {
+    part = Part { ..part, packed: Int.max_value(), kept: Int.max_value() }
+  }
+
+  // That's nine times the most that can be packed, less the 110 that are used.
+  expect open_sheet(draft).texts(css(".contents h3"))
+    == ["Panels 25 pieces", "Hardware bag 110 pieces, +83010348331692982153 spare"]
 }
 
 test "a repeated step calls out one round's parts, and warns of the screw that it doesn't use" {

@@ -1,4 +1,5 @@
 import ./draft { Draft, Page }
+import ./example { cabinet }
 import ./parts { Fastener, Packed, Panel, PanelSize, Part, Place, Shape }
 import ./steps { Count, Repeat, Step, Use }
 
@@ -11,8 +12,19 @@ pub fn working(id: Int, thing: Int, uses: [Use], repeat: Repeat = 1) -> Step {
   Step { id, works_on: thing, uses, repeat }
 }
 
-pub fn knob(id: Int, packed: Packed = 1) -> Part {
-  Part { id, name: "Knob", shape: :fitting(:knob), packed }
+pub fn knob(id: Int, packed: Packed = 1, kept: Packed = 0) -> Part {
+  Part { id, name: "Knob", shape: :fitting(:knob), packed, kept }
+}
+
+// The example without its wall brackets, and with more nails than the 18 that step 3 uses.
+pub fn nails(packed: Packed = 20, kept: Packed = 0) -> Draft {
+  var draft = cabinet
+  draft.parts.retain(it => it.name != "Wall bracket")
+  for edit it in draft.parts {
+    if it.name == "Nail" { it = Part { ..it, packed, kept } }
+  }
+
+  draft
 }
 
 // Each step uses one each of the fasteners in these positions.

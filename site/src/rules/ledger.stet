@@ -56,13 +56,27 @@ pub fn hardware_bag_csv(printed: Sheet) -> Text {
     done = csv.Writer.write_row.calls.size
     done == 0
       or (bag.get(done - 1) is some(entry)
-        and cells == [entry.letter, entry.part.name, entry.part.size(), "{entry.count}"])
+        and cells == [
+          entry.letter,
+          entry.part.name,
+          entry.part.size(),
+          "{entry.count}",
+          "{entry.spares}",
+          "{entry.count + entry.spares}",
+        ])
   }
 
   var writer = csv.Writer.for_people(',')
-  writer.write_row(["Letter", "Part", "Size (mm)", "Count"])
+  writer.write_row(["Letter", "Part", "Size (mm)", "Count", "Spare", "To pack"])
   for entry in printed.hardware_bag() {
-    writer.write_row([entry.letter, entry.part.name, entry.part.size(), "{entry.count}"])
+    writer.write_row([
+      entry.letter,
+      entry.part.name,
+      entry.part.size(),
+      "{entry.count}",
+      "{entry.spares}",
+      "{entry.count + entry.spares}",
+    ])
   }
 
   // Without this mark, Excel garbles the × in a size.

@@ -198,6 +198,12 @@ test "a sheet from before there were working steps has just ordinary ones" {
   expect Manual.read(saved).draft.steps() == [Step { id: 1, makes: "Box", repeat: 4 }]
 }
 
+test "a sheet from before there were spares has none" {
+  parts_then = `[{"id":1,"name":"Knob","shape":{"fitting":"knob"},"packed":3}]`
+  saved = `{"title":"Old","parts":` + parts_then + `,"pages":[]}`
+  expect Manual.read(saved).draft.parts == [knob(1, packed: 3, kept: 0)]
+}
+
 type Listed = part | page | step | use | tool
 
 test "a sheet that lists anything twice isn't opened" {

@@ -1,4 +1,5 @@
 import json { Json }
+import ./sums
 
 pub type PanelSize = Int where 1 <= it <= 3000, "must be from 1 to 3000 mm"
 pub type Packed = Int where 0 <= it, "can't be negative"
@@ -43,7 +44,8 @@ pub data Fastener { kind: FastenerKind, diameter: Diameter, length: Length }
 pub type Shape = panel(Panel) | fastener(Fastener) | fitting(Fitting)
 
 // `packed` is how many the factory puts in the box, which may not be what the steps use.
-pub data Part { key id: Int, name: Text, shape: Shape, packed: Packed }
+// `kept` is how many of those the writer has chosen to keep as spares.
+pub data Part { key id: Int, name: Text, shape: Shape, packed: Packed, kept: Packed = 0 }
 
 pub Place is Json
 pub FastenerKind is Json
@@ -55,6 +57,15 @@ pub Part is Json
 
 // Everything but the panels goes in the hardware bag.
 pub fn Part.is_hardware(self) -> Bool { @shape is not :panel(_) }
+
+// The spares that it has when the steps use this many. They come first, so it may be fewer than
+// were kept.
+pub fn Part.spares(self, used: Int) -> Packed {
+  claim result == sums.spares_of(self, used)
+
+  if not @is_hardware() or not (0 < used < @packed) { return 0 }
+  min(@kept, @packed - used)
+}
 
 pub fn Part.size(self) -> Text {
   match @shape {

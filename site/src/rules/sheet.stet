@@ -9,12 +9,19 @@ import ./manual { Manual }
 import ./parts { Part }
 import ./steps { Item, Step, Tool, count_made, last_to_handle }
 import ./working { works_in_order }
-import ./sums { are_all_done, made, needed, per_round, rounds, used }
+import ./sums { are_all_done, made, needed, per_round, rounds, spares_of, used }
 
 part proofs/sheet
 
-// A line of the inventory, or of a step's callout.
-pub data Entry { key letter: Text, part: Part, label: Text, count: Int }
+// A line of the inventory, or of a step's callout. Only the inventory's have spares.
+pub data Entry { key letter: Text, part: Part, label: Text, count: Int, spares: Int = 0 }
+
+// There's no limit to what's packed, so the total may not fit in an Int.
+pub fn total_spares(entries: [Entry]) -> i128 {
+  claim result == entries.sum(entry => entry.spares)
+
+  entries.sum(entry => i128(entry.spares))
+}
 
 // A subassembly in a callout. `number` is that of the step that built it, and it looks as the step
 // with the id `as_of` left it.
@@ -75,6 +82,15 @@ pub fn Sheet.of(manual: Manual) -> Sheet {
     every earlier in 0..later {
       appears_before(steps, result.inventory[earlier].part.id, entry.part.id)
     }
+  }
+
+  claim every entry in result.inventory { entry.spares == spares_of(entry.part, entry.count) }
+
+  // The reader is never told of a spare that isn't in the box, or isn't on the packer's list.
+  claim every entry in result.inventory {
+    entry.spares == 0
+      or (entry.count < entry.count + entry.spares <= entry.part.packed
+        and result.hardware_bag().has(entry))
   }
 
   // Each step is printed once, in order, on the page where it was put. They're numbered from 1.
@@ -173,6 +189,7 @@ fn lettered(lines: [Line], draft: Draft) -> List<Entry> {
     entry.part.id == lines[at].part and entry.count == lines[at].count
   }
 
+  claim every entry in result { entry.spares == spares_of(entry.part, entry.count) }
   claim every at, entry in result { entry.letter == letter(at) }
   claim every at, entry in result {
     line_number(entry.letter.bytes) == at + 1 and draft.parts.has(entry.part)
@@ -188,6 +205,7 @@ fn lettered(lines: [Line], draft: Draft) -> List<Entry> {
       part,
       label: part.label(draft.parts),
       count: line.count,
+      spares: part.spares(line.count),
     })
   }
 
@@ -270,7 +288,7 @@ fn callout(step: Step, entries: [Entry]) -> List<Entry> {
 
   entries.filter_map(entry => {
     use = try step.uses.first_where(it => it.item == :part(entry.part.id))
-    some(Entry { ..entry, count: use.count })
+    some(Entry { ..entry, count: use.count, spares: 0 })
   })
 }
 

@@ -1,4 +1,5 @@
 // The sums that the claims are stated in. They're for proofs only, and never run.
+import ./parts { Part }
 import ./steps { Item, Step, Use }
 
 pub spec fn is_builder(step: Step, id: Int) -> Bool {
@@ -47,6 +48,17 @@ pub spec fn left_by(steps: [Step], id: Int, all: [Step]) -> Int {
 
 pub spec fn used(all: [Step], item: Item) -> Int { used_by(all, item, all) }
 pub spec fn left(all: [Step], id: Int) -> Int { left_by(all, id, all) }
+
+// Only a fastener or a fitting that the steps use can have spares. `total` is how many they use.
+pub spec fn may_have_spares(part: Part, total: Int) -> Bool {
+  part.shape is :fastener(_) | :fitting(_) and total > 0
+}
+
+// Those that were kept, as far as the box has them once the steps have had theirs.
+pub spec fn spares_of(part: Part, total: Int) -> Int {
+  if not may_have_spares(part, total) or part.packed <= total { return 0 }
+  if total + part.kept <= part.packed { part.kept } else { part.packed - total }
+}
 
 // No step works on something that's never built, and so has no rounds.
 pub spec fn are_all_done(all: [Step]) -> Bool {

@@ -7,5 +7,5 @@
 
 dialog.confirm p { white-space: pre-line }
 
-.parts-list { width: min(824px, 100vw - 24px); max-width: none }
+.parts-list { width: min(908px, 100vw - 24px); max-width: none }
 .parts-list footer { margin-top: 16px }

@@ -21,7 +21,9 @@
 .tile .name { font-weight: 600; overflow-wrap: anywhere; text-wrap: balance }
 .tile .solid { stroke-width: .4 }
 .tile small { margin-top: auto; padding: 1px 6px; border-radius: 1em; color: var(--faint-ink); font-size: 11px }
-.tile .spare { background: #dcebfb; color: #174a85; font-weight: 700 }
+.tile small + small { margin-top: 0 }
+.tile .spares { background: #dff3e4; color: #17603a; font-weight: 700 }
+.tile .left-over { background: #dcebfb; color: #174a85; font-weight: 700 }
 .tile .short { background: #fde0dc; color: #a3261a; font-weight: 700 }
 .new-part { grid-column: 1 / -1 }
 .part-tile { position: relative }

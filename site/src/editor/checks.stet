@@ -13,7 +13,11 @@ pub view Checks() {
   >
     if work.findings.is_empty() {
       <h2><Icon name={icons.circle_check}/>"Ready to print"</h2>
-      <p>"Every part in the box is used, and nothing is left unattached."</p>
+      if work.printed.inventory.any(entry => entry.spares > 0) {
+        <p>"Every part in the box is used or spare, and nothing is left unattached."</p>
+      } else {
+        <p>"Every part in the box is used, and nothing is left unattached."</p>
+      }
     } else {
       <h2>
         <Icon name={icons.triangle_alert}/>{work.findings.size.with_noun("loose end", "loose ends")}

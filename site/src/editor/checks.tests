@@ -1,6 +1,7 @@
 import test_tabs { css, open_tab }
 import ../drawing/helpers { carcass_with, doors, drawers }
 import ../helpers as page_helpers { open_sheet }
+import ../rules/helpers as rules_helpers { nails }
 import ../rules/steps { Use }
 
 with test_tabs
@@ -34,6 +35,16 @@ test "a shortage is mended by packing more, and a leftover by removing it" {
   tab.double_click("Pack 10")
   tab.click("Remove")
   expect tab.texts(css(".checks h2")) == ["Ready to print"]
+}
+
+test "a sheet that's ready only speaks of spares while it has some" {
+  tab = open_sheet(nails(packed: 19, kept: 1))
+  expect tab.texts(css(".checks p"))
+    == ["Every part in the box is used or spare, and nothing is left unattached."]
+  tab.click("Go to step 3")
+  tab.click("Add Nail 1.5 × 20")
+  expect tab.texts(css(".checks p"))
+    == ["Every part in the box is used, and nothing is left unattached."]
 }
 
 test "a step is blank until it says something" {

@@ -17,7 +17,8 @@ pub view PartsList(on.close) {
     data_table.column("steps", "In steps", sortable: false, width: 104, cell_class: "wrap"),
     data_table.column("packed", "Packed", width: 92),
     data_table.column("used", "Used", width: 80),
-    data_table.column("spare", "Left over", width: 104),
+    data_table.column("spares", "Spare", width: 84),
+    data_table.column("left_over", "Left over", width: 104),
   ]
   live table = data_table.table(
     @accounts,
@@ -47,8 +48,12 @@ pub view PartsList(on.close) {
             {account.name}
           </button>
           "line" => if not account.letter.is_empty() { <b class="letter">{account.letter}</b> }
-          "spare" if account.spare > 0 => <span class="badge warning">{account.spare}</span>
-          "spare" if account.spare < 0 => <span class="badge danger">"{-account.spare} short"</span>
+          "left_over" if account.left_over > 0 => <span class="badge warning">
+            {account.left_over}
+          </span>
+          "left_over" if account.left_over < 0 => <span class="badge danger">
+            "{-account.left_over} short"
+          </span>
           else => "{@table.cell_text(account, field)}"
         }
       }

@@ -11,9 +11,18 @@ test "the list sets what's packed against what's used, and says where" {
   tab.click("Add Dowel 8 × 30")
   tab.click("Parts list")
   rows = tab.texts(css(".parts-list tbody tr:has(button)"))
-  expect rows.size == 18 and rows[0] == "Side A 820 × 420 1 2 2 0"
-  expect rows[5] == "Dowel F 8 × 30 2, 4 8 12 4 short"
-  expect rows[17] == "Wall bracket 2 0 2"
+  expect rows.size == 18 and rows[0] == "Side A 820 × 420 1 2 2 0 0"
+  expect rows[5] == "Dowel F 8 × 30 2, 4 8 12 0 4 short"
+  expect rows[17] == "Wall bracket 2 0 0 2"
+}
+
+test "spares have their own column, and aren't left over" {
+  (packed, counts) = each((20, "20 18 2 0"), (23, "23 18 2 3"))
+  tab = open_sheet(nails(packed: packed, kept: 2))
+  tab.resize(1280, 1600)
+  tab.click("Parts list")
+  expect tab.texts(css(".parts-list th"))[4..] == ["Packed", "Used", "Spare", "Left over"]
+  expect tab.texts(css(".parts-list tbody tr:has(button)"))[8] == "Nail J 1.5 × 20 3 {counts}"
 }
 
 test "the hardware bag's list has what the steps use, and no panels or leftovers" {

@@ -100,18 +100,20 @@ view PartTiles() {
 }
 
 view PartTile(part: Part) {
-  live left = part.packed - (work.printed.entry(part.id)?.count else 0)
+  live spares = work.printed.entry(part.id)?.spares else 0
+  live left = part.packed - (work.printed.entry(part.id)?.count else 0) - @spares
 
   <Tile cargo={:item(:part(part.id))} name={part.label(work.written.parts)}>
     <PartFigure shape={part.shape}/>
     if work.printed.entry(part.id) is some(entry) { <b class="letter">{entry.letter}</b> }
     if @left > 0 {
-      <small class="spare">"{@left} left"</small>
+      <small class="left-over">"{@left} left"</small>
     } else if @left < 0 {
       <small class="short">"{-@left} short"</small>
-    } else {
+    } else if @spares == 0 {
       <small>"none left"</small>
     }
+    if @spares > 0 { <small class="spares">"{@spares} spare"</small> }
   </Tile>
 }
 
@@ -135,6 +137,10 @@ view BuiltTile(block: Block) {
       <Assembled unit={unit}/>
     }
     <b class="from-step">{block.number}</b>
-    if @left > 0 { <small class="spare">"{@left} left"</small> } else { <small>"used up"</small> }
+    if @left > 0 {
+      <small class="left-over">"{@left} left"</small>
+    } else {
+      <small>"used up"</small>
+    }
   </Tile>
 }

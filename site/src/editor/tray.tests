@@ -1,6 +1,7 @@
 import test_tabs { css, open_tab, role }
 import ../drawing/helpers { add_part, carcass_with, doors, one_step, panel }
 import ../helpers as page_helpers { open_sheet }
+import ../rules/helpers as rules_helpers { nails }
 
 with test_tabs
 
@@ -13,6 +14,15 @@ test "a click adds a part to the selected step, and its tile counts down" {
   tab.click("Add Wall bracket")
   expect tab.texts("Add Wall bracket") == ["Wall bracket T 1 short"]
   expect tab.texts(css("#step-6 .callout li")).last() == "T Wall bracket 3×"
+}
+
+test "a tile tells spares from what's left, and gives them up to the steps before it's short" {
+  tab = open_sheet(nails(packed: 21, kept: 2))
+  tab.click("Go to step 3")
+  for words in ["1 left 2 spare", "2 spare", "1 spare", "none left", "1 short"] {
+    expect tab.texts("Add Nail 1.5 × 20") == ["Nail 1.5 × 20 J {words}"]
+    tab.click("Add Nail 1.5 × 20")
+  }
 }
 
 test "a tool that's added twice is listed once" {

@@ -3,33 +3,47 @@
 import ./bench { on_bench }
 import ./parts { Part }
 import ./steps { Step, count_made, count_used }
-import ./sums { is_builder, left, made, used }
+import ./sums { is_builder, left, made, spares_of, used }
 
-// The box has more of this part than the steps use, or fewer.
-pub data Miscount { key part: Int, packed: Int, used: Int }
+// The box has more of this part than the steps use and its spares, or fewer than they use.
+pub data Miscount { key part: Int, packed: Int, used: Int, spares: Int = 0 }
+
+pub spec fn is_miscounted(part: Part, steps: [Step]) -> Bool {
+  total = used(steps, :part(part.id))
+  part.packed != total + spares_of(part, total)
+}
 
 pub fn miscounts(parts: [Part], steps: [Step]) -> List<Miscount> {
   claim every part in parts {
     total = used(steps, :part(part.id))
-    part.packed == total
-      or result.any(it => it.part == part.id and it.packed == part.packed and it.used == total)
+    spares = spares_of(part, total)
+    part.packed == total + spares
+      or result.any(
+        it => it.part == part.id
+          and it.packed == part.packed
+          and it.used == total
+          and it.spares == spares
+      )
   }
 
   claim every found in result {
     found.used == used(steps, :part(found.part))
-      and found.packed != found.used
-      and parts.any(part => part.id == found.part and part.packed == found.packed)
+      and found.packed != found.used + found.spares
+      and parts.any(
+        part => part.id == found.part
+          and part.packed == found.packed
+          and spares_of(part, found.used) == found.spares
+      )
   }
 
-  claim result.size == parts.count(part => part.packed != used(steps, :part(part.id)))
+  claim result.size == parts.count(part => is_miscounted(part, steps))
 
   parts
-    .map(part => Miscount {
-      part: part.id,
-      packed: part.packed,
-      used: count_used(steps, :part(part.id), steps),
+    .map(part => {
+      total = count_used(steps, :part(part.id), steps)
+      Miscount { part: part.id, packed: part.packed, used: total, spares: part.spares(total) }
     })
-    .filter(it => it.packed != it.used)
+    .filter(it => it.packed != it.used + it.spares)
 }
 
 // The step in position `at` is the last to build or work on anything. What it builds or works on is

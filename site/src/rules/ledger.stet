@@ -15,7 +15,8 @@ pub data Account {
   steps: Text,
   packed: Int,
   used: Int,
-  spare: Int,
+  spares: Int,
+  left_over: Int,
 }
 
 pub Account is fields.Fields
@@ -23,17 +24,21 @@ pub Account is fields.Fields
 pub fn Account.of(part: Part, printed: Sheet) -> Account {
   claim result.id == part.id
     and result.packed == part.packed
-    and result.spare == part.packed - result.used
+    and result.left_over == part.packed - result.used - result.spares
   claim if result.line is some(at) {
     printed.inventory.get(at) is some(entry)
       and entry.part.id == part.id
       and entry.letter == result.letter
       and entry.count == result.used
+      and entry.spares == result.spares
   } else {
-    result.used == 0 and every entry in printed.inventory { entry.part.id != part.id }
+    result.used == 0
+      and result.spares == 0
+      and every entry in printed.inventory { entry.part.id != part.id }
   }
 
   used = printed.entry(part.id)?.count else 0
+  spares = printed.entry(part.id)?.spares else 0
   users = printed.blocks().filter(block => block.step.parts().has(part.id))
   Account {
     id: part.id,
@@ -44,7 +49,8 @@ pub fn Account.of(part: Part, printed: Sheet) -> Account {
     steps: users.map(block => "{block.number}").join(", "),
     packed: part.packed,
     used,
-    spare: part.packed - used,
+    spares,
+    left_over: part.packed - used - spares,
   }
 }
 

@@ -1,12 +1,14 @@
 // The findings in words, each with what the writer can do about it.
 import ./draft { Draft, has_nothing_twice }
-import ./findings { Miscount, Omission, Unattached, is_unattached, miscounts, unattached }
+import ./findings {
+  Miscount, Omission, Unattached, is_miscounted, is_unattached, miscounts, unattached,
+}
 import ./manual { Manual }
 import ./parts { Part }
 import ./steps { Step }
-import ./sums { left, used }
+import ./sums { left, spares_of, used }
 
-// `repack` has the part as it would be with just enough packed.
+// `repack` has the part as it would be with just enough packed for the steps and its spares.
 pub type Remedy = repack(Part) | remove(Part) | visit(step: Int)
 
 pub data Finding { text: Text, remedy: Remedy? }
@@ -54,9 +56,13 @@ pub fn report(manual: Manual, omissions: [Omission]) -> List<Finding> {
       + Int(steps.size == 0)
       + undrawn.size
 
-  // A sheet is only called ready if it leaves no part over or short, and nothing unattached.
+  // A sheet is only called ready if it leaves no part short, none over but hardware that's used
+  // and that the writer kept, and nothing unattached.
   claim if result.is_empty() {
-    every part in written.parts { part.packed == used(steps, :part(part.id)) }
+    every part in written.parts {
+      extra = part.packed - used(steps, :part(part.id))
+      extra == 0 or (0 < extra <= part.kept and part.shape is not :panel(_) and extra < part.packed)
+    }
   }
 
   claim if result.is_empty() {
@@ -109,21 +115,24 @@ fn about_part(count: Miscount, draft: Draft) -> Finding {
         and is_miscounted(listed, draft.in_order())
         and count.part == listed.id
         and count.packed == listed.packed
-        and count.used == used(draft.in_order(), :part(listed.id)) {
+        and count.used == used(draft.in_order(), :part(listed.id))
+        and count.spares == spares_of(listed, count.used) {
       names_miscount(result, listed, draft)
     }
   }
 
   part = draft.part(count.part) else panic("it was counted from this draft")
-  problem = if count.packed > count.used { "Left over" } else { "Short" }
-  summary = "{problem}: {(count.packed - count.used).abs()} × {part.label(draft.parts)}."
+  enough = count.used + count.spares
+  problem = if count.packed > enough { "Left over" } else { "Short" }
+  summary = "{problem}: {(count.packed - enough).abs()} × {part.label(draft.parts)}."
   if count.used == 0 {
     return Finding { text: "{summary} No step uses it.", remedy: :remove(part) }
   }
 
+  spare = if count.spares > 0 { ", including {count.spares} spare" } else { "" }
   Finding {
-    text: "{summary} The box has {count.packed}, and the steps use {count.used}.",
-    remedy: :repack(Part { ..part, packed: count.used }),
+    text: "{summary} The box has {count.packed}{spare}, and the steps use {count.used}.",
+    remedy: :repack(Part { ..part, packed: enough, kept: count.spares }),
   }
 }
 
@@ -157,10 +166,6 @@ spec fn is_loose_end(found: Finding, draft: Draft) -> Bool {
     or (steps.size == 0 and found.text == "There are no steps yet." and found.remedy is none)
 }
 
-spec fn is_miscounted(part: Part, steps: [Step]) -> Bool {
-  part.packed != used(steps, :part(part.id))
-}
-
 spec fn is_blank(step: Step) -> Bool {
   step.uses.size == 0 and step.tools.size == 0 and step.text.is_blank() and step.caution.is_blank()
 }
@@ -174,21 +179,28 @@ spec fn names_unattached(found: Finding, id: Int, draft: Draft) -> Bool {
   }
 }
 
-// The remedy leaves the box with just what the steps use.
+// The remedy leaves the box with just what the steps use, and the spares that it had.
 spec fn names_miscount(found: Finding, part: Part, draft: Draft) -> Bool {
   opaque
   total = used(draft.in_order(), :part(part.id))
   label = part.label(draft.parts)
-  counts = "The box has {part.packed}, and the steps use {total}."
+  spares = spares_of(part, total)
+  counts = if spares == 0 {
+    "The box has {part.packed}, and the steps use {total}."
+  } else {
+    "The box has {part.packed}, including {spares} spare, and the steps use {total}."
+  }
+
   match found.remedy {
     some(:remove(gone)) => gone == part
       and total == 0
       and found.text == "Left over: {part.packed} × {label}. No step uses it."
-    some(:repack(mended)) => Part { ..mended, packed: part.packed } == part
-      and mended.packed == total
+    some(:repack(mended)) => Part { ..mended, packed: part.packed, kept: part.kept } == part
+      and mended.packed == total + spares
+      and mended.kept == spares
       and total > 0
       and if part.packed > total {
-        found.text == "Left over: {part.packed - total} × {label}. {counts}"
+        found.text == "Left over: {part.packed - total - spares} × {label}. {counts}"
       } else {
         found.text == "Short: {total - part.packed} × {label}. {counts}"
       }

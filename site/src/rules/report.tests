@@ -1,5 +1,5 @@
 import ./draft { Page }
-import ./helpers { built, knob, part, step }
+import ./helpers { built, knob, nails, part, step }
 
 // The ids aren't the steps' numbers, and the parts all have one name.
 fn muddle() -> Manual {
@@ -52,4 +52,23 @@ test "a part's remedy mends its own loose end, and no other" {
   }
 
   expect report(mended, omissions) == expected
+}
+
+fn words_for(manual: Manual) -> List<Text> { report(manual, []).map(found => found.text) }
+
+test "spares aren't left over, and hide nothing that is, or that's short" {
+  expect [18, 19, 20].all(packed => words_for(Manual.of(nails(packed: packed, kept: 2))) == [])
+  expect words_for(Manual.of(nails(packed: 21, kept: 2)))
+    == ["Left over: 1 × Nail 1.5 × 20. The box has 21, including 2 spare, and the steps use 18."]
+  expect words_for(Manual.of(nails(packed: 17, kept: 2)))
+    == ["Short: 1 × Nail 1.5 × 20. The box has 17, and the steps use 18."]
+  expect words_for(Manual.of(nails(kept: 2)).after(:in_step(3, :take_out(:part(13)))))
+    == ["Left over: 20 × Nail 1.5 × 20. No step uses it."]
+}
+
+test "repacking keeps just the spares that the part has" {
+  (packed, mended) = each((23, nails(packed: 20, kept: 2)), (17, nails(packed: 18, kept: 0)))
+  manual = Manual.of(nails(packed: packed, kept: 2))
+  some(:repack(repacked)) = report(manual, [])[0].remedy else panic("the nails are miscounted")
+  expect manual.after(:save_part(repacked)).draft == mended
 }

@@ -1,4 +1,6 @@
 import test_tabs { BrowserTab, TabStorageArea, css, open_tab }
+import ../helpers as page_helpers { open_sheet }
+import ../rules/helpers { nails }
 
 with test_tabs
 
@@ -14,6 +16,27 @@ test "a saved file opens in another browser" {
   other = open_tab("/", browser: "other")
   open_text(other, tab.downloads()[0].text())
   expect other.texts(css(".bag li"))[0] == "B 10× Runner"
+}
+
+test "a saved file has its spares, and one from before there were any has them left over" {
+  tab = open_sheet(nails(kept: 2))
+  tab.click("Save file")
+  saved = tab.downloads()[0].text()
+  older = saved.replace(`,"kept":0`, "").replace(`,"kept":2`, "")
+  expect not older.contains("kept")
+  (file, line, loose_ends) = each(
+    (saved, "J 18× +2 spare Nail 1.5 × 20", ""),
+    (
+      older,
+      "J 18× Nail 1.5 × 20",
+      "Left over: 2 × Nail 1.5 × 20. The box has 20, and the steps use 18.",
+    ),
+  )
+
+  other = open_tab("/", browser: "other")
+  open_text(other, file)
+  expect other.texts(css(".bag li"))[4] == line
+  expect other.texts(css(".checks li p")).join(" ") == loose_ends
 }
 
 test "a file that breaks the order of assembly isn't opened" {

@@ -88,6 +88,9 @@ view PartForm(original: Part?) {
   var name: Text = original?.name else ""
   var packed: Packed? = original?.packed else 1
   var entries = original.map(part => Entries.of(part.shape)) else Entries {}
+  var keeps_spares = true
+  live saved_spares = original.map(part => work.printed.entry(part.id)?.spares else 0) else 0
+  live spares = if @entries.family == :panel { 0 } else { @saved_spares }
 
   fn save() {
     if original is some(opened) and not may_change(opened) { return }
@@ -96,6 +99,7 @@ view PartForm(original: Part?) {
       name: if @name.is_blank() { @entries.usual_name() } else { @name.trim() },
       shape: @entries.shape() else return,
       packed: @packed else return,
+      kept: if @keeps_spares { @spares } else { 0 },
     }
 
     if work.apply(:save_part(part)) { close() }
@@ -130,6 +134,9 @@ view PartForm(original: Part?) {
       <label>"Name" <input placeholder={@entries.usual_name()} value={edit @name}/></label>
       <label>"Packed in the box" <input required inputmode="numeric" value={edit @packed}/></label>
     </div>
+    if @spares > 0 {
+      <label><input type="checkbox" checked={edit @keeps_spares}/>"Keep {@spares} as spares"</label>
+    }
     <footer>
       if original is some(part) {
         <button type="button" class="ghost danger" on.click={delete(part)}>"Delete part"</button>

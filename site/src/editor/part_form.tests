@@ -1,4 +1,6 @@
 import test_tabs { css, open_tab }
+import ../helpers as page_helpers { open_sheet }
+import ../rules/helpers { nails }
 
 with test_tabs
 
@@ -55,4 +57,67 @@ test "a form that was left open doesn't save over a new part that has taken its 
   other.click("Add Plinth")
   tab.click("Save part")
   expect other.texts(css("#step-1 .callout li")).last() == "D Plinth 1×"
+}
+
+const edit_nail = "Edit Nail 1.5 × 20"
+const spares_box = css(".part-dialog [type=checkbox]")
+
+test "spares are taken back by saving with their box unticked, and not by Cancel" {
+  tab = open_sheet(nails(kept: 2))
+  for button in ["Cancel", "Save part"] {
+    expect tab.texts(css(".checks h2")) == ["Ready to print"] and tab.is_disabled("Undo")
+    tab.click(edit_nail)
+    expect tab.is_checked("Keep 2 as spares") and tab.count(spares_box) == 1
+    tab.click("Keep 2 as spares")
+    tab.click(button)
+  }
+
+  expect tab.texts(css(".checks li p"))
+    == ["Left over: 2 × Nail 1.5 × 20. The box has 20, and the steps use 18."]
+  tab.click(edit_nail)
+  expect tab.count(spares_box) == 0
+}
+
+test "a part that's renamed keeps its spares, after a reload too" {
+  tab = open_sheet(nails(kept: 2))
+  tab.click(edit_nail)
+  tab.type("Name", "Panel pin")
+  tab.click("Save part")
+  for _ in 0..2 {
+    expect tab.texts(css(".bag li"))[4] == "J 18× +2 spare Panel pin 1.5 × 20"
+    expect tab.texts(css(".checks h2")) == ["Ready to print"]
+    tab.reload()
+  }
+}
+
+test "packing more makes no more spares than the form showed" {
+  tab = open_sheet(nails(packed: 19, kept: 2))
+  tab.click(edit_nail)
+  expect tab.is_checked("Keep 1 as spares")
+  tab.type("Packed in the box", "22")
+  tab.click("Save part")
+  expect tab.texts(css(".checks li p"))
+    == ["Left over: 3 × Nail 1.5 × 20. The box has 22, including 1 spare, and the steps use 18."]
+}
+
+test "a part that becomes a panel has its spares left over" {
+  tab = open_sheet(nails(kept: 2))
+  tab.click(edit_nail)
+  tab.click("Panel")
+  expect tab.count(spares_box) == 0
+  tab.click("Save part")
+  expect tab.texts(css(".checks li p"))[0]
+    == "Left over: 2 × Nail. The box has 20, and the steps use 18."
+  expect tab.texts(css(".contents h3")) == ["Panels 43 pieces", "Hardware bag 92 pieces"]
+}
+
+test "a form that was left open doesn't bring back spares that another tab took back" {
+  (tab, other) = (open_sheet(nails(kept: 2)), open_tab("/"))
+  tab.click(edit_nail)
+  other.click(edit_nail)
+  other.click("Keep 2 as spares")
+  other.click("Save part")
+  tab.click("Save part")
+  expect tab.has_text(css(".toasts"), "Not changed. Another tab has changed this part")
+  expect other.texts(css(".bag h3")) == ["Hardware bag 110 pieces"]
 }

@@ -67,4 +67,5 @@
 .checks h2 { display: flex; align-items: center; gap: 8px; margin-bottom: 6px; font-size: 15px }
 .checks ul { display: grid; gap: 8px; margin: 0; padding: 0 }
 .checks li { display: flex; align-items: center; gap: 8px; margin: 0 }
+.checks .remedies { display: grid; gap: 4px }
 .checks p { flex: 1; margin: 0; font-size: 13px; line-height: 1.35; overflow-wrap: anywhere }

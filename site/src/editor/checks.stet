@@ -25,10 +25,12 @@ pub view Checks() {
       <ul>
         for at, finding in work.findings key at {
           <li>
-            <p>{finding.text}</p> if finding.remedy is some(remedy) {
-              // The key keeps the focus from passing to a remedy that takes this one's place.
-              <RemedyButton key={remedy} remedy={remedy}/>
-            }
+            <p>{finding.text}</p>
+            <div class="remedies">
+              // The keys keep the focus from passing to a remedy that takes this one's place.
+              if finding.remedy is some(remedy) { <RemedyButton key={remedy} remedy={remedy}/> }
+              if finding.other_remedy is some(other) { <RemedyButton key={other} remedy={other}/> }
+            </div>
           </li>
         }
       </ul>
@@ -42,6 +44,7 @@ view RemedyButton(remedy: Remedy) {
   <button class="small" on.click={if event.click_count <= 1 { carry_out(remedy) }}>
     match remedy {
       :repack(part) => "Pack {part.packed}"
+      :keep_spares(_) => "Keep as spares"
       :remove(_) => "Remove"
       :visit(_) => "Show"
     }
@@ -50,7 +53,7 @@ view RemedyButton(remedy: Remedy) {
 
 fn carry_out(remedy: Remedy) {
   match remedy {
-    :repack(part) => work.apply(:save_part(part))
+    :repack(part) | :keep_spares(part) => work.apply(:save_part(part))
     :remove(part) => work.apply(:remove_part(part.id))
     :visit(step) => commands.go_to_step(step)
   }

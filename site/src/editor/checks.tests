@@ -1,6 +1,8 @@
 import test_tabs { css, open_tab }
 import ../drawing/helpers { carcass_with, doors, drawers }
 import ../helpers as page_helpers { open_sheet }
+import ../rules/draft { Draft }
+import ../rules/example { cabinet }
 import ../rules/helpers as rules_helpers { nails }
 import ../rules/steps { Use }
 
@@ -103,4 +105,70 @@ test "doors that were made ready together are fitted by the step that hangs them
   _ = draft.pages[1].steps[0].uses.remove(0)
   draft.pages[2].steps[0].uses = [Use { item: :built(1) }, Use { item: :built(2) }]
   expect open_sheet(draft).texts(css(".checks li p")) == ["Not drawn: 1 × Door, in step 3."]
+}
+
+test "leftover nails are kept as spares in one edit, and then Print asks nothing" {
+  tab = open_sheet(nails())
+  expect tab.texts(css(".checks li button")) == ["Pack 18", "Keep as spares"]
+  tab.click("Keep as spares")
+  expect tab.texts(css(".checks :is(h2, p)"))
+    == ["Ready to print", "Every part in the box is used or spare, and nothing is left unattached."]
+  tab.click("Undo")
+  expect tab.texts(css(".checks li p"))
+    == ["Left over: 2 × Nail 1.5 × 20. The box has 20, and the steps use 18."]
+  expect tab.texts(css(".bag h3")) == ["Hardware bag 110 pieces"] and tab.is_disabled("Undo")
+  tab.click("Redo")
+  expect tab.texts(css(".bag h3")) == ["Hardware bag 110 pieces, +2 spare"]
+  tab.click("Print")
+  expect tab.count(css("dialog")) == 0
+}
+
+const dowels = "Left over: 1 × Dowel 8 × 30. The box has 9, and the steps use 8."
+
+fn nails_and_dowels() -> Draft {
+  var draft = nails()
+  draft.parts[10].packed = 9
+  draft
+}
+
+test "each part's spares are kept by themselves, and the bag's heading adds them up" {
+  tab = open_sheet(nails_and_dowels())
+  tab.click(css(".checks li:nth-child(2) button", text: "Keep as spares"))
+  tab.click("Print")
+  expect tab.texts(css("dialog.confirm p")) == [dowels]
+  tab.click("Keep editing")
+  tab.click("Keep as spares")
+  expect tab.texts(css(".bag li")).filter(line => line.contains("spare"))
+    == ["F 8× +1 spare Dowel 8 × 30", "J 18× +2 spare Nail 1.5 × 20"]
+  expect tab.texts(css(".bag h3")) == ["Hardware bag 110 pieces, +3 spare"]
+}
+
+test "a double press on Keep as spares doesn't keep the next loose end's too" {
+  tab = open_sheet(nails_and_dowels())
+  button = css(".checks li:nth-child(1) button", text: "Keep as spares")
+  if each(true, false) {
+    tab.double_click(button)
+  } else {
+    tab.press_in(button, "enter")
+    tab.press("enter")
+  }
+
+  expect tab.texts(css(".bag h3")) == ["Hardware bag 110 pieces, +1 spare"]
+}
+
+test "a panel, a shortage and a part that no step uses can't be kept as spares" {
+  var draft = cabinet
+  draft.parts[2].packed = 2
+  draft.parts[16].packed = 6
+  tab = open_sheet(draft)
+  expect tab.texts(css(".checks li")) == [
+    "Left over: 1 × Top. The box has 2, and the steps use 1. Pack 1",
+    "Short: 2 × Knob. The box has 6, and the steps use 8. Pack 8",
+    "Left over: 2 × Wall bracket. No step uses it. Remove",
+  ]
+  tab.click("Edit Knob")
+  tab.type("Packed in the box", "9")
+  tab.click("Save part")
+  expect tab.texts(css(".checks li"))[1]
+    == "Left over: 1 × Knob. The box has 9, and the steps use 8. Pack 8 Keep as spares"
 }

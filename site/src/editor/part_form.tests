@@ -74,6 +74,7 @@ test "spares are taken back by saving with their box unticked, and not by Cancel
 
   expect tab.texts(css(".checks li p"))
     == ["Left over: 2 × Nail 1.5 × 20. The box has 20, and the steps use 18."]
+  expect tab.texts(css(".checks li button")) == ["Pack 18", "Keep as spares"]
   tab.click(edit_nail)
   expect tab.count(spares_box) == 0
 }

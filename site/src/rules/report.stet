@@ -6,12 +6,13 @@ import ./findings {
 import ./manual { Manual }
 import ./parts { Part }
 import ./steps { Step }
-import ./sums { left, spares_of, used }
+import ./sums { left, may_have_spares, spares_of, used }
 
-// `repack` has the part as it would be with just enough packed for the steps and its spares.
-pub type Remedy = repack(Part) | remove(Part) | visit(step: Int)
+// `repack` has the part as it would be with just enough packed for the steps and its spares, and
+// `keep_spares` as it would be with all that the steps leave kept.
+pub type Remedy = repack(Part) | keep_spares(Part) | remove(Part) | visit(step: Int)
 
-pub data Finding { text: Text, remedy: Remedy? }
+pub data Finding { text: Text, remedy: Remedy?, other_remedy: Remedy? = none }
 
 // `omissions` are what the manual's pictures leave out, in the order of its steps.
 pub fn report(manual: Manual, omissions: [Omission]) -> List<Finding> {
@@ -133,6 +134,11 @@ fn about_part(count: Miscount, draft: Draft) -> Finding {
   Finding {
     text: "{summary} The box has {count.packed}{spare}, and the steps use {count.used}.",
     remedy: :repack(Part { ..part, packed: enough, kept: count.spares }),
+    other_remedy: if part.is_hardware() and count.packed > enough {
+      Remedy.keep_spares(Part { ..part, kept: count.packed - count.used })
+    } else {
+      none
+    },
   }
 }
 
@@ -163,16 +169,20 @@ spec fn is_loose_end(found: Finding, draft: Draft) -> Bool {
       is_miscounted(part, steps) and names_miscount(found, part, draft)
     })
     or (any at, step in steps { is_blank(step) and names_blank(found, step, at + 1) })
-    or (steps.size == 0 and found.text == "There are no steps yet." and found.remedy is none)
+    or (steps.size == 0 and found == Finding { text: "There are no steps yet.", remedy: none })
 }
 
 spec fn is_blank(step: Step) -> Bool {
   step.uses.size == 0 and step.tools.size == 0 and step.text.is_blank() and step.caution.is_blank()
 }
 
+spec fn only_visits(found: Finding, step: Int) -> Bool {
+  found.remedy == :visit(step) and found.other_remedy is none
+}
+
 spec fn names_unattached(found: Finding, id: Int, draft: Draft) -> Bool {
   opaque
-  found.remedy == :visit(id) and any at, step in draft.in_order() {
+  only_visits(found, id) and any at, step in draft.in_order() {
     step.id == id
       and found.text
         == "Unattached: {left(draft.in_order(), id)} × {draft.name_of(id)}, from step {at + 1}."
@@ -191,7 +201,7 @@ spec fn names_miscount(found: Finding, part: Part, draft: Draft) -> Bool {
     "The box has {part.packed}, including {spares} spare, and the steps use {total}."
   }
 
-  match found.remedy {
+  offers_spares_rightly(found.other_remedy, part, total) and match found.remedy {
     some(:remove(gone)) => gone == part
       and total == 0
       and found.text == "Left over: {part.packed} × {label}. No step uses it."
@@ -208,14 +218,22 @@ spec fn names_miscount(found: Finding, part: Part, draft: Draft) -> Bool {
   }
 }
 
+// It's offered just for leftovers that may be spares. It keeps them all, and changes nothing else.
+spec fn offers_spares_rightly(offer: Remedy?, part: Part, total: Int) -> Bool {
+  if not may_have_spares(part, total) or part.packed <= total { return offer is none }
+  offer is some(:keep_spares(mended))
+    and Part { ..mended, kept: part.kept } == part
+    and mended.kept == part.packed - total
+}
+
 spec fn names_blank(found: Finding, step: Step, number: Int) -> Bool {
   opaque
-  found.remedy == :visit(step.id) and found.text == "Step {number} is blank."
+  only_visits(found, step.id) and found.text == "Step {number} is blank."
 }
 
 spec fn names_undrawn(found: Finding, omission: Omission, draft: Draft) -> Bool {
   opaque
-  found.remedy == :visit(omission.step) and any at, step in draft.in_order() {
+  only_visits(found, omission.step) and any at, step in draft.in_order() {
     step.id == omission.step
       and found.text == "Not drawn: {omission.count} × {omission.name}, in step {at + 1}."
   }

@@ -72,3 +72,9 @@ test "repacking keeps just the spares that the part has" {
   some(:repack(repacked)) = report(manual, [])[0].remedy else panic("the nails are miscounted")
   expect manual.after(:save_part(repacked)).draft == mended
 }
+
+test "what's left over besides the spares is added to them" {
+  manual = Manual.of(nails(packed: 23, kept: 2))
+  some(:keep_spares(kept)) = report(manual, [])[0].other_remedy else panic("nails may be spares")
+  expect manual.after(:save_part(kept)).draft == nails(packed: 23, kept: 5)
+}

@@ -89,8 +89,7 @@ view PartForm(original: Part?) {
   var packed: Packed? = original?.packed else 1
   var entries = original.map(part => Entries.of(part.shape)) else Entries {}
   var keeps_spares = true
-  live saved_spares = original.map(part => work.printed.entry(part.id)?.spares else 0) else 0
-  live spares = if @entries.family == :panel { 0 } else { @saved_spares }
+  live spares = original.map(part => work.printed.entry(part.id)?.spares else 0) else 0
 
   fn save() {
     if original is some(opened) and not may_change(opened) { return }
@@ -102,7 +101,9 @@ view PartForm(original: Part?) {
       kept: if @keeps_spares { @spares } else { 0 },
     }
 
-    if work.apply(:save_part(part)) { close() }
+    // Spares that the box no longer has aren't remembered.
+    used = work.printed.entry(part.id)?.count else 0
+    if work.apply(:save_part(Part { ..part, kept: part.spares(used) })) { close() }
   }
 
   <form on.submit={save()}>
@@ -134,7 +135,7 @@ view PartForm(original: Part?) {
       <label>"Name" <input placeholder={@entries.usual_name()} value={edit @name}/></label>
       <label>"Packed in the box" <input required inputmode="numeric" value={edit @packed}/></label>
     </div>
-    if @spares > 0 {
+    if @spares > 0 and @entries.family != :panel {
       <label><input type="checkbox" checked={edit @keeps_spares}/>"Keep {@spares} as spares"</label>
     }
     <footer>

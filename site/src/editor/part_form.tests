@@ -101,6 +101,17 @@ test "packing more makes no more spares than the form showed" {
     == ["Left over: 3 × Nail 1.5 × 20. The box has 22, including 1 spare, and the steps use 18."]
 }
 
+test "packing fewer gives up the spares for good" {
+  tab = open_sheet(nails(kept: 2))
+  tab.click(edit_nail)
+  tab.type("Packed in the box", "18")
+  tab.click("Save part")
+  tab.click("Go to step 3")
+  tab.click("Count of Nail 1.5 × 20: one less")
+  expect tab.texts(css(".checks li p"))
+    == ["Left over: 1 × Nail 1.5 × 20. The box has 18, and the steps use 17."]
+}
+
 test "a part that becomes a panel has its spares left over" {
   tab = open_sheet(nails(kept: 2))
   tab.click(edit_nail)

@@ -110,7 +110,9 @@ test "doors that were made ready together are fitted by the step that hangs them
 test "leftover nails are kept as spares in one edit, and then Print asks nothing" {
   tab = open_sheet(nails())
   expect tab.texts(css(".checks li button")) == ["Pack 18", "Keep as spares"]
+  steps = tab.texts(css(".step"))
   tab.click("Keep as spares")
+  expect steps.size == 6 and tab.texts(css(".step")) == steps
   expect tab.texts(css(".checks :is(h2, p)"))
     == ["Ready to print", "Every part in the box is used or spare, and nothing is left unattached."]
   tab.click("Undo")

@@ -53,3 +53,20 @@ test "the packer is told to pack the spares, and not what's only left over" {
   rows = tab.downloads()[0].text().lines()
   expect rows.size == 10 and rows[1] == "B,Runner,,8,0,8" and rows[5] == row
 }
+
+test "the reader and the packer are told of the same spares when a step's count changes" {
+  (count, line, row) = each(
+    ("15", "J 15× +2 spare Nail 1.5 × 20", "J,Nail,1.5 × 20,15,2,17"),
+    ("19", "J 19× +1 spare Nail 1.5 × 20", "J,Nail,1.5 × 20,19,1,20"),
+    ("21", "J 21× Nail 1.5 × 20", "J,Nail,1.5 × 20,21,0,21"),
+  )
+
+  tab = open_sheet(nails(kept: 2))
+  tab.click("Go to step 3")
+  tab.type("Count of Nail 1.5 × 20", count)
+  tab.press("enter")
+  expect tab.texts(css(".bag li"))[4] == line
+  tab.click("Parts list")
+  tab.click("Hardware bag list (CSV)")
+  expect tab.downloads()[0].text().lines()[5] == row
+}

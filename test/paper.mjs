@@ -65,6 +65,15 @@ test("the foot has its title by the time that the page's own Print opens the dia
 // A line that wraps loses its last space.
 const unspaced = text => text.replaceAll(" ", "")
 
+test("spares are printed with the inventory, and need no report in front", async () => {
+  const draft = draftOf("Cabinet", [[[{ name: "Knob", shape: { fitting: "knob" }, count: 4 }]]])
+  Object.assign(draft.parts[0], { packed: 6, kept: 2 })
+  await printer.open(draft)
+  const sheets = await printed()
+  const told = sheets.map(sheet => unspaced(sheet.body).match(/(4×|4pieces,)?\+\d+spare/g))
+  assert.deepEqual(told, [["4pieces,+2spare", "4×+2spare"], null])
+})
+
 // A sheet has this much room between its top margin and its foot.
 const room = 270.4
 

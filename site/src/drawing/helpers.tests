@@ -30,12 +30,41 @@ pub fn carcass_with(fits: [Fit]) -> Draft {
   Draft { title: "Cabinet", parts, pages: steps.map(step => Page { id: step.id, steps: [step] }) }
 }
 
-// Packs a new part, and has the last step use it.
+// Packs a new part, and has the last step use `count` of it in each round.
 pub fn add_part(edit draft: Draft, count: Count, name: Str, shape: Shape) {
-  id = draft.parts.size + 1
-  draft.parts.push(Part { id, name, shape, packed: count })
+  (id, all) = (draft.parts.size + 1, draft.steps())
+  draft.parts.push(Part { id, name, shape, packed: count * all[all.size - 1].rounds(all) })
+  add_use(edit draft, Use { item: :part(id), count })
+}
+
+pub fn add_panel(edit draft: Draft, count: Count, place: Place, length: Int, width: Int) {
+  add_part(edit draft, count, place.label, panel(place, length, width))
+}
+
+// Has the last step use what an earlier one built.
+pub fn add_built(edit draft: Draft, count: Count, step: Int) {
+  add_use(edit draft, Use { item: :built(step), count })
+}
+
+fn add_use(edit draft: Draft, use: Use) {
   edit last = draft.step(draft.steps().size) else panic("steps are numbered by their ids")
-  last.uses.push(Use { item: :part(id), count })
+  last.uses.push(use)
+}
+
+// Adds an empty step to the last page.
+pub fn add_step(edit draft: Draft, works_on: Int? = none, repeat: Repeat = 1, makes: Str = "") {
+  id = draft.steps().size + 1
+  draft.pages[draft.pages.size - 1].steps.push(Step { id, works_on, repeat, makes })
+}
+
+// Its one step builds a carcass that's 400 deep and has no back.
+pub fn open_carcass(width: Int, height: Int, repeat: Repeat = 1) -> Draft {
+  var draft = one_step()
+  draft.pages[0].steps[0] = Step { id: 1, makes: "Cupboard", repeat }
+  add_panel(edit draft, 2, :side, height, 400)
+  add_panel(edit draft, 1, :bottom, width - 36, 400)
+  add_panel(edit draft, 1, :top, width, 400)
+  draft
 }
 
 pub fn one_step() -> Draft {

@@ -1,6 +1,8 @@
-import test_tabs { BrowserTab, css, role }
+import test_tabs { BrowserTab, css, open_tab, role }
 import ../helpers as page_helpers { open_sheet }
-import ../rules/helpers { board, cupboard, part, shelving, step, working }
+import ../drawing/helpers as drawing_helpers { add_built, add_panel, add_step, open_carcass }
+import ../rules/draft { Draft }
+import ../rules/helpers { board, cupboard, nails, part, shelving, step, working }
 
 with test_tabs
 
@@ -58,4 +60,78 @@ test "a lone panel that's worked on is pulled out like the rest, with its own nu
   var draft = shelving()
   draft.pages[0].steps = [step(7, [part(1, 1)]), working(2, 7, [part(3, 1)])]
   expect open_sheet(draft).texts(css("#step-2 .balloon")).sorted() == ["1", "B"]
+}
+
+// The drawings take this for one cupboard with three bays.
+fn two_under_a_worktop() -> Draft {
+  var draft = open_carcass(600, 720, repeat: 2)
+  add_step(edit draft, makes: "Counter")
+  add_built(edit draft, 2, 1)
+  add_panel(edit draft, 1, :top, 1200, 420)
+  draft.pages[0].steps[1].text = "Lay the worktop on both."
+  draft
+}
+
+fn toggle_picture(tab: BrowserTab, number: Int) {
+  tab.click("Go to step {number}")
+  tab.click("Show the picture")
+}
+
+// How many panels there are in step 1, in step 2's callout, in step 2 and on the cover.
+fn counter_pictures(tab: BrowserTab) -> List<Int> {
+  ["#step-1 .diagram", "#step-2 .callout", "#step-2 .diagram", ".cover"].map(it => solids(tab, it))
+}
+
+test "a wrong picture can be left out of its step and the cover, and all the words stay" {
+  tab = open_sheet(two_under_a_worktop())
+  expect counter_pictures(tab) == [4, 4, 9, 9]
+  toggle_picture(tab, 2)
+  expect not tab.is_checked("Show the picture")
+  expect tab.texts(css(".checks h2")) == ["Ready to print"]
+  tab.set_printing(each(false, true))
+  expect counter_pictures(tab) == [4, 4, 0, 0]
+  expect tab.texts(css("#step-2 :is(.step-head, .callout li, .makes)"))
+    == ["2 Lay the worktop on both.", "1 Cupboard 2×", "D Top 1200 × 420 1×", "Finished: Counter"]
+}
+
+test "leaving a picture out is one edit to undo, and lasts through a reload and a file" {
+  tab = open_sheet(two_under_a_worktop())
+  toggle_picture(tab, 2)
+  tab.click("Undo")
+  expect counter_pictures(tab) == [4, 4, 9, 9]
+  expect tab.is_checked("Show the picture") and tab.is_disabled("Undo")
+  tab.click("Redo")
+  tab.reload()
+  expect counter_pictures(tab) == [4, 4, 0, 0]
+
+  tab.click("Save file")
+  other = open_tab("/", browser: "other")
+  other.add_file("sheet.json", "application/json", tab.downloads()[0].body)
+  other.type("Open", "sheet.json")
+  expect counter_pictures(other) == [4, 4, 0, 0]
+  toggle_picture(other, 2)
+  expect counter_pictures(other) == [4, 4, 9, 9]
+}
+
+// What has to stay when the example's step 4 loses its picture.
+fn rest_of_the_example(tab: BrowserTab) -> List<Text> {
+  tab.click("Parts list")
+  tab.click("Hardware bag list (CSV)")
+  tab.click("Close")
+  pictures = ["#step-5 .diagram", "#step-6 .diagram", ".cover"]
+  pictures.map(
+    it => "{solids(tab, it)} {tab.attribute(css("{it} [viewBox]:has(> .solid)"), "viewBox") else ""}"
+  )
+    + tab.texts(css(".contents li"))
+    + [tab.downloads()[tab.downloads().size - 1].text()]
+}
+
+test "a later callout names a thing whose picture is left out, and later pictures stay" {
+  tab = open_sheet(nails(packed: 18))
+  before = rest_of_the_example(tab)
+  toggle_picture(tab, 4)
+  expect solids(tab, "#step-4 .diagram") == 0 and solids(tab, "#step-5 .callout") == 0
+  expect tab.texts(css("#step-4 .makes")) == ["Makes 4 × Drawer box"]
+  expect tab.texts(css("#step-5 .callout li"))[0] == "4 Drawer box 1×"
+  expect rest_of_the_example(tab) == before
 }

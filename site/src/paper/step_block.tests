@@ -135,3 +135,63 @@ test "a later callout names a thing whose picture is left out, and later picture
   expect tab.texts(css("#step-5 .callout li"))[0] == "4 Drawer box 1×"
   expect rest_of_the_example(tab) == before
 }
+
+// After the cupboard's three steps, step 4 gives it a worktop, step 5 a shelf, and step 6 is words.
+fn sideboard() -> Draft {
+  var draft = cupboard()
+  add_step(edit draft, makes: "Sideboard")
+  add_built(edit draft, 1, 1)
+  add_panel(edit draft, 1, :top, 840, 420)
+  add_step(edit draft, works_on: 4)
+  add_panel(edit draft, 1, :shelf, 764, 380)
+  add_step(edit draft)
+  draft.pages[0].steps[5].text = "Stand it up."
+  draft
+}
+
+// Every picture of its subassemblies that's printed, each with the step that it shows the end of.
+const sideboard_pictures: List<(Text, Int)> = [
+  ("#step-1 .diagram", 1),
+  ("#step-2 .diagram", 2),
+  ("#step-3 .worked-on", 1),
+  ("#step-3 .callout li", 2),
+  ("#step-3 .diagram", 3),
+  ("#step-4 .callout li", 3),
+  ("#step-4 .diagram", 4),
+  ("#step-5 .worked-on", 4),
+  ("#step-5 .diagram", 5),
+  (".cover", 5),
+]
+
+fn all_words(tab: BrowserTab) -> List<Text> {
+  tab.texts(css(".checks h2, .contents li, .step-head, .worked-on, .callout li, .makes"))
+}
+
+type Drawn = Int where 1 <= it <= 5
+type Clicks = List<Drawn> where 1 <= it.size <= 6
+
+test "whichever boxes are unticked, just those steps' pictures go, wherever they were" (
+  clicks: Clicks,
+) {
+  set_time_limit(120s)
+  tab = open_sheet(sideboard())
+  (words, before) = (all_words(tab), sideboard_pictures.map(it => solids(tab, it.0)))
+  expect not before.has(0)
+
+  for number in clicks { toggle_picture(tab, number) }
+  shown = [1, 2, 3, 4, 5].filter(number => clicks.count(it => it == number) % 2 == 0)
+  for number in 1..=5 {
+    expect (solids(tab, "#stop-{number}") > 0) == shown.has(number)
+  }
+
+  expect all_words(tab) == words
+
+  tab.set_printing(true)
+  after = sideboard_pictures.map(it => solids(tab, it.0))
+  for at, (_, number) in sideboard_pictures {
+    expect after[at] == if shown.has(number) { before[at] } else { 0 }
+  }
+
+  // A picture that's added anywhere else on the paper would show up here.
+  expect solids(tab, ".paper") == after.sum()
+}

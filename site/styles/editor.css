@@ -56,7 +56,8 @@
 .paper .steps { display: flex; flex: 1; flex-direction: column; gap: 0 }
 .paper .steps > li { position: relative; display: flex; align-items: stretch; margin: 0; padding: 0; border: 0; background: none; color: inherit; break-inside: avoid }
 .paper .steps > li.lifted { background: #fff }
-.paper .steps > li:has(.exploded) { flex: 1 1 0 }
+/* A step whose picture is left out keeps its share of the page, so the others stay as they were. */
+.paper .steps > li:has(.exploded), .paper .steps > li:not(:only-child):has(.left-out) { flex: 1 1 0 }
 .paper .steps > li:only-child:has(.exploded) { flex: none; min-height: 34em }
 .empty-page { position: absolute; inset: 3em; display: grid; place-content: start center; justify-items: center; gap: 12px; padding-top: 8em; border: 2px dashed var(--rule); border-radius: 1em; color: var(--faint-ink); font-size: 14px }
 #new-page { height: 72px; border: 2px dashed var(--input) }

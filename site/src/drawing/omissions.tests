@@ -2,11 +2,12 @@ import ../rules/example { cabinet }
 import ../rules/helpers as rules_helpers { built, part, step, working }
 import ../rules/manual { Manual }
 import ../rules/report { report }
+import ../rules/sheet { Sheet }
 import ../rules/steps { Repeat, Use }
 import ./helpers { Fit, carcass_with, doors, drawers }
 import ./layout { lay_out }
 import ./picture { exploded }
-import ./units { units_of }
+import ./units { units_of, without }
 
 fn notes(draft: Draft) -> List<Text> {
   units = units_of(draft)
@@ -109,4 +110,28 @@ test "doors that working steps put together are fitted by the step that uses the
   units = units_of(draft)
   found = report(Manual.of(draft), omissions_in(draft, units, shown_in(units)))
   expect found.map(finding => finding.text) == ["Not drawn: 1 × Door, in step 4."]
+}
+
+test "leaving out pictures changes no count, letter or loose end, and no other picture" (
+  drawn: Fits,
+  left_out: List<Few>,
+) {
+  fits = drawn.map(((is_drawer, count, width, height)) => Fit { is_drawer, count, width, height })
+  was = Manual.of(carcass_with(fits))
+  var now = copy was
+  for id in left_out {
+    if id <= was.draft.steps().size { now = now.after(:in_step(id, :shows_picture(false))) }
+  }
+
+  expect Sheet.of(now).inventory == Sheet.of(was).inventory
+  expect loose_ends(now) == loose_ends(was)
+  pictured = without(units_of(now.draft), left_out.map(id => Int(id)))
+  for id, unit in units_of(was.draft) {
+    expect pictured.get(id) == if left_out.any(it => it == id) { none } else { some(unit) }
+  }
+}
+
+fn loose_ends(manual: Manual) -> List<Text> {
+  units = units_of(manual.draft)
+  report(manual, omissions_in(manual.draft, units, shown_in(units))).map(finding => finding.text)
 }

@@ -56,6 +56,13 @@ pub fn units_of(draft: Draft) -> Map<Int, Unit> {
   units
 }
 
+// The units of all but some steps.
+pub fn without(units: Map<Int, Unit>, steps: [Int]) -> Map<Int, Unit> {
+  var rest = copy units
+  rest.retain((id, _) => not steps.has(id))
+  rest
+}
+
 fn shape_of(id: Int, draft: Draft) -> Shape {
   (draft.part(id) else panic("a manual knows its parts")).shape
 }

@@ -10,6 +10,9 @@ import ./stepper { Stepper }
 import ./work
 
 pub view Inspector(block: Block) {
+  // Hardware is only drawn on a panel, so a step with none has no picture.
+  live has_picture = work.models.get(block.step.id) is some(unit) and not unit.boards.is_empty()
+
   fn change(made: StepChange) { work.apply(:in_step(block.step.id, made)) }
 
   fn set_repeat(times: Int) {
@@ -90,6 +93,16 @@ pub view Inspector(block: Block) {
         on.input={change(:caution(value))}
       ></textarea>
     </label>
+    if @has_picture {
+      <label>
+        <input
+          type="checkbox"
+          checked={block.step.shows_picture}
+          on.change={change(:shows_picture(checked))}
+        />
+        "Show the picture"
+      </label>
+    }
   </section>
 }
 

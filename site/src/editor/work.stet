@@ -4,7 +4,7 @@ import extra/undo
 import widgets/toasts
 import ../rules/report { report }
 import ../drawing/omissions { omission_notes, omissions_in, shown_in }
-import ../drawing/units { units_of }
+import ../drawing/units { units_of, without }
 import ../rules/changes { Change }
 import ../rules/draft { Draft }
 import ../rules/example { cabinet }
@@ -32,6 +32,11 @@ pub live written = @current.draft
 pub live printed = Sheet.of(@current)
 pub live models = units_of(@written)
 live shown = shown_in(@models)  // Typing leaves the models as they are, so it skips this.
+
+// The pages draw only these, so a picture that's left out is gone from every place at once.
+pub live pictured = without(@models, @left_out)
+live left_out = @written.steps().filter(step => not step.shows_picture).map(step => step.id)
+
 pub live omissions = omissions_in(@written, @models, @shown)
 pub live undrawn = omission_notes(@omissions, @written)
 pub live findings = report(@current, @omissions)

@@ -6,9 +6,10 @@ import ../rules/comparisons { Comparison }
 import ../rules/sheet { Block, Piece }
 import ./figures { PartFigure, RealSize, ToolFigure }
 
+// `units` has none for a step whose picture is left out.
 // `undrawn` tells the writer what the picture leaves out, and shows only on the screen.
 pub view StepBlock(block: Block, units: Map<Int, Unit>, undrawn: Str) {
-  live has_picture = block.step.subject() is not none
+  live has_subject = block.step.subject() is not none
 
   <div class="step" id="step-{block.number}">
     <div class="step-head">
@@ -20,14 +21,18 @@ pub view StepBlock(block: Block, units: Map<Int, Unit>, undrawn: Str) {
     </div>
     <div class="step-body">
       <div class="step-notes">
-        if @has_picture or not block.step.tools.is_empty() {
+        if @has_subject or not block.step.tools.is_empty() {
           <Callout block={block} units={units}/>
         }
         if not block.comparison.notes.is_empty() { <Lookalikes comparison={block.comparison}/> }
       </div>
-      if @has_picture and units.get(block.step.id) is some(unit) {
+      if @has_subject {
         <div class="diagram">
-          <Exploded unit={unit} block={block}/>
+          if units.get(block.step.id) is some(unit) {
+            <Exploded unit={unit} block={block}/>
+          } else {
+            <div class="easel left-out"></div>
+          }
           if not undrawn.is_empty() { <p class="undrawn">{undrawn}</p> }
           if block.finishes or block.step.builds() {
             <p class="makes">

@@ -1,6 +1,8 @@
 import test_tabs { BrowserTab, css, open_tab, role }
 import ../helpers as page_helpers { open_sheet }
-import ../drawing/helpers as drawing_helpers { add_built, add_panel, add_step, open_carcass }
+import ../drawing/helpers as drawing_helpers {
+  add_built, add_panel, add_step, carcass_with, doors, open_carcass,
+}
 import ../rules/draft { Draft }
 import ../rules/helpers { board, cupboard, nails, part, shelving, step, working }
 
@@ -167,31 +169,65 @@ fn all_words(tab: BrowserTab) -> List<Text> {
   tab.texts(css(".checks h2, .contents li, .step-head, .worked-on, .callout li, .makes"))
 }
 
-type Drawn = Int where 1 <= it <= 5
-type Clicks = List<Drawn> where 1 <= it.size <= 6
+// Changing one box at a time in this order goes through all 32 choices of five boxes.
+fn clicks_through(boxes: Int) -> List<Int> {
+  if boxes == 0 {
+    []
+  } else {
+    clicks_through(boxes - 1) + [boxes] + clicks_through(boxes - 1)
+  }
+}
 
-test "whichever boxes are unticked, just those steps' pictures go, wherever they were" (
-  clicks: Clicks,
-) {
-  set_time_limit(120s)
+test "whichever boxes are unticked, just those steps' pictures go, wherever they were" {
+  set_time_limit(300s)
   tab = open_sheet(sideboard())
   (words, before) = (all_words(tab), sideboard_pictures.map(it => solids(tab, it.0)))
   expect not before.has(0)
 
-  for number in clicks { toggle_picture(tab, number) }
-  shown = [1, 2, 3, 4, 5].filter(number => clicks.count(it => it == number) % 2 == 0)
-  for number in 1..=5 {
-    expect (solids(tab, "#stop-{number}") > 0) == shown.has(number)
+  var is_shown = List.filled(6, true)
+  for clicked in clicks_through(5) {
+    toggle_picture(tab, clicked)
+    is_shown[clicked] = not is_shown[clicked]
+    for number in 1..=5 {
+      expect (solids(tab, "#stop-{number}") > 0) == is_shown[number]
+    }
+
+    expect all_words(tab) == words
+
+    tab.set_printing(true)
+    after = sideboard_pictures.map(it => solids(tab, it.0))
+    for at, (_, number) in sideboard_pictures {
+      expect after[at] == if is_shown[number] { before[at] } else { 0 }
+    }
+
+    // A picture that's added anywhere else on the paper would show up here.
+    expect solids(tab, ".paper") == after.sum()
+    tab.set_printing(false)
   }
+}
 
-  expect all_words(tab) == words
-
-  tab.set_printing(true)
-  after = sideboard_pictures.map(it => solids(tab, it.0))
-  for at, (_, number) in sideboard_pictures {
-    expect after[at] == if shown.has(number) { before[at] } else { 0 }
+test "a step that has no picture has no box for it" {
+  var draft = sideboard()
+  if each(false, true) { draft.pages[0].steps[5].uses = [part(7, 2)] }  // These are screws.
+  tab = open_sheet(draft)
+  for number in 1..=6 {
+    tab.click("Go to step {number}")
+    expect tab.is_visible("Show the picture") == (number < 6)
   }
+}
 
-  // A picture that's added anywhere else on the paper would show up here.
-  expect solids(tab, ".paper") == after.sum()
+test "a door with no room is still owned up to when its picture is left out" {
+  tab = open_sheet(carcass_with([doors(3, 400, 738)]))
+  toggle_picture(tab, 2)
+  expect solids(tab, "#step-2 .diagram") == 0
+  expect tab.texts(css(".undrawn, .checks li p"))
+    == ["There's no room to draw 1 × Door.", "Not drawn: 1 × Door, in step 2."]
+}
+
+test "the other picture on the page keeps its size and its place" {
+  tab = open_sheet(two_under_a_worktop())
+  tab.click("Go to step 2")
+  before = tab.bounding_box(css("#step-1 .exploded"))
+  tab.click("Show the picture")
+  expect tab.bounding_box(css("#step-1 .exploded")) == before
 }

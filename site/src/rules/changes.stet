@@ -29,6 +29,7 @@ pub type StepChange =
   | caution(Text)
   | makes(Text)
   | repeat(Repeat)
+  | shows_picture(Bool)
   | add_one(Item)
   | set_count(Item, Count)
   | take_out(Item)
@@ -241,6 +242,7 @@ fn change_step(edit step: Step, change: StepChange) {
     :caution(caution) => step.caution = caution
     :makes(name) => step.makes = name
     :repeat(repeat) => step.repeat = repeat
+    :shows_picture(shows) => step.shows_picture = shows
     :add_one(item) => add_one(edit step, item)
     :set_count(item, count) => {
       edit use = step.uses.first_where(use => use.item == item) else fail ChangeError.stale

@@ -31,7 +31,7 @@ pub spec fn is_harmless(change: Change, draft: Draft) -> Bool {
 
 spec fn is_harmless_in_step(change: StepChange, parts: [Part]) -> Bool {
   match change {
-    :text(_) | :caution(_) | :makes(_) | :add_tool(_) | :remove_tool(_) => true
+    :text(_) | :caution(_) | :makes(_) | :shows_picture(_) | :add_tool(_) | :remove_tool(_) => true
     :add_one(item) | :set_count(item, _) => any part in parts { item == :part(part.id) }
     :repeat(_) | :take_out(_) => false
   }

@@ -91,6 +91,7 @@ test "an edit that's taken back by its opposite leaves the whole sheet as it was
     (:in_step(2, :text("Push.")), :in_step(2, :text(""))),
     (:in_step(2, :caution("Gently.")), :in_step(2, :caution(""))),
     (:in_step(2, :makes("Tray")), :in_step(2, :makes("Drawer"))),
+    (:in_step(2, :shows_picture(false)), :in_step(2, :shows_picture(true))),
     (:in_step(1, :repeat(99)), :in_step(1, :repeat(4))),
     (:in_step(1, :add_one(:part(1))), :in_step(1, :set_count(:part(1), 2))),
     (:in_step(2, :add_one(:part(1))), :in_step(2, :take_out(:part(1)))),
@@ -196,6 +197,12 @@ test "a sheet from before there were working steps has just ordinary ones" {
   steps_then = `[{"id":1,"text":"","caution":"","makes":"Box","repeat":4,"uses":[],"tools":[]}]`
   saved = `{"title":"Old","parts":[],"pages":[{"id":1,"steps":` + steps_then + "}]}"
   expect Manual.read(saved).draft.steps() == [Step { id: 1, makes: "Box", repeat: 4 }]
+}
+
+test "a sheet from before a picture could be left out shows them all" {
+  older = json.encode(cabinet).replace(`,"shows_picture":true`, "")
+  expect not older.contains("shows_picture")
+  expect Manual.read(older).draft.steps().map(it => it.shows_picture) == List.filled(6, true)
 }
 
 test "a sheet from before there were spares has none" {

@@ -122,6 +122,7 @@ pub spec fn is_step_outcome(now: Step, change: StepChange, was: Step) -> Bool {
     :caution(caution) => now == Step { ..was, caution }
     :makes(makes) => now == Step { ..was, makes }
     :repeat(repeat) => now == Step { ..was, repeat }
+    :shows_picture(shows_picture) => now == Step { ..was, shows_picture }
     :add_one(item) => is_only_uses
       and if was.uses.first_where(use => use.item == item) is some(listed) {
         is_recounted(now.uses, item, listed.count + 1, was.uses)

@@ -39,6 +39,7 @@ pub data Step {
   uses: List<Use> = [],
   tools: List<Tool> = [],
   works_on: Int? = none,
+  shows_picture: Bool = true,
 }
 
 pub Step is Json

@@ -1,5 +1,5 @@
 import ../rules/draft { Draft, Page }
-import ../rules/parts { Panel, PanelSize, Part, Place, Shape }
+import ../rules/parts { Fitting, Panel, PanelSize, Part, Place, Shape }
 import ../rules/steps { Count, Repeat, Step, Use }
 
 // Some front panels or drawers, which are fitted in one step.
@@ -39,6 +39,10 @@ pub fn add_part(edit draft: Draft, count: Count, name: Str, shape: Shape) {
 
 pub fn add_panel(edit draft: Draft, count: Count, place: Place, length: Int, width: Int) {
   add_part(edit draft, count, place.label, panel(place, length, width))
+}
+
+pub fn add_fitting(edit draft: Draft, count: Count, fitting: Fitting) {
+  add_part(edit draft, count, fitting.label, :fitting(fitting))
 }
 
 // Has the last step use what an earlier one built.

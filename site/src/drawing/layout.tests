@@ -1,6 +1,9 @@
+import ../rules/draft { Draft }
 import ../rules/example { cabinet }
 import ../rules/parts { Panel, PanelSize }
-import ./helpers { Fit, carcass_with, doors, drawers }
+import ./helpers {
+  Fit, add_built, add_fitting, add_panel, add_step, carcass_with, doors, drawers, open_carcass,
+}
 import ./units { units_of }
 
 fn board(place: Place, length: PanelSize, width: PanelSize) -> Board {
@@ -180,4 +183,47 @@ test "each front and drawer is drawn at its own size, just where the rule puts i
 
 fn sizes(fits: [Fit]) -> List<Extent> {
   fits.flat_map(fit => List.filled(fit.count, Extent { width: fit.width, height: fit.height }))
+}
+
+// All that's in the picture of the last step, put together.
+fn last_solids(draft: Draft) -> List<Solid> {
+  lay_out(units_of(draft).values().last() else panic("it has a step")).map(piece => piece.solid)
+}
+
+// For each front panel in turn, an L for each hinge on its left edge and an R for each on its
+// right.
+fn hinging(draft: Draft) -> List<Text> {
+  solids = last_solids(draft)
+  hinges =
+    solids.filter(it => it.size == Vector(12.0, 60.0, 30.0)).map(it => it.point(0.5, 0.5, 0.5))
+  solids.filter(it => it.at.z == 400.0).map(door => {
+    level = hinges.filter(it => door.at.y < it.y < door.at.y + door.size.y)
+    "L".repeat(level.count(it => it.x == door.at.x - 6.0))
+      + "R".repeat(level.count(it => it.x == door.at.x + door.size.x + 6.0))
+  })
+}
+
+fn with_hinged_doors(count: Int) -> Draft {
+  var draft = open_carcass(400 * count, 720)
+  add_step(edit draft, works_on: 1)
+  add_panel(edit draft, count, :front, 397, 716)
+  add_fitting(edit draft, 2 * count, :hinge)
+  draft
+}
+
+test "every second door of a row is hinged on the right, and so is the last" {
+  expect hinging(with_hinged_doors(1)) == ["LL"]
+  expect hinging(with_hinged_doors(2)) == ["LL", "RR"]
+  expect hinging(with_hinged_doors(3)) == ["LL", "RR", "RR"]
+  expect hinging(with_hinged_doors(4)) == ["LL", "RR", "LL", "RR"]
+}
+
+test "a pair of doors hangs the same if they got their hinges in an earlier step" {
+  var draft = open_carcass(800, 720)
+  add_step(edit draft, repeat: 2)
+  add_panel(edit draft, 1, :front, 397, 716)
+  add_fitting(edit draft, 2, :hinge)
+  add_step(edit draft, works_on: 1)
+  add_built(edit draft, 2, 2)
+  expect hinging(draft) == ["LL", "RR"] and last_solids(draft) == last_solids(with_hinged_doors(2))
 }

@@ -227,3 +227,56 @@ test "a pair of doors hangs the same if they got their hinges in an earlier step
   add_built(edit draft, 2, 2)
   expect hinging(draft) == ["LL", "RR"] and last_solids(draft) == last_solids(with_hinged_doors(2))
 }
+
+type Abreast = Int where 1 <= it <= 6
+type DoorRows = List<Abreast> where 1 <= it.size <= 3
+type Hinged = beforehand | as_fitted | afterward
+
+const hinged_rows: List<Text> = ["", "L", "LR", "LRR", "LRLR", "LRLRR", "LRLRLR"]
+
+test "each row of doors is hinged by itself, whenever they get their hinges" (
+  rows: DoorRows,
+  hinged: Hinged,
+) {
+  var draft = open_carcass(1200, 720)
+  for count in rows {
+    if hinged == :beforehand {
+      add_step(edit draft, repeat: count)
+      add_panel(edit draft, 1, :front, 1200 / count, 230)
+      add_fitting(edit draft, 1, :hinge)
+      add_step(edit draft, works_on: 1)
+      add_built(edit draft, count, draft.steps().size - 1)
+    } else {
+      add_step(edit draft, works_on: 1)
+      add_panel(edit draft, count, :front, 1200 / count, 230)
+      if hinged == :as_fitted { add_fitting(edit draft, count, :hinge) }
+    }
+  }
+
+  if hinged == :afterward {
+    add_step(edit draft, works_on: 1)
+    add_fitting(edit draft, rows.sum(count => Int(count)), :hinge)
+  }
+
+  expect hinging(draft).join("") == rows.map(count => hinged_rows[count]).join("")
+}
+
+type Columns = List<Few> where 2 <= it.size <= 4
+
+test "doors that are one above another are hinged alike, however tall their neighbors are" (
+  columns: Columns,
+) {
+  var draft = open_carcass(300 * columns.size, 720)
+  add_step(edit draft, works_on: 1)
+
+  // Each door goes into the lowest free place, so they're fitted from the bottom up.
+  var stacked = List<(Int, Int)>()
+  for column, count in columns {
+    for at in 0..count { stacked.push((at * 720 / count, column)) }
+  }
+
+  stacked.sort()
+  for (_, column) in stacked { add_panel(edit draft, 1, :front, 300, 720 / columns[column]) }
+  add_fitting(edit draft, stacked.size, :hinge)
+  expect hinging(draft) == stacked.map(((_, column)) => "{Char(hinged_rows[columns.size][column])}")
+}

@@ -252,3 +252,24 @@ pub fn Spot.row(self, spots: [Spot]) -> Size {
   above = spots.filter(other => other.kind == :drawer and other.y > @y and not @is_beside(other))
   Set.of(above.map(other => other.top())).size
 }
+
+// A front panel that's this low is taken for a plinth, and any other for a door.
+pub fn is_plinth(height: Int) -> Bool { height <= 100 }
+
+// Among doors that stand side by side, every second one is hinged on the right, and so is the last.
+// Doors that are one above another count as one, and a plinth only counts among plinths.
+pub fn Spot.is_hinged_right(self, spots: [Spot]) -> Bool {
+  spec has_left = any other in spots { stands_by(other, self) and other.x < @x }
+  spec has_right = any other in spots { stands_by(other, self) and other.x > @x }
+
+  // The doors at the ends of a row are hinged on the outside, where a side can carry them.
+  claim if not has_left { not result }
+  claim if has_left and not has_right { result }
+
+  row = spots.filter(other => other.kind == :front
+    and is_plinth(other.size.height) == is_plinth(@size.height)
+    and other.y < @top()
+    and @y < other.top())
+  before = Set.of(row.filter(other => other.x < @x).map(other => other.x)).size
+  before % 2 == 1 or (before > 0 and row.all(other => other.x <= @x))
+}

@@ -152,3 +152,10 @@ spec fn is_near(spot: Spot, plain: Spot, face: Extent) -> Bool {
   (spot.kind, spot.index, spot.size) == (plain.kind, plain.index, plain.size)
     and (spot.size.width > face.width or -60 <= spot.x - plain.x <= 60)
 }
+
+// Both are doors or both are plinths, and some level line crosses them both.
+spec fn stands_by(other: Spot, door: Spot) -> Bool {
+  other.kind == :front
+    and (other.size.height > 100) == (door.size.height > 100)
+    and max(other.y, door.y) < min(other.y + other.size.height, door.y + door.size.height)
+}

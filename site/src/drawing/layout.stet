@@ -30,7 +30,14 @@ pub fn lay_out(unit: Unit) -> List<Placed> {
     pieces += match taken.kind {
       :front => {
         board = in_place(unit.boards, :front)[taken.index]
-        place_board(board, Vector(x, y, room.z), pull(Vector { z: 1.3 }, unit.boards), room)
+        away = pull(Vector { z: 1.3 }, unit.boards)
+        place_board(
+          board,
+          Vector(x, y, room.z),
+          away,
+          room,
+          is_hinged_right: taken.is_hinged_right(spots),
+        )
       }
       :drawer => place_drawer(unit.drawers[taken.index], x, y, taken.row(spots), room)
     }
@@ -143,9 +150,15 @@ fn pull(away: Vector, boards: [Board]) -> Vector {
   if boards.size > 1 { away } else { Vector {} }
 }
 
-fn place_board(board: Board, corner: Vector, away: Vector, room: Vector) -> List<Placed> {
+fn place_board(
+  board: Board,
+  corner: Vector,
+  away: Vector,
+  room: Vector,
+  is_hinged_right: Bool = false,
+) -> List<Placed> {
   host = placed(Solid { at: corner, size: standing(board.panel) }, board.added_as, away)
-  [host] + board.trims.flat_map(trim => place_trim(trim, host, room))
+  [host] + board.trims.flat_map(trim => place_trim(trim, host, room, is_hinged_right))
 }
 
 // The first two sides go left and right, and any more are dividers between them.
@@ -167,15 +180,22 @@ fn spot(place: Place, size: Vector, at: Cell, room: Vector) -> (Vector, Vector) 
   }
 }
 
-fn place_trim(trim: Trim, host: Placed, room: Vector) -> List<Placed> {
+fn place_trim(trim: Trim, host: Placed, room: Vector, is_hinged_right: Bool) -> List<Placed> {
   List.filled_by(trim.count, at => {
-    (solid, away) = trim_spot(trim, (F64(at) + 0.5) / F64(trim.count), host.solid, room)
+    (solid, away) =
+      trim_spot(trim, (F64(at) + 0.5) / F64(trim.count), host.solid, room, is_hinged_right)
     Placed { ..placed(solid, trim.added_as, away, is_metal: true), carried: host.away }
   })
 }
 
 // `share` says how far along the board this one of the fittings is.
-fn trim_spot(trim: Trim, share: F64, board: Solid, room: Vector) -> (Solid, Vector) {
+fn trim_spot(
+  trim: Trim,
+  share: F64,
+  board: Solid,
+  room: Vector,
+  is_hinged_right: Bool,
+) -> (Solid, Vector) {
   outward = Vector { z: 0.8 }
   match trim.fitting {
     :runner => {
@@ -183,10 +203,11 @@ fn trim_spot(trim: Trim, share: F64, board: Solid, room: Vector) -> (Solid, Vect
       middle = board.point(0.5 + inward / 2.0, share, 0.5).plus(Vector { x: inward * 6.0 })
       (around(middle, Vector(12.0, 32.0, board.size.z * 0.86)), Vector { x: inward })
     }
-    :hinge => (
-      around(board.point(0.0, share, 0.5).plus(Vector { x: -6.0 }), Vector(12.0, 60.0, 30.0)),
-      Vector { x: -0.8 },
-    )
+    :hinge => {
+      edge = if is_hinged_right { 1.0 } else { -1.0 }
+      middle = board.point(0.5 + edge / 2.0, share, 0.5).plus(Vector { x: edge * 6.0 })
+      (around(middle, Vector(12.0, 60.0, 30.0)), Vector { x: edge * 0.8 })
+    }
     :handle => (
       around(board.point(share, 0.5, 1.0).plus(Vector { z: 12.0 }), Vector(130.0, 14.0, 24.0)),
       outward,

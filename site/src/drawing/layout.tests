@@ -280,3 +280,14 @@ test "doors that are one above another are hinged alike, however tall their neig
   add_fitting(edit draft, stacked.size, :hinge)
   expect hinging(draft) == stacked.map(((_, column)) => "{Char(hinged_rows[columns.size][column])}")
 }
+
+test "a plinth or a drawer beside a lone door doesn't make it one of a pair" {
+  var draft = carcass_with([each(doors(1, 397, 100), drawers(3, 397, 228)), doors(1, 397, 716)])
+  add_fitting(edit draft, 2, :hinge)
+  expect hinging(draft).join("") == "LL"
+}
+
+test "a new hinge comes in from the side of the door that it's on" {
+  pieces = lay_out(units_of(with_hinged_doors(2)).values()[1])
+  expect pieces.filter(it => it.is_metal).map(it => it.away.x) == [-0.8, -0.8, 0.8, 0.8]
+}

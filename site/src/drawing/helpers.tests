@@ -1,6 +1,9 @@
 import ../rules/draft { Draft, Page }
 import ../rules/parts { Fitting, Panel, PanelSize, Part, Place, Shape }
 import ../rules/steps { Count, Repeat, Step, Use }
+import ./layout { lay_out }
+import ./solids { Solid, Vector }
+import ./units { units_of }
 
 // Some front panels or drawers, which are fitted in one step.
 pub data Fit { is_drawer: Bool, count: Repeat, width: PanelSize, height: PanelSize }
@@ -61,6 +64,15 @@ pub fn add_step(edit draft: Draft, works_on: Int? = none, repeat: Repeat = 1, ma
   draft.pages[draft.pages.size - 1].steps.push(Step { id, works_on, repeat, makes })
 }
 
+// Adds a step that makes some drawers, with fronts of this size, and returns its id.
+pub fn add_drawers(edit draft: Draft, count: Repeat, width: Int, height: Int) -> ignorable Int {
+  add_step(edit draft, repeat: count, makes: "Drawer")
+  add_panel(edit draft, 2, :side, height - 48, 380)
+  add_panel(edit draft, 1, :bottom, width - 60, 380)
+  add_panel(edit draft, 1, :front, width, height)
+  draft.steps().size
+}
+
 // Its one step builds a carcass that's 400 deep and has no back.
 pub fn open_carcass(width: Int, height: Int, repeat: Repeat = 1) -> Draft {
   var draft = one_step()
@@ -105,4 +117,37 @@ fn build(edit steps: List<Step>, makes: Str, uses: [Use], repeat: Repeat = 1) ->
   id = steps.size + 1
   steps.push(Step { id, makes, uses, repeat })
   Use { item: :built(id), count: repeat }
+}
+
+// All that's in the picture of the last step, put together.
+pub fn last_solids(draft: Draft) -> List<Solid> {
+  lay_out(units_of(draft).values().last() else panic("it has a step")).map(piece => piece.solid)
+}
+
+// For each front panel in turn, an L for each hinge on its left edge and an R for each on its
+// right.
+pub fn hinging(draft: Draft) -> List<Text> {
+  solids = last_solids(draft)
+  hinges =
+    solids.filter(it => it.size == Vector(12.0, 60.0, 30.0)).map(it => it.point(0.5, 0.5, 0.5))
+  solids.filter(it => it.at.z == 400.0).map(door => {
+    level = hinges.filter(it => door.at.y < it.y < door.at.y + door.size.y)
+    "L".repeat(level.count(it => it.x == door.at.x - 6.0))
+      + "R".repeat(level.count(it => it.x == door.at.x + door.size.x + 6.0))
+  })
+}
+
+pub fn is_grip(solid: Solid) -> Bool {
+  solid.size == Vector(28.0, 28.0, 24.0) or solid.size == Vector(130.0, 14.0, 24.0)
+}
+
+// How many knobs and handles are drawn on each front panel, and then on each drawer's front.
+pub fn gripping(draft: Draft) -> List<Int> {
+  solids = last_solids(draft)
+  grips = solids.filter(is_grip).map(it => it.point(0.5, 0.5, 0.5))
+  face = solids[0].size.z  // That's the depth of the left side.
+  solids.filter(it => it.at.z == face).map(front => {
+    far = front.point(1.0, 1.0, 1.0)
+    grips.count(it => front.at.x < it.x < far.x and front.at.y < it.y < far.y)
+  })
 }

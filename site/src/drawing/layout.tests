@@ -2,7 +2,7 @@ import ../rules/draft { Draft }
 import ../rules/example { cabinet }
 import ../rules/parts { Panel, PanelSize }
 import ./helpers {
-  Fit, add_built, add_fitting, add_panel, add_step, carcass_with, doors, drawers, open_carcass,
+  Fit, add_built, add_fitting, add_panel, add_step, carcass_with, doors, drawers, hinging, last_solids, open_carcass,
 }
 import ./units { units_of }
 
@@ -183,24 +183,6 @@ test "each front and drawer is drawn at its own size, just where the rule puts i
 
 fn sizes(fits: [Fit]) -> List<Extent> {
   fits.flat_map(fit => List.filled(fit.count, Extent { width: fit.width, height: fit.height }))
-}
-
-// All that's in the picture of the last step, put together.
-fn last_solids(draft: Draft) -> List<Solid> {
-  lay_out(units_of(draft).values().last() else panic("it has a step")).map(piece => piece.solid)
-}
-
-// For each front panel in turn, an L for each hinge on its left edge and an R for each on its
-// right.
-fn hinging(draft: Draft) -> List<Text> {
-  solids = last_solids(draft)
-  hinges =
-    solids.filter(it => it.size == Vector(12.0, 60.0, 30.0)).map(it => it.point(0.5, 0.5, 0.5))
-  solids.filter(it => it.at.z == 400.0).map(door => {
-    level = hinges.filter(it => door.at.y < it.y < door.at.y + door.size.y)
-    "L".repeat(level.count(it => it.x == door.at.x - 6.0))
-      + "R".repeat(level.count(it => it.x == door.at.x + door.size.x + 6.0))
-  })
 }
 
 fn with_hinged_doors(count: Int) -> Draft {

@@ -1,8 +1,13 @@
 import ../rules/example { cabinet }
-import ../rules/helpers as rules_helpers { cupboard, part, shelving }
+import ../rules/helpers as rules_helpers { built, cupboard, part, shelving, working }
 import ../rules/manual { Manual }
+import ../rules/parts { Part }
 import ../rules/steps { Use }
-import ./helpers { carcass_with, doors }
+import ./helpers {
+  add_built, add_drawers, add_fitting, add_panel, add_step, carcass_with, doors, gripping, hinging,
+  open_carcass, panel,
+}
+import ./picture { exploded }
 
 fn unit(draft: Draft, step: Int) -> Unit {
   units_of(draft).get(step) else panic("every step has a unit")
@@ -63,4 +68,49 @@ test "the most that a working step can put onto one thing doesn't make a huge dr
   var draft = shelving()
   draft.pages[0].steps[1] = Step { id: 2, works_on: 1, repeat: 99, uses: [part(3, 999)] }
   expect unit(draft, 2).boards.size == 9
+}
+
+test "a sideboard's door and its three drawers get a knob each" {
+  has_one_already = each(false, true)
+  var draft = open_carcass(800, 720)
+  add_drawers(edit draft, 3, 397, 228)
+  add_step(edit draft, makes: "Door")
+  add_panel(edit draft, 1, :front, 397, 716)
+  if has_one_already { add_fitting(edit draft, 1, :knob) }
+  add_step(edit draft, works_on: 1)
+  add_built(edit draft, 1, 3)
+  add_built(edit draft, 3, 2)
+  add_step(edit draft, works_on: 1)
+  add_fitting(edit draft, if has_one_already { 3 } else { 4 }, :knob)
+  expect gripping(draft) == [1, 1, 1, 1]
+}
+
+fn example_with_no_knobs() -> Draft {
+  Manual.of(cabinet).after(:in_step(5, :take_out(:part(17)))).draft
+}
+
+test "knobs that don't divide evenly go to the top drawers, and have a balloon" {
+  (count, dealt) = each((6, [2, 2, 1, 1]), (3, [1, 1, 1, 0]))
+  var draft = example_with_no_knobs()
+  draft.pages[2].steps[1].uses.push(part(17, count))
+  expect gripping(draft) == dealt
+  expect exploded(unit(draft, 6), [:part(17)]).balloons.size == 1
+}
+
+test "a plinth gets none of the drawers' knobs" {
+  var draft = example_with_no_knobs()
+  draft.parts.push(Part { id: 19, name: "Plinth", shape: panel(:front, 696, 20), packed: 1 })
+  draft.pages[1].steps[0].uses.push(part(19, 1))
+  draft.pages[2].steps.push(working(7, 6, [part(17, 8)]))
+  expect gripping(draft) == [0, 2, 2, 2, 2]
+}
+
+test "a plinth gets none of the knobs or hinges of the doors that it's fitted with" {
+  var draft = open_carcass(800, 720)
+  add_step(edit draft, works_on: 1)
+  add_panel(edit draft, 1, :front, 796, 70)
+  add_panel(edit draft, 2, :front, 397, 640)
+  add_fitting(edit draft, 4, :hinge)
+  add_fitting(edit draft, 2, :knob)
+  expect gripping(draft) == [0, 1, 1] and hinging(draft) == ["", "LL", "RR"]
 }

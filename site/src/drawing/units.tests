@@ -3,9 +3,10 @@ import ../rules/helpers as rules_helpers { built, cupboard, part, shelving, work
 import ../rules/manual { Manual }
 import ../rules/parts { Part }
 import ../rules/steps { Use }
+import ./face { Extent, arrange }
 import ./helpers {
   add_built, add_drawers, add_fitting, add_panel, add_step, carcass_with, doors, gripping, hinging,
-  open_carcass, panel,
+  is_grip, last_solids, open_carcass, panel,
 }
 import ./picture { exploded }
 
@@ -113,4 +114,108 @@ test "a plinth gets none of the knobs or hinges of the doors that it's fitted wi
   add_fitting(edit draft, 4, :hinge)
   add_fitting(edit draft, 2, :knob)
   expect gripping(draft) == [0, 1, 1] and hinging(draft) == ["", "LL", "RR"]
+}
+
+// A flap is just too high to be a plinth, and a tray is a drawer that's as low as one.
+table Piece | is_drawer: Bool | width: Size | height: Size {
+  plinth    | false           | 796         | 100
+  flap      | false           | 397         | 101
+  door      | false           | 397         | 500
+  drawer    | true            | 397         | 228
+  tray      | true            | 796         | 100
+}
+
+type UpToThree = Int where 1 <= it <= 3
+type UpToEight = Int where 0 <= it <= 8
+
+data Work { fits: List<(Piece, UpToThree)>, knobs: UpToEight, handles: UpToEight }
+  where fits.size <= 2
+
+type Works = List<Work> where 1 <= it.size <= 3
+
+fn carcass_after(works: [Work]) -> Draft {
+  var draft = open_carcass(800, 720)
+  for work in works {
+    made = work.fits.map(((piece, count)) => if piece.is_drawer {
+      some(add_drawers(edit draft, count, piece.width, piece.height))
+    } else {
+      none
+    })
+
+    add_step(edit draft, works_on: 1)
+    for at, (piece, count) in work.fits {
+      if made[at] is some(id) {
+        add_built(edit draft, count, id)
+      } else {
+        add_panel(edit draft, count, :front, piece.width, piece.height)
+      }
+    }
+
+    if work.knobs > 0 { add_fitting(edit draft, work.knobs, :knob) }
+    if work.handles > 0 { add_fitting(edit draft, work.handles, :handle) }
+  }
+
+  draft
+}
+
+data Fitted { piece: Piece, step: Int, grips: Int = 0 }
+
+// The positions of those that are drawn, in the order in which they take their places.
+fn drawn_of(all: [Fitted]) -> List<Int> {
+  positions = List.filled_by(all.size, at => at)
+  fronts = positions.filter(at => not all[at].piece.is_drawer)
+  drawers = positions.filter(at => all[at].piece.is_drawer)
+  sizes = all.map(it => Extent { width: it.piece.width, height: it.piece.height })
+  arrange(
+    Extent { width: 800, height: 720 },
+    fronts.map(at => sizes[at]),
+    drawers.map(at => sizes[at]),
+  ).map(spot => if spot.kind == :front { fronts[spot.index] } else { drawers[spot.index] })
+}
+
+// The rule in README.md, followed one knob or handle at a time.
+fn dealt_by_hand(works: [Work]) -> List<Int> {
+  var all = List<Fitted>()
+  for step, work in works {
+    for (piece, count) in work.fits { all += List.filled(count, Fitted { piece, step }) }
+    var takers = drawn_of(all)
+    if takers.any(at => all[at].piece != :plinth) { takers.retain(at => all[at].piece != :plinth) }
+    if takers.any(at => all[at].step == step) { takers.retain(at => all[at].step == step) }
+    for _ in 0..work.knobs + work.handles {
+      fewest = takers.map(at => all[at].grips).min() else break
+      first = takers.first_where(at => all[at].grips == fewest) else panic("one has the fewest")
+      all[first].grips += 1
+    }
+  }
+
+  drawn_of(all).map(at => all[at].grips)
+}
+
+test "whatever is fitted, each knob and handle is drawn where the rule deals it, and none on another" (
+  works: Works,
+) {
+  draft = carcass_after(works)
+  expect gripping(draft) == dealt_by_hand(works)
+  middles = last_solids(draft).filter(is_grip).map(it => it.point(0.5, 0.5, 0.5))
+  for at, middle in middles { expect not middles[..at].has(middle) }
+}
+
+type Pieces = List<Piece> where 1 <= it.size <= 4
+type Hinges = Int where 1 <= it <= 8
+
+test "no hinge is dropped, and a plinth only gets one if there's nothing else" (
+  pieces: Pieces,
+  hinges: Hinges,
+) {
+  var draft = carcass_after(pieces.map(piece => Work { fits: [(piece, 1)], knobs: 0, handles: 0 }))
+  add_fitting(edit draft, hinges, :hinge)
+  drawn = drawn_of(pieces.map(piece => Fitted { piece, step: 0 }))
+
+  // One that's on a piece with no place isn't drawn either.
+  if drawn.size == pieces.size { expect hinging(draft).join("").size == hinges }
+  for at, position in drawn {
+    if pieces[position] == :plinth and pieces.any(piece => piece != :plinth) {
+      expect hinging(draft)[at] == ""
+    }
+  }
 }

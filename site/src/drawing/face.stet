@@ -266,10 +266,12 @@ pub fn Spot.is_hinged_right(self, spots: [Spot]) -> Bool {
   claim if not has_left { not result }
   claim if has_left and not has_right { result }
 
-  row = spots.filter(other => other.kind == :front
-    and is_plinth(other.size.height) == is_plinth(@size.height)
-    and other.y < @top()
-    and @y < other.top())
+  row = spots.filter(
+    other => other.kind == :front
+      and is_plinth(other.size.height) == is_plinth(@size.height)
+      and other.y < @top()
+      and @y < other.top()
+  )
   before = Set.of(row.filter(other => other.x < @x).map(other => other.x)).size
   before % 2 == 1 or (before > 0 and row.all(other => other.x <= @x))
 }

@@ -3,7 +3,7 @@ import ../rules/parts { Place }
 import ../rules/steps { Item }
 import ./face { Extent, Spot, arrange }
 import ./solids { Solid, Vector, standing }
-import ./units { Board, Drawer, Origin, Trim, Unit }
+import ./units { Board, Drawer, Origin, Trim, Unit, grips_among }
 
 // In an exploded view, a piece is pulled `away` from its place, and is also `carried` along by
 // whatever it's fixed to.
@@ -56,7 +56,7 @@ pub fn shown_on_face(unit: Unit) -> List<Origin> {
   })
 }
 
-fn face_spots(unit: Unit) -> List<Spot> {
+pub fn face_spots(unit: Unit) -> List<Spot> {
   fronts = in_place(unit.boards, :front)
 
   // A lone shelf has no face at all.
@@ -158,7 +158,26 @@ fn place_board(
   is_hinged_right: Bool = false,
 ) -> List<Placed> {
   host = placed(Solid { at: corner, size: standing(board.panel) }, board.added_as, away)
-  [host] + board.trims.flat_map(trim => place_trim(trim, host, room, is_hinged_right))
+  var pieces: List<Placed> = [host]
+  for at, trim in board.trims {
+    // All of a board's knobs and handles make one row, so that none hides another.
+    (before, all) = if trim.is_grip() {
+      (grips_among(board.trims[..at]), grips_among(board.trims))
+    } else {
+      (0, trim.count)
+    }
+
+    for number in before..before + trim.count {
+      share = (F64(number) + 0.5) / F64(all)
+      (solid, out) = trim_spot(trim, share, host.solid, room, is_hinged_right)
+      pieces.push(Placed {
+        ..placed(solid, trim.added_as, out, is_metal: true),
+        carried: host.away,
+      })
+    }
+  }
+
+  pieces
 }
 
 // The first two sides go left and right, and any more are dividers between them.
@@ -178,14 +197,6 @@ fn spot(place: Place, size: Vector, at: Cell, room: Vector) -> (Vector, Vector) 
     :back => (Vector(at.x, at.row * size.y, -size.z), Vector { z: -1.6 })
     else => (Vector(at.x, at.row * size.y, 0.0), Vector { y: -0.7 })
   }
-}
-
-fn place_trim(trim: Trim, host: Placed, room: Vector, is_hinged_right: Bool) -> List<Placed> {
-  List.filled_by(trim.count, at => {
-    (solid, away) =
-      trim_spot(trim, (F64(at) + 0.5) / F64(trim.count), host.solid, room, is_hinged_right)
-    Placed { ..placed(solid, trim.added_as, away, is_metal: true), carried: host.away }
-  })
 }
 
 // `share` says how far along the board this one of the fittings is.

@@ -2,7 +2,8 @@ import ../rules/draft { Draft }
 import ../rules/example { cabinet }
 import ../rules/parts { Panel, PanelSize }
 import ./helpers {
-  Fit, add_built, add_fitting, add_panel, add_step, carcass_with, doors, drawers, hinging, last_solids, open_carcass,
+  Fit, add_built, add_fitting, add_panel, add_step, carcass_with, doors, drawers, hinging,
+  last_solids, open_carcass,
 }
 import ./units { units_of }
 

@@ -1,10 +1,11 @@
 // What each subassembly is made of, as far as a drawing can show it.
 import ../rules/draft { Draft }
-import ../rules/parts { Fitting, Panel, Place, Shape }
+import ../rules/parts { Fitting, Panel, Shape }
 import ../rules/steps { Item, Step, last_to_handle }
+import ./fittings { attach }
 
 // A drawing stops being readable past these, so it leaves the rest to the callout.
-const most_alike = 8
+pub const most_alike = 8
 const most_boards = 24
 
 // The step that fits a board or a drawer, and what its callout lists that as.
@@ -12,8 +13,22 @@ pub data Origin { step: Int, item: Item }
 
 // In each of these, `added_as` is the callout's item if the step adds it, and otherwise none.
 pub data Trim { fitting: Fitting, count: Int, added_as: Item? }
-pub data Board { panel: Panel, trims: List<Trim> = [], origin: Origin, added_as: Item? }
 pub data Drawer { boards: List<Board>, origin: Origin, added_as: Item? }
+
+pub data Board {
+  panel: Panel,
+  trims: List<Trim> = [],
+  origin: Origin,
+  added_as: Item?,
+  fitted_in: Int? = none,  // For a front, this is the last step that got it with no carcass.
+}
+
+// Knobs and handles are dealt out and spaced together.
+pub fn Trim.is_grip(self) -> Bool { @fitting is :knob | :handle }
+
+pub fn grips_among(trims: [Trim]) -> Int {
+  trims.sum(trim => if trim.is_grip() { trim.count } else { 0 })
+}
 
 // `legs` has each leg's `added_as`.
 pub data Unit { boards: List<Board> = [], drawers: List<Drawer> = [], legs: List<Item?> = [] }
@@ -47,6 +62,10 @@ pub fn units_of(draft: Draft) -> Map<Int, Unit> {
 
       // A door that has only been given its hinges is still to be fitted.
       if unit.boards.size == 1 { unit.boards[0].origin = origin }
+      if unit.boards.all(board => board.panel.place == :front) {
+        for edit board in unit.boards { board.fitted_in = step.id }
+      }
+
       for _ in 0..min(use.count, most_alike) { inputs.push(Input { item: use.item, unit }) }
     }
 
@@ -130,55 +149,16 @@ fn marked(boards: [Board], added_as: Item?) -> List<Board> {
     origin: board.origin,
     trims: board.trims.map(trim => Trim { ..trim, added_as: none }),
     added_as,
+    fitted_in: board.fitted_in,
   })
-}
-
-table usual_place(fitting: Fitting) -> Place? {
-  :runner                    => :side
-  :knob or :handle or :hinge => :front
-  else                       => none
 }
 
 fn with_fittings(take unit: Unit, step: Step, draft: Draft) -> Unit {
   for use in ingredients(step) {
     :part(id) = use.item else continue
     :fitting(fitting) = shape_of(id, draft) else continue
-    unit.attach(Trim { fitting, count: use.count, added_as: use.item })
+    attach(edit unit, Trim { fitting, count: use.count, added_as: use.item }, step.id)
   }
 
   unit
-}
-
-fn Unit.attach(edit self, trim: Trim) {
-  if trim.fitting == :leg {
-    @legs += List.filled(min(trim.count, most_alike - @legs.size), trim.added_as)
-  }
-
-  place = usual_place(trim.fitting) else return
-  if @boards.any(board => board.panel.place == place) {
-    return share_out(trim, place, edit @boards)
-  }
-
-  each_drawer = Trim { ..trim, count: trim.count / max(1, @drawers.size) }
-  for edit drawer in @drawers { share_out(each_drawer, place, edit drawer.boards) }
-}
-
-// Deals fittings out among the boards in a place, or just among the new ones if there are any.
-fn share_out(trim: Trim, place: Place, edit boards: List<Board>) {
-  wants_new = boards.any(board => board.takes(place, true))
-  var hosts = boards.count(board => board.takes(place, wants_new)), left = trim.count
-  for edit board in boards {
-    if not board.takes(place, wants_new) { continue }
-    share = left.ceil_div(hosts)
-    if share > 0 {
-      board.trims.push(Trim { ..trim, count: min(share, most_alike) })
-    }
-
-    left -= share
-    hosts -= 1
-  }
-}
-
-fn Board.takes(self, place: Place, is_new: Bool) -> Bool {
-  @panel.place == place and (@added_as is not none) == is_new
 }

@@ -6,7 +6,7 @@ import ../rules/steps { Use }
 import ./face { Extent, arrange }
 import ./helpers {
   add_built, add_drawers, add_fitting, add_panel, add_step, carcass_with, doors, gripping, hinging,
-  is_grip, last_solids, open_carcass, panel,
+  is_grip, last_solids, one_step, open_carcass, panel,
 }
 import ./picture { exploded }
 
@@ -218,4 +218,53 @@ test "no hinge is dropped, and a plinth only gets one if there's nothing else" (
       expect hinging(draft)[at] == ""
     }
   }
+}
+
+test "a step's knobs go on the pair of doors that it fits, and not on an earlier pair" {
+  var draft = open_carcass(800, 720)
+  add_step(edit draft, repeat: 2, makes: "Pair")
+  add_panel(edit draft, 2, :front, 397, 356)
+  for _ in 0..2 {
+    add_step(edit draft, works_on: 1)
+    add_built(edit draft, 1, 2)
+  }
+
+  add_fitting(edit draft, 2, :knob)
+  expect gripping(draft) == [0, 0, 1, 1]
+}
+
+test "doors that were made ready together get their knobs when a carcass is built round them" {
+  var draft = one_step()
+  add_panel(edit draft, 2, :front, 397, 450)
+  add_drawers(edit draft, 1, 796, 228)
+  add_step(edit draft)
+  add_built(edit draft, 1, 1)
+  add_built(edit draft, 1, 2)
+  add_panel(edit draft, 2, :side, 720, 400)
+  add_panel(edit draft, 1, :bottom, 764, 400)
+  add_fitting(edit draft, 3, :knob)
+  expect gripping(draft) == [1, 1, 1]
+}
+
+test "a drawer that has no front leaves its knob to the others" {
+  var draft = open_carcass(800, 720)
+  add_drawers(edit draft, 1, 796, 228)
+  _ = draft.pages[0].steps[1].uses.pop()
+  add_drawers(edit draft, 1, 796, 228)
+  add_step(edit draft, works_on: 1)
+  add_built(edit draft, 1, 2)
+  add_built(edit draft, 1, 3)
+  add_fitting(edit draft, 2, :knob)
+  expect gripping(draft) == [2]
+}
+
+test "a huge count of knobs is drawn as 8 more on each, whatever each had" {
+  var draft = carcass_after([
+    Work { fits: [(:door, 1)], knobs: 8, handles: 8 },
+    Work { fits: [(:drawer, 2)], knobs: 0, handles: 0 },
+  ])
+
+  add_step(edit draft, works_on: 1, repeat: 99)
+  add_fitting(edit draft, 999, :knob)
+  expect gripping(draft) == [24, 8, 8]
 }

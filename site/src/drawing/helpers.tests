@@ -40,8 +40,8 @@ pub fn add_part(edit draft: Draft, count: Count, name: Str, shape: Shape) {
   add_use(edit draft, Use { item: :part(id), count })
 }
 
-pub fn add_panel(edit draft: Draft, count: Count, place: Place, length: Int, width: Int) {
-  add_part(edit draft, count, place.label, panel(place, length, width))
+pub fn add_panel(edit draft: Draft, count: Count, place: Place, length: Int, width: Int, thickness: Int = 18) {
+  add_part(edit draft, count, place.label, :panel(Panel { place, length, width, thickness }))
 }
 
 pub fn add_fitting(edit draft: Draft, count: Count, fitting: Fitting) {

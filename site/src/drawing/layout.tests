@@ -274,3 +274,35 @@ test "a new hinge comes in from the side of the door that it's on" {
   pieces = lay_out(units_of(with_hinged_doors(2)).values()[1])
   expect pieces.filter(it => it.is_metal).map(it => it.away.x) == [-0.8, -0.8, 0.8, 0.8]
 }
+
+fn backed(width: Int, height: Int, backs: [(Int, Int)]) -> Draft {
+  var draft = open_carcass(width, height)
+  add_step(edit draft, works_on: 1)
+  for size in backs {
+    add_panel(edit draft, 1, :back, size.0, size.1, thickness: 3)
+  }
+
+  draft
+}
+
+fn drawn_backs(draft: Draft) -> List<Solid> { last_solids(draft).filter(it => it.at.z < 0.0) }
+fn back_corners(draft: Draft) -> List<Vector> { drawn_backs(draft).map(it => it.at) }
+
+test "a back in two pieces covers the carcass" {
+  expect back_corners(backed(800, 1800, [(800, 1200), (800, 600)]))
+    == [Vector(0.0, 0.0, -3.0), Vector(0.0, 1200.0, -3.0)]
+  expect back_corners(backed(800, 1800, [(401, 1800), (401, 1800)]))
+    == [Vector(-1.0, 0.0, -3.0), Vector(400.0, 0.0, -3.0)]
+  expect back_corners(backed(1500, 1800, [(1000, 1800), (500, 1800)]))
+    == [Vector(0.0, 0.0, -3.0), Vector(1000.0, 0.0, -3.0)]
+}
+
+test "a back that has no place goes in a layer behind" {
+  expect back_corners(backed(800, 720, [(764, 80), (800, 720)]))
+    == [Vector(18.0, 0.0, -3.0), Vector(0.0, 0.0, -6.0)]
+}
+
+test "a lone back is centered, however narrow or wide it is" {
+  expect back_corners(backed(800, 720, [(301, 80)])) == [Vector(249.5, 0.0, -3.0)]
+  expect back_corners(backed(800, 720, [(1001, 900)])) == [Vector(-100.5, 0.0, -3.0)]
+}

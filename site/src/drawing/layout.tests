@@ -306,3 +306,46 @@ test "a lone back is centered, however narrow or wide it is" {
   expect back_corners(backed(800, 720, [(301, 80)])) == [Vector(249.5, 0.0, -3.0)]
   expect back_corners(backed(800, 720, [(1001, 900)])) == [Vector(-100.5, 0.0, -3.0)]
 }
+
+type Thickness = Int where 1 <= it <= 20
+type Backs = List<(Few, Eighths, Eighths, Ease, Thickness)> where 2 <= it.size <= 5
+
+// Whether a back stays within what a front may overhang, along one of the carcass's measures.
+fn is_within(from: F64, length: F64, room: F64) -> Bool {
+  most = min(60.0, length / 2.0)
+  (from >= -most and from + length <= room + most) or (from <= 0.0 and from + length >= room)
+}
+
+test "whatever backs there are, each is drawn, clear of the others and of the carcass's edges" (
+  drawn: Backs,
+) {
+  var draft = open_carcass(800, 720)
+  for (count, across, up, ease, thickness) in drawn {
+    add_step(edit draft, works_on: 1)
+    add_panel(edit draft, count, :back, 100 * across + ease, 90 * up + ease, thickness: thickness)
+  }
+
+  backs = drawn_backs(draft)
+  expect backs.size == drawn.sum(it => Int(it.0))
+  for at, back in backs {
+    expect back.at.z + back.size.z <= 0.0 and not backs[..at].any(other => overlap(back, other))
+    expect is_within(back.at.x, back.size.x, 800.0) and is_within(back.at.y, back.size.y, 720.0)
+  }
+}
+
+test "each layer of backs is drawn just as the same panels would be on the face" (drawn: Backs) {
+  var waiting = drawn.map(((_, across, up, ease, _)) => (100 * across + ease, 90 * up + ease))
+  backs = drawn_backs(backed(800, 720, waiting))
+  var z = -3.0
+  while not waiting.is_empty() {
+    fronts = drawn_fronts(waiting.map(size => doors(1, size.0, size.1)))
+    expect backs.filter(it => it.at.z == z).map(it => [it.at.x, it.at.y, it.size.x, it.size.y])
+      == fronts.map(it => [it.at.x, it.at.y, it.size.x, it.size.y])
+    for front in fronts {
+      at = waiting.find_where(size => (F64(size.0), F64(size.1)) == (front.size.x, front.size.y))
+      _ = waiting.remove(at else panic("it was one of them"))
+    }
+
+    z -= 3.0
+  }
+}

@@ -1,5 +1,5 @@
 // Shares out a cabinet's face among its front panels and drawers. Sizes are whole millimeters, from
-// the face's lower left corner.
+// the face's lower left corner. The backs share out the other face in the same way.
 
 part face_rule
 part proofs/face
@@ -42,15 +42,51 @@ pub fn arrange(face: Extent, fronts: [Extent], drawers: [Extent]) -> List<Spot> 
     follows_the_rule(plain, face, fronts, drawers) and is_eased(result, plain, face)
   }
 
+  claim every spot in result { is_one_of(spot, fronts, drawers) }
+
   // The face is never left bare if there's anything to put on it.
   claim result.is_empty() == (fronts.is_empty() and drawers.is_empty())
 
   spaced(centered(in_turn(face, fronts, drawers), face))
 }
 
+pub data Back { size: Extent, thickness: Size }
+
+// Where a back goes. `depth` is how far it is behind the carcass.
+pub data Layered { spot: Spot, depth: Int }
+
+// Backs are placed as fronts are, and those that find no place make another layer behind.
+pub fn layered(face: Extent, backs: [Back]) -> List<Layered> {
+  claim every at in 0..backs.size { result.any(it => it.spot.index == at) }
+  claim every it in result { is_hung(it, face, backs) }
+  claim share_no_space(result, backs)
+
+  var placed = List<Layered>(), depth = 0
+  var waiting = List.filled_by(backs.size, at => at)
+  while not waiting.is_empty() {
+    invariant depth >= 0 and every at in waiting { 0 <= at < backs.size }
+    invariant every at in 0..backs.size { waiting.has(at) or placed.any(it => it.spot.index == at) }
+    invariant every it in placed {
+      is_hung(it, face, backs) and it.depth + backs[it.spot.index].thickness <= depth
+    }
+
+    invariant share_no_space(placed, backs)
+
+    layer = arrange(face, waiting.map(at => backs[at].size), [])
+      .map(spot => Spot { ..spot, index: waiting[spot.index] })
+    placed += layer.map(spot => Layered { spot, depth })
+    depth += layer.map(spot => backs[spot.index].thickness).max()
+      else panic("the first has a place")
+    waiting.retain(at => not layer.any(spot => spot.index == at))
+  }
+
+  placed
+}
+
 fn in_turn(face: Extent, fronts: [Extent], drawers: [Extent]) -> List<Spot> {
   claim are_apart(result) and every spot in result { is_in_bounds(spot, face) }
   claim follows_the_rule(result, face, fronts, drawers)
+  claim every spot in result { is_one_of(spot, fronts, drawers) }
   claim result.is_empty() == (fronts.is_empty() and drawers.is_empty())
 
   var taken = List<Spot>()

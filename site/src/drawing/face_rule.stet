@@ -159,3 +159,29 @@ spec fn stands_by(other: Spot, door: Spot) -> Bool {
     and (other.size.height > 100) == (door.size.height > 100)
     and max(other.y, door.y) < min(other.y + other.size.height, door.y + door.size.height)
 }
+
+// Each back is wholly behind an earlier one, or else beside, above or below it.
+spec fn share_no_space(placed: [Layered], backs: [Back]) -> Bool {
+  every later, b in placed {
+    every earlier in 0..later {
+      a = placed[earlier]
+      (backs.get(a.spot.index) is some(back) and a.depth + back.thickness <= b.depth)
+        or are_apart([a.spot, b.spot])
+    }
+  }
+}
+
+// The spot has the size of the piece that it's for.
+spec fn is_one_of(spot: Spot, fronts: [Extent], drawers: [Extent]) -> Bool {
+  sizes = if spot.kind == :front { fronts } else { drawers }
+  0 <= spot.index < sizes.size and sizes[spot.index] == spot.size
+}
+
+// It's one of the backs, behind the carcass, and it passes no edge by more than a front may.
+spec fn is_hung(it: Layered, face: Extent, backs: [Back]) -> Bool {
+  0 <= it.spot.index < backs.size
+    and it.spot.size == backs[it.spot.index].size
+    and it.depth >= 0
+    and it.spot.kind == :front
+    and is_on_face(it.spot, face)
+}

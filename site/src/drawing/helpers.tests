@@ -40,7 +40,14 @@ pub fn add_part(edit draft: Draft, count: Count, name: Str, shape: Shape) {
   add_use(edit draft, Use { item: :part(id), count })
 }
 
-pub fn add_panel(edit draft: Draft, count: Count, place: Place, length: Int, width: Int, thickness: Int = 18) {
+pub fn add_panel(
+  edit draft: Draft,
+  count: Count,
+  place: Place,
+  length: Int,
+  width: Int,
+  thickness: Int = 18,
+) {
   add_part(edit draft, count, place.label, :panel(Panel { place, length, width, thickness }))
 }
 

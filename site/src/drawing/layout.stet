@@ -1,7 +1,7 @@
 // Puts a unit's boards and fittings in place, going only by their sizes and where each kind goes.
 import ../rules/parts { Place }
 import ../rules/steps { Item }
-import ./face { Extent, Spot, arrange }
+import ./face { Back, Extent, Spot, arrange, layered }
 import ./solids { Solid, Vector, standing }
 import ./units { Board, Drawer, Origin, Trim, Unit, grips_among }
 
@@ -94,7 +94,10 @@ fn largest(boards: [Board], place: Place) -> Vector? {
 fn outer_size(boards: [Board]) -> Vector {
   (side, top) = (largest(boards, :side), largest(boards, :top))
   floor = largest(boards, :bottom) else largest(boards, :shelf)
-  facing = largest(boards, :back) else loose_fronts(boards) else largest(boards, :front)
+  facing = loose_row(boards, :back)
+    else loose_row(boards, :front)
+    else largest(boards, :back)
+    else largest(boards, :front)
   walls = 2.0 * (side?.x else 0.0)
   guess = if boards.size > 1 { 400.0 } else { 0.0 }
   Vector {
@@ -104,9 +107,9 @@ fn outer_size(boards: [Board]) -> Vector {
   }
 }
 
-// Fronts that have no carcass yet are set in a row, which is this large.
-fn loose_fronts(boards: [Board]) -> Vector? {
-  if boards.any(board => board.panel.place != :front) { return none }
+// Fronts or backs that have no carcass yet are set in a row, which is this large.
+fn loose_row(boards: [Board], place: Place) -> Vector? {
+  if boards.any(board => board.panel.place != place) { return none }
   sizes = boards.map(board => standing(board.panel))
   Vector { x: sizes.sum(size => size.x), y: try sizes.map(size => size.y).max() }
 }
@@ -128,21 +131,39 @@ fn cell(at: Int, count: Int, width: F64, room: Vector) -> Cell {
 fn place_frame(boards: [Board], room: Vector) -> List<Placed> {
   var pieces = List<Placed>()
   for place in Place.all {
-    if place == :front { continue }
     alike = in_place(boards, place)
-    for at, board in alike {
-      size = standing(board.panel)
-      (corner, away) = if place == :side {
-        side_spot(size, at, alike.size, room)
-      } else {
-        spot(place, size, cell(at, alike.size, size.x, room), room)
-      }
-
-      pieces += place_board(board, corner, pull(away, boards), room)
+    sizes = alike.map(board => standing(board.panel))
+    for at, (corner, away) in spots_in(place, sizes, room) {
+      pieces += place_board(alike[at], corner, pull(away, boards), room)
     }
   }
 
   pieces
+}
+
+// Each board's corner, and the way that it's pulled out.
+fn spots_in(place: Place, sizes: [Vector], room: Vector) -> List<(Vector, Vector)> {
+  match place {
+    :front => []
+    :side => List.filled_by(sizes.size, at => side_spot(sizes[at], at, sizes.size, room))
+    :back => back_corners(sizes, room).map(corner => (corner, Vector { z: -1.6 }))
+    else => List.filled_by(
+      sizes.size,
+      at => spot(place, sizes[at], cell(at, sizes.size, sizes[at].x, room), room),
+    )
+  }
+}
+
+// A lone back is centered, whatever its size.
+fn back_corners(sizes: [Vector], room: Vector) -> List<Vector> {
+  if sizes.size < 2 {
+    return sizes.map(size => Vector((room.x - size.x) / 2.0, 0.0, -size.z))
+  }
+
+  backs = sizes.map(size => Back { size: extent(size), thickness: rounded_up(size.z) })
+  layered(extent(room), backs)
+    .sorted_by(it => it.spot.index)
+    .map(it => Vector(F64(it.spot.x), F64(it.spot.y), -F64(it.depth) - sizes[it.spot.index].z))
 }
 
 // A lone board has nothing to be pulled away from.
@@ -194,7 +215,6 @@ fn spot(place: Place, size: Vector, at: Cell, room: Vector) -> (Vector, Vector) 
   match place {
     :top => (Vector(at.x, room.y + at.row * size.y, 0.0), Vector { y: 1.0 })
     :shelf => (Vector(at.x, room.y * (at.row + 1.0) / (at.rows + 1.0), 0.0), Vector { z: 1.5 })
-    :back => (Vector(at.x, at.row * size.y, -size.z), Vector { z: -1.6 })
     else => (Vector(at.x, at.row * size.y, 0.0), Vector { y: -0.7 })
   }
 }

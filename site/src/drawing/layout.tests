@@ -286,25 +286,25 @@ fn backed(width: Int, height: Int, backs: [(Int, Int)]) -> Draft {
 }
 
 fn drawn_backs(draft: Draft) -> List<Solid> { last_solids(draft).filter(it => it.at.z < 0.0) }
-fn back_corners(draft: Draft) -> List<Vector> { drawn_backs(draft).map(it => it.at) }
+fn corners_of_backs(draft: Draft) -> List<Vector> { drawn_backs(draft).map(it => it.at) }
 
 test "a back in two pieces covers the carcass" {
-  expect back_corners(backed(800, 1800, [(800, 1200), (800, 600)]))
+  expect corners_of_backs(backed(800, 1800, [(800, 1200), (800, 600)]))
     == [Vector(0.0, 0.0, -3.0), Vector(0.0, 1200.0, -3.0)]
-  expect back_corners(backed(800, 1800, [(401, 1800), (401, 1800)]))
+  expect corners_of_backs(backed(800, 1800, [(401, 1800), (401, 1800)]))
     == [Vector(-1.0, 0.0, -3.0), Vector(400.0, 0.0, -3.0)]
-  expect back_corners(backed(1500, 1800, [(1000, 1800), (500, 1800)]))
+  expect corners_of_backs(backed(1500, 1800, [(1000, 1800), (500, 1800)]))
     == [Vector(0.0, 0.0, -3.0), Vector(1000.0, 0.0, -3.0)]
 }
 
 test "a back that has no place goes in a layer behind" {
-  expect back_corners(backed(800, 720, [(764, 80), (800, 720)]))
+  expect corners_of_backs(backed(800, 720, [(764, 80), (800, 720)]))
     == [Vector(18.0, 0.0, -3.0), Vector(0.0, 0.0, -6.0)]
 }
 
 test "a lone back is centered, however narrow or wide it is" {
-  expect back_corners(backed(800, 720, [(301, 80)])) == [Vector(249.5, 0.0, -3.0)]
-  expect back_corners(backed(800, 720, [(1001, 900)])) == [Vector(-100.5, 0.0, -3.0)]
+  expect corners_of_backs(backed(800, 720, [(301, 80)])) == [Vector(249.5, 0.0, -3.0)]
+  expect corners_of_backs(backed(800, 720, [(1001, 900)])) == [Vector(-100.5, 0.0, -3.0)]
 }
 
 type Thickness = Int where 1 <= it <= 20
@@ -348,4 +348,17 @@ test "each layer of backs is drawn just as the same panels would be on the face"
 
     z -= 3.0
   }
+}
+
+test "the backs of one step keep its order, even if some come as a subassembly" {
+  var draft = open_carcass(800, 720)
+  add_step(edit draft)
+  add_panel(edit draft, 2, :back, 400, 420)
+  expect corners_of_backs(draft).map(at => (at.x, at.y)) == [(0.0, 0.0), (400.0, 0.0)]
+
+  add_step(edit draft, works_on: 1)
+  add_panel(edit draft, 1, :back, 800, 300)
+  add_built(edit draft, 1, 2)
+  expect corners_of_backs(draft).map(at => (at.x, at.y))
+    == [(0.0, 0.0), (0.0, 300.0), (400.0, 300.0)]
 }

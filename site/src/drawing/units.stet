@@ -113,8 +113,8 @@ fn joined(inputs: [Input], step: Int) -> Unit {
 
   whole.boards.truncate(most_boards)
 
-  // Fronts take their places in turn, so the new ones go last, in the order that the step has them.
-  whole.boards.sort_by(board => if board.panel.place == :front {
+  // Fronts and backs take their places in turn, so the new ones go last, in the step's order.
+  whole.boards.sort_by(board => if board.panel.place is :front | :back {
     inputs.find_where(input => board.added_as == input.item) else -1
   } else {
     -1

@@ -3,7 +3,7 @@ import ../rules/example { cabinet }
 import ../rules/parts { Panel, PanelSize }
 import ./helpers {
   Fit, add_built, add_fitting, add_panel, add_step, carcass_with, doors, drawers, hinging,
-  last_solids, open_carcass,
+  last_solids, one_step, open_carcass,
 }
 import ./units { units_of }
 
@@ -361,4 +361,39 @@ test "the backs of one step keep its order, even if some come as a subassembly" 
   add_built(edit draft, 1, 2)
   expect corners_of_backs(draft).map(at => (at.x, at.y))
     == [(0.0, 0.0), (0.0, 300.0), (400.0, 300.0)]
+}
+
+// Two sides of 720 × 400 stand 800 apart, with one panel across them at the other end.
+fn frame_for(place: Place) -> Draft {
+  var draft = one_step()
+  add_panel(edit draft, 2, :side, 720, 400)
+  if place == :top {
+    add_panel(edit draft, 1, :bottom, 764, 400)
+  } else {
+    add_panel(edit draft, 1, :top, 800, 400)
+  }
+
+  draft
+}
+
+// All that's drawn besides that frame.
+fn laid_on(draft: Draft, place: Place) -> List<Solid> {
+  across = last_solids(draft)[2..].list()
+  if place == :top { across[..across.size - 1].list() } else { across[1..].list() }
+}
+
+test "two top rails go at the back and the front, and a worktop lies on both" {
+  var draft = frame_for(:top)
+  add_panel(edit draft, 2, :top, 764, 80)
+  add_step(edit draft, works_on: 1)
+  add_panel(edit draft, 1, :top, 800, 420, thickness: each(18, 38))
+  expect laid_on(draft, :top).map(it => it.at)
+    == [Vector(18.0, 720.0, 0.0), Vector(18.0, 720.0, 320.0), Vector(0.0, 738.0, 0.0)]
+}
+
+test "three bottom rails are spread from the back to the front" {
+  var draft = frame_for(:bottom)
+  add_panel(edit draft, 3, :bottom, 764, 80)
+  expect laid_on(draft, :bottom).map(it => it.at)
+    == [0.0, 160.0, 320.0].map(z => Vector(18.0, 0.0, z))
 }

@@ -3,6 +3,7 @@ import ../rules/parts { Place }
 import ../rules/steps { Item }
 import ./face { Back, Extent, Spot, arrange, layered }
 import ./solids { Solid, Vector, standing }
+import ./stacking { stacked }
 import ./units { Board, Drawer, Origin, Trim, Unit, grips_among }
 
 // In an exploded view, a piece is pulled `away` from its place, and is also `carried` along by
@@ -114,19 +115,6 @@ fn loose_row(boards: [Board], place: Place) -> Vector? {
   Vector { x: sizes.sum(size => size.x), y: try sizes.map(size => size.y).max() }
 }
 
-// Where one of several things goes, if they're set side by side as far as they fit, and then
-// stacked. `x` is its left edge.
-data Cell { x: F64, row: F64, rows: F64 }
-
-fn cell(at: Int, count: Int, width: F64, room: Vector) -> Cell {
-  columns = (room.x / max(width, 1.0)).floor().to_int_clamped(1, count)
-  Cell {
-    x: (F64(at % columns) + 0.5) / F64(columns) * room.x - width / 2.0,
-    row: F64(at / columns),
-    rows: F64(count.ceil_div(columns)),
-  }
-}
-
 // Places all the boards but the fronts.
 fn place_frame(boards: [Board], room: Vector) -> List<Placed> {
   var pieces = List<Placed>()
@@ -147,10 +135,9 @@ fn spots_in(place: Place, sizes: [Vector], room: Vector) -> List<(Vector, Vector
     :front => []
     :side => List.filled_by(sizes.size, at => side_spot(sizes[at], at, sizes.size, room))
     :back => back_corners(sizes, room).map(corner => (corner, Vector { z: -1.6 }))
-    else => List.filled_by(
-      sizes.size,
-      at => spot(place, sizes[at], cell(at, sizes.size, sizes[at].x, room), room),
-    )
+    :shelf => List.filled_by(sizes.size, at => shelf_spot(sizes[at], at, sizes.size, room))
+    :top => stacked(sizes, room.y, room).map(corner => (corner, Vector { y: 1.0 }))
+    :bottom => stacked(sizes, 0.0, room).map(corner => (corner, Vector { y: -0.7 }))
   }
 }
 
@@ -210,13 +197,12 @@ fn side_spot(size: Vector, at: Int, count: Int, room: Vector) -> (Vector, Vector
   }
 }
 
-// A board's corner, and the way that it's pulled out.
-fn spot(place: Place, size: Vector, at: Cell, room: Vector) -> (Vector, Vector) {
-  match place {
-    :top => (Vector(at.x, room.y + at.row * size.y, 0.0), Vector { y: 1.0 })
-    :shelf => (Vector(at.x, room.y * (at.row + 1.0) / (at.rows + 1.0), 0.0), Vector { z: 1.5 })
-    else => (Vector(at.x, at.row * size.y, 0.0), Vector { y: -0.7 })
-  }
+// Shelves go side by side as far as they fit, in rows that are evenly spaced up the height.
+fn shelf_spot(size: Vector, at: Int, count: Int, room: Vector) -> (Vector, Vector) {
+  columns = (room.x / size.x).floor().to_int_clamped(1, count)
+  x = (F64(at % columns) + 0.5) / F64(columns) * room.x - size.x / 2.0
+  y = room.y * F64(at / columns + 1) / F64(count.ceil_div(columns) + 1)
+  (Vector(x, y, 0.0), Vector { z: 1.5 })
 }
 
 // `share` says how far along the board this one of the fittings is.

@@ -441,3 +441,19 @@ test "tops of one size fill the width and then the depth, and only then stack" (
     expect top.at.x == laid[at % abreast].at.x and top.at.z == laid[at - at % abreast].at.z
   }
 }
+
+test "a rail that's fitted after the worktop lies on it, and doesn't slip in underneath" {
+  var draft = frame_for(:top)
+  for (length, depth) in [(764, 80), (800, 420), (764, 80)] {
+    add_panel(edit draft, 1, :top, length, depth)
+  }
+
+  expect laid_on(draft, :top).map(it => it.at.y) == [720.0, 738.0, 756.0]
+}
+
+test "tops of different widths go side by side if they have room" {
+  var draft = frame_for(:top)
+  for length in [500, 300] { add_panel(edit draft, 1, :top, length, 400) }
+  expect laid_on(draft, :top).map(it => it.at)
+    == [Vector(0.0, 720.0, 0.0), Vector(500.0, 720.0, 0.0)]
+}

@@ -1,4 +1,4 @@
-import test_tabs { css, open_tab }
+import test_tabs { BrowserTab, css, open_tab }
 import ../helpers as page_helpers { open_sheet }
 import ../rules/helpers { nails }
 
@@ -69,4 +69,33 @@ test "the reader and the packer are told of the same spares when a step's count 
   tab.click("Parts list")
   tab.click("Hardware bag list (CSV)")
   expect tab.downloads()[0].text().lines()[5] == row
+}
+
+fn bag_rows(tab: BrowserTab) -> List<Text> {
+  tab.click("Parts list")
+  tab.click("Hardware bag list (CSV)")
+  tab.click("Close")
+  tab.downloads()[tab.downloads().size - 1].text().lines().map(line => "{line}")
+}
+
+test "the packer can tell two screws of one name and size apart by their types" {
+  tab = open_sheet(nails(packed: 18))
+  tab.click("Edit Screw 4 × 14")
+  tab.type("Length (mm)", "35")
+  tab.click("Save part")
+  rows = bag_rows(tab)
+  expect rows.size == 10 and rows[0] == "Letter,Part,Size (mm),Count,Spare,To pack,Type"
+  expect [1, 2, 5, 7].map(at => rows[at]) == [
+    "B,Runner,,8,0,8,Drawer runner",
+    "C,Screw,4 × 35,16,0,16,Pan-head screw",
+    "J,Nail,1.5 × 20,18,0,18,Nail",
+    "P,Screw,4 × 35,24,0,24,Countersunk screw",
+  ]
+
+  tab.click("Parts list")
+  tab.click(css(".parts-list tbody tr:has(button):nth-child(3) button"))
+  tab.type("Type", "Bolt")
+  tab.click("Save part")
+  tab.click("Close")
+  expect bag_rows(tab)[2] == "C,Screw,4 × 35,16,0,16,Bolt"
 }

@@ -1,4 +1,4 @@
-import test_tabs { BrowserTab, css, open_tab }
+import test_tabs { BrowserTab, css, in_row, open_tab }
 import ../helpers as page_helpers { open_sheet }
 import ../rules/helpers { nails }
 
@@ -32,33 +32,33 @@ test "the hardware bag's list has what the steps use, and no panels or leftovers
   tab.click("Hardware bag list (CSV)")
   expect tab.downloads()[0].body.starts_with("\u{feff}")
   expect tab.downloads()[0].text().lines() == [
-    "Letter,Part,Size (mm),Count,Spare,To pack",
-    "B,Runner,,6,0,6",
-    "C,Screw,4 × 14,16,0,16",
-    "F,Dowel,8 × 30,8,0,8",
-    "G,Cam lock,,8,0,8",
-    "J,Nail,1.5 × 20,18,0,18",
-    "K,Leg,,4,0,4",
-    "P,Screw,4 × 35,24,0,24",
-    "R,Screw,4 × 30,16,0,16",
-    "S,Knob,,8,0,8",
+    "Letter,Part,Size (mm),Count,Spare,To pack,Type",
+    "B,Runner,,6,0,6,Drawer runner",
+    "C,Screw,4 × 14,16,0,16,Pan-head screw",
+    "F,Dowel,8 × 30,8,0,8,Dowel",
+    "G,Cam lock,,8,0,8,Cam lock",
+    "J,Nail,1.5 × 20,18,0,18,Nail",
+    "K,Leg,,4,0,4,Leg",
+    "P,Screw,4 × 35,24,0,24,Countersunk screw",
+    "R,Screw,4 × 30,16,0,16,Countersunk screw",
+    "S,Knob,,8,0,8,Knob",
   ]
 }
 
 test "the packer is told to pack the spares, and not what's only left over" {
-  (kept, row) = each((0, "J,Nail,1.5 × 20,18,0,18"), (2, "J,Nail,1.5 × 20,18,2,20"))
+  (kept, row) = each((0, "J,Nail,1.5 × 20,18,0,18,Nail"), (2, "J,Nail,1.5 × 20,18,2,20,Nail"))
   tab = open_sheet(nails(kept: kept))
   tab.click("Parts list")
   tab.click("Hardware bag list (CSV)")
   rows = tab.downloads()[0].text().lines()
-  expect rows.size == 10 and rows[1] == "B,Runner,,8,0,8" and rows[5] == row
+  expect rows.size == 10 and rows[1] == "B,Runner,,8,0,8,Drawer runner" and rows[5] == row
 }
 
 test "the reader and the packer are told of the same spares when a step's count changes" {
   (count, line, row) = each(
-    ("15", "J 15× +2 spare Nail 1.5 × 20", "J,Nail,1.5 × 20,15,2,17"),
-    ("19", "J 19× +1 spare Nail 1.5 × 20", "J,Nail,1.5 × 20,19,1,20"),
-    ("21", "J 21× Nail 1.5 × 20", "J,Nail,1.5 × 20,21,0,21"),
+    ("15", "J 15× +2 spare Nail 1.5 × 20", "J,Nail,1.5 × 20,15,2,17,Nail"),
+    ("19", "J 19× +1 spare Nail 1.5 × 20", "J,Nail,1.5 × 20,19,1,20,Nail"),
+    ("21", "J 21× Nail 1.5 × 20", "J,Nail,1.5 × 20,21,0,21,Nail"),
   )
 
   tab = open_sheet(nails(kept: 2))
@@ -93,7 +93,7 @@ test "the packer can tell two screws of one name and size apart by their types" 
   ]
 
   tab.click("Parts list")
-  tab.click(css(".parts-list tbody tr:has(button):nth-child(3) button"))
+  tab.click(in_row("C", "Screw"))
   tab.type("Type", "Bolt")
   tab.click("Save part")
   tab.click("Close")

@@ -69,11 +69,12 @@ pub fn hardware_bag_csv(printed: Sheet) -> Text {
           "{entry.count}",
           "{entry.spares}",
           "{entry.count + entry.spares}",
+          entry.part.type_label(),
         ])
   }
 
   var writer = csv.Writer.for_people(',')
-  writer.write_row(["Letter", "Part", "Size (mm)", "Count", "Spare", "To pack"])
+  writer.write_row(["Letter", "Part", "Size (mm)", "Count", "Spare", "To pack", "Type"])
   for entry in printed.hardware_bag() {
     writer.write_row([
       entry.letter,
@@ -82,6 +83,7 @@ pub fn hardware_bag_csv(printed: Sheet) -> Text {
       "{entry.count}",
       "{entry.spares}",
       "{entry.count + entry.spares}",
+      entry.part.type_label(),
     ])
   }
 

@@ -7,7 +7,8 @@ fn bag_rows(manual: Manual) -> List<List<Text>> {
   csv.rows(hardware_bag_csv(Sheet.of(manual)), ',')
 }
 
-expect bag_rows(Manual.blank()) == [["Letter", "Part", "Size (mm)", "Count", "Spare", "To pack"]]
+expect bag_rows(Manual.blank())
+  == [["Letter", "Part", "Size (mm)", "Count", "Spare", "To pack", "Type"]]
 
 test "a comma, a quote or a line break in a name doesn't move the count" {
   name = each("Knob, brass", `Knob 1"`, "Knob\nB,Leg,,9")
@@ -17,7 +18,7 @@ test "a comma, a quote or a line break in a name doesn't move the count" {
     pages: [Page { id: 1, steps: [step(1, [part(1, 2)], repeat: 3)] }],
   })
 
-  expect bag_rows(manual)[1..] == [["A", name, "", "6", "0", "6"]]
+  expect bag_rows(manual)[1..] == [["A", name, "", "6", "0", "6", "Knob"]]
 }
 
 // It packs every fitting, and every type of fastener in up to four sizes.

@@ -75,6 +75,15 @@ pub fn Part.size(self) -> Text {
   }
 }
 
+// Its type, in the words of its form. Unlike its name, that's never out of date.
+pub fn Part.type_label(self) -> Str {
+  match @shape {
+    :panel(panel) => panel.place.label
+    :fastener(fastener) => fastener.kind.label
+    :fitting(fitting) => fitting.label
+  }
+}
+
 // Screws often share a name, so a fastener's label has its size too. So does a panel's, while
 // another panel in the `box` has its name.
 pub fn Part.label(self, box: [Part]) -> Text {

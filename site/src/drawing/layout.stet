@@ -221,8 +221,9 @@ fn trim_spot(
       (around(middle, Vector(12.0, 32.0, board.size.z * 0.86)), Vector { x: inward })
     }
     :hinge => {
-      edge = if is_hinged_right { 1.0 } else { -1.0 }
-      middle = board.point(0.5 + edge / 2.0, share, 0.5).plus(Vector { x: edge * 6.0 })
+      // One on the right stands forward, or the next door would be painted over it.
+      (edge, forward) = if is_hinged_right { (1.0, 1.0) } else { (-1.0, 0.5) }
+      middle = board.point(0.5 + edge / 2.0, share, forward).plus(Vector { x: edge * 6.0 })
       (around(middle, Vector(12.0, 60.0, 30.0)), Vector { x: edge * 0.8 })
     }
     :handle => (

@@ -1,7 +1,10 @@
 import ../rules/draft { Draft, Page }
 import ../rules/parts { Fastener, Fitting, Part, Place, Shape }
 import ../rules/steps { Count, Step, Use }
-import ./helpers { add_part, carcass_with, doors, drawers, one_step, panel }
+import ./helpers {
+  add_fitting, add_panel, add_part, add_step, carcass_with, doors, drawers, one_step, open_carcass,
+  panel,
+}
 import ./solids { standing }
 import ./units { units_of }
 
@@ -145,4 +148,23 @@ test "a leg's balloon points at a leg of its own kind" {
   expect lay_out(units_of(draft).values()[0]).filter(it => it.solid.is_slender()).map(it => it.item)
     == [5, 5, 6, 6].map(id => some(Item.part(id)))
   expect seen_at(leg.target, picture) != seen_at(castor.target, picture)
+}
+
+test "every hinge in a row of doors can be seen, in its step and on the cover" {
+  count = each(1..=6)
+  var draft = open_carcass(400 * count, 720)
+  add_step(edit draft, works_on: 1)
+  add_panel(edit draft, count, :front, 397, 716, thickness: each(12, 18, 40))
+  add_fitting(edit draft, 2 * count, :hinge)
+  for picture in [last_picture(draft), assembled(units_of(draft).values()[1])] {
+    // Where two doors are hinged back to back, one hinge covers some of the other.
+    in_sight = picture.marks.count(
+      mark => mark is :cuboid(faces, :metal, _)
+        and [0.1, 0.5].any(
+          share => seen_at(faces.front[3].toward(faces.front[1], share), picture) == mark
+        )
+    )
+
+    expect in_sight == 2 * count
+  }
 }

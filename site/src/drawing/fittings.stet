@@ -89,7 +89,8 @@ fn hosts_in(unit: Unit, place: Place) -> List<Host> {
 }
 
 fn boards_in(unit: Unit, place: Place) -> List<Host> {
-  List.filled_by(unit.boards.size, at => at)
+  List
+    .filled_by(unit.boards.size, at => at)
     .filter(at => unit.boards[at].panel.place == place)
     .map(at => Host.board(at))
 }

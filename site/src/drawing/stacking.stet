@@ -52,8 +52,12 @@ pub fn stacked(sizes: [Vector], base: F64, room: Vector) -> List<Vector> {
     var z = 0.0
     for row in level.rows {
       // A row that's the start of an earlier one lines up with that.
-      widths = patterns.first_where(it => it.starts_with(row.widths())) else panic("it's one of them")
-      for at, board in row.boards { corners[board.index] = Vector(left_edge(at, widths, room), y, z) }
+      widths =
+        patterns.first_where(it => it.starts_with(row.widths())) else panic("it's one of them")
+      for at, board in row.boards {
+        corners[board.index] = Vector(left_edge(at, widths, room), y, z)
+      }
+
       z += row.depth() + (room.z - level.depth()) / F64(max(1, level.rows.size - 1))
     }
 

@@ -77,6 +77,9 @@ pub fn units_of(draft: Draft) -> Map<Int, Unit> {
 
 // The units of all but some steps.
 pub fn without(units: Map<Int, Unit>, steps: [Int]) -> Map<Int, Unit> {
+  claim every id: Int { result.has(id) == (units.has(id) and not steps.has(id)) }
+  claim every id, unit in result { units.get(id) == unit }
+
   var rest = copy units
   rest.retain((id, _) => not steps.has(id))
   rest

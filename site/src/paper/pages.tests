@@ -1,6 +1,9 @@
 import test_tabs { css, open_tab }
 import ../helpers as page_helpers { open_sheet }
-import ../drawing/helpers { add_part, carcass_with, doors, drawers, one_step, panel }
+import ../drawing/helpers {
+  add_fitting, add_panel, add_part, add_step, carcass_with, open_carcass, doors, drawers, one_step,
+  panel,
+}
 import ../rules/draft { Draft, Page }
 import ../rules/helpers as rules_helpers { nails, screwed_with }
 import ../rules/parts { Fastener, Panel, Part, Shape }
@@ -155,6 +158,37 @@ test "the cover has a door on the left of a column of drawers" {
   }
 
   expect tab.count(css(".undrawn")) == 0
+}
+
+test "the cover has a pair of doors hinged at their outer edges, with a knob in the middle of each" {
+  var draft = open_carcass(800, 720)
+  add_step(edit draft, works_on: 1)
+  add_panel(edit draft, 1, :front, 796, 70)
+  add_panel(edit draft, 2, :front, 397, 640)
+  add_fitting(edit draft, 4, :hinge)
+  add_fitting(edit draft, 2, :knob)
+  tab = open_sheet(draft)
+  expect tab.texts(css(".checks h2")) == ["Ready to print"]
+
+  // The doors have the largest faces. Each fitting is so many half doors from where they meet.
+  faces = tab.bounding_boxes(css(".cover .wood .front")).sorted_by(box => -box.width * box.height)
+  door = faces[..2].max_by(box => box.x) else panic("there are two")
+  across = tab.bounding_boxes(css(".cover .metal"))
+    .map(box => (box.x + box.width / 2.0 - door.x) / door.width)
+  expect across.map(share => (2.0 * share).round()).sorted() == [-2.0, -2.0, -1.0, 1.0, 2.0, 2.0]
+}
+
+test "the cover has a back in two pieces, with the small one on top of the large one" {
+  var draft = open_carcass(800, 1800)
+  add_step(edit draft, works_on: 1)
+  add_panel(edit draft, 1, :back, 800, 1200, thickness: 3)
+  add_panel(edit draft, 1, :back, 800, 600, thickness: 3)
+  faces = open_sheet(draft).bounding_boxes(css(".cover .front"))
+  [large, small, ..] = faces.sorted_by(box => -box.width * box.height) else panic("they're drawn")
+
+  // The small one is 600 higher at its top, and 600 shorter.
+  expect (small.x - large.x).abs() < 0.5
+  expect ((large.y - small.y) - (large.height - small.height)).abs() < 0.5
 }
 
 test "a door that has no room is named in its step on the screen alone, and still counted" {

@@ -36,6 +36,7 @@ proof fn uses_as_many(now: [Step], was: [Step]) {
 
   claim every part: Int { used(now, :part(part)) == used(was, :part(part)) }
 
+  // As many of each thing are made, so each working step has as many rounds.
   prove every id: Int { made(now, id) == made(was, id) }
   prove every at, step in was {
     every part: Int {

@@ -74,6 +74,38 @@ test("spares are printed with the inventory, and need no report in front", async
   assert.deepEqual(told, [["4pieces,+2spare", "4×+2spare"], null])
 })
 
+const allShown = selector =>
+  printer.evaluate(`[...document.querySelectorAll("${selector}")].map(it => it.textContent)`)
+const charactersOf = text => [...unspaced(text)].sort().join("")
+
+test("the example has the same four sheets with its pictures left out, less their balloons", async () => {
+  await printer.open()
+  await printer.click(".checks button")  // This removes the wall brackets.
+  const [words, drawn] = [await allShown(".step-text"), await printed()]
+  const balloons = [[]]
+  for (const at of [0, 1, 2]) balloons.push(await allShown(`#leaf-${at} .balloon`))
+  assert.deepEqual(balloons.map(marks => marks.length > 0), [false, true, true, true])
+
+  for (let number = 1; number <= 6; number++) {
+    await printer.click(`#stop-${number}`)
+    await printer.click(".inspector [type=checkbox]")
+  }
+
+  const bare = await printed()
+  const stepsOn = sheet =>
+    words.flatMap((text, at) => unspaced(sheet.body).includes(unspaced(text)) ? [at + 1] : [])
+  for (const sheets of [drawn, bare]) {
+    assert.deepEqual(sheets.map(sheet => sheet.number), ["1 / 4", "2 / 4", "3 / 4", "4 / 4"])
+    assert.deepEqual(sheets.map(stepsOn), [[], [1, 2], [3, 4], [5, 6]])
+    assert.match(sheets[3].body, /Finished: Cabinet/)
+  }
+
+  assert.deepEqual(
+    bare.map((sheet, at) => charactersOf(sheet.body + balloons[at].join(""))),
+    drawn.map(sheet => charactersOf(sheet.body)),
+  )
+})
+
 // A sheet has this much room between its top margin and its foot.
 const room = 270.4
 

@@ -27,7 +27,7 @@ function inflate(body) {
 // A font's text for each of its glyphs' numbers.
 function charactersOf(table) {
   const characters = new Map()
-  for (const [, first, last, hex] of table.matchAll(/^<(\w+)> (?:<(\w+)> )?<(\w+)>$/gm)) {
+  for (const [, first, last, hex] of table.matchAll(/^<(\w+)> (?:<(\w+)> )?<(\w{4,})>$/gm)) {
     const [from, to] = [first, last ?? first].map(it => parseInt(it, 16))
     const units = hex.match(/..../g).map(it => parseInt(it, 16))
     for (let glyph = from; glyph <= to; glyph++) {

@@ -67,12 +67,18 @@ export async function startPrinter(site) {
 
   return {
     evaluate,
+    // With no draft, the page opens on its example.
     async open(draft) {
       await visit("/icon.svg", "svg")
       await send("Storage.clearDataForOrigin", { origin: address, storageTypes: "all" })
-      await evaluate(`localStorage.sheet = ${JSON.stringify(JSON.stringify(draft))}`)
+      if (draft) await evaluate(`localStorage.sheet = ${JSON.stringify(JSON.stringify(draft))}`)
       await visit("/", ".paper")
     },
+    // Waits for the page to be drawn again.
+    click: selector => evaluate(`new Promise(drawn => {
+      document.querySelector("${selector}").click()
+      requestAnimationFrame(() => setTimeout(drawn))
+    })`),
     // This is the browser's own Print, and gives a PDF.
     async print() {
       const { data } = await send("Page.printToPDF", { preferCSSPageSize: true })

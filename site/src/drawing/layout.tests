@@ -3,7 +3,7 @@ import ../rules/example { cabinet }
 import ../rules/parts { Panel, PanelSize }
 import ./helpers {
   Fit, add_built, add_fitting, add_panel, add_step, carcass_with, doors, drawers, hinging,
-  last_solids, one_step, open_carcass,
+  last_solids, one_step, open_carcass, add_part, panel,
 }
 import ./units { units_of }
 
@@ -27,6 +27,17 @@ test "a bookcase has its sides round its base, and its shelves evenly spaced" {
     Vector(0.0, 0.0, 0.0), Vector(580.0, 0.0, 0.0), Vector(-20.0, 900.0, 0.0),
     Vector(20.0, 0.0, 0.0), Vector(20.0, 300.0, 0.0), Vector(20.0, 600.0, 0.0),
   ]
+}
+
+test "a divider stands in the middle, and each bay has its shelves at the same heights" {
+  var draft = open_carcass(1200, 720)
+  add_part(edit draft, 1, "Divider", panel(:side, 684, 400))
+  add_step(edit draft, works_on: 1)
+  add_panel(edit draft, 4, :shelf, 573, 380)
+  solids = last_solids(draft)
+  expect solids.filter(it => it.size.y == 684.0).map(it => it.point(0.5, 0.5, 0.5).x) == [600.0]
+  expect solids.filter(it => it.size.x == 573.0).map(it => (it.at.x, it.at.y))
+    == [(13.5, 240.0), (613.5, 240.0), (13.5, 480.0), (613.5, 480.0)]
 }
 
 test "two narrow doors hang side by side" {

@@ -2,12 +2,16 @@ import ../rules/example { cabinet }
 import ../rules/helpers as rules_helpers { built, cupboard, part, shelving, working }
 import ../rules/manual { Manual }
 import ../rules/parts { Part }
+import ../rules/report { report }
+import ../rules/sheet { Sheet }
 import ../rules/steps { Use }
 import ./face { Extent, arrange }
 import ./helpers {
   add_built, add_drawers, add_fitting, add_panel, add_step, carcass_with, doors, gripping, hinging,
   is_grip, last_solids, one_step, open_carcass, panel,
 }
+import ./layout { lay_out }
+import ./omissions { omissions_in, shown_in }
 import ./picture { exploded }
 
 fn unit(draft: Draft, step: Int) -> Unit {
@@ -267,4 +271,72 @@ test "a huge count of knobs is drawn as 8 more on each, whatever each had" {
   add_step(edit draft, works_on: 1, repeat: 99)
   add_fitting(edit draft, 999, :knob)
   expect gripping(draft) == [24, 8, 8]
+}
+
+test "a step's knobs and hinges go on the door that it fits, and not on an earlier one" {
+  var draft = open_carcass(800, 720)
+  for _ in 0..2 {
+    add_step(edit draft, works_on: 1)
+    add_panel(edit draft, 1, :front, 397, 716)
+  }
+
+  add_fitting(edit draft, 2, :hinge)
+  add_fitting(edit draft, 2, :knob)
+  expect gripping(draft) == [0, 2] and hinging(draft) == ["", "RR"]
+}
+
+test "a step that adds no door shares its hinges among the earlier ones, and the first gets more" {
+  var draft = open_carcass(800, 720)
+  add_step(edit draft, works_on: 1)
+  add_panel(edit draft, 2, :front, 397, 716)
+  add_step(edit draft, works_on: 1)
+  add_fitting(edit draft, 5, :hinge)
+  expect hinging(draft) == ["LLL", "RR"]
+}
+
+test "a pair that was given knobs gets the knobs and hinges of the step that hangs it too" {
+  var draft = open_carcass(800, 720)
+  add_step(edit draft, works_on: 1)
+  add_panel(edit draft, 2, :front, 397, 356)
+  add_step(edit draft, makes: "Pair")
+  add_panel(edit draft, 2, :front, 397, 356)
+  add_step(edit draft, works_on: 3)
+  add_fitting(edit draft, 2, :knob)
+  add_step(edit draft, works_on: 1)
+  add_built(edit draft, 1, 3)
+  add_fitting(edit draft, 4, :hinge)
+  add_fitting(edit draft, 2, :knob)
+  expect last_solids(draft).filter(it => it.at.z == 400.0).map(it => it.at.y)
+    == [0.0, 0.0, 356.0, 356.0]
+  expect gripping(draft) == [0, 0, 2, 2] and hinging(draft) == ["", "", "LL", "RR"]
+  units = units_of(draft)
+  expect report(Manual.of(draft), omissions_in(draft, units, shown_in(units))) == []
+}
+
+test "a knob, and a handle from a later step, share one row across the middle of their door" {
+  var draft = open_carcass(800, 720)
+  add_step(edit draft, works_on: 1)
+  add_panel(edit draft, 1, :front, 796, 716)
+  add_fitting(edit draft, 1, :knob)
+  add_step(edit draft, works_on: 1)
+  add_fitting(edit draft, 1, :handle)
+  [door, knob, handle] = last_solids(draft)[4..] else panic("they follow the carcass")
+  expect knob.size.x < handle.size.x
+  for (grip, share) in [(knob, 0.25), (handle, 0.75)] {
+    (middle, wanted) = (grip.point(0.5, 0.5, 0.5), door.point(share, 0.5, 1.0))
+    expect (middle.x, middle.y) == (wanted.x, wanted.y)
+  }
+}
+
+test "legs stop at 8 in a picture, with the new pair on the right, and all are counted" {
+  var draft = open_carcass(1200, 720)
+  add_fitting(edit draft, 6, :leg)
+  add_step(edit draft, works_on: 1)
+  draft.pages[0].steps[1].uses = [part(4, 4)]
+  draft.parts[3].packed = 10
+  legs = lay_out(unit(draft, 2)).filter(it => it.solid.at.y < 0.0)
+  expect legs.size == 8
+  expect legs.filter(it => it.is_new).map(it => it.solid.at.x) == [1136.0, 1136.0]
+  expect legs.all(it => it.is_new or it.solid.at.x < 1136.0)
+  expect Sheet.of(Manual.of(draft)).hardware_bag().map(entry => entry.count) == [10]
 }

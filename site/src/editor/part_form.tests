@@ -112,6 +112,24 @@ test "packing fewer gives up the spares for good" {
     == ["Left over: 1 × Nail 1.5 × 20. The box has 18, and the steps use 17."]
 }
 
+test "spares that were given up by packing fewer don't come back when the steps use fewer" {
+  tab = open_sheet(nails(packed: 22))
+  tab.resize(1280, 1600)
+  tab.click("Keep as spares")
+  tab.click(edit_nail)
+  tab.type("Packed in the box", "20")
+  tab.click("Save part")
+  tab.click("Go to step 3")
+  tab.type("Count of Nail 1.5 × 20", "15")
+  tab.press("enter")
+  expect tab.texts(css(".checks li p"))
+    == ["Left over: 3 × Nail 1.5 × 20. The box has 20, including 2 spare, and the steps use 15."]
+  expect tab.texts(css(".checks li button")) == ["Pack 17", "Keep as spares"]
+  expect tab.texts("Add Nail 1.5 × 20") == ["Nail 1.5 × 20 J 3 left 2 spare"]
+  tab.click("Parts list")
+  expect tab.texts(css(".parts-list tbody tr:has(button)"))[8] == "Nail J 1.5 × 20 3 20 15 2 3"
+}
+
 test "a part that becomes a panel has its spares left over" {
   tab = open_sheet(nails(kept: 2))
   tab.click(edit_nail)

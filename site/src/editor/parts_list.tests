@@ -1,6 +1,8 @@
 import test_tabs { BrowserTab, css, in_row, open_tab }
 import ../helpers as page_helpers { open_sheet }
-import ../rules/helpers { nails }
+import ../rules/draft { Draft, Page }
+import ../rules/helpers { knob, nails, part, step }
+import ../rules/parts { Part }
 
 with test_tabs
 
@@ -23,6 +25,24 @@ test "spares have their own column, and aren't left over" {
   tab.click("Parts list")
   expect tab.texts(css(".parts-list th"))[4..] == ["Packed", "Used", "Spare", "Left over"]
   expect tab.texts(css(".parts-list tbody tr:has(button)"))[8] == "Nail J 1.5 × 20 3 {counts}"
+}
+
+test "the list goes by letter past Z, and ends with the parts that no step uses" {
+  (cap, plug) =
+    (Part { ..knob(27, packed: 0), name: "Cap" }, Part { ..knob(28, packed: 3), name: "Plug" })
+
+  others = List.filled_by(26, at => Part { ..knob(at + 1), name: "Clip {at + 1}" })
+  uses = others.reversed().map(it => part(it.id, 1))
+  pages = [Page { id: 1, steps: [step(1, uses)] }]
+  tab = open_sheet(Draft { title: "Clips", parts: [cap, plug] + others, pages })
+  tab.resize(1280, 2400)
+  expect tab.texts("Add Cap") == ["Cap none left"] and tab.texts("Add Plug") == ["Plug 3 left"]
+  expect tab.texts(css(".checks li p")) == ["Left over: 3 × Plug. No step uses it."]
+  tab.click("Parts list")
+  expect tab.texts(css(".parts-list .letter")).join(" ")
+    == "A B C D E F G H J K L M N P Q R S T U V W X Y Z AA AB"
+  expect tab.texts(css(".parts-list tbody button"))[22..]
+    == ["Clip 4", "Clip 3", "Clip 2", "Clip 1", "Cap", "Plug"]
 }
 
 test "the hardware bag's list has what the steps use, and no panels or leftovers" {

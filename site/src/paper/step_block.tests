@@ -138,6 +138,27 @@ test "a later callout names a thing whose picture is left out, and later picture
   expect rest_of_the_example(tab) == before
 }
 
+test "the tray keeps a picture that's left out of the strip of steps and a later callout" {
+  tab = open_sheet(nails(packed: 18))
+  tab.click(role(:tab, "Built"))
+  places = ["[aria-label='Add Drawer']", "#stop-5", "#step-6 .callout li:nth-child(2)"]
+  expect places.map(it => solids(tab, it)) == [7, 7, 7]
+  toggle_picture(tab, 5)
+  expect places.map(it => solids(tab, it)) == [7, 0, 0]
+}
+
+test "a step that's converted still has its picture left out, and the earlier one stays" {
+  tab = open_sheet(nails(packed: 18))
+  toggle_picture(tab, 3)
+  tab.type("Works on", "Frame")
+  expect not tab.is_checked("Show the picture") and solids(tab, "#step-3 .diagram") == 0
+  expect tab.texts(css("#step-3 .worked-on")) == ["2 On Frame"]
+  expect solids(tab, "#step-3 .worked-on") == 12
+  expect tab.texts(css("#step-6 .callout li"))[0] == "2 Frame 1×"
+  expect solids(tab, "#step-6 .callout li:first-child") == 0
+  expect solids(tab, "#step-2 .diagram") == 12 and solids(tab, ".cover") == 45
+}
+
 // After the cupboard's three steps, step 4 gives it a worktop, step 5 a shelf, and step 6 is words.
 fn sideboard() -> Draft {
   var draft = cupboard()

@@ -2,8 +2,8 @@ import widgets/dialog
 import widgets/shortcuts
 import widgets/toasts
 import widgets/tooltips
+import ./drawing/assembly { units_of }
 import ./drawing/omissions { omissions_in, shown_in }
-import ./drawing/units { units_of }
 import ./editor/outline { Outline }
 import ./editor/printing { PrintedReport }
 import ./editor/checks { Checks }

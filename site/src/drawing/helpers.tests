@@ -3,7 +3,7 @@ import ../rules/parts { Fitting, Panel, PanelSize, Part, Place, Shape }
 import ../rules/steps { Count, Repeat, Step, Use }
 import ./layout { lay_out }
 import ./solids { Solid, Vector }
-import ./units { units_of }
+import ./assembly { units_of }
 
 // Some front panels or drawers, which are fitted in one step.
 pub data Fit { is_drawer: Bool, count: Repeat, width: PanelSize, height: PanelSize }

@@ -5,7 +5,7 @@ import ./helpers {
   Fit, add_built, add_fitting, add_panel, add_step, carcass_with, doors, drawers, hinging,
   last_solids, one_step, open_carcass, add_part, panel,
 }
-import ./units { units_of }
+import ./assembly { units_of }
 
 fn board(place: Place, length: PanelSize, width: PanelSize) -> Board {
   Board {

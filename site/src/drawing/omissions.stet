@@ -2,8 +2,9 @@
 import ../rules/draft { Draft }
 import ../rules/findings { Omission }
 import ../rules/steps { Item, Step, last_to_handle }
+import ./assembly { ingredients }
 import ./layout { shown_on_face }
-import ./units { Origin, Unit, ingredients }
+import ./units { Origin, Unit }
 
 // The fronts and drawers in each step's picture, by the step's id.
 pub fn shown_in(units: Map<Int, Unit>) -> Map<Int, List<Origin>> {

@@ -7,7 +7,8 @@ import ../rules/steps { Repeat, Use }
 import ./helpers { Fit, carcass_with, doors, drawers }
 import ./layout { lay_out }
 import ./picture { exploded }
-import ./units { units_of, without }
+import ./assembly { units_of }
+import ./units { without }
 
 fn notes(draft: Draft) -> List<Text> {
   units = units_of(draft)

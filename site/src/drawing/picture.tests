@@ -6,7 +6,7 @@ import ./helpers {
   panel,
 }
 import ./solids { standing }
-import ./units { units_of }
+import ./assembly { units_of }
 
 test "any heap of parts can be drawn, with its balloons apart" (heap: [(Shape, Count)]) {
   parts = List.filled_by(heap.size, id => Part { id, name: "", shape: heap[id].0, packed: 0 })

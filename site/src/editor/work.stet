@@ -3,8 +3,9 @@ import storage
 import extra/undo
 import widgets/toasts
 import ../rules/report { report }
+import ../drawing/assembly { units_of }
 import ../drawing/omissions { omission_notes, omissions_in, shown_in }
-import ../drawing/units { units_of, without }
+import ../drawing/units { without }
 import ../rules/changes { Change }
 import ../rules/draft { Draft }
 import ../rules/example { cabinet }

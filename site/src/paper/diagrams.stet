@@ -1,6 +1,7 @@
+import ../drawing/assembly { ingredients }
 import ../drawing/picture { Balloon, Picture, assembled, exploded }
 import ../drawing/solids { Frame, listed }
-import ../drawing/units { Unit, ingredients }
+import ../drawing/units { Unit }
 import ../rules/sheet { Block }
 import ./figures { Cuboid }
 

@@ -3,7 +3,7 @@ import ../rules/draft { Draft }
 import ../rules/parts { Shape }
 import ../rules/steps { Item, Step, last_to_handle }
 import ./fittings { attach }
-import ./units { Board, Drawer, Origin, Trim, Unit, most_alike }
+import ./units { Arrival, Board, Drawer, Origin, Trim, Unit, most_alike }
 
 // A drawing stops being readable past this.
 const most_boards = 24
@@ -27,24 +27,18 @@ pub fn units_of(draft: Draft) -> Map<Int, Unit> {
     var inputs = List<Input>()
     for use in ingredients(step) {
       origin = Origin { step: step.id, item: use.item }
-      var unit = match use.item {
+      unit = match use.item {
         :built(id) => units.get(last_to_handle(all[..at], id)) else panic("every step has a unit")
         :part(id) => {
           :panel(panel) = shape_of(id, draft) else continue
-          Unit { boards: [Board { panel, origin, added_as: none }] }
+          Unit { boards: [Board { panel, arrival: fitted_as(origin) }] }
         }
       }
 
-      // A door that has only been given its hinges is still to be fitted.
-      if unit.boards.size == 1 { unit.boards[0].origin = origin }
-      if unit.boards.all(board => board.panel.place == :front) {
-        for edit board in unit.boards { board.fitted_in = step.id }
-      }
-
-      for _ in 0..min(use.count, most_alike) { inputs.push(Input { item: use.item, unit }) }
+      for _ in 0..min(use.count, most_alike) { inputs.push(Input { origin, unit }) }
     }
 
-    units[step.id] = with_fittings(joined(inputs, step.id), step, draft)
+    units[step.id] = with_fittings(joined(inputs), step, draft)
   }
 
   units
@@ -54,11 +48,11 @@ fn shape_of(id: Int, draft: Draft) -> Shape {
   (draft.part(id) else panic("a manual knows its parts")).shape
 }
 
-data Input { item: Item, unit: Unit }
+data Input { origin: Origin, unit: Unit }
 
 // The subassembly with the most boards stays where it is, and everything else is added to it. A box
 // whose sides are well short of the tallest ones goes inside, as a drawer.
-fn joined(inputs: [Input], step: Int) -> Unit {
+fn joined(inputs: [Input]) -> Unit {
   tallest = inputs.map(input => input.unit.side_height()).max() else 0
   (drawers, outer) = (
     inputs.filter(it => it.unit.is_drawer_in(tallest)),
@@ -67,23 +61,26 @@ fn joined(inputs: [Input], step: Int) -> Unit {
 
   var whole = Unit {}
   for at, input in outer.sorted_by(it => -it.unit.boards.size) {
-    stays = at == 0 and input.item is :built(_) and (input.unit.boards.size > 1 or outer.size == 1)
-    merge(edit whole, input.unit, if stays { none } else { input.item })
+    stays =
+      at == 0 and input.origin.item is :built(_) and (input.unit.boards.size > 1 or outer.size == 1)
+    merge(edit whole, input, if stays { none } else { input.origin.item })
   }
 
   for input in drawers {
     whole.drawers.push(Drawer {
-      boards: marked(input.unit.boards, none),
-      origin: Origin { step, item: input.item },
-      added_as: input.item,
+      boards: settled(input.unit.boards),
+      arrival: fitted_as(input.origin),
     })
   }
 
-  whole.boards.truncate(most_boards)
+  if whole.boards.size > most_boards {
+    whole.past_limit = whole.boards[most_boards..]
+    whole.boards.truncate(most_boards)
+  }
 
   // Fronts and backs take their places in turn, so the new ones go last, in the step's order.
   whole.boards.sort_by(board => if board.panel.place is :front | :back {
-    inputs.find_where(input => board.added_as == input.item) else -1
+    inputs.find_where(input => board.arrival.added_as == input.origin.item) else -1
   } else {
     -1
   })
@@ -91,32 +88,53 @@ fn joined(inputs: [Input], step: Int) -> Unit {
   whole
 }
 
-fn merge(edit whole: Unit, other: Unit, added_as: Item?) {
-  whole.boards += marked(other.boards, added_as)
-  whole.drawers += other.drawers.map(drawer => Drawer {
-    ..drawer,
-    boards: marked(drawer.boards, none),
+// This is where a step comes to fit a board. A door that has only been given its hinges is still
+// loose, and so are doors that were made ready together.
+fn merge(edit whole: Unit, input: Input, added_as: Item?) {
+  Unit { boards, drawers, legs, .. } = input.unit
+  is_lone = boards.size == 1
+  is_fitted = is_lone or boards.all(board => board.panel.place == :front)
+  whole.boards += boards.map(board => board_after(board, Arrival {
+    origin: if is_lone { input.origin } else { board.arrival.origin },
+    is_fitted,
     added_as,
+  }))
+
+  whole.drawers += drawers.map(drawer => Drawer {
+    boards: settled(drawer.boards),
+    arrival: Arrival { ..drawer.arrival, is_fitted: false, added_as },
   })
 
-  if not other.legs.is_empty() { whole.legs = List.filled(other.legs.size, added_as) }
+  if not legs.is_empty() { whole.legs = List.filled(legs.size, added_as) }
 }
 
-fn marked(boards: [Board], added_as: Item?) -> List<Board> {
-  boards.map(board => Board {
+fn fitted_as(origin: Origin) -> Arrival {
+  Arrival { origin, is_fitted: true, added_as: origin.item }
+}
+
+// A drawer goes in whole, so the step neither fits nor adds its boards.
+fn settled(boards: [Board]) -> List<Board> {
+  boards.map(board => board_after(board, Arrival {
+    ..board.arrival,
+    is_fitted: false,
+    added_as: none,
+  }))
+}
+
+// The fittings that a board comes with are an earlier step's work.
+fn board_after(board: Board, arrival: Arrival) -> Board {
+  Board {
     panel: board.panel,
-    origin: board.origin,
     trims: board.trims.map(trim => Trim { ..trim, added_as: none }),
-    added_as,
-    fitted_in: board.fitted_in,
-  })
+    arrival,
+  }
 }
 
 fn with_fittings(take unit: Unit, step: Step, draft: Draft) -> Unit {
   for use in ingredients(step) {
     :part(id) = use.item else continue
     :fitting(fitting) = shape_of(id, draft) else continue
-    attach(edit unit, Trim { fitting, count: use.count, added_as: use.item }, step.id)
+    attach(edit unit, Trim { fitting, count: use.count, added_as: use.item })
   }
 
   unit

@@ -21,7 +21,8 @@ fn unit(draft: Draft, step: Int) -> Unit {
 test "a step marks just what it adds to the frame" {
   carcass = unit(cabinet, 3)
   expect carcass.boards.map(board => board.panel.place) == [:side, :side, :bottom, :top, :back]
-  expect carcass.boards.map(board => board.added_as) == [none, none, none, none, some(:part(4))]
+  expect carcass.boards.map(board => board.arrival.added_as)
+    == [none, none, none, none, some(:part(4))]
   expect carcass.boards[1].trims == [Trim { fitting: :runner, count: 4, added_as: none }]
   expect carcass.legs == List.filled(4, some(Item.part(14)))
 }
@@ -29,8 +30,9 @@ test "a step marks just what it adds to the frame" {
 test "a front joins its box, and the drawers go inside the carcass" {
   expect unit(cabinet, 5).boards.size == 5 and unit(cabinet, 5).drawers.is_empty()
   finished = unit(cabinet, 6)
-  expect finished.boards.size == 5 and finished.boards.all(board => board.added_as is none)
-  expect finished.drawers.size == 4 and finished.drawers.all(drawer => drawer.added_as == :built(5))
+  expect finished.boards.size == 5 and finished.boards.all(board => board.arrival.added_as is none)
+  expect finished.drawers.size == 4
+    and finished.drawers.all(drawer => drawer.arrival.added_as == :built(5))
 }
 
 test "knobs that are fitted last are shared among the drawers" {
@@ -55,8 +57,27 @@ test "the fronts of one step keep its order, even if some come as a subassembly"
   expect unit(draft, 3).boards[5..].map(board => board.panel.width) == [70, 640, 640]
 }
 
+test "a step fits the doors that it builds a carcass round, and doesn't add them" {
+  var draft = one_step()
+  add_panel(edit draft, 2, :front, 397, 716)
+  add_step(edit draft)
+  add_built(edit draft, 1, 1)
+  add_panel(edit draft, 2, :side, 720, 400)
+  door = Arrival { origin: Origin { step: 1, item: :part(1) }, is_fitted: true, added_as: none }
+  expect unit(draft, 2).fronts_and_drawers() == [door, door]
+}
+
+test "a step adds the door of a cupboard that it joins on, and doesn't fit it" {
+  var draft = open_carcass(400, 720, repeat: 2)
+  add_panel(edit draft, 1, :front, 397, 716)
+  add_step(edit draft)
+  add_built(edit draft, 2, 1)
+  door = Arrival { origin: Origin { step: 1, item: :part(4) }, is_fitted: false, added_as: none }
+  expect unit(draft, 2).fronts_and_drawers() == [door, Arrival { ..door, added_as: :built(1) }]
+}
+
 test "a working step's unit has all that goes onto one, and the earlier unit has none of it" {
-  doors_hung = unit(cupboard(), 3).boards.filter(board => board.added_as is not none)
+  doors_hung = unit(cupboard(), 3).boards.filter(board => board.arrival.added_as is not none)
   expect doors_hung.map(board => board.panel.place) == [:front, :front]
   expect [1, 3].map(id => unit(cupboard(), id).boards.size) == [5, 7]
 }

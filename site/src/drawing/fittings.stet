@@ -2,7 +2,7 @@
 import ../rules/parts { Fitting, Place }
 import ./face { is_plinth }
 import ./layout { face_spots }
-import ./units { Board, Trim, Unit, grips_among, most_alike }
+import ./units { Arrival, Board, Trim, Unit, grips_among, most_alike }
 
 table usual_place(fitting: Fitting) -> Place? {
   :runner                    => :side
@@ -13,13 +13,13 @@ table usual_place(fitting: Fitting) -> Place? {
 // Its position among the unit's boards, or among its drawers.
 type Host = board(Int) | drawer(Int)
 
-pub fn attach(edit unit: Unit, trim: Trim, step: Int) {
+pub fn attach(edit unit: Unit, trim: Trim) {
   if trim.fitting == :leg {
     unit.legs += List.filled(min(trim.count, most_alike - unit.legs.size), trim.added_as)
   }
 
   place = usual_place(trim.fitting) else return
-  hosts = if trim.is_grip() { hosts_on_face(unit, step) } else { hosts_in(unit, place) }
+  hosts = if trim.is_grip() { hosts_on_face(unit) } else { hosts_in(unit, place) }
   had = hosts.map(host => if trim.is_grip() { grips_on(host, unit) } else { 0 })
   (some(fewest), some(most)) = (had.min(), had.max()) else return
 
@@ -32,7 +32,7 @@ pub fn attach(edit unit: Unit, trim: Trim, step: Int) {
       :board(index) => unit.boards[index].trims.push(share)
       :drawer(index) => {
         var drawer = Unit { boards: unit.drawers[index].boards }
-        attach(edit drawer, share, step)
+        attach(edit drawer, share)
         unit.drawers[index].boards = drawer.boards
       }
     }
@@ -68,24 +68,21 @@ fn deal(count: Int, had: [Int]) -> List<Int> {
 }
 
 // Knobs and handles go on what's drawn, in the order in which that takes its places.
-fn hosts_on_face(unit: Unit, step: Int) -> List<Host> {
+fn hosts_on_face(unit: Unit) -> List<Host> {
   fronts = boards_in(unit, :front)
   drawn = face_spots(unit).map(spot => match spot.kind {
     :front => fronts[spot.index]
     :drawer => Host.drawer(spot.index)
   })
 
-  rather(takers(drawn, unit, :front), host => match host {
-    :board(at) => unit.boards[at].fitted_in == step
-    :drawer(at) => unit.drawers[at].origin.step == step
-  })
+  rather(takers(drawn, unit, :front), host => arrival_of(host, unit).is_fitted)
 }
 
 // Hinges and runners go on the new boards, or else on the earlier ones, or else on the drawers.
 fn hosts_in(unit: Unit, place: Place) -> List<Host> {
   all = boards_in(unit, place) + List.filled_by(unit.drawers.size, at => Host.drawer(at))
   boards = rather(takers(all, unit, place), host => host is :board(_))
-  rather(boards, host => host is :board(at) and unit.boards[at].added_as is not none)
+  rather(boards, host => host is :board(at) and unit.boards[at].arrival.added_as is not none)
 }
 
 fn boards_in(unit: Unit, place: Place) -> List<Host> {
@@ -113,6 +110,13 @@ fn boards_of(host: Host, unit: Unit) -> [Board] {
   match host {
     :board(at) => unit.boards[at..at + 1]
     :drawer(at) => unit.drawers[at].boards
+  }
+}
+
+fn arrival_of(host: Host, unit: Unit) -> Arrival {
+  match host {
+    :board(at) => unit.boards[at].arrival
+    :drawer(at) => unit.drawers[at].arrival
   }
 }
 

@@ -52,8 +52,8 @@ pub fn lay_out(unit: Unit) -> List<Placed> {
 pub fn shown_on_face(unit: Unit) -> List<Origin> {
   fronts = in_place(unit.boards, :front)
   face_spots(unit).map(taken => match taken.kind {
-    :front => fronts[taken.index].origin
-    :drawer => unit.drawers[taken.index].origin
+    :front => fronts[taken.index].arrival.origin
+    :drawer => unit.drawers[taken.index].arrival.origin
   })
 }
 
@@ -165,7 +165,7 @@ fn place_board(
   room: Vector,
   is_hinged_right: Bool = false,
 ) -> List<Placed> {
-  host = placed(Solid { at: corner, size: standing(board.panel) }, board.added_as, away)
+  host = placed(Solid { at: corner, size: standing(board.panel) }, board.arrival.added_as, away)
   var pieces: List<Placed> = [host]
   for at, trim in board.trims {
     // All of a board's knobs and handles make one row, so that none hides another.
@@ -248,7 +248,8 @@ fn place_drawer(drawer: Drawer, x: F64, y: F64, row: Int, room: Vector) -> List<
   pieces = lay_out(Unit { boards: drawer.boards })
   edge = bulk(pieces).at
   corner = Vector(x - edge.x, y - edge.y, room.z - size.z)
-  whole = placed(Solid { at: corner, size }, drawer.added_as, Vector { z: 0.4 + 0.55 * F64(row) })
+  whole =
+    placed(Solid { at: corner, size }, drawer.arrival.added_as, Vector { z: 0.4 + 0.55 * F64(row) })
   pieces.map(piece => Placed {
     ..piece,
     solid: piece.solid.moved(corner),

@@ -6,12 +6,16 @@ import ./helpers {
   last_solids, one_step, open_carcass, add_part, panel,
 }
 import ./assembly { units_of }
+import ./units { Arrival }
 
 fn board(place: Place, length: PanelSize, width: PanelSize) -> Board {
   Board {
     panel: Panel { place, length, width, thickness: 20 },
-    origin: Origin { step: 1, item: :part(1) },
-    added_as: none,
+    arrival: Arrival {
+      origin: Origin { step: 1, item: :part(1) },
+      is_fitted: false,
+      added_as: none,
+    },
   }
 }
 

@@ -4,7 +4,7 @@ import ../rules/findings { Omission }
 import ../rules/steps { Item, Step, last_to_handle }
 import ./assembly { ingredients }
 import ./layout { shown_on_face }
-import ./units { Origin, Unit }
+import ./units { Arrival, Origin, Unit }
 
 // The fronts and drawers in each step's picture, by the step's id.
 pub fn shown_in(units: Map<Int, Unit>) -> Map<Int, List<Origin>> {
@@ -21,7 +21,8 @@ pub fn omissions_in(
   all = draft.steps()
   for at, step in all {
     drawn = shown.get(step.id) else panic("every step has a picture")
-    for origin, count in brought_together(step, all[..at], draft, units, shown) {
+    arrivals = unit_of(step.id, units).fronts_and_drawers()
+    for origin, count in brought_together(step, all[..at], arrivals, shown) {
       missing = count - drawn.count(it => it == origin)
       if missing <= 0 { continue }
 
@@ -30,7 +31,7 @@ pub fn omissions_in(
         name: name_of(origin.item, draft),
         count: missing,
         first_in: origin.step,
-        is_fitted_here: is_fitted_by(step, all[..at], origin, units),
+        is_fitted_here: arrivals.any(it => it.origin == origin and it.is_fitted),
       })
     }
   }
@@ -54,29 +55,18 @@ pub fn omission_notes(omissions: [Omission], draft: Draft) -> Map<Int, List<Text
   notes
 }
 
-// Doors that were made ready together, with no carcass, are fitted by the step that uses them.
-fn is_fitted_by(step: Step, earlier: [Step], origin: Origin, units: Map<Int, Unit>) -> Bool {
-  origin.step == step.id or ingredients(step).any(use => {
-    :built(id) = use.item else return false
-    boards = unit_of(last_to_handle(earlier, id), units).boards
-    boards.all(board => board.panel.place == :front) and boards.any(board => board.origin == origin)
-  })
-}
-
-// Counts the fronts and drawers that a step fits, and those that its subassemblies were `shown`
-// with.
+// Counts the fronts and drawers that a step's callout lists, and those that its other subassemblies
+// were `shown` with.
 fn brought_together(
   step: Step,
   earlier: [Step],
-  draft: Draft,
-  units: Map<Int, Unit>,
+  arrivals: [Arrival],
   shown: Map<Int, List<Origin>>,
 ) -> Map<Origin, Int> {
   var counts = Map<Origin, Int>()
   for use in ingredients(step) {
     here = Origin { step: step.id, item: use.item }
-    is_drawer = unit_of(step.id, units).drawers.any(drawer => drawer.origin == here)
-    if is_drawer or is_front(use.item, earlier, draft, units) {
+    if arrivals.any(it => it.origin == here) {
       counts[here] = use.count
     } else if use.item is :built(id) {
       for origin in (shown.get(last_to_handle(earlier, id))
@@ -87,14 +77,6 @@ fn brought_together(
   }
 
   counts
-}
-
-fn is_front(item: Item, earlier: [Step], draft: Draft, units: Map<Int, Unit>) -> Bool {
-  match item {
-    :part(id) => draft.part(id)?.shape is some(:panel(panel)) and panel.place == :front
-    :built(id) =>
-      unit_of(last_to_handle(earlier, id), units).boards is [board] and board.panel.place == :front
-  }
 }
 
 fn unit_of(id: Int, units: Map<Int, Unit>) -> read Unit {

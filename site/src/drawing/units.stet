@@ -6,20 +6,23 @@ import ../rules/steps { Item }
 // the callout.
 pub const most_alike = 8
 
-// The step that fits a board or a drawer, and what its callout lists that as.
+// The last step whose callout lists a board or a drawer by itself, and what it's listed as. The
+// writer is told of the piece by that name.
 pub data Origin { step: Int, item: Item }
 
-// In each of these, `added_as` is the callout's item if the step adds it, and otherwise none.
-pub data Trim { fitting: Fitting, count: Int, added_as: Item? }
-pub data Drawer { boards: List<Board>, origin: Origin, added_as: Item? }
+// How a board or a drawer came into a unit, as the unit's own step sees it.
+//
+// The step *fits* a piece that comes to it loose: a lone board, fronts with no carcass, or a box
+// that becomes a drawer. It *adds* all but the subassembly that stays where it is, and its picture
+// colors and pulls out just what it adds. So a step that builds a carcass round a pair of doors
+// fits them without adding them, and one that joins on a cupboard adds its door without fitting it.
+pub data Arrival { origin: Origin, is_fitted: Bool, added_as: Item? }
 
-pub data Board {
-  panel: Panel,
-  trims: List<Trim> = [],
-  origin: Origin,
-  added_as: Item?,
-  fitted_in: Int? = none,  // For a front, this is the last step that got it with no carcass.
-}
+pub data Board { panel: Panel, trims: List<Trim> = [], arrival: Arrival }
+pub data Drawer { boards: List<Board>, arrival: Arrival }
+
+// Some fittings on a board. `added_as` is the callout's item if the unit's step adds them.
+pub data Trim { fitting: Fitting, count: Int, added_as: Item? }
 
 // Knobs and handles are dealt out and spaced together.
 pub fn Trim.is_grip(self) -> Bool { @fitting is :knob | :handle }
@@ -28,8 +31,24 @@ pub fn grips_among(trims: [Trim]) -> Int {
   trims.sum(trim => if trim.is_grip() { trim.count } else { 0 })
 }
 
-// `legs` has each leg's `added_as`.
-pub data Unit { boards: List<Board> = [], drawers: List<Drawer> = [], legs: List<Item?> = [] }
+pub data Unit {
+  boards: List<Board> = [],
+  drawers: List<Drawer> = [],
+  legs: List<Item?> = [],        // Each is the callout's item if the unit's step adds that leg.
+  past_limit: List<Board> = [],  // The step brought these too, but a drawing can't hold them.
+}
+
+// The arrivals of all its front panels and drawers, whether or not they can be drawn.
+pub fn Unit.fronts_and_drawers(self) -> List<Arrival> {
+  var found = @drawers.map(drawer => drawer.arrival)
+  for boards in [@boards[..], @past_limit[..]] {
+    for board in boards {
+      if board.panel.place == :front { found.push(board.arrival) }
+    }
+  }
+
+  found
+}
 
 pub fn Unit.side_height(self) -> Int {
   @boards.filter(board => board.panel.place == :side).map(board => Int(board.panel.length)).max()

@@ -24,68 +24,94 @@ pub fn units_of(draft: Draft) -> Map<Int, Unit> {
   var units = Map<Int, Unit>()
   all = draft.steps()
   for at, step in all {
-    var inputs = List<Input>()
-    for use in ingredients(step) {
-      origin = Origin { step: step.id, item: use.item }
-      unit = match use.item {
-        :built(id) => units.get(last_to_handle(all[..at], id)) else panic("every step has a unit")
-        :part(id) => {
-          :panel(panel) = shape_of(id, draft) else continue
-          Unit { boards: [Board { panel, arrival: fitted_as(origin) }] }
-        }
-      }
-
-      for _ in 0..min(use.count, most_alike) { inputs.push(Input { origin, unit }) }
-    }
-
+    inputs = ingredients(step).filter_map(use => input_for(use, step, all[..at], draft, units))
     units[step.id] = with_fittings(joined(inputs), step, draft)
   }
 
   units
 }
 
+// A panel or a subassembly that a step uses. `count` is how many of them are drawn.
+data Input { origin: Origin, unit: Unit, count: Int }
+
+// There's none for hardware, which goes on after the rest has been joined.
+fn input_for(
+  use: Ingredient,
+  step: Step,
+  earlier: [Step],
+  draft: Draft,
+  units: Map<Int, Unit>,
+) -> Input? {
+  origin = Origin { step: step.id, item: use.item }
+  unit = match use.item {
+    :built(id) => units.get(last_to_handle(earlier, id)) else panic("every step has a unit")
+    :part(id) => {
+      :panel(panel) = shape_of(id, draft) else return none
+      Unit { boards: [Board { panel, arrival: fitted_as(origin) }] }
+    }
+  }
+
+  Input { origin, unit, count: min(use.count, most_alike) }
+}
+
 fn shape_of(id: Int, draft: Draft) -> Shape {
   (draft.part(id) else panic("a manual knows its parts")).shape
 }
 
-data Input { origin: Origin, unit: Unit }
-
-// The subassembly with the most boards stays where it is, and everything else is added to it. A box
-// whose sides are well short of the tallest ones goes inside, as a drawer.
+// The shorter boxes become drawers, and all the rest makes one frame round them.
 fn joined(inputs: [Input]) -> Unit {
   tallest = inputs.map(input => input.unit.side_height()).max() else 0
-  (drawers, outer) = (
-    inputs.filter(it => it.unit.is_drawer_in(tallest)),
-    inputs.filter(it => not it.unit.is_drawer_in(tallest)),
-  )
+  var whole = frame_of(inputs.filter(input => not input.unit.is_drawer_in(tallest)))
+  for input in inputs {
+    if input.unit.is_drawer_in(tallest) { whole.drawers += drawers_of(input) }
+  }
 
+  keep_to_limit(edit whole)
+  put_in_turn(edit whole.boards, inputs)
+  whole
+}
+
+// The input with the most boards may stay where it is, and everything else is added to it.
+fn frame_of(inputs: [Input]) -> Unit {
+  pieces = inputs.sum(input => input.count)
   var whole = Unit {}
-  for at, input in outer.sorted_by(it => -it.unit.boards.size) {
-    stays =
-      at == 0 and input.origin.item is :built(_) and (input.unit.boards.size > 1 or outer.size == 1)
-    merge(edit whole, input, if stays { none } else { input.origin.item })
+  for at, input in inputs.sorted_by(it => -it.unit.boards.size) {
+    for number in 0..input.count {
+      stays = at == 0 and number == 0 and input.may_stay(pieces)
+      merge(edit whole, input, if stays { none } else { input.origin.item })
+    }
   }
-
-  for input in drawers {
-    whole.drawers.push(Drawer {
-      boards: settled(input.unit.boards),
-      arrival: fitted_as(input.origin),
-    })
-  }
-
-  if whole.boards.size > most_boards {
-    whole.past_limit = whole.boards[most_boards..]
-    whole.boards.truncate(most_boards)
-  }
-
-  // Fronts and backs take their places in turn, so the new ones go last, in the step's order.
-  whole.boards.sort_by(board => if board.panel.place is :front | :back {
-    inputs.find_where(input => board.arrival.added_as == input.origin.item) else -1
-  } else {
-    -1
-  })
 
   whole
+}
+
+// Only a subassembly stays, and one that's a single board only does if nothing joins it.
+fn Input.may_stay(self, pieces: Int) -> Bool {
+  @origin.item is :built(_) and (@unit.boards.size > 1 or pieces == 1)
+}
+
+fn drawers_of(input: Input) -> List<Drawer> {
+  drawer = Drawer { boards: settled(input.unit.boards), arrival: fitted_as(input.origin) }
+  List.filled(input.count, drawer)
+}
+
+fn keep_to_limit(edit unit: Unit) {
+  if unit.boards.size <= most_boards { return }
+  unit.past_limit = unit.boards[most_boards..]
+  unit.boards.truncate(most_boards)
+}
+
+// Fronts and backs take their places in turn, so those that the step adds go last, in its order.
+fn put_in_turn(edit boards: List<Board>, inputs: [Input]) {
+  waiting = boards.filter(takes_a_turn)
+  boards.retain(board => not takes_a_turn(board))
+  for input in inputs {
+    boards += waiting.filter(board => board.arrival.added_as == input.origin.item)
+  }
+}
+
+fn takes_a_turn(board: Board) -> Bool {
+  board.panel.place is :front | :back and board.arrival.added_as is not none
 }
 
 // This is where a step comes to fit a board. A door that has only been given its hinges is still

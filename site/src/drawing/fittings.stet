@@ -1,26 +1,47 @@
 // Deals a step's fittings out among the boards and drawers that can take them.
-import ../rules/parts { Fitting, Place }
+import ../rules/parts { Place }
 import ./face { is_plinth }
 import ./layout { face_spots }
 import ./units { Arrival, Board, Trim, Unit, grips_among, most_alike }
-
-table usual_place(fitting: Fitting) -> Place? {
-  :runner                    => :side
-  :knob or :handle or :hinge => :front
-  else                       => none
-}
 
 // Its position among the unit's boards, or among its drawers.
 type Host = board(Int) | drawer(Int)
 
 pub fn attach(edit unit: Unit, trim: Trim) {
-  if trim.fitting == :leg {
-    unit.legs += List.filled(min(trim.count, most_alike - unit.legs.size), trim.added_as)
+  match trim.fitting {
+    :leg => attach_legs(edit unit, trim)
+    :knob | :handle => attach_grips(edit unit, trim)
+    :hinge => share_evenly(edit unit, trim, :front)
+    :runner => share_evenly(edit unit, trim, :side)
+    :cam | :bracket | :washer | :other => {}  // These aren't drawn.
   }
+}
 
-  place = usual_place(trim.fitting) else return
-  hosts = if trim.is_grip() { hosts_on_face(unit) } else { hosts_in(unit, place) }
-  had = hosts.map(host => if trim.is_grip() { grips_on(host, unit) } else { 0 })
+// Legs belong to the whole unit, and not to a board.
+fn attach_legs(edit unit: Unit, trim: Trim) {
+  unit.legs += List.filled(min(trim.count, most_alike - unit.legs.size), trim.added_as)
+}
+
+// Knobs and handles go on the doors and drawers that the step *fits*, or else on any, but only on
+// those that are drawn. The ones that each has already are counted.
+fn attach_grips(edit unit: Unit, trim: Trim) {
+  able = takers(hosts_on_face(unit), unit, :front)
+  hosts = rather(able, host => arrival_of(host, unit).is_fitted)
+  hand_out(edit unit, trim, hosts, hosts.map(host => grips_on(host, unit)))
+}
+
+// Hinges and runners go on the boards that the step *adds*, or else on the earlier ones, or else on
+// the drawers. It doesn't matter whether those are drawn, or what they have already.
+fn share_evenly(edit unit: Unit, trim: Trim, place: Place) {
+  all = boards_in(unit, place) + List.filled_by(unit.drawers.size, at => Host.drawer(at))
+  boards = rather(takers(all, unit, place), host => host is :board(_))
+  hosts =
+    rather(boards, host => host is :board(at) and unit.boards[at].arrival.added_as is not none)
+  hand_out(edit unit, trim, hosts, List.filled(hosts.size, 0))
+}
+
+// `had` is how many each host starts with. If there's no host, the fittings aren't drawn.
+fn hand_out(edit unit: Unit, trim: Trim, hosts: [Host], had: [Int]) {
   (some(fewest), some(most)) = (had.min(), had.max()) else return
 
   // By this count each host has all that can be drawn, so there's no need to deal the rest.
@@ -67,22 +88,13 @@ fn deal(count: Int, had: [Int]) -> List<Int> {
   shares
 }
 
-// Knobs and handles go on what's drawn, in the order in which that takes its places.
+// They're in the order in which they take their places.
 fn hosts_on_face(unit: Unit) -> List<Host> {
   fronts = boards_in(unit, :front)
-  drawn = face_spots(unit).map(spot => match spot.kind {
+  face_spots(unit).map(spot => match spot.kind {
     :front => fronts[spot.index]
     :drawer => Host.drawer(spot.index)
   })
-
-  rather(takers(drawn, unit, :front), host => arrival_of(host, unit).is_fitted)
-}
-
-// Hinges and runners go on the new boards, or else on the earlier ones, or else on the drawers.
-fn hosts_in(unit: Unit, place: Place) -> List<Host> {
-  all = boards_in(unit, place) + List.filled_by(unit.drawers.size, at => Host.drawer(at))
-  boards = rather(takers(all, unit, place), host => host is :board(_))
-  rather(boards, host => host is :board(at) and unit.boards[at].arrival.added_as is not none)
 }
 
 fn boards_in(unit: Unit, place: Place) -> List<Host> {

@@ -1,15 +1,14 @@
 import ../rules/example { cabinet }
-import ../rules/helpers as rules_helpers { built, cupboard, part, shelving, working }
+import ../rules/helpers as rules_helpers {
+  add_built, add_drawers, add_fitting, add_more, add_panel, add_step, carcass, cupboard, one_step,
+  open_carcass, panel, part, shelving, working,
+}
 import ../rules/manual { Manual }
 import ../rules/parts { Part }
 import ../rules/report { report }
 import ../rules/sheet { Sheet }
-import ../rules/steps { Use }
 import ./face { Extent, arrange }
-import ./helpers {
-  add_built, add_drawers, add_fitting, add_panel, add_step, carcass_with, doors, gripping, hinging,
-  is_grip, last_solids, one_step, open_carcass, panel,
-}
+import ./helpers { gripping, hinging, is_grip, last_solids }
 import ./layout { lay_out }
 import ./omissions { omissions_in, shown_in }
 import ./picture { exploded }
@@ -50,10 +49,13 @@ test "a huge count doesn't make a huge drawing" {
 }
 
 test "the fronts of one step keep its order, even if some come as a subassembly" {
-  var draft = carcass_with([doors(1, 796, 70), doors(2, 397, 640)])
-  (carcass, plinth) = (Use { item: :built(1) }, Use { item: :part(5) })
-  draft.pages[1].steps[0].uses = [Use { item: :part(6), count: 2 }]
-  draft.pages[2].steps[0].uses = [carcass, plinth, Use { item: :built(2) }]
+  var draft = carcass()
+  add_step(edit draft)
+  add_panel(edit draft, 2, :front, 397, 640)
+  add_step(edit draft)
+  add_built(edit draft, 1, 1)
+  add_panel(edit draft, 1, :front, 796, 70)
+  add_built(edit draft, 1, 2)
   expect unit(draft, 3).boards[5..].map(board => board.panel.width) == [70, 640, 640]
 }
 
@@ -353,8 +355,7 @@ test "legs stop at 8 in a picture, with the new pair on the right, and all are c
   var draft = open_carcass(1200, 720)
   add_fitting(edit draft, 6, :leg)
   add_step(edit draft, works_on: 1)
-  draft.pages[0].steps[1].uses = [part(4, 4)]
-  draft.parts[3].packed = 10
+  add_more(edit draft, 4, 4)
   legs = lay_out(unit(draft, 2)).filter(it => it.solid.at.y < 0.0)
   expect legs.size == 8
   expect legs.filter(it => it.is_new).map(it => it.solid.at.x) == [1136.0, 1136.0]

@@ -1,13 +1,14 @@
 import ../rules/example { cabinet }
-import ../rules/helpers as rules_helpers { built, part, step, working }
+import ../rules/helpers {
+  Fit, add_built, add_more, add_panel, add_step, carcass, carcass_with, doors, drawers, working,
+}
 import ../rules/manual { Manual }
 import ../rules/report { report }
 import ../rules/sheet { Sheet }
 import ../rules/steps { Repeat, Use }
-import ./helpers { Fit, carcass_with, doors, drawers }
+import ./assembly { units_of }
 import ./layout { lay_out }
 import ./picture { exploded }
-import ./assembly { units_of }
 import ./units { without }
 
 fn notes(draft: Draft) -> List<Text> {
@@ -33,10 +34,12 @@ test "drawers that lose their place to a later door are named in both steps" {
 }
 
 test "a door that was made ready earlier is named as it is in the step that hangs it" {
-  var draft = carcass_with([doors(3, 400, 738), doors(1, 400, 738)])
-  edit hinged = draft.pages[1].steps[0]
-  hinged = Step { id: 2, makes: "Hinged door", repeat: 3, uses: [Use { item: :part(5) }] }
-  draft.pages[2].steps[0].uses = [Use { item: :built(1) }, Use { item: :built(2), count: 3 }]
+  var draft = carcass()
+  add_step(edit draft, repeat: 3, makes: "Hinged door")
+  add_panel(edit draft, 1, :front, 400, 738)
+  add_step(edit draft)
+  add_built(edit draft, 1, 1)
+  add_built(edit draft, 3, 2)
   expect notes(draft) == ["3: There's no room to draw 1 × Hinged door."]
 }
 
@@ -101,13 +104,13 @@ test "a working step has the picture and the notes of one that uses the thing an
 }
 
 test "doors that working steps put together are fitted by the step that uses them" {
-  var draft = carcass_with([doors(3, 400, 738)])
-  draft.pages[1].steps = [
-    step(2, [part(5, 1)]),
-    working(3, 2, [part(5, 1)], repeat: 2),
-    working(4, 1, [built(2, 1)]),
-  ]
-
+  var draft = carcass()
+  add_step(edit draft)
+  add_panel(edit draft, 1, :front, 400, 738)
+  add_step(edit draft, works_on: 2, repeat: 2)
+  add_more(edit draft, 1, 5)
+  add_step(edit draft, works_on: 1)
+  add_built(edit draft, 1, 2)
   units = units_of(draft)
   found = report(Manual.of(draft), omissions_in(draft, units, shown_in(units)))
   expect found.map(finding => finding.text) == ["Not drawn: 1 × Door, in step 4."]

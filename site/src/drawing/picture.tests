@@ -1,12 +1,12 @@
 import ../rules/draft { Draft, Page }
-import ../rules/parts { Fastener, Fitting, Part, Place, Shape }
-import ../rules/steps { Count, Step, Use }
-import ./helpers {
-  add_fitting, add_panel, add_part, add_step, carcass_with, doors, drawers, one_step, open_carcass,
-  panel,
+import ../rules/helpers {
+  add_fitting, add_panel, add_part, add_step, carcass, carcass_with, doors, drawers, one_step,
+  open_carcass, panel, screw,
 }
-import ./solids { standing }
+import ../rules/parts { Fitting, Part, Place, Shape }
+import ../rules/steps { Count, Step, Use }
 import ./assembly { units_of }
+import ./solids { standing }
 
 test "any heap of parts can be drawn, with its balloons apart" (heap: [(Shape, Count)]) {
   parts = List.filled_by(heap.size, id => Part { id, name: "", shape: heap[id].0, packed: 0 })
@@ -100,13 +100,11 @@ type Few = Int where 1 <= it <= 4
 fn started(start: Start) -> Draft {
   match start {
     :nothing => one_step()
-    :carcass => carcass_with([])
+    :carcass => carcass()
     :with_doors => carcass_with([doors(2, 397, 716)])
     :with_drawers => carcass_with([drawers(3, 796, 228)])
   }
 }
-
-const screw = Shape.fastener(Fastener { kind: :pan_head, diameter: 4, length: 22 })
 
 test "each balloon points at what it names, and each new thing that's in sight has one" (
   start: Start,
@@ -124,7 +122,7 @@ test "each balloon points at what it names, and each new thing that's in sight h
     add_part(edit draft, 2 * count, "Fitting", :fitting(fitting))
   }
 
-  add_part(edit draft, 4, "Screw", screw)
+  add_part(edit draft, 4, "Screw", :fastener(screw(4, 22, kind: :pan_head)))
   expect_true_balloons(draft)
 }
 
@@ -136,7 +134,7 @@ test "a fitting that's drawn has a balloon of its own, on a drawer too" {
 }
 
 test "a leg's balloon points at a leg of its own kind" {
-  var draft = carcass_with([])
+  var draft = carcass()
   add_part(edit draft, 2, "Leg", :fitting(:leg))
   add_part(edit draft, 2, "Castor", :fitting(:leg))
   picture = last_picture(draft)

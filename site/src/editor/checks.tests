@@ -1,10 +1,10 @@
 import test_tabs { css, open_tab }
-import ../drawing/helpers { carcass_with, doors, drawers }
 import ../helpers as page_helpers { open_sheet }
 import ../rules/draft { Draft }
 import ../rules/example { cabinet }
-import ../rules/helpers as rules_helpers { nails }
-import ../rules/steps { Use }
+import ../rules/helpers {
+  add_built, add_panel, add_step, carcass, carcass_with, doors, drawers, nails,
+}
 
 with test_tabs
 
@@ -100,10 +100,12 @@ test "a drawer that only loses its place to later doors keeps just its screen me
 }
 
 test "doors that were made ready together are fitted by the step that hangs them" {
-  var draft = carcass_with([doors(3, 400, 738), doors(1, 400, 738)])
-  _ = draft.parts.pop()
-  _ = draft.pages[1].steps[0].uses.remove(0)
-  draft.pages[2].steps[0].uses = [Use { item: :built(1) }, Use { item: :built(2) }]
+  var draft = carcass()
+  add_step(edit draft)
+  add_panel(edit draft, 3, :front, 400, 738)
+  add_step(edit draft)
+  add_built(edit draft, 1, 1)
+  add_built(edit draft, 1, 2)
   expect open_sheet(draft).texts(css(".checks li p")) == ["Not drawn: 1 × Door, in step 3."]
 }
 

@@ -1,8 +1,8 @@
 import json
 import test_tabs { BrowserTab, css, open_tab, role }
-import ../helpers { open_sheet }
+import ../helpers as page_helpers { open_sheet }
 import ../rules/example { cabinet }
-import ../rules/helpers as rules_helpers { cupboard }
+import ../rules/helpers { cupboard }
 
 with test_tabs
 

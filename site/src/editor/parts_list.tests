@@ -1,7 +1,7 @@
 import test_tabs { BrowserTab, css, in_row, open_tab }
 import ../helpers as page_helpers { open_sheet }
 import ../rules/draft { Draft, Page }
-import ../rules/helpers { knob, nails, part, step }
+import ../rules/helpers { knob, nails, part, ready_example, step }
 import ../rules/parts { Part }
 
 with test_tabs
@@ -99,7 +99,7 @@ fn bag_rows(tab: BrowserTab) -> List<Text> {
 }
 
 test "the packer can tell two screws of one name and size apart by their types" {
-  tab = open_sheet(nails(packed: 18))
+  tab = open_sheet(ready_example())
   tab.click("Edit Screw 4 × 14")
   tab.type("Length (mm)", "35")
   tab.click("Save part")

@@ -1,6 +1,6 @@
 import test_tabs { BrowserTab, css, open_tab, role, wait }
-import ../drawing/helpers { carcass_with, doors }
 import ../helpers as page_helpers { open_sheet }
+import ../rules/helpers { carcass_with, doors }
 
 with test_tabs
 

@@ -1,7 +1,6 @@
 import test_tabs { css, open_tab, role }
-import ../drawing/helpers { add_part, carcass_with, doors, one_step, panel }
 import ../helpers as page_helpers { open_sheet }
-import ../rules/helpers as rules_helpers { nails }
+import ../rules/helpers { add_part, carcass_with, doors, nails, one_step, panel }
 
 with test_tabs
 

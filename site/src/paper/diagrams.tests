@@ -1,6 +1,6 @@
 import test_tabs { BrowserTab, css, open_tab }
 import ../helpers as page_helpers { open_sheet }
-import ../drawing/helpers { add_part, one_step, panel }
+import ../rules/helpers { add_part, one_step, panel }
 
 with test_tabs
 

@@ -1,13 +1,12 @@
 import test_tabs { css, open_tab }
 import ../helpers as page_helpers { open_sheet }
-import ../drawing/helpers {
-  add_fitting, add_panel, add_part, add_step, carcass_with, open_carcass, doors, drawers, one_step,
-  panel,
-}
 import ../rules/draft { Draft, Page }
-import ../rules/helpers as rules_helpers { nails, screwed_with }
-import ../rules/parts { Fastener, Panel, Part, Shape }
-import ../rules/steps { Step, Use }
+import ../rules/helpers {
+  add_fitting, add_panel, add_part, add_step, carcass_with, doors, drawers, nails, one_step,
+  open_carcass, panel, screw, screwed_with,
+}
+import ../rules/parts { Part }
+import ../rules/steps { Step }
 
 with test_tabs
 
@@ -83,17 +82,12 @@ test "a step's drawing colors and labels just what the step adds" {
 }
 
 fn door_with_hardware() -> Draft {
-  (short, long) = (
-    Fastener { kind: :countersunk, diameter: 3.5, length: 16 },
-    Fastener { kind: :pan_head, diameter: 4, length: 22 },
-  )
-
   var draft = one_step()
   add_part(edit draft, 1, "Door", panel(:front, 497, 1300))
   add_part(edit draft, 3, "Hinge", :fitting(:hinge))
-  add_part(edit draft, 6, "Screw", :fastener(short))
+  add_part(edit draft, 6, "Screw", :fastener(screw(3.5, 16)))
   add_part(edit draft, 1, "Handle", :fitting(:handle))
-  add_part(edit draft, 2, "Screw", :fastener(long))
+  add_part(edit draft, 2, "Screw", :fastener(screw(4, 22, kind: :pan_head)))
   draft
 }
 
@@ -118,7 +112,7 @@ test "each step is on paper once, on its page and in order, whatever its id" {
 }
 
 test "all the notes on three similar screws are printed" {
-  screws = List.filled_by(3, at => Fastener { kind: :pan_head, diameter: 4, length: 30 + 2 * at })
+  screws = List.filled_by(3, at => screw(4, 30 + 2 * at, kind: :pan_head))
   tab = open_sheet(screwed_with(screws, [[0, 1], [2]]))
   tab.set_printing(true)
   expect tab.texts(css(".bag-notes .note"))
@@ -129,11 +123,7 @@ test "all the notes on three similar screws are printed" {
 }
 
 test "a note on screws that differ in size and in kind says both" {
-  screws = [
-    Fastener { kind: :countersunk, diameter: 4, length: 16 },
-    Fastener { kind: :pan_head, diameter: 4, length: 14 },
-    Fastener { kind: :pan_head, diameter: 4, length: 16 },
-  ]
+  screws = [screw(4, 16), screw(4, 14, kind: :pan_head), screw(4, 16, kind: :pan_head)]
   tab = open_sheet(screwed_with(screws, [[0, 1, 2]]))
   for place in [css(".bag-notes .note"), css(".lookalikes p")] {
     expect tab.texts(place) == [
@@ -209,16 +199,10 @@ test "with just the two doors that have room, the sheet is ready" {
 
 // One step uses them all, so both its page and the inventory fill up.
 fn crowded(panels: Int, hardware: Int) -> Draft {
-  shelf = Shape.panel(Panel { place: :shelf, length: 600, width: 300, thickness: 18 })
-  parts = List.filled_by(panels + hardware, id => Part {
-    id,
-    name: "Part",
-    shape: if id < panels { shelf } else { :fitting(:cam) },
-    packed: 1,
-  })
-
-  step = Step { id: 1, uses: parts.map(part => Use { item: :part(part.id) }) }
-  Draft { title: "Crowded", parts, pages: [Page { id: 1, steps: [step] }] }
+  var draft = one_step()
+  for _ in 0..panels { add_part(edit draft, 1, "Part", panel(:shelf, 600, 300)) }
+  for _ in 0..hardware { add_part(edit draft, 1, "Part", :fitting(:cam)) }
+  draft
 }
 
 test "the warning on an overfull inventory hides no letter or count" {

@@ -1,10 +1,10 @@
 import test_tabs { BrowserTab, css, open_tab, role }
 import ../helpers as page_helpers { open_sheet }
-import ../drawing/helpers as drawing_helpers {
-  add_built, add_panel, add_step, carcass_with, doors, open_carcass,
-}
 import ../rules/draft { Draft }
-import ../rules/helpers { board, cupboard, nails, part, shelving, step, working }
+import ../rules/helpers {
+  add_built, add_more, add_panel, add_step, carcass, carcass_with, cupboard, doors, open_carcass,
+  part, ready_example, shelving, step, working,
+}
 
 with test_tabs
 
@@ -49,9 +49,9 @@ test "a step that works on two uprights has no line below it, and later steps ge
 }
 
 test "a third door that has no room is counted, and is the only loose end" {
-  var draft = cupboard()
-  draft.parts = draft.parts[..4] + [board(5, "Door", :front, (400, 738), 3)]
-  draft.pages[0].steps = [draft.steps()[0], working(2, 1, [part(5, 1)], repeat: 3)]
+  var draft = carcass()
+  add_step(edit draft, works_on: 1, repeat: 3)
+  add_panel(edit draft, 1, :front, 400, 738)
   tab = open_sheet(draft)
   expect tab.texts(css("#step-2 .callout li")) == ["E Door 1×"]
   expect tab.texts(css(".panels li")).last() == "E 3× Door 400 × 738"
@@ -66,7 +66,7 @@ test "a lone panel that's worked on is pulled out like the rest, with its own nu
 
 // The drawings take this for one cupboard with three bays.
 fn two_under_a_worktop() -> Draft {
-  var draft = open_carcass(600, 720, repeat: 2)
+  var draft = open_carcass(600, 720, repeat: 2, makes: "Cupboard")
   add_step(edit draft, makes: "Counter")
   add_built(edit draft, 2, 1)
   add_panel(edit draft, 1, :top, 1200, 420)
@@ -129,7 +129,7 @@ fn rest_of_the_example(tab: BrowserTab) -> List<Text> {
 }
 
 test "a later callout names a thing whose picture is left out, and later pictures stay" {
-  tab = open_sheet(nails(packed: 18))
+  tab = open_sheet(ready_example())
   before = rest_of_the_example(tab)
   toggle_picture(tab, 4)
   expect solids(tab, "#step-4 .diagram") == 0 and solids(tab, "#step-5 .callout") == 0
@@ -139,7 +139,7 @@ test "a later callout names a thing whose picture is left out, and later picture
 }
 
 test "the tray keeps a picture that's left out of the strip of steps and a later callout" {
-  tab = open_sheet(nails(packed: 18))
+  tab = open_sheet(ready_example())
   tab.click(role(:tab, "Built"))
   places = ["[aria-label='Add Drawer']", "#stop-5", "#step-6 .callout li:nth-child(2)"]
   expect places.map(it => solids(tab, it)) == [7, 7, 7]
@@ -148,7 +148,7 @@ test "the tray keeps a picture that's left out of the strip of steps and a later
 }
 
 test "a step that's converted still has its picture left out, and the earlier one stays" {
-  tab = open_sheet(nails(packed: 18))
+  tab = open_sheet(ready_example())
   toggle_picture(tab, 3)
   tab.type("Works on", "Frame")
   expect not tab.is_checked("Show the picture") and solids(tab, "#step-3 .diagram") == 0
@@ -229,7 +229,7 @@ test "whichever boxes are unticked, just those steps' pictures go, wherever they
 
 test "a step that has no picture has no box for it" {
   var draft = sideboard()
-  if each(false, true) { draft.pages[0].steps[5].uses = [part(7, 2)] }  // These are screws.
+  if each(false, true) { add_more(edit draft, 2, 7) }  // These are screws.
   tab = open_sheet(draft)
   for number in 1..=6 {
     tab.click("Go to step {number}")

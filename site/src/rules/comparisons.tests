@@ -1,11 +1,7 @@
-import ./helpers { screwed_with }
+import ./helpers { screw, screwed_with }
 import ./manual { Manual }
-import ./parts { Diameter, FastenerKind, Length, Tenths }
+import ./parts { Tenths }
 import ./sheet { Sheet }
-
-fn screw(diameter: Diameter, length: Length, kind: FastenerKind = :countersunk) -> Fastener {
-  Fastener { kind, diameter, length }
-}
 
 // The letters of the screws that are drawn, each with the mark that's printed beside it.
 fn drawn(compared: Comparison) -> Text {

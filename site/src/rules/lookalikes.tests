@@ -1,8 +1,5 @@
-import ./parts { Diameter, FastenerKind, Length }
-
-fn screw(diameter: Diameter, length: Length, kind: FastenerKind = :countersunk) -> Fastener {
-  Fastener { kind, diameter, length }
-}
+import ./helpers { screw }
+import ./parts { FastenerKind }
 
 test "screws look alike up to 1 mm apart in diameter and 10 mm in length" {
   expect look_alike(screw(4, 30), screw(5, 40))

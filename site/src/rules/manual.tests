@@ -1,4 +1,3 @@
-import ./changes { StepChange }
 import ./draft { Slot }
 import ./example { cabinet }
 import ./helpers { built, cupboard, knob, part, shelving, step, working }

@@ -1,9 +1,6 @@
 import ../rules/draft { Draft }
 import ../rules/example { cabinet }
-import ../rules/helpers as rules_helpers {
-  Fit, add_built, add_fitting, add_panel, add_part, add_step, carcass_with, doors, drawers,
-  one_step, open_carcass, panel,
-}
+import ../rules/helpers as rules_helpers { Fit, add_built, add_fitting, add_panel, add_part, add_step, carcass_with, doors, drawers, one_step, open_carcass, panel }
 import ../rules/parts { Panel, PanelSize }
 import ./assembly { units_of }
 import ./helpers { hinging, last_solids }

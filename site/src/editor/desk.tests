@@ -1,16 +1,11 @@
-import test_tabs { BrowserTab, css, open_tab }
+import test_tabs { css, open_tab }
+import ../helpers { move_by_keys }
 
 with test_tabs
 
-fn move_up(tab: BrowserTab, number: Int, places: Int) {
-  tab.press_in("Move step {number}", "space")
-  for _ in 0..places { tab.press("up") }
-  tab.press("space")
-}
-
 test "moving a step renumbers the steps and letters the parts afresh" {
   tab = open_tab("/")
-  move_up(tab, 4, 1)
+  move_by_keys(tab, 4, ["up"])
   expect tab.texts(css("#step-3 .callout li"))
     == ["H Drawer side 2×", "J Drawer base 1×", "K Drawer back 1×", "L Screw 4 × 35 6×"]
   expect tab.texts(css("#step-6 .callout li")) == ["4 Carcass 1×", "5 Drawer 4×"]
@@ -19,7 +14,7 @@ test "moving a step renumbers the steps and letters the parts afresh" {
 
 test "a step can't be moved ahead of what it uses" {
   tab = open_tab("/")
-  move_up(tab, 2, 1)
+  move_by_keys(tab, 2, ["up"])
   expect tab.is_visible("Not changed. Side with runners would be used before it's built.")
   expect tab.texts(css(".makes"))[..2] == ["Makes 2 × Side with runners", "Makes 1 × Frame"]
 }

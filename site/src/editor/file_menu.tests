@@ -1,20 +1,15 @@
-import test_tabs { BrowserTab, TabStorageArea, css, open_tab }
-import ../helpers as page_helpers { open_sheet }
+import test_tabs { TabStorageArea, css, open_tab }
+import ../helpers as page_helpers { open_sheet, open_sheet_file }
 import ../rules/helpers { nails }
 
 with test_tabs
-
-fn open_text(tab: BrowserTab, text: Str) {
-  tab.add_file("sheet.json", "application/json", text.bytes)
-  tab.type("Open", "sheet.json")
-}
 
 test "a saved file opens in another browser" {
   tab = open_tab("/")
   tab.click("Count of Runner: one more")
   tab.click("Save file")
   other = open_tab("/", browser: "other")
-  open_text(other, tab.downloads()[0].text())
+  open_sheet_file(other, tab.downloads()[0].text())
   expect other.texts(css(".bag li"))[0] == "B 10× Runner"
 }
 
@@ -34,14 +29,14 @@ test "a saved file has its spares, and one from before there were any has them l
   )
 
   other = open_tab("/", browser: "other")
-  open_text(other, file)
+  open_sheet_file(other, file)
   expect other.texts(css(".bag li"))[4] == line
   expect other.texts(css(".checks li p")).join(" ") == loose_ends
 }
 
 test "a file that breaks the order of assembly isn't opened" {
   tab = open_tab("/")
-  open_text(tab, json.encode(cabinet).replace(`"repeat":2`, `"repeat":1`))
+  open_sheet_file(tab, json.encode(cabinet).replace(`"repeat":2`, `"repeat":1`))
   expect tab.is_visible(
     "That file wasn't opened. Step 2 would need 2 × Side with runners, with only 1 to hand."
   )

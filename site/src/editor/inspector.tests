@@ -1,6 +1,6 @@
 import json
 import test_tabs { BrowserTab, css, open_tab, role }
-import ../helpers as page_helpers { open_sheet }
+import ../helpers as page_helpers { move_by_keys, open_sheet, open_sheet_file }
 import ../rules/example { cabinet }
 import ../rules/helpers { cupboard }
 
@@ -73,12 +73,6 @@ fn enter(tab: BrowserTab, field: Str, number: Int) {
   tab.press("enter")
 }
 
-fn move(tab: BrowserTab, number: Int, keys: [Str]) {
-  tab.press_in("Move step {number}", "space")
-  for arrow in keys { tab.press(arrow) }
-  tab.press("space")
-}
-
 test "a working step has no Makes, and can neither outrun its doors nor use its cupboard" {
   tab = open_sheet(cupboard())
   expect tab.count(css(".makes-fields label")) == 1
@@ -103,9 +97,9 @@ test "a step that works on the frame is added midway and deleted again, with no 
   expect tab.texts(css(".checks h2")) == ["Ready to print"]
   expect tab.texts(css("#step-3 .callout li")) == ["H Wall bracket 2×"]
   expect tab.texts(css("#step-4 .callout li"))[..2] == ["2 Frame 1×", "J Back 1×"]
-  move(tab, 3, ["up"])
+  move_by_keys(tab, 3, ["up"])
   expect tab.is_visible("Not changed. Frame would be worked on before it's built.")
-  move(tab, 3, ["right", "up"])  // That's to the end of the next page, and then up one.
+  move_by_keys(tab, 3, ["right", "up"])  // That's to the end of the next page, and then up one.
   expect tab.is_visible("Not changed. Frame would be worked on after it's been used.")
   tab.click("Delete step")
   expect tab.stored(:unsent, "sheet") == json.encode(cabinet)
@@ -210,8 +204,7 @@ test "a last step that only stands the cupboard up finishes it, after a reload a
   tab.type("Instruction", "Stand it upright.")
   tab.click("Save file")
   other = open_tab("/", browser: "other")
-  other.add_file("sheet.json", "application/json", tab.downloads()[0].text().bytes)
-  other.type("Open", "sheet.json")
+  open_sheet_file(other, tab.downloads()[0].text())
   tab.reload()
   for it in [tab, other] {
     expect it.texts(css(".checks h2")) == ["Ready to print"]

@@ -1,5 +1,5 @@
-import test_tabs { BrowserTab, css, in_row, open_tab }
-import ../helpers as page_helpers { open_sheet }
+import test_tabs { css, in_row, open_tab }
+import ../helpers as page_helpers { download_bag_list, open_sheet }
 import ../rules/draft { Draft, Page }
 import ../rules/helpers { knob, nails, part, ready_example, step }
 import ../rules/parts { Part }
@@ -48,10 +48,7 @@ test "the list goes by letter past Z, and ends with the parts that no step uses"
 test "the hardware bag's list has what the steps use, and no panels or leftovers" {
   tab = open_tab("/")
   tab.click("Count of Runner: one less")
-  tab.click("Parts list")
-  tab.click("Hardware bag list (CSV)")
-  expect tab.downloads()[0].body.starts_with("\u{feff}")
-  expect tab.downloads()[0].text().lines() == [
+  expect download_bag_list(tab) == [
     "Letter,Part,Size (mm),Count,Spare,To pack,Type",
     "B,Runner,,6,0,6,Drawer runner",
     "C,Screw,4 × 14,16,0,16,Pan-head screw",
@@ -63,14 +60,13 @@ test "the hardware bag's list has what the steps use, and no panels or leftovers
     "R,Screw,4 × 30,16,0,16,Countersunk screw",
     "S,Knob,,8,0,8,Knob",
   ]
+  expect tab.downloads()[0].body.starts_with("\u{feff}")
 }
 
 test "the packer is told to pack the spares, and not what's only left over" {
   (kept, row) = each((0, "J,Nail,1.5 × 20,18,0,18,Nail"), (2, "J,Nail,1.5 × 20,18,2,20,Nail"))
   tab = open_sheet(nails(kept: kept))
-  tab.click("Parts list")
-  tab.click("Hardware bag list (CSV)")
-  rows = tab.downloads()[0].text().lines()
+  rows = download_bag_list(tab)
   expect rows.size == 10 and rows[1] == "B,Runner,,8,0,8,Drawer runner" and rows[5] == row
 }
 
@@ -86,16 +82,7 @@ test "the reader and the packer are told of the same spares when a step's count 
   tab.type("Count of Nail 1.5 × 20", count)
   tab.press("enter")
   expect tab.texts(css(".bag li"))[4] == line
-  tab.click("Parts list")
-  tab.click("Hardware bag list (CSV)")
-  expect tab.downloads()[0].text().lines()[5] == row
-}
-
-fn bag_rows(tab: BrowserTab) -> List<Text> {
-  tab.click("Parts list")
-  tab.click("Hardware bag list (CSV)")
-  tab.click("Close")
-  tab.downloads()[tab.downloads().size - 1].text().lines().map(line => "{line}")
+  expect download_bag_list(tab)[5] == row
 }
 
 test "the packer can tell two screws of one name and size apart by their types" {
@@ -103,7 +90,7 @@ test "the packer can tell two screws of one name and size apart by their types" 
   tab.click("Edit Screw 4 × 14")
   tab.type("Length (mm)", "35")
   tab.click("Save part")
-  rows = bag_rows(tab)
+  rows = download_bag_list(tab)
   expect rows.size == 10 and rows[0] == "Letter,Part,Size (mm),Count,Spare,To pack,Type"
   expect [1, 2, 5, 7].map(at => rows[at]) == [
     "B,Runner,,8,0,8,Drawer runner",
@@ -117,5 +104,5 @@ test "the packer can tell two screws of one name and size apart by their types" 
   tab.type("Type", "Bolt")
   tab.click("Save part")
   tab.click("Close")
-  expect bag_rows(tab)[2] == "C,Screw,4 × 35,16,0,16,Bolt"
+  expect download_bag_list(tab)[2] == "C,Screw,4 × 35,16,0,16,Bolt"
 }

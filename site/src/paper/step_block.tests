@@ -1,10 +1,7 @@
 import test_tabs { BrowserTab, css, open_tab, role }
-import ../helpers as page_helpers { open_sheet }
+import ../helpers as page_helpers { download_bag_list, open_sheet, open_sheet_file }
 import ../rules/draft { Draft }
-import ../rules/helpers {
-  add_built, add_more, add_panel, add_step, carcass, carcass_with, cupboard, doors, open_carcass,
-  part, ready_example, shelving, step, working,
-}
+import ../rules/helpers { add_built, add_more, add_panel, add_step, carcass, carcass_with, cupboard, doors, open_carcass, part, ready_example, shelving, step, working }
 
 with test_tabs
 
@@ -108,8 +105,7 @@ test "leaving a picture out is one edit to undo, and lasts through a reload and 
 
   tab.click("Save file")
   other = open_tab("/", browser: "other")
-  other.add_file("sheet.json", "application/json", tab.downloads()[0].body)
-  other.type("Open", "sheet.json")
+  open_sheet_file(other, tab.downloads()[0].text())
   expect counter_pictures(other) == [4, 4, 0, 0]
   toggle_picture(other, 2)
   expect counter_pictures(other) == [4, 4, 9, 9]
@@ -117,15 +113,12 @@ test "leaving a picture out is one edit to undo, and lasts through a reload and 
 
 // What has to stay when the example's step 4 loses its picture.
 fn rest_of_the_example(tab: BrowserTab) -> List<Text> {
-  tab.click("Parts list")
-  tab.click("Hardware bag list (CSV)")
-  tab.click("Close")
   pictures = ["#step-5 .diagram", "#step-6 .diagram", ".cover"]
   pictures.map(
     it => "{solids(tab, it)} {tab.attribute(css("{it} [viewBox]:has(> .solid)"), "viewBox") else ""}"
   )
     + tab.texts(css(".contents li"))
-    + [tab.downloads()[tab.downloads().size - 1].text()]
+    + download_bag_list(tab)
 }
 
 test "a later callout names a thing whose picture is left out, and later pictures stay" {

@@ -1,11 +1,14 @@
 import ../rules/example { cabinet }
-import ../rules/helpers as rules_helpers { add_built, add_drawers, add_fitting, add_more, add_panel, add_step, carcass, cupboard, one_step, open_carcass, panel, part, shelving, working }
+import ../rules/helpers as rules_helpers {
+  add_built, add_drawers, add_fitting, add_more, add_panel, add_step, carcass, cupboard, one_step,
+  open_carcass, panel, part, shelving, working,
+}
 import ../rules/manual { Manual }
-import ../rules/parts { Part }
+import ../rules/parts { Fitting, Part }
 import ../rules/report { report }
 import ../rules/sheet { Sheet }
 import ./face { Extent, arrange }
-import ./helpers { gripping, hinging, is_grip, last_solids }
+import ./helpers { drawn_fittings, drawn_fronts, gripping, hinging }
 import ./layout { lay_out }
 import ./omissions { omissions_in, shown_in }
 import ./picture { exploded }
@@ -220,7 +223,7 @@ test "whatever is fitted, each knob and handle is drawn where the rule deals it,
 ) {
   draft = carcass_after(works)
   expect gripping(draft) == dealt_by_hand(works)
-  middles = last_solids(draft).filter(is_grip).map(it => it.point(0.5, 0.5, 0.5))
+  middles = drawn_fittings(draft, [:knob, :handle])
   for at, middle in middles { expect not middles[..at].has(middle) }
 }
 
@@ -326,8 +329,7 @@ test "a pair that was given knobs gets the knobs and hinges of the step that han
   add_built(edit draft, 1, 3)
   add_fitting(edit draft, 4, :hinge)
   add_fitting(edit draft, 2, :knob)
-  expect last_solids(draft).filter(it => it.at.z == 400.0).map(it => it.at.y)
-    == [0.0, 0.0, 356.0, 356.0]
+  expect drawn_fronts(draft).map(it => it.at.y) == [0.0, 0.0, 356.0, 356.0]
   expect gripping(draft) == [0, 0, 2, 2] and hinging(draft) == ["", "", "LL", "RR"]
   units = units_of(draft)
   expect report(Manual.of(draft), omissions_in(draft, units, shown_in(units))) == []
@@ -340,11 +342,10 @@ test "a knob, and a handle from a later step, share one row across the middle of
   add_fitting(edit draft, 1, :knob)
   add_step(edit draft, works_on: 1)
   add_fitting(edit draft, 1, :handle)
-  [door, knob, handle] = last_solids(draft)[4..] else panic("they follow the carcass")
-  expect knob.size.x < handle.size.x
-  for (grip, share) in [(knob, 0.25), (handle, 0.75)] {
-    (middle, wanted) = (grip.point(0.5, 0.5, 0.5), door.point(share, 0.5, 1.0))
-    expect (middle.x, middle.y) == (wanted.x, wanted.y)
+  door = drawn_fronts(draft)[0]
+  for (kind, share) in [(Fitting.knob, 0.25), (Fitting.handle, 0.75)] {
+    wanted = door.point(share, 0.5, 1.0)
+    expect drawn_fittings(draft, [kind]).map(it => (it.x, it.y)) == [(wanted.x, wanted.y)]
   }
 }
 

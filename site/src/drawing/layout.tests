@@ -1,9 +1,12 @@
 import ../rules/draft { Draft }
 import ../rules/example { cabinet }
-import ../rules/helpers as rules_helpers { Fit, add_built, add_fitting, add_panel, add_part, add_step, carcass_with, doors, drawers, one_step, open_carcass, panel }
+import ../rules/helpers as rules_helpers {
+  Fit, add_built, add_fitting, add_panel, add_part, add_step, carcass_with, doors, drawers,
+  one_step, open_carcass, panel,
+}
 import ../rules/parts { Panel, PanelSize }
 import ./assembly { units_of }
-import ./helpers { hinging, last_solids }
+import ./helpers { drawn_fronts, hinging, last_solids }
 import ./units { Arrival }
 
 fn board(place: Place, length: PanelSize, width: PanelSize) -> Board {
@@ -59,22 +62,14 @@ fn overlap(a: Solid, b: Solid) -> Bool {
 }
 
 test "the example's finished cabinet has every piece, and none goes through another" {
-  pieces = lay_out(units_of(cabinet).get(6) else panic("it has six steps"))
-  expect pieces.size == 45  // That's 25 panels, 8 runners, 8 knobs and 4 legs.
-  for at, piece in pieces {
-    expect not pieces[..at].any(other => overlap(piece.solid, other.solid))
-  }
+  solids = last_solids(cabinet)
+  expect solids.size == 45  // That's 25 panels, 8 runners, 8 knobs and 4 legs.
+  for at, solid in solids { expect not solids[..at].any(other => overlap(solid, other)) }
 }
 
-// What's drawn across the face of the finished cabinet: front panels, and then drawers' fronts.
-fn drawn_fronts(fits: [Fit]) -> List<Solid> {
-  finished = units_of(carcass_with(fits)).values().last() else panic("it has a step")
-  lay_out(finished).map(piece => piece.solid).filter(solid => solid.at.z == 400.0)
-}
-
-// The lower left corner of each of those.
+// The lower left corner of each front that the fits give the carcass.
 fn front_corners(fits: [Fit]) -> List<(F64, F64)> {
-  drawn_fronts(fits).map(it => (it.at.x, it.at.y))
+  drawn_fronts(carcass_with(fits)).map(it => (it.at.x, it.at.y))
 }
 
 test "two doors stand side by side on a plinth" {
@@ -98,8 +93,7 @@ test "two doors that cover the top's edge are drawn, and a third isn't" {
 }
 
 test "the example's drawers are centered, and evenly spaced" {
-  pieces = lay_out(units_of(cabinet).get(6) else panic("it has six steps"))
-  expect pieces.filter(piece => piece.solid.size.x == 696.0).map(piece => piece.solid.at)
+  expect last_solids(cabinet).filter(it => it.size.x == 696.0).map(it => it.at)
     == [621.0, 422.0, 223.0, 24.0].map(y => Vector(2.0, y, 420.0))
 }
 
@@ -122,17 +116,18 @@ test "centering two wide doors doesn't push a drawer more than 20 mm past the si
 
 test "a piece that would do more than overhang is left out" {
   expect front_corners([doors(2, 431, 716)]) == [(0.0, 0.0)]
-  expect drawn_fronts([doors(2, 397, 716), doors(1, 796, each(20, 70))]).size == 2
-  expect drawn_fronts([drawers(3, 796, 247)]).size == 2
+  expect front_corners([doors(2, 397, 716), doors(1, 796, each(20, 70))]).size == 2
+  expect front_corners([drawers(3, 796, 247)]).size == 2
 }
 
 test "drawers with no room don't keep out a later one that has it" {
-  expect drawn_fronts([drawers(8, 796, 300), drawers(1, 796, 100)]).map(solid => solid.size.y)
+  expect drawn_fronts(carcass_with([drawers(8, 796, 300), drawers(1, 796, 100)]))
+      .map(solid => solid.size.y)
     == [300.0, 300.0, 100.0]
 }
 
 test "a door that would be the 25th panel is left out, though it has a place" {
-  expect drawn_fronts(List.filled(5, doors(4, 1, 1))).size == 19
+  expect front_corners(List.filled(5, doors(4, 1, 1))).size == 19
 }
 
 test "doors that have no carcass yet stand in a row" {
@@ -167,7 +162,7 @@ test "whatever is fitted, no front or drawer goes through another or stands off 
     }
   }
 
-  expect drawn_fronts(fits).is_empty() == fits.is_empty()
+  expect drawn_fronts(carcass_with(fits)).is_empty() == fits.is_empty()
 }
 
 type Across = Int where 1 <= it <= 900
@@ -191,7 +186,7 @@ test "each front and drawer is drawn at its own size, just where the rule puts i
   fronts.truncate(most_fronts)
   spots =
     arrange(Extent { width: 800, height: 720 }, fronts, sizes(fits.filter(fit => fit.is_drawer)))
-  expect drawn_fronts(fits).map(it => [it.at.x, it.at.y, it.size.x, it.size.y])
+  expect drawn_fronts(carcass_with(fits)).map(it => [it.at.x, it.at.y, it.size.x, it.size.y])
     == spots.map(it => [F64(it.x), F64(it.y), F64(it.size.width), F64(it.size.height)])
 }
 
@@ -351,7 +346,7 @@ test "each layer of backs is drawn just as the same panels would be on the face"
   backs = drawn_backs(backed(800, 720, waiting))
   var z = -3.0
   while not waiting.is_empty() {
-    fronts = drawn_fronts(waiting.map(size => doors(1, size.0, size.1)))
+    fronts = drawn_fronts(carcass_with(waiting.map(size => doors(1, size.0, size.1))))
     expect backs.filter(it => it.at.z == z).map(it => [it.at.x, it.at.y, it.size.x, it.size.y])
       == fronts.map(it => [it.at.x, it.at.y, it.size.x, it.size.y])
     for front in fronts {

@@ -1,10 +1,13 @@
 import ../rules/example { cabinet }
-import ../rules/helpers { Fit, add_built, add_more, add_panel, add_step, carcass, carcass_with, doors, drawers, working }
+import ../rules/helpers as rules_helpers {
+  Fit, add_built, add_more, add_panel, add_step, carcass, carcass_with, doors, drawers, working,
+}
 import ../rules/manual { Manual }
 import ../rules/report { report }
 import ../rules/sheet { Sheet }
 import ../rules/steps { Repeat, Use }
 import ./assembly { units_of }
+import ./helpers { drawn_fronts }
 import ./layout { lay_out }
 import ./picture { exploded }
 import ./units { without }
@@ -51,7 +54,7 @@ test "every piece is either drawn or owned up to" (
 ) {
   draft = carcass_with([Fit { is_drawer, count, width, height }])
   last = draft.steps().size
-  missing = count - lay_out(unit_of(last, units_of(draft))).count(it => it.solid.at.z == 400.0)
+  missing = count - drawn_fronts(draft).size
   name = if is_drawer { "Drawer" } else { "Door" }
   expect notes(draft).join("")
     == if missing == 0 { "" } else { "{last}: There's no room to draw {missing} × {name}." }

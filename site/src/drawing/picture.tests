@@ -1,8 +1,12 @@
 import ../rules/draft { Draft, Page }
-import ../rules/helpers { add_fitting, add_panel, add_part, add_step, carcass, carcass_with, doors, drawers, one_step, open_carcass, panel, screw }
+import ../rules/helpers as rules_helpers {
+  add_fitting, add_panel, add_part, add_step, carcass, carcass_with, doors, drawers, one_step,
+  open_carcass, panel, screw,
+}
 import ../rules/parts { Fitting, Part, Place, Shape }
 import ../rules/steps { Count, Step, Use }
 import ./assembly { units_of }
+import ./helpers { has_size_of }
 import ./solids { standing }
 
 test "any heap of parts can be drawn, with its balloons apart" (heap: [(Shape, Count)]) {
@@ -61,12 +65,8 @@ fn looks_like(mark: Mark, item: Item, draft: Draft) -> Bool {
     :built(id) => draft.steps()[id - 1].uses.any(use => looks_like(mark, use.item, draft))
     :part(id) => match draft.parts[id - 1].shape {
       :panel(board) => size == standing(board)
-      :fitting(:runner) => (size.x, size.y) == (12.0, 32.0)
-      :fitting(:hinge) => size == Vector(12.0, 60.0, 30.0)
-      :fitting(:handle) => size == Vector(130.0, 14.0, 24.0)
-      :fitting(:knob) => size == Vector(28.0, 28.0, 24.0)
-      :fitting(:leg) => (size.x, size.z) == (44.0, 44.0)
-      else => false
+      :fitting(fitting) => has_size_of(fitting, size)
+      :fastener(_) => false
     }
   }
 }

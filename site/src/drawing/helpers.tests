@@ -4,6 +4,12 @@ import ../rules/parts { Fitting }
 import ./assembly { units_of }
 import ./layout { lay_out }
 import ./solids { Solid, Vector }
+import ./units { Unit }
+
+// The unit as the step with this id leaves it.
+pub fn unit_after(draft: Draft, step: Int) -> Unit {
+  units_of(draft).get(step) else panic("every step has a unit")
+}
 
 // All that's in the picture of the last step, put together.
 pub fn last_solids(draft: Draft) -> List<Solid> {
@@ -54,4 +60,14 @@ pub fn gripping(draft: Draft) -> List<Int> {
     far = front.point(1.0, 1.0, 1.0)
     grips.count(it => front.at.x < it.x < far.x and front.at.y < it.y < far.y)
   })
+}
+
+pub fn overlap(a: Solid, b: Solid) -> Bool {
+  (far_a, far_b) = (a.point(1.0, 1.0, 1.0), b.point(1.0, 1.0, 1.0))
+  a.at.x < far_b.x
+    and b.at.x < far_a.x
+    and a.at.y < far_b.y
+    and b.at.y < far_a.y
+    and a.at.z < far_b.z
+    and b.at.z < far_a.z
 }

@@ -1,10 +1,16 @@
 // Shares out a cabinet's face among its front panels and drawers. Sizes are whole millimeters, from
-// the face's lower left corner. The backs share out the other face in the same way.
+// the face's lower left corner.
+import ./solids { Vector, rounded_up }
 
 part face_rule
 part proofs/face
 
 pub data Extent { width: Size, height: Size } where width > 0 and height > 0
+
+// The whole millimeters that something of this size covers, seen from the front.
+pub fn Extent.covering(size: Vector) -> Extent {
+  Extent { width: rounded_up(size.x), height: rounded_up(size.y) }
+}
 
 // `overhang` is how far one may pass the face's edge. A drawer's box has to stay hidden inside.
 pub table Kind | overhang: Int {
@@ -16,7 +22,7 @@ pub table Kind | overhang: Int {
 pub data Spot { kind: Kind, index: Int, x: Int, y: Int, size: Extent }
 
 fn Spot.right(self) -> Int { @x + @size.width }
-fn Spot.top(self) -> Int { @y + @size.height }
+pub fn Spot.top(self) -> Int { @y + @size.height }
 
 fn Spot.is_beside(self, other: Spot) -> Bool { @right() <= other.x or other.right() <= @x }
 
@@ -48,39 +54,6 @@ pub fn arrange(face: Extent, fronts: [Extent], drawers: [Extent]) -> List<Spot> 
   claim result.is_empty() == (fronts.is_empty() and drawers.is_empty())
 
   spaced(centered(in_turn(face, fronts, drawers), face))
-}
-
-pub data Back { size: Extent, thickness: Size }
-
-// Where a back goes. `depth` is how far it is behind the carcass.
-pub data Layered { spot: Spot, depth: Int }
-
-// Backs are placed as fronts are, and those that find no place make another layer behind.
-pub fn layered(face: Extent, backs: [Back]) -> List<Layered> {
-  claim every at in 0..backs.size { result.any(it => it.spot.index == at) }
-  claim every it in result { is_hung(it, face, backs) }
-  claim share_no_space(result, backs)
-
-  var placed = List<Layered>(), depth = 0
-  var waiting = List.filled_by(backs.size, at => at)
-  while not waiting.is_empty() {
-    invariant depth >= 0 and every at in waiting { 0 <= at < backs.size }
-    invariant every at in 0..backs.size { waiting.has(at) or placed.any(it => it.spot.index == at) }
-    invariant every it in placed {
-      is_hung(it, face, backs) and it.depth + backs[it.spot.index].thickness <= depth
-    }
-
-    invariant share_no_space(placed, backs)
-
-    layer = arrange(face, waiting.map(at => backs[at].size), [])
-      .map(spot => Spot { ..spot, index: waiting[spot.index] })
-    placed += layer.map(spot => Layered { spot, depth })
-    depth += layer.map(spot => backs[spot.index].thickness).max()
-      else panic("the first has a place")
-    waiting.retain(at => not layer.any(spot => spot.index == at))
-  }
-
-  placed
 }
 
 fn in_turn(face: Extent, fronts: [Extent], drawers: [Extent]) -> List<Spot> {
@@ -287,27 +260,4 @@ pub fn Spot.row(self, spots: [Spot]) -> Size {
 
   above = spots.filter(other => other.kind == :drawer and other.y > @y and not @is_beside(other))
   Set.of(above.map(other => other.top())).size
-}
-
-// A front panel that's this low is taken for a plinth, and any other for a door.
-pub fn is_plinth(height: Int) -> Bool { height <= 100 }
-
-// Among doors that stand side by side, every second one is hinged on the right, and so is the last.
-// Doors that are one above another count as one, and a plinth only counts among plinths.
-pub fn Spot.is_hinged_right(self, spots: [Spot]) -> Bool {
-  spec has_left = any other in spots { stands_by(other, self) and other.x < @x }
-  spec has_right = any other in spots { stands_by(other, self) and other.x > @x }
-
-  // The doors at the ends of a row are hinged on the outside, where a side can carry them.
-  claim if not has_left { not result }
-  claim if has_left and not has_right { result }
-
-  row = spots.filter(
-    other => other.kind == :front
-      and is_plinth(other.size.height) == is_plinth(@size.height)
-      and other.y < @top()
-      and @y < other.top()
-  )
-  before = Set.of(row.filter(other => other.x < @x).map(other => other.x)).size
-  before % 2 == 1 or (before > 0 and row.all(other => other.x <= @x))
 }

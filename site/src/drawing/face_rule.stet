@@ -1,7 +1,7 @@
 // Where fronts and drawers have to go, as README.md gives it. This is for proofs only.
 part of face
 
-spec fn are_apart(spots: [Spot]) -> Bool {
+pub spec fn are_apart(spots: [Spot]) -> Bool {
   every later, b in spots {
     every earlier in 0..later {
       a = spots[earlier]
@@ -23,7 +23,7 @@ spec fn is_held(spot: Spot, face: Extent) -> Bool {
 
 // A piece passes no edge by more than its kind may, unless it covers the face that way. One that
 // covers the width is about centered, and one that covers the height starts where its kind does.
-spec fn is_on_face(spot: Spot, face: Extent) -> Bool {
+pub spec fn is_on_face(spot: Spot, face: Extent) -> Bool {
   (width, height) = (spot.size.width, spot.size.height)
   (across, up) = (allowance(spot.kind, width), allowance(spot.kind, height))
   level = site_of(spot, face).level
@@ -153,35 +153,8 @@ spec fn is_near(spot: Spot, plain: Spot, face: Extent) -> Bool {
     and (spot.size.width > face.width or -60 <= spot.x - plain.x <= 60)
 }
 
-// Both are doors or both are plinths, and some level line crosses them both.
-spec fn stands_by(other: Spot, door: Spot) -> Bool {
-  other.kind == :front
-    and (other.size.height > 100) == (door.size.height > 100)
-    and max(other.y, door.y) < min(other.y + other.size.height, door.y + door.size.height)
-}
-
-// Each back is wholly behind an earlier one, or else beside, above or below it.
-spec fn share_no_space(placed: [Layered], backs: [Back]) -> Bool {
-  every later, b in placed {
-    every earlier in 0..later {
-      a = placed[earlier]
-      (backs.get(a.spot.index) is some(back) and a.depth + back.thickness <= b.depth)
-        or are_apart([a.spot, b.spot])
-    }
-  }
-}
-
 // The spot has the size of the piece that it's for.
 spec fn is_one_of(spot: Spot, fronts: [Extent], drawers: [Extent]) -> Bool {
   sizes = if spot.kind == :front { fronts } else { drawers }
   0 <= spot.index < sizes.size and sizes[spot.index] == spot.size
-}
-
-// It's one of the backs, behind the carcass, and it passes no edge by more than a front may.
-spec fn is_hung(it: Layered, face: Extent, backs: [Back]) -> Bool {
-  0 <= it.spot.index < backs.size
-    and it.spot.size == backs[it.spot.index].size
-    and it.depth >= 0
-    and it.spot.kind == :front
-    and is_on_face(it.spot, face)
 }

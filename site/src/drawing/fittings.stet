@@ -1,6 +1,6 @@
 // Deals a step's fittings out among the boards and drawers that can take them.
 import ../rules/parts { Place }
-import ./face { is_plinth }
+import ./doors { is_plinth }
 import ./layout { face_spots }
 import ./units { Arrival, Board, Trim, Unit, grips_among, most_alike }
 

@@ -1,7 +1,9 @@
 // Puts a unit's boards and fittings in place, going only by their sizes and where each kind goes.
 import ../rules/parts { Place }
 import ../rules/steps { Item }
-import ./face { Back, Extent, Spot, arrange, layered }
+import ./backs { back_corners }
+import ./doors
+import ./face { Extent, Spot, arrange }
 import ./solids { Solid, Vector, standing }
 import ./stacking { stacked }
 import ./units { Board, Drawer, Origin, Trim, Unit, grips_among }
@@ -37,7 +39,7 @@ pub fn lay_out(unit: Unit) -> List<Placed> {
           Vector(x, y, room.z),
           away,
           room,
-          is_hinged_right: taken.is_hinged_right(spots),
+          is_hinged_right: doors.is_hinged_right(taken, spots),
         )
       }
       :drawer => place_drawer(unit.drawers[taken.index], x, y, taken.row(spots), room)
@@ -63,18 +65,10 @@ pub fn face_spots(unit: Unit) -> List<Spot> {
   // A lone shelf has no face at all.
   if fronts.is_empty() and unit.drawers.is_empty() { return [] }
   arrange(
-    extent(outer_size(unit.boards)),
-    fronts.map(board => extent(standing(board.panel))),
-    unit.drawers.map(drawer => extent(bulk(lay_out(Unit { boards: drawer.boards })).size)),
+    Extent.covering(outer_size(unit.boards)),
+    fronts.map(board => Extent.covering(standing(board.panel))),
+    unit.drawers.map(drawer => Extent.covering(bulk(lay_out(Unit { boards: drawer.boards })).size)),
   )
-}
-
-fn extent(size: Vector) -> Extent {
-  Extent { width: rounded_up(size.x), height: rounded_up(size.y) }
-}
-
-fn rounded_up(length: F64) -> Int {
-  length.ceil().to_int() else panic("panels have finite sizes")
 }
 
 // The box round all the boards among some pieces.
@@ -139,18 +133,6 @@ fn spots_in(place: Place, sizes: [Vector], room: Vector) -> List<(Vector, Vector
     :top => stacked(sizes, room.y, room).map(corner => (corner, Vector { y: 1.0 }))
     :bottom => stacked(sizes, 0.0, room).map(corner => (corner, Vector { y: -0.7 }))
   }
-}
-
-// A lone back is centered, whatever its size.
-fn back_corners(sizes: [Vector], room: Vector) -> List<Vector> {
-  if sizes.size < 2 {
-    return sizes.map(size => Vector((room.x - size.x) / 2.0, 0.0, -size.z))
-  }
-
-  backs = sizes.map(size => Back { size: extent(size), thickness: rounded_up(size.z) })
-  layered(extent(room), backs)
-    .sorted_by(it => it.spot.index)
-    .map(it => Vector(F64(it.spot.x), F64(it.spot.y), -F64(it.depth) - sizes[it.spot.index].z))
 }
 
 // A lone board has nothing to be pulled away from.

@@ -1,12 +1,10 @@
-import ../rules/draft { Draft }
 import ../rules/example { cabinet }
 import ../rules/helpers as rules_helpers {
-  Fit, add_built, add_fitting, add_panel, add_part, add_step, carcass_with, doors, drawers,
-  open_carcass, panel,
+  Fit, add_panel, add_part, add_step, carcass_with, doors, drawers, open_carcass, panel,
 }
 import ../rules/parts { Panel, PanelSize }
 import ./assembly { units_of }
-import ./helpers { drawn_fronts, hinging, last_solids, overlap }
+import ./helpers { drawn_fronts, last_solids, overlap }
 import ./units { Arrival }
 
 fn board(place: Place, length: PanelSize, width: PanelSize) -> Board {
@@ -182,181 +180,4 @@ test "each front and drawer is drawn at its own size, just where the rule puts i
 
 fn sizes(fits: [Fit]) -> List<Extent> {
   fits.flat_map(fit => List.filled(fit.count, Extent { width: fit.width, height: fit.height }))
-}
-
-fn with_hinged_doors(count: Int) -> Draft {
-  var draft = open_carcass(400 * count, 720)
-  add_step(edit draft, works_on: 1)
-  add_panel(edit draft, count, :front, 397, 716)
-  add_fitting(edit draft, 2 * count, :hinge)
-  draft
-}
-
-test "every second door of a row is hinged on the right, and so is the last" {
-  expect hinging(with_hinged_doors(1)) == ["LL"]
-  expect hinging(with_hinged_doors(2)) == ["LL", "RR"]
-  expect hinging(with_hinged_doors(3)) == ["LL", "RR", "RR"]
-  expect hinging(with_hinged_doors(4)) == ["LL", "RR", "LL", "RR"]
-}
-
-test "a pair of doors hangs the same if they got their hinges in an earlier step" {
-  var draft = open_carcass(800, 720)
-  add_step(edit draft, repeat: 2)
-  add_panel(edit draft, 1, :front, 397, 716)
-  add_fitting(edit draft, 2, :hinge)
-  add_step(edit draft, works_on: 1)
-  add_built(edit draft, 2, 2)
-  expect hinging(draft) == ["LL", "RR"] and last_solids(draft) == last_solids(with_hinged_doors(2))
-}
-
-type Abreast = Int where 1 <= it <= 6
-type DoorRows = List<Abreast> where 1 <= it.size <= 3
-type Hinged = beforehand | as_fitted | afterward
-
-const hinged_rows: List<Text> = ["", "L", "LR", "LRR", "LRLR", "LRLRR", "LRLRLR"]
-
-test "each row of doors is hinged by itself, whenever they get their hinges" (
-  rows: DoorRows,
-  hinged: Hinged,
-) {
-  var draft = open_carcass(1200, 720)
-  for count in rows {
-    if hinged == :beforehand {
-      add_step(edit draft, repeat: count)
-      add_panel(edit draft, 1, :front, 1200 / count, 230)
-      add_fitting(edit draft, 1, :hinge)
-      add_step(edit draft, works_on: 1)
-      add_built(edit draft, count, draft.steps().size - 1)
-    } else {
-      add_step(edit draft, works_on: 1)
-      add_panel(edit draft, count, :front, 1200 / count, 230)
-      if hinged == :as_fitted { add_fitting(edit draft, count, :hinge) }
-    }
-  }
-
-  if hinged == :afterward {
-    add_step(edit draft, works_on: 1)
-    add_fitting(edit draft, rows.sum(count => Int(count)), :hinge)
-  }
-
-  expect hinging(draft).join("") == rows.map(count => hinged_rows[count]).join("")
-}
-
-type Columns = List<Few> where 2 <= it.size <= 4
-
-test "doors that are one above another are hinged alike, however tall their neighbors are" (
-  columns: Columns,
-) {
-  var draft = open_carcass(300 * columns.size, 720)
-  add_step(edit draft, works_on: 1)
-
-  // Each door goes into the lowest free place, so they're fitted from the bottom up.
-  var stacked = List<(Int, Int)>()
-  for column, count in columns {
-    for at in 0..count { stacked.push((at * 720 / count, column)) }
-  }
-
-  stacked.sort()
-  for (_, column) in stacked { add_panel(edit draft, 1, :front, 300, 720 / columns[column]) }
-  add_fitting(edit draft, stacked.size, :hinge)
-  expect hinging(draft) == stacked.map(((_, column)) => "{Char(hinged_rows[columns.size][column])}")
-}
-
-test "a plinth or a drawer beside a lone door doesn't make it one of a pair" {
-  var draft = carcass_with([each(doors(1, 397, 100), drawers(3, 397, 228)), doors(1, 397, 716)])
-  add_fitting(edit draft, 2, :hinge)
-  expect hinging(draft).join("") == "LL"
-}
-
-test "a new hinge comes in from the side of the door that it's on" {
-  pieces = lay_out(units_of(with_hinged_doors(2)).values()[1])
-  expect pieces.filter(it => it.is_metal).map(it => it.away.x) == [-0.8, -0.8, 0.8, 0.8]
-}
-
-fn backed(width: Int, height: Int, backs: [(Int, Int)]) -> Draft {
-  var draft = open_carcass(width, height)
-  add_step(edit draft, works_on: 1)
-  for size in backs {
-    add_panel(edit draft, 1, :back, size.0, size.1, thickness: 3)
-  }
-
-  draft
-}
-
-fn drawn_backs(draft: Draft) -> List<Solid> { last_solids(draft).filter(it => it.at.z < 0.0) }
-fn corners_of_backs(draft: Draft) -> List<Vector> { drawn_backs(draft).map(it => it.at) }
-
-test "a back in two pieces covers the carcass" {
-  expect corners_of_backs(backed(800, 1800, [(800, 1200), (800, 600)]))
-    == [Vector(0.0, 0.0, -3.0), Vector(0.0, 1200.0, -3.0)]
-  expect corners_of_backs(backed(800, 1800, [(401, 1800), (401, 1800)]))
-    == [Vector(-1.0, 0.0, -3.0), Vector(400.0, 0.0, -3.0)]
-  expect corners_of_backs(backed(1500, 1800, [(1000, 1800), (500, 1800)]))
-    == [Vector(0.0, 0.0, -3.0), Vector(1000.0, 0.0, -3.0)]
-}
-
-test "a back that has no place goes in a layer behind" {
-  expect corners_of_backs(backed(800, 720, [(764, 80), (800, 720)]))
-    == [Vector(18.0, 0.0, -3.0), Vector(0.0, 0.0, -6.0)]
-}
-
-test "a lone back is centered, however narrow or wide it is" {
-  expect corners_of_backs(backed(800, 720, [(301, 80)])) == [Vector(249.5, 0.0, -3.0)]
-  expect corners_of_backs(backed(800, 720, [(1001, 900)])) == [Vector(-100.5, 0.0, -3.0)]
-}
-
-type Thickness = Int where 1 <= it <= 20
-type Backs = List<(Few, Eighths, Eighths, Ease, Thickness)> where 2 <= it.size <= 5
-
-// Whether a back stays within what a front may overhang, along one of the carcass's measures.
-fn is_within(from: F64, length: F64, room: F64) -> Bool {
-  most = min(60.0, length / 2.0)
-  (from >= -most and from + length <= room + most) or (from <= 0.0 and from + length >= room)
-}
-
-test "whatever backs there are, each is drawn, clear of the others and of the carcass's edges" (
-  drawn: Backs,
-) {
-  var draft = open_carcass(800, 720)
-  for (count, across, up, ease, thickness) in drawn {
-    add_step(edit draft, works_on: 1)
-    add_panel(edit draft, count, :back, 100 * across + ease, 90 * up + ease, thickness: thickness)
-  }
-
-  backs = drawn_backs(draft)
-  expect backs.size == drawn.sum(it => Int(it.0))
-  for at, back in backs {
-    expect back.at.z + back.size.z <= 0.0 and not backs[..at].any(other => overlap(back, other))
-    expect is_within(back.at.x, back.size.x, 800.0) and is_within(back.at.y, back.size.y, 720.0)
-  }
-}
-
-test "each layer of backs is drawn just as the same panels would be on the face" (drawn: Backs) {
-  var waiting = drawn.map(((_, across, up, ease, _)) => (100 * across + ease, 90 * up + ease))
-  backs = drawn_backs(backed(800, 720, waiting))
-  var z = -3.0
-  while not waiting.is_empty() {
-    fronts = drawn_fronts(carcass_with(waiting.map(size => doors(1, size.0, size.1))))
-    expect backs.filter(it => it.at.z == z).map(it => [it.at.x, it.at.y, it.size.x, it.size.y])
-      == fronts.map(it => [it.at.x, it.at.y, it.size.x, it.size.y])
-    for front in fronts {
-      at = waiting.find_where(size => (F64(size.0), F64(size.1)) == (front.size.x, front.size.y))
-      _ = waiting.remove(at else panic("it was one of them"))
-    }
-
-    z -= 3.0
-  }
-}
-
-test "the backs of one step keep its order, even if some come as a subassembly" {
-  var draft = open_carcass(800, 720)
-  add_step(edit draft)
-  add_panel(edit draft, 2, :back, 400, 420)
-  expect corners_of_backs(draft).map(at => (at.x, at.y)) == [(0.0, 0.0), (400.0, 0.0)]
-
-  add_step(edit draft, works_on: 1)
-  add_panel(edit draft, 1, :back, 800, 300)
-  add_built(edit draft, 1, 2)
-  expect corners_of_backs(draft).map(at => (at.x, at.y))
-    == [(0.0, 0.0), (0.0, 300.0), (400.0, 300.0)]
 }

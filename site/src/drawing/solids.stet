@@ -57,6 +57,10 @@ pub fn standing(panel: Panel) -> Vector {
   }
 }
 
+pub fn rounded_up(length: F64) -> Int {
+  length.ceil().to_int() else panic("panels have finite sizes")
+}
+
 // The three faces that can be seen.
 pub data Faces { top: List<Point>, front: List<Point>, right: List<Point> }
 

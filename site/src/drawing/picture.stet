@@ -1,7 +1,8 @@
 // Turns a unit into flat shapes, either put together or with its new pieces pulled out.
 import ../rules/steps { Item }
 import ./depth { painting_order }
-import ./layout { Placed, lay_out }
+import ./layout { lay_out }
+import ./placed { Placed }
 import ./solids { Faces, Frame, Point, Solid, Vector }
 import ./units { Unit }
 
@@ -49,7 +50,7 @@ pub fn exploded(unit: Unit, items: [Item]) -> Picture {
     it => not pieces.filter(piece => piece.item == it).any(piece => piece.is_metal)
   ) {
     target = target_of(item, marks, bounds, balloons) else continue
-    at = free_spot(target, bounds, balloon_radius, balloons)
+    at = balloon_center(target, bounds, balloon_radius, balloons)
     balloons.push(Balloon { item, at, target })
   }
 
@@ -69,10 +70,13 @@ fn outline(pieces: [Placed]) -> List<Point> {
 fn guides_for(piece: Placed, gap: F64) -> List<Solid> {
   pull = piece.away.times(gap)
   if pull == Vector {} { return [] }
-  spots: List<F64> = if piece.is_metal or piece.solid.is_slender() { [0.5] } else { [0.02, 0.98] }
+  shares: List<F64> = if piece.is_metal or piece.solid.is_slender() { [0.5] } else { [0.02, 0.98] }
   size = Vector(pull.x.abs(), pull.y.abs(), pull.z.abs())
   behind = pull.plus(size).times(-0.5)
-  spots.flat_map(a => spots.map(b => Solid { at: on_joining_face(piece, a, b).plus(behind), size }))
+  shares.flat_map(a => shares.map(b => Solid {
+    at: on_joining_face(piece, a, b).plus(behind),
+    size,
+  }))
 }
 
 // A point on the face that leads as the piece goes into place.
@@ -83,8 +87,8 @@ fn on_joining_face(piece: Placed, a: F64, b: F64) -> Vector {
   if away.y != 0.0 { solid.point(a, face, b) } else { solid.point(a, b, face) }
 }
 
-// A balloon points at a spot where its item can be seen, and near a corner if it can. What isn't
-// drawn, such as a screw, or is hidden behind other things, has no such spot.
+// A balloon points at a place where its item can be seen, and near a corner if it can. What isn't
+// drawn, such as a screw, or is hidden behind other things, has no such place.
 fn target_of(item: Item, marks: [Mark], bounds: Frame, taken: [Balloon]) -> Point? {
   own = marks.filter_map(mark => {
     :cuboid(faces, _, drawn) = mark else return none
@@ -121,14 +125,14 @@ fn elbow_room(point: Point, bounds: Frame, taken: [Balloon]) -> F64 {
     + (taken.map(other => other.target.distance_to(point)).min() else 0.0)
 }
 
-// A spot beside the target, on the side that's away from the picture, and clear of other balloons.
-fn free_spot(target: Point, bounds: Frame, radius: F64, taken: [Balloon]) -> Point {
+// A point beside the target, on the side that's away from the picture, and clear of other balloons.
+fn balloon_center(target: Point, bounds: Frame, radius: F64, taken: [Balloon]) -> Point {
   middle = bounds.middle()
   across = if target.x < middle.x { -radius } else { radius }
   down = if target.y < middle.y { -radius } else { radius }
-  var spot = Point { x: target.x + across * 2.0, y: target.y + down * 1.2 }
-  while taken.any(other => other.at.distance_to(spot) < radius * 2.3) { spot.y += down }
-  spot
+  var center = Point { x: target.x + across * 2.0, y: target.y + down * 1.2 }
+  while taken.any(other => other.at.distance_to(center) < radius * 2.3) { center.y += down }
+  center
 }
 
 fn paint(pieces: [Placed], guides: [Solid]) -> List<Mark> {

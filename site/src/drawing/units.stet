@@ -1,5 +1,5 @@
 // What each subassembly is made of, as far as a drawing can show it.
-import ../rules/parts { Fitting, Panel }
+import ../rules/parts { Fitting, Panel, Place }
 import ../rules/steps { Item }
 
 // A drawing stops being readable past this many of a thing from one step, so it leaves the rest to
@@ -20,6 +20,10 @@ pub data Arrival { origin: Origin, is_fitted: Bool, added_as: Item? }
 
 pub data Board { panel: Panel, trims: List<Trim> = [], arrival: Arrival }
 pub data Drawer { boards: List<Board>, arrival: Arrival }
+
+pub fn in_place(boards: [Board], place: Place) -> List<Board> {
+  boards.filter(board => board.panel.place == place)
+}
 
 // Some fittings on a board. `added_as` is the callout's item if the unit's step adds them.
 pub data Trim { fitting: Fitting, count: Int, added_as: Item? }

@@ -2,7 +2,9 @@ import test_tabs { css, open_tab }
 import ../helpers as page_helpers { open_sheet }
 import ../rules/draft { Draft }
 import ../rules/example { cabinet }
-import ../rules/helpers { add_built, add_panel, add_step, carcass, carcass_with, doors, drawers, nails }
+import ../rules/helpers {
+  add_built, add_panel, add_step, carcass, carcass_with, doors, drawers, nails,
+}
 
 with test_tabs
 

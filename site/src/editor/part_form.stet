@@ -89,7 +89,8 @@ view PartForm(original: Part?) {
   var packed: Packed? = original?.packed else 1
   var entries = original.map(part => Entries.of(part.shape)) else Entries {}
   var keeps_spares = true
-  live spares = original.map(part => work.printed.entry(part.id)?.spares else 0) else 0
+  live tally = original.map(part => work.printed.tally(part))
+  live spares = @tally?.spares else 0
 
   fn save() {
     if original is some(opened) and not may_change(opened) { return }
@@ -98,12 +99,11 @@ view PartForm(original: Part?) {
       name: if @name.is_blank() { @entries.usual_name() } else { @name.trim() },
       shape: @entries.shape() else return,
       packed: @packed else return,
-      kept: if @keeps_spares { @spares } else { 0 },
     }
 
     // Spares that the box no longer has aren't remembered.
-    used = work.printed.entry(part.id)?.count else 0
-    if work.apply(:save_part(Part { ..part, kept: part.spares(used) })) { close() }
+    kept = if @keeps_spares { min(@spares, part.room_for_spares(@tally?.used else 0)) } else { 0 }
+    if work.apply(:save_part(Part { ..part, kept })) { close() }
   }
 
   <form on.submit={save()}>

@@ -100,8 +100,8 @@ view PartTiles() {
 }
 
 view PartTile(part: Part) {
-  live spares = work.printed.entry(part.id)?.spares else 0
-  live left = part.packed - (work.printed.entry(part.id)?.count else 0) - @spares
+  live tally = work.printed.tally(part)
+  live left = @tally.left_over()
 
   <Tile cargo={:item(:part(part.id))} name={part.label(work.written.parts)}>
     <PartFigure shape={part.shape}/>
@@ -110,10 +110,10 @@ view PartTile(part: Part) {
       <small class="left-over">"{@left} left"</small>
     } else if @left < 0 {
       <small class="short">"{-@left} short"</small>
-    } else if @spares == 0 {
+    } else if @tally.spares == 0 {
       <small>"none left"</small>
     }
-    if @spares > 0 { <small class="spares">"{@spares} spare"</small> }
+    if @tally.spares > 0 { <small class="spares">"{@tally.spares} spare"</small> }
   </Tile>
 }
 

@@ -1,19 +1,17 @@
 // What the writer is told before printing. None of it stops an edit, since every sheet has loose
 // ends while it's being written.
 import ./bench { on_bench }
-import ./parts { Part }
+import ./parts { Part, Tally }
 import ./steps { Step, count_made, count_used }
 import ./sums { is_builder, left, made, spares_of, used }
 
 // The box has more of this part than the steps use and its spares, or fewer than they use.
-pub data Miscount { key part: Int, packed: Int, used: Int, spares: Int = 0 }
-
 pub spec fn is_miscounted(part: Part, steps: [Step]) -> Bool {
   total = used(steps, :part(part.id))
   part.packed != total + spares_of(part, total)
 }
 
-pub fn miscounts(parts: [Part], steps: [Step]) -> List<Miscount> {
+pub fn miscounts(parts: [Part], steps: [Step]) -> List<Tally> {
   claim every part in parts {
     total = used(steps, :part(part.id))
     spares = spares_of(part, total)
@@ -41,9 +39,9 @@ pub fn miscounts(parts: [Part], steps: [Step]) -> List<Miscount> {
   parts
     .map(part => {
       total = count_used(steps, :part(part.id), steps)
-      Miscount { part: part.id, packed: part.packed, used: total, spares: part.spares(total) }
+      Tally { part: part.id, packed: part.packed, used: total, spares: part.spares(total) }
     })
-    .filter(it => it.packed != it.used + it.spares)
+    .filter(it => it.left_over() != 0)
 }
 
 // The step in position `at` is the last to build or work on anything. What it builds or works on is

@@ -6,9 +6,9 @@ test "a part is reported if it's left over, never used or short, counting repeat
   box = [knob(1, packed: 10), knob(2, packed: 4), knob(3, packed: 2), knob(4, packed: 3)]
   steps = [step(1, [part(1, 2), part(2, 1), part(4, 1)], repeat: 4)]
   expect miscounts(box, steps) == [
-    Miscount { part: 1, packed: 10, used: 8 },
-    Miscount { part: 3, packed: 2, used: 0 },
-    Miscount { part: 4, packed: 3, used: 4 },
+    Tally { part: 1, packed: 10, used: 8 },
+    Tally { part: 3, packed: 2, used: 0 },
+    Tally { part: 4, packed: 3, used: 4 },
   ]
 }
 

@@ -37,8 +37,7 @@ pub fn Account.of(part: Part, printed: Sheet) -> Account {
       and every entry in printed.inventory { entry.part.id != part.id }
   }
 
-  used = printed.entry(part.id)?.count else 0
-  spares = printed.entry(part.id)?.spares else 0
+  tally = printed.tally(part)
   users = printed.blocks().filter(block => block.step.parts().has(part.id))
   Account {
     id: part.id,
@@ -47,10 +46,10 @@ pub fn Account.of(part: Part, printed: Sheet) -> Account {
     name: part.name,
     size: part.size(),
     steps: users.map(block => "{block.number}").join(", "),
-    packed: part.packed,
-    used,
-    spares,
-    left_over: part.packed - used - spares,
+    packed: tally.packed,
+    used: tally.used,
+    spares: tally.spares,
+    left_over: tally.left_over(),
   }
 }
 

@@ -58,14 +58,24 @@ pub Part is Json
 // Everything but the panels goes in the hardware bag.
 pub fn Part.is_hardware(self) -> Bool { @shape is not :panel(_) }
 
+// The most spares that it could have when the steps use this many.
+pub fn Part.room_for_spares(self, used: Int) -> Packed {
+  if @is_hardware() and 0 < used < @packed { @packed - used } else { 0 }
+}
+
 // The spares that it has when the steps use this many. They come first, so it may be fewer than
 // were kept.
 pub fn Part.spares(self, used: Int) -> Packed {
   claim result == sums.spares_of(self, used)
 
-  if not @is_hardware() or not (0 < used < @packed) { return 0 }
-  min(@kept, @packed - used)
+  min(@kept, @room_for_spares(used))
 }
+
+// How many of a part are packed, how many the steps use, and how many are spares.
+pub data Tally { key part: Int, packed: Int, used: Int, spares: Int = 0 }
+
+// It's negative if the part is short.
+pub fn Tally.left_over(self) -> Int { @packed - @used - @spares }
 
 pub fn Part.size(self) -> Text {
   match @shape {

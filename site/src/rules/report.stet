@@ -1,10 +1,8 @@
 // The findings in words, each with what the writer can do about it.
 import ./draft { Draft, has_nothing_twice }
-import ./findings {
-  Miscount, Omission, Unattached, is_miscounted, is_unattached, miscounts, unattached,
-}
+import ./findings { Omission, Unattached, is_miscounted, is_unattached, miscounts, unattached }
 import ./manual { Manual }
-import ./parts { Part }
+import ./parts { Part, Tally }
 import ./steps { Step }
 import ./sums { left, may_have_spares, spares_of, used }
 
@@ -110,7 +108,7 @@ fn about_subassembly(loose: Unattached, draft: Draft) -> Finding {
   }
 }
 
-fn about_part(count: Miscount, draft: Draft) -> Finding {
+fn about_part(count: Tally, draft: Draft) -> Finding {
   claim every listed in draft.parts {
     if has_nothing_twice(draft)
         and is_miscounted(listed, draft.in_order())
@@ -123,9 +121,9 @@ fn about_part(count: Miscount, draft: Draft) -> Finding {
   }
 
   part = draft.part(count.part) else panic("it was counted from this draft")
-  enough = count.used + count.spares
-  problem = if count.packed > enough { "Left over" } else { "Short" }
-  summary = "{problem}: {(count.packed - enough).abs()} × {part.label(draft.parts)}."
+  left_over = count.left_over()
+  problem = if left_over > 0 { "Left over" } else { "Short" }
+  summary = "{problem}: {left_over.abs()} × {part.label(draft.parts)}."
   if count.used == 0 {
     return Finding { text: "{summary} No step uses it.", remedy: :remove(part) }
   }
@@ -133,9 +131,9 @@ fn about_part(count: Miscount, draft: Draft) -> Finding {
   spare = if count.spares > 0 { ", including {count.spares} spare" } else { "" }
   Finding {
     text: "{summary} The box has {count.packed}{spare}, and the steps use {count.used}.",
-    remedy: :repack(Part { ..part, packed: enough, kept: count.spares }),
-    other_remedy: if part.is_hardware() and count.packed > enough {
-      Remedy.keep_spares(Part { ..part, kept: count.packed - count.used })
+    remedy: :repack(Part { ..part, packed: count.used + count.spares, kept: count.spares }),
+    other_remedy: if part.is_hardware() and left_over > 0 {
+      Remedy.keep_spares(Part { ..part, kept: part.room_for_spares(count.used) })
     } else {
       none
     },

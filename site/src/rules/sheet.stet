@@ -6,7 +6,7 @@ import ./findings { Product, is_finishing_step, is_product, product }
 import ./inventory { Line, appears_before, inventory }
 import ./letters { letter, line_number }
 import ./manual { Manual }
-import ./parts { Part }
+import ./parts { Part, Tally }
 import ./steps { Item, Step, Tool, count_made, last_to_handle }
 import ./working { works_in_order }
 import ./sums { are_all_done, made, needed, per_round, rounds, spares_of, used }
@@ -164,6 +164,16 @@ pub fn Sheet.blocks(self) -> List<Block> { @pages.flat_map(page => page) }
 
 pub fn Sheet.entry(self, part: Int) -> read Entry? {
   @inventory.first_where(entry => entry.part.id == part)
+}
+
+pub fn Sheet.tally(self, part: Part) -> Tally {
+  entry = @entry(part.id)
+  Tally {
+    part: part.id,
+    packed: part.packed,
+    used: entry?.count else 0,
+    spares: entry?.spares else 0,
+  }
 }
 
 pub fn Sheet.hardware_bag(self) -> List<Entry> {

@@ -28,8 +28,7 @@ pub view Checks() {
             <p>{finding.text}</p>
             <div class="remedies">
               // The keys keep the focus from passing to a remedy that takes this one's place.
-              if finding.remedy is some(remedy) { <RemedyButton key={remedy} remedy={remedy}/> }
-              if finding.other_remedy is some(other) { <RemedyButton key={other} remedy={other}/> }
+              for remedy in finding.remedies key remedy { <RemedyButton remedy={remedy}/> }
             </div>
           </li>
         }

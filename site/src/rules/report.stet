@@ -10,7 +10,8 @@ import ./sums { left, may_have_spares, spares_of, used }
 // `keep_spares` as it would be with all that the steps leave kept.
 pub type Remedy = repack(Part) | keep_spares(Part) | remove(Part) | visit(step: Int)
 
-pub data Finding { text: Text, remedy: Remedy?, other_remedy: Remedy? = none }
+// Its remedies are in the order that they're offered.
+pub data Finding { text: Text, remedies: List<Remedy> }
 
 // `omissions` are what the manual's pictures leave out, in the order of its steps.
 pub fn report(manual: Manual, omissions: [Omission]) -> List<Finding> {
@@ -79,7 +80,7 @@ pub fn report(manual: Manual, omissions: [Omission]) -> List<Finding> {
   found += miscounts(draft.parts, all).map(it => about_part(it, draft))
   found += all.filter(step => step.is_blank()).map(step => about_blank(step, draft))
   if all.is_empty() {
-    found.push(Finding { text: "There are no steps yet.", remedy: none })
+    found.push(Finding { text: "There are no steps yet.", remedies: [] })
   }
 
   prove found.size
@@ -104,7 +105,7 @@ fn about_subassembly(loose: Unattached, draft: Draft) -> Finding {
   id = loose.subassembly
   Finding {
     text: "Unattached: {loose.count} × {draft.name_of(id)}, from step {draft.number_of(id)}.",
-    remedy: :visit(id),
+    remedies: [:visit(id)],
   }
 }
 
@@ -125,18 +126,19 @@ fn about_part(count: Tally, draft: Draft) -> Finding {
   problem = if left_over > 0 { "Left over" } else { "Short" }
   summary = "{problem}: {left_over.abs()} × {part.label(draft.parts)}."
   if count.used == 0 {
-    return Finding { text: "{summary} No step uses it.", remedy: :remove(part) }
+    return Finding { text: "{summary} No step uses it.", remedies: [:remove(part)] }
+  }
+
+  enough = Part { ..part, packed: count.used + count.spares, kept: count.spares }
+  var remedies: List<Remedy> = [:repack(enough)]
+  if part.is_hardware() and left_over > 0 {
+    remedies.push(:keep_spares(Part { ..part, kept: part.room_for_spares(count.used) }))
   }
 
   spare = if count.spares > 0 { ", including {count.spares} spare" } else { "" }
   Finding {
     text: "{summary} The box has {count.packed}{spare}, and the steps use {count.used}.",
-    remedy: :repack(Part { ..part, packed: count.used + count.spares, kept: count.spares }),
-    other_remedy: if part.is_hardware() and left_over > 0 {
-      Remedy.keep_spares(Part { ..part, kept: part.room_for_spares(count.used) })
-    } else {
-      none
-    },
+    remedies,
   }
 }
 
@@ -145,7 +147,7 @@ fn about_blank(step: Step, draft: Draft) -> Finding {
     if has_nothing_twice(draft) and listed.id == step.id { names_blank(result, listed, at + 1) }
   }
 
-  Finding { text: "Step {draft.number_of(step.id)} is blank.", remedy: :visit(step.id) }
+  Finding { text: "Step {draft.number_of(step.id)} is blank.", remedies: [:visit(step.id)] }
 }
 
 fn about_undrawn(omission: Omission, draft: Draft) -> Finding {
@@ -154,7 +156,7 @@ fn about_undrawn(omission: Omission, draft: Draft) -> Finding {
   number = draft.number_of(omission.step)
   Finding {
     text: "Not drawn: {omission.count} × {omission.name}, in step {number}.",
-    remedy: :visit(omission.step),
+    remedies: [:visit(omission.step)],
   }
 }
 
@@ -167,7 +169,7 @@ spec fn is_loose_end(found: Finding, draft: Draft) -> Bool {
       is_miscounted(part, steps) and names_miscount(found, part, draft)
     })
     or (any at, step in steps { is_blank(step) and names_blank(found, step, at + 1) })
-    or (steps.size == 0 and found == Finding { text: "There are no steps yet.", remedy: none })
+    or (steps.size == 0 and found == Finding { text: "There are no steps yet.", remedies: [] })
 }
 
 spec fn is_blank(step: Step) -> Bool {
@@ -175,7 +177,7 @@ spec fn is_blank(step: Step) -> Bool {
 }
 
 spec fn only_visits(found: Finding, step: Int) -> Bool {
-  found.remedy == :visit(step) and found.other_remedy is none
+  found.remedies.size == 1 and found.remedies[0] == :visit(step)
 }
 
 spec fn names_unattached(found: Finding, id: Int, draft: Draft) -> Bool {
@@ -187,7 +189,7 @@ spec fn names_unattached(found: Finding, id: Int, draft: Draft) -> Bool {
   }
 }
 
-// The remedy leaves the box with just what the steps use, and the spares that it had.
+// The first remedy leaves the box with just what the steps use, and the spares that it had.
 spec fn names_miscount(found: Finding, part: Part, draft: Draft) -> Bool {
   opaque
   total = used(draft.in_order(), :part(part.id))
@@ -199,7 +201,7 @@ spec fn names_miscount(found: Finding, part: Part, draft: Draft) -> Bool {
     "The box has {part.packed}, including {spares} spare, and the steps use {total}."
   }
 
-  offers_spares_rightly(found.other_remedy, part, total) and match found.remedy {
+  offers_spares_rightly(found.remedies, part, total) and match found.remedies.first() {
     some(:remove(gone)) => gone == part
       and total == 0
       and found.text == "Left over: {part.packed} × {label}. No step uses it."
@@ -216,10 +218,11 @@ spec fn names_miscount(found: Finding, part: Part, draft: Draft) -> Bool {
   }
 }
 
-// It's offered just for leftovers that may be spares. It keeps them all, and changes nothing else.
-spec fn offers_spares_rightly(offer: Remedy?, part: Part, total: Int) -> Bool {
-  if not may_have_spares(part, total) or part.packed <= total { return offer is none }
-  offer is some(:keep_spares(mended))
+// A second remedy is offered just for leftovers that may be spares. It keeps them all, and changes
+// nothing else.
+spec fn offers_spares_rightly(remedies: [Remedy], part: Part, total: Int) -> Bool {
+  if not may_have_spares(part, total) or part.packed <= total { return remedies.size == 1 }
+  remedies is [_, :keep_spares(mended)]
     and Part { ..mended, kept: part.kept } == part
     and mended.kept == part.packed - total
 }

@@ -41,11 +41,11 @@ test "several loose ends of each kind are all named, once each" {
   ]
 }
 
-expect report(Manual.blank(), []) == [Finding { text: "There are no steps yet.", remedy: none }]
+expect report(Manual.blank(), []) == [Finding { text: "There are no steps yet.", remedies: [] }]
 
 test "a part's remedy mends its own loose end, and no other" {
   var expected = report(muddle(), omissions)
-  mended = match expected.remove(each(2..6)).remedy {
+  mended = match expected.remove(each(2..6)).remedies.first() {
     some(:repack(repacked)) => muddle().after(:save_part(repacked))
     some(:remove(spare)) => muddle().after(:remove_part(spare.id))
     else => panic("these are all about parts")
@@ -69,12 +69,12 @@ test "spares aren't left over, and hide nothing that is, or that's short" {
 test "repacking keeps just the spares that the part has" {
   (packed, mended) = each((23, nails(packed: 20, kept: 2)), (17, nails(packed: 18, kept: 0)))
   manual = Manual.of(nails(packed: packed, kept: 2))
-  some(:repack(repacked)) = report(manual, [])[0].remedy else panic("the nails are miscounted")
+  [:repack(repacked), ..] = report(manual, [])[0].remedies else panic("the nails are miscounted")
   expect manual.after(:save_part(repacked)).draft == mended
 }
 
 test "what's left over besides the spares is added to them" {
   manual = Manual.of(nails(packed: 23, kept: 2))
-  some(:keep_spares(kept)) = report(manual, [])[0].other_remedy else panic("nails may be spares")
+  [_, :keep_spares(kept)] = report(manual, [])[0].remedies else panic("nails may be spares")
   expect manual.after(:save_part(kept)).draft == nails(packed: 23, kept: 5)
 }

@@ -1,5 +1,7 @@
 import ../rules/example { cabinet }
-import ../rules/helpers as rules_helpers { add_built, add_panel, add_step, carcass, cupboard, one_step, open_carcass, part, shelving }
+import ../rules/helpers as rules_helpers {
+  add_built, add_panel, add_step, carcass, cupboard, one_step, open_carcass, part, shelving,
+}
 import ../rules/manual { Manual }
 import ./helpers { unit_after }
 

@@ -1,5 +1,7 @@
 import ../rules/draft { Draft }
-import ../rules/helpers as rules_helpers { add_built, add_panel, add_step, carcass_with, doors, open_carcass }
+import ../rules/helpers as rules_helpers {
+  add_built, add_panel, add_step, carcass_with, doors, open_carcass,
+}
 import ./helpers { drawn_fronts, last_solids, overlap }
 import ./solids { Solid }
 

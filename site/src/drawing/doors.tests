@@ -1,5 +1,7 @@
 import ../rules/draft { Draft }
-import ../rules/helpers as rules_helpers { add_built, add_fitting, add_panel, add_step, carcass_with, doors, drawers, open_carcass }
+import ../rules/helpers as rules_helpers {
+  add_built, add_fitting, add_panel, add_step, carcass_with, doors, drawers, open_carcass,
+}
 import ./helpers { hinging, last_solids, unit_after }
 import ./layout { lay_out }
 

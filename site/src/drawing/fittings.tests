@@ -1,6 +1,9 @@
 import ../rules/draft { Draft }
 import ../rules/example { cabinet }
-import ../rules/helpers as rules_helpers { add_built, add_drawers, add_fitting, add_more, add_panel, add_step, one_step, open_carcass, panel, part, shelving, working }
+import ../rules/helpers as rules_helpers {
+  add_built, add_drawers, add_fitting, add_more, add_panel, add_step, one_step, open_carcass, panel,
+  part, shelving, working,
+}
 import ../rules/manual { Manual }
 import ../rules/parts { Fitting, Part }
 import ../rules/report { report }

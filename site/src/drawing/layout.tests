@@ -1,5 +1,7 @@
 import ../rules/example { cabinet }
-import ../rules/helpers as rules_helpers { Fit, add_panel, add_part, add_step, carcass_with, doors, drawers, open_carcass, panel }
+import ../rules/helpers as rules_helpers {
+  Fit, add_panel, add_part, add_step, carcass_with, doors, drawers, open_carcass, panel,
+}
 import ../rules/parts { Panel, PanelSize, Place }
 import ./assembly { units_of }
 import ./helpers { drawn_fronts, last_solids, overlap }

@@ -1,5 +1,7 @@
 import ../rules/example { cabinet }
-import ../rules/helpers as rules_helpers { Fit, add_built, add_more, add_panel, add_step, carcass, carcass_with, doors, drawers, working }
+import ../rules/helpers as rules_helpers {
+  Fit, add_built, add_more, add_panel, add_step, carcass, carcass_with, doors, drawers, working,
+}
 import ../rules/manual { Manual }
 import ../rules/report { report }
 import ../rules/sheet { Sheet }

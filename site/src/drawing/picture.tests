@@ -1,5 +1,8 @@
 import ../rules/draft { Draft, Page }
-import ../rules/helpers as rules_helpers { add_fitting, add_panel, add_part, add_step, carcass, carcass_with, doors, drawers, one_step, open_carcass, panel, screw }
+import ../rules/helpers as rules_helpers {
+  add_fitting, add_panel, add_part, add_step, carcass, carcass_with, doors, drawers, one_step,
+  open_carcass, panel, screw,
+}
 import ../rules/parts { Fitting, Part, Place, Shape }
 import ../rules/steps { Count, Step, Use }
 import ./assembly { units_of }

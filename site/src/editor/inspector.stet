@@ -145,14 +145,14 @@ view Uses(block: Block) {
           <b class="from-step">{piece.number}</b>
         </UseRow>
       }
-      for entry in block.parts key entry.part.id {
+      for line in block.parts key line.part.id {
         <UseRow
           step={block.step.id}
-          item={:part(entry.part.id)}
-          name={entry.label}
-          count={entry.count}
+          item={:part(line.part.id)}
+          name={line.label}
+          count={line.count}
         >
-          <b class="letter">{entry.letter}</b>
+          <b class="letter">{line.letter}</b>
         </UseRow>
       }
     </ul>

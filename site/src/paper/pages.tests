@@ -1,7 +1,10 @@
 import test_tabs { css, open_tab }
 import ../helpers as page_helpers { open_sheet }
 import ../rules/draft { Draft, Page }
-import ../rules/helpers { add_fitting, add_panel, add_part, add_step, carcass_with, doors, drawers, nails, one_step, open_carcass, panel, screw, screwed_with }
+import ../rules/helpers {
+  add_fitting, add_panel, add_part, add_step, carcass_with, doors, drawers, nails, one_step,
+  open_carcass, panel, screw, screwed_with,
+}
 import ../rules/parts { Part }
 import ../rules/steps { Step }
 

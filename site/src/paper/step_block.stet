@@ -65,12 +65,12 @@ view Callout(block: Block, units: Map<Int, Unit>) {
           <b class="count">"{piece.count}×"</b>
         </li>
       }
-      for entry in block.parts {
+      for line in block.parts {
         <li>
-          <b class="letter">{entry.letter}</b>
-          <PartFigure shape={entry.part.shape}/>
-          <span class="what">{entry.label}</span>
-          <b class="count">"{entry.count}×"</b>
+          <b class="letter">{line.letter}</b>
+          <PartFigure shape={line.part.shape}/>
+          <span class="what">{line.label}</span>
+          <b class="count">"{line.count}×"</b>
         </li>
       }
     </ul>

@@ -1,7 +1,10 @@
 import test_tabs { BrowserTab, css, open_tab, role }
 import ../helpers as page_helpers { download_bag_list, open_sheet, open_sheet_file }
 import ../rules/draft { Draft }
-import ../rules/helpers { add_built, add_more, add_panel, add_step, carcass, carcass_with, cupboard, doors, open_carcass, part, ready_example, shelving, step, working }
+import ../rules/helpers {
+  add_built, add_more, add_panel, add_step, carcass, carcass_with, cupboard, doors, open_carcass,
+  part, ready_example, shelving, step, working,
+}
 
 with test_tabs
 

@@ -8,7 +8,7 @@ pub data Comparison { screws: List<Screw>, notes: List<Text> }
 
 // Each wanted screw has a note for every other in the bag that's similar, and there's no other
 // note. The screws that are drawn are just those in the notes.
-pub spec fn compares(compared: Comparison, wanted: [Entry], bag: [Entry]) -> Bool {
+pub spec fn compares(compared: Comparison, wanted: [Text], bag: [Entry]) -> Bool {
   opaque
   screws = fasteners_in(bag, wanted)
   (every screw in screws { has_its_notes(screw, screws, compared.notes) })
@@ -16,13 +16,9 @@ pub spec fn compares(compared: Comparison, wanted: [Entry], bag: [Entry]) -> Boo
     and compared.screws == screws.filter(a => screws.any(b => needs_note(a, b) or needs_note(b, a)))
 }
 
-spec fn fasteners_in(bag: [Entry], wanted: [Entry]) -> [Screw] {
+spec fn fasteners_in(bag: [Entry], wanted: [Text]) -> [Screw] {
   bag.filter_map(entry => if entry.part.shape is :fastener(fastener) {
-    some(Screw {
-      letter: entry.letter,
-      fastener,
-      is_wanted: wanted.any(it => it.letter == entry.letter),
-    })
+    some(Screw { letter: entry.letter, fastener, is_wanted: wanted.has(entry.letter) })
   } else {
     none
   })
@@ -62,18 +58,14 @@ spec fn is_note(note: Text, a: Screw, b: Screw) -> Bool {
   }
 }
 
-// Compares each wanted screw with those in the bag that could be taken for it.
-pub fn compare(wanted: [Entry], bag: [Entry]) -> Comparison {
+// Compares each screw whose letter is wanted with those in the bag that could be taken for it.
+pub fn compare(wanted: [Text], bag: [Entry]) -> Comparison {
   proved require bag.all_distinct(entry => entry.letter)
   claim compares(result, wanted, bag)
 
   screws = bag.filter_map(entry => {
     :fastener(fastener) = entry.part.shape else return none
-    some(Screw {
-      letter: entry.letter,
-      fastener,
-      is_wanted: wanted.any(it => it.letter == entry.letter),
-    })
+    some(Screw { letter: entry.letter, fastener, is_wanted: wanted.has(entry.letter) })
   })
 
   compare_screws(screws)

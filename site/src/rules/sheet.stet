@@ -13,8 +13,8 @@ import ./sums { are_all_done, made, needed, per_round, rounds, spares_of, used }
 
 part proofs/sheet
 
-// A line of the inventory, or of a step's callout. Only the inventory's have spares.
-pub data Entry { key letter: Text, part: Part, label: Text, count: Int, spares: Int = 0 }
+// A line of the inventory. Its count is for all the rounds of all the steps.
+pub data Entry { key letter: Text, part: Part, label: Text, count: Int, spares: Int }
 
 // There's no limit to what's packed, so the total may not fit in an Int.
 pub fn total_spares(entries: [Entry]) -> i128 {
@@ -22,6 +22,9 @@ pub fn total_spares(entries: [Entry]) -> i128 {
 
   entries.sum(entry => i128(entry.spares))
 }
+
+// A part in a callout, under the letter and the label that it has in the inventory.
+pub data CalloutPart { key letter: Text, part: Part, label: Text, count: Int }
 
 // A subassembly in a callout. `number` is that of the step that built it, and it looks as the step
 // with the id `as_of` left it.
@@ -36,7 +39,7 @@ pub data Block {
   name: Text,
   finishes: Bool,
   worked_on: Piece?,  // Its count is the number built.
-  parts: List<Entry>,
+  parts: List<CalloutPart>,
   pieces: List<Piece>,
   comparison: Comparison,
 }
@@ -44,7 +47,7 @@ pub data Block {
 // The letter or the step number that one of the callout's items goes by.
 pub fn Block.mark_of(self, item: Item) -> Text {
   mark = match item {
-    :part(id) => @parts.first_where(entry => entry.part.id == id).map(entry => "{entry.letter}")
+    :part(id) => @parts.first_where(line => line.part.id == id).map(line => "{line.letter}")
     :built(id) if @worked_on is some(thing) and thing.id == id => some("{thing.number}")
     :built(id) => @pieces.first_where(piece => piece.id == id).map(piece => "{piece.number}")
   }
@@ -144,9 +147,9 @@ pub fn Sheet.of(manual: Manual) -> Sheet {
   }
 
   // Similar screws are compared on the inventory page, and in each step that uses either one.
-  claim compares(result.comparison, result.inventory, result.inventory)
+  claim compares(result.comparison, result.inventory.map(it => it.letter), result.inventory)
   claim every printed in blocks {
-    compares(printed.comparison, printed.parts, result.inventory)
+    compares(printed.comparison, printed.parts.map(it => it.letter), result.inventory)
   }
 
   draft = manual.draft
@@ -154,7 +157,7 @@ pub fn Sheet.of(manual: Manual) -> Sheet {
   Sheet {
     tools: tools_for(draft.steps()),
     product: product(draft.steps()),
-    comparison: compare(entries, entries),
+    comparison: compare(entries.map(it => it.letter), entries),
     pages: pages_of(draft, entries),
     inventory: entries,
   }
@@ -255,7 +258,7 @@ spec fn is_made_from(printed: Block, steps: [Step], entries: [Entry]) -> Bool {
     and is_callout_of(printed.parts, printed.step, entries)
     and is_thing_of(printed.worked_on, printed.step, steps)
     and are_pieces_of(printed.pieces, printed.step, steps)
-    and compares(printed.comparison, printed.parts, entries)
+    and compares(printed.comparison, printed.parts.map(it => it.letter), entries)
 }
 
 fn block(step: Step, draft: Draft, entries: [Entry]) -> Block {
@@ -272,17 +275,17 @@ fn block(step: Step, draft: Draft, entries: [Entry]) -> Block {
     finishes: product(all)?.last_step == step.id,
     worked_on: step.works_on.map(id => piece_after(earlier, id, count_made(all, id), draft)),
     pieces: pieces(step, earlier, draft),
-    comparison: compare(parts, entries),
+    comparison: compare(parts.map(it => it.letter), entries),
     parts,
   }
 }
 
-spec fn count_under(mark: Text, lines: [Entry]) -> Int {
+spec fn count_under(mark: Text, lines: [CalloutPart]) -> Int {
   lines.sum(line => if line.letter == mark { line.count } else { 0 })
 }
 
 // These are the inventory's lines for the step's parts, each with the step's own count.
-spec fn is_callout_of(lines: [Entry], step: Step, entries: [Entry]) -> Bool {
+spec fn is_callout_of(lines: [CalloutPart], step: Step, entries: [Entry]) -> Bool {
   opaque
   own = entries.filter(entry => step.uses.any(use => use.item == :part(entry.part.id)))
   lines.size == own.size and every at, line in lines {
@@ -293,12 +296,17 @@ spec fn is_callout_of(lines: [Entry], step: Step, entries: [Entry]) -> Bool {
 }
 
 // The step's parts, in the order of their letters.
-fn callout(step: Step, entries: [Entry]) -> List<Entry> {
+fn callout(step: Step, entries: [Entry]) -> List<CalloutPart> {
   claim is_callout_of(result, step, entries)
 
   entries.filter_map(entry => {
     use = try step.uses.first_where(it => it.item == :part(entry.part.id))
-    some(Entry { ..entry, count: use.count, spares: 0 })
+    some(CalloutPart {
+      letter: entry.letter,
+      part: entry.part,
+      label: entry.label,
+      count: use.count,
+    })
   })
 }
 

@@ -3,14 +3,11 @@ import ./draft { Slot }
 import ./example { cabinet }
 import ./working { can_convert, choices }
 
-fn counts(entries: [Entry]) -> Text {
-  entries.map(entry => "{entry.letter}{entry.count}").join(" ")
-}
-
 test "the example's inventory and callouts are what they come to by hand" {
   sheet = Sheet.of(Manual.of(cabinet))
-  expect counts(sheet.inventory) == "A2 B8 C16 D1 E1 F8 G8 H1 J18 K4 L8 M4 N4 P24 Q4 R16 S8"
-  expect counts(sheet.pages[1][1].parts) == "L2 M1 N1 P6"
+  expect sheet.inventory.map(it => "{it.letter}{it.count}").join(" ")
+    == "A2 B8 C16 D1 E1 F8 G8 H1 J18 K4 L8 M4 N4 P24 Q4 R16 S8"
+  expect sheet.pages[1][1].parts.map(it => "{it.letter}{it.count}").join(" ") == "L2 M1 N1 P6"
   expect sheet.pages[2][1].pieces == [
     Piece { id: 3, number: 3, name: "Carcass", count: 1, as_of: 3 },
     Piece { id: 5, number: 5, name: "Drawer", count: 4, as_of: 5 },

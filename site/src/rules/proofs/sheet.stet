@@ -31,7 +31,7 @@ proof fn callouts_add_up(blocks: [Block], steps: [Step], entries: [Entry], entry
   }
 }
 
-proof fn callout_adds_up(lines: [Entry], step: Step, entries: [Entry], entry: Entry) {
+proof fn callout_adds_up(lines: [CalloutPart], step: Step, entries: [Entry], entry: Entry) {
   require step.uses.all_distinct(use => use.item), is_callout_of(lines, step, entries)
   require entries.has(entry), entries.all_distinct(it => it.letter)
   claim count_under(entry.letter, lines) == per_round(step, :part(entry.part.id))

@@ -1,4 +1,19 @@
-part of converting
+part of claims_on_edits
+
+// An inventory goes only by how many of each part are used, and the order in which they're listed.
+proof fn has_the_same_lines(now: Manual, was: Manual) {
+  spec (steps, earlier) = (now.draft.in_order(), was.draft.in_order())
+
+  require steps.size == earlier.size
+  require every at, step in earlier { parts_in(steps[at].uses) == parts_in(step.uses) }
+  require every id: Int { used(steps, :part(id)) == used(earlier, :part(id)) }
+
+  claim keeps_counts_and_letters(now, was)
+
+  if now.draft.steps() returns these and was.draft.steps() returns those {
+    is_the_same_for(these, those)
+  }
+}
 
 proof fn keeps_the_lines(now: [Step], id: Int, thing: Int, was: [Step]) {
   require was.all_distinct(step => step.id), works_in_order(was), works_in_order(now)
@@ -57,4 +72,21 @@ proof fn keeps_its_rounds(now: [Step], id: Int, thing: Int, was: [Step], at: Int
 proof fn makes_as_many(now: [Step], id: Int, thing: Int, was: [Step], other: Int) {
   require are_converted(now, id, thing, was), other != id
   claim made(now, other) == made(was, other)
+}
+
+proof fn uses_as_many(now: [Step], was: [Step]) {
+  require now.size == was.size
+  require every at, step in was {
+    now[at] == Step { ..step, shows_picture: now[at].shows_picture }
+  }
+
+  claim every part: Int { used(now, :part(part)) == used(was, :part(part)) }
+
+  // As many of each thing are made, so each working step has as many rounds.
+  prove every id: Int { made(now, id) == made(was, id) }
+  prove every at, step in was {
+    every part: Int {
+      needed(now[at], :part(part), now) == needed(step, :part(part), was)
+    }
+  }
 }

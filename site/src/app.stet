@@ -17,23 +17,16 @@ import ./editor/work
 import ./rules/report { report }
 import ./rules/sheet { Sheet }
 
-// The page prints only once it has found all of the sheet's loose ends in a list that's empty, or
-// that the writer has seen and said yes to.
-claim before Window.print() {
-  any printing.has_only(listed) returned true {
-    listed.is_empty() or printing.wants_it_anyway(listed) returned true
-  }
-}
-
-// At the moment of printing, the pages are those of one manual, and the writer has said yes to a
-// question that had the words of each of its loose ends.
+// At the moment of printing, the pages are those of one manual, and the writer has said yes to one
+// question that had the words of all of its loose ends.
 claim before Window.print() {
   work.printed == Sheet.of(work.current) and work.written == work.current.draft
 }
 
 claim before Window.print() {
-  every finding in report(work.current, work.omissions) {
-    any dialog.confirm(_, detail) returned true { detail.contains(finding.text) }
+  loose_ends = report(work.current, work.omissions)
+  loose_ends.is_empty() or any dialog.confirm(_, detail) returned true {
+    every finding in loose_ends { detail.contains(finding.text) }
   }
 }
 

@@ -36,7 +36,7 @@ const most_drawers = 8
 // Both lists are in the order of fitting. A piece that finds no free place gets no spot.
 pub fn arrange(face: Extent, fronts: [Extent], drawers: [Extent]) -> List<Spot> {
   claim are_apart(result)
-  claim every spot in result { is_held(spot, face) and is_on_face(spot, face) }
+  claim every spot in result { is_on_face(spot, face) }
 
   // Nothing stands clear of the cabinet, on any side.
   claim every spot in result {

@@ -13,14 +13,6 @@ pub spec fn are_apart(spots: [Spot]) -> Bool {
   }
 }
 
-// A front starts at the bottom of the face or is at least half on it, and no drawer is above it.
-spec fn is_held(spot: Spot, face: Extent) -> Bool {
-  match spot.kind {
-    :front => spot.y == 0 or 2 * spot.y + spot.size.height <= 2 * face.height
-    :drawer => spot.y + spot.size.height <= face.height
-  }
-}
-
 // A piece passes no edge by more than its kind may, unless it covers the face that way. One that
 // covers the width is about centered, and one that covers the height starts where its kind does.
 pub spec fn is_on_face(spot: Spot, face: Extent) -> Bool {

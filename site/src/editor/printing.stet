@@ -76,7 +76,7 @@ fn ask_and_print() {
 
   settle()
   await bring_paper_up_to_date()
-  if has_only([]) { return Window.print() }
+  if work.findings.is_empty() { return Window.print() }
   loop {
     @approved = []
     listed = copy work.findings

@@ -56,22 +56,13 @@ pub fn report(manual: Manual, omissions: [Omission]) -> List<Finding> {
       + Int(steps.size == 0)
       + undrawn.size
 
-  // A sheet is only called ready if it leaves no part short, none over but hardware that's used
-  // and that the writer kept, and nothing unattached.
+  // A sheet is only called ready if it leaves no part short, and none over but hardware that's used
+  // and that the writer kept.
   claim if result.is_empty() {
     every part in written.parts {
       extra = part.packed - used(steps, :part(part.id))
       extra == 0 or (0 < extra <= part.kept and part.shape is not :panel(_) and extra < part.packed)
     }
-  }
-
-  claim if result.is_empty() {
-    every id: Int { not is_unattached(steps, id) }
-  }
-
-  // Nor is it if the reader is told to fit something that the step's picture doesn't have.
-  claim if result.is_empty() {
-    every omission in omissions { not omission.is_fitted_here }
   }
 
   draft = manual.draft

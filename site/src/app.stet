@@ -3,7 +3,7 @@ import widgets/shortcuts
 import widgets/toasts
 import widgets/tooltips
 import ./drawing/assembly { units_of }
-import ./drawing/omissions { omissions_in, shown_in }
+import ./drawing/omissions { omissions_in, drawn_in }
 import ./editor/outline { Outline }
 import ./editor/printing { PrintedReport }
 import ./editor/checks { Checks }
@@ -30,10 +30,10 @@ claim before Window.print() {
   }
 }
 
-// What's said to be left out is worked out from that manual's own pictures.
+// What's said not to be drawn is worked out from that manual's own pictures.
 claim before Window.print() {
   units = units_of(work.current.draft)
-  work.omissions == omissions_in(work.current.draft, units, shown_in(units))
+  work.omissions == omissions_in(work.current.draft, units, drawn_in(units))
 }
 
 // The browser's own `window.print()` would go round those claims.

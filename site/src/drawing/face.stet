@@ -77,7 +77,7 @@ fn in_turn(face: Extent, fronts: [Extent], drawers: [Extent]) -> List<Spot> {
     invariant every spot in taken { spot.kind == :front or spot.index < index }
 
     if taken.count(spot => spot.kind == :drawer) == most_drawers {
-      proof rest_are_left_out(taken, face, fronts, drawers, index)
+      proof rest_are_omitted(taken, face, fronts, drawers, index)
       break
     }
 

@@ -28,7 +28,7 @@ spec fn allowance(kind: Kind, length: Int) -> Int {
   min(if kind == :front { 60 } else { 20 }, length / 2)
 }
 
-// Each piece in its turn takes the best place that the earlier ones have left, and is left out only
+// Each piece in its turn takes the best place that the earlier ones have left, and is omitted only
 // if there's none, or if it would be a ninth drawer.
 spec fn follows_the_rule(spots: [Spot], face: Extent, fronts: [Extent], drawers: [Extent]) -> Bool {
   decreases fronts.size + drawers.size

@@ -12,7 +12,7 @@ import ./assembly { units_of }
 import ./face { Extent, arrange }
 import ./helpers { drawn_fittings, drawn_fronts, gripping, hinging, unit_after }
 import ./layout { lay_out }
-import ./omissions { omissions_in, shown_in }
+import ./omissions { omissions_in, drawn_in }
 import ./picture { exploded }
 
 test "fittings go onto one thing, once for each time, and are still there when it's used" {
@@ -267,7 +267,7 @@ test "a pair that was given knobs gets the knobs and hinges of the step that han
   expect drawn_fronts(draft).map(it => it.at.y) == [0.0, 0.0, 356.0, 356.0]
   expect gripping(draft) == [0, 0, 2, 2] and hinging(draft) == ["", "", "LL", "RR"]
   units = units_of(draft)
-  expect report(Manual.of(draft), omissions_in(draft, units, shown_in(units))) == []
+  expect report(Manual.of(draft), omissions_in(draft, units, drawn_in(units))) == []
 }
 
 test "a knob, and a handle from a later step, share one row across the middle of their door" {

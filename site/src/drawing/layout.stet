@@ -23,7 +23,7 @@ pub fn lay_out(unit: Unit) -> List<Placed> {
 }
 
 // Where each front panel and drawer that's drawn came from.
-pub fn shown_on_face(unit: Unit) -> List<Origin> {
+pub fn drawn_on_face(unit: Unit) -> List<Origin> {
   fronts = in_place(unit.boards, :front)
   face_spots(unit).map(spot => match spot.kind {
     :front => fronts[spot.index].arrival.origin

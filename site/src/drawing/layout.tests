@@ -102,7 +102,7 @@ test "centering two wide doors doesn't push a drawer more than 20 mm past the si
     == [-20.0, 410.0, -20.0]
 }
 
-test "a piece that would do more than overhang is left out" {
+test "a piece that would do more than overhang isn't drawn" {
   expect front_corners([doors(2, 431, 716)]) == [(0.0, 0.0)]
   expect front_corners([doors(2, 397, 716), doors(1, 796, each(20, 70))]).size == 2
   expect front_corners([drawers(3, 796, 247)]).size == 2
@@ -114,7 +114,7 @@ test "drawers with no room don't keep out a later one that has it" {
     == [300.0, 300.0, 100.0]
 }
 
-test "a door that would be the 25th panel is left out, though it has a place" {
+test "a door that would be the 25th panel isn't drawn, though it has a place" {
   expect front_corners(List.filled(5, doors(4, 1, 1))).size == 19
 }
 

@@ -1,29 +1,29 @@
-// Finds the front panels and drawers that the pictures leave out, so that the writer can be told.
+// Finds the front panels and drawers that there's no room to draw, so that the writer can be told.
 import ../rules/draft { Draft }
 import ../rules/findings { Omission }
 import ../rules/steps { Item, Step, last_to_handle }
 import ./assembly { ingredients }
-import ./layout { shown_on_face }
+import ./layout { drawn_on_face }
 import ./units { Arrival, Origin, Unit }
 
 // The fronts and drawers in each step's picture, by the step's id.
-pub fn shown_in(units: Map<Int, Unit>) -> Map<Int, List<Origin>> {
-  Map.of(units.keys(), id => (id, shown_on_face(unit_of(id, units))))
+pub fn drawn_in(units: Map<Int, Unit>) -> Map<Int, List<Origin>> {
+  Map.of(units.keys(), id => (id, drawn_on_face(unit_of(id, units))))
 }
 
-// What each step's picture leaves out, in the order of the steps.
+// What each step's picture omits, in the order of the steps.
 pub fn omissions_in(
   draft: Draft,
   units: Map<Int, Unit>,
-  shown: Map<Int, List<Origin>>,
+  drawn: Map<Int, List<Origin>>,
 ) -> List<Omission> {
   var found = List<Omission>()
   all = draft.steps()
   for at, step in all {
-    drawn = shown.get(step.id) else panic("every step has a picture")
+    in_picture = drawn.get(step.id) else panic("every step has a picture")
     arrivals = unit_of(step.id, units).fronts_and_drawers()
-    for origin, count in brought_together(step, all[..at], arrivals, shown) {
-      missing = count - drawn.count(it => it == origin)
+    for origin, count in brought_together(step, all[..at], arrivals, drawn) {
+      missing = count - in_picture.count(it => it == origin)
       if missing <= 0 { continue }
 
       found.push(Omission {
@@ -41,7 +41,7 @@ pub fn omissions_in(
 
 // Each step's sentences, by its id. A piece can lose its place to a front that's fitted later, and
 // then both steps say so.
-pub fn omission_notes(omissions: [Omission], draft: Draft) -> Map<Int, List<Text>> {
+pub fn notes_on(omissions: [Omission], draft: Draft) -> Map<Int, List<Text>> {
   var notes = Map<Int, List<Text>>()
   for Omission { step, name, count, first_in, .. } in omissions {
     problem = "no room to draw {count} × {name}."
@@ -56,12 +56,12 @@ pub fn omission_notes(omissions: [Omission], draft: Draft) -> Map<Int, List<Text
 }
 
 // Counts the fronts and drawers that a step's callout lists, and those that its other subassemblies
-// were `shown` with.
+// were drawn with.
 fn brought_together(
   step: Step,
   earlier: [Step],
   arrivals: [Arrival],
-  shown: Map<Int, List<Origin>>,
+  drawn: Map<Int, List<Origin>>,
 ) -> Map<Origin, Int> {
   var counts = Map<Origin, Int>()
   for use in ingredients(step) {
@@ -69,7 +69,7 @@ fn brought_together(
     if arrivals.any(it => it.origin == here) {
       counts[here] = use.count
     } else if use.item is :built(id) {
-      for origin in (shown.get(last_to_handle(earlier, id))
+      for origin in (drawn.get(last_to_handle(earlier, id))
           else panic("every step has a picture")) {
         counts.get_or_insert(origin, 0) += use.count
       }

@@ -14,7 +14,7 @@ import ./units { without }
 
 fn notes(draft: Draft) -> List<Text> {
   units = units_of(draft)
-  omission_notes(omissions_in(draft, units, shown_in(units)), draft)
+  notes_on(omissions_in(draft, units, drawn_in(units)), draft)
     .map((id, said) => "{id}: {said.join(" ")}")
     .sorted()
 }
@@ -22,7 +22,7 @@ fn notes(draft: Draft) -> List<Text> {
 expect notes(cabinet) == []
 expect notes(carcass_with([doors(2, 400, 738)])) == []
 
-test "only the step that fits a piece says that it's left out" {
+test "only the step that fits a piece says that it isn't drawn" {
   expect notes(carcass_with([doors(2, 796, 500), drawers(3, 796, 100), doors(1, 796, 10)]))
     == ["3: There's no room to draw 1 × Door 796 × 500.", "4: There's no room to draw 1 × Drawer."]
 }
@@ -83,7 +83,7 @@ test "the report has just what each step fits and its picture lacks, last and in
     }
   }
 
-  found = report(Manual.of(draft), omissions_in(draft, units, shown_in(units)))
+  found = report(Manual.of(draft), omissions_in(draft, units, drawn_in(units)))
   expect found.map(finding => finding.text) == expected
 }
 
@@ -100,8 +100,8 @@ test "a working step has the picture and the notes of one that uses the thing an
 
   (units, expected) = (units_of(Manual.of(in_place).draft), units_of(ordinary))
   for id, unit in units { expect lay_out(unit) == lay_out(unit_of(id, expected)) }
-  expect omissions_in(in_place, units, shown_in(units))
-    == omissions_in(ordinary, expected, shown_in(expected))
+  expect omissions_in(in_place, units, drawn_in(units))
+    == omissions_in(ordinary, expected, drawn_in(expected))
 }
 
 test "doors that working steps put together are fitted by the step that uses them" {
@@ -113,7 +113,7 @@ test "doors that working steps put together are fitted by the step that uses the
   add_step(edit draft, works_on: 1)
   add_built(edit draft, 1, 2)
   units = units_of(draft)
-  found = report(Manual.of(draft), omissions_in(draft, units, shown_in(units)))
+  found = report(Manual.of(draft), omissions_in(draft, units, drawn_in(units)))
   expect found.map(finding => finding.text) == ["Not drawn: 1 × Door, in step 4."]
 }
 
@@ -130,13 +130,13 @@ test "leaving out pictures changes no count, letter or loose end, and no other p
 
   expect Sheet.of(now).inventory == Sheet.of(was).inventory
   expect loose_ends(now) == loose_ends(was)
-  pictured = without(units_of(now.draft), left_out.map(id => Int(id)))
+  ticked = without(units_of(now.draft), left_out.map(id => Int(id)))
   for id, unit in units_of(was.draft) {
-    expect pictured.get(id) == if left_out.any(it => it == id) { none } else { some(unit) }
+    expect ticked.get(id) == if left_out.any(it => it == id) { none } else { some(unit) }
   }
 }
 
 fn loose_ends(manual: Manual) -> List<Text> {
   units = units_of(manual.draft)
-  report(manual, omissions_in(manual.draft, units, shown_in(units))).map(finding => finding.text)
+  report(manual, omissions_in(manual.draft, units, drawn_in(units))).map(finding => finding.text)
 }

@@ -23,7 +23,7 @@ test "any heap of parts can be drawn, with its balloons apart" (heap: [(Shape, C
   }
 }
 
-test "a front that's left out gets no balloon" {
+test "a front that isn't drawn gets no balloon" {
   var draft = carcass_with([doors(2, 397, 716), doors(1, 796, 70)])
   draft.pages[1].steps[0].uses.push(Use { item: :part(6) })
   picture = exploded(units_of(draft).values()[1], [:part(5), :part(6)])

@@ -20,7 +20,7 @@ fn is_receiving(at: Int) -> Bool { carrying.target is some(:slot(slot)) and slot
 pub view Desk() {
   <main class="desk" id="desk">
     <div class="papers">
-      <InventoryPage title={work.title} sheet={work.printed} units={work.pictured}/>
+      <InventoryPage title={work.title} sheet={work.printed} units={work.ticked_units}/>
       // A board has no call to put back a step that's been lifted, but a new one holds nothing.
       <StepPages key={printing.requests}/>
       <button
@@ -69,7 +69,7 @@ view StepPages() {
 view Selectable(block: Block) {
   live is_selected = work.selected?.step.id == block.step.id
   live is_target = carrying.target == :step(block.step.id)
-  live undrawn = work.undrawn.get(block.step.id)?.join(" ") else ""
+  live omission_note = work.omission_notes.get(block.step.id)?.join(" ") else ""
   live slot = work.written.slot_of(block.step.id)
 
   <div
@@ -84,7 +84,7 @@ view Selectable(block: Block) {
     }
     on.click={work.select(block.step.id)}
   >
-    <StepBlock block={block} units={work.pictured} undrawn={@undrawn}/>
+    <StepBlock block={block} units={work.ticked_units} omission_note={@omission_note}/>
     // A working step has its picture where this would go.
     if block.step.is_blank() and block.step.works_on is none {
       <p class="hint">"Drag in parts, tools or something built earlier."</p>

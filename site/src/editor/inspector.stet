@@ -11,7 +11,7 @@ import ./work
 
 pub view Inspector(block: Block) {
   // Hardware is only drawn on a panel, so a step with none has no picture.
-  live has_picture = work.models.get(block.step.id) is some(unit) and not unit.boards.is_empty()
+  live has_picture = work.units.get(block.step.id) is some(unit) and not unit.boards.is_empty()
 
   fn change(made: StepChange) { work.apply(:in_step(block.step.id, made)) }
 

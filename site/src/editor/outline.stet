@@ -25,6 +25,6 @@ view Stop(block: Block) {
     on.click={commands.go_to_step(block.step.id)}
   >
     <b>{block.number}</b>
-    if work.pictured.get(block.step.id) is some(unit) { <Assembled unit={unit}/> }
+    if work.ticked_units.get(block.step.id) is some(unit) { <Assembled unit={unit}/> }
   </button>
 }

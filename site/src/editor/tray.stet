@@ -133,7 +133,7 @@ view BuiltTile(block: Block) {
   live left = on_bench(@steps, block.step.id, @steps)
 
   <Tile cargo={:item(:built(block.step.id))} name={block.name}>
-    if work.models.get(last_to_handle(@steps, block.step.id)) is some(unit) {
+    if work.units.get(last_to_handle(@steps, block.step.id)) is some(unit) {
       <Assembled unit={unit}/>
     }
     <b class="from-step">{block.number}</b>

@@ -4,7 +4,7 @@ import extra/undo
 import widgets/toasts
 import ../rules/report { report }
 import ../drawing/assembly { units_of }
-import ../drawing/omissions { omission_notes, omissions_in, shown_in }
+import ../drawing/omissions { drawn_in, notes_on, omissions_in }
 import ../drawing/units { without }
 import ../rules/changes { Change }
 import ../rules/draft { Draft }
@@ -25,21 +25,29 @@ live saved = storage.slot(
   on.outside_change: forget_history(),
 )
 
-live kept = @saved.found else @earlier.value
+live latest = @saved.found else @earlier.value
 
-pub live current = Manual.of(@kept) catch _ { panic("only manuals are saved") }
+pub live current = Manual.of(@latest) catch _ { panic("only manuals are saved") }
 
 pub live written = @current.draft
 pub live printed = Sheet.of(@current)
-pub live models = units_of(@written)
-live shown = shown_in(@models)  // Typing leaves the models as they are, so it skips this.
 
-// The pages draw only these, so a picture that's left out is gone from every place at once.
-pub live pictured = without(@models, @left_out)
-live left_out = @written.steps().filter(step => not step.shows_picture).map(step => step.id)
+// What each step leaves built, by the step's id.
+pub live units = units_of(@written)
 
-pub live omissions = omissions_in(@written, @models, @shown)
-pub live undrawn = omission_notes(@omissions, @written)
+// Those of the steps that have "Show the picture" ticked. The pages draw only these, so a picture
+// that's left out is gone from every place at once.
+pub live ticked_units = without(@units, @unticked_steps)
+live unticked_steps = @written.steps().filter(step => not step.shows_picture).map(step => step.id)
+
+// The doors and drawers that there's room to draw. Typing leaves the units as they are, so it skips
+// this.
+live drawn_on_faces = drawn_in(@units)
+
+// Those that there's no room for, and the sentences that tell the writer so in each step.
+pub live omissions = omissions_in(@written, @units, @drawn_on_faces)
+pub live omission_notes = notes_on(@omissions, @written)
+
 pub live findings = report(@current, @omissions)
 pub live title = if @written.title.is_blank() { "Untitled" } else { @written.title.trim() }
 

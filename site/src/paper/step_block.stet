@@ -7,8 +7,8 @@ import ../rules/sheet { Block, Piece }
 import ./figures { PartFigure, RealSize, ToolFigure }
 
 // `units` has none for a step whose picture is left out.
-// `undrawn` tells the writer what the picture leaves out, and shows only on the screen.
-pub view StepBlock(block: Block, units: Map<Int, Unit>, undrawn: Str) {
+// `omission_note` tells the writer what there's no room to draw, and shows only on the screen.
+pub view StepBlock(block: Block, units: Map<Int, Unit>, omission_note: Str) {
   live has_subject = block.step.subject() is not none
 
   <div class="step" id="step-{block.number}">
@@ -33,7 +33,7 @@ pub view StepBlock(block: Block, units: Map<Int, Unit>, undrawn: Str) {
           } else {
             <div class="easel left-out"></div>
           }
-          if not undrawn.is_empty() { <p class="undrawn">{undrawn}</p> }
+          if not omission_note.is_empty() { <p class="undrawn">{omission_note}</p> }
           if block.finishes or block.step.builds() {
             <p class="makes">
               if block.finishes { "Finished: " } else { "Makes {block.rounds} × " }

@@ -117,7 +117,6 @@ pub fn unattached(steps: [Step]) -> List<Unattached> {
     .filter(it => it.count > 0 and finished != it.subassembly)
 }
 
-// A step's picture leaves out `count` of a front panel or a drawer, which step `first_in` brought
-// in. Both steps are given by their ids. It's only a loose end if this step is the one that fits
-// it.
+// A step's picture omits `count` of a front panel or a drawer, which step `first_in` brought in.
+// Both steps are given by their ids. It's only a loose end if this step is the one that fits it.
 pub data Omission { step: Int, name: Text, count: Int, first_in: Int, is_fitted_here: Bool }

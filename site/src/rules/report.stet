@@ -13,7 +13,7 @@ pub type Remedy = repack(Part) | keep_spares(Part) | remove(Part) | visit(step: 
 // Its remedies are in the order that they're offered.
 pub data Finding { text: Text, remedies: List<Remedy> }
 
-// `omissions` are what the manual's pictures leave out, in the order of its steps.
+// `omissions` are what the manual's pictures omit, in the order of its steps.
 pub fn report(manual: Manual, omissions: [Omission]) -> List<Finding> {
   spec written = manual.draft
   spec steps = written.in_order()
@@ -38,7 +38,7 @@ pub fn report(manual: Manual, omissions: [Omission]) -> List<Finding> {
     }
   }
 
-  // What a step fits and its picture leaves out comes last, in the same order.
+  // What a step fits and its picture omits comes last, in the same order.
   claim every at, omission in undrawn {
     names_undrawn(result[result.size - undrawn.size + at], omission, written)
   }

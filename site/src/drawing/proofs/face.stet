@@ -44,7 +44,7 @@ spec fn stop_before(all: [Int], limit: Int) -> Int {
   max(stop_before(all[..all.size - 1], limit), if last <= limit { last } else { 0 })
 }
 
-proof fn rest_are_left_out(
+proof fn rest_are_omitted(
   taken: [Spot],
   face: Extent,
   fronts: [Extent],
@@ -57,6 +57,6 @@ proof fn rest_are_left_out(
   claim follows_the_rule(taken, face, fronts, drawers)
 
   if done < drawers.size {
-    rest_are_left_out(taken, face, fronts, drawers[..drawers.size - 1], done)
+    rest_are_omitted(taken, face, fronts, drawers[..drawers.size - 1], done)
   }
 }

@@ -13,7 +13,7 @@ import ./editor/tray { Tray }
 import ./editor/desk { Desk }
 import ./editor/inspector { HowToBegin, Inspector }
 import ./editor/toolbar { Toolbar }
-import ./editor/work
+import ./editor/work { Direction }
 import ./rules/report { report }
 import ./rules/sheet { Sheet }
 
@@ -39,20 +39,11 @@ claim before Window.print() {
 // The browser's own `window.print()` would go round those claims.
 claim never uses Window.print except [Window.print]
 
-type Shortcut = undo | redo
-
 const commands = [
-  shortcuts.Command { id: Shortcut.undo, label: "Undo", keys: "mod+z" },
-  shortcuts.Command { id: Shortcut.redo, label: "Redo", keys: "mod+shift+z" },
-  shortcuts.Command { id: Shortcut.redo, label: "Redo", keys: "mod+y" },
+  shortcuts.Command { id: Direction.undo, label: "Undo", keys: "mod+z" },
+  shortcuts.Command { id: Direction.redo, label: "Redo", keys: "mod+shift+z" },
+  shortcuts.Command { id: Direction.redo, label: "Redo", keys: "mod+y" },
 ]
-
-fn run(shortcut: Shortcut) {
-  match shortcut {
-    :undo => work.step_back()
-    :redo => work.step_forward()
-  }
-}
 
 // A narrow window has room for only one of the side panels, below the pages.
 table Pane | label: Str {
@@ -70,7 +61,7 @@ view Page() {
     on.keydown.escape={carrying.let_go()}
     on.keydown={
       printing.hear_key(event)
-      if @listener.press(event, commands) is some(shortcut) { run(shortcut) }
+      if @listener.press(event, commands) is some(direction) { work.undo_or_redo(direction) }
     }
   >
     <Toolbar/>

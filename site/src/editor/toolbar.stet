@@ -21,7 +21,7 @@ pub view Toolbar() {
       aria-label="Undo"
       data-tip="Undo"
       disabled={not work.can_undo}
-      on.click={work.step_back()}
+      on.click={work.undo_or_redo(:undo)}
     >
       <Icon name={icons.undo_2}/>
     </button>
@@ -30,7 +30,7 @@ pub view Toolbar() {
       aria-label="Redo"
       data-tip="Redo"
       disabled={not work.can_redo}
-      on.click={work.step_forward()}
+      on.click={work.undo_or_redo(:redo)}
     >
       <Icon name={icons.redo_2}/>
     </button>

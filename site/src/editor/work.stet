@@ -134,17 +134,17 @@ pub fn objection_to(change: Change) -> Text? {
   none
 }
 
-pub fn step_back() {
-  if had_to_catch_up() { return }
-  var restored = copy @written
-  if @history.undo(edit restored) { @saved.set(restored) }
-  @last_change = none
-}
+pub type Direction = undo | redo
 
-pub fn step_forward() {
+pub fn undo_or_redo(direction: Direction) {
   if had_to_catch_up() { return }
   var restored = copy @written
-  if @history.redo(edit restored) { @saved.set(restored) }
+  has_moved = match direction {
+    :undo => @history.undo(edit restored)
+    :redo => @history.redo(edit restored)
+  }
+
+  if has_moved { @saved.set(restored) }
   @last_change = none
 }
 

@@ -2,6 +2,7 @@
 import browser
 import page
 import extra/sortable/dragging
+import ../paper/pages { page_number }
 import ../rules/draft { Slot }
 import ./commands { Cargo }
 import ./work
@@ -125,7 +126,7 @@ pub view Carried() {
       <small>
         match @target {
           some(:step(_)) => if @objection is some(reason) { "{reason}" } else { "Add to this step" }
-          some(:slot(slot)) => "Put on page {slot.page + 2}"
+          some(:slot(slot)) => "Put on page {page_number(slot.page)}"
           none => if load.cargo is :block(_) { "Drop on a page of steps" } else { "Drop on a step" }
         }
       </small>

@@ -41,6 +41,7 @@ test "a block lands between the steps where it's dropped, or on a new page" {
   expect tab.texts(css("#leaf-0 h3")) == ["1", "2", "3"]
     and tab.texts(css("#step-2 .repeat")) == ["2×"]
   hold_over(tab, "Add Step", "#new-page")
+  expect tab.texts(css(".carried small")) == ["Put on page 5"]
   tab.pointer_up()
   expect tab.texts(css("#leaf-3 h3")) == ["8"]
   hold_over(tab, "Add Warning", "#step-1")

@@ -2,7 +2,7 @@
 import icons { Icon }
 import extra/sortable
 import ./carrying
-import ../paper/pages { InventoryPage, Paper }
+import ../paper/pages { InventoryPage, Paper, page_number, page_total }
 import ../paper/step_block { StepBlock }
 import ../rules/draft { Slot }
 import ../rules/sheet { Block }
@@ -46,15 +46,15 @@ view StepPages() {
   for at, leaf in work.written.pages {
     <Paper
       title={work.title}
-      number={at + 2}
-      total={work.written.pages.size + 1}
+      number={page_number(at)}
+      total={page_total(work.printed)}
       id="leaf-{at}"
       class.receiving={is_receiving(at)}
     >
       <sortable.Column
         board={@board}
         index={at}
-        label="Steps on page {at + 2}"
+        label="Steps on page {page_number(at)}"
         by_handle_only
         class="steps"
       >
@@ -97,14 +97,14 @@ view EmptyPage(at: Size, id: Int) {
     <p>"This page is empty. Drop a step block on it."</p>
     <div class="row">
       <button
-        aria-label="Add a step to page {at + 2}"
+        aria-label="Add a step to page {page_number(at)}"
         on.click={commands.add_step(:step, Slot { page: at, index: 0 })}
       >
         "Add a step"
       </button>
       <button
         class="ghost"
-        aria-label="Remove page {at + 2}"
+        aria-label="Remove page {page_number(at)}"
         on.click={work.apply(:remove_empty_page(id))}
       >
         "Remove page"

@@ -4,6 +4,14 @@ import ./diagrams { Assembled }
 import ../rules/sheet { Entry, Sheet, total_spares }
 import ./figures { PartFigure, RealSize, ToolFigure }
 
+// The inventory is page 1, and the writer's pages of steps follow it.
+const inventory_page = 1
+
+// The number of the page of steps in this position, which counts from 0.
+pub fn page_number(at: Int) -> Int { inventory_page + 1 + at }
+
+pub fn page_total(sheet: Sheet) -> Int { inventory_page + sheet.pages.size }
+
 pub view Paper(title: Str, number: Int, total: Int, children: view(), ...section) {
   <section class="paper" aria-label="Page {number}" ...>
     children()
@@ -15,7 +23,7 @@ pub view Paper(title: Str, number: Int, total: Int, children: view(), ...section
 }
 
 pub view InventoryPage(title: Str, sheet: Sheet, units: Map<Int, Unit>) {
-  <Paper title={title} number={1} total={sheet.pages.size + 1} id="inventory">
+  <Paper title={title} number={inventory_page} total={page_total(sheet)} id="inventory">
     <div class="cover">
       <div>
         <h4>"Assembly instructions"</h4>

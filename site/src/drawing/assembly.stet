@@ -3,7 +3,7 @@ import ../rules/draft { Draft }
 import ../rules/parts { Shape }
 import ../rules/steps { Item, Step, last_to_handle }
 import ./fittings { attach }
-import ./units { Arrival, Board, Drawer, Origin, Trim, Unit, most_alike }
+import ./units { Arrival, Board, Drawer, Origin, Trim, Unit, arrivals_of_fronts, most_alike }
 
 // A drawing stops being readable past this.
 const most_boards = 24
@@ -97,7 +97,7 @@ fn drawers_of(input: Input) -> List<Drawer> {
 
 fn keep_to_limit(edit unit: Unit) {
   if unit.boards.size <= most_boards { return }
-  unit.past_limit = unit.boards[most_boards..]
+  unit.fronts_past_limit = arrivals_of_fronts(unit.boards[most_boards..])
   unit.boards.truncate(most_boards)
 }
 
@@ -121,7 +121,7 @@ fn merge(edit whole: Unit, input: Input, added_as: Item?) {
   is_lone = boards.size == 1
   is_fitted = is_lone or boards.all(board => board.panel.place == :front)
   whole.boards += boards.map(board => board_after(board, Arrival {
-    origin: if is_lone { input.origin } else { board.arrival.origin },
+    ..(if is_lone { fitted_as(input.origin) } else { board.arrival }),
     is_fitted,
     added_as,
   }))
@@ -135,7 +135,7 @@ fn merge(edit whole: Unit, input: Input, added_as: Item?) {
 }
 
 fn fitted_as(origin: Origin) -> Arrival {
-  Arrival { origin, is_fitted: true, added_as: origin.item }
+  Arrival { step: origin.step, item: origin.item, is_fitted: true, added_as: origin.item }
 }
 
 // A drawer goes in whole, so the step neither fits nor adds its boards.

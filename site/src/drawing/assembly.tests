@@ -44,7 +44,7 @@ test "a step fits the doors that it builds a carcass round, and doesn't add them
   add_step(edit draft)
   add_built(edit draft, 1, 1)
   add_panel(edit draft, 2, :side, 720, 400)
-  door = Arrival { origin: Origin { step: 1, item: :part(1) }, is_fitted: true, added_as: none }
+  door = Arrival { step: 1, item: :part(1), is_fitted: true, added_as: none }
   expect unit_after(draft, 2).fronts_and_drawers() == [door, door]
 }
 
@@ -53,7 +53,7 @@ test "a step adds the door of a cupboard that it joins on, and doesn't fit it" {
   add_panel(edit draft, 1, :front, 397, 716)
   add_step(edit draft)
   add_built(edit draft, 2, 1)
-  door = Arrival { origin: Origin { step: 1, item: :part(4) }, is_fitted: false, added_as: none }
+  door = Arrival { step: 1, item: :part(4), is_fitted: false, added_as: none }
   expect unit_after(draft, 2).fronts_and_drawers()
     == [door, Arrival { ..door, added_as: :built(1) }]
 }

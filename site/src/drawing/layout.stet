@@ -26,8 +26,8 @@ pub fn lay_out(unit: Unit) -> List<Placed> {
 pub fn drawn_on_face(unit: Unit) -> List<Origin> {
   fronts = in_place(unit.boards, :front)
   face_spots(unit).map(spot => match spot.kind {
-    :front => fronts[spot.index].arrival.origin
-    :drawer => unit.drawers[spot.index].arrival.origin
+    :front => fronts[spot.index].arrival.origin()
+    :drawer => unit.drawers[spot.index].arrival.origin()
   })
 }
 

@@ -10,11 +10,7 @@ import ./units { Arrival }
 fn board(place: Place, length: PanelSize, width: PanelSize) -> Board {
   Board {
     panel: Panel { place, length, width, thickness: 20 },
-    arrival: Arrival {
-      origin: Origin { step: 1, item: :part(1) },
-      is_fitted: false,
-      added_as: none,
-    },
+    arrival: Arrival { step: 1, item: :part(1), is_fitted: false, added_as: none },
   }
 }
 

@@ -31,7 +31,7 @@ pub fn omissions_in(
         name: name_of(origin.item, draft),
         count: missing,
         first_in: origin.step,
-        is_fitted_here: arrivals.any(it => it.origin == origin and it.is_fitted),
+        is_fitted_here: arrivals.any(it => it.origin() == origin and it.is_fitted),
       })
     }
   }
@@ -66,7 +66,7 @@ fn brought_together(
   var counts = Map<Origin, Int>()
   for use in ingredients(step) {
     here = Origin { step: step.id, item: use.item }
-    if arrivals.any(it => it.origin == here) {
+    if arrivals.any(it => it.origin() == here) {
       counts[here] = use.count
     } else if use.item is :built(id) {
       for origin in (drawn.get(last_to_handle(earlier, id))

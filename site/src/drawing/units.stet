@@ -16,7 +16,12 @@ pub data Origin { step: Int, item: Item }
 // that becomes a drawer. It *adds* all but the subassembly that stays where it is, and its picture
 // colors and pulls out just what it adds. So a step that builds a carcass round a pair of doors
 // fits them without adding them, and one that joins on a cupboard adds its door without fitting it.
-pub data Arrival { origin: Origin, is_fitted: Bool, added_as: Item? }
+//
+// `step` and `item` are its origin. They aren't a record of their own here, since the page compares
+// all the units after each edit, and gives up on values that have too many parts.
+pub data Arrival { step: Int, item: Item, is_fitted: Bool, added_as: Item? }
+
+pub fn Arrival.origin(self) -> Origin { Origin { step: @step, item: @item } }
 
 pub data Board { panel: Panel, trims: List<Trim> = [], arrival: Arrival }
 pub data Drawer { boards: List<Board>, arrival: Arrival }
@@ -38,20 +43,21 @@ pub fn grips_among(trims: [Trim]) -> Int {
 pub data Unit {
   boards: List<Board> = [],
   drawers: List<Drawer> = [],
-  legs: List<Item?> = [],        // Each is the callout's item if the unit's step adds that leg.
-  past_limit: List<Board> = [],  // The step brought these too, but a drawing can't hold them.
+
+  // Each is the callout's item if the unit's step adds that leg.
+  legs: List<Item?> = [],
+
+  // The step brought these front panels too, but a drawing can't hold them.
+  fronts_past_limit: List<Arrival> = [],
 }
 
 // The arrivals of all its front panels and drawers, whether or not they can be drawn.
 pub fn Unit.fronts_and_drawers(self) -> List<Arrival> {
-  var found = @drawers.map(drawer => drawer.arrival)
-  for boards in [@boards[..], @past_limit[..]] {
-    for board in boards {
-      if board.panel.place == :front { found.push(board.arrival) }
-    }
-  }
+  arrivals_of_fronts(@boards) + @fronts_past_limit + @drawers.map(drawer => drawer.arrival)
+}
 
-  found
+pub fn arrivals_of_fronts(boards: [Board]) -> List<Arrival> {
+  boards.filter_map(board => if board.panel.place == :front { some(board.arrival) } else { none })
 }
 
 pub fn Unit.side_height(self) -> Int {
